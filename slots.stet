@@ -1,0 +1,172 @@
+// The format of the byte array. It's a row of equal slots, and each slot has these little-endian
+// fields:
+//
+//   0   u32  next      the slot that follows this one in its ring
+//   4   u32  skip      the slot that comes two before it
+//   8   u32  ring      the identity of the ring that it's in
+//   12  u32  seal      a checksum of those three fields, the slot's own number and the layout
+//   16  u32  checksum  the CRC-32C of the next three fields, started from the slot's number
+//   20  u16  owner     the ring that the payload was written for
+//   22  u16  size      how many bytes the payload has
+//   24       payload
+//
+// The first four fields are the header, and the rest are the body. They're checked separately, so
+// that damage to a payload doesn't put its links in doubt.
+//
+// Each list is a ring, and one more ring holds the free slots. A ring begins with three anchors,
+// which are slots without a record at the start of the array:
+//
+//   tail -> pivot -> head -> first record -> ... -> last record -> tail
+//
+// So a walk from the head knows, without reading anything, which two slots are behind it.
+
+import crc
+
+pub const header_size = 16
+pub const payload_offset = 24
+
+// These limits come from the widths of the fields.
+pub type ListCount = Int where 1 <= it <= 65_535
+pub type Capacity = Int where 0 <= it <= 4_000_000_000
+pub type PayloadSize = Int where 0 <= it <= 65_535
+
+pub type Slot = u32
+pub type Ring = u16
+
+// How many lists an array has, how many records they can hold between them, and the most bytes
+// that one record can have.
+pub data Layout { lists: ListCount, capacity: Capacity, max_payload: PayloadSize }
+
+// The anchors come first, so this is also how many of those there are.
+pub fn Layout.first_record_slot(self) -> Slot { u32(3 * (@lists + 1)) }
+
+pub fn Layout.slot_count(self) -> Slot { u32(3 * (@lists + 1) + @capacity) }
+
+pub fn Layout.slot_size(self) -> Size { payload_offset + @max_payload }
+
+pub fn Layout.byte_size(self) -> Size { Int(@slot_count()) * @slot_size() }
+
+// A head is never a link's target while damage is being judged, so slot 0 is a head. That way the
+// links of a slot that was filled with zeros aren't votes for anything.
+pub fn head(ring: Ring) -> Slot { 3 * u32(ring) }
+
+pub fn tail(ring: Ring) -> Slot { 3 * u32(ring) + 1 }
+
+pub fn pivot(ring: Ring) -> Slot { 3 * u32(ring) + 2 }
+
+// What a header says. If it was read from the array, its links may be out of range.
+pub data Links { next: u32, skip: u32, ring: u32 }
+
+// A payload whose checksum is right.
+pub data Body { owner: Ring, payload: [u8] }
+
+// Nothing is assumed about the bytes but how many there are.
+pub type Slots { pub readonly layout: Layout, salt: u32, bytes: List<u8> }
+  where bytes.size == layout.byte_size()
+
+pub fn Slots.new(layout: Layout, take bytes: List<u8>) -> Slots {
+  require bytes.size == layout.byte_size()
+
+  sizes = u32(layout.lists) << 16 | u32(layout.max_payload)
+  salt = crc.crc32c(sizes, u32(layout.capacity).le_bytes())
+  Slots { layout, salt, bytes }
+}
+
+pub fn Slots.raw(self) -> edit [u8] { @bytes[..] }
+
+pub fn Slots.has(self, slot: u32) -> Bool { slot < @layout.slot_count() }
+
+pub fn Slots.free_ring(self) -> Ring { u16(@layout.lists) }
+
+fn Slots.offset(self, slot: Slot) -> Size {
+  require @has(slot)
+  claim result + payload_offset + @layout.max_payload <= @bytes.size
+
+  Int(slot) * @layout.slot_size()
+}
+
+pub inline fn Slots.links(self, slot: Slot) -> Links {
+  require @has(slot)
+
+  at = @offset(slot)
+  Links {
+    next: @bytes.load_le32(at),
+    skip: @bytes.load_le32(at + 4),
+    ring: @bytes.load_le32(at + 8),
+  }
+}
+
+pub inline fn Slots.stored_seal(self, slot: Slot) -> u32 {
+  require @has(slot)
+
+  @bytes.load_le32(@offset(slot) + 12)
+}
+
+pub inline fn Slots.is_sealed(self, slot: Slot) -> Bool {
+  require @has(slot)
+
+  @stored_seal(slot) == seal(@salt, slot, @links(slot))
+}
+
+// Returns the forward link that the slot's seal was made from, if the other two fields were these.
+pub fn Slots.next_by_seal(self, slot: Slot, skip: u32, ring: u32) -> u32 {
+  require @has(slot)
+
+  unscramble(@stored_seal(slot) ^ seal(@salt, slot, Links { next: 0, skip, ring }))
+}
+
+pub inline fn Slots.set_links(edit self, slot: Slot, links: Links) {
+  require @has(slot)
+
+  at = @offset(slot)
+  @bytes.store_le32(at, links.next)
+  @bytes.store_le32(at + 4, links.skip)
+  @bytes.store_le32(at + 8, links.ring)
+  @bytes.store_le32(at + 12, seal(@salt, slot, links))
+}
+
+// Each field goes through a different one-to-one function, so a change to any one of them changes
+// the seal. Unlike a CRC, it takes a few cycles, and it's as cheap to solve for the forward link.
+fn seal(salt: u32, slot: Slot, links: Links) -> u32 {
+  scramble(links.next)
+    ^ (links.skip *% 0x85eb_ca6b).rotate_left(11)
+    ^ (links.ring *% 0xc2b2_ae35).rotate_left(19)
+    ^ (slot *% 0x27d4_eb2f).rotate_left(27)
+    ^ salt
+}
+
+fn scramble(next: u32) -> u32 { next *% 0x9e37_79b1 }
+
+// The two multipliers are each other's inverses, modulo 2^32.
+fn unscramble(scrambled: u32) -> u32 { scrambled *% 0x0e8b_2f51 }
+
+// Returns none if the body is damaged.
+pub inline fn Slots.body(self, slot: Slot) -> Body? {
+  require @has(slot)
+
+  at = @offset(slot)
+  size = Int(@bytes.load_le16(at + 22))
+  if size > @layout.max_payload { return none }
+  end = at + payload_offset + size
+  if @bytes.load_le32(at + 16) != crc.crc32c(slot, @bytes[at + 20..end]) { return none }
+  Body { owner: @bytes.load_le16(at + 20), payload: @bytes[at + payload_offset..end] }
+}
+
+// Returns all of the room for a payload, since the size in a damaged body can't be trusted.
+pub fn Slots.payload_area(self, slot: Slot) -> [u8] {
+  require @has(slot)
+
+  start = @offset(slot) + payload_offset
+  @bytes[start..start + @layout.max_payload]
+}
+
+pub inline fn Slots.set_body(edit self, slot: Slot, owner: Ring, payload: [u8]) {
+  require @has(slot), payload.size <= @layout.max_payload
+
+  at = @offset(slot)
+  end = at + payload_offset + payload.size
+  @bytes.store_le16(at + 20, owner)
+  @bytes.store_le16(at + 22, u16(payload.size))
+  @bytes[at + payload_offset..end].copy_from(payload)
+  @bytes.store_le32(at + 16, crc.crc32c(slot, @bytes[at + 20..end]))
+}
