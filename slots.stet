@@ -78,6 +78,11 @@ pub fn Slots.has(self, slot: u32) -> Bool { slot < @layout.slot_count() }
 
 pub fn Slots.free_ring(self) -> Ring { u16(@layout.lists) }
 
+// Whether a ring can have this slot between its head and its pivot.
+pub fn Slots.may_follow_head(self, ring: Ring, slot: u32) -> Bool {
+  @has(slot) and (slot >= @layout.first_record_slot() or slot == tail(ring))
+}
+
 fn Slots.offset(self, slot: Slot) -> Size {
   require @has(slot)
   claim result + payload_offset + @layout.max_payload <= @bytes.size

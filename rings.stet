@@ -1,0 +1,96 @@
+// Walks and edits the rings. Nothing here acts on a link until the slots around it agree with it.
+// If they don't, a function returns none, and its caller has to mend the rings.
+
+import ./slots { Links, Ring, Slot, Slots, head, pivot, tail }
+
+// A header whose seal was right when it was read.
+pub data Node { slot: Slot, links: Links }
+
+// A place in a ring. The slot before it, the slot itself and the one ahead all agree that it's
+// here.
+pub data Cursor { at: Node, ahead: Node }
+
+// A record or a free slot, and the neighbors whose links change if it's taken out.
+pub data Removal { previous: Node, target: Node, next: Node, after_next: Node }
+
+// The end of a ring, and the slots whose links change if something is added there.
+pub data End { second_last: Slot, last: Node, tail: Node, pivot: Node }
+
+pub type Rings { pub slots: Slots }
+
+// Makes every list empty, and every slot free.
+pub fn Rings.format(edit self) {
+  layout = @slots.layout
+  free = @slots.free_ring()
+  for number in 0..=layout.lists {
+    ring = u16(number)
+    @slots.set_links(tail(ring), Links { next: pivot(ring), skip: pivot(ring), ring })
+    @slots.set_links(pivot(ring), Links { next: head(ring), skip: head(ring), ring })
+    @slots.set_links(head(ring), Links { next: tail(ring), skip: tail(ring), ring })
+  }
+
+  for slot in layout.first_record_slot()..layout.slot_count() {
+    end = @end(free) else panic("a new ring is sound")
+    @slots.set_body(slot, free, [])
+    @push(end, slot)
+  }
+}
+
+inline fn Rings.node(edit self, slot: u32) -> Node? {
+  if not @slots.has(slot) or not @slots.is_sealed(slot) { return none }
+  Node { slot, links: @slots.links(slot) }
+}
+
+// Follows a node's forward link, if the slot there is in the same ring and skips back to
+// `previous`.
+inline fn Rings.follow(edit self, previous: Slot, node: Node) -> Node? {
+  next = try @node(node.links.next)
+  if next.links.skip == previous and next.links.ring == node.links.ring { next } else { none }
+}
+
+// Returns a cursor at the ring's head.
+pub fn Rings.start(edit self, ring: Ring) -> Cursor? {
+  at = try @node(head(ring))
+  if at.links.ring != ring or at.links.skip != tail(ring) { return none }
+  Cursor { at, ahead: try @follow(pivot(ring), at) }
+}
+
+// Moves on to the next record, or to the ring's tail.
+pub inline fn Rings.advance(edit self, ring: Ring, cursor: Cursor) -> Cursor? {
+  if not @slots.may_follow_head(ring, cursor.ahead.slot) { return none }
+  Cursor { at: cursor.ahead, ahead: try @follow(cursor.at.slot, cursor.ahead) }
+}
+
+// Prepares to take out the slot that's ahead of the cursor. If that's the tail, there's nothing to
+// take out.
+pub inline fn Rings.removal(edit self, ring: Ring, cursor: Cursor) -> Removal? {
+  target = try @advance(ring, cursor)
+  after_next = try @follow(target.at.slot, target.ahead)
+  Removal { previous: cursor.at, target: target.at, next: target.ahead, after_next }
+}
+
+pub inline fn Rings.first(edit self, ring: Ring) -> Removal? { @removal(ring, try @start(ring)) }
+
+pub fn Rings.end(edit self, ring: Ring) -> End? {
+  pivot_node = try @node(pivot(ring))
+  last = try @node(pivot_node.links.skip)
+  if last.links.ring != ring or last.links.next != tail(ring) { return none }
+  tail_node = try @node(tail(ring))
+  second_last = try @node(tail_node.links.skip)
+  if second_last.links.next != last.slot { return none }
+  End { second_last: second_last.slot, last, tail: tail_node, pivot: pivot_node }
+}
+
+pub inline fn Rings.unlink(edit self, removal: Removal) {
+  Removal { previous, target, next, after_next } = removal
+  @slots.set_links(previous.slot, Links { ..previous.links, next: next.slot })
+  @slots.set_links(next.slot, Links { ..next.links, skip: target.links.skip })
+  @slots.set_links(after_next.slot, Links { ..after_next.links, skip: previous.slot })
+}
+
+pub inline fn Rings.push(edit self, end: End, slot: Slot) {
+  @slots.set_links(slot, Links { ..end.last.links, skip: end.second_last })
+  @slots.set_links(end.last.slot, Links { ..end.last.links, next: slot })
+  @slots.set_links(end.tail.slot, Links { ..end.tail.links, skip: end.last.slot })
+  @slots.set_links(end.pivot.slot, Links { ..end.pivot.links, skip: slot })
+}

@@ -1,0 +1,32 @@
+// Helpers for tests that see the package as its users do.
+
+import mending { Arena, Layout, Record }
+
+// Each test record is one byte, so that a list can be compared with a text such as "abc".
+pub fn letter(record: Record) -> u8 {
+  match record.payload {
+    :intact(bytes) => bytes[0]
+    :damaged(_) => '?'
+  }
+}
+
+pub fn letters(edit arena: Arena, list: Int) -> Text {
+  var found = List<u8>()
+  arena.each(list, record => found.push(letter(record)))
+  found.utf8_lossy()
+}
+
+// Makes a list of each text's letters. They're added in turns, so the lists' slots are interleaved.
+pub fn arena_of(lists: [Str], spare: Size = 2) -> Arena {
+  capacity = lists.sum(text => text.size) + spare
+  var arena = Arena.new(Layout { lists: lists.size, capacity, max_payload: 4 })
+  for turn in 0..capacity {
+    for list, text in lists {
+      if text.get(turn) is some(byte) {
+        _ = arena.append(list, [byte]) catch e { panic("{e}") }
+      }
+    }
+  }
+
+  arena
+}
