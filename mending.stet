@@ -2,6 +2,7 @@
 
 pub module
 
+import ./findings
 import ./rings { End, Removal, Rings }
 import ./slots { Ring, Slot, Slots, tail }
 
@@ -12,6 +13,11 @@ pub type Capacity = slots.Capacity
 pub type ListCount = slots.ListCount
 
 pub type Layout = slots.Layout
+
+pub type Finding = findings.Finding
+pub type Repair = findings.Repair
+pub type Field = findings.Field
+pub type DamagedPayload = findings.DamagedPayload
 
 // A damaged payload has all of its slot's room, since its size is in doubt too.
 pub type Payload = intact([u8]) | damaged([u8])
@@ -31,7 +37,7 @@ AppendError is Shown {
 }
 
 // The lists are numbered from 0, and share the array's slots.
-pub type Arena { rings: Rings }
+pub type Arena { rings: Rings, next_to_patrol: Slot = 0 }
 
 // Allocates the array, with every list empty.
 pub fn Arena.new(layout: Layout) -> Arena {
@@ -87,6 +93,31 @@ pub fn Arena.each<E>(edit self, list: Int, visit: fn(Record) fails E) fails E {
     cursor = @rings.advance(ring, cursor) else panic("the ring is damaged")
     if cursor.at.slot == tail(ring) { return }
     visit(@record(ring, cursor.at.slot))
+  }
+}
+
+// Checks the next `count` slots, and mends their links. Each call goes on from the last, and a
+// round of the whole array is `layout().slot_count()` slots.
+//
+// Returns what it found, along with whatever other calls have mended since the last patrol.
+pub fn Arena.patrol(edit self, count: Size) -> List<Finding> {
+  slot_count = @layout().slot_count()
+  for _ in 0..min(count, slot_count) {
+    slot = @next_to_patrol
+    @next_to_patrol = if slot + 1 < slot_count { slot + 1 } else { 0 }
+    node = @rings.node(slot) else panic("the ring is damaged")
+    if not @rings.is_confirmed(node) { panic("the ring is damaged") }
+    @check_payload(slot)
+  }
+
+  replace(edit @rings.findings, [])
+}
+
+fn Arena.check_payload(edit self, slot: Slot) {
+  if slot < @layout().first_record_slot() { return }
+  list = @rings.slots.list_of(@rings.slots.links(slot).ring) else return
+  if @record(u16(list), slot).payload is :damaged(_) {
+    @rings.findings.push(:damaged_payload(DamagedPayload { list, slot }))
   }
 }
 

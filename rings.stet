@@ -1,6 +1,9 @@
 // Walks and edits the rings. Nothing here acts on a link until the slots around it agree with it.
 // If they don't, a function returns none, and its caller has to mend the rings.
 
+import hint
+import ./diagnose { diagnose }
+import ./findings { Field, Finding, Repair }
 import ./slots { Links, Ring, Slot, Slots, head, pivot, tail }
 
 // A header whose seal was right when it was read.
@@ -16,7 +19,8 @@ pub data Removal { previous: Node, target: Node, next: Node, after_next: Node }
 // The end of a ring, and the slots whose links change if something is added there.
 pub data End { second_last: Slot, last: Node, tail: Node, pivot: Node }
 
-pub type Rings { pub slots: Slots }
+// The findings are those that no patrol has reported yet.
+pub type Rings { pub slots: Slots, pub findings: List<Finding> = [] }
 
 // Makes every list empty, and every slot free.
 pub fn Rings.format(edit self) {
@@ -36,9 +40,47 @@ pub fn Rings.format(edit self) {
   }
 }
 
-inline fn Rings.node(edit self, slot: u32) -> Node? {
-  if not @slots.has(slot) or not @slots.is_sealed(slot) { return none }
-  Node { slot, links: @slots.links(slot) }
+// Reads a header, and repairs it first if its seal is broken and its neighbors can say how.
+pub inline fn Rings.node(edit self, slot: u32) -> Node? {
+  Node { slot, links: try (@slots.sealed_links(slot) else @restore(slot)) }
+}
+
+fn Rings.restore(edit self, slot: u32) -> Links? {
+  hint.no_inline()
+
+  if not @slots.has(slot) { return none }
+  links = try diagnose(@slots, slot)
+  @repair(slot, links)
+  links
+}
+
+// Gives a slot these links, and notes each field that was wrong.
+fn Rings.repair(edit self, slot: Slot, links: Links) {
+  require @slots.has(slot)
+
+  stored = @slots.links(slot)
+  if stored == links and @slots.is_sealed(slot) { return }
+
+  list = @slots.list_of(links.ring)
+  for field in Field.all {
+    was_wrong = match field {
+      :forward_link => stored.next != links.next
+      :skip_link => stored.skip != links.skip
+      :identity => stored.ring != links.ring
+      :checksum => stored == links
+    }
+
+    if was_wrong { @findings.push(:repaired(Repair { list, slot, field })) }
+  }
+
+  @slots.set_links(slot, links)
+}
+
+// Whether the two slots that follow a node agree with it. If that's so of every slot, then every
+// link is right.
+pub fn Rings.is_confirmed(edit self, node: Node) -> Bool {
+  next = @node(node.links.next) else return false
+  next.links.ring == node.links.ring and @follow(node.slot, next) is not none
 }
 
 // Follows a node's forward link, if the slot there is in the same ring and skips back to

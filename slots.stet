@@ -78,6 +78,11 @@ pub fn Slots.has(self, slot: u32) -> Bool { slot < @layout.slot_count() }
 
 pub fn Slots.free_ring(self) -> Ring { u16(@layout.lists) }
 
+// Returns the list that a header's identity stands for, if any.
+pub fn Slots.list_of(self, ring: u32) -> Int? {
+  if ring < @layout.lists { Int(ring) } else { none }
+}
+
 // Whether a ring can have this slot between its head and its pivot.
 pub fn Slots.may_follow_head(self, ring: Ring, slot: u32) -> Bool {
   @has(slot) and (slot >= @layout.first_record_slot() or slot == tail(ring))
@@ -111,6 +116,11 @@ pub inline fn Slots.is_sealed(self, slot: Slot) -> Bool {
   require @has(slot)
 
   @stored_seal(slot) == seal(@salt, slot, @links(slot))
+}
+
+// Returns none if there's no such slot, or if its seal is broken.
+pub inline fn Slots.sealed_links(self, slot: u32) -> Links? {
+  if @has(slot) and @is_sealed(slot) { @links(slot) } else { none }
 }
 
 // Returns the forward link that the slot's seal was made from, if the other two fields were these.

@@ -1,6 +1,9 @@
 // Helpers for tests that see the package as its users do.
 
-import mending { Arena, Layout, Record }
+import mending { Arena, Field, Finding, Layout, Record }
+
+// The size of a slot in the arrays that `arena_of` makes.
+pub const slot_size = 28
 
 // Each test record is one byte, so that a list can be compared with a text such as "abc".
 pub fn letter(record: Record) -> u8 {
@@ -29,4 +32,15 @@ pub fn arena_of(lists: [Str], spare: Size = 2) -> Arena {
   }
 
   arena
+}
+
+pub fn full_round(edit arena: Arena) -> List<Finding> { arena.patrol(arena.layout().slot_count()) }
+
+pub fn field_of(arena: Arena, slot: Int, field: Field) -> u32 {
+  arena.bytes().load_le32(slot * slot_size + 4 * Int(field))
+}
+
+// Overwrites one field of a header, as a stray write would.
+pub fn overwrite(edit arena: Arena, slot: Int, field: Field, value: u32) {
+  arena.bytes().store_le32(slot * slot_size + 4 * Int(field), value)
 }

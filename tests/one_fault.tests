@@ -1,0 +1,85 @@
+// Any single damaged field of a header is put back as it was.
+
+import mending { Arena, DamagedPayload, Field, Repair }
+import ./helpers { arena_of, field_of, full_round, letters, overwrite, slot_size }
+
+// Short rings are the hard ones, since a slot's neighbors on both sides are the same slots.
+const worlds: List<List<Text>> = [[""], ["a"], ["ab"], ["abc", ""], ["abcdef", "xy"]]
+
+fn world(texts: [Text], spare: Size) -> Arena { arena_of(texts.map(text => text[..]), spare) }
+
+// Calls `check` with each header field, and each wrong value that's a slot or is just out of range.
+fn each_fault(arena: Arena, check: fn(Int, Field, u32)) {
+  slot_count = arena.layout().slot_count()
+  for slot in 0..Int(slot_count) {
+    for field in Field.all {
+      right = field_of(arena, slot, field)
+      for value in List.filled_by(slot_count + 1, n => u32(n)) + [u32.max_value(), right ^ 1] {
+        if value != right { check(slot, field, value) }
+      }
+    }
+  }
+}
+
+test "the patrol restores any one field, and says which it was" {
+  healthy = world(worlds[each(0..worlds.size)], each(0, 1, 3))
+  each_fault(healthy, (slot, field, value) => {
+    var arena = copy healthy
+    overwrite(edit arena, slot, field, value)
+
+    ring = Int(field_of(healthy, slot, :identity))
+    list = if ring < healthy.layout().lists { some(ring) } else { none }
+    expect full_round(edit arena) == [:repaired(Repair { list, slot, field })]
+    expect arena.bytes() == healthy.bytes()
+  })
+}
+
+test "reading a list isn't disturbed by any one field" {
+  texts = worlds[each(0..worlds.size)]
+  healthy = world(texts, 1)
+  each_fault(healthy, (slot, field, value) => {
+    var arena = copy healthy
+    overwrite(edit arena, slot, field, value)
+    for list, text in texts { expect letters(edit arena, list) == text }
+    expect full_round(edit arena).size == 1 and arena.bytes() == healthy.bytes()
+  })
+}
+
+fn add_and_remove(edit arena: Arena) {
+  _ = arena.append(0, "n") catch e { panic("{e}") }
+  _ = arena.remove_first(0, _ => {})
+}
+
+test "adding and removing aren't disturbed by any one field" {
+  healthy = world(worlds[each(0..worlds.size)], each(1, 3))
+  var expected = copy healthy
+  add_and_remove(edit expected)
+
+  each_fault(healthy, (slot, field, value) => {
+    var arena = copy healthy
+    overwrite(edit arena, slot, field, value)
+    add_and_remove(edit arena)
+    expect full_round(edit arena).size == 1 and arena.bytes() == expected.bytes()
+  })
+}
+
+test "the patrol checks only as many slots as it's asked to, and goes on from there" {
+  var arena = arena_of(["abcd"])
+  arena.bytes()[8 * slot_size + 24] = 'x'
+  damaged = DamagedPayload { list: 0, slot: 8 }
+
+  // There are six anchors, four records and two free slots.
+  for _ in 0..2 {
+    expect arena.patrol(0) == [] and arena.patrol(8) == []
+    expect arena.patrol(1) == [:damaged_payload(damaged)]
+    expect arena.patrol(3) == []
+  }
+
+  expect arena.patrol(1000) == [:damaged_payload(damaged)]
+}
+
+test "the patrol finds nothing in a healthy array, and doesn't change it" {
+  healthy = world(worlds[each(0..worlds.size)], each(0, 1, 3))
+  var arena = copy healthy
+  expect full_round(edit arena) == [] and arena.bytes() == healthy.bytes()
+}
