@@ -1,0 +1,125 @@
+// The vote on which slot comes next. Take five slots in a row, P C N F G, where the ring is known
+// as far as C. Three witnesses can say that N is next:
+//
+//   behind  C does, by its forward link or, if its seal is broken, by the link in that seal
+//   itself  N does, by skipping back to P and having the ring's identity
+//   ahead   a slot F that skips back to C does, if N links to F or F's successor G skips back to N
+//
+// No link speaks for two of those witnesses. So one damaged link leaves the true N with at least
+// two votes, and gives no other slot more than one.
+
+import ./slots { Ring, Slot, Slots }
+
+// What's known of a ring where the vote is held. At the start of a stretch that has been cut off,
+// the slots before the current one may be unknown.
+pub data Position { ring: Ring, two_back: Slot?, previous: Slot?, current: Slot }
+
+pub type Votes = Int where 0 <= it <= 3
+
+pub data Candidate { slot: Slot, votes: Votes }
+
+pub type Verdict = elected(Slot) | tied(List<Slot>) | no_majority
+
+const majority = 2
+
+// Each slot must be in `candidates` only once.
+pub fn decide(candidates: [Candidate]) -> Verdict {
+  var most: Votes = majority
+  for candidate in candidates { most = max(most, candidate.votes) }
+
+  leaders = candidates.filter(candidate => candidate.votes == most)
+  match leaders {
+    [] => :no_majority
+    [winner] => :elected(winner.slot)
+    else => :tied(leaders.map(candidate => candidate.slot))
+  }
+}
+
+// Returns the next slot if the current one is sealed and all three witnesses agree. No other slot
+// can then have three votes, so there's no need to look for any.
+pub fn unanimous_choice(slots: Slots, position: Position) -> Slot? {
+  next = (try slots.sealed_links(position.current)).next
+  if not slots.may_follow_head(position.ring, next) { return none }
+  if votes_for_itself(slots, position, next) and links_to_follower(slots, position, next) {
+    next
+  } else {
+    none
+  }
+}
+
+pub fn elect(slots: Slots, skips: SkipIndex, position: Position) -> Verdict {
+  require slots.has(position.current)
+
+  if unanimous_choice(slots, position) is some(next) { return :elected(next) }
+
+  nominees = named_by_current(slots, position)
+  named_from_ahead =
+    Set.of(skips.to(position.current).filter_map(follower => skip_of_successor(slots, follower)))
+
+  // A slot that only the witness ahead names can't reach a majority.
+  var standing = Set.of(nominees)
+  if position.previous is some(previous) { standing.extend(skips.to(previous)) }
+
+  var candidates = List<Candidate>()
+  for slot in standing {
+    if slot == position.current or not slots.may_follow_head(position.ring, slot) { continue }
+    behind = nominees.has(slot)
+    itself = votes_for_itself(slots, position, slot)
+    ahead = links_to_follower(slots, position, slot) or named_from_ahead.has(slot)
+    votes = Int(behind) + Int(itself) + Int(ahead)
+    if votes == 3 or not belongs_elsewhere(slots, position.ring, slot) {
+      candidates.push(Candidate { slot, votes })
+    }
+  }
+
+  decide(candidates)
+}
+
+fn named_by_current(slots: Slots, position: Position) -> List<u32> {
+  require slots.has(position.current)
+
+  stored = slots.links(position.current)
+  if slots.is_sealed(position.current) { return [stored.next] }
+  skip = position.two_back else stored.skip
+  [stored.next, slots.next_by_seal(position.current, skip, position.ring)]
+}
+
+fn votes_for_itself(slots: Slots, position: Position, candidate: Slot) -> Bool {
+  require slots.has(candidate)
+
+  links = slots.links(candidate)
+  position.previous == links.skip and links.ring == position.ring
+}
+
+fn links_to_follower(slots: Slots, position: Position, candidate: Slot) -> Bool {
+  skip_of_successor(slots, candidate) == position.current
+}
+
+fn skip_of_successor(slots: Slots, slot: u32) -> u32? {
+  if not slots.has(slot) { return none }
+  next = slots.links(slot).next
+  if slots.has(next) { slots.links(next).skip } else { none }
+}
+
+// A split vote can't take a record from another list, or bring back one that was removed.
+fn belongs_elsewhere(slots: Slots, ring: Ring, slot: Slot) -> Bool {
+  require slots.has(slot)
+
+  slot >= slots.layout.first_record_slot() and slots.body(slot) is some(body) and body.owner != ring
+}
+
+// Finds the slots that skip back to a given one. Without it, each vote would search the whole
+// array.
+pub type SkipIndex { by_skip: List<(u32, Slot)> }
+
+pub fn SkipIndex.new(slots: Slots) -> SkipIndex {
+  var by_skip = List<(u32, Slot)>()
+  for slot in 0..slots.layout.slot_count() { by_skip.push((slots.links(slot).skip, slot)) }
+  by_skip.sort_by_int(((skip, _)) => Int(skip))
+  SkipIndex { by_skip }
+}
+
+fn SkipIndex.to(self, target: Slot) -> List<Slot> {
+  rest = @by_skip[@by_skip.partition_point(((skip, _)) => skip < target)..]
+  rest[..rest.partition_point(((skip, _)) => skip == target)].map(((_, slot)) => slot)
+}
