@@ -1,0 +1,140 @@
+// Finds the runs in an array: the stretches of slots in which each was elected to follow the last.
+// A healthy ring is one run, from its head to its tail. Nothing here changes the array, so every
+// vote is held on the evidence as it was found.
+
+import ./slots { Ring, Slot, Slots, head, pivot, tail }
+import ./vote { Position, SkipIndex, elect, unanimous_choice }
+
+pub data Run { ring: Ring, slots: List<Slot> }
+
+// A slot is disputed if it was in a tie, or if it and another elected the same successor.
+pub data Election { runs: List<Run>, disputed: Set<Slot> }
+
+// The marks have an item for each slot.
+type Tally { marks: List<Mark>, disputed: Set<Slot> = Set() }
+
+type Mark { ring: Ring? = none, previous: Slot? = none, next: Slot? = none }
+
+pub fn find_runs(slots: Slots) -> Election {
+  layout = slots.layout
+  var tally = Tally { marks: List.filled(layout.slot_count(), Mark {}) }
+
+  // What's beyond doubt is settled first, so that no split vote can take it for another ring.
+  var ends = List<Position>()
+  for number in 0..=layout.lists {
+    ring = u16(number)
+    tally.marks[head(ring)].ring = ring
+    tally.marks[tail(ring)].ring = ring
+    start = Position { ring, two_back: tail(ring), previous: pivot(ring), current: head(ring) }
+    ends.push(tally.extend(start, position => {
+      if unanimous_choice(slots, position) is some(next) { :elected(next) } else { :no_majority }
+    }))
+  }
+
+  skips = SkipIndex(slots)
+  for end in ends {
+    _ = tally.extend(end, position => elect(slots, skips, position))
+  }
+
+  // Any sealed slot that no head leads to may begin a run that was cut off.
+  for slot in layout.first_record_slot()..layout.slot_count() {
+    if tally.marks[slot].ring is none and position_of(slots, slot) is some(start) {
+      tally.marks[slot].ring = start.ring
+      _ = tally.extend(start, position => elect(slots, skips, position))
+    }
+  }
+
+  var runs = List<Run>()
+  is_in_ring = tally.marks.map(mark => mark.ring is not none)
+  for run in take group_into_runs(is_in_ring, tally.marks.map(mark => mark.next)) {
+    ring = tally.marks[run[0]].ring else never
+    runs.push(Run { ring, slots: run })
+  }
+
+  Election { runs, disputed: tally.disputed }
+}
+
+// Holds votes from `start` on, until one fails or the run joins another. Returns where it stopped.
+inline fn Tally.extend(
+  edit self,
+  start: Position,
+  hold_vote: fn(Position) -> vote.Verdict,
+) -> Position {
+  var position = start
+
+  // Each pass claims a slot that no other has, so the slots run out before this range does.
+  for _ in 0..@marks.size {
+    Position { ring, previous, current, .. } = position
+    if current == tail(ring) or @marks[current].next is not none { break }
+
+    match hold_vote(position) {
+      :elected(next) => {
+        if not @join(ring, current, next) { break }
+        position = Position { ring, two_back: previous, previous: current, current: next }
+      }
+      :tied(rivals) => {
+        @disputed.extend(rivals)
+        break
+      }
+      :no_majority => break
+    }
+  }
+
+  position
+}
+
+// Returns false if `next` already has a place.
+fn Tally.join(edit self, ring: Ring, current: Slot, next: Slot) -> Bool {
+  mark = @marks[next]
+  if mark.previous is some(rival) {
+    @disputed.extend([rival, current])
+    return false
+  }
+
+  if mark.ring is some(other) and other != ring { return false }
+  @marks[current].next = next
+  @marks[next] = Mark { ..mark, ring, previous: current }
+  true
+}
+
+// Returns what a sealed slot's own header says of its place, as far as other sealed slots agree.
+fn position_of(slots: Slots, slot: Slot) -> Position? {
+  links = try slots.sealed_links(slot)
+  if links.ring > slots.free_ring() { return none }
+  ring = u16(links.ring)
+  if slots.sealed_links(links.skip) is some(two_back)
+      and slots.sealed_links(two_back.next)?.next == slot {
+    Position { ring, two_back: links.skip, previous: two_back.next, current: slot }
+  } else {
+    Position { ring, two_back: none, previous: none, current: slot }
+  }
+}
+
+// Puts each member in exactly one run, following `next` for as long as it leads to a member that
+// isn't in one yet.
+pub fn group_into_runs(is_member: [Bool], next: [Slot?]) -> List<List<Slot>> {
+  require is_member.size == next.size
+
+  var is_left = copy is_member, is_first = copy is_member
+  for slot, target in next {
+    if is_left[slot] and target is some(follower) { is_first[follower] = false }
+  }
+
+  // Whatever the first pass leaves is in a cycle, which the second cuts at its lowest slot.
+  var runs = List<List<Slot>>()
+  for cuts_cycles in [false, true] {
+    for first in 0..next.size {
+      if not is_left[first] or not (is_first[first] or cuts_cycles) { continue }
+      var run = List<Slot>(), slot = u32(first)
+      while is_left[slot] {
+        is_left[slot] = false
+        run.push(slot)
+        slot = next[slot] else break
+      }
+
+      runs.push(run)
+    }
+  }
+
+  runs
+}
