@@ -8,7 +8,21 @@ pub data Repair { list: Int?, slot: Int, field: Field }
 
 pub data DamagedPayload { list: Int, slot: Int }
 
-pub type Finding = repaired(Repair) | damaged_payload(DamagedPayload)
+// A break in a list that couldn't be repaired. The list now goes straight across it. `after` is the
+// slot of the record before it, or none if it's at the start of the list.
+pub data Gap { list: Int, after: Int? }
+
+// Either the evidence supports two places for the records, or it supports none.
+pub type Reason = ambiguous | cut_off
+
+// `list` is where the records came from, if anything that's left of them says so.
+pub data Quarantine { list: Int?, reason: Reason, slots: List<Int> }
+
+pub type Finding =
+  | repaired(Repair)
+  | damaged_payload(DamagedPayload)
+  | gap(Gap)
+  | quarantined(Quarantine)
 
 Finding is Shown {
   fn text(self) -> Text {
@@ -19,6 +33,14 @@ Finding is Shown {
       }
       :damaged_payload(damage) =>
         "the payload of slot {damage.slot}, in list {damage.list}, is damaged"
+      :gap(gap) => {
+        place = if gap.after is some(slot) { "after slot {slot}" } else { "at its start" }
+        "list {gap.list} may be missing records {place}"
+      }
+      :quarantined(strays) => {
+        origin = if strays.list is some(list) { " of list {list}" } else { "" }
+        "quarantined {strays.slots.size.with_noun("record", "records")}{origin}: {explain(strays.reason)}"
+      }
     }
   }
 }
@@ -28,4 +50,9 @@ table describe(field: Field) -> Str {
   :skip_link    => "skip link"
   :identity     => "identity"
   :checksum     => "checksum"
+}
+
+table explain(reason: Reason) -> Str {
+  :ambiguous => "the evidence supports two repairs"
+  :cut_off   => "too few links lead there"
 }

@@ -18,6 +18,9 @@ pub type Finding = findings.Finding
 pub type Repair = findings.Repair
 pub type Field = findings.Field
 pub type DamagedPayload = findings.DamagedPayload
+pub type Gap = findings.Gap
+pub type Quarantine = findings.Quarantine
+pub type Reason = findings.Reason
 
 // A damaged payload has all of its slot's room, since its size is in doubt too.
 pub type Payload = intact([u8]) | damaged([u8])
@@ -86,14 +89,23 @@ pub fn Arena.each<E>(edit self, list: Int, visit: fn(Record) fails E) fails E {
   require 0 <= list < @layout().lists
 
   ring = u16(list)
-  var cursor = @rings.start(ring) else panic("the ring is damaged")
+  var visited = 0
+  if @rings.start(ring) is some(start) {
+    var cursor = start
 
-  // No list is longer than this, so the walk ends whatever the links say.
-  for _ in 0..=@layout().capacity {
-    cursor = @rings.advance(ring, cursor) else panic("the ring is damaged")
-    if cursor.at.slot == tail(ring) { return }
-    visit(@record(ring, cursor.at.slot))
+    // No list is longer than this, so the walk ends whatever the links say.
+    while visited <= @layout().capacity {
+      cursor = @rings.advance(ring, cursor) else break
+      if cursor.at.slot == tail(ring) { return }
+      visit(@record(ring, cursor.at.slot))
+      visited += 1
+    }
   }
+
+  // The witnesses disagree. They agreed on each record so far, so those are still the list's first.
+  plan = @rings.mend()
+  records = plan.records(@rings.slots, ring)
+  for i in visited..records.size { visit(@record(ring, records[i])) }
 }
 
 // Checks the next `count` slots, and mends their links. Each call goes on from the last, and a
@@ -105,8 +117,7 @@ pub fn Arena.patrol(edit self, count: Size) -> List<Finding> {
   for _ in 0..min(count, slot_count) {
     slot = @next_to_patrol
     @next_to_patrol = if slot + 1 < slot_count { slot + 1 } else { 0 }
-    node = @rings.node(slot) else panic("the ring is damaged")
-    if not @rings.is_confirmed(node) { panic("the ring is damaged") }
+    if not @rings.is_confirmed(slot) { _ = @rings.mend() }
     @check_payload(slot)
   }
 
@@ -131,9 +142,15 @@ inline fn Arena.record(self, ring: Ring, slot: Slot) -> Record {
 
 // Finds the first slot of one ring and the end of another.
 inline fn Arena.prepare_move(edit self, source: Ring, destination: Ring) -> (Removal, End) {
-  first = @rings.first(source) else panic("the ring is damaged")
-  (first, @rings.end(destination) else panic("the ring is damaged"))
+  if @rings.first(source) is some(first) and @rings.end(destination) is some(end) {
+    return (first, end)
+  }
+
+  _ = @rings.mend()
+  (@rings.first(source) else still_damaged(), @rings.end(destination) else still_damaged())
 }
+
+fn still_damaged() -> never { panic("a ring is sound once it has been mended") }
 
 inline fn Arena.move(edit self, removal: Removal, end: End, destination: Ring, payload: [u8]) {
   @rings.unlink(removal)

@@ -3,8 +3,9 @@
 
 import hint
 import ./diagnose { diagnose }
-import ./findings { Field, Finding, Repair }
-import ./slots { Links, Ring, Slot, Slots, head, pivot, tail }
+import ./findings { Field, Finding, Gap, Quarantine, Repair }
+import ./plan { Plan, RingPlan, Strays, make_plan }
+import ./slots { Links, Ring, Slot, Slots, head, pivot, quarantine, tail }
 
 // A header whose seal was right when it was read.
 pub data Node { slot: Slot, links: Links }
@@ -76,9 +77,11 @@ fn Rings.repair(edit self, slot: Slot, links: Links) {
   @slots.set_links(slot, links)
 }
 
-// Whether the two slots that follow a node agree with it. If that's so of every slot, then every
-// link is right.
-pub fn Rings.is_confirmed(edit self, node: Node) -> Bool {
+// Whether a slot is sealed, and the two that follow it agree with it. If that's so of every slot,
+// then every link is right.
+pub fn Rings.is_confirmed(edit self, slot: Slot) -> Bool {
+  node = @node(slot) else return false
+  if node.links.ring == quarantine { return true }
   next = @node(node.links.next) else return false
   next.links.ring == node.links.ring and @follow(node.slot, next) is not none
 }
@@ -135,4 +138,53 @@ pub inline fn Rings.push(edit self, end: End, slot: Slot) {
   @slots.set_links(end.last.slot, Links { ..end.last.links, next: slot })
   @slots.set_links(end.tail.slot, Links { ..end.tail.links, skip: end.last.slot })
   @slots.set_links(end.pivot.slot, Links { ..end.pivot.links, skip: slot })
+}
+
+// Makes every ring sound, whatever the bytes were, and returns the plan that it followed.
+pub fn Rings.mend(edit self) -> Plan {
+  hint.no_inline()
+
+  plan = make_plan(@slots)
+  for number, ring_plan in plan.rings { @relink(u16(number), ring_plan) }
+  for strays in plan.strays { @put_in_quarantine(strays) }
+  plan
+}
+
+fn Rings.relink(edit self, ring: Ring, plan: RingPlan) {
+  var two_back = tail(ring), previous = pivot(ring)
+  for number, stretch in plan.stretches {
+    after_gap = plan.stretches.get(number + 1)?.first()
+    for i, slot in stretch {
+      next = stretch.get(i + 1) else after_gap else head(ring)
+      links = Links { next, skip: two_back, ring }
+      ends_at_gap = i + 1 == stretch.size and after_gap is not none
+
+      // A link across a gap is new, so it isn't reported as a repair.
+      if ends_at_gap or (number > 0 and i < 2) {
+        @slots.set_links(slot, links)
+      } else {
+        @repair(slot, links)
+      }
+
+      if ends_at_gap {
+        after = if slot == head(ring) { none } else { some(Int(slot)) }
+        @findings.push(:gap(Gap { list: ring, after }))
+      }
+
+      (two_back, previous) = (previous, slot)
+    }
+  }
+}
+
+fn Rings.put_in_quarantine(edit self, strays: Strays) {
+  for i, slot in strays.slots {
+    @slots.set_links(slot, Links {
+      next: strays.slots.get(i + 1) else slot,
+      skip: slot,
+      ring: quarantine,
+    })
+  }
+
+  slots = strays.slots.map(slot => Int(slot))
+  @findings.push(:quarantined(Quarantine { list: strays.list, reason: strays.reason, slots }))
 }

@@ -25,6 +25,10 @@ import crc
 pub const header_size = 16
 pub const payload_offset = 24
 
+// The identity of a slot that's in quarantine. Its forward link is to the next record of the run
+// that it was found in, or else to itself, and its skip link is to itself.
+pub const quarantine: u32 = 0x5155_4152
+
 // These limits come from the widths of the fields.
 pub type ListCount = Int where 1 <= it <= 65_535
 pub type Capacity = Int where 0 <= it <= 4_000_000_000
@@ -122,6 +126,8 @@ pub inline fn Slots.is_sealed(self, slot: Slot) -> Bool {
 pub inline fn Slots.sealed_links(self, slot: u32) -> Links? {
   if @has(slot) and @is_sealed(slot) { @links(slot) } else { none }
 }
+
+pub fn Slots.is_quarantined(self, slot: Slot) -> Bool { @sealed_links(slot)?.ring == quarantine }
 
 // Returns the forward link that the slot's seal was made from, if the other two fields were these.
 pub fn Slots.next_by_seal(self, slot: Slot, skip: u32, ring: u32) -> u32 {

@@ -44,3 +44,15 @@ pub fn field_of(arena: Arena, slot: Int, field: Field) -> u32 {
 pub fn overwrite(edit arena: Arena, slot: Int, field: Field, value: u32) {
   arena.bytes().store_le32(slot * slot_size + 4 * Int(field), value)
 }
+
+// Overwrites a field and gives the header a checksum that matches, so that only its neighbors can
+// tell that it's wrong.
+pub fn forge(edit arena: Arena, slot: Int, field: Field, value: u32) {
+  overwrite(edit arena, slot, field, value)
+  mending.reseal(edit arena, slot)
+}
+
+// Fills `count` whole slots with one byte.
+pub fn wipe(edit arena: Arena, first: Int, count: Int, byte: u8 = 0) {
+  arena.bytes()[first * slot_size..(first + count) * slot_size].fill(byte)
+}

@@ -1,21 +1,30 @@
 // Any single damaged field of a header is put back as it was.
 
 import mending { Arena, DamagedPayload, Field, Repair }
-import ./helpers { arena_of, field_of, full_round, letters, overwrite, slot_size }
+import ./helpers { arena_of, field_of, forge, full_round, letters, overwrite, slot_size }
 
 // Short rings are the hard ones, since a slot's neighbors on both sides are the same slots.
 const worlds: List<List<Text>> = [[""], ["a"], ["ab"], ["abc", ""], ["abcdef", "xy"]]
 
 fn world(texts: [Text], spare: Size) -> Arena { arena_of(texts.map(text => text[..]), spare) }
 
-// Calls `check` with each header field, and each wrong value that's a slot or is just out of range.
-fn each_fault(arena: Arena, check: fn(Int, Field, u32)) {
-  slot_count = arena.layout().slot_count()
+// Calls `check` with a copy of the array for each header field and each wrong value that's a slot
+// or is just out of range. Each fault is tried with the old checksum, and with one that hides it.
+fn each_fault(healthy: Arena, check: fn(edit Arena, Int, Field)) {
+  slot_count = healthy.layout().slot_count()
   for slot in 0..Int(slot_count) {
     for field in Field.all {
-      right = field_of(arena, slot, field)
+      right = field_of(healthy, slot, field)
       for value in List.filled_by(slot_count + 1, n => u32(n)) + [u32.max_value(), right ^ 1] {
-        if value != right { check(slot, field, value) }
+        if value == right { continue }
+        var arena = copy healthy
+        overwrite(edit arena, slot, field, value)
+        check(edit arena, slot, field)
+
+        if field == :checksum { continue }
+        arena = healthy
+        forge(edit arena, slot, field, value)
+        check(edit arena, slot, field)
       }
     }
   }
@@ -23,10 +32,7 @@ fn each_fault(arena: Arena, check: fn(Int, Field, u32)) {
 
 test "the patrol restores any one field, and says which it was" {
   healthy = world(worlds[each(0..worlds.size)], each(0, 1, 3))
-  each_fault(healthy, (slot, field, value) => {
-    var arena = copy healthy
-    overwrite(edit arena, slot, field, value)
-
+  each_fault(healthy, (edit arena, slot, field) => {
     ring = Int(field_of(healthy, slot, :identity))
     list = if ring < healthy.layout().lists { some(ring) } else { none }
     expect full_round(edit arena) == [:repaired(Repair { list, slot, field })]
@@ -37,9 +43,7 @@ test "the patrol restores any one field, and says which it was" {
 test "reading a list isn't disturbed by any one field" {
   texts = worlds[each(0..worlds.size)]
   healthy = world(texts, 1)
-  each_fault(healthy, (slot, field, value) => {
-    var arena = copy healthy
-    overwrite(edit arena, slot, field, value)
+  each_fault(healthy, (edit arena, _, _) => {
     for list, text in texts { expect letters(edit arena, list) == text }
     expect full_round(edit arena).size == 1 and arena.bytes() == healthy.bytes()
   })
@@ -55,12 +59,21 @@ test "adding and removing aren't disturbed by any one field" {
   var expected = copy healthy
   add_and_remove(edit expected)
 
-  each_fault(healthy, (slot, field, value) => {
-    var arena = copy healthy
-    overwrite(edit arena, slot, field, value)
+  each_fault(healthy, (edit arena, _, _) => {
     add_and_remove(edit arena)
     expect full_round(edit arena).size == 1 and arena.bytes() == expected.bytes()
   })
+}
+
+test "a header that's lost altogether is rebuilt" {
+  healthy = world(worlds[each(0..worlds.size)], each(0, 1, 3))
+  filler: u8 = each(0, 0xff, 0x5a)
+  for slot in 0..Int(healthy.layout().slot_count()) {
+    var arena = copy healthy
+    arena.bytes()[slot * slot_size..slot * slot_size + 16].fill(filler)
+    expect full_round(edit arena).all(found => found is :repaired(repair) and repair.slot == slot)
+    expect arena.bytes() == healthy.bytes()
+  }
 }
 
 test "the patrol checks only as many slots as it's asked to, and goes on from there" {

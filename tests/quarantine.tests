@@ -1,0 +1,80 @@
+// Damage that can't be repaired, or that could be repaired in two ways.
+//
+// With one list, the slots 0 to 5 are anchors, and "a" is in slot 6.
+
+import mending { Arena, Finding, Gap, Quarantine, Reason }
+import ./helpers { arena_of, forge, full_round, letters, wipe }
+
+fn gap(after: Int?) -> Finding { :gap(Gap { list: 0, after }) }
+
+fn quarantined(list: Int?, reason: Reason, slots: [Int]) -> Finding {
+  :quarantined(Quarantine { list, reason, slots })
+}
+
+// "c" now links to "g", and "g" says that it follows "c". But so does "d", and "e" backs it.
+fn with_two_repairs() -> Arena {
+  var arena = arena_of(["abcdefghi"])
+  forge(edit arena, 8, :forward_link, 12)
+  forge(edit arena, 12, :skip_link, 7)
+  arena
+}
+
+test "when two repairs are supported, neither is made" {
+  var arena = with_two_repairs()
+  if each(false, true) { expect letters(edit arena, 0) == "abchi" }
+  expect full_round(edit arena) == [gap(8), quarantined(0, :ambiguous, [9, 10, 11, 12])]
+  expect letters(edit arena, 0) == "abchi" and full_round(edit arena) == []
+}
+
+test "a list goes on growing after a quarantine, but not into the quarantined slots" {
+  var arena = with_two_repairs()
+  _ = full_round(edit arena)
+  expect arena.append(0, "j") == 15 and arena.append(0, "k") == 16
+  expect arena.append(0, "l") fails :full
+  expect letters(edit arena, 0) == "abchijk"
+}
+
+test "a hole in a list costs only the records in it" {
+  var arena = arena_of(["abcdefgh"])
+  wipe(edit arena, 9, 2, each(0, 0xff))
+  expect letters(edit arena, 0) == "abcfgh"
+  expect full_round(edit arena)
+    == [gap(8), quarantined(none, :cut_off, [9]), quarantined(none, :cut_off, [10])]
+}
+
+test "the one stretch between two holes keeps its place" {
+  var arena = arena_of(["abcdefgh"])
+  wipe(edit arena, 6, 2)
+  wipe(edit arena, 12, 2)
+  expect letters(edit arena, 0) == "cdef"
+  expect full_round(edit arena).filter(found => found is :gap(_)) == [gap(none), gap(11)]
+}
+
+test "two stretches that could go in either order are both quarantined" {
+  var arena = arena_of(["ab--cde--fgh--ij"])
+  for first in [8, 13, 18] { wipe(edit arena, first, 2) }
+  expect letters(edit arena, 0) == "abij"
+  expect full_round(edit arena)[..3]
+    == [gap(7), quarantined(0, :ambiguous, [10, 11, 12]), quarantined(0, :ambiguous, [15, 16, 17])]
+}
+
+test "losing every anchor loses no record" {
+  var arena = arena_of(["abcdef", "x", ""], spare: each(0, 1, 4))
+  healthy = copy arena.bytes()
+  wipe(edit arena, 0, 12, each(0, 0xff))
+  expect not full_round(edit arena).any(found => found is :quarantined(_))
+
+  // An anchor has no use for the bytes after its header, so nothing puts those back.
+  for slot in 0..12 { arena.bytes()[slot * 28 + 16..slot * 28 + 28].fill(0) }
+  expect arena.bytes() == healthy
+}
+
+test "slots that go back to what they once held don't bring removed records back" {
+  var arena = arena_of(["xxxxSTALEDxxxxxx", ""], spare: 0)
+  stale = copy arena.bytes()[13 * 28..19 * 28]
+  while arena.remove_first(0, _ => {}) {}
+  for i, byte in "aAbBcCdDeEfFgGhH".bytes { _ = arena.append(i % 2, [byte]) }
+
+  arena.bytes()[13 * 28..19 * 28].copy_from(stale)
+  expect letters(edit arena, 0) == "abfgh" and letters(edit arena, 1) == "ABFGH"
+}
