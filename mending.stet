@@ -4,6 +4,7 @@ pub module
 
 import ./findings
 import ./rings { End, Removal, Rings }
+import ./runs { group_into_runs }
 import ./slots { Ring, Slot, Slots, tail }
 
 pub type PayloadSize = slots.PayloadSize
@@ -106,6 +107,74 @@ pub fn Arena.each<E>(edit self, list: Int, visit: fn(Record) fails E) fails E {
   plan = @rings.mend()
   records = plan.records(@rings.slots, ring)
   for i in visited..records.size { visit(@record(ring, records[i])) }
+}
+
+// Removes the records of a list for which `keep` returns false.
+pub fn Arena.retain(edit self, list: Int, keep: fn(Record) -> Bool) {
+  require 0 <= list < @layout().lists
+
+  // Any mending comes first, since it could move the cursor's slots or the end of the free ring.
+  ring = u16(list)
+  free = @rings.slots.free_ring()
+  if not @rings.is_sound(ring) or @rings.end(free) is none { _ = @rings.mend() }
+
+  var cursor = @rings.start(ring) else still_damaged()
+  for _ in 0..@layout().capacity {
+    if cursor.ahead.slot == tail(ring) { return }
+    if keep(@record(ring, cursor.ahead.slot)) {
+      cursor = @rings.advance(ring, cursor) else still_damaged()
+    } else {
+      removal = @rings.removal(ring, cursor) else still_damaged()
+      @move(removal, @rings.end(free) else still_damaged(), free, [])
+      cursor = @rings.cursor_at(cursor.at.slot) else still_damaged()
+    }
+  }
+}
+
+// Calls `visit` with each record in quarantine, and the list that it was written for if its payload
+// is intact. Records that were found linked together come in that order. It mends the whole array
+// first, so that none is missed.
+pub fn Arena.each_quarantined<E>(edit self, visit: fn(Int?, Record) fails E) fails E {
+  for slot in @quarantined_slots() { @visit_quarantined(slot, visit) }
+}
+
+// Like `each_quarantined`, but frees the slot of each record for which `keep` returns false.
+pub fn Arena.retain_quarantined(edit self, keep: fn(Int?, Record) -> Bool) {
+  free = @rings.slots.free_ring()
+  var last_kept: Slot? = none
+  for slot in @quarantined_slots() {
+    if @visit_quarantined(slot, keep) {
+      // The kept records are linked up, so that they come in the same order next time.
+      if last_kept is some(previous) { @rings.slots.set_quarantined(previous, next: slot) }
+      @rings.slots.set_quarantined(slot, next: slot)
+      last_kept = slot
+    } else {
+      @rings.slots.set_body(slot, free, [])
+      @rings.push(@rings.end(free) else still_damaged(), slot)
+    }
+  }
+}
+
+fn Arena.quarantined_slots(edit self) -> List<Slot> {
+  _ = @rings.mend()
+  array = @rings.slots
+  count = array.layout.slot_count()
+  is_member = List.filled_by(count, slot => array.is_quarantined(u32(slot)))
+  next = List.filled_by(count, slot => {
+    target = array.links(u32(slot)).next
+    if target != slot and array.has(target) { some(target) } else { none }
+  })
+
+  group_into_runs(is_member, next).flat_map(run => copy run)
+}
+
+inline fn Arena.visit_quarantined<T, E>(self, slot: Slot, visit: fn(Int?, Record) -> T fails E) -> T
+    fails E {
+  if @rings.slots.body(slot) is some(body) and @rings.slots.list_of(body.owner) is some(list) {
+    visit(list, Record { slot, payload: :intact(body.payload) })
+  } else {
+    visit(none, Record { slot, payload: :damaged(@rings.slots.payload_area(slot)) })
+  }
 }
 
 // Checks the next `count` slots, and mends their links. Each call goes on from the last, and a

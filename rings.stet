@@ -106,6 +106,25 @@ pub inline fn Rings.advance(edit self, ring: Ring, cursor: Cursor) -> Cursor? {
   Cursor { at: cursor.ahead, ahead: try @follow(cursor.at.slot, cursor.ahead) }
 }
 
+// Reads a cursor's slots again, after their links have changed.
+pub fn Rings.cursor_at(edit self, slot: Slot) -> Cursor? {
+  at = try @node(slot)
+  Cursor { at, ahead: try @node(at.links.next) }
+}
+
+// Whether every link of a ring is right.
+pub fn Rings.is_sound(edit self, ring: Ring) -> Bool {
+  var cursor = @start(ring) else return false
+  for _ in 0..=@slots.layout.capacity {
+    cursor = @advance(ring, cursor) else return false
+    if cursor.at.slot == tail(ring) {
+      return cursor.ahead.slot == pivot(ring) and cursor.ahead.links.next == head(ring)
+    }
+  }
+
+  false
+}
+
 // Prepares to take out the slot that's ahead of the cursor. If that's the tail, there's nothing to
 // take out.
 pub inline fn Rings.removal(edit self, ring: Ring, cursor: Cursor) -> Removal? {
@@ -119,6 +138,7 @@ pub inline fn Rings.first(edit self, ring: Ring) -> Removal? { @removal(ring, tr
 pub fn Rings.end(edit self, ring: Ring) -> End? {
   pivot_node = try @node(pivot(ring))
   last = try @node(pivot_node.links.skip)
+  if last.slot != head(ring) and last.slot < @slots.layout.first_record_slot() { return none }
   if last.links.ring != ring or last.links.next != tail(ring) { return none }
   tail_node = try @node(tail(ring))
   second_last = try @node(tail_node.links.skip)
@@ -178,11 +198,7 @@ fn Rings.relink(edit self, ring: Ring, plan: RingPlan) {
 
 fn Rings.put_in_quarantine(edit self, strays: Strays) {
   for i, slot in strays.slots {
-    @slots.set_links(slot, Links {
-      next: strays.slots.get(i + 1) else slot,
-      skip: slot,
-      ring: quarantine,
-    })
+    @slots.set_quarantined(slot, strays.slots.get(i + 1) else slot)
   }
 
   slots = strays.slots.map(slot => Int(slot))

@@ -146,6 +146,12 @@ pub inline fn Slots.set_links(edit self, slot: Slot, links: Links) {
   @bytes.store_le32(at + 12, seal(@salt, slot, links))
 }
 
+pub fn Slots.set_quarantined(edit self, slot: Slot, next: Slot) {
+  require @has(slot)
+
+  @set_links(slot, Links { next, skip: slot, ring: quarantine })
+}
+
 // Each field goes through a different one-to-one function, so a change to any one of them changes
 // the seal. Unlike a CRC, it takes a few cycles, and it's as cheap to solve for the forward link.
 fn seal(salt: u32, slot: Slot, links: Links) -> u32 {

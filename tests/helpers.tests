@@ -19,6 +19,12 @@ pub fn letters(edit arena: Arena, list: Int) -> Text {
   found.utf8_lossy()
 }
 
+pub fn quarantined_letters(edit arena: Arena) -> Text {
+  var found = List<u8>()
+  arena.each_quarantined((_, record) => found.push(letter(record)))
+  found.utf8_lossy()
+}
+
 // Makes a list of each text's letters. They're added in turns, so the lists' slots are interleaved.
 pub fn arena_of(lists: [Str], spare: Size = 2) -> Arena {
   capacity = lists.sum(text => text.size) + spare

@@ -1,9 +1,9 @@
 // The lists, when nothing is damaged.
 
 import mending { Arena, Layout }
-import ./helpers { arena_of, letter, letters }
+import ./helpers { arena_of, full_round, letter, letters }
 
-type Step = append(Bool, u8) | remove_first(Bool)
+type Step = append(Bool, u8) | remove_first(Bool) | keep_even(Bool)
 
 test "two lists behave like plain ones that share five places" (steps: List<Step>) {
   var arena = Arena.new(Layout { lists: 2, capacity: 5, max_payload: 1 })
@@ -24,6 +24,10 @@ test "two lists behave like plain ones that share five places" (steps: List<Step
         expect removed == list.first()
         if list.size > 0 { _ = list.remove(0) }
       }
+      :keep_even(which) => {
+        arena.retain(Int(which), record => letter(record) % 2 == 0)
+        model[Int(which)].retain(byte => byte % 2 == 0)
+      }
     }
 
     for list in 0..2 {
@@ -31,6 +35,8 @@ test "two lists behave like plain ones that share five places" (steps: List<Step
       arena.each(list, record => found.push(letter(record)))
       expect found == model[list]
     }
+
+    expect full_round(edit arena) == []
   }
 }
 

@@ -1,7 +1,7 @@
 // Any single damaged field of a header is put back as it was.
 
 import mending { Arena, DamagedPayload, Field, Repair }
-import ./helpers { arena_of, field_of, forge, full_round, letters, overwrite, slot_size }
+import ./helpers { arena_of, field_of, forge, full_round, letter, letters, overwrite, slot_size }
 
 // Short rings are the hard ones, since a slot's neighbors on both sides are the same slots.
 const worlds: List<List<Text>> = [[""], ["a"], ["ab"], ["abc", ""], ["abcdef", "xy"]]
@@ -52,6 +52,7 @@ test "reading a list isn't disturbed by any one field" {
 fn add_and_remove(edit arena: Arena) {
   _ = arena.append(0, "n") catch e { panic("{e}") }
   _ = arena.remove_first(0, _ => {})
+  arena.retain(0, record => letter(record) % 2 == 1)
 }
 
 test "adding and removing aren't disturbed by any one field" {

@@ -3,7 +3,7 @@
 // With one list, the slots 0 to 5 are anchors, and "a" is in slot 6.
 
 import mending { Arena, Finding, Gap, Quarantine, Reason }
-import ./helpers { arena_of, forge, full_round, letters, wipe }
+import ./helpers { arena_of, forge, full_round, letter, letters, quarantined_letters, wipe }
 
 fn gap(after: Int?) -> Finding { :gap(Gap { list: 0, after }) }
 
@@ -77,4 +77,38 @@ test "slots that go back to what they once held don't bring removed records back
 
   arena.bytes()[13 * 28..19 * 28].copy_from(stale)
   expect letters(edit arena, 0) == "abfgh" and letters(edit arena, 1) == "ABFGH"
+}
+
+test "quarantined records can be read, and freed" {
+  var arena = with_two_repairs()
+  expect quarantined_letters(edit arena) == "defg"
+
+  arena.retain_quarantined((list, record) => list == 0 and letter(record) is 'd' | 'g')
+  expect quarantined_letters(edit arena) == "dg"
+  expect "jklm".bytes.map(byte => arena.append(0, [byte]) catch _ { -1 }) == [15, 16, 10, 11]
+  expect letters(edit arena, 0) == "abchijklm"
+  expect full_round(edit arena).size == 2
+}
+
+test "a run is read in its own order, and not in the order of its slots" {
+  var arena = arena_of(["--------"], spare: 1)
+  while arena.remove_first(0, _ => {}) {}
+  for _ in 0..5 {
+    _ = arena.append(0, "-")
+    _ = arena.remove_first(0, _ => {})
+  }
+
+  slots = "abcdefghi".bytes.map(byte => arena.append(0, [byte]) catch _ { -1 })
+  expect slots == [10, 11, 12, 13, 14, 6, 7, 8, 9]
+  forge(edit arena, 12, :forward_link, 7)
+  forge(edit arena, 7, :skip_link, 11)
+  expect quarantined_letters(edit arena) == "defg"
+}
+
+test "a record whose header is damaged in quarantine stays there" {
+  var arena = with_two_repairs()
+  _ = full_round(edit arena)
+  arena.bytes()[10 * 28..10 * 28 + 16].fill(0)
+  expect full_round(edit arena) == [quarantined(0, :cut_off, [10])]
+  expect quarantined_letters(edit arena) == "defg"
 }
