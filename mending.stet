@@ -40,6 +40,17 @@ AppendError is Shown {
   }
 }
 
+pub type OpenError = wrong_size | not_recognized
+
+OpenError is Shown {
+  fn text(self) -> Text {
+    match self {
+      :wrong_size => "the array isn't the size that the layout needs"
+      :not_recognized => "nothing in the array was written with this layout"
+    }
+  }
+}
+
 // The lists are numbered from 0, and share the array's slots.
 pub type Arena { rings: Rings, next_to_patrol: Slot = 0 }
 
@@ -48,6 +59,21 @@ pub fn Arena.new(layout: Layout) -> Arena {
   var rings = Rings { slots: Slots.new(layout, List.filled(layout.byte_size(), u8(0))) }
   rings.format()
   Arena { rings }
+}
+
+// Takes over an array that was saved, however damaged it is, so long as two linked headers are
+// left. Without those, it may well have another layout, and mending it would wreck it.
+pub fn Arena.open(layout: Layout, take bytes: List<u8>) -> Arena fails OpenError {
+  if bytes.size != layout.byte_size() { fail :wrong_size }
+  array = Slots.new(layout, bytes)
+  for slot in 0..layout.slot_count() {
+    links = array.sealed_links(slot) else continue
+    if links.next != slot and array.sealed_links(links.next) is not none {
+      return Arena { rings: Rings { slots: array } }
+    }
+  }
+
+  fail :not_recognized
 }
 
 pub fn Arena.layout(self) -> Layout { @rings.slots.layout }
@@ -190,6 +216,13 @@ pub fn Arena.patrol(edit self, count: Size) -> List<Finding> {
     @check_payload(slot)
   }
 
+  replace(edit @rings.findings, [])
+}
+
+// Checks and mends the whole array at once, and reports as the patrol does.
+pub fn Arena.mend(edit self) -> List<Finding> {
+  _ = @rings.mend()
+  for slot in 0..@layout().slot_count() { @check_payload(slot) }
   replace(edit @rings.findings, [])
 }
 

@@ -2,7 +2,7 @@
 // A healthy ring is one run, from its head to its tail. Nothing here changes the array, so every
 // vote is held on the evidence as it was found.
 
-import ./slots { Ring, Slot, Slots, head, pivot, tail }
+import ./slots { Links, Ring, Slot, Slots, head, pivot, tail }
 import ./vote { Position, SkipIndex, elect, unanimous_choice }
 
 pub data Run { ring: Ring, slots: List<Slot> }
@@ -101,13 +101,19 @@ fn Tally.join(edit self, ring: Ring, current: Slot, next: Slot) -> Bool {
 fn position_of(slots: Slots, slot: Slot) -> Position? {
   links = try slots.sealed_links(slot)
   if links.ring > slots.free_ring() { return none }
-  ring = u16(links.ring)
+  previous = previous_of(slots, slot, links)
+  Position { ring: u16(links.ring), two_back: links.skip, previous, current: slot }
+}
+
+fn previous_of(slots: Slots, slot: Slot, links: Links) -> Slot? {
   if slots.sealed_links(links.skip) is some(two_back)
       and slots.sealed_links(two_back.next)?.next == slot {
-    Position { ring, two_back: links.skip, previous: two_back.next, current: slot }
-  } else {
-    Position { ring, two_back: none, previous: none, current: slot }
+    return two_back.next
   }
+
+  // A damaged slot can't confirm that it comes before this one, so the next slot's word is taken.
+  previous = (try slots.sealed_links(links.next)).skip
+  if slots.sealed_links(previous) is none { previous } else { none }
 }
 
 // Puts each member in exactly one run, following `next` for as long as it leads to a member that

@@ -1,5 +1,5 @@
 import ./rings { Rings }
-import ./slots { Layout, Links }
+import ./slots { Layout }
 
 // The free ring has the head 3, the slots 6 to 15 in order, and the tail 4.
 fn healthy() -> Slots {

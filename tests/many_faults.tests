@@ -1,0 +1,175 @@
+// What has to hold however much is damaged. These tests know nothing of how the votes are counted.
+
+import mending { Arena, Field, Finding }
+import random
+import ./helpers { arena_of, forge, full_round, letter, letters, overwrite, slot_size, wipe }
+import ./helpers { quarantined_letters }
+
+fn is_subsequence(part: [u8], whole: [u8]) -> Bool {
+  var matched = 0
+  for byte in whole {
+    if part.get(matched) == byte { matched += 1 }
+  }
+
+  matched == part.size
+}
+
+fn count_slots(edit arena: Arena) -> Int {
+  var count = 0
+  for list in 0..arena.layout().lists {
+    arena.each(list, _ => { count += 1 })
+  }
+
+  arena.each_quarantined((_, _) => { count += 1 })
+  loop {
+    _ = arena.append(0, []) catch _ { return count }
+    count += 1
+  }
+}
+
+// For damage that spares the payloads. Each record must be in its own list, in order, or else have
+// been reported and be in quarantine.
+fn expect_no_harm(edit arena: Arena, texts: [Str]) {
+  first_reading = List.filled_by(texts.size, list => letters(edit arena, list))
+  findings = full_round(edit arena)
+  strays = quarantined_letters(edit arena)
+  for list, text in texts {
+    kept = letters(edit arena, list)
+    expect kept == first_reading[list] and is_subsequence(kept, text)
+    expect text.bytes.all(byte => (kept + strays).bytes.count(each => each == byte) == 1)
+  }
+
+  expect findings.sum(found => if found is :quarantined(run) { run.slots.size } else { 0 })
+    == strays.size
+  expect full_round(edit arena) == []
+}
+
+data Fault { slot: Int, field: Field, value: u32 }
+
+fn inflict(edit arena: Arena, fault: Fault, is_hidden: Bool) {
+  if is_hidden {
+    forge(edit arena, fault.slot, fault.field, fault.value)
+  } else {
+    overwrite(edit arena, fault.slot, fault.field, fault.value)
+  }
+}
+
+test "no two wrong links lose, repeat or reorder a record" {
+  set_time_limit(120s)
+  texts: List<Str> = ["abcdef"]
+  healthy = arena_of(texts, spare: 0)
+  slots: List<u32> = [0, 1, 2, 6, 7, 8, 9, 10, 11]
+  var faults = List<Fault>()
+  for slot in slots {
+    for field in [Field.forward_link, :skip_link] {
+      for value in slots { faults.push(Fault { slot, field, value }) }
+    }
+  }
+
+  first_is_hidden = each(false, true)
+  second_is_hidden = each(false, true)
+  for i, first in faults {
+    for second in faults[..i] {
+      var arena = copy healthy
+      inflict(edit arena, first, first_is_hidden)
+      inflict(edit arena, second, second_is_hidden)
+      expect_no_harm(edit arena, texts)
+    }
+  }
+}
+
+test "no number of stray writes to headers loses, repeats or reorders a record" (seed: u64) {
+  texts: List<Str> = ["abcdefghijklmnop", "ABCDEFG", "1"]
+  var rng = random.new(seed)
+  for _ in 0..20 {
+    var arena = arena_of(texts, spare: 4)
+    for _ in 0..rng.below(40) {
+      at = rng.below(40) * slot_size + rng.below(16)
+      arena.bytes()[at] = u8(rng.below(256))
+    }
+
+    expect_no_harm(edit arena, texts)
+  }
+}
+
+test "one burst of damage costs only the records that it touches" {
+  texts: List<Str> = ["abcdefghij", "ABCDE"]
+  healthy = arena_of(texts)
+  filler: u8 = each(0, 0xff)
+  slot_count = Int(healthy.layout().slot_count())
+  for first in 0..slot_count {
+    for count in 1..=slot_count - first {
+      var arena = copy healthy
+      wipe(edit arena, first, count, filler)
+      for list in 0..2 {
+        var untouched = "", original = copy healthy
+        original.each(list, record => if not first <= record.slot < first + count {
+          untouched.push_char(Char(letter(record)))
+        })
+
+        expect letters(edit arena, list).replace("?", "") == untouched
+      }
+    }
+  }
+}
+
+// With sealed headers, the damage gets past the checksums and reaches the votes.
+fn scramble(edit arena: Arena, edit rng: random.Rng) {
+  slot_count = Int(arena.layout().slot_count())
+  for _ in 0..rng.below(1 << rng.below(7)) + 1 {
+    slot = rng.below(slot_count)
+    match rng.below(8) {
+      0 => wipe(edit arena, slot, 1, u8(rng.below(2) * 255))
+      1 => arena.bytes()[slot * slot_size + rng.below(slot_size)] = u8(rng.below(256))
+      2 => forge(edit arena, slot, :identity, u32(rng.below(4)))
+      3 => overwrite(edit arena, slot, Field.all[rng.below(4)], u32(rng.below(slot_count + 1)))
+      else => forge(edit arena, slot, Field.all[rng.below(2)], u32(rng.below(slot_count + 1)))
+    }
+  }
+}
+
+test "every call works whatever the bytes are, and no slot is ever leaked" (seed: u64) {
+  var rng = random.new(seed)
+  for _ in 0..20 {
+    var arena = arena_of(["abcde", "xy"])
+    for _ in 0..6 {
+      scramble(edit arena, edit rng)
+      list = rng.below(2)
+      match rng.below(6) {
+        0 => _ = arena.append(list, ["m", "M"][list]) catch :full { 0 }
+        1 => _ = arena.remove_first(list, _ => {})
+        2 => arena.retain(list, record => record.slot % 2 == 0)
+        3 => arena.retain_quarantined((_, _) => false)
+        4 => _ = arena.patrol(3)
+        else => {
+          var seen = Set<Int>()
+          arena.each(list, record => {
+            expect not seen.has(record.slot) and ["abcdem?", "xyM?"][list].has(letter(record))
+            seen.add(record.slot)
+          })
+        }
+      }
+    }
+
+    _ = arena.mend()
+    mended = copy arena.bytes()
+    expect full_round(edit arena).all(found => found is :damaged_payload(_))
+    expect arena.bytes() == mended and count_slots(edit arena) == 9
+  }
+}
+
+// Noise can have links that agree, so a list may have a record, but never one that's called intact.
+fn expect_no_record_in(noise: [u8]) {
+  var arena = arena_of(["abc", "x"])
+  for i, edit byte in arena.bytes() { byte = noise[i % noise.size] }
+  for list in 0..2 { expect letters(edit arena, list).replace("?", "") == "" }
+  expect count_slots(edit arena) == 6
+}
+
+test "no record is found in noise" (first: u8, rest: List<u8>) {
+  expect_no_record_in([first] + rest)
+}
+
+test "no record is found in noise whose links agree" {
+  expect_no_record_in([9, 0, 0, 0, 0, 0, 0, 0])
+}

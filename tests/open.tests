@@ -1,0 +1,39 @@
+import mending { Arena, DamagedPayload, Layout, Repair }
+import ./helpers { arena_of, letters, overwrite, wipe }
+
+test "a saved array opens as it was" {
+  saved = arena_of(["abc", "xy"])
+  var arena = Arena.open(saved.layout(), copy saved.bytes())
+  expect letters(edit arena, 0) == "abc" and letters(edit arena, 1) == "xy"
+  expect arena.mend() == [] and arena.bytes() == saved.bytes()
+}
+
+test "a damaged array opens, and can be mended in one call" {
+  var saved = arena_of(["abc"])
+  overwrite(edit saved, 6, :forward_link, 8)
+  saved.bytes()[8 * 28 + 24] = 'x'
+
+  var arena = Arena.open(saved.layout(), copy saved.bytes())
+  expect arena.mend() == [
+    :repaired(Repair { list: 0, slot: 6, field: :forward_link }),
+    :damaged_payload(DamagedPayload { list: 0, slot: 8 }),
+  ]
+}
+
+test "two linked headers are enough to open an array" {
+  var saved = arena_of(["abc"], spare: 0)
+  wipe(edit saved, 0, 7)
+  var arena = Arena.open(saved.layout(), copy saved.bytes())
+  expect letters(edit arena, 0) == "bc"
+
+  wipe(edit saved, 7, 1)
+  expect Arena.open(saved.layout(), copy saved.bytes()) fails :not_recognized
+}
+
+test "an array isn't opened with another layout, even one of the same size" {
+  layout = Layout { lists: 1, capacity: 8, max_payload: 4 }
+  bytes = copy Arena.new(layout).bytes()
+  expect Arena.open(Layout { ..layout, capacity: 9 }, bytes) fails :wrong_size
+  expect Arena.open(Layout { ..layout, lists: 2, capacity: 5 }, bytes) fails :not_recognized
+  expect Arena.open(Layout { ..layout, capacity: 1, max_payload: 32 }, bytes) fails :not_recognized
+}
