@@ -1,0 +1,98 @@
+// Runs a long experiment's worth of records through the package, checks what comes back, and prints
+// how long each part took.
+import mending { Arena, Finding, Layout }
+import random
+
+const count = 1_000_000
+const layout = Layout { lists: 4, capacity: count, max_payload: 40 }
+
+fn check(is_right: Bool, what: Str) {
+  if not is_right { panic("{what}") }
+}
+
+fn timed<E>(name: Str, operations: Int, work: fn() fails E) fails E {
+  start = Clock.monotonic()
+  work()
+  taken = Clock.monotonic() - start
+  Console.print("{name.pad_end(44)}{taken.ms()} ms, {taken.micros() * 1000 / operations} ns each")
+}
+
+// Each payload begins with its number, and goes to the lists in turn. Returns how many are intact.
+fn read_all(edit arena: Arena) -> Int {
+  var intact = 0
+  for list in 0..layout.lists {
+    var last = -1
+    arena.each(list, record => if record.payload is :intact(bytes) {
+      number = Int(bytes.load_le32(0))
+      check(number > last and number % layout.lists == list, "a record is out of place")
+      last = number
+      intact += 1
+    })
+  }
+
+  intact
+}
+
+fn patrol_once_around(edit arena: Arena) -> List<Finding> {
+  var findings = List<Finding>()
+  for _ in 0..layout.slot_count() by 4 { findings.append(arena.patrol(4)) }
+  findings
+}
+
+// Calls `damage` with one header in every 101, so that each list gets its share.
+fn damage_headers(edit arena: Arena, damage: fn(edit [u8])) {
+  for slot in 100..count by 101 {
+    at = slot * layout.slot_size()
+    damage(edit arena.bytes()[at..at + 16])
+  }
+}
+
+fn main() {
+  var arena = Arena.new(layout), rng = random.new(1), payload = [u8(7); 40]
+  timed(
+    "append",
+    count,
+    () => for number in 0..count {
+      payload.store_le32(0, u32(number))
+      _ = arena.append(number % layout.lists, payload)
+    },
+  )
+
+  healthy = copy arena.bytes()
+  timed("read", count, () => check(read_all(edit arena) == count, "a record is missing"))
+  timed("patrol", count, () => check(patrol_once_around(edit arena) == [], "a false alarm"))
+  timed("mend, with no damage", count, () => check(arena.mend() == [], "a false alarm"))
+
+  damage_headers(edit arena, (edit header) => { header[rng.below(16)] ^= 1 << rng.below(8) })
+  timed("patrol, with a bit flipped in 1% of headers", count, () => {
+    _ = patrol_once_around(edit arena)
+  })
+
+  check(arena.bytes() == healthy, "a flipped bit wasn't repaired")
+
+  damage_headers(edit arena, (edit header) => header.fill(0))
+  timed("read, with 1% of headers wiped", count, () => {
+    check(read_all(edit arena) == count, "a record is missing")
+  })
+
+  check(arena.bytes() == healthy, "a wiped header wasn't rebuilt")
+
+  burst = 1024 * layout.slot_size()
+  arena.bytes()[100 * burst..101 * burst].fill(0xff)
+  timed("read, with 1,024 slots in a row wiped", count, () => {
+    check(read_all(edit arena) == count - 1024, "a burst cost more than it touched")
+  })
+
+  timed(
+    "remove",
+    count,
+    () => for list in 0..layout.lists {
+      while arena.remove_first(list, _ => {}) {}
+    },
+  )
+
+  for edit byte in arena.bytes() { byte = u8(rng.below(256)) }
+  timed("read, with every byte random", count, () => {
+    check(read_all(edit arena) == 0, "a record was found in noise")
+  })
+}
