@@ -13,10 +13,17 @@ pub data Election { runs: List<Run>, disputed: Set<Slot> }
 // The marks have an item for each slot.
 type Tally { marks: List<Mark>, disputed: Set<Slot> = Set() }
 
-type Mark { ring: Ring? = none, previous: Slot? = none, next: Slot? = none }
+// `is_certain` says that the vote by which `previous` elected this slot was unanimous.
+type Mark {
+  ring: Ring? = none,
+  previous: Slot? = none,
+  is_certain: Bool = false,
+  next: Slot? = none,
+}
 
 pub fn find_runs(slots: Slots) -> Election {
   layout = slots.layout
+  skips = SkipIndex(slots)
   var tally = Tally { marks: List.filled(layout.slot_count(), Mark {}) }
 
   // What's beyond doubt is settled first, so that no split vote can take it for another ring.
@@ -26,21 +33,18 @@ pub fn find_runs(slots: Slots) -> Election {
     tally.marks[head(ring)].ring = ring
     tally.marks[tail(ring)].ring = ring
     start = Position { ring, two_back: tail(ring), previous: pivot(ring), current: head(ring) }
-    ends.push(tally.extend(start, position => {
-      if unanimous_choice(slots, position) is some(next) { :elected(next) } else { :no_majority }
-    }))
+    ends.push(tally.extend(slots, skips, start, accepts_split_votes: false))
   }
 
-  skips = SkipIndex(slots)
   for end in ends {
-    _ = tally.extend(end, position => elect(slots, skips, position))
+    _ = tally.extend(slots, skips, end, accepts_split_votes: true)
   }
 
   // Any sealed slot that no head leads to may begin a run that was cut off.
   for slot in layout.first_record_slot()..layout.slot_count() {
     if tally.marks[slot].ring is none and position_of(slots, slot) is some(start) {
       tally.marks[slot].ring = start.ring
-      _ = tally.extend(start, position => elect(slots, skips, position))
+      _ = tally.extend(slots, skips, start, accepts_split_votes: true)
     }
   }
 
@@ -55,10 +59,12 @@ pub fn find_runs(slots: Slots) -> Election {
 }
 
 // Holds votes from `start` on, until one fails or the run joins another. Returns where it stopped.
-inline fn Tally.extend(
+fn Tally.extend(
   edit self,
+  slots: Slots,
+  skips: SkipIndex,
   start: Position,
-  hold_vote: fn(Position) -> vote.Verdict,
+  accepts_split_votes: Bool,
 ) -> Position {
   var position = start
 
@@ -67,33 +73,43 @@ inline fn Tally.extend(
     Position { ring, previous, current, .. } = position
     if current == tail(ring) or @marks[current].next is not none { break }
 
-    match hold_vote(position) {
-      :elected(next) => {
-        if not @join(ring, current, next) { break }
-        position = Position { ring, two_back: previous, previous: current, current: next }
-      }
-      :tied(rivals) => {
-        @disputed.extend(rivals)
-        break
-      }
-      :no_majority => break
-    }
+    unanimous = unanimous_choice(slots, position)
+    if unanimous is none and not accepts_split_votes { break }
+    next = unanimous else @hold_vote(slots, skips, position) else break
+    if not @join(ring, current, next, is_certain: unanimous is not none) { break }
+    position = Position { ring, two_back: previous, previous: current, current: next }
   }
 
   position
 }
 
+fn Tally.hold_vote(edit self, slots: Slots, skips: SkipIndex, position: Position) -> Slot? {
+  match elect(slots, skips, position) {
+    :elected(next) => next
+    :no_majority => none
+    :tied(rivals) => {
+      @disputed.extend(rivals)
+      none
+    }
+  }
+}
+
 // Returns false if `next` already has a place.
-fn Tally.join(edit self, ring: Ring, current: Slot, next: Slot) -> Bool {
+fn Tally.join(edit self, ring: Ring, current: Slot, next: Slot, is_certain: Bool) -> Bool {
   mark = @marks[next]
   if mark.previous is some(rival) {
-    @disputed.extend([rival, current])
+    // Two slots that elect the same successor are two repairs, so the earlier one is undone.
+    if not mark.is_certain {
+      @marks[rival].next = none
+      @disputed.extend([rival, current])
+    }
+
     return false
   }
 
   if mark.ring is some(other) and other != ring { return false }
   @marks[current].next = next
-  @marks[next] = Mark { ..mark, ring, previous: current }
+  @marks[next] = Mark { ..mark, ring, previous: current, is_certain }
   true
 }
 

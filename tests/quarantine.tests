@@ -26,6 +26,16 @@ test "when two repairs are supported, neither is made" {
   expect letters(edit arena, 0) == "abchi" and full_round(edit arena) == []
 }
 
+test "when a record may or may not have been taken out, neither repair is made" {
+  var arena = arena_of(["abcdefg"])
+
+  // "c" and "e" agree that "d" is gone, but "d" and "f" say that it's still there.
+  forge(edit arena, 8, :forward_link, 10)
+  forge(edit arena, 10, :skip_link, 7)
+  expect full_round(edit arena) == [gap(8), quarantined(0, :ambiguous, [9])]
+  expect letters(edit arena, 0) == "abcefg"
+}
+
 test "a list goes on growing after a quarantine, but not into the quarantined slots" {
   var arena = with_two_repairs()
   _ = full_round(edit arena)
