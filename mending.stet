@@ -2,6 +2,9 @@
 
 pub module
 
+// Every index and sum in the package has to be proved safe, whatever the bytes contain.
+must only panic explicitly
+
 import ./findings
 import ./rings { End, Removal, Rings }
 import ./runs { group_into_runs }
@@ -52,7 +55,7 @@ OpenError is Shown {
 }
 
 // The lists are numbered from 0, and share the array's slots.
-pub type Arena { rings: Rings, next_to_patrol: Slot = 0 }
+pub type Arena { rings: Rings, next_to_patrol: Slot = 0 } where rings.slots.has(next_to_patrol)
 
 // Allocates the array, with every list empty.
 pub fn Arena.new(layout: Layout) -> Arena {
@@ -130,9 +133,17 @@ pub fn Arena.each<E>(edit self, list: Int, visit: fn(Record) fails E) fails E {
   }
 
   // The witnesses disagree. They agreed on each record so far, so those are still the list's first.
+  for position, slot in @mended_records(ring) {
+    if position >= visited { visit(@record(ring, slot)) }
+  }
+}
+
+fn Arena.mended_records(edit self, ring: Ring) -> List<Slot> {
+  require ring <= @layout().lists
+  claim @layout().has_all(result)
+
   plan = @rings.mend()
-  records = plan.records(@rings.slots, ring)
-  for i in visited..records.size { visit(@record(ring, records[i])) }
+  plan.rings[ring].records(@layout())
 }
 
 // Removes the records of a list for which `keep` returns false.
@@ -182,13 +193,15 @@ pub fn Arena.retain_quarantined(edit self, keep: fn(Int?, Record) -> Bool) {
 }
 
 fn Arena.quarantined_slots(edit self) -> List<Slot> {
+  claim @layout().has_all(result)
+
   _ = @rings.mend()
   array = @rings.slots
   count = array.layout.slot_count()
   is_member = List.filled_by(count, slot => array.is_quarantined(u32(slot)))
   next = List.filled_by(count, slot => {
     target = array.links(u32(slot)).next
-    if target != slot and array.has(target) { some(target) } else { none }
+    if target != slot { some(target) } else { none }
   })
 
   group_into_runs(is_member, next).flat_map(run => copy run)
@@ -208,6 +221,9 @@ inline fn Arena.visit_quarantined<T, E>(self, slot: Slot, visit: fn(Int?, Record
 //
 // Returns what it found, along with whatever other calls have mended since the last patrol.
 pub fn Arena.patrol(edit self, count: Size) -> List<Finding> {
+  claim terminates
+  claim never panics
+
   slot_count = @layout().slot_count()
   for _ in 0..min(count, slot_count) {
     slot = @next_to_patrol
@@ -221,12 +237,17 @@ pub fn Arena.patrol(edit self, count: Size) -> List<Finding> {
 
 // Checks and mends the whole array at once, and reports as the patrol does.
 pub fn Arena.mend(edit self) -> List<Finding> {
+  claim terminates
+  claim never panics
+
   _ = @rings.mend()
   for slot in 0..@layout().slot_count() { @check_payload(slot) }
   replace(edit @rings.findings, [])
 }
 
 fn Arena.check_payload(edit self, slot: Slot) {
+  require @rings.slots.has(slot)
+
   if slot < @layout().first_record_slot() { return }
   list = @rings.slots.list_of(@rings.slots.links(slot).ring) else return
   if @record(u16(list), slot).payload is :damaged(_) {
@@ -235,6 +256,8 @@ fn Arena.check_payload(edit self, slot: Slot) {
 }
 
 inline fn Arena.record(self, ring: Ring, slot: Slot) -> Record {
+  require @rings.slots.has(slot)
+
   if @rings.slots.body(slot) is some(body) and body.owner == ring {
     Record { slot, payload: :intact(body.payload) }
   } else {

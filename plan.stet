@@ -5,7 +5,7 @@
 
 import ./findings { Reason }
 import ./runs { Election, find_runs }
-import ./slots { Ring, Slot, Slots, head, pivot, tail }
+import ./slots { Layout, Ring, Slot, Slots, head, pivot, tail }
 
 // The first stretch begins with the ring's head, and the last ends with its tail and its pivot.
 // There's a gap between each stretch and the next.
@@ -18,43 +18,90 @@ pub data Strays { list: Int?, reason: Reason, slots: List<Slot> }
 // quarantine already.
 pub data Plan { rings: List<RingPlan>, strays: List<Strays> }
 
-// Returns the slots of a ring in order, without its anchors.
-pub fn Plan.records(self, slots: Slots, ring: Ring) -> List<Slot> {
-  first_record = slots.layout.first_record_slot()
-  @rings[ring].stretches.flat_map(stretch => stretch.filter(slot => slot >= first_record))
+pub spec fn RingPlan.fits(self, layout: Layout) -> Bool {
+  every stretch in @stretches { layout.has_all(stretch) }
+}
+
+pub spec fn Plan.fits(self, layout: Layout) -> Bool {
+  @rings.size == layout.lists + 1
+    and (every ring in @rings { ring.fits(layout) })
+    and every strays in @strays { layout.has_all(strays.slots) }
+}
+
+// Returns the ring's slots in order, without its anchors.
+pub fn RingPlan.records(self, layout: Layout) -> List<Slot> {
+  proved require @fits(layout)
+  claim layout.has_all(result)
+
+  var records = List<Slot>()
+  for stretch in @stretches {
+    for slot in stretch {
+      if slot >= layout.first_record_slot() { records.push(slot) }
+    }
+  }
+
+  records
 }
 
 // A run that was left out of its ring, or a slot that's in no run.
 data Leftover { ring: Ring?, reason: Reason, slots: List<Slot> }
 
 pub fn make_plan(slots: Slots) -> Plan {
+  claim result.fits(slots.layout)
+
   layout = slots.layout
   Election { runs, disputed } = find_runs(slots)
 
   var is_in_run = List.filled(layout.slot_count(), false)
   var runs_by_ring = List.filled(layout.lists + 1, List<List<Slot>>())
   for run in take runs {
+    invariant is_in_run.size == layout.slot_count() and runs_by_ring.size == layout.lists + 1
+    invariant every pieces in runs_by_ring {
+      every piece in pieces { layout.has_all(piece) }
+    }
+
     for slot in run.slots { is_in_run[slot] = true }
     runs_by_ring[run.ring].push(run.slots)
   }
 
   var rings = List<RingPlan>(), leftovers = List<Leftover>()
   for number, pieces in take runs_by_ring {
+    invariant rings.size == number and every ring in rings { ring.fits(layout) }
+    invariant every leftover in leftovers { layout.has_all(leftover.slots) }
+
     rings.push(assemble(slots, u16(number), pieces, disputed, edit leftovers))
   }
 
   for slot in layout.first_record_slot()..layout.slot_count() {
+    invariant every leftover in leftovers { layout.has_all(leftover.slots) }
+
     if is_in_run[slot] or slots.is_quarantined(slot) { continue }
     reason: Reason = if disputed.has(slot) { :ambiguous } else { :cut_off }
     leftovers.push(Leftover { ring: none, reason, slots: [slot] })
   }
 
-  // The order of free slots means nothing, so any that were left out go straight back in.
-  var strays = List<Strays>(), reclaimed = List<Slot>()
+  free = slots.free_ring()
+  (strays, vacant) = sort_out(slots, leftovers)
+  rings[free] = with_more_free_slots(slots, rings[free], vacant)
+  Plan { rings, strays }
+}
+
+// Separates the leftover records from the slots that are only vacant.
+fn sort_out(slots: Slots, leftovers: [Leftover]) -> (List<Strays>, List<Slot>) {
+  proved require every leftover in leftovers { slots.layout.has_all(leftover.slots) }
+  claim every strays in result.0 { slots.layout.has_all(strays.slots) }
+  claim slots.layout.has_all(result.1)
+
+  var strays = List<Strays>(), vacant = List<Slot>()
   for leftover in leftovers {
+    invariant every each in strays { slots.layout.has_all(each.slots) }
+    invariant slots.layout.has_all(vacant)
+
     var records = List<Slot>()
     for slot in leftover.slots {
-      if is_vacant(slots, slot, leftover.ring) { reclaimed.push(slot) } else { records.push(slot) }
+      invariant slots.layout.has_all(vacant) and slots.layout.has_all(records)
+
+      if is_vacant(slots, slot, leftover.ring) { vacant.push(slot) } else { records.push(slot) }
     }
 
     first = records.first() else continue
@@ -63,12 +110,20 @@ pub fn make_plan(slots: Slots) -> Plan {
     strays.push(Strays { list, reason: leftover.reason, slots: records })
   }
 
+  (strays, vacant)
+}
+
+// The order of free slots means nothing, so their ring has no gaps, and can take any more.
+fn with_more_free_slots(slots: Slots, plan: RingPlan, more: [Slot]) -> RingPlan {
+  proved require plan.fits(slots.layout) and slots.layout.has_all(more)
+  claim result.fits(slots.layout)
+
   free = slots.free_ring()
-  var free_slots = List<Slot>()
-  for stretch in rings[free].stretches { free_slots.extend(stretch) }
-  free_slots.retain(slot => slot != tail(free) and slot != pivot(free))
-  rings[free] = RingPlan { stretches: [free_slots + reclaimed + [tail(free), pivot(free)]] }
-  Plan { rings, strays }
+  var order: List<Slot> = [head(free)]
+  order.append(plan.records(slots.layout))
+  order.extend(more)
+  order.extend([tail(free), pivot(free)])
+  RingPlan { stretches: [order] }
 }
 
 // Puts a ring's runs in order, and adds those that it can't place to `leftovers`.
@@ -79,6 +134,12 @@ fn assemble(
   disputed: Set<Slot>,
   edit leftovers: List<Leftover>,
 ) -> RingPlan {
+  proved require ring <= slots.layout.lists
+  proved require every piece in pieces { slots.layout.has_all(piece) }
+  proved require every leftover in leftovers { slots.layout.has_all(leftover.slots) }
+  claim result.fits(slots.layout)
+  claim every leftover in leftovers { slots.layout.has_all(leftover.slots) }
+
   has_dispute = pieces.any(piece => piece.any(slot => disputed.has(slot)))
   var front = List<Slot>(), middles = List<List<Slot>>(), back = List<Slot>()
   for piece in take pieces {

@@ -14,6 +14,10 @@ pub data Node { slot: Slot, links: Links }
 // here.
 pub data Cursor { at: Node, ahead: Node }
 
+pub spec fn Cursor.is_in(self, slots: Slots) -> Bool {
+  slots.has(@at.slot) and slots.has(@ahead.slot)
+}
+
 // A record or a free slot, and the neighbors whose links change if it's taken out.
 pub data Removal { previous: Node, target: Node, next: Node, after_next: Node }
 
@@ -47,6 +51,8 @@ pub inline fn Rings.node(edit self, slot: u32) -> Node? {
 }
 
 fn Rings.restore(edit self, slot: u32) -> Links? {
+  claim if result is not none { @slots.has(slot) }
+
   hint.no_inline()
 
   if not @slots.has(slot) { return none }
@@ -95,6 +101,8 @@ inline fn Rings.follow(edit self, previous: Slot, node: Node) -> Node? {
 
 // Returns a cursor at the ring's head.
 pub fn Rings.start(edit self, ring: Ring) -> Cursor? {
+  claim if result is some(cursor) { cursor.is_in(@slots) }
+
   at = try @node(head(ring))
   if at.links.ring != ring or at.links.skip != tail(ring) { return none }
   Cursor { at, ahead: try @follow(pivot(ring), at) }
@@ -108,6 +116,8 @@ pub inline fn Rings.advance(edit self, ring: Ring, cursor: Cursor) -> Cursor? {
 
 // Reads a cursor's slots again, after their links have changed.
 pub fn Rings.cursor_at(edit self, slot: Slot) -> Cursor? {
+  claim if result is some(cursor) { cursor.is_in(@slots) }
+
   at = try @node(slot)
   Cursor { at, ahead: try @node(at.links.next) }
 }
@@ -136,6 +146,10 @@ pub inline fn Rings.removal(edit self, ring: Ring, cursor: Cursor) -> Removal? {
 pub inline fn Rings.first(edit self, ring: Ring) -> Removal? { @removal(ring, try @start(ring)) }
 
 pub fn Rings.end(edit self, ring: Ring) -> End? {
+  claim if result is some(end) {
+    @slots.has(end.last.slot) and @slots.has(end.tail.slot) and @slots.has(end.pivot.slot)
+  }
+
   pivot_node = try @node(pivot(ring))
   last = try @node(pivot_node.links.skip)
   if last.slot != head(ring) and last.slot < @slots.layout.first_record_slot() { return none }
@@ -147,6 +161,10 @@ pub fn Rings.end(edit self, ring: Ring) -> End? {
 }
 
 pub inline fn Rings.unlink(edit self, removal: Removal) {
+  require @slots.has(removal.previous.slot),
+    @slots.has(removal.next.slot),
+    @slots.has(removal.after_next.slot)
+
   Removal { previous, target, next, after_next } = removal
   @slots.set_links(previous.slot, Links { ..previous.links, next: next.slot })
   @slots.set_links(next.slot, Links { ..next.links, skip: target.links.skip })
@@ -154,6 +172,11 @@ pub inline fn Rings.unlink(edit self, removal: Removal) {
 }
 
 pub inline fn Rings.push(edit self, end: End, slot: Slot) {
+  require @slots.has(slot),
+    @slots.has(end.last.slot),
+    @slots.has(end.tail.slot),
+    @slots.has(end.pivot.slot)
+
   @slots.set_links(slot, Links { ..end.last.links, skip: end.second_last })
   @slots.set_links(end.last.slot, Links { ..end.last.links, next: slot })
   @slots.set_links(end.tail.slot, Links { ..end.tail.links, skip: end.last.slot })
@@ -162,6 +185,8 @@ pub inline fn Rings.push(edit self, end: End, slot: Slot) {
 
 // Makes every ring sound, whatever the bytes were, and returns the plan that it followed.
 pub fn Rings.mend(edit self) -> Plan {
+  claim result.fits(@slots.layout)
+
   hint.no_inline()
 
   plan = make_plan(@slots)
@@ -171,6 +196,8 @@ pub fn Rings.mend(edit self) -> Plan {
 }
 
 fn Rings.relink(edit self, ring: Ring, plan: RingPlan) {
+  proved require plan.fits(@slots.layout)
+
   var two_back = tail(ring), previous = pivot(ring)
   for number, stretch in plan.stretches {
     after_gap = plan.stretches.get(number + 1)?.first()
@@ -197,6 +224,8 @@ fn Rings.relink(edit self, ring: Ring, plan: RingPlan) {
 }
 
 fn Rings.put_in_quarantine(edit self, strays: Strays) {
+  proved require @slots.layout.has_all(strays.slots)
+
   for i, slot in strays.slots {
     @slots.set_quarantined(slot, strays.slots.get(i + 1) else slot)
   }

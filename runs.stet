@@ -21,7 +21,18 @@ type Mark {
   next: Slot? = none,
 }
 
+spec fn Tally.fits(self, slots: Slots) -> Bool {
+  @marks.size == slots.layout.slot_count() and every mark in @marks {
+    (if mark.ring is some(ring) { ring <= slots.layout.lists })
+      and if mark.previous is some(previous) { slots.has(previous) }
+  }
+}
+
 pub fn find_runs(slots: Slots) -> Election {
+  claim every run in result.runs {
+    run.ring <= slots.layout.lists and slots.layout.has_all(run.slots)
+  }
+
   layout = slots.layout
   skips = SkipIndex(slots)
   var tally = Tally { marks: List.filled(layout.slot_count(), Mark {}) }
@@ -66,6 +77,9 @@ fn Tally.extend(
   start: Position,
   accepts_split_votes: Bool,
 ) -> Position {
+  proved require @fits(slots) and start.fits(slots)
+  claim @fits(slots) and result.fits(slots)
+
   var position = start
 
   // Each pass claims a slot that no other has, so the slots run out before this range does.
@@ -84,6 +98,9 @@ fn Tally.extend(
 }
 
 fn Tally.hold_vote(edit self, slots: Slots, skips: SkipIndex, position: Position) -> Slot? {
+  proved require position.fits(slots)
+  claim if result is some(next) { slots.has(next) }
+
   match elect(slots, skips, position) {
     :elected(next) => next
     :no_majority => none
@@ -96,6 +113,9 @@ fn Tally.hold_vote(edit self, slots: Slots, skips: SkipIndex, position: Position
 
 // Returns false if `next` already has a place.
 fn Tally.join(edit self, ring: Ring, current: Slot, next: Slot, is_certain: Bool) -> Bool {
+  proved require current < @marks.size and next < @marks.size
+  proved require if @marks[next].previous is some(rival) { rival < @marks.size }
+
   mark = @marks[next]
   if mark.previous is some(rival) {
     // Two slots that elect the same successor are two repairs, so the earlier one is undone.
@@ -135,28 +155,55 @@ fn previous_of(slots: Slots, slot: Slot, links: Links) -> Slot? {
 // Puts each member in exactly one run, following `next` for as long as it leads to a member that
 // isn't in one yet.
 pub fn group_into_runs(is_member: [Bool], next: [Slot?]) -> List<List<Slot>> {
-  require is_member.size == next.size
+  require is_member.size == next.size < 1 << 32
+  claim every run in result { run.size > 0 and are_all_in(run, is_member) }
 
   var is_left = copy is_member, is_first = copy is_member
   for slot, target in next {
-    if is_left[slot] and target is some(follower) { is_first[follower] = false }
+    if is_member[slot] and target is some(follower) and follower < next.size {
+      is_first[follower] = false
+    }
   }
 
   // Whatever the first pass leaves is in a cycle, which the second cuts at its lowest slot.
   var runs = List<List<Slot>>()
-  for cuts_cycles in [false, true] {
-    for first in 0..next.size {
-      if not is_left[first] or not (is_first[first] or cuts_cycles) { continue }
-      var run = List<Slot>(), slot = u32(first)
-      while is_left[slot] {
-        is_left[slot] = false
-        run.push(slot)
-        slot = next[slot] else break
-      }
+  for step in 0..2 * next.size {
+    invariant is_left.size == next.size
+    invariant every slot in 0..next.size {
+      if is_left[slot] { is_member[slot] }
+    }
 
-      runs.push(run)
+    invariant every run in runs { run.size > 0 and are_all_in(run, is_member) }
+
+    first = step % next.size
+    if is_left[first] and (is_first[first] or step >= next.size) {
+      runs.push(take_run(u32(first), next, edit is_left))
     }
   }
 
   runs
+}
+
+fn take_run(first: Slot, next: [Slot?], edit is_left: [Bool]) -> List<Slot> {
+  require is_left.size == next.size
+  claim if first < next.size and (old is_left)[first] { result.size > 0 }
+  claim are_all_in(result, old is_left)
+  claim every slot in 0..next.size {
+    if is_left[slot] { (old is_left)[slot] }
+  }
+
+  var run = List<Slot>(), slot = first
+  while slot < next.size and is_left[slot] {
+    decreases is_left.count(left => left)
+
+    is_left[slot] = false
+    run.push(slot)
+    slot = next[slot] else break
+  }
+
+  run
+}
+
+spec fn are_all_in(slots: [Slot], is_member: [Bool]) -> Bool {
+  every slot in slots { slot < is_member.size and is_member[slot] }
 }

@@ -46,6 +46,10 @@ pub fn Layout.first_record_slot(self) -> Slot { u32(3 * (@lists + 1)) }
 
 pub fn Layout.slot_count(self) -> Slot { u32(3 * (@lists + 1) + @capacity) }
 
+pub spec fn Layout.has_all(self, slots: [Slot]) -> Bool {
+  every slot in slots { slot < @slot_count() }
+}
+
 pub fn Layout.slot_size(self) -> Size { payload_offset + @max_payload }
 
 pub fn Layout.byte_size(self) -> Size { Int(@slot_count()) * @slot_size() }

@@ -14,6 +14,10 @@ import ./slots { Ring, Slot, Slots }
 // the slots before the current one may be unknown.
 pub data Position { ring: Ring, two_back: Slot?, previous: Slot?, current: Slot }
 
+pub spec fn Position.fits(self, slots: Slots) -> Bool {
+  @ring <= slots.layout.lists and slots.has(@current)
+}
+
 pub type Votes = Int where 0 <= it <= 3
 
 pub data Candidate { slot: Slot, votes: Votes }
@@ -24,6 +28,10 @@ const majority = 2
 
 // Each slot must be in `candidates` only once.
 pub fn decide(candidates: [Candidate]) -> Verdict {
+  claim if result is :elected(winner) {
+    any candidate in candidates { candidate.slot == winner }
+  }
+
   var most: Votes = majority
   for candidate in candidates { most = max(most, candidate.votes) }
 
@@ -49,6 +57,7 @@ pub fn unanimous_choice(slots: Slots, position: Position) -> Slot? {
 
 pub fn elect(slots: Slots, skips: SkipIndex, position: Position) -> Verdict {
   require slots.has(position.current)
+  claim if result is :elected(next) { slots.has(next) }
 
   if unanimous_choice(slots, position) is some(next) { return :elected(next) }
 
