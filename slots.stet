@@ -159,11 +159,16 @@ pub fn Slots.set_quarantined(edit self, slot: Slot, next: Slot) {
 // Each field goes through a different one-to-one function, so a change to any one of them changes
 // the seal. Unlike a CRC, it takes a few cycles, and it's as cheap to solve for the forward link.
 fn seal(salt: u32, slot: Slot, links: Links) -> u32 {
-  scramble(links.next)
-    ^ (links.skip *% 0x85eb_ca6b).rotate_left(11)
-    ^ (links.ring *% 0xc2b2_ae35).rotate_left(19)
-    ^ (slot *% 0x27d4_eb2f).rotate_left(27)
-    ^ salt
+  blend(
+    scramble(links.next),
+    links.skip *% 0x85eb_ca6b,
+    links.ring *% 0xc2b2_ae35,
+    (slot *% 0x27d4_eb2f) ^ salt,
+  )
+}
+
+fn blend(next: u32, skip: u32, ring: u32, place: u32) -> u32 {
+  next ^ skip.rotate_left(11) ^ ring.rotate_left(19) ^ place.rotate_left(27)
 }
 
 fn scramble(next: u32) -> u32 { next *% 0x9e37_79b1 }
@@ -200,4 +205,65 @@ pub inline fn Slots.set_body(edit self, slot: Slot, owner: Ring, payload: [u8]) 
   @bytes.store_le16(at + 22, u16(payload.size))
   @bytes[at + payload_offset..end].copy_from(payload)
   @bytes.store_le32(at + 16, crc.crc32c(slot, @bytes[at + 20..end]))
+}
+
+// Whether exactly one of the four fields of this slot's header is different in `damaged`, and no
+// other header is. The bodies may be anything.
+pub spec fn Slots.differs_by_one_field(self, damaged: Slots, slot: Slot) -> Bool {
+  if @layout != damaged.layout or @salt != damaged.salt or not @has(slot) { return false }
+  (a, b) = (@links(slot), damaged.links(slot))
+  changes = Int(a.next != b.next) + Int(a.skip != b.skip) + Int(a.ring != b.ring)
+  changes + Int(@stored_seal(slot) != damaged.stored_seal(slot)) == 1 and every other: Slot {
+    if @has(other) and other != slot {
+      @links(other) == damaged.links(other) and @stored_seal(other) == damaged.stored_seal(other)
+    }
+  }
+}
+
+// One damaged field always breaks the seal, and unless it's the seal, that still has the forward
+// link.
+pub proof fn seal_shows_damage(healthy: Slots, damaged: Slots, slot: Slot) {
+  require healthy.differs_by_one_field(damaged, slot), healthy.is_sealed(slot)
+
+  spec links = healthy.links(slot)
+
+  claim not damaged.is_sealed(slot)
+  claim links == damaged.links(slot)
+    or damaged.next_by_seal(slot, links.skip, links.ring) == links.next
+
+  seal_keeps_each_field(healthy.salt, slot, links)
+  seal_keeps_each_field(healthy.salt, slot, damaged.links(slot))
+}
+
+// Each field can be worked out from the seal and the other two.
+proof fn seal_keeps_each_field(salt: u32, slot: Slot, links: Links) {
+  spec whole = seal(salt, slot, links)
+  spec next_part = whole ^ seal(salt, slot, Links { ..links, next: 0 })
+  spec skip_part = whole ^ seal(salt, slot, Links { ..links, skip: 0 })
+  spec ring_part = whole ^ seal(salt, slot, Links { ..links, ring: 0 })
+
+  claim unscramble(next_part) == links.next
+  claim skip_part.rotate_right(11) *% 0xa5cb_9243 == links.skip
+  claim ring_part.rotate_right(19) *% 0x7ed1_b41d == links.ring
+
+  place = (slot *% 0x27d4_eb2f) ^ salt
+  blend_keeps_each_part(
+    scramble(links.next),
+    links.skip *% 0x85eb_ca6b,
+    links.ring *% 0xc2b2_ae35,
+    place,
+  )
+  multipliers_have_inverses(links)
+}
+
+proof fn blend_keeps_each_part(next: u32, skip: u32, ring: u32, place: u32) {
+  claim blend(next, skip, ring, place) ^ blend(0, skip, ring, place) == next
+  claim (blend(next, skip, ring, place) ^ blend(next, 0, ring, place)).rotate_right(11) == skip
+  claim (blend(next, skip, ring, place) ^ blend(next, skip, 0, place)).rotate_right(19) == ring
+}
+
+proof fn multipliers_have_inverses(links: Links) {
+  claim unscramble(scramble(links.next)) == links.next
+  claim (links.skip *% 0x85eb_ca6b) *% 0xa5cb_9243 == links.skip
+  claim (links.ring *% 0xc2b2_ae35) *% 0x7ed1_b41d == links.ring
 }

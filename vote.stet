@@ -28,19 +28,50 @@ const majority = 2
 
 // Each slot must be in `candidates` only once.
 pub fn decide(candidates: [Candidate]) -> Verdict {
+  // A slot is elected exactly when it has two votes or more, and more than any other.
   claim if result is :elected(winner) {
-    any candidate in candidates { candidate.slot == winner }
+    any i in 0..candidates.size { candidates[i].slot == winner and leads(candidates, i) }
   }
 
-  var most: Votes = majority
-  for candidate in candidates { most = max(most, candidate.votes) }
-
-  leaders = candidates.filter(candidate => candidate.votes == most)
-  match leaders {
-    [] => :no_majority
-    [winner] => :elected(winner.slot)
-    else => :tied(leaders.map(candidate => candidate.slot))
+  claim every i in 0..candidates.size {
+    if leads(candidates, i) { result == :elected(candidates[i].slot) }
   }
+
+  // If the best two are level, neither wins, and a tie names both.
+  claim every i in 0..candidates.size {
+    every j in 0..i {
+      if candidates[i].votes == candidates[j].votes >= 2
+          and (every other in candidates { other.votes <= candidates[i].votes }) {
+        result is :tied(rivals)
+          and rivals.has(candidates[i].slot)
+          and rivals.has(candidates[j].slot)
+      }
+    }
+  }
+
+  best = candidates.find_max_by(candidate => candidate.votes) else return :no_majority
+  most = candidates[best].votes
+  if most < majority { return :no_majority }
+
+  var leaders = List<Slot>(), is_tied = false
+  for at, candidate in candidates {
+    invariant is_tied == any i in 0..at { i != best and candidates[i].votes == most }
+    invariant every i in 0..at {
+      if candidates[i].votes == most { leaders.has(candidates[i].slot) }
+    }
+
+    if candidate.votes != most { continue }
+    leaders.push(candidate.slot)
+    if at != best { is_tied = true }
+  }
+
+  if is_tied { :tied(leaders) } else { :elected(candidates[best].slot) }
+}
+
+spec fn leads(candidates: [Candidate], i: Int) -> Bool {
+  0 <= i < candidates.size
+    and candidates[i].votes >= 2
+    and every j in 0..candidates.size { j == i or candidates[j].votes < candidates[i].votes }
 }
 
 // Returns the next slot if the current one is sealed and all three witnesses agree. No other slot
