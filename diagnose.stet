@@ -1,7 +1,9 @@
 // Rebuilds one header whose seal is broken, from the few slots around it. This is the usual case,
 // and it takes constant time. It only answers when all of those slots are sealed and agree.
 
-import ./slots { Links, Slot, Slots }
+part diagnose_proof
+
+import ./slots { Links, Slot, Slots, quarantine, seal_shows_damage }
 
 // The two slots before the damaged one.
 data Place { two_back: Slot, previous: Slot, ring: u32 }
