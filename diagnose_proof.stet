@@ -15,7 +15,6 @@ pub proof fn one_damaged_field_is_diagnosed(healthy: Slots, damaged: Slots, slot
   neighbors_agree(healthy, slot)
   only_the_true_skip_leads_here(healthy, damaged, slot, stored.skip)
   the_true_next_leads_here(healthy, damaged, slot)
-  only_the_true_next_claims_the_place(healthy, damaged, slot, links.next)
   only_the_true_next_claims_the_place(healthy, damaged, slot, stored.next)
   only_the_true_next_claims_the_place(
     healthy,
@@ -112,7 +111,6 @@ proof fn only_the_true_skip_leads_here(healthy: Slots, damaged: Slots, slot: Slo
   if healthy.has(skip) {
     neighbors_agree(healthy, skip)
     neighbors_agree(healthy, healthy.links(skip).next)
-    others_are_sealed(healthy, damaged, slot, healthy.links(skip).next)
   }
 }
 
@@ -123,13 +121,10 @@ proof fn the_true_next_leads_here(healthy: Slots, damaged: Slots, slot: Slot) {
   neighbors_agree(healthy, slot)
   links = healthy.links(slot)
   previous = healthy.links(links.skip).next
-  neighbors_agree(healthy, links.skip)
   neighbors_agree(healthy, previous)
   three_back = healthy.links(previous).skip
-  neighbors_agree(healthy, three_back)
   neighbors_agree(healthy, healthy.links(three_back).next)
   others_are_sealed(healthy, damaged, slot, links.next)
-  others_are_sealed(healthy, damaged, slot, previous)
   others_are_sealed(healthy, damaged, slot, three_back)
   only_the_true_skip_leads_here(healthy, damaged, slot, links.skip)
 }
@@ -151,8 +146,6 @@ proof fn only_the_true_next_claims_the_place(
     }
   }
 
-  neighbors_agree(healthy, slot)
-  neighbors_agree(healthy, links.skip)
   neighbors_agree(healthy, healthy.links(links.skip).next)
   if healthy.has(other) { neighbors_agree(healthy, other) }
 }

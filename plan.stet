@@ -55,7 +55,6 @@ pub fn make_plan(slots: Slots) -> Plan {
   var is_in_run = List.filled(layout.slot_count(), false)
   var runs_by_ring = List.filled(layout.lists + 1, List<List<Slot>>())
   for run in take runs {
-    invariant is_in_run.size == layout.slot_count() and runs_by_ring.size == layout.lists + 1
     invariant every pieces in runs_by_ring {
       every piece in pieces { layout.has_all(piece) }
     }
@@ -66,15 +65,10 @@ pub fn make_plan(slots: Slots) -> Plan {
 
   var rings = List<RingPlan>(), leftovers = List<Leftover>()
   for number, pieces in take runs_by_ring {
-    invariant rings.size == number and every ring in rings { ring.fits(layout) }
-    invariant every leftover in leftovers { layout.has_all(leftover.slots) }
-
     rings.push(assemble(slots, u16(number), pieces, disputed, edit leftovers))
   }
 
   for slot in layout.first_record_slot()..layout.slot_count() {
-    invariant every leftover in leftovers { layout.has_all(leftover.slots) }
-
     if is_in_run[slot] or slots.is_quarantined(slot) { continue }
     reason: Reason = if disputed.has(slot) { :ambiguous } else { :cut_off }
     leftovers.push(Leftover { ring: none, reason, slots: [slot] })
@@ -95,12 +89,9 @@ fn sort_out(slots: Slots, leftovers: [Leftover]) -> (List<Strays>, List<Slot>) {
   var strays = List<Strays>(), vacant = List<Slot>()
   for leftover in leftovers {
     invariant every each in strays { slots.layout.has_all(each.slots) }
-    invariant slots.layout.has_all(vacant)
 
     var records = List<Slot>()
     for slot in leftover.slots {
-      invariant slots.layout.has_all(vacant) and slots.layout.has_all(records)
-
       if is_vacant(slots, slot, leftover.ring) { vacant.push(slot) } else { records.push(slot) }
     }
 

@@ -168,12 +168,9 @@ pub fn group_into_runs(is_member: [Bool], next: [Slot?]) -> List<List<Slot>> {
   // Whatever the first pass leaves is in a cycle, which the second cuts at its lowest slot.
   var runs = List<List<Slot>>()
   for step in 0..2 * next.size {
-    invariant is_left.size == next.size
     invariant every slot in 0..next.size {
       if is_left[slot] { is_member[slot] }
     }
-
-    invariant every run in runs { run.size > 0 and are_all_in(run, is_member) }
 
     first = step % next.size
     if is_left[first] and (is_first[first] or step >= next.size) {

@@ -253,17 +253,10 @@ proof fn seal_keeps_each_field(salt: u32, slot: Slot, links: Links) {
     links.ring *% 0xc2b2_ae35,
     place,
   )
-  multipliers_have_inverses(links)
 }
 
 proof fn blend_keeps_each_part(next: u32, skip: u32, ring: u32, place: u32) {
   claim blend(next, skip, ring, place) ^ blend(0, skip, ring, place) == next
   claim (blend(next, skip, ring, place) ^ blend(next, 0, ring, place)).rotate_right(11) == skip
   claim (blend(next, skip, ring, place) ^ blend(next, skip, 0, place)).rotate_right(19) == ring
-}
-
-proof fn multipliers_have_inverses(links: Links) {
-  claim unscramble(scramble(links.next)) == links.next
-  claim (links.skip *% 0x85eb_ca6b) *% 0xa5cb_9243 == links.skip
-  claim (links.ring *% 0xc2b2_ae35) *% 0x7ed1_b41d == links.ring
 }
