@@ -1,7 +1,6 @@
 // Walks and edits the rings. Nothing here acts on a link until the slots around it agree with it.
 // If they don't, a function returns none, and its caller has to mend the rings.
 
-import hint
 import ./diagnose { diagnose }
 import ./findings { Field, Finding, Gap, Quarantine, Repair }
 import ./plan { Plan, RingPlan, Strays, make_plan }
@@ -52,8 +51,6 @@ pub inline fn Rings.node(edit self, slot: u32) -> Node? {
 
 fn Rings.restore(edit self, slot: u32) -> Links? {
   claim if result is not none { @slots.has(slot) }
-
-  hint.no_inline()
 
   if not @slots.has(slot) { return none }
   links = try diagnose(@slots, slot)
@@ -186,8 +183,6 @@ pub inline fn Rings.push(edit self, end: End, slot: Slot) {
 // Makes every ring sound, whatever the bytes were, and returns the plan that it followed.
 pub fn Rings.mend(edit self) -> Plan {
   claim result.fits(@slots.layout)
-
-  hint.no_inline()
 
   plan = make_plan(@slots)
   for number, ring_plan in plan.rings { @relink(u16(number), ring_plan) }

@@ -54,8 +54,8 @@ pub fn Layout.slot_size(self) -> Size { payload_offset + @max_payload }
 
 pub fn Layout.byte_size(self) -> Size { Int(@slot_count()) * @slot_size() }
 
-// A head is never a link's target while damage is being judged, so slot 0 is a head. That way the
-// links of a slot that was filled with zeros aren't votes for anything.
+// A head is never a candidate in a vote. Slot 0 is a head, so a forward link that was filled with
+// zeros doesn't nominate anything.
 pub fn head(ring: Ring) -> Slot { 3 * u32(ring) }
 
 pub fn tail(ring: Ring) -> Slot { 3 * u32(ring) + 1 }
