@@ -140,7 +140,9 @@ pub fn Arena.each<E>(edit self, list: Int, visit: fn(Record) fails E) fails E {
 
 fn Arena.mended_records(edit self, ring: Ring) -> List<Slot> {
   require ring <= @layout().lists
-  claim @layout().has_all(result)
+
+  // Written with `has_all`, this leaves a guard in `each` that a user's program can't prove.
+  claim result.all(slot => slot < @layout().slot_count())
 
   plan = @rings.mend()
   plan.rings[ring].records(@layout())
@@ -193,7 +195,7 @@ pub fn Arena.retain_quarantined(edit self, keep: fn(Int?, Record) -> Bool) {
 }
 
 fn Arena.quarantined_slots(edit self) -> List<Slot> {
-  claim @layout().has_all(result)
+  claim result.all(slot => slot < @layout().slot_count())
 
   _ = @rings.mend()
   array = @rings.slots
