@@ -11,3 +11,16 @@
 4. A record that I haven't removed is either in its list, in the order that I added it, or in quarantine. It's never written over.
 5. A damaged payload is never handed to me as a good one.
 6. The patrol tells me of every repair, damaged payload and quarantine, and leaves healthy bytes alone.
+
+## Other rules
+- The patrol goes through the slots in the array's order, so its count includes free slots and the three anchors that each list and the free slots have. One call goes around at most once.
+- A damaged payload keeps its place in its list, and is reported on every round until it's removed. It's handed over as its slot's whole payload area, which may hold bytes of an earlier record, since removing a record doesn't erase it.
+- Findings wait in memory until a patrol or `mend` returns them. They aren't saved with the array, and nor is a gap. The quarantine is.
+- A gap means that records may be missing there. It's also reported where the damage took only a list's anchors.
+- If a list is in pieces, one piece between its start and its end keeps its place, provided that it begins at a damaged slot and nothing in the list is disputed. Otherwise it's quarantined.
+- Where a tie is between a record and one further down the list, both are quarantined, along with those between them.
+- A slot whose header and payload are both destroyed, and that no vote places, is quarantined even if it was free, since it might have held a record.
+- Quarantined records use up capacity until they're freed. They never go back into a list by themselves.
+- Damage to the header of a quarantined record isn't repaired. The record is quarantined and reported again, and may then be read in another order.
+- Freed slots are reused oldest first, and a slot's number says nothing about the record that has it later.
+- `open` refuses an array that doesn't have two linked headers with right checksums, since it can't tell that from one with another layout.
