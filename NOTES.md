@@ -19,6 +19,8 @@
 - A gap means that records may be missing there. It's also reported where the damage took only a list's anchors.
 - If a list is in pieces, one piece between its start and its end keeps its place, provided that it begins at a damaged slot and nothing in the list is disputed. Otherwise it's quarantined.
 - Where a tie is between a record and one further down the list, both are quarantined, along with those between them.
+- An intact record is never put in another list or freed, even if every link says so. It's quarantined.
+- A record or a free slot with a damaged payload is quarantined if only its own header says where it belongs.
 - A slot whose header and payload are both destroyed, and that no vote places, is quarantined even if it was free, since it might have held a record.
 - Quarantined records use up capacity until they're freed. They never go back into a list by themselves.
 - Damage to the header of a quarantined record isn't repaired. The record is quarantined and reported again, and may then be read in another order.

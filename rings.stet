@@ -80,11 +80,11 @@ fn Rings.repair(edit self, slot: Slot, links: Links) {
   @slots.set_links(slot, links)
 }
 
-// Whether a slot is sealed, and the two that follow it agree with it. If that's so of every slot,
-// then every link is right.
+// Whether a slot is sealed, and its body and the two slots that follow it agree with it.
 pub fn Rings.is_confirmed(edit self, slot: Slot) -> Bool {
   node = @node(slot) else return false
   if node.links.ring == quarantine { return true }
+  if @slots.has_foreign_record(node.links.ring, slot) { return false }
   next = @node(node.links.next) else return false
   next.links.ring == node.links.ring and @follow(node.slot, next) is not none
 }

@@ -136,9 +136,20 @@ fn Tally.join(edit self, ring: Ring, current: Slot, next: Slot, is_certain: Bool
 // Returns what a sealed slot's own header says of its place, as far as other sealed slots agree.
 fn position_of(slots: Slots, slot: Slot) -> Position? {
   links = try slots.sealed_links(slot)
-  if links.ring > slots.free_ring() { return none }
+  if links.ring > slots.free_ring() or not is_identity_backed(slots, slot, links) { return none }
   previous = previous_of(slots, slot, links)
   Position { ring: u16(links.ring), two_back: links.skip, previous, current: slot }
+}
+
+// Nobody votes for the first slot of a run, so its identity needs a second witness. That's its
+// body, or if that's damaged, a slot that it links to.
+fn is_identity_backed(slots: Slots, slot: Slot, links: Links) -> Bool {
+  require slots.has(slot)
+
+  if slots.body(slot) is some(body) { return body.owner == links.ring }
+  [links.next, links.skip].any(
+    other => other != slot and slots.sealed_links(other)?.ring == links.ring
+  )
 }
 
 fn previous_of(slots: Slots, slot: Slot, links: Links) -> Slot? {

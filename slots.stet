@@ -92,8 +92,22 @@ pub fn Slots.list_of(self, ring: u32) -> Int? {
 }
 
 // Whether a ring can have this slot between its head and its pivot.
-pub fn Slots.may_follow_head(self, ring: Ring, slot: u32) -> Bool {
-  @has(slot) and (slot >= @layout.first_record_slot() or slot == tail(ring))
+pub inline fn Slots.may_follow_head(self, ring: Ring, slot: u32) -> Bool {
+  if slot < @layout.first_record_slot() { return slot == tail(ring) }
+  @has(slot) and not @has_foreign_record(ring, slot)
+}
+
+// Whether a slot has an intact record that was written for some other list. No links can outvote
+// that, since the ring that took the slot would go on to free it or write over it.
+pub inline fn Slots.has_foreign_record(self, ring: u32, slot: Slot) -> Bool {
+  require @has(slot)
+
+  // The owner is nearly always right, and then there's no need for the checksum.
+  owner = @bytes.load_le16(@offset(slot) + 20)
+  owner != ring
+    and owner != @free_ring()
+    and slot >= @layout.first_record_slot()
+    and @body(slot) is not none
 }
 
 fn Slots.offset(self, slot: Slot) -> Size {

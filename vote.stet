@@ -141,7 +141,7 @@ fn skip_of_successor(slots: Slots, slot: u32) -> u32? {
   if slots.has(next) { slots.links(next).skip } else { none }
 }
 
-// A split vote can't take a record from another list, or bring back one that was removed.
+// A split vote can't take a free slot into a list, since that would bring back a removed record.
 fn belongs_elsewhere(slots: Slots, ring: Ring, slot: Slot) -> Bool {
   require slots.has(slot)
 

@@ -62,3 +62,7 @@ pub fn forge(edit arena: Arena, slot: Int, field: Field, value: u32) {
 pub fn wipe(edit arena: Arena, first: Int, count: Int, byte: u8 = 0) {
   arena.bytes()[first * slot_size..(first + count) * slot_size].fill(byte)
 }
+
+pub fn wipe_header(edit arena: Arena, slot: Int) {
+  arena.bytes()[slot * slot_size..slot * slot_size + 16].fill(0)
+}

@@ -1,0 +1,82 @@
+// A record is in its own list or in quarantine, whatever the headers say of it.
+
+import mending { Arena, DamagedPayload, Gap, Quarantine }
+import ./helpers { arena_of, forge, full_round, letters, quarantined_letters, slot_size }
+import ./helpers { wipe_header }
+
+test "a record that says that it's free isn't written over" {
+  var arena = arena_of(["abc"], spare: 0)
+  forge(edit arena, 6, :identity, 1)
+  for slot in [0, 3, 4] { wipe_header(edit arena, slot) }
+
+  is_payload_damaged = each(false, true)
+  if is_payload_damaged { arena.bytes()[6 * slot_size + 24] = 'x' }
+  if each(false, true) { _ = arena.mend() }
+  expect arena.append(0, "d") fails :full
+  expect letters(edit arena, 0) == "bc"
+  expect quarantined_letters(edit arena) == if is_payload_damaged { "?" } else { "a" }
+}
+
+test "a record that says that it's in another list isn't moved there" {
+  var arena = arena_of(["abc", ""], spare: 0)
+  forge(edit arena, 9, :identity, 1)
+  for slot in [0, 3, 4] { wipe_header(edit arena, slot) }
+
+  is_payload_damaged = each(false, true)
+  if is_payload_damaged { arena.bytes()[9 * slot_size + 24] = 'x' }
+  expect letters(edit arena, 0) == "bc" and letters(edit arena, 1) == ""
+  expect quarantined_letters(edit arena) == if is_payload_damaged { "?" } else { "a" }
+}
+
+// Puts every header back as it is in `other`, so the links all agree with each other.
+fn copy_headers(edit arena: Arena, other: Arena) {
+  for at in 0..arena.bytes().size by slot_size {
+    arena.bytes()[at..at + 16].copy_from(other.bytes()[at..at + 16])
+  }
+}
+
+test "a record isn't written over even if every link says that its slot is free" {
+  var arena = arena_of(["a"], spare: 1)
+  copy_headers(edit arena, Arena.new(arena.layout()))
+
+  if each(false, true) {
+    expect full_round(edit arena)
+      .has(:quarantined(Quarantine { list: 0, reason: :cut_off, slots: [6] }))
+  }
+
+  expect arena.append(0, "b") == 7
+  expect letters(edit arena, 0) == "b" and quarantined_letters(edit arena) == "a"
+}
+
+test "a record isn't removed with another list even if every link says that it's there" {
+  var arena = arena_of(["", "a"])
+  copy_headers(edit arena, arena_of(["a", ""]))
+
+  match each(0, 1, 2) {
+    0 => expect not arena.remove_first(0, _ => {})
+    1 => arena.retain(0, _ => false)
+    else => expect letters(edit arena, 0) == ""
+  }
+
+  expect full_round(edit arena) == [
+    :gap(Gap { list: 0, after: none }),
+    :quarantined(Quarantine { list: 1, reason: :cut_off, slots: [9] }),
+  ]
+
+  expect quarantined_letters(edit arena) == "a"
+}
+
+test "a record whose payload goes back to being free keeps its place, as a damaged one" {
+  var arena = arena_of(["abc"])
+  at = 7 * slot_size + 16
+  arena.bytes()[at..at + 12].copy_from(Arena.new(arena.layout()).bytes()[at..at + 12])
+  expect arena.mend() == [:damaged_payload(DamagedPayload { list: 0, slot: 7 })]
+  expect letters(edit arena, 0) == "a?c"
+}
+
+test "a free slot with a damaged payload is still free" {
+  var arena = arena_of(["a"], spare: 1)
+  arena.bytes()[7 * slot_size + each(16..24)] ^= 1
+  expect full_round(edit arena) == [] and arena.mend() == []
+  expect arena.append(0, "b") == 7 and letters(edit arena, 0) == "ab"
+}
