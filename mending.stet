@@ -59,7 +59,7 @@ pub type Arena { rings: Rings, next_to_patrol: Slot = 0 } where rings.slots.has(
 
 // Allocates the array, with every list empty.
 pub fn Arena.new(layout: Layout) -> Arena {
-  var rings = Rings { slots: Slots.new(layout, List.filled(layout.byte_size(), u8(0))) }
+  var rings = Rings.new(Slots.new(layout, List.filled(layout.byte_size(), u8(0))))
   rings.format()
   Arena { rings }
 }
@@ -72,7 +72,7 @@ pub fn Arena.open(layout: Layout, take bytes: List<u8>) -> Arena fails OpenError
   for slot in 0..layout.slot_count() {
     links = array.sealed_links(slot) else continue
     if links.next != slot and array.sealed_links(links.next) is not none {
-      return Arena { rings: Rings { slots: array } }
+      return Arena { rings: Rings.new(array) }
     }
   }
 
@@ -188,8 +188,7 @@ pub fn Arena.retain_quarantined(edit self, keep: fn(Int?, Record) -> Bool) {
       @rings.slots.set_quarantined(slot, next: slot)
       last_kept = slot
     } else {
-      @rings.slots.set_body(slot, free, [])
-      @rings.push(@rings.end(free) else still_damaged(), slot)
+      @rings.release(slot, @rings.end(free) else still_damaged())
     }
   }
 }

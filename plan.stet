@@ -14,8 +14,8 @@ pub data RingPlan { stretches: List<List<Slot>> }
 // Records that have no place in a ring, in the order that the votes gave them.
 pub data Strays { list: Int?, reason: Reason, slots: List<Slot> }
 
-// There's a RingPlan for each ring. Each slot is in one of those, or in `strays`, or was in
-// quarantine already.
+// There's a RingPlan for each ring. Each slot is in one of those, or in `strays`, or was known
+// to be in quarantine already.
 pub data Plan { rings: List<RingPlan>, strays: List<Strays> }
 
 pub spec fn RingPlan.fits(self, layout: Layout) -> Bool {
@@ -46,7 +46,7 @@ pub fn RingPlan.records(self, layout: Layout) -> List<Slot> {
 // A run that was left out of its ring, or a slot that's in no run.
 data Leftover { ring: Ring?, reason: Reason, slots: List<Slot> }
 
-pub fn make_plan(slots: Slots) -> Plan {
+pub fn make_plan(slots: Slots, known_strays: Set<Slot>) -> Plan {
   claim result.fits(slots.layout)
 
   layout = slots.layout
@@ -69,7 +69,7 @@ pub fn make_plan(slots: Slots) -> Plan {
   }
 
   for slot in layout.first_record_slot()..layout.slot_count() {
-    if is_in_run[slot] or slots.is_quarantined(slot) { continue }
+    if is_in_run[slot] or (slots.is_quarantined(slot) and known_strays.has(slot)) { continue }
     reason: Reason = if disputed.has(slot) { :ambiguous } else { :cut_off }
     leftovers.push(Leftover { ring: none, reason, slots: [slot] })
   }

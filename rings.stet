@@ -23,8 +23,20 @@ pub data Removal { previous: Node, target: Node, next: Node, after_next: Node }
 // The end of a ring, and the slots whose links change if something is added there.
 pub data End { second_last: Slot, last: Node, tail: Node, pivot: Node }
 
-// The findings are those that no patrol has reported yet.
-pub type Rings { pub slots: Slots, pub findings: List<Finding> = [] }
+// The findings are those that no patrol has reported yet. `known_strays` has the slots in
+// quarantine that the user has been told of, or will be. Their headers can't say that, since damage
+// can put a slot in quarantine too.
+pub type Rings { pub slots: Slots, pub findings: List<Finding> = [], known_strays: Set<Slot> }
+
+// Any quarantine that the array already has is taken as known.
+pub fn Rings.new(take slots: Slots) -> Rings {
+  var known_strays = Set<Slot>()
+  for slot in slots.layout.first_record_slot()..slots.layout.slot_count() {
+    if slots.is_quarantined(slot) { known_strays.add(slot) }
+  }
+
+  Rings { slots, known_strays }
+}
 
 // Makes every list empty, and every slot free.
 pub fn Rings.format(edit self) {
@@ -83,7 +95,7 @@ fn Rings.repair(edit self, slot: Slot, links: Links) {
 // Whether a slot is sealed, and its body and the two slots that follow it agree with it.
 pub fn Rings.is_confirmed(edit self, slot: Slot) -> Bool {
   node = @node(slot) else return false
-  if node.links.ring == quarantine { return true }
+  if node.links.ring == quarantine { return node.links.skip == slot and @known_strays.has(slot) }
   if @slots.has_foreign_record(node.links.ring, slot) { return false }
   next = @node(node.links.next) else return false
   next.links.ring == node.links.ring and @follow(node.slot, next) is not none
@@ -184,9 +196,10 @@ pub inline fn Rings.push(edit self, end: End, slot: Slot) {
 pub fn Rings.mend(edit self) -> Plan {
   claim result.fits(@slots.layout)
 
-  plan = make_plan(@slots)
+  plan = make_plan(@slots, @known_strays)
   for number, ring_plan in plan.rings { @relink(u16(number), ring_plan) }
   for strays in plan.strays { @put_in_quarantine(strays) }
+  @known_strays.retain(slot => @slots.is_quarantined(slot))
   plan
 }
 
@@ -225,6 +238,19 @@ fn Rings.put_in_quarantine(edit self, strays: Strays) {
     @slots.set_quarantined(slot, strays.slots.get(i + 1) else slot)
   }
 
+  @known_strays.extend(strays.slots)
   slots = strays.slots.map(slot => Int(slot))
   @findings.push(:quarantined(Quarantine { list: strays.list, reason: strays.reason, slots }))
+}
+
+// Frees a slot that's in quarantine.
+pub fn Rings.release(edit self, slot: Slot, free_end: End) {
+  require @slots.has(slot),
+    @slots.has(free_end.last.slot),
+    @slots.has(free_end.tail.slot),
+    @slots.has(free_end.pivot.slot)
+
+  _ = @known_strays.swap_remove(slot)
+  @slots.set_body(slot, @slots.free_ring(), [])
+  @push(free_end, slot)
 }

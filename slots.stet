@@ -145,7 +145,9 @@ pub inline fn Slots.sealed_links(self, slot: u32) -> Links? {
   if @has(slot) and @is_sealed(slot) { @links(slot) } else { none }
 }
 
-pub fn Slots.is_quarantined(self, slot: Slot) -> Bool { @sealed_links(slot)?.ring == quarantine }
+pub fn Slots.is_quarantined(self, slot: Slot) -> Bool {
+  @sealed_links(slot) is some(links) and links.ring == quarantine and links.skip == slot
+}
 
 // Returns the forward link that the slot's seal was made from, if the other two fields were these.
 pub fn Slots.next_by_seal(self, slot: Slot, skip: u32, ring: u32) -> u32 {

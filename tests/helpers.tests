@@ -5,6 +5,8 @@ import mending { Arena, Field, Finding, Layout, Record }
 // The size of a slot in the arrays that `arena_of` makes.
 pub const slot_size = 28
 
+pub const quarantine_identity: u32 = 0x5155_4152
+
 // Each test record is one byte, so that a list can be compared with a text such as "abc".
 pub fn letter(record: Record) -> u8 {
   match record.payload {

@@ -4,6 +4,7 @@
 
 import mending { Arena, Finding, Gap, Quarantine, Reason }
 import ./helpers { arena_of, forge, full_round, letter, letters, quarantined_letters, wipe }
+import ./helpers { quarantine_identity, wipe_header }
 
 fn gap(after: Int?) -> Finding { :gap(Gap { list: 0, after }) }
 
@@ -121,4 +122,56 @@ test "a record whose header is damaged in quarantine stays there" {
   arena.bytes()[10 * 28..10 * 28 + 16].fill(0)
   expect full_round(edit arena) == [quarantined(0, :cut_off, [10])]
   expect quarantined_letters(edit arena) == "defg"
+}
+
+test "a record that only says that it's in quarantine is reported" {
+  var arena = arena_of(["abcdef"], spare: 1)
+  forge(edit arena, 7, :identity, quarantine_identity)
+  wipe_header(edit arena, 6)
+
+  findings = if each(false, true) { arena.mend() } else { full_round(edit arena) }
+  expect findings == [gap(6), quarantined(0, :cut_off, [7])]
+  expect quarantined_letters(edit arena) == "b" and letters(edit arena, 0) == "acdef"
+  expect full_round(edit arena) == []
+}
+
+test "a record is reported even if its whole header is one that a quarantine would write" {
+  var arena = arena_of(["abcdef"], spare: 1)
+  forge(edit arena, 7, :identity, quarantine_identity)
+  forge(edit arena, 7, :forward_link, 7)
+  forge(edit arena, 7, :skip_link, 7)
+  wipe_header(edit arena, 6)
+
+  expect full_round(edit arena)
+    == [gap(none), quarantined(0, :cut_off, [6]), quarantined(0, :cut_off, [7])]
+  expect quarantined_letters(edit arena) == "ab"
+}
+
+test "a record that only says that it's in quarantine is reported after it's saved" {
+  var saved = arena_of(["abcdef"], spare: 1)
+  forge(edit saved, 7, :identity, quarantine_identity)
+  wipe_header(edit saved, 6)
+
+  var arena = Arena.open(saved.layout(), copy saved.bytes())
+  expect arena.mend() == [gap(6), quarantined(0, :cut_off, [7])]
+}
+
+test "a saved quarantine is still there, and isn't reported again" {
+  var saved = with_two_repairs()
+  _ = saved.mend()
+
+  var arena = Arena.open(saved.layout(), copy saved.bytes())
+  expect full_round(edit arena) == [] and arena.mend() == []
+  expect quarantined_letters(edit arena) == "defg" and arena.bytes() == saved.bytes()
+}
+
+test "a freed slot that goes back to being in quarantine is reported again" {
+  var arena = with_two_repairs()
+  _ = arena.mend()
+  stale = copy arena.bytes()[12 * 28..13 * 28]
+  arena.retain_quarantined((_, _) => false)
+
+  arena.bytes()[12 * 28..13 * 28].copy_from(stale)
+  expect full_round(edit arena).has(quarantined(0, :cut_off, [12]))
+  expect quarantined_letters(edit arena) == "g"
 }
