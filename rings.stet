@@ -95,10 +95,19 @@ fn Rings.repair(edit self, slot: Slot, links: Links) {
 // Whether a slot is sealed, and its body and the two slots that follow it agree with it.
 pub fn Rings.is_confirmed(edit self, slot: Slot) -> Bool {
   node = @node(slot) else return false
+  if slot < @slots.layout.first_record_slot() and not is_anchored(node) { return false }
   if node.links.ring == quarantine { return node.links.skip == slot and @known_strays.has(slot) }
   if @slots.has_foreign_record(node.links.ring, slot) { return false }
   next = @node(node.links.next) else return false
   next.links.ring == node.links.ring and @follow(node.slot, next) is not none
+}
+
+// An anchor's ring is fixed by where it is, and so is its forward link unless it's a head.
+fn is_anchored(anchor: Node) -> Bool {
+  ring = u16.of(anchor.links.ring) else return false
+  anchor.slot == head(ring)
+    or (anchor.slot == tail(ring) and anchor.links.next == pivot(ring))
+    or (anchor.slot == pivot(ring) and anchor.links.next == head(ring))
 }
 
 // Follows a node's forward link, if the slot there is in the same ring and skips back to

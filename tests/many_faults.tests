@@ -173,3 +173,22 @@ test "no record is found in noise" (first: u8, rest: List<u8>) {
 test "no record is found in noise whose links agree" {
   expect_no_record_in([9, 0, 0, 0, 0, 0, 0, 0])
 }
+
+test "the patrol repairs an empty list whose anchors agree on a wrong identity" {
+  healthy = arena_of(["abc", ""])
+  var arena = copy healthy
+  for slot in 3..6 { forge(edit arena, slot, :identity, 0) }
+  expect full_round(edit arena).size == 3 and arena.bytes() == healthy.bytes()
+}
+
+test "the patrol repairs an empty list whose anchors agree on a wrong order" {
+  healthy = arena_of([""])
+  var arena = copy healthy
+  for slot in 0..3 {
+    for field in [Field.forward_link, :skip_link] {
+      forge(edit arena, slot, field, u32((slot + 2) % 3))
+    }
+  }
+
+  expect not full_round(edit arena).is_empty() and arena.bytes() == healthy.bytes()
+}
