@@ -6,7 +6,8 @@
 //   ahead   a slot F that skips back to C does, if N links to F or F's successor G skips back to N
 //
 // No link speaks for two of those witnesses. So one damaged link leaves the true N with at least
-// two votes, and gives no other slot more than one.
+// two votes, and gives no other slot more than one. Two stray writes can happen to agree, so the
+// winner also needs a vote that's backed by a seal, or else every link around it to agree.
 
 import ./slots { Ring, Slot, Slots }
 
@@ -112,7 +113,35 @@ pub fn elect(slots: Slots, skips: SkipIndex, position: Position) -> Verdict {
     }
   }
 
-  decide(candidates)
+  verdict = decide(candidates)
+  :elected(next) = verdict else return verdict
+  if is_backed_by_seal(slots, skips, position, next) or has_every_link(slots, position, next) {
+    verdict
+  } else {
+    :no_majority
+  }
+}
+
+// Whether all of the links around a candidate agree with it, as they do if only seals are damaged.
+fn has_every_link(slots: Slots, position: Position, candidate: Slot) -> Bool {
+  require slots.has(position.current), slots.has(candidate)
+
+  slots.links(position.current).next == candidate
+    and votes_for_itself(slots, position, candidate)
+    and links_to_follower(slots, position, candidate)
+    and skip_of_successor(slots, slots.links(candidate).next) == candidate
+}
+
+// Whether one of a candidate's votes comes from links whose seal is right.
+fn is_backed_by_seal(slots: Slots, skips: SkipIndex, position: Position, candidate: Slot) -> Bool {
+  require slots.has(position.current), slots.has(candidate)
+
+  named_by_current(slots, position).last() == candidate
+    or (slots.is_sealed(candidate) and votes_for_itself(slots, position, candidate))
+    or skips.to(position.current).any(follower => {
+      slots.sealed_links(follower) is some(links)
+        and slots.sealed_links(links.next)?.skip == candidate
+    })
 }
 
 fn named_by_current(slots: Slots, position: Position) -> List<u32> {
@@ -132,7 +161,10 @@ fn votes_for_itself(slots: Slots, position: Position, candidate: Slot) -> Bool {
 }
 
 fn links_to_follower(slots: Slots, position: Position, candidate: Slot) -> Bool {
-  skip_of_successor(slots, candidate) == position.current
+  require slots.has(candidate)
+
+  slots.links(candidate).next != position.current
+    and skip_of_successor(slots, candidate) == position.current
 }
 
 fn skip_of_successor(slots: Slots, slot: u32) -> u32? {

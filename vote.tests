@@ -68,3 +68,20 @@ test "a split vote doesn't take a record that was written for another ring" {
   slots.set_body(9, 1, [])
   expect verdict(slots) == :no_majority
 }
+
+test "two votes aren't enough if both come from headers whose seals are broken" {
+  var slots = healthy()
+  slots.raw()[8 * 24..11 * 24].fill(0)
+  slots.raw().store_le32(8 * 24, 12)
+  slots.raw().store_le32(12 * 24 + 4, 7)
+  expect verdict(slots) == :no_majority
+
+  slots.set_links(12, slots.links(12))
+  expect verdict(slots) == :elected(12)
+}
+
+test "links that all agree are enough even if every seal is broken" {
+  var slots = healthy()
+  for slot in 0..14 { slots.raw().store_le32(slot * 24 + 12, 0) }
+  expect verdict(slots) == :elected(9)
+}

@@ -3,7 +3,7 @@
 import mending { Arena, Field, Finding }
 import random
 import ./helpers { arena_of, forge, full_round, letter, letters, overwrite, slot_size, wipe }
-import ./helpers { quarantined_letters }
+import ./helpers { quarantined_letters, wipe_header }
 
 fn is_subsequence(part: [u8], whole: [u8]) -> Bool {
   var matched = 0
@@ -90,6 +90,51 @@ test "no number of stray writes to headers loses, repeats or reorders a record" 
 
     expect_no_harm(edit arena, texts)
   }
+}
+
+// Makes one list of the text's letters, in the slots that are given for them.
+fn arena_in_slots(text: Str, slots: [Int]) -> Arena {
+  var arena = arena_of(["-".repeat(slots.size)], spare: 0)
+  for slot in slots { arena.retain(0, record => record.slot != slot) }
+  expect text.bytes.map(byte => arena.append(0, [byte]) catch _ { -1 }) == slots
+  arena
+}
+
+test "a stray link to a header of zeros doesn't reorder a list" {
+  var arena = arena_in_slots("abc", [7, 8, 6])
+  wipe_header(edit arena, 7)
+  overwrite(edit arena, 8, :forward_link, 7)
+  overwrite(edit arena, 8, :skip_link, 2)
+  overwrite(edit arena, 6, :identity, 8)
+  overwrite(edit arena, 0, :checksum, 0)
+  overwrite(edit arena, 1, :identity, 3)
+  expect_no_harm(edit arena, ["abc"])
+}
+
+test "stray links that win all three votes don't reorder a list" {
+  var arena = arena_in_slots("abcdef", [7, 9, 11, 8, 10, 6])
+  for slot in [1, 9] { wipe_header(edit arena, slot) }
+  overwrite(edit arena, 7, :forward_link, 10)
+  overwrite(edit arena, 7, :checksum, 0)
+  overwrite(edit arena, 10, :forward_link, 11)
+  overwrite(edit arena, 10, :skip_link, 0)
+  expect_no_harm(edit arena, ["abcdef"])
+}
+
+test "a record doesn't vote for its successor twice" {
+  var arena = arena_in_slots("abcd", [8, 9, 7, 6])
+  forge(edit arena, 6, :forward_link, 7)
+  forge(edit arena, 6, :skip_link, 6)
+  overwrite(edit arena, 7, :skip_link, 17)
+  expect_no_harm(edit arena, ["abcd"])
+}
+
+test "an array whose header checksums are all damaged is repaired" {
+  healthy = arena_of(["abcdef", "x", ""], spare: each(0, 1, 4))
+  var arena = copy healthy
+  for slot in 0..Int(arena.layout().slot_count()) { overwrite(edit arena, slot, :checksum, 0) }
+  expect full_round(edit arena).all(found => found is :repaired(_))
+  expect arena.bytes() == healthy.bytes()
 }
 
 test "one burst of damage costs only the records that it touches" {
