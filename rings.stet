@@ -99,7 +99,10 @@ pub fn Rings.is_confirmed(edit self, slot: Slot) -> Bool {
   if node.links.ring == quarantine { return node.links.skip == slot and @known_strays.has(slot) }
   if @slots.has_foreign_record(node.links.ring, slot) { return false }
   next = @node(node.links.next) else return false
-  next.links.ring == node.links.ring and @follow(node.slot, next) is not none
+  after_next = @follow(slot, next) else return false
+
+  // No ring has fewer than three slots, and a slot that links to itself would agree with itself.
+  next.links.ring == node.links.ring and after_next.slot != slot
 }
 
 // An anchor's ring is fixed by where it is, and so is its forward link unless it's a head.

@@ -175,3 +175,14 @@ test "a freed slot that goes back to being in quarantine is reported again" {
   expect full_round(edit arena).has(quarantined(0, :cut_off, [12]))
   expect quarantined_letters(edit arena) == "g"
 }
+
+test "a lone record in quarantine that says that it's in a list is reported again" {
+  var arena = arena_of(["abcdefg"])
+  forge(edit arena, 8, :forward_link, 10)
+  forge(edit arena, 10, :skip_link, 7)
+  _ = full_round(edit arena)
+
+  forge(edit arena, 9, :identity, 0)
+  expect full_round(edit arena) == [quarantined(0, :cut_off, [9])]
+  expect letters(edit arena, 0) == "abcefg" and quarantined_letters(edit arena) == "d"
+}
