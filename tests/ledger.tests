@@ -1,0 +1,185 @@
+// A logger that writes down each record that it adds or removes, so that a test can audit its array
+// at any time. It knows nothing of how the array is mended.
+
+import mending { Arena, Field, Finding, Layout, Record }
+import random
+import ./helpers { field_of, forge, overwrite, quarantine_identity, slot_size, wipe_header }
+
+// Records are numbered in the order that they're added, and the number is the payload. `is_hit`
+// says that the slot's body is no longer the `body` that was written.
+pub data Entry { number: u32, list: Int, slot: Int, body: List<u8>, is_hit: Bool = false }
+
+// `entries` has the records that haven't been removed, oldest first. `reported` has the slots that
+// findings have said are in quarantine, and that haven't been freed since.
+pub type Ledger {
+  pub arena: Arena,
+  pub readonly entries: List<Entry> = [],
+  added: u32 = 0,
+  reported: Set<Int> = Set(),
+}
+
+pub fn Ledger.new(lists: Int, capacity: Int) -> Ledger {
+  Ledger { arena: Arena.new(Layout { lists, capacity, max_payload: 4 }) }
+}
+
+pub fn Ledger.slot_count(self) -> Int { @arena.layout().slot_count() }
+
+pub fn Ledger.append(edit self, list: Int) {
+  slot = @arena.append(list, @added.le_bytes()) catch _ { return }
+  expect @entries.all(entry => entry.slot != slot)
+  @entries.push(Entry { number: @added, list, slot, body: copy body_of(@arena, slot) })
+  @added += 1
+}
+
+pub fn Ledger.remove_first(edit self, list: Int) {
+  _ = @arena.remove_first(list, record => cross_out(edit @entries, list, record))
+}
+
+pub fn Ledger.remove_where(edit self, list: Int, is_removed: fn(Int) -> Bool) {
+  @arena.retain(list, record => {
+    if not is_removed(record.slot) { return true }
+    cross_out(edit @entries, list, record)
+    false
+  })
+}
+
+pub fn Ledger.free_quarantine(edit self) {
+  @note(@arena.mend())
+  @arena.retain_quarantined((list, record) => {
+    expect @reported.swap_remove(record.slot)
+    cross_out(edit @entries, list, record)
+    false
+  })
+}
+
+pub fn Ledger.patrol(edit self, count: Size) { @note(@arena.patrol(count)) }
+
+fn Ledger.note(edit self, findings: [Finding]) {
+  for finding in findings {
+    if finding is :quarantined(strays) { @reported.extend(strays.slots) }
+  }
+}
+
+fn cross_out(edit entries: List<Entry>, list: Int?, record: Record) {
+  expect_as_written(entries, list, record)
+  entries.retain(entry => entry.slot != record.slot)
+}
+
+// A free slot that was damaged may be handed over too, but never as intact.
+fn expect_as_written(entries: [Entry], list: Int?, record: Record) {
+  entry = entries.first_where(entry => entry.slot == record.slot)
+  if entry is some(written) and not written.is_hit {
+    expect list == written.list
+    expect record.payload is :intact(bytes) and bytes == written.number.le_bytes()
+  } else {
+    expect record.payload is :damaged(_)
+  }
+}
+
+// Makes one call, as a logger might. Records are removed from the middle too, so after enough of
+// these, the order of a list has nothing to do with the order of its slots.
+pub fn Ledger.work(edit self, edit rng: random.Rng) {
+  list = rng.below(@arena.layout().lists)
+  match rng.below(8) {
+    0 => @remove_first(list)
+    1 => @remove_where(list, _ => rng.below(4) == 0)
+    2 => @patrol(3)
+    else => @append(list)
+  }
+}
+
+// Returns a ledger whose slots have been reused several times each.
+pub fn well_used(lists: Int, capacity: Int, edit rng: random.Rng) -> Ledger {
+  var ledger = Ledger.new(lists, capacity)
+  for _ in 0..6 * capacity { ledger.work(edit rng) }
+  ledger
+}
+
+// Damages a header in a way that its checksum shows.
+pub fn Ledger.spoil_header(edit self, edit rng: random.Rng) {
+  slot = rng.below(@slot_count())
+  match rng.below(3) {
+    0 => wipe_header(edit @arena, slot)
+    1 => @arena.bytes()[slot * slot_size + rng.below(16)] = u8(rng.below(256))
+    else => overwrite(edit @arena, slot, Field.all[rng.below(4)], u32(rng.below(@slot_count())))
+  }
+}
+
+// Gives a header a plausible link or identity, and the checksum to match.
+pub fn Ledger.forge_header(edit self, edit rng: random.Rng) {
+  slot = rng.below(@slot_count())
+  match rng.below(6) {
+    0 => forge(edit @arena, slot, :identity, quarantine_identity)
+    1 | 2 => forge(edit @arena, slot, :identity, u32(rng.below(@arena.layout().lists + 1)))
+    else => forge(edit @arena, slot, Field.all[rng.below(2)], u32(rng.below(@slot_count())))
+  }
+}
+
+// Fills some bytes with one value, and notes whose payloads that changes.
+pub fn Ledger.burst(edit self, start: Int, end: Int, filler: u8) {
+  @arena.bytes()[start..end].fill(filler)
+  for edit entry in @entries { entry.is_hit = body_of(@arena, entry.slot) != entry.body }
+}
+
+fn body_of(arena: Arena, slot: Int) -> [u8] {
+  arena.bytes()[slot * slot_size + 16..(slot + 1) * slot_size]
+}
+
+// Where an audit found the records, by their slots.
+pub data Census { lists: List<List<Int>>, quarantined: List<Int> }
+
+// Reads every list, patrols once around and reads the quarantine. Each record has to turn up
+// exactly once, as it was written, and each damaged payload and quarantine has to have been
+// reported. It works on a copy, so the damage is still there for the next call to meet.
+pub fn Ledger.audit(self) -> Census {
+  var ledger = copy self
+  first_reading = ledger.read_lists()
+  findings = ledger.arena.patrol(@slot_count())
+  ledger.note(findings)
+
+  var quarantined = List<Int>()
+  ledger.arena.each_quarantined((list, record) => {
+    expect_as_written(@entries, list, record)
+    expect ledger.reported.has(record.slot)
+    quarantined.push(record.slot)
+  })
+
+  lists = ledger.read_lists()
+  expect lists == first_reading
+
+  found = lists.flat_map(slots => copy slots) + quarantined
+  expect Set.of(found).size == found.size
+  for entry in @entries {
+    expect lists[entry.list].has(entry.slot) or quarantined.has(entry.slot)
+    is_reported = findings.any(each => each is :damaged_payload(hit) and hit.slot == entry.slot)
+    expect quarantined.has(entry.slot) or is_reported == entry.is_hit
+  }
+
+  // Now there's nothing left to mend, and every other slot can be used.
+  mended = copy ledger.arena.bytes()
+  expect ledger.arena.mend().all(finding => finding is :damaged_payload(_))
+  expect ledger.arena.bytes() == mended
+  for _ in found.size..@arena.layout().capacity { expect not found.has(ledger.arena.append(0, [])) }
+  expect ledger.arena.append(0, []) fails :full
+
+  Census { lists, quarantined }
+}
+
+fn Ledger.read_lists(edit self) -> List<List<Int>> {
+  List.filled_by(@arena.layout().lists, list => {
+    var slots = List<Int>()
+    @arena.each(list, record => {
+      expect_as_written(@entries, list, record)
+      slots.push(record.slot)
+    })
+
+    slots
+  })
+}
+
+// Whether each list has its records in the order that they were added.
+pub fn Ledger.is_in_order(self, census: Census) -> Bool {
+  census.lists.all(slots => {
+    slots.filter_map(slot => @entries.first_where(entry => entry.slot == slot)?.number).is_sorted()
+  })
+}

@@ -1,0 +1,75 @@
+// Damage to arrays whose slots have been reused many times, as a logger's have. The ledger's audit
+// checks that no record is lost, written over, repeated or misplaced, and that all was reported.
+
+import random
+import ./ledger { Ledger, well_used }
+
+// Six times over, damages an array, audits it, and lets the logger go on with the damage there.
+fn run_rounds(seed: u64, keeps_order: Bool, damage: fn(edit Ledger, edit random.Rng)) {
+  var rng = random.new(seed)
+  for _ in 0..8 {
+    var ledger = well_used(1 + rng.below(3), 2 + rng.below(12), edit rng)
+    for _ in 0..6 {
+      damage(edit ledger, edit rng)
+      census = ledger.audit()
+      expect ledger.is_in_order(census) or not keeps_order
+      if rng.below(4) == 0 { ledger.free_quarantine() } else { ledger.work(edit rng) }
+    }
+
+    _ = ledger.audit()
+  }
+}
+
+// Enough forged links make a healthy list in another order, which nothing could tell from the real
+// one. So this is the one test that can't ask for the order.
+test "no damage to headers loses a record, even with checksums to match" (seed: u64) {
+  run_rounds(seed, keeps_order: false, (edit ledger, edit rng) => {
+    for _ in 0..rng.below(1 << rng.below(6)) {
+      if rng.below(3) == 0 { ledger.spoil_header(edit rng) } else { ledger.forge_header(edit rng) }
+    }
+  })
+}
+
+test "no stray writes to headers lose or reorder a record" (seed: u64) {
+  run_rounds(seed, keeps_order: true, (edit ledger, edit rng) => {
+    for _ in 0..rng.below(1 << rng.below(6)) { ledger.spoil_header(edit rng) }
+  })
+}
+
+test "no bursts lose or reorder a record, or pass off a damaged payload" (seed: u64) {
+  run_rounds(seed, keeps_order: true, (edit ledger, edit rng) => {
+    size = ledger.arena.bytes().size
+    start = rng.below(size)
+    ledger.burst(start, min(size, start + rng.below(1 << rng.below(9))), u8(255 * rng.below(2)))
+  })
+}
+
+test "no two faults of any kind in headers lose or reorder a record" (seed: u64) {
+  var rng = random.new(seed)
+  healthy = well_used(1 + rng.below(2), 2 + rng.below(8), edit rng)
+  for _ in 0..40 {
+    var ledger = copy healthy
+    for _ in 0..2 {
+      if rng.below(3) == 0 { ledger.spoil_header(edit rng) } else { ledger.forge_header(edit rng) }
+    }
+
+    expect ledger.is_in_order(ledger.audit())
+    ledger.work(edit rng)
+    expect ledger.is_in_order(ledger.audit())
+  }
+}
+
+test "one fault of any kind in a header is put back as it was" (seed: u64) {
+  var rng = random.new(seed)
+  healthy = well_used(1 + rng.below(3), 2 + rng.below(12), edit rng)
+  for _ in 0..40 {
+    var ledger = copy healthy
+    if rng.below(2) == 0 { ledger.spoil_header(edit rng) } else { ledger.forge_header(edit rng) }
+    was_damaged = ledger.arena.bytes() != healthy.arena.bytes()
+    expect ledger.audit() == healthy.audit()
+
+    findings = ledger.arena.patrol(ledger.slot_count())
+    expect findings.all(found => found is :repaired(_)) and findings.is_empty() != was_damaged
+    expect ledger.arena.bytes() == healthy.arena.bytes()
+  }
+}
