@@ -67,7 +67,7 @@ With a million 40-byte records (64 MB), on one core of an ordinary server, it ta
 - The lists behave like plain ones.
 - Each field of each header of some small arrays is set to every slot number and to values out of range, with and without a matching checksum. Reading, adding and removing are undisturbed, the bytes come back exactly, and the patrol names the field.
 - No pair of links that point to the wrong place in a list of six, and no random writes to headers, lose, repeat or reorder a record. Any that leave their list are reported, and are in quarantine.
-- One burst of damage, of any length and at any place, costs only the records that it touches.
+- A burst of damage never loses or reorders the records that it doesn't touch. They all stay in their lists if no slot has been reused, or if there's one list and it's drained oldest first. Otherwise one burst can cut a list in several places, and the records between the cuts go to quarantine.
 - Under heavy random damage, no slot is leaked, and no record is read twice or from the wrong list.
 
 ## What's checked as it runs

@@ -137,7 +137,7 @@ test "an array whose header checksums are all damaged is repaired" {
   expect arena.bytes() == healthy.bytes()
 }
 
-test "one burst of damage costs only the records that it touches" {
+test "one burst of damage costs only the records that it touches, if no slot has been reused" {
   texts: List<Str> = ["abcdefghij", "ABCDE"]
   healthy = arena_of(texts)
   filler: u8 = each(0, 0xff)

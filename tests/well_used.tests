@@ -2,6 +2,7 @@
 // checks that no record is lost, written over, repeated or misplaced, and that all was reported.
 
 import random
+import ./helpers { slot_size }
 import ./ledger { Ledger, well_used }
 
 // Six times over, damages an array, audits it, and lets the logger go on with the damage there.
@@ -72,4 +73,38 @@ test "one fault of any kind in a header is put back as it was" (seed: u64) {
     expect findings.all(found => found is :repaired(_)) and findings.is_empty() != was_damaged
     expect ledger.arena.bytes() == healthy.arena.bytes()
   }
+}
+
+test "a burst costs only what it touches, if one list's records are removed oldest first" {
+  var healthy = Ledger.new(1, 9)
+  for _ in 0..each(2, 7, 9) { healthy.append(0) }
+  for _ in 0..each(9..18) {
+    healthy.remove_first(0)
+    healthy.append(0)
+  }
+
+  for first in 0..healthy.slot_count() {
+    for end in first + 1..=healthy.slot_count() {
+      var ledger = copy healthy
+      ledger.burst(first * slot_size, end * slot_size, 0)
+      untouched = healthy.entries.map(entry => entry.slot).filter(slot => not first <= slot < end)
+      expect ledger.audit().lists[0].filter(slot => not first <= slot < end) == untouched
+    }
+  }
+}
+
+test "a burst that cuts a list in several places quarantines what's between the cuts" {
+  var ledger = Ledger.new(1, 30)
+  for _ in 0..30 { ledger.append(0) }
+  for remainder in 0..2 {
+    ledger.remove_where(0, slot => slot % 3 == remainder)
+    for _ in 0..10 { ledger.append(0) }
+  }
+
+  // The list has the slots 8, 11 ... 35, then 6, 9 ... 33, and then 7, 10 ... 34.
+  ledger.burst(18 * slot_size, 24 * slot_size, 0)
+  census = ledger.audit()
+  expect census.lists == [[8, 11, 14, 17, 25, 28, 31, 34]]
+  expect census.quarantined.filter(slot => not 18 <= slot < 24)
+    == [24, 27, 30, 33, 7, 10, 13, 16, 26, 29, 32, 35, 6, 9, 12, 15]
 }
