@@ -134,18 +134,22 @@ pub fn Arena.each<E>(edit self, list: Int, visit: fn(Record) fails E) fails E {
 
   // The witnesses disagree. They agreed on each record so far, so those are still the list's first.
   for position, slot in @mended_records(ring) {
-    if position >= visited { visit(@record(ring, slot)) }
+    if position >= visited { visit(@record(ring, @checked(slot))) }
   }
 }
 
 fn Arena.mended_records(edit self, ring: Ring) -> List<Slot> {
   require ring <= @layout().lists
-
-  // Written with `has_all`, this leaves a guard in `each` that a user's program can't prove.
-  claim result.all(slot => slot < @layout().slot_count())
+  claim @layout().has_all(result)
 
   plan = @rings.mend()
   plan.rings[ring].records(@layout())
+}
+
+// A user's program proves the guards again in each call that it gives a visitor, and it doesn't
+// always use this package's claims for that. proved.stet shows that reading never panics here.
+inline fn Arena.checked(self, slot: Slot) -> Slot {
+  if @rings.slots.has(slot) { slot } else { panic("a plan only has slots of the array") }
 }
 
 // Removes the records of a list for which `keep` returns false.
@@ -174,7 +178,7 @@ pub fn Arena.retain(edit self, list: Int, keep: fn(Record) -> Bool) {
 // is intact. Records that were found linked together come in that order. It mends the whole array
 // first, so that none is missed.
 pub fn Arena.each_quarantined<E>(edit self, visit: fn(Int?, Record) fails E) fails E {
-  for slot in @quarantined_slots() { @visit_quarantined(slot, visit) }
+  for slot in @quarantined_slots() { @visit_quarantined(@checked(slot), visit) }
 }
 
 // Like `each_quarantined`, but frees the slot of each record for which `keep` returns false.

@@ -1,0 +1,45 @@
+#!/bin/sh
+# Adds the package to a new program, as a user would, and proves that program. A guard in a call that
+# takes a visitor is proved again there, so the package's own proofs don't cover this.
+set -eu
+
+package=$(pwd)
+program=$(mktemp -d)
+trap 'rm -rf "$program"' EXIT
+
+cd "$program"
+cp "$package/package.stet" .
+mkdir src
+stet add "$package" lab/mending
+
+readme_block() { sed -n "/^\`\`\`$1\$/,/^\`\`\`\$/p" "$package/README.md" | sed '1d;$d'; }
+
+echo "The README's example"
+readme_block stet > src/main.stet
+stet prove
+test "$(stet run src/main.stet)" = "$(readme_block text)"
+
+# Each call is proved alone, since the claims that one brings in can hide a guard in another.
+while read -r call; do
+  echo "$call"
+  cat > src/main.stet <<END
+import lab/mending { Arena, Layout }
+
+pub data Stop {}
+
+fn main() {
+  var arena = Arena.new(Layout { lists: 1, capacity: 10, max_payload: 4 })
+  $call
+}
+END
+  stet prove < /dev/null
+done <<'END'
+_ = arena.append(0, "a")
+arena.each(0, record => Console.print("{record.slot}"))
+arena.each(0, record => if record.payload is :damaged(_) { fail Stop {} })
+_ = arena.remove_first(0, record => Console.print("{record.slot}"))
+arena.retain(0, record => record.slot % 2 == 0)
+arena.each_quarantined((_, record) => Console.print("{record.slot}"))
+arena.retain_quarantined((list, _) => list is none)
+_ = arena.patrol(4) + arena.mend()
+END
