@@ -84,9 +84,22 @@ pub fn Arena.layout(self) -> Layout { @rings.slots.layout }
 // Returns the array itself. You can save it, or damage it to see what happens.
 pub fn Arena.bytes(self) -> edit [u8] { @rings.slots.raw() }
 
+// The checksum, size and payload of each slot, as bytes.
+pub spec fn Arena.bodies(self) -> [[u8]] { @rings.slots.bodies() }
+
+// Whether a slot has an intact record that hasn't been removed, whatever its links say.
+pub spec fn Arena.has_record_in(self, slot: Slot) -> Bool {
+  @rings.slots.list_by_body(slot) is not none
+}
+
 // Adds a record to the end of a list, and returns its slot.
 pub fn Arena.append(edit self, list: Int, payload: [u8]) -> Int fails AppendError {
   require 0 <= list < @layout().lists
+
+  // However the links are damaged, no record is written over.
+  claim every slot: Slot {
+    if (old self).has_record_in(slot) { @bodies()[slot] == (old self).bodies()[slot] }
+  }
 
   if payload.size > @layout().max_payload { fail :too_long }
   ring = u16(list)
@@ -141,6 +154,7 @@ pub fn Arena.each<E>(edit self, list: Int, visit: fn(Record) fails E) fails E {
 fn Arena.mended_records(edit self, ring: Ring) -> List<Slot> {
   require ring <= @layout().lists
   claim @layout().has_all(result)
+  claim @bodies() == (old self).bodies()
 
   plan = @rings.mend()
   plan.rings[ring].records(@layout())
@@ -199,6 +213,7 @@ pub fn Arena.retain_quarantined(edit self, keep: fn(Int?, Record) -> Bool) {
 
 fn Arena.quarantined_slots(edit self) -> List<Slot> {
   claim result.all(slot => slot < @layout().slot_count())
+  claim @bodies() == (old self).bodies()
 
   _ = @rings.mend()
   array = @rings.slots
@@ -228,6 +243,7 @@ inline fn Arena.visit_quarantined<T, E>(self, slot: Slot, visit: fn(Int?, Record
 pub fn Arena.patrol(edit self, count: Size) -> List<Finding> {
   claim terminates
   claim never panics
+  claim @bodies() == (old self).bodies()
 
   slot_count = @layout().slot_count()
   for _ in 0..min(count, slot_count) {
@@ -244,6 +260,7 @@ pub fn Arena.patrol(edit self, count: Size) -> List<Finding> {
 pub fn Arena.mend(edit self) -> List<Finding> {
   claim terminates
   claim never panics
+  claim @bodies() == (old self).bodies()
 
   _ = @rings.mend()
   for slot in 0..@layout().slot_count() { @check_payload(slot) }
@@ -272,6 +289,10 @@ inline fn Arena.record(self, ring: Ring, slot: Slot) -> Record {
 
 // Finds the first slot of one ring and the end of another.
 inline fn Arena.prepare_move(edit self, source: Ring, destination: Ring) -> (Removal, End) {
+  claim @bodies() == (old self).bodies()
+  claim not @rings.slots.is_foreign(source, result.0.target.slot)
+  claim result.0.is_in(@rings.slots) and result.1.is_in(@rings.slots)
+
   if @rings.first(source) is some(first) and @rings.end(destination) is some(end) {
     return (first, end)
   }

@@ -8,6 +8,7 @@ pub fn read_list(edit arena: Arena, list: Int) {
   require 0 <= list < arena.layout().lists
   claim terminates
   claim never panics
+  claim arena.bodies() == (old arena).bodies()
 
   arena.each(list, _ => {})
 }
@@ -15,6 +16,7 @@ pub fn read_list(edit arena: Arena, list: Int) {
 pub fn read_quarantine(edit arena: Arena) {
   claim terminates
   claim never panics
+  claim arena.bodies() == (old arena).bodies()
 
   arena.each_quarantined((_, _) => {})
 }

@@ -20,13 +20,29 @@ pub spec fn Cursor.is_in(self, slots: Slots) -> Bool {
 // A record or a free slot, and the neighbors whose links change if it's taken out.
 pub data Removal { previous: Node, target: Node, next: Node, after_next: Node }
 
+pub fn Removal.is_in(self, slots: Slots) -> Bool {
+  slots.has(@previous.slot)
+    and slots.has(@target.slot)
+    and slots.has(@next.slot)
+    and slots.has(@after_next.slot)
+}
+
 // The end of a ring, and the slots whose links change if something is added there.
 pub data End { second_last: Slot, last: Node, tail: Node, pivot: Node }
+
+pub fn End.is_in(self, slots: Slots) -> Bool {
+  slots.has(@last.slot) and slots.has(@tail.slot) and slots.has(@pivot.slot)
+}
 
 // The findings are those that no patrol has reported yet. `known_strays` has the slots in
 // quarantine that the user has been told of, or will be. Their headers can't say that, since damage
 // can put a slot in quarantine too.
 pub type Rings { pub slots: Slots, pub findings: List<Finding> = [], known_strays: Set<Slot> }
+
+// What's kept by each call that only follows links.
+pub spec fn Rings.is_read_from(self, before: Rings) -> Bool {
+  @slots.bodies() == before.slots.bodies()
+}
 
 // Any quarantine that the array already has is taken as known.
 pub fn Rings.new(take slots: Slots) -> Rings {
@@ -58,11 +74,14 @@ pub fn Rings.format(edit self) {
 
 // Reads a header, and repairs it first if its seal is broken and its neighbors can say how.
 pub inline fn Rings.node(edit self, slot: u32) -> Node? {
+  claim @is_read_from(old self)
+
   Node { slot, links: try (@slots.sealed_links(slot) else @restore(slot)) }
 }
 
 fn Rings.restore(edit self, slot: u32) -> Links? {
   claim if result is not none { @slots.has(slot) }
+  claim @is_read_from(old self)
 
   if not @slots.has(slot) { return none }
   links = try diagnose(@slots, slot)
@@ -73,6 +92,7 @@ fn Rings.restore(edit self, slot: u32) -> Links? {
 // Gives a slot these links, and notes each field that was wrong.
 fn Rings.repair(edit self, slot: Slot, links: Links) {
   require @slots.has(slot)
+  claim @slots.bodies() == (old self).slots.bodies()
 
   stored = @slots.links(slot)
   if stored == links and @slots.is_sealed(slot) { return }
@@ -94,6 +114,8 @@ fn Rings.repair(edit self, slot: Slot, links: Links) {
 
 // Whether a slot is sealed, and its body and the two slots that follow it agree with it.
 pub fn Rings.is_confirmed(edit self, slot: Slot) -> Bool {
+  claim @is_read_from(old self)
+
   node = @node(slot) else return false
   if slot < @slots.layout.first_record_slot() and not is_anchored(node) { return false }
   if node.links.ring == quarantine { return node.links.skip == slot and @known_strays.has(slot) }
@@ -116,6 +138,8 @@ fn is_anchored(anchor: Node) -> Bool {
 // Follows a node's forward link, if the slot there is in the same ring and skips back to
 // `previous`.
 inline fn Rings.follow(edit self, previous: Slot, node: Node) -> Node? {
+  claim @is_read_from(old self)
+
   next = try @node(node.links.next)
   if next.links.skip == previous and next.links.ring == node.links.ring { next } else { none }
 }
@@ -123,6 +147,7 @@ inline fn Rings.follow(edit self, previous: Slot, node: Node) -> Node? {
 // Returns a cursor at the ring's head.
 pub fn Rings.start(edit self, ring: Ring) -> Cursor? {
   claim if result is some(cursor) { cursor.is_in(@slots) }
+  claim @is_read_from(old self)
 
   at = try @node(head(ring))
   if at.links.ring != ring or at.links.skip != tail(ring) { return none }
@@ -131,6 +156,9 @@ pub fn Rings.start(edit self, ring: Ring) -> Cursor? {
 
 // Moves on to the next record, or to the ring's tail.
 pub inline fn Rings.advance(edit self, ring: Ring, cursor: Cursor) -> Cursor? {
+  claim @is_read_from(old self)
+  claim if result is not none { not @slots.is_foreign(ring, cursor.ahead.slot) }
+
   if not @slots.may_follow_head(ring, cursor.ahead.slot) { return none }
   Cursor { at: cursor.ahead, ahead: try @follow(cursor.at.slot, cursor.ahead) }
 }
@@ -138,6 +166,7 @@ pub inline fn Rings.advance(edit self, ring: Ring, cursor: Cursor) -> Cursor? {
 // Reads a cursor's slots again, after their links have changed.
 pub fn Rings.cursor_at(edit self, slot: Slot) -> Cursor? {
   claim if result is some(cursor) { cursor.is_in(@slots) }
+  claim @is_read_from(old self)
 
   at = try @node(slot)
   Cursor { at, ahead: try @node(at.links.next) }
@@ -145,6 +174,8 @@ pub fn Rings.cursor_at(edit self, slot: Slot) -> Cursor? {
 
 // Whether every link of a ring is right.
 pub fn Rings.is_sound(edit self, ring: Ring) -> Bool {
+  claim @is_read_from(old self)
+
   var cursor = @start(ring) else return false
   for _ in 0..=@slots.layout.capacity {
     cursor = @advance(ring, cursor) else return false
@@ -159,17 +190,28 @@ pub fn Rings.is_sound(edit self, ring: Ring) -> Bool {
 // Prepares to take out the slot that's ahead of the cursor. If that's the tail, there's nothing to
 // take out.
 pub inline fn Rings.removal(edit self, ring: Ring, cursor: Cursor) -> Removal? {
+  require @slots.has(cursor.at.slot)
+  claim @is_read_from(old self)
+  claim if result is some(removal) { not @slots.is_foreign(ring, removal.target.slot) }
+  claim if result is some(removal) { removal.is_in(@slots) }
+
   target = try @advance(ring, cursor)
   after_next = try @follow(target.at.slot, target.ahead)
   Removal { previous: cursor.at, target: target.at, next: target.ahead, after_next }
 }
 
-pub inline fn Rings.first(edit self, ring: Ring) -> Removal? { @removal(ring, try @start(ring)) }
+pub inline fn Rings.first(edit self, ring: Ring) -> Removal? {
+  claim @is_read_from(old self)
+  claim if result is some(removal) { not @slots.is_foreign(ring, removal.target.slot) }
+  claim if result is some(removal) { removal.is_in(@slots) }
+
+  @removal(ring, try @start(ring))
+}
 
 pub fn Rings.end(edit self, ring: Ring) -> End? {
-  claim if result is some(end) {
-    @slots.has(end.last.slot) and @slots.has(end.tail.slot) and @slots.has(end.pivot.slot)
-  }
+  claim if result is some(end) { end.is_in(@slots) }
+
+  claim @is_read_from(old self)
 
   pivot_node = try @node(pivot(ring))
   last = try @node(pivot_node.links.skip)
@@ -182,9 +224,8 @@ pub fn Rings.end(edit self, ring: Ring) -> End? {
 }
 
 pub inline fn Rings.unlink(edit self, removal: Removal) {
-  require @slots.has(removal.previous.slot),
-    @slots.has(removal.next.slot),
-    @slots.has(removal.after_next.slot)
+  require removal.is_in(@slots)
+  claim @slots.bodies() == (old self).slots.bodies()
 
   Removal { previous, target, next, after_next } = removal
   @slots.set_links(previous.slot, Links { ..previous.links, next: next.slot })
@@ -193,10 +234,8 @@ pub inline fn Rings.unlink(edit self, removal: Removal) {
 }
 
 pub inline fn Rings.push(edit self, end: End, slot: Slot) {
-  require @slots.has(slot),
-    @slots.has(end.last.slot),
-    @slots.has(end.tail.slot),
-    @slots.has(end.pivot.slot)
+  require @slots.has(slot), end.is_in(@slots)
+  claim @slots.bodies() == (old self).slots.bodies()
 
   @slots.set_links(slot, Links { ..end.last.links, skip: end.second_last })
   @slots.set_links(end.last.slot, Links { ..end.last.links, next: slot })
@@ -207,6 +246,7 @@ pub inline fn Rings.push(edit self, end: End, slot: Slot) {
 // Makes every ring sound, whatever the bytes were, and returns the plan that it followed.
 pub fn Rings.mend(edit self) -> Plan {
   claim result.fits(@slots.layout)
+  claim @slots.bodies() == (old self).slots.bodies()
 
   plan = make_plan(@slots, @known_strays)
   for number, ring_plan in plan.rings { @relink(u16(number), ring_plan) }
@@ -217,6 +257,7 @@ pub fn Rings.mend(edit self) -> Plan {
 
 fn Rings.relink(edit self, ring: Ring, plan: RingPlan) {
   proved require plan.fits(@slots.layout)
+  claim @slots.bodies() == (old self).slots.bodies()
 
   var two_back = tail(ring), previous = pivot(ring)
   for number, stretch in plan.stretches {
@@ -245,6 +286,7 @@ fn Rings.relink(edit self, ring: Ring, plan: RingPlan) {
 
 fn Rings.put_in_quarantine(edit self, strays: Strays) {
   proved require @slots.layout.has_all(strays.slots)
+  claim @slots.bodies() == (old self).slots.bodies()
 
   for i, slot in strays.slots {
     @slots.set_quarantined(slot, strays.slots.get(i + 1) else slot)
@@ -257,10 +299,7 @@ fn Rings.put_in_quarantine(edit self, strays: Strays) {
 
 // Frees a slot that's in quarantine.
 pub fn Rings.release(edit self, slot: Slot, free_end: End) {
-  require @slots.has(slot),
-    @slots.has(free_end.last.slot),
-    @slots.has(free_end.tail.slot),
-    @slots.has(free_end.pivot.slot)
+  require @slots.has(slot), free_end.is_in(@slots)
 
   _ = @known_strays.swap_remove(slot)
   @slots.set_body(slot, @slots.free_ring(), [])

@@ -20,6 +20,8 @@
 //
 // So a walk from the head knows, without reading anything, which two slots are behind it.
 
+part slots_proof
+
 import crc
 
 pub const header_size = 16
@@ -101,6 +103,7 @@ pub inline fn Slots.may_follow_head(self, ring: Ring, slot: u32) -> Bool {
 // that, since the ring that took the slot would go on to free it or write over it.
 pub inline fn Slots.has_foreign_record(self, ring: u32, slot: Slot) -> Bool {
   require @has(slot)
+  claim result == @is_foreign(ring, slot)
 
   // The owner is nearly always right, and then there's no need for the checksum.
   owner = @bytes.load_le16(@offset(slot) + 20)
@@ -158,12 +161,16 @@ pub fn Slots.next_by_seal(self, slot: Slot, skip: u32, ring: u32) -> u32 {
 
 pub inline fn Slots.set_links(edit self, slot: Slot, links: Links) {
   require @has(slot)
+  claim @headers() == (old self).headers().with_item_at(slot, @sealed(slot, links))
+  claim @bodies() == (old self).bodies()
 
+  spec before = self
   at = @offset(slot)
   @bytes.store_le32(at, links.next)
   @bytes.store_le32(at + 4, links.skip)
   @bytes.store_le32(at + 8, links.ring)
   @bytes.store_le32(at + 12, seal(@salt, slot, links))
+  proof header_write_stays_in_header(before, self, slot)
 }
 
 pub fn Slots.set_quarantined(edit self, slot: Slot, next: Slot) {
@@ -195,6 +202,7 @@ fn unscramble(scrambled: u32) -> u32 { scrambled *% 0x0e8b_2f51 }
 // Returns none if the body is damaged.
 pub inline fn Slots.body(self, slot: Slot) -> Body? {
   require @has(slot)
+  claim result == decode(slot, @bodies()[slot])
 
   at = @offset(slot)
   size = Int(@bytes.load_le16(at + 22))
@@ -214,13 +222,73 @@ pub fn Slots.payload_area(self, slot: Slot) -> [u8] {
 
 pub inline fn Slots.set_body(edit self, slot: Slot, owner: Ring, payload: [u8]) {
   require @has(slot), payload.size <= @layout.max_payload
+  claim @headers() == (old self).headers()
+  claim @bodies() == (old self).bodies().with_item_at(slot, @bodies()[slot])
+  claim decode(slot, @bodies()[slot]) is some(body)
+    and body.owner == owner
+    and body.payload == payload
 
+  spec before = self
   at = @offset(slot)
   end = at + payload_offset + payload.size
   @bytes.store_le16(at + 20, owner)
   @bytes.store_le16(at + 22, u16(payload.size))
   @bytes[at + payload_offset..end].copy_from(payload)
   @bytes.store_le32(at + 16, crc.crc32c(slot, @bytes[at + 20..end]))
+  proof body_write_stays_in_body(before, self, slot)
+}
+
+// All four fields of a header.
+pub data Header { links: Links, seal: u32 }
+
+// The header that `set_links` writes.
+pub spec fn Slots.sealed(self, slot: Slot, links: Links) -> Header {
+  Header { links, seal: seal(@salt, slot, links) }
+}
+
+// Claims see the array as these two lists, which have an item for each slot.
+pub spec fn Slots.headers(self) -> [Header] {
+  opaque
+
+  claim result.size == @layout.slot_count()
+
+  range_list(0, @layout.slot_count())
+    .map(slot => Header { links: @links(u32(slot)), seal: @stored_seal(u32(slot)) })
+}
+
+pub spec fn Slots.bodies(self) -> [[u8]] {
+  opaque
+
+  claim result.size == @layout.slot_count()
+
+  range_list(0, @layout.slot_count()).map(slot => @body_bytes(u32(slot)))
+}
+
+spec fn Slots.body_bytes(self, slot: Slot) -> [u8] {
+  require @has(slot)
+
+  @bytes[@offset(slot) + header_size..@offset(slot) + @layout.slot_size()]
+}
+
+// What the bytes of a slot's body say, or none if they're damaged.
+pub spec fn decode(slot: Slot, bytes: [u8]) -> Body? {
+  opaque
+
+  if not 8 <= bytes.size <= 8 + 65_535 { return none }
+  end = 8 + Int(bytes.load_le16(6))
+  if end > bytes.size or bytes.load_le32(0) != crc.crc32c(slot, bytes[4..end]) { return none }
+  Body { owner: bytes.load_le16(4), payload: bytes[8..end] }
+}
+
+// The list that a slot's record was written for, if it has one that's intact.
+pub spec fn Slots.list_by_body(self, slot: Slot) -> Ring? {
+  if slot < @layout.first_record_slot() or not @has(slot) { return none }
+  body = try decode(slot, @bodies()[slot])
+  if body.owner != @free_ring() { body.owner } else { none }
+}
+
+pub spec fn Slots.is_foreign(self, ring: u32, slot: Slot) -> Bool {
+  @list_by_body(slot) is some(list) and list != ring
 }
 
 // Whether exactly one of the four fields of this slot's header is different in `damaged`, and no
