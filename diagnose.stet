@@ -3,7 +3,7 @@
 
 part diagnose_proof
 
-import ./slots { Links, Slot, Slots, quarantine, seal_shows_damage }
+import ./slots { Links, Slot, Slots, header_is_near, quarantine }
 
 // The two slots before the damaged one.
 data Place { two_back: Slot, previous: Slot, ring: u32 }

@@ -291,56 +291,34 @@ pub spec fn Slots.is_foreign(self, ring: u32, slot: Slot) -> Bool {
   @list_by_body(slot) is some(list) and list != ring
 }
 
-// Whether exactly one of the four fields of this slot's header is different in `damaged`, and no
-// other header is. The bodies may be anything.
-pub spec fn Slots.differs_by_one_field(self, damaged: Slots, slot: Slot) -> Bool {
-  if @layout != damaged.layout or @salt != damaged.salt or not @has(slot) { return false }
-  (a, b) = (@links(slot), damaged.links(slot))
-  changes = Int(a.next != b.next) + Int(a.skip != b.skip) + Int(a.ring != b.ring)
-  changes + Int(@stored_seal(slot) != damaged.stored_seal(slot)) == 1 and every other: Slot {
-    if @has(other) and other != slot {
-      @links(other) == damaged.links(other) and @stored_seal(other) == damaged.stored_seal(other)
-    }
+// The first slot whose header isn't the one that `set_links` would write for `intended`.
+pub spec fn Slots.fault(self, intended: [Links]) -> Int? {
+  first_fault(@salt, @headers(), intended)
+}
+
+// Whether the headers are as intended, but for one field of one of them at the most. The bodies may
+// be anything.
+pub spec fn Slots.is_near(self, intended: [Links]) -> Bool {
+  intended.size == @layout.slot_count() and has_one_fault_at_most(@salt, @headers(), intended)
+}
+
+spec fn first_fault(salt: u32, headers: [Header], intended: [Links]) -> Int? {
+  opaque
+
+  range_list(0, intended.size).find_where(slot => wrong_fields(salt, headers, intended, slot) > 0)
+}
+
+spec fn has_one_fault_at_most(salt: u32, headers: [Header], intended: [Links]) -> Bool {
+  opaque
+
+  every slot in 0..intended.size {
+    wrong_fields(salt, headers, intended, slot) == Int(first_fault(salt, headers, intended) == slot)
   }
 }
 
-// One damaged field always breaks the seal, and unless it's the seal, that still has the forward
-// link.
-pub proof fn seal_shows_damage(healthy: Slots, damaged: Slots, slot: Slot) {
-  require healthy.differs_by_one_field(damaged, slot), healthy.is_sealed(slot)
-
-  spec links = healthy.links(slot)
-
-  claim not damaged.is_sealed(slot)
-  claim links == damaged.links(slot)
-    or damaged.next_by_seal(slot, links.skip, links.ring) == links.next
-
-  seal_keeps_each_field(healthy.salt, slot, links)
-  seal_keeps_each_field(healthy.salt, slot, damaged.links(slot))
-}
-
-// Each field can be worked out from the seal and the other two.
-proof fn seal_keeps_each_field(salt: u32, slot: Slot, links: Links) {
-  spec whole = seal(salt, slot, links)
-  spec next_part = whole ^ seal(salt, slot, Links { ..links, next: 0 })
-  spec skip_part = whole ^ seal(salt, slot, Links { ..links, skip: 0 })
-  spec ring_part = whole ^ seal(salt, slot, Links { ..links, ring: 0 })
-
-  claim unscramble(next_part) == links.next
-  claim skip_part.rotate_right(11) *% 0xa5cb_9243 == links.skip
-  claim ring_part.rotate_right(19) *% 0x7ed1_b41d == links.ring
-
-  place = (slot *% 0x27d4_eb2f) ^ salt
-  blend_keeps_each_part(
-    scramble(links.next),
-    links.skip *% 0x85eb_ca6b,
-    links.ring *% 0xc2b2_ae35,
-    place,
-  )
-}
-
-proof fn blend_keeps_each_part(next: u32, skip: u32, ring: u32, place: u32) {
-  claim blend(next, skip, ring, place) ^ blend(0, skip, ring, place) == next
-  claim (blend(next, skip, ring, place) ^ blend(next, 0, ring, place)).rotate_right(11) == skip
-  claim (blend(next, skip, ring, place) ^ blend(next, skip, 0, place)).rotate_right(19) == ring
+spec fn wrong_fields(salt: u32, headers: [Header], intended: [Links], slot: Int) -> Int {
+  if not 0 <= slot < min(min(headers.size, intended.size), 1 << 32) { return 0 }
+  (a, b) = (headers[slot].links, intended[slot])
+  changes = Int(a.next != b.next) + Int(a.skip != b.skip) + Int(a.ring != b.ring)
+  changes + Int(headers[slot].seal != seal(salt, u32(slot), b))
 }

@@ -89,3 +89,53 @@ proof fn body_write_stays_in_body(before: Slots, after: Slots, slot: Slot) {
     )
   }
 }
+
+// What `is_near` says of one header.
+pub proof fn header_is_near(slots: Slots, intended: [Links], slot: Slot) {
+  require slots.is_near(intended), slots.has(slot)
+
+  spec (a, b) = (slots.links(slot), intended[slot])
+
+  claim Int(a.next != b.next) + Int(a.skip != b.skip) + Int(a.ring != b.ring) <= 1
+  claim if slots.fault(intended) != slot {
+    a == b and slots.is_sealed(slot) and slots.headers()[slot] == slots.sealed(slot, b)
+  }
+
+  // One damaged field always breaks the seal, and unless it's the seal, that still has the forward
+  // link.
+  claim if slots.fault(intended) == slot {
+    not slots.is_sealed(slot) and (a == b or slots.next_by_seal(slot, b.skip, b.ring) == b.next)
+  }
+
+  slot_is_listed(slots, slot)
+  prove wrong_fields(slots.salt, slots.headers(), intended, slot)
+    == Int(slots.fault(intended) == slot)
+  seal_keeps_each_field(slots.salt, slot, a)
+  seal_keeps_each_field(slots.salt, slot, b)
+}
+
+// Each field can be worked out from the seal and the other two.
+proof fn seal_keeps_each_field(salt: u32, slot: Slot, links: Links) {
+  spec whole = seal(salt, slot, links)
+  spec next_part = whole ^ seal(salt, slot, Links { ..links, next: 0 })
+  spec skip_part = whole ^ seal(salt, slot, Links { ..links, skip: 0 })
+  spec ring_part = whole ^ seal(salt, slot, Links { ..links, ring: 0 })
+
+  claim unscramble(next_part) == links.next
+  claim skip_part.rotate_right(11) *% 0xa5cb_9243 == links.skip
+  claim ring_part.rotate_right(19) *% 0x7ed1_b41d == links.ring
+
+  place = (slot *% 0x27d4_eb2f) ^ salt
+  blend_keeps_each_part(
+    scramble(links.next),
+    links.skip *% 0x85eb_ca6b,
+    links.ring *% 0xc2b2_ae35,
+    place,
+  )
+}
+
+proof fn blend_keeps_each_part(next: u32, skip: u32, ring: u32, place: u32) {
+  claim blend(next, skip, ring, place) ^ blend(0, skip, ring, place) == next
+  claim (blend(next, skip, ring, place) ^ blend(next, 0, ring, place)).rotate_right(11) == skip
+  claim (blend(next, skip, ring, place) ^ blend(next, skip, 0, place)).rotate_right(19) == ring
+}
