@@ -58,11 +58,7 @@ OpenError is Shown {
 pub type Arena { rings: Rings, next_to_patrol: Slot = 0 } where rings.slots.has(next_to_patrol)
 
 // Allocates the array, with every list empty.
-pub fn Arena.new(layout: Layout) -> Arena {
-  var rings = Rings.new(Slots.new(layout, List.filled(layout.byte_size(), u8(0))))
-  rings.format()
-  Arena { rings }
-}
+pub fn Arena.new(layout: Layout) -> Arena { Arena { rings: Rings.blank(layout) } }
 
 // Takes over an array that was saved, however damaged it is, so long as two linked headers are
 // left. Without those, it may well have another layout, and mending it would wreck it.
@@ -72,7 +68,7 @@ pub fn Arena.open(layout: Layout, take bytes: List<u8>) -> Arena fails OpenError
   for slot in 0..layout.slot_count() {
     links = array.sealed_links(slot) else continue
     if links.next != slot and array.sealed_links(links.next) is not none {
-      return Arena { rings: Rings.new(array) }
+      return Arena { rings: Rings.open(array) }
     }
   }
 

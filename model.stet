@@ -3,10 +3,21 @@
 part model_proof
 
 import ./diagnose { is_healthy, is_in_place }
-import ./slots { Layout, Links, Ring, Slot, head, pivot, tail }
+import ./slots { Layout, Links, Ring, Slot, blank_links, head, pivot, tail }
 
 // `links` has each slot's header. `rings` has the slots of each ring in order, without its anchors.
 pub spec data Model { layout: Layout, links: List<Links>, rings: List<List<Slot>> }
+
+// Every list is empty, and the free ring has the other slots in order.
+pub spec fn Model.blank(layout: Layout) -> Model {
+  free = range_list(layout.first_record_slot(), layout.slot_count()).map(slot => u32(slot))
+  Model {
+    layout,
+    links: range_list(0, layout.slot_count()).map(slot => blank_links(layout, u32(slot))),
+    rings: range_list(0, layout.lists + 1)
+      .map(ring => if ring == layout.lists { free } else { [] }),
+  }
+}
 
 // Whether the links are those of the rings, and each slot is in exactly one place.
 pub spec fn Model.is_valid(self) -> Bool {

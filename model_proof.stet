@@ -340,3 +340,45 @@ pub proof fn moving_keeps_model_valid(
     after.rings.get(after.links[slot].ring) is some(members) and members.has(slot)
   }
 }
+
+proof fn blank_ring_is_linked(layout: Layout, ring: Ring, position: Int) {
+  spec model = Model.blank(layout)
+
+  require ring <= layout.lists, -1 <= position < model.members(ring).size + 2
+
+  claim is_linked(model.links, ring, model.members(ring), position)
+
+  slot = model.slot_at(ring, position)
+  prove slot < layout.slot_count() and model.links[slot] == blank_links(layout, slot)
+}
+
+proof fn blank_ring_is_ring(layout: Layout, ring: Ring) {
+  spec model = Model.blank(layout)
+
+  require ring <= layout.lists
+
+  claim is_ring(layout, model.links, ring, model.members(ring))
+
+  prove every position in -1..model.members(ring).size + 2 {
+    is_linked(model.links, ring, model.members(ring), position)
+  } by {
+    blank_ring_is_linked(layout, ring, position)
+  }
+}
+
+pub proof fn blank_model_is_valid(layout: Layout) {
+  spec model = Model.blank(layout)
+
+  claim model.is_valid()
+
+  prove every ring in 0..model.rings.size {
+    is_ring(layout, model.links, u16(ring), model.rings[ring])
+  } by {
+    blank_ring_is_ring(layout, u16(ring))
+  }
+
+  prove every slot in layout.first_record_slot()..layout.slot_count() {
+    model.links[slot].ring == layout.lists
+      and model.rings[layout.lists][slot - layout.first_record_slot()] == slot
+  }
+}

@@ -3,8 +3,10 @@
 
 import ./diagnose { diagnose }
 import ./findings { Field, Finding, Gap, Quarantine, Repair }
+import ./model { Model, blank_model_is_valid }
 import ./plan { Plan, RingPlan, Strays, make_plan }
-import ./slots { Links, Ring, Slot, Slots, head, pivot, quarantine, tail }
+import ./slots { Layout, Links, Ring, Slot, Slots, blank_links, head, pivot, quarantine, tail }
+import ./slots { exact_headers_are_near }
 
 // A header whose seal was right when it was read.
 pub data Node { slot: Slot, links: Links }
@@ -37,39 +39,64 @@ pub fn End.is_in(self, slots: Slots) -> Bool {
 // The findings are those that no patrol has reported yet. `known_strays` has the slots in
 // quarantine that the user has been told of, or will be. Their headers can't say that, since damage
 // can put a slot in quarantine too.
-pub type Rings { pub slots: Slots, pub findings: List<Finding> = [], known_strays: Set<Slot> }
+//
+// The model is for proofs. It follows each call that adds or removes, and knows nothing of damage.
+pub type Rings {
+  pub slots: Slots,
+  pub findings: List<Finding> = [],
+  known_strays: Set<Slot>,
+  pub readonly model: ProofOnly<Model>,
+}
+
+// Whether the array is what the model says, but for one field of one header at the most. Payloads
+// may be damaged too.
+pub spec fn Rings.is_intact(self) -> Bool {
+  @model.is_valid()
+    and @model.layout == @slots.layout
+    and @slots.is_near(@model.links)
+    and @slots.has_nothing_foreign(@model.links)
+}
+
+// The slot that has that field.
+pub spec fn Rings.fault(self) -> Int? { @slots.fault(@model.links) }
 
 // What's kept by each call that only follows links.
 pub spec fn Rings.is_read_from(self, before: Rings) -> Bool {
   @slots.bodies() == before.slots.bodies()
 }
 
-// Any quarantine that the array already has is taken as known.
-pub fn Rings.new(take slots: Slots) -> Rings {
+// Takes over a saved array. Any quarantine in it is taken as known, and it has no valid model.
+pub fn Rings.open(take slots: Slots) -> Rings {
   var known_strays = Set<Slot>()
   for slot in slots.layout.first_record_slot()..slots.layout.slot_count() {
     if slots.is_quarantined(slot) { known_strays.add(slot) }
   }
 
-  Rings { slots, known_strays }
+  Rings {
+    slots,
+    known_strays,
+    model: proof_only(Model { layout: slots.layout, links: [], rings: [] }),
+  }
 }
 
-// Makes every list empty, and every slot free.
-pub fn Rings.format(edit self) {
-  layout = @slots.layout
-  free = @slots.free_ring()
-  for number in 0..=layout.lists {
-    ring = u16(number)
-    @slots.set_links(tail(ring), Links { next: pivot(ring), skip: pivot(ring), ring })
-    @slots.set_links(pivot(ring), Links { next: head(ring), skip: head(ring), ring })
-    @slots.set_links(head(ring), Links { next: tail(ring), skip: tail(ring), ring })
+// Allocates an array in which every list is empty, and every slot is free.
+pub fn Rings.blank(layout: Layout) -> Rings {
+  claim result.is_intact() and result.fault() is none and result.model == Model.blank(layout)
+
+  var slots = Slots.new(layout, List.filled(layout.byte_size(), u8(0)))
+  for slot in 0..layout.slot_count() {
+    invariant every done in 0..slot {
+      slots.headers()[done] == slots.sealed(done, blank_links(layout, done))
+        and slots.list_by_body(done) is none
+    }
+
+    slots.set_links(slot, blank_links(layout, slot))
+    if slot >= layout.first_record_slot() { slots.set_body(slot, slots.free_ring(), []) }
   }
 
-  for slot in layout.first_record_slot()..layout.slot_count() {
-    end = @end(free) else panic("a new ring is sound")
-    @slots.set_body(slot, free, [])
-    @push(end, slot)
-  }
+  proof blank_model_is_valid(layout)
+  proof exact_headers_are_near(slots, Model.blank(layout).links)
+  Rings { slots, known_strays: Set(), model: proof_only(Model.blank(layout)) }
 }
 
 // Reads a header, and repairs it first if its seal is broken and its neighbors can say how.

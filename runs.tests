@@ -3,10 +3,7 @@ import ./slots { Layout }
 
 // The free ring has the head 3, the slots 6 to 15 in order, and the tail 4.
 fn healthy() -> Slots {
-  layout = Layout { lists: 1, capacity: 10, max_payload: 0 }
-  var rings = Rings.new(Slots.new(layout, List.filled(layout.byte_size(), u8(0))))
-  rings.format()
-  rings.slots
+  Rings.blank(Layout { lists: 1, capacity: 10, max_payload: 0 }).slots
 }
 
 fn free_runs(slots: Slots) -> List<List<Slot>> {

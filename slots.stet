@@ -67,6 +67,34 @@ pub fn pivot(ring: Ring) -> Slot { 3 * u32(ring) + 2 }
 // What a header says. If it was read from the array, its links may be out of range.
 pub data Links { next: u32, skip: u32, ring: u32 }
 
+// A slot's links in a new array, where the free ring has every slot but the anchors, in order.
+pub fn blank_links(layout: Layout, slot: Slot) -> Links {
+  require slot < layout.slot_count()
+
+  first = layout.first_record_slot()
+  ring = u16(min(Int(slot) / 3, layout.lists))
+  size = if ring == layout.lists { layout.capacity } else { 0 }
+
+  // The slots that come one and two before the ring's tail.
+  last = if size >= 1 { layout.slot_count() - 1 } else { head(ring) }
+  second_last = if size >= 2 { last - 1 } else if size == 1 { head(ring) } else { pivot(ring) }
+
+  if slot == tail(ring) { return Links { next: pivot(ring), skip: second_last, ring } }
+  if slot == pivot(ring) { return Links { next: head(ring), skip: last, ring } }
+  next = if slot == last { tail(ring) } else { max(slot + 1, first) }
+  skip = if slot < first {
+    tail(ring)
+  } else if slot == first {
+    pivot(ring)
+  } else if slot == first + 1 {
+    head(ring)
+  } else {
+    slot - 2
+  }
+
+  Links { next, skip, ring }
+}
+
 // A payload whose checksum is right.
 pub data Body { owner: Ring, payload: [u8] }
 
@@ -281,14 +309,29 @@ pub spec fn decode(slot: Slot, bytes: [u8]) -> Body? {
 }
 
 // The list that a slot's record was written for, if it has one that's intact.
-pub spec fn Slots.list_by_body(self, slot: Slot) -> Ring? {
-  if slot < @layout.first_record_slot() or not @has(slot) { return none }
-  body = try decode(slot, @bodies()[slot])
-  if body.owner != @free_ring() { body.owner } else { none }
+pub spec fn Slots.list_by_body(self, slot: Slot) -> Ring? { list_by_body(@layout, @bodies(), slot) }
+
+spec fn list_by_body(layout: Layout, bodies: [[u8]], slot: Slot) -> Ring? {
+  if slot < layout.first_record_slot() { return none }
+  body = try decode(slot, try bodies.get(slot))
+  if body.owner != layout.lists { body.owner } else { none }
 }
 
 pub spec fn Slots.is_foreign(self, ring: u32, slot: Slot) -> Bool {
   @list_by_body(slot) is some(list) and list != ring
+}
+
+// Whether each intact record was written for the ring that `intended` has it in.
+pub spec fn Slots.has_nothing_foreign(self, intended: [Links]) -> Bool {
+  owners_agree(@layout, @bodies(), intended)
+}
+
+spec fn owners_agree(layout: Layout, bodies: [[u8]], intended: [Links]) -> Bool {
+  opaque
+
+  every slot in 0..layout.slot_count() {
+    if list_by_body(layout, bodies, slot) is some(list) { intended.get(slot)?.ring == u32(list) }
+  }
 }
 
 // The first slot whose header isn't the one that `set_links` would write for `intended`.

@@ -114,6 +114,19 @@ pub proof fn header_is_near(slots: Slots, intended: [Links], slot: Slot) {
   seal_keeps_each_field(slots.salt, slot, b)
 }
 
+pub proof fn exact_headers_are_near(slots: Slots, intended: [Links]) {
+  require intended.size == slots.layout.slot_count()
+  require every slot in 0..slots.layout.slot_count() {
+    slots.headers()[slot] == slots.sealed(slot, intended[slot])
+  }
+
+  claim slots.is_near(intended) and slots.fault(intended) is none
+
+  prove every slot in 0..intended.size {
+    wrong_fields(slots.salt, slots.headers(), intended, slot) == 0
+  }
+}
+
 // Each field can be worked out from the seal and the other two.
 proof fn seal_keeps_each_field(salt: u32, slot: Slot, links: Links) {
   spec whole = seal(salt, slot, links)

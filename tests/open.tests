@@ -1,3 +1,4 @@
+import crc
 import mending { Arena, DamagedPayload, Layout, Repair }
 import ./helpers { arena_of, letters, overwrite, wipe }
 
@@ -36,4 +37,13 @@ test "an array isn't opened with another layout, even one of the same size" {
   expect Arena.open(Layout { ..layout, capacity: 9 }, bytes) fails :wrong_size
   expect Arena.open(Layout { ..layout, lists: 2, capacity: 5 }, bytes) fails :not_recognized
   expect Arena.open(Layout { ..layout, capacity: 1, max_payload: 32 }, bytes) fails :not_recognized
+}
+
+test "the bytes of an array don't change between versions of the package" {
+  sums = [0, 1, 2, 7].map(capacity => {
+    crc.crc32c(0, Arena.new(Layout { lists: 2, capacity, max_payload: 3 }).bytes())
+  })
+
+  expect sums == [3281728855, 2748040678, 562701996, 822667933]
+  expect crc.crc32c(0, arena_of(["abc", "xy"]).bytes()) == 51667088
 }
