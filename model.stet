@@ -3,6 +3,7 @@
 part model_proof
 
 import ./diagnose { is_healthy, is_in_place }
+import ./rings { Cursor, End, Node, Removal }
 import ./slots { Layout, Links, Ring, Slot, blank_links, head, pivot, tail }
 
 // `links` has each slot's header. `rings` has the slots of each ring in order, without its anchors.
@@ -80,7 +81,29 @@ pub spec fn Model.position_of(self, ring: Ring, slot: Slot) -> Int {
   if slot == head(ring) { -1 } else { @members(ring).find(slot) else @members(ring).size }
 }
 
-// Whether `after` has the links that taking out a ring's member at `position` leaves.
+// What the calls of the same names in rings.stet return, if the array is intact.
+pub spec fn Model.node(self, slot: Slot) -> Node { Node { slot, links: @links_of(slot) } }
+
+pub spec fn Model.cursor(self, ring: Ring, position: Int) -> Cursor {
+  Cursor { at: @node(@slot_at(ring, position)), ahead: @node(@slot_at(ring, position + 1)) }
+}
+
+pub spec fn Model.removal(self, ring: Ring, position: Int) -> Removal {
+  (before, after) = (@cursor(ring, position - 1), @cursor(ring, position + 1))
+  Removal { previous: before.at, target: before.ahead, next: after.at, after_next: after.ahead }
+}
+
+pub spec fn Model.end(self, ring: Ring) -> End {
+  size = @members(ring).size
+  End {
+    second_last: @slot_at(ring, size - 2),
+    last: @node(@slot_at(ring, size - 1)),
+    tail: @node(tail(ring)),
+    pivot: @node(pivot(ring)),
+  }
+}
+
+// The links after a ring's member at `position` is taken out.
 spec fn unlinked(links: [Links], ring: Ring, members: [Slot], position: Int) -> [Links] {
   (previous, next, after_next) = (position - 1, position + 1, position + 2)
   a = with_links(links, slot_at(ring, members, previous), Links {
@@ -99,6 +122,7 @@ spec fn unlinked(links: [Links], ring: Ring, members: [Slot], position: Int) -> 
   })
 }
 
+// The links after a slot is added at the end of a ring.
 spec fn pushed(links: [Links], ring: Ring, members: [Slot], slot: Slot) -> [Links] {
   last = slot_at(ring, members, members.size - 1)
   a = with_links(links, slot, Links {

@@ -102,7 +102,7 @@ pub proof fn ring_fits(model: Model, ring: Ring) {
 }
 
 // The position that's some steps along a ring, as one from its head to its pivot.
-spec fn around(members: [Slot], position: Int) -> Int {
+pub spec fn around(members: [Slot], position: Int) -> Int {
   if position < -1 {
     position + members.size + 3
   } else if position >= members.size + 2 {

@@ -1,12 +1,17 @@
 // Walks and edits the rings. Nothing here acts on a link until the slots around it agree with it.
 // If they don't, a function returns none, and its caller has to mend the rings.
 
-import ./diagnose { diagnose }
+part rings_proof
+
+import ./diagnose { diagnose, one_damaged_field_is_diagnosed }
 import ./findings { Field, Finding, Gap, Quarantine, Repair }
-import ./model { Model, blank_model_is_valid }
+import ./model {
+  Model, around, links_at, blank_model_is_valid, every_slot_has_a_place, look_at, ring_fits,
+  slot_is_in_place, valid_model_is_healthy,
+}
 import ./plan { Plan, RingPlan, Strays, make_plan }
 import ./slots { Layout, Links, Ring, Slot, Slots, blank_links, head, pivot, quarantine, tail }
-import ./slots { exact_headers_are_near }
+import ./slots { exact_headers_are_near, header_is_near, rewriting_keeps_near, slot_is_not_foreign }
 
 // A header whose seal was right when it was read.
 pub data Node { slot: Slot, links: Links }
@@ -60,9 +65,34 @@ pub spec fn Rings.is_intact(self) -> Bool {
 // The slot that has that field.
 pub spec fn Rings.fault(self) -> Int? { @slots.fault(@model.links) }
 
-// What's kept by each call that only follows links.
+// What's kept by each call that only follows links. It changes no body. If the array is intact, it
+// stays so, and the call either leaves the fault alone, or repairs it and says so.
 pub spec fn Rings.is_read_from(self, before: Rings) -> Bool {
   @slots.bodies() == before.slots.bodies()
+    and if before.is_intact() {
+      @is_intact()
+        and if @fault() == before.fault() {
+          @findings == before.findings
+        } else {
+          @fault() is none
+            and @findings.last() is some(:repaired(repair))
+            and repair.slot == before.fault()
+            and @findings == before.findings + [:repaired(repair)]
+        }
+    }
+}
+
+// Whether the array is intact, and has this ring.
+pub spec fn Rings.has_intact(self, ring: Ring) -> Bool {
+  @is_intact() and ring <= @slots.layout.lists
+}
+
+// Whether the array is intact, and a cursor is up to date at the ring's head or one of its members.
+pub spec fn Rings.is_before_tail(self, ring: Ring, cursor: Cursor) -> Bool {
+  position = @model.position_of(ring, cursor.at.slot)
+  @has_intact(ring)
+    and -1 <= position < @model.members(ring).size
+    and cursor == @model.cursor(ring, position)
 }
 
 // Takes over a saved array. Any quarantine in it is taken as known, and it has no valid model.
@@ -102,17 +132,32 @@ pub fn Rings.blank(layout: Layout) -> Rings {
 // Reads a header, and repairs it first if its seal is broken and its neighbors can say how.
 pub inline fn Rings.node(edit self, slot: u32) -> Node? {
   claim @is_read_from(old self)
+  claim if (old self).is_intact() and @slots.has(slot) {
+    result == @model.node(slot) and @fault() != slot
+  }
 
+  proof if @is_intact() and @slots.has(slot) { header_is_near(@slots, @model.links, slot) }
   Node { slot, links: try (@slots.sealed_links(slot) else @restore(slot)) }
 }
 
 fn Rings.restore(edit self, slot: u32) -> Links? {
+  proved require @slots.sealed_links(slot) is none
   claim if result is not none { @slots.has(slot) }
+  claim if (old self).is_intact() and @slots.has(slot) {
+    result == @model.links_of(slot) and @fault() is none
+  }
+
   claim @is_read_from(old self)
 
   if not @slots.has(slot) { return none }
+  spec before = self
+  proof if @is_intact() { fault_is_diagnosed(self, slot) }
   links = try diagnose(@slots, slot)
   @repair(slot, links)
+  proof if before.is_intact() {
+    rewriting_keeps_near(before.slots, @slots, @model.links, @model.links)
+  }
+
   links
 }
 
@@ -120,6 +165,15 @@ fn Rings.restore(edit self, slot: u32) -> Links? {
 fn Rings.repair(edit self, slot: Slot, links: Links) {
   require @slots.has(slot)
   claim @slots.bodies() == (old self).slots.bodies()
+  claim if not (old @slots).is_sealed(slot) {
+    @slots.headers() == (old @slots).headers().with_item_at(slot, @slots.sealed(slot, links))
+  }
+
+  claim if not (old @slots).is_sealed(slot) and (old @slots).links(slot).differences(links) <= 1 {
+    @findings.last() is some(:repaired(repair))
+      and repair.slot == slot
+      and @findings == old @findings + [:repaired(repair)]
+  }
 
   stored = @slots.links(slot)
   if stored == links and @slots.is_sealed(slot) { return }
@@ -142,7 +196,10 @@ fn Rings.repair(edit self, slot: Slot, links: Links) {
 // Whether a slot is sealed, and its body and the two slots that follow it agree with it.
 pub fn Rings.is_confirmed(edit self, slot: Slot) -> Bool {
   claim @is_read_from(old self)
+  claim if (old self).is_intact() and @slots.has(slot) { result and @fault() != slot }
 
+  proof if @is_intact() and @slots.has(slot) { every_slot_has_a_place(@model, slot) }
+  proof look_around(self, @model.place_of(slot).0, @model.place_of(slot).1)
   node = @node(slot) else return false
   if slot < @slots.layout.first_record_slot() and not is_anchored(node) { return false }
   if node.links.ring == quarantine { return node.links.skip == slot and @known_strays.has(slot) }
@@ -166,6 +223,10 @@ fn is_anchored(anchor: Node) -> Bool {
 // `previous`.
 inline fn Rings.follow(edit self, previous: Slot, node: Node) -> Node? {
   claim @is_read_from(old self)
+  claim if (old self).is_intact() and @slots.has(node.links.next) {
+    next = @model.node(node.links.next)
+    if next.links.skip == previous and next.links.ring == node.links.ring { result == next }
+  }
 
   next = try @node(node.links.next)
   if next.links.skip == previous and next.links.ring == node.links.ring { next } else { none }
@@ -175,7 +236,9 @@ inline fn Rings.follow(edit self, previous: Slot, node: Node) -> Node? {
 pub fn Rings.start(edit self, ring: Ring) -> Cursor? {
   claim if result is some(cursor) { cursor.is_in(@slots) }
   claim @is_read_from(old self)
+  claim if (old self).has_intact(ring) { result == @model.cursor(ring, -1) }
 
+  proof look_around(self, ring, -1)
   at = try @node(head(ring))
   if at.links.ring != ring or at.links.skip != tail(ring) { return none }
   Cursor { at, ahead: try @follow(pivot(ring), at) }
@@ -183,9 +246,13 @@ pub fn Rings.start(edit self, ring: Ring) -> Cursor? {
 
 // Moves on to the next record, or to the ring's tail.
 pub inline fn Rings.advance(edit self, ring: Ring, cursor: Cursor) -> Cursor? {
+  spec position = (old @model).position_of(ring, cursor.at.slot)
+
   claim @is_read_from(old self)
   claim if result is not none { not @slots.is_foreign(ring, cursor.ahead.slot) }
+  claim if (old self).is_before_tail(ring, cursor) { result == @model.cursor(ring, position + 1) }
 
+  proof look_around(self, ring, position)
   if not @slots.may_follow_head(ring, cursor.ahead.slot) { return none }
   Cursor { at: cursor.ahead, ahead: try @follow(cursor.at.slot, cursor.ahead) }
 }
@@ -194,6 +261,9 @@ pub inline fn Rings.advance(edit self, ring: Ring, cursor: Cursor) -> Cursor? {
 pub fn Rings.cursor_at(edit self, slot: Slot) -> Cursor? {
   claim if result is some(cursor) { cursor.is_in(@slots) }
   claim @is_read_from(old self)
+  claim if (old self).is_intact() and @slots.has(slot) and @slots.has(@model.links_of(slot).next) {
+    result == Cursor { at: @model.node(slot), ahead: @model.node(@model.links_of(slot).next) }
+  }
 
   at = try @node(slot)
   Cursor { at, ahead: try @node(at.links.next) }
@@ -202,9 +272,17 @@ pub fn Rings.cursor_at(edit self, slot: Slot) -> Cursor? {
 // Whether every link of a ring is right.
 pub fn Rings.is_sound(edit self, ring: Ring) -> Bool {
   claim @is_read_from(old self)
+  claim if (old self).has_intact(ring) { result }
 
+  proof ring_fits(@model, ring)
   var cursor = @start(ring) else return false
-  for _ in 0..=@slots.layout.capacity {
+  for passed in 0..@slots.layout.capacity + 1 {
+    invariant @is_read_from(old self)
+    invariant if (old self).has_intact(ring) {
+      passed <= @model.members(ring).size and cursor == @model.cursor(ring, passed - 1)
+    }
+
+    proof look_around(self, ring, passed - 1)
     cursor = @advance(ring, cursor) else return false
     if cursor.at.slot == tail(ring) {
       return cursor.ahead.slot == pivot(ring) and cursor.ahead.links.next == head(ring)
@@ -218,10 +296,15 @@ pub fn Rings.is_sound(edit self, ring: Ring) -> Bool {
 // take out.
 pub inline fn Rings.removal(edit self, ring: Ring, cursor: Cursor) -> Removal? {
   require @slots.has(cursor.at.slot)
+
+  spec position = (old @model).position_of(ring, cursor.at.slot)
+
+  claim if (old self).is_before_tail(ring, cursor) { result == @model.removal(ring, position + 1) }
   claim @is_read_from(old self)
   claim if result is some(removal) { not @slots.is_foreign(ring, removal.target.slot) }
   claim if result is some(removal) { removal.is_in(@slots) }
 
+  proof look_around(self, ring, position)
   target = try @advance(ring, cursor)
   after_next = try @follow(target.at.slot, target.ahead)
   Removal { previous: cursor.at, target: target.at, next: target.ahead, after_next }
@@ -231,15 +314,19 @@ pub inline fn Rings.first(edit self, ring: Ring) -> Removal? {
   claim @is_read_from(old self)
   claim if result is some(removal) { not @slots.is_foreign(ring, removal.target.slot) }
   claim if result is some(removal) { removal.is_in(@slots) }
+  claim if (old self).has_intact(ring) { result == @model.removal(ring, 0) }
 
+  proof look_at(@model, ring, -1)
   @removal(ring, try @start(ring))
 }
 
 pub fn Rings.end(edit self, ring: Ring) -> End? {
   claim if result is some(end) { end.is_in(@slots) }
+  claim if (old self).has_intact(ring) { result == @model.end(ring) }
 
   claim @is_read_from(old self)
 
+  proof look_around(self, ring, @model.members(ring).size - 2)
   pivot_node = try @node(pivot(ring))
   last = try @node(pivot_node.links.skip)
   if last.slot != head(ring) and last.slot < @slots.layout.first_record_slot() { return none }

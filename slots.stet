@@ -67,6 +67,10 @@ pub fn pivot(ring: Ring) -> Slot { 3 * u32(ring) + 2 }
 // What a header says. If it was read from the array, its links may be out of range.
 pub data Links { next: u32, skip: u32, ring: u32 }
 
+pub spec fn Links.differences(self, other: Links) -> Int {
+  Int(@next != other.next) + Int(@skip != other.skip) + Int(@ring != other.ring)
+}
+
 // A slot's links in a new array, where the free ring has every slot but the anchors, in order.
 pub fn blank_links(layout: Layout, slot: Slot) -> Links {
   require slot < layout.slot_count()
@@ -361,7 +365,6 @@ spec fn has_one_fault_at_most(salt: u32, headers: [Header], intended: [Links]) -
 
 spec fn wrong_fields(salt: u32, headers: [Header], intended: [Links], slot: Int) -> Int {
   if not 0 <= slot < min(min(headers.size, intended.size), 1 << 32) { return 0 }
-  (a, b) = (headers[slot].links, intended[slot])
-  changes = Int(a.next != b.next) + Int(a.skip != b.skip) + Int(a.ring != b.ring)
-  changes + Int(headers[slot].seal != seal(salt, u32(slot), b))
+  Header { links, seal: stored } = headers[slot]
+  links.differences(intended[slot]) + Int(stored != seal(salt, u32(slot), intended[slot]))
 }

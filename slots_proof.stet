@@ -96,7 +96,7 @@ pub proof fn header_is_near(slots: Slots, intended: [Links], slot: Slot) {
 
   spec (a, b) = (slots.links(slot), intended[slot])
 
-  claim Int(a.next != b.next) + Int(a.skip != b.skip) + Int(a.ring != b.ring) <= 1
+  claim a.differences(b) <= 1
   claim if slots.fault(intended) != slot {
     a == b and slots.is_sealed(slot) and slots.headers()[slot] == slots.sealed(slot, b)
   }
@@ -124,6 +124,39 @@ pub proof fn exact_headers_are_near(slots: Slots, intended: [Links]) {
 
   prove every slot in 0..intended.size {
     wrong_fields(slots.salt, slots.headers(), intended, slot) == 0
+  }
+}
+
+// Writing some headers, as they're now intended, makes no new fault.
+pub proof fn rewriting_keeps_near(before: Slots, after: Slots, was: [Links], intended: [Links]) {
+  require before.is_near(was),
+    after.layout == before.layout,
+    after.salt == before.salt,
+    intended.size == was.size
+  require every slot in 0..after.layout.slot_count() {
+    after.headers()[slot] == after.sealed(slot, intended[slot])
+      or (after.headers()[slot] == before.headers()[slot] and intended[slot] == was[slot])
+  }
+
+  claim after.is_near(intended)
+  claim if after.fault(intended) is some(slot) {
+    before.fault(was) == slot
+      and 0 <= slot < intended.size
+      and after.headers()[slot] != after.sealed(u32(slot), intended[slot])
+  }
+
+  prove every slot in 0..intended.size {
+    wrong = wrong_fields(after.salt, after.headers(), intended, slot)
+    wrong == 0
+      or wrong
+        == wrong_fields(before.salt, before.headers(), was, slot)
+        == Int(before.fault(was) == slot)
+  }
+}
+
+pub proof fn slot_is_not_foreign(slots: Slots, intended: [Links], slot: Slot) {
+  claim if slots.has_nothing_foreign(intended) and intended.get(slot) is some(links) {
+    not slots.is_foreign(links.ring, slot)
   }
 }
 
