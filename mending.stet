@@ -5,10 +5,12 @@ pub module
 // Every index and sum in the package has to be proved safe, whatever the bytes contain.
 must only panic explicitly
 
+part mending_proof
+
 import ./findings
-import ./rings { End, Removal, Rings }
+import ./rings { End, Removal, Rings, look_around }
 import ./runs { group_into_runs }
-import ./slots { Ring, Slot, Slots, tail }
+import ./slots { Ring, Slot, Slots, decode, payload_area, tail }
 
 pub type PayloadSize = slots.PayloadSize
 
@@ -57,8 +59,55 @@ OpenError is Shown {
 // The lists are numbered from 0, and share the array's slots.
 pub type Arena { rings: Rings, next_to_patrol: Slot = 0 } where rings.slots.has(next_to_patrol)
 
+// Whether the array holds what `new` and the calls since have put there, but for one field of one
+// header at the most. Payloads may be damaged too. It isn't known after `open` or a vote.
+pub spec fn Arena.is_intact(self) -> Bool { @rings.is_intact() }
+
+// The slot of an intact array that has a damaged field.
+pub spec fn Arena.fault(self) -> Int? { @rings.fault() }
+
+// The records of each list of an intact array.
+pub spec fn Arena.lists(self) -> [[Record]] {
+  claim result.size == @layout().lists
+
+  range_list(0, @layout().lists).map(list => @records(u16(list)))
+}
+
+// How many more records an intact array has room for.
+pub spec fn Arena.room(self) -> Int { @rings.model.members(@rings.slots.free_ring()).size }
+
+// Whether the array is intact, and has no fault that `before` didn't.
+pub spec fn Arena.is_no_worse_than(self, before: Arena) -> Bool {
+  @is_intact() and (@fault() is none or @fault() == before.fault())
+}
+
+spec fn Arena.records(self, ring: Ring) -> [Record] {
+  records_in(ring, @rings.model.members(ring), @bodies())
+}
+
+spec fn records_in(ring: Ring, members: [Slot], bodies: [[u8]]) -> [Record] {
+  opaque
+
+  claim result.size == members.size
+
+  members.map(slot => record_in(ring, slot, bodies.get(slot) else []))
+}
+
+spec fn record_in(ring: Ring, slot: Slot, bytes: [u8]) -> Record {
+  if decode(slot, bytes) is some(body) and body.owner == ring {
+    Record { slot, payload: :intact(body.payload) }
+  } else {
+    Record { slot, payload: :damaged(payload_area(bytes)) }
+  }
+}
+
 // Allocates the array, with every list empty.
-pub fn Arena.new(layout: Layout) -> Arena { Arena { rings: Rings.blank(layout) } }
+pub fn Arena.new(layout: Layout) -> Arena {
+  claim result.is_intact() and result.fault() is none and result.layout() == layout
+  claim result.room() == layout.capacity and every list in result.lists() { list.is_empty() }
+
+  Arena { rings: Rings.blank(layout) }
+}
 
 // Takes over an array that was saved, however damaged it is, so long as two linked headers are
 // left. Without those, it may well have another layout, and mending it would wreck it.
@@ -97,6 +146,24 @@ pub fn Arena.append(edit self, list: Int, payload: [u8]) -> Int fails AppendErro
     if (old self).has_record_in(slot) { @bodies()[slot] == (old self).bodies()[slot] }
   }
 
+  // An intact array takes any record that fits, and nothing else in it changes.
+  claim if (old self).is_intact() {
+    lists = (old self).lists()
+    @is_no_worse_than(old self)
+      and if payload.size > @layout().max_payload {
+        fails :too_long and @lists() == lists and @room() == (old self).room()
+      } else if (old self).room() == 0 {
+        fails :full and @lists() == lists and @room() == 0
+      } else {
+        succeeds
+          and @room() == (old self).room() - 1
+          and @lists() == lists.with_item_at(
+            list,
+            lists[list] + [Record { slot: result, payload: :intact(payload) }],
+          )
+      }
+  }
+
   if payload.size > @layout().max_payload { fail :too_long }
   ring = u16(list)
   free = @rings.slots.free_ring()
@@ -112,6 +179,17 @@ pub fn Arena.append(edit self, list: Int, payload: [u8]) -> Int fails AppendErro
 // false if the list is empty.
 pub fn Arena.remove_first<E>(edit self, list: Int, visit: fn(Record) fails E) -> Bool fails E {
   require 0 <= list < @layout().lists
+  claim if (old self).is_intact() {
+    lists = (old self).lists()
+    @is_no_worse_than(old self)
+      and if succeeds and not lists[list].is_empty() {
+        result
+          and @lists() == lists.with_item_at(list, lists[list][1..])
+          and @room() == (old self).room() + 1
+      } else {
+        (fails or not result) and @lists() == lists and @room() == (old self).room()
+      }
+  }
 
   ring = u16(list)
   free = @rings.slots.free_ring()
@@ -275,6 +353,7 @@ fn Arena.check_payload(edit self, slot: Slot) {
 
 inline fn Arena.record(self, ring: Ring, slot: Slot) -> Record {
   require @rings.slots.has(slot)
+  claim result == record_in(ring, slot, @bodies()[slot])
 
   if @rings.slots.body(slot) is some(body) and body.owner == ring {
     Record { slot, payload: :intact(body.payload) }
@@ -288,7 +367,14 @@ inline fn Arena.prepare_move(edit self, source: Ring, destination: Ring) -> (Rem
   claim @bodies() == (old self).bodies()
   claim not @rings.slots.is_foreign(source, result.0.target.slot)
   claim result.0.is_in(@rings.slots) and result.1.is_in(@rings.slots)
+  claim if (old @rings).has_intact(source) and (old @rings).has_intact(destination) {
+    @rings.is_read_from(old @rings)
+      and @rings.model == old @rings.model
+      and result == (@rings.model.removal(source, 0), @rings.model.end(destination))
+      and @rings.has_position(source, 0)
+  }
 
+  proof look_around(@rings, source, 0)
   if @rings.first(source) is some(first) and @rings.end(destination) is some(end) {
     return (first, end)
   }
@@ -300,7 +386,16 @@ inline fn Arena.prepare_move(edit self, source: Ring, destination: Ring) -> (Rem
 fn still_damaged() -> never { panic("a ring is sound once it has been mended") }
 
 inline fn Arena.move(edit self, removal: Removal, end: End, destination: Ring, payload: [u8]) {
-  @rings.unlink(removal)
-  @rings.slots.set_body(removal.target.slot, destination, payload)
-  @rings.push(end, removal.target.slot)
+  spec before = self
+  spec source = u16.wrap(removal.target.links.ring)
+  @rings.move(removal, end, destination, payload)
+  proof if before.rings.can_move(removal, end, destination) {
+    move_carries_one_record(
+      before,
+      self,
+      source,
+      before.rings.model.position_of(source, removal.target.slot),
+      destination,
+    )
+  }
 }

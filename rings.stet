@@ -11,6 +11,8 @@ import ./model {
 }
 import ./plan { Plan, RingPlan, Strays, make_plan }
 import ./slots { Layout, Links, Ring, Slot, Slots, blank_links, head, pivot, quarantine, tail }
+import ./model { moving_keeps_model_valid }
+import ./slots { Header, decode }
 import ./slots { exact_headers_are_near, header_is_near, rewriting_keeps_near, slot_is_not_foreign }
 
 // A header whose seal was right when it was read.
@@ -337,7 +339,44 @@ pub fn Rings.end(edit self, ring: Ring) -> End? {
   End { second_last: second_last.slot, last, tail: tail_node, pivot: pivot_node }
 }
 
-pub inline fn Rings.unlink(edit self, removal: Removal) {
+// Takes a slot out of its ring, gives it this payload, and adds it at the end of another ring.
+pub inline fn Rings.move(edit self, removal: Removal, end: End, destination: Ring, payload: [u8]) {
+  require removal.is_in(@slots), end.is_in(@slots), payload.size <= @slots.layout.max_payload
+
+  spec slot = removal.target.slot
+  spec source = u16.wrap(removal.target.links.ring)
+  spec position = (old @model).position_of(source, slot)
+
+  claim @slots.bodies() == (old @slots).bodies().with_item_at(slot, @slots.bodies()[slot])
+  claim decode(slot, @slots.bodies()[slot]) is some(body)
+    and body.owner == destination
+    and body.payload == payload
+  claim @model == (old @model).moved(source, position, destination)
+  claim if (old self).can_move(removal, end, destination) {
+    @is_intact() and (@fault() is none or @fault() == (old self).fault())
+  }
+
+  spec before = self
+  @unlink(removal)
+  @slots.set_body(removal.target.slot, destination, payload)
+  @push(end, removal.target.slot)
+  @model = proof_only(@model.moved(source, position, destination))
+  proof if before.can_move(removal, end, destination) {
+    move_keeps_intact(before, self, source, position, destination)
+  }
+}
+
+// Whether the array is intact, and the two ends of a move are up to date.
+pub spec fn Rings.can_move(self, removal: Removal, end: End, destination: Ring) -> Bool {
+  source = u16.wrap(removal.target.links.ring)
+  position = @model.position_of(source, removal.target.slot)
+  @is_intact()
+    and @model.can_move(source, position, destination)
+    and removal == @model.removal(source, position)
+    and end == @model.end(destination)
+}
+
+inline fn Rings.unlink(edit self, removal: Removal) {
   require removal.is_in(@slots)
   claim @slots.bodies() == (old self).slots.bodies()
 
@@ -347,7 +386,7 @@ pub inline fn Rings.unlink(edit self, removal: Removal) {
   @slots.set_links(after_next.slot, Links { ..after_next.links, skip: previous.slot })
 }
 
-pub inline fn Rings.push(edit self, end: End, slot: Slot) {
+inline fn Rings.push(edit self, end: End, slot: Slot) {
   require @slots.has(slot), end.is_in(@slots)
   claim @slots.bodies() == (old self).slots.bodies()
 

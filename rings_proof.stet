@@ -48,3 +48,51 @@ pub spec fn Rings.has_position(self, ring: Ring, position: Int) -> Bool {
       and not @slots.is_foreign(ring, slot)
   }
 }
+
+// The headers after the writes of `unlink` and `push`.
+spec fn headers_after_move(slots: Slots, removal: Removal, end: End) -> [Header] {
+  Removal { previous, target, next, after_next } = removal
+  var headers = slots.headers()
+  headers = written(slots, headers, previous.slot, Links { ..previous.links, next: next.slot })
+  headers = written(slots, headers, next.slot, Links { ..next.links, skip: target.links.skip })
+  headers =
+    written(slots, headers, after_next.slot, Links { ..after_next.links, skip: previous.slot })
+  headers = written(slots, headers, target.slot, Links { ..end.last.links, skip: end.second_last })
+  headers = written(slots, headers, end.last.slot, Links { ..end.last.links, next: target.slot })
+  headers = written(slots, headers, end.tail.slot, Links { ..end.tail.links, skip: end.last.slot })
+  written(slots, headers, end.pivot.slot, Links { ..end.pivot.links, skip: target.slot })
+}
+
+spec fn written(slots: Slots, headers: [Header], slot: Slot, links: Links) -> [Header] {
+  if slot < headers.size { headers.with_item_at(slot, slots.sealed(slot, links)) } else { headers }
+}
+
+proof fn move_keeps_intact(
+  before: Rings,
+  after: Rings,
+  source: Ring,
+  position: Int,
+  destination: Ring,
+) {
+  spec slot = before.model.slot_at(source, position)
+
+  require before.is_intact(), before.model.can_move(source, position, destination)
+  require after.slots.has_format_of(before.slots),
+    after.model == before.model.moved(source, position, destination)
+  require after.slots.headers() == headers_after_move(
+    before.slots,
+    before.model.removal(source, position),
+    before.model.end(destination),
+  )
+  require before.slots.has(slot),
+    after.slots.bodies() == before.slots.bodies().with_item_at(slot, after.slots.bodies()[slot])
+  require not after.slots.is_foreign(destination, slot)
+
+  claim after.is_intact() and (after.fault() is none or after.fault() == before.fault())
+
+  look_around(before, source, position - 1)
+  look_around(before, destination, before.model.members(destination).size - 2)
+  moving_keeps_model_valid(before.model, source, position, destination)
+  rewriting_keeps_near(before.slots, after.slots, before.model.links, after.model.links)
+  prove after.slots.has_nothing_foreign(after.model.links)
+}

@@ -247,6 +247,7 @@ pub inline fn Slots.body(self, slot: Slot) -> Body? {
 // Returns all of the room for a payload, since the size in a damaged body can't be trusted.
 pub fn Slots.payload_area(self, slot: Slot) -> [u8] {
   require @has(slot)
+  claim result == payload_area(@bodies()[slot])
 
   start = @offset(slot) + payload_offset
   @bytes[start..start + @layout.max_payload]
@@ -276,6 +277,10 @@ pub data Header { links: Links, seal: u32 }
 // The header that `set_links` writes.
 pub spec fn Slots.sealed(self, slot: Slot, links: Links) -> Header {
   Header { links, seal: seal(@salt, slot, links) }
+}
+
+pub spec fn Slots.has_format_of(self, other: Slots) -> Bool {
+  @layout == other.layout and @salt == other.salt
 }
 
 // Claims see the array as these two lists, which have an item for each slot.
@@ -310,6 +315,10 @@ pub spec fn decode(slot: Slot, bytes: [u8]) -> Body? {
   end = 8 + Int(bytes.load_le16(6))
   if end > bytes.size or bytes.load_le32(0) != crc.crc32c(slot, bytes[4..end]) { return none }
   Body { owner: bytes.load_le16(4), payload: bytes[8..end] }
+}
+
+pub spec fn payload_area(bytes: [u8]) -> [u8] {
+  if 8 <= bytes.size <= 8 + 65_535 { bytes[8..] } else { [] }
 }
 
 // The list that a slot's record was written for, if it has one that's intact.

@@ -129,10 +129,7 @@ pub proof fn exact_headers_are_near(slots: Slots, intended: [Links]) {
 
 // Writing some headers, as they're now intended, makes no new fault.
 pub proof fn rewriting_keeps_near(before: Slots, after: Slots, was: [Links], intended: [Links]) {
-  require before.is_near(was),
-    after.layout == before.layout,
-    after.salt == before.salt,
-    intended.size == was.size
+  require before.is_near(was), after.has_format_of(before), intended.size == was.size
   require every slot in 0..after.layout.slot_count() {
     after.headers()[slot] == after.sealed(slot, intended[slot])
       or (after.headers()[slot] == before.headers()[slot] and intended[slot] == was[slot])

@@ -1,0 +1,39 @@
+// The proofs about the records of an intact array. None of this is compiled.
+
+part of mending
+
+proof fn move_carries_one_record(
+  before: Arena,
+  after: Arena,
+  source: Ring,
+  position: Int,
+  destination: Ring,
+) {
+  spec slot = before.rings.model.slot_at(source, position)
+
+  require before.is_intact(), before.rings.model.can_move(source, position, destination)
+  require after.layout() == before.layout(),
+    after.rings.model == before.rings.model.moved(source, position, destination)
+  require slot < before.bodies().size,
+    after.bodies() == before.bodies().with_item_at(slot, after.bodies()[slot])
+
+  claim after.records(source) == before.records(source).without(position)
+  claim after.records(destination)
+    == before.records(destination) + [record_in(destination, slot, after.bodies()[slot])]
+  claim every ring: Ring {
+    if ring <= before.layout().lists and ring != source and ring != destination {
+      after.records(ring) == before.records(ring)
+    }
+  }
+
+  look_around(before.rings, source, position)
+  prove every ring: Ring {
+    every i in 0..before.rings.model.members(ring).size {
+      if ring <= before.layout().lists and before.rings.model.members(ring)[i] == slot {
+        ring == source and i == position
+      }
+    }
+  } by {
+    look_around(before.rings, ring, i)
+  }
+}
