@@ -8,9 +8,10 @@ must only panic explicitly
 part mending_proof
 
 import ./findings
+import ./model { ring_fits }
 import ./rings { End, Removal, Rings, look_around }
 import ./runs { group_into_runs }
-import ./slots { Ring, Slot, Slots, decode, payload_area, tail }
+import ./slots { Ring, Slot, Slots, decode, payload_area, stray_write_is_near, tail }
 
 pub type PayloadSize = slots.PayloadSize
 
@@ -79,6 +80,14 @@ pub spec fn Arena.room(self) -> Int { @rings.model.members(@rings.slots.free_rin
 // Whether the array is intact, and has no fault that `before` didn't.
 pub spec fn Arena.is_no_worse_than(self, before: Arena) -> Bool {
   @is_intact() and (@fault() is none or @fault() == before.fault())
+}
+
+// Whether the lists, the room and each slot's body are as they were.
+pub spec fn Arena.has_same_records(self, before: Arena) -> Bool {
+  @layout() == before.layout()
+    and @rings.model == before.rings.model
+    and @bodies() == before.bodies()
+    and @rings.slots.has_format_of(before.rings.slots)
 }
 
 spec fn Arena.records(self, ring: Ring) -> [Record] {
@@ -206,12 +215,20 @@ pub fn Arena.each<E>(edit self, list: Int, visit: fn(Record) fails E) fails E {
   require 0 <= list < @layout().lists
 
   ring = u16(list)
+  proof ring_fits(@rings.model, ring)
   var visited = 0
   if @rings.start(ring) is some(start) {
     var cursor = start
 
     // No list is longer than this, so the walk ends whatever the links say.
     while visited <= @layout().capacity {
+      invariant @rings.is_read_from(old @rings) and @rings.model == old @rings.model
+      invariant if (old self).is_intact() {
+        0 <= visited <= @rings.model.members(ring).size
+          and cursor == @rings.model.cursor(ring, visited - 1)
+      }
+
+      proof look_around(@rings, ring, visited - 1)
       cursor = @rings.advance(ring, cursor) else break
       if cursor.at.slot == tail(ring) { return }
       visit(@record(ring, cursor.at.slot))

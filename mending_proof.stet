@@ -37,3 +37,21 @@ proof fn move_carries_one_record(
     look_around(before.rings, ring, i)
   }
 }
+
+// Whether the only difference is in one field of one header, counting the fields from 0.
+internal spec fn Arena.differs_in_field(self, before: Arena, slot: Slot, field: Int) -> Bool {
+  @rings.model == before.rings.model
+    and @rings.slots.differs_in_field(before.rings.slots, slot, field)
+}
+
+internal proof fn one_stray_write_is_one_fault(
+  before: Arena,
+  after: Arena,
+  slot: Slot,
+  field: Int,
+) {
+  require before.is_intact(), before.fault() is none, after.differs_in_field(before, slot, field)
+  claim after.is_intact() and after.has_same_records(before)
+
+  stray_write_is_near(before.rings.slots, after.rings.slots, before.rings.model.links, slot, field)
+}

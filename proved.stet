@@ -1,6 +1,6 @@
 // This file is only here for its proofs. It has no "pub module" line, so the package's users can't
 // import it.
-import ./mending { Arena }
+import ./mending { Arena, Field, Record, one_stray_write_is_one_fault }
 
 // An Arena assumes nothing about its bytes but their number, so these cover any damage. The claims
 // are here, and not on the methods, since there they would cover each caller's visitor too.
@@ -19,4 +19,59 @@ pub fn read_quarantine(edit arena: Arena) {
   claim arena.bodies() == (old arena).bodies()
 
   arena.each_quarantined((_, _) => {})
+}
+
+// A record that a visitor has copied.
+pub data Seen { slot: Int, is_intact: Bool, payload: List<u8> }
+
+fn seen(record: Record) -> Seen {
+  match record.payload {
+    :intact(bytes) => Seen { slot: record.slot, is_intact: true, payload: bytes }
+    :damaged(bytes) => Seen { slot: record.slot, is_intact: false, payload: bytes }
+  }
+}
+
+spec fn are_copies(copies: [Seen], records: [Record]) -> Bool {
+  copies.size == records.size and every i in 0..copies.size { copies[i] == seen(records[i]) }
+}
+
+// Reading an intact array shows exactly the list's records, in order, and changes no list.
+pub fn read_intact_list(edit arena: Arena, list: Int) -> List<Seen> {
+  require 0 <= list < arena.layout().lists
+  proved require arena.is_intact()
+  claim are_copies(result, (old arena).lists()[list])
+  claim arena.is_no_worse_than(old arena) and arena.has_same_records(old arena)
+
+  spec records = arena.lists()[list]
+  var shown = List<Seen>()
+  arena.each(list, record => {
+    invariant shown.size <= records.size and are_copies(shown, records[..shown.size])
+
+    shown.push(seen(record))
+  })
+
+  shown
+}
+
+// The record that `remove_first` shows is the one that it removes.
+pub fn take_first(edit arena: Arena, list: Int) -> Seen? {
+  require 0 <= list < arena.layout().lists
+  proved require arena.is_intact()
+  claim result == (old arena).lists()[list].first().map(seen)
+
+  var shown: Seen? = none
+  _ = arena.remove_first(list, record => { shown = seen(record) })
+  shown
+}
+
+// Whatever is written over one field of one header, the array is still intact.
+pub fn damage_field(edit arena: Arena, slot: Size, field: Field, value: u32) {
+  require slot < arena.layout().slot_count()
+  proved require arena.is_intact() and arena.fault() is none
+  claim arena.is_intact() and arena.has_same_records(old arena)
+
+  spec before = arena
+  start = slot * arena.layout().slot_size() + 4 * Int(field)
+  arena.bytes().store_le32(start, value)
+  proof one_stray_write_is_one_fault(before, arena, u32(slot), Int(field))
 }

@@ -151,6 +151,37 @@ pub proof fn rewriting_keeps_near(before: Slots, after: Slots, was: [Links], int
   }
 }
 
+pub spec fn Slots.differs_in_field(self, before: Slots, slot: Slot, field: Int) -> Bool {
+  @has(slot)
+    and 0 <= field < 4
+    and @has_format_of(before)
+    and agree_outside(before, self, @offset(slot) + 4 * field, @offset(slot) + 4 * field + 4)
+}
+
+pub proof fn stray_write_is_near(
+  before: Slots,
+  after: Slots,
+  intended: [Links],
+  slot: Slot,
+  field: Int,
+) {
+  require before.is_near(intended),
+    before.fault(intended) is none,
+    after.differs_in_field(before, slot, field)
+  claim after.is_near(intended) and after.bodies() == before.bodies()
+
+  header_write_stays_in_header(before, after, slot)
+  header_is_near(before, intended, slot)
+  slot_is_listed(before, slot)
+  prove wrong_fields(after.salt, after.headers(), intended, slot) <= 1 by { cases field }
+  prove every other in 0..intended.size {
+    other == slot
+      or wrong_fields(after.salt, after.headers(), intended, other)
+        == 0
+        == wrong_fields(before.salt, before.headers(), intended, other)
+  }
+}
+
 pub proof fn slot_is_not_foreign(slots: Slots, intended: [Links], slot: Slot) {
   claim if slots.has_nothing_foreign(intended) and intended.get(slot) is some(links) {
     not slots.is_foreign(links.ring, slot)
