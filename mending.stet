@@ -260,6 +260,12 @@ inline fn Arena.checked(self, slot: Slot) -> Slot {
 // Removes the records of a list for which `keep` returns false.
 pub fn Arena.retain(edit self, list: Int, keep: fn(Record) -> Bool) {
   require 0 <= list < @layout().lists
+  claim if (old self).is_intact() {
+    lists = (old self).lists()
+    @is_no_worse_than(old self)
+      and @lists() == lists.with_item_at(list, lists[list].filter(keep))
+      and @room() + @lists()[list].size == (old self).room() + lists[list].size
+  }
 
   // Any mending comes first, since it could move the cursor's slots or the end of the free ring.
   ring = u16(list)
@@ -267,13 +273,38 @@ pub fn Arena.retain(edit self, list: Int, keep: fn(Record) -> Bool) {
   if not @rings.is_sound(ring) or @rings.end(free) is none { _ = @rings.mend() }
 
   var cursor = @rings.start(ring) else still_damaged()
-  for _ in 0..@layout().capacity {
+  spec records = (old self).records(ring)
+  spec var kept = 0
+  proof ring_fits(@rings.model, ring)
+  for passed in 0..@layout().capacity {
+    invariant if (old self).is_intact() {
+      @is_no_worse_than(old self)
+        and passed <= records.size
+        and kept == records[..passed].filter(keep).size
+        and @records(ring) == records[..passed].filter(keep) + records[passed..]
+        and @room() == (old self).room() + passed - kept
+        and cursor == @rings.model.cursor(ring, kept - 1)
+        and every other in 0..@layout().lists {
+          other == ring or @records(u16(other)) == (old self).records(u16(other))
+        }
+    }
+
+    proof look_around(@rings, ring, kept - 1)
     if cursor.ahead.slot == tail(ring) { return }
+    prove if (old self).is_intact() {
+      passed < records.size
+        and records[passed]
+          == @records(ring)[kept]
+          == record_in(ring, cursor.ahead.slot, @bodies()[cursor.ahead.slot])
+    }
+
     if keep(@record(ring, cursor.ahead.slot)) {
+      spec kept += 1
       cursor = @rings.advance(ring, cursor) else still_damaged()
     } else {
       removal = @rings.removal(ring, cursor) else still_damaged()
       @move(removal, @rings.end(free) else still_damaged(), free, [])
+      proof look_around(@rings, ring, kept - 1)
       cursor = @rings.cursor_at(cursor.at.slot) else still_damaged()
     }
   }

@@ -1,6 +1,6 @@
 // This file is only here for its proofs. It has no "pub module" line, so the package's users can't
 // import it.
-import ./mending { Arena, Field, Record, one_stray_write_is_one_fault }
+import ./mending { AppendError, Arena, Field, Record, one_stray_write_is_one_fault }
 
 // An Arena assumes nothing about its bytes but their number, so these cover any damage. The claims
 // are here, and not on the methods, since there they would cover each caller's visitor too.
@@ -58,6 +58,8 @@ pub fn take_first(edit arena: Arena, list: Int) -> Seen? {
   require 0 <= list < arena.layout().lists
   proved require arena.is_intact()
   claim result == (old arena).lists()[list].first().map(seen)
+  claim never panics
+  claim terminates
 
   var shown: Seen? = none
   _ = arena.remove_first(list, record => { shown = seen(record) })
@@ -74,4 +76,24 @@ pub fn damage_field(edit arena: Arena, slot: Size, field: Field, value: u32) {
   start = slot * arena.layout().slot_size() + 4 * Int(field)
   arena.bytes().store_le32(start, value)
   proof one_stray_write_is_one_fault(before, arena, u32(slot), Int(field))
+}
+
+// Adding and removing have their own claims, for the calls that return. In an intact array, they
+// all do.
+pub fn add(edit arena: Arena, list: Int, payload: [u8]) -> Int fails AppendError {
+  require 0 <= list < arena.layout().lists
+  proved require arena.is_intact()
+  claim terminates
+  claim never panics
+
+  arena.append(list, payload)
+}
+
+pub fn remove_payload(edit arena: Arena, list: Int, unwanted: [u8]) {
+  require 0 <= list < arena.layout().lists
+  proved require arena.is_intact()
+  claim terminates
+  claim never panics
+
+  arena.retain(list, record => record.payload != :intact(unwanted))
 }
