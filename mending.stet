@@ -11,6 +11,7 @@ import ./findings
 import ./model { ring_fits }
 import ./rings { End, Removal, Rings, look_around }
 import ./runs { group_into_runs }
+import ./slots { header_is_near, same_parts_are_same_bytes }
 import ./slots { Ring, Slot, Slots, decode, payload_area, stray_write_is_near, tail }
 
 pub type PayloadSize = slots.PayloadSize
@@ -367,8 +368,31 @@ pub fn Arena.patrol(edit self, count: Size) -> List<Finding> {
   claim never panics
   claim @bodies() == (old self).bodies()
 
+  // In an intact array, it reports the repair if it makes one, and nothing that isn't so.
+  claim if (old self).is_intact() {
+    @is_no_worse_than(old self) and @has_same_records(old self) and @accounts_for(old self, result)
+  }
+
+  // A whole round repairs the fault, and reports each damaged payload.
+  claim if (old self).is_intact() and count >= @layout().slot_count() {
+    @fault() is none and every slot in 0..@layout().slot_count() { @has_checked(slot, result) }
+  }
+
   slot_count = @layout().slot_count()
-  for _ in 0..min(count, slot_count) {
+  spec start = @next_to_patrol
+  for passed in 0..min(count, slot_count) {
+    invariant @has_same_records(old self) or not (old self).is_intact()
+    invariant @next_to_patrol == start + passed or @next_to_patrol == start + passed - slot_count
+    invariant if (old self).is_intact() {
+      @is_no_worse_than(old self)
+        and @accounts_for(old self, @rings.findings)
+        and every slot in 0..slot_count {
+          if start <= slot < start + passed or slot < start + passed - slot_count {
+            @has_checked(slot, @rings.findings)
+          }
+        }
+    }
+
     slot = @next_to_patrol
     @next_to_patrol = if slot + 1 < slot_count { slot + 1 } else { 0 }
     if not @rings.is_confirmed(slot) { _ = @rings.mend() }
@@ -376,6 +400,35 @@ pub fn Arena.patrol(edit self, count: Size) -> List<Finding> {
   }
 
   replace(edit @rings.findings, [])
+}
+
+// Whether the findings tell the truth about what has happened since `before`, and have any that
+// were waiting then.
+spec fn Arena.accounts_for(self, before: Arena, findings: [Finding]) -> Bool {
+  waiting = before.rings.findings
+  waiting.is_prefix_of(findings)
+    and (@fault() == before.fault()
+      or any found in findings { found is :repaired(repair) and repair.slot == before.fault() })
+    and every i in waiting.size..findings.size {
+      match findings[i] {
+        :repaired(repair) => repair.slot == before.fault() and @fault() is none
+        :damaged_payload(damage) => u32.of(damage.slot) is some(slot) and @damage_in(slot) == damage
+        else => false
+      }
+    }
+}
+
+spec fn Arena.has_checked(self, slot: Slot, findings: [Finding]) -> Bool {
+  @fault() != slot
+    and if @damage_in(slot) is some(damage) { findings.has(:damaged_payload(damage)) }
+}
+
+// What there is to report, if a slot of an intact array has a record with a damaged payload.
+spec fn Arena.damage_in(self, slot: Slot) -> DamagedPayload? {
+  list = @rings.model.links_of(slot).ring
+  if slot < @layout().first_record_slot() or list >= @layout().lists { return none }
+  if record_in(u16(list), slot, try @bodies().get(slot)).payload is :intact(_) { return none }
+  DamagedPayload { list, slot }
 }
 
 // Checks and mends the whole array at once, and reports as the patrol does.
@@ -391,7 +444,16 @@ pub fn Arena.mend(edit self) -> List<Finding> {
 
 fn Arena.check_payload(edit self, slot: Slot) {
   require @rings.slots.has(slot)
+  claim if @is_intact() and @fault() != slot {
+    @rings.findings
+      == if @damage_in(slot) is some(damage) {
+        old @rings.findings + [:damaged_payload(damage)]
+      } else {
+        old @rings.findings
+      }
+  }
 
+  proof if @is_intact() { header_is_near(@rings.slots, @rings.model.links, slot) }
   if slot < @layout().first_record_slot() { return }
   list = @rings.slots.list_of(@rings.slots.links(slot).ring) else return
   if @record(u16(list), slot).payload is :damaged(_) {

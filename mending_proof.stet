@@ -55,3 +55,18 @@ internal proof fn one_stray_write_is_one_fault(
 
   stray_write_is_near(before.rings.slots, after.rings.slots, before.rings.model.links, slot, field)
 }
+
+// An intact array with no fault has just one set of bytes for its records.
+internal proof fn whole_arrays_are_equal(a: Arena, b: Arena) {
+  require a.is_intact(), b.is_intact(), a.fault() is none, b.fault() is none, b.has_same_records(a)
+  claim a.bytes() == b.bytes()
+
+  prove every slot in 0..a.layout().slot_count() {
+    a.rings.slots.headers()[slot] == b.rings.slots.headers()[slot]
+  } by {
+    header_is_near(a.rings.slots, a.rings.model.links, slot)
+    header_is_near(b.rings.slots, b.rings.model.links, slot)
+  }
+
+  same_parts_are_same_bytes(a.rings.slots, b.rings.slots)
+}

@@ -1,6 +1,8 @@
 // This file is only here for its proofs. It has no "pub module" line, so the package's users can't
 // import it.
-import ./mending { AppendError, Arena, Field, Record, one_stray_write_is_one_fault }
+import ./mending {
+  AppendError, Arena, Field, Record, one_stray_write_is_one_fault, whole_arrays_are_equal,
+}
 
 // An Arena assumes nothing about its bytes but their number, so these cover any damage. The claims
 // are here, and not on the methods, since there they would cover each caller's visitor too.
@@ -96,4 +98,37 @@ pub fn remove_payload(edit arena: Arena, list: Int, unwanted: [u8]) {
   claim never panics
 
   arena.retain(list, record => record.payload != :intact(unwanted))
+}
+
+// Rule 1, from end to end. After any write over one field, the list reads as it did, and a round of
+// the patrol puts back every byte.
+pub fn survive_damage(
+  edit arena: Arena,
+  list: Int,
+  slot: Size,
+  field: Field,
+  value: u32,
+) -> List<Seen> {
+  require 0 <= list < arena.layout().lists, slot < arena.layout().slot_count()
+  proved require arena.is_intact() and arena.fault() is none
+  claim are_copies(result, (old arena).lists()[list])
+  claim arena.bytes() == (old arena).bytes()
+  claim arena.is_intact() and arena.fault() is none
+
+  spec before = arena
+  damage_field(edit arena, slot, field, value)
+  shown = read_intact_list(edit arena, list)
+  _ = arena.patrol(arena.layout().slot_count())
+  proof whole_arrays_are_equal(before, arena)
+  shown
+}
+
+// The patrol leaves healthy bytes alone.
+pub fn patrol_healthy_array(edit arena: Arena, count: Size) {
+  proved require arena.is_intact() and arena.fault() is none
+  claim arena.bytes() == (old arena).bytes()
+
+  spec before = arena
+  _ = arena.patrol(count)
+  proof whole_arrays_are_equal(before, arena)
 }

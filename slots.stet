@@ -349,6 +349,8 @@ spec fn owners_agree(layout: Layout, bodies: [[u8]], intended: [Links]) -> Bool 
 
 // The first slot whose header isn't the one that `set_links` would write for `intended`.
 pub spec fn Slots.fault(self, intended: [Links]) -> Int? {
+  claim if result is some(slot) { 0 <= slot < intended.size }
+
   first_fault(@salt, @headers(), intended)
 }
 

@@ -90,6 +90,43 @@ proof fn body_write_stays_in_body(before: Slots, after: Slots, slot: Slot) {
   }
 }
 
+proof fn same_word_is_same_bytes(a: [u8], b: [u8], at: Int) {
+  require 0 <= at, at + 4 <= a.size == b.size, a.load_le32(at) == b.load_le32(at)
+  claim every i in at..at + 4 { a[i] == b[i] }
+}
+
+proof fn same_slot_is_same_byte(a: Slots, b: Slots, i: Int) {
+  require a.layout == b.layout,
+    a.headers() == b.headers(),
+    a.bodies() == b.bodies(),
+    0 <= i < a.bytes.size
+  claim a.bytes[i] == b.bytes[i]
+
+  slot = u32(i / a.layout.slot_size())
+  prove a.has(slot) and a.offset(slot) <= i < a.offset(slot) + a.layout.slot_size()
+  at = a.offset(slot)
+  slot_is_listed(a, slot)
+  slot_is_listed(b, slot)
+  if i < at + header_size {
+    same_word_is_same_bytes(a.bytes, b.bytes, at)
+    same_word_is_same_bytes(a.bytes, b.bytes, at + 4)
+    same_word_is_same_bytes(a.bytes, b.bytes, at + 8)
+    same_word_is_same_bytes(a.bytes, b.bytes, at + 12)
+  } else {
+    prove a.body_bytes(slot)[i - at - header_size] == b.body_bytes(slot)[i - at - header_size]
+  }
+}
+
+// The headers and the bodies leave no byte out.
+pub proof fn same_parts_are_same_bytes(a: Slots, b: Slots) {
+  require a.layout == b.layout, a.headers() == b.headers(), a.bodies() == b.bodies()
+  claim a.raw() == b.raw()
+
+  prove every i in 0..a.bytes.size { a.bytes[i] == b.bytes[i] } by {
+    same_slot_is_same_byte(a, b, i)
+  }
+}
+
 // What `is_near` says of one header.
 pub proof fn header_is_near(slots: Slots, intended: [Links], slot: Slot) {
   require slots.is_near(intended), slots.has(slot)
