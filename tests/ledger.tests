@@ -44,7 +44,7 @@ pub fn Ledger.remove_where(edit self, list: Int, is_removed: fn(Int) -> Bool) {
 }
 
 pub fn Ledger.free_quarantine(edit self) {
-  @note(@arena.mend())
+  @mend()
   @arena.retain_quarantined((list, record) => {
     expect @reported.swap_remove(record.slot)
     cross_out(edit @entries, list, record)
@@ -53,6 +53,8 @@ pub fn Ledger.free_quarantine(edit self) {
 }
 
 pub fn Ledger.patrol(edit self, count: Size) { @note(@arena.patrol(count)) }
+
+pub fn Ledger.mend(edit self) { @note(@arena.mend()) }
 
 fn Ledger.note(edit self, findings: [Finding]) {
   for finding in findings {

@@ -1,8 +1,9 @@
 // Damage to arrays whose slots have been reused many times, as a logger's have. The ledger's audit
 // checks that no record is lost, written over, repeated or misplaced, and that all was reported.
 
+import mending { Arena, Field }
 import random
-import ./helpers { slot_size }
+import ./helpers { forge, full_round, overwrite, slot_size }
 import ./ledger { Ledger, well_used }
 
 // Six times over, damages an array, audits it, and lets the logger go on with the damage there.
@@ -107,4 +108,67 @@ test "a burst that cuts a list in several places quarantines what's between the 
   expect census.lists == [[8, 11, 14, 17, 25, 28, 31, 34]]
   expect census.quarantined.filter(slot => not 18 <= slot < 24)
     == [24, 27, 30, 33, 7, 10, 13, 16, 26, 29, 32, 35, 6, 9, 12, 15]
+}
+
+// The proofs stop at the first vote, and at `open`, so this goes on from there.
+test "one fault is still put back as it was after a vote, a quarantine or an open" (seed: u64) {
+  var rng = random.new(seed)
+  var healthy = well_used(1 + rng.below(2), 6 + rng.below(10), edit rng)
+  for _ in 0..4 {
+    for _ in 0..rng.below(8) {
+      if rng.below(2) == 0 {
+        healthy.spoil_header(edit rng)
+      } else {
+        healthy.forge_header(edit rng)
+      }
+    }
+
+    healthy.mend()
+    if rng.below(2) == 0 {
+      healthy.arena = Arena.open(healthy.arena.layout(), copy healthy.arena.bytes())
+    }
+
+    for _ in 0..rng.below(8) { healthy.work(edit rng) }
+
+    quarantined = healthy.audit().quarantined
+    for slot in 0..healthy.slot_count() {
+      if quarantined.has(slot) { continue }
+      var arena = copy healthy.arena
+      overwrite(edit arena, slot, Field.all[rng.below(4)], u32(rng.below(healthy.slot_count())))
+      if rng.below(2) == 0 { mending.reseal(edit arena, slot) }
+      _ = full_round(edit arena)
+      expect arena.bytes() == healthy.arena.bytes()
+    }
+  }
+}
+
+test "wherever two links agree on a shortcut, neither it nor the old way is taken" (seed: u64) {
+  var rng = random.new(seed)
+  healthy = well_used(1, 10, edit rng)
+  records = healthy.entries.map(entry => entry.slot)
+
+  // The list's pivot and head come before its records.
+  path = List<Int>() + [2, 0] + records
+  for from in 1..path.size {
+    for to in from + 2..path.size {
+      var ledger = copy healthy
+      forge(edit ledger.arena, path[from], :forward_link, u32(path[to]))
+      forge(edit ledger.arena, path[to], :skip_link, u32(path[from - 1]))
+
+      // If the shortcut passes just one record, both repairs keep the one that it leads to.
+      in_doubt = path[from + 1..if to == from + 2 { to } else { to + 1 }]
+      census = ledger.audit()
+      expect census.quarantined.sorted() == in_doubt.sorted()
+      expect census.lists[0] == records.filter(slot => not in_doubt.has(slot))
+
+      var reported = List<Int>()
+      for found in ledger.arena.mend() {
+        if found is :quarantined(strays) and strays.reason == :ambiguous {
+          reported.extend(strays.slots)
+        }
+      }
+
+      expect reported.sorted() == in_doubt.sorted()
+    }
+  }
 }
