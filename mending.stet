@@ -9,7 +9,7 @@ part mending_proof
 
 import ./findings
 import ./model { ring_fits }
-import ./rings { End, Removal, Rings, look_around }
+import ./rings { Cursor, End, Removal, Rings, look_around }
 import ./runs { group_into_runs }
 import ./slots { header_is_near, same_parts_are_same_bytes }
 import ./slots { Ring, Slot, Slots, decode, payload_area, stray_write_is_near, tail }
@@ -261,55 +261,108 @@ inline fn Arena.checked(self, slot: Slot) -> Slot {
 // Removes the records of a list for which `keep` returns false.
 pub fn Arena.retain(edit self, list: Int, keep: fn(Record) -> Bool) {
   require 0 <= list < @layout().lists
+
+  // In an intact array, `keep` is asked about each record in turn, and its answers are followed.
   claim if (old self).is_intact() {
     lists = (old self).lists()
     @is_no_worse_than(old self)
-      and @lists() == lists.with_item_at(list, lists[list].filter(keep))
-      and @room() + @lists()[list].size == (old self).room() + lists[list].size
+      and records_asked() == lists[list]
+      and @lists() == lists.with_item_at(list, records_kept())
+      and @room() == (old self).room() + lists[list].size - records_kept().size
   }
 
-  // Any mending comes first, since it could move the cursor's slots or the end of the free ring.
+  // A user's program proves this loop again, so the hard parts are in the two calls below it.
   ring = u16(list)
-  free = @rings.slots.free_ring()
-  if not @rings.is_sound(ring) or @rings.end(free) is none { _ = @rings.mend() }
-
-  var cursor = @rings.start(ring) else still_damaged()
+  var cursor = @start_sweep(ring)
   spec records = (old self).records(ring)
-  spec var kept = 0
-  proof ring_fits(@rings.model, ring)
   for passed in 0..@layout().capacity {
     invariant if (old self).is_intact() {
-      @is_no_worse_than(old self)
+      @is_sweeping(ring, cursor)
+        and @differs_in_list(old self, ring)
         and passed <= records.size
-        and kept == records[..passed].filter(keep).size
-        and @records(ring) == records[..passed].filter(keep) + records[passed..]
-        and @room() == (old self).room() + passed - kept
-        and cursor == @rings.model.cursor(ring, kept - 1)
-        and every other in 0..@layout().lists {
-          other == ring or @records(u16(other)) == (old self).records(u16(other))
-        }
+        and records_asked() == records[..passed]
+        and @ahead(ring, cursor) == records[passed..]
+        and @behind(ring, cursor) == records_kept()
     }
 
-    proof look_around(@rings, ring, kept - 1)
+    proof cursor_splits_list(self, ring, cursor)
     if cursor.ahead.slot == tail(ring) { return }
-    prove if (old self).is_intact() {
-      passed < records.size
-        and records[passed]
-          == @records(ring)[kept]
-          == record_in(ring, cursor.ahead.slot, @bodies()[cursor.ahead.slot])
-    }
-
-    if keep(@record(ring, cursor.ahead.slot)) {
-      spec kept += 1
-      cursor = @rings.advance(ring, cursor) else still_damaged()
-    } else {
-      removal = @rings.removal(ring, cursor) else still_damaged()
-      @move(removal, @rings.end(free) else still_damaged(), free, [])
-      proof look_around(@rings, ring, kept - 1)
-      cursor = @rings.cursor_at(cursor.at.slot) else still_damaged()
-    }
+    is_kept = ask(@record(ring, @checked(cursor.ahead.slot)), keep).is_kept
+    cursor = @sweep(ring, cursor, is_kept)
   }
+
+  proof cursor_splits_list(self, ring, cursor)
 }
+
+fn Arena.start_sweep(edit self, ring: Ring) -> Cursor {
+  require ring < @layout().lists
+  claim if (old self).is_intact() {
+    records = (old self).records(ring)
+    @is_sweeping(ring, result)
+      and @differs_in_list(old self, ring)
+      and records.size <= @layout().capacity
+      and @ahead(ring, result) == records
+      and @behind(ring, result).is_empty()
+  }
+
+  claim if (old self).is_intact() { still_damaged never called }
+
+  // Any mending comes first, since it could move the cursor's slots or the end of the free ring.
+  proof {
+    ring_fits(@rings.model, ring)
+    look_around(@rings, ring, -1)
+  }
+
+  free = @rings.slots.free_ring()
+  if not @rings.is_sound(ring) or @rings.end(free) is none { _ = @rings.mend() }
+  @rings.start(ring) else still_damaged()
+}
+
+// Steps over the record that's ahead of the cursor, or removes it.
+fn Arena.sweep(edit self, ring: Ring, cursor: Cursor, is_kept: Bool) -> Cursor {
+  require ring < @layout().lists
+
+  spec ahead = (old self).ahead(ring, cursor)
+  spec is_sound = (old self).is_sweeping(ring, cursor) and not ahead.is_empty()
+
+  claim if is_sound {
+    @is_sweeping(ring, result)
+      and @differs_in_list(old self, ring)
+      and @ahead(ring, result) == ahead[1..]
+      and @behind(ring, result) == (old self).behind(ring, cursor) + ahead[..Int(is_kept)]
+  }
+
+  claim if is_sound { still_damaged never called }
+
+  spec position = @rings.model.position_of(ring, cursor.at.slot)
+  proof look_around(@rings, ring, position)
+  prove if is_sound {
+    @rings.is_before_tail(ring, cursor) and position + 1 < @records(ring).size
+  }
+
+  if is_kept { return @rings.advance(ring, cursor) else still_damaged() }
+
+  free = @rings.slots.free_ring()
+  removal = @rings.removal(ring, cursor) else still_damaged()
+  @move(removal, @rings.end(free) else still_damaged(), free, [])
+
+  // These steps make the proof several times faster.
+  prove if is_sound { @differs_in_list(old self, ring) }
+  prove if is_sound {
+    @records(ring) == (old self).records(ring).without(position + 1)
+  }
+
+  prove if is_sound { @rings.model.slot_at(ring, position) == cursor.at.slot }
+  proof look_around(@rings, ring, position)
+  @rings.cursor_at(cursor.at.slot) else still_damaged()
+}
+
+// A claim can't name the calls of `keep`, so they go through this.
+fn ask(record: Record, keep: fn(Record) -> Bool) -> Answer {
+  Answer { record, is_kept: keep(record) }
+}
+
+data Answer { record: Record, is_kept: Bool }
 
 // Calls `visit` with each record in quarantine, and the list that it was written for if its payload
 // is intact. Records that were found linked together come in that order. It mends the whole array

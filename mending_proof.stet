@@ -38,6 +38,65 @@ proof fn move_carries_one_record(
   }
 }
 
+spec fn records_asked() -> [Record] {
+  ask.calls.filter_map(call => call.result).map(answer => answer.record)
+}
+
+spec fn records_kept() -> [Record] {
+  ask.calls
+    .filter_map(call => call.result)
+    .filter(answer => answer.is_kept)
+    .map(answer => answer.record)
+}
+
+// Whether the array is intact, and a cursor is up to date at a list's head or one of its records.
+spec fn Arena.is_sweeping(self, ring: Ring, cursor: Cursor) -> Bool {
+  opaque
+
+  ring < @layout().lists and @rings.is_before_tail(ring, cursor)
+}
+
+// The records up to the cursor, and those after it.
+spec fn Arena.behind(self, ring: Ring, cursor: Cursor) -> [Record] {
+  opaque
+
+  @records(ring).first_items(max(@rings.model.position_of(ring, cursor.at.slot) + 1, 0))
+}
+
+spec fn Arena.ahead(self, ring: Ring, cursor: Cursor) -> [Record] {
+  opaque
+
+  @records(ring)[@behind(ring, cursor).size..]
+}
+
+// Whether only this list has changed, and it has given up its slots as room.
+spec fn Arena.differs_in_list(self, before: Arena, ring: Ring) -> Bool {
+  @is_no_worse_than(before)
+    and @other_lists(ring) == before.other_lists(ring)
+    and @room() + @records(ring).size == before.room() + before.records(ring).size
+}
+
+spec fn Arena.other_lists(self, ring: Ring) -> [[Record]] {
+  opaque
+
+  if ring < @layout().lists { @lists().with_item_at(ring, []) } else { @lists() }
+}
+
+proof fn cursor_splits_list(arena: Arena, ring: Ring, cursor: Cursor) {
+  spec ahead = arena.ahead(ring, cursor)
+  spec slot = cursor.ahead.slot
+
+  claim if arena.is_sweeping(ring, cursor) {
+    arena.lists() == arena.other_lists(ring).with_item_at(ring, arena.records(ring))
+      and arena.records(ring) == arena.behind(ring, cursor) + ahead
+      and ahead.is_empty() == (slot == tail(ring))
+      and arena.rings.slots.has(slot)
+      and (ahead.is_empty() or ahead[0] == record_in(ring, slot, arena.bodies()[slot]))
+  }
+
+  look_around(arena.rings, ring, arena.rings.model.position_of(ring, cursor.at.slot))
+}
+
 // Whether the only difference is in one field of one header, counting the fields from 0.
 internal spec fn Arena.differs_in_field(self, before: Arena, slot: Slot, field: Int) -> Bool {
   @rings.model == before.rings.model

@@ -91,13 +91,16 @@ pub fn add(edit arena: Arena, list: Int, payload: [u8]) -> Int fails AppendError
   arena.append(list, payload)
 }
 
-pub fn remove_payload(edit arena: Arena, list: Int, unwanted: [u8]) {
+// This is here so that `retain` is proved with a closure that changes something.
+pub fn keep_every_other(edit arena: Arena, list: Int) {
   require 0 <= list < arena.layout().lists
-  proved require arena.is_intact()
   claim terminates
-  claim never panics
 
-  arena.retain(list, record => record.payload != :intact(unwanted))
+  var is_kept = false
+  arena.retain(list, _ => {
+    is_kept = not is_kept
+    is_kept
+  })
 }
 
 // Rule 1, from end to end. After any write over one field, the list reads as it did, and a round of

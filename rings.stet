@@ -297,8 +297,6 @@ pub fn Rings.is_sound(edit self, ring: Ring) -> Bool {
 // Prepares to take out the slot that's ahead of the cursor. If that's the tail, there's nothing to
 // take out.
 pub inline fn Rings.removal(edit self, ring: Ring, cursor: Cursor) -> Removal? {
-  require @slots.has(cursor.at.slot)
-
   spec position = (old @model).position_of(ring, cursor.at.slot)
 
   claim if (old self).is_before_tail(ring, cursor) { result == @model.removal(ring, position + 1) }
@@ -307,6 +305,7 @@ pub inline fn Rings.removal(edit self, ring: Ring, cursor: Cursor) -> Removal? {
   claim if result is some(removal) { removal.is_in(@slots) }
 
   proof look_around(self, ring, position)
+  if not @slots.has(cursor.at.slot) { return none }
   target = try @advance(ring, cursor)
   after_next = try @follow(target.at.slot, target.ahead)
   Removal { previous: cursor.at, target: target.at, next: target.ahead, after_next }

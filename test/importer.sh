@@ -39,6 +39,7 @@ arena.each(0, record => Console.print("{record.slot}"))
 arena.each(0, record => if record.payload is :damaged(_) { fail Stop {} })
 _ = arena.remove_first(0, record => Console.print("{record.slot}"))
 arena.retain(0, record => record.slot % 2 == 0)
+var seen = List<Int>(); arena.retain(0, record => { seen.push(record.slot); seen.size > 1 })
 arena.each_quarantined((_, record) => Console.print("{record.slot}"))
 arena.retain_quarantined((list, _) => list is none)
 _ = arena.patrol(4) + arena.mend()
