@@ -11,7 +11,7 @@ import ./findings
 import ./model { ring_fits }
 import ./rings { Cursor, End, Removal, Rings, look_around }
 import ./runs { group_into_runs }
-import ./slots { header_is_near, same_parts_are_same_bytes }
+import ./slots { body_write_stays_in_body, header_is_near, same_parts_are_same_bytes }
 import ./slots { Ring, Slot, Slots, decode, payload_area, stray_write_is_near, tail }
 
 pub type PayloadSize = slots.PayloadSize

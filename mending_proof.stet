@@ -115,6 +115,17 @@ internal proof fn one_stray_write_is_one_fault(
   stray_write_is_near(before.rings.slots, after.rings.slots, before.rings.model.links, slot, field)
 }
 
+internal spec fn Arena.differs_in_body(self, before: Arena, slot: Slot) -> Bool {
+  @rings.model == before.rings.model and @rings.slots.differs_in_body(before.rings.slots, slot)
+}
+
+internal proof fn damaged_body_is_no_fault(before: Arena, after: Arena, slot: Slot) {
+  require before.is_intact(), after.differs_in_body(before, slot)
+  claim after.has_record_in(slot) or after.is_no_worse_than(before)
+
+  body_write_stays_in_body(before.rings.slots, after.rings.slots, slot)
+}
+
 // An intact array with no fault has just one set of bytes for its records.
 internal proof fn whole_arrays_are_equal(a: Arena, b: Arena) {
   require a.is_intact(), b.is_intact(), a.fault() is none, b.fault() is none, b.has_same_records(a)

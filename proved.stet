@@ -3,6 +3,8 @@
 import ./mending {
   AppendError, Arena, Field, Record, one_stray_write_is_one_fault, whole_arrays_are_equal,
 }
+import ./mending { damaged_body_is_no_fault }
+import ./slots { Slot, header_size }
 
 // An Arena assumes nothing about its bytes but their number, so these cover any damage. The claims
 // are here, and not on the methods, since there they would cover each caller's visitor too.
@@ -78,6 +80,18 @@ pub fn damage_field(edit arena: Arena, slot: Size, field: Field, value: u32) {
   start = slot * arena.layout().slot_size() + 4 * Int(field)
   arena.bytes().store_le32(start, value)
   proof one_stray_write_is_one_fault(before, arena, u32(slot), Int(field))
+}
+
+// A write over a byte of a body leaves the array intact too, unless the checksum comes out right.
+pub fn damage_body(edit arena: Arena, slot: Slot, offset: Size, value: u8) {
+  require slot < arena.layout().slot_count(), header_size <= offset < arena.layout().slot_size()
+  proved require arena.is_intact()
+  claim arena.has_record_in(slot) or arena.is_no_worse_than(old arena)
+
+  spec before = arena
+  at = Int(slot) * arena.layout().slot_size() + offset
+  arena.bytes()[at] = value
+  proof damaged_body_is_no_fault(before, arena, slot)
 }
 
 // Adding and removing have their own claims, for the calls that return. In an intact array, they

@@ -61,14 +61,19 @@ proof fn header_write_stays_in_header(before: Slots, after: Slots, slot: Slot) {
   }
 }
 
-proof fn body_write_stays_in_body(before: Slots, after: Slots, slot: Slot) {
-  require before.has(slot)
-  require agree_outside(
-    before,
-    after,
-    before.offset(slot) + header_size,
-    before.offset(slot) + before.layout.slot_size(),
-  )
+pub spec fn Slots.differs_in_body(self, before: Slots, slot: Slot) -> Bool {
+  @has(slot)
+    and @has_format_of(before)
+    and agree_outside(
+      before,
+      self,
+      @offset(slot) + header_size,
+      @offset(slot) + @layout.slot_size(),
+    )
+}
+
+pub proof fn body_write_stays_in_body(before: Slots, after: Slots, slot: Slot) {
+  require after.differs_in_body(before, slot)
   claim after.headers() == before.headers()
   claim after.bodies() == before.bodies().with_item_at(slot, after.bodies()[slot])
   claim after.bodies()[slot] == after.body_bytes(slot)
