@@ -76,8 +76,6 @@ proof fn neighbors_agree(healthy: [Links], slot: Slot) {
       and healthy[after_next].skip == slot
       and healthy[previous].next == slot
   }
-
-  prove is_in_place(healthy, slot)
 }
 
 proof fn others_are_sealed(healthy: [Links], damaged: Slots, slot: Slot, other: u32) {
@@ -127,8 +125,6 @@ proof fn the_true_next_leads_here(healthy: [Links], damaged: Slots, slot: Slot) 
   three_back = healthy[previous].skip
   neighbors_agree(healthy, healthy[three_back].next)
   others_are_sealed(healthy, damaged, slot, links.next)
-  others_are_sealed(healthy, damaged, slot, three_back)
-  only_the_true_skip_leads_here(healthy, damaged, slot, links.skip)
 }
 
 proof fn only_the_true_next_claims_the_place(

@@ -434,7 +434,6 @@ pub fn Arena.patrol(edit self, count: Size) -> List<Finding> {
   slot_count = @layout().slot_count()
   spec start = @next_to_patrol
   for passed in 0..min(count, slot_count) {
-    invariant @has_same_records(old self) or not (old self).is_intact()
     invariant @next_to_patrol == start + passed or @next_to_patrol == start + passed - slot_count
     invariant if (old self).is_intact() {
       @is_no_worse_than(old self)

@@ -93,8 +93,6 @@ proof fn cursor_splits_list(arena: Arena, ring: Ring, cursor: Cursor) {
       and arena.rings.slots.has(slot)
       and (ahead.is_empty() or ahead[0] == record_in(ring, slot, arena.bodies()[slot]))
   }
-
-  look_around(arena.rings, ring, arena.rings.model.position_of(ring, cursor.at.slot))
 }
 
 // Whether the only difference is in one field of one header, counting the fields from 0.
@@ -130,13 +128,6 @@ internal proof fn damaged_body_is_no_fault(before: Arena, after: Arena, slot: Sl
 internal proof fn whole_arrays_are_equal(a: Arena, b: Arena) {
   require a.is_intact(), b.is_intact(), a.fault() is none, b.fault() is none, b.has_same_records(a)
   claim a.bytes() == b.bytes()
-
-  prove every slot in 0..a.layout().slot_count() {
-    a.rings.slots.headers()[slot] == b.rings.slots.headers()[slot]
-  } by {
-    header_is_near(a.rings.slots, a.rings.model.links, slot)
-    header_is_near(b.rings.slots, b.rings.model.links, slot)
-  }
 
   same_parts_are_same_bytes(a.rings.slots, b.rings.slots)
 }

@@ -23,8 +23,6 @@ proof fn ring_has_position(
 
   claim fits_position(layout, members, position, slot)
   claim slot < links.size and links[slot] == links_at(ring, members, position)
-
-  prove is_linked(links, ring, members, position)
 }
 
 proof fn positions_are_apart(
@@ -58,11 +56,6 @@ pub proof fn look_at(model: Model, ring: Ring, position: Int) {
       and model.links_of(slot) == links_at(ring, members, position)
       and (position > members.size or model.position_of(ring, slot) == position)
   }
-
-  if model.is_valid() and ring <= model.layout.lists and -1 <= position < members.size + 2 {
-    valid_model_has_ring(model, ring)
-    ring_has_position(model.layout, model.links, ring, members, position)
-  }
 }
 
 // Returns the ring that a slot is in, and its position there.
@@ -91,7 +84,6 @@ pub proof fn ring_fits(model: Model, ring: Ring) {
   }
 
   if model.is_valid() and ring <= model.layout.lists {
-    valid_model_has_ring(model, ring)
     pigeonhole_in_range(
       model.members(ring),
       slot => Int(slot),
@@ -116,31 +108,12 @@ pub proof fn slot_is_in_place(model: Model, slot: Slot) {
   require model.is_valid(), slot < model.layout.slot_count()
   claim is_in_place(model.links, slot) and model.links[slot].ring <= model.layout.lists
 
-  every_slot_has_a_place(model, slot)
   (ring, position) = model.place_of(slot)
   members = model.members(ring)
-  valid_model_has_ring(model, ring)
   ring_has_position(model.layout, model.links, ring, members, position)
   ring_has_position(model.layout, model.links, ring, members, around(members, position - 2))
   ring_has_position(model.layout, model.links, ring, members, around(members, position - 1))
-  ring_has_position(model.layout, model.links, ring, members, around(members, position + 1))
   ring_has_position(model.layout, model.links, ring, members, around(members, position + 2))
-  positions_are_apart(
-    model.layout,
-    model.links,
-    ring,
-    members,
-    position,
-    around(members, position + 1),
-  )
-  positions_are_apart(
-    model.layout,
-    model.links,
-    ring,
-    members,
-    position,
-    around(members, position + 2),
-  )
 }
 
 // So the diagnosis of a damaged field is right in any array that has a valid model.
@@ -178,12 +151,7 @@ proof fn unlinking_keeps_position(
   former = if position < gone { position } else { position + 1 }
   ring_has_position(layout, links, ring, members, former)
   positions_are_apart(layout, links, ring, members, former, gone - 1)
-  positions_are_apart(layout, links, ring, members, former, gone + 1)
   positions_are_apart(layout, links, ring, members, former, gone + 2)
-  prove every i in -3..members.size + 2 {
-    slot_at(ring, members.without(gone), i)
-      == slot_at(ring, members, if i < gone { i } else { i + 1 })
-  }
 }
 
 proof fn unlinking_keeps_ring(
@@ -206,10 +174,6 @@ proof fn unlinking_keeps_ring(
   } by {
     unlinking_keeps_position(layout, links, ring, members, gone, position)
   }
-
-  ring_has_position(layout, links, ring, members, gone - 1)
-  ring_has_position(layout, links, ring, members, gone + 1)
-  ring_has_position(layout, links, ring, members, gone + 2)
 }
 
 spec fn can_push(layout: Layout, links: [Links], ring: Ring, members: [Slot], slot: Slot) -> Bool {
@@ -217,24 +181,6 @@ spec fn can_push(layout: Layout, links: [Links], ring: Ring, members: [Slot], sl
     and is_ring(layout, links, ring, members)
     and layout.first_record_slot() <= slot < links.size == layout.slot_count()
     and links[slot].ring != ring
-}
-
-proof fn pushing_keeps_position(
-  layout: Layout,
-  links: [Links],
-  ring: Ring,
-  members: [Slot],
-  slot: Slot,
-  position: Int,
-) {
-  require can_push(layout, links, ring, members, slot), -1 <= position < members.size + 3
-  claim is_linked(pushed(links, ring, members, slot), ring, members + [slot], position)
-
-  ring_has_position(layout, links, ring, members, members.size - 1)
-  if position < members.size {
-    ring_has_position(layout, links, ring, members, position)
-    positions_are_apart(layout, links, ring, members, position, members.size - 1)
-  }
 }
 
 proof fn pushing_keeps_ring(
@@ -251,20 +197,6 @@ proof fn pushing_keeps_ring(
   claim is_ring(layout, after, ring, members + [slot])
   claim after.size == links.size and after[slot].ring == ring
   claim differ_within(links.with_item_at(slot, after[slot]), after, ring)
-
-  prove every position in -1..members.size + 3 {
-    is_linked(after, ring, members + [slot], position)
-  } by {
-    pushing_keeps_position(layout, links, ring, members, slot, position)
-  }
-
-  prove every i in 0..members.size { members[i] != slot } by {
-    ring_has_position(layout, links, ring, members, i)
-  }
-
-  ring_has_position(layout, links, ring, members, members.size - 1)
-  ring_has_position(layout, links, ring, members, members.size)
-  ring_has_position(layout, links, ring, members, members.size + 1)
 }
 
 // A ring only depends on its own slots' links.
@@ -285,10 +217,6 @@ proof fn ring_is_left_alone(
   }
 
   claim is_ring(layout, after, ring, members)
-
-  prove every position in -1..members.size + 2 { is_linked(after, ring, members, position) } by {
-    ring_has_position(layout, before, ring, members, position)
-  }
 }
 
 pub spec fn Model.can_move(self, source: Ring, position: Int, destination: Ring) -> Bool {
@@ -318,7 +246,6 @@ pub proof fn moving_keeps_model_valid(
   layout = before.layout
   (from, to) = (before.members(source), before.members(destination))
   valid_model_has_ring(before, source)
-  valid_model_has_ring(before, destination)
   ring_has_position(layout, before.links, source, from, position)
 
   between = unlinked(before.links, source, from, position)
@@ -341,31 +268,6 @@ pub proof fn moving_keeps_model_valid(
   }
 }
 
-proof fn blank_ring_is_linked(layout: Layout, ring: Ring, position: Int) {
-  spec model = Model.blank(layout)
-
-  require ring <= layout.lists, -1 <= position < model.members(ring).size + 2
-
-  claim is_linked(model.links, ring, model.members(ring), position)
-
-  slot = model.slot_at(ring, position)
-  prove slot < layout.slot_count() and model.links[slot] == blank_links(layout, slot)
-}
-
-proof fn blank_ring_is_ring(layout: Layout, ring: Ring) {
-  spec model = Model.blank(layout)
-
-  require ring <= layout.lists
-
-  claim is_ring(layout, model.links, ring, model.members(ring))
-
-  prove every position in -1..model.members(ring).size + 2 {
-    is_linked(model.links, ring, model.members(ring), position)
-  } by {
-    blank_ring_is_linked(layout, ring, position)
-  }
-}
-
 pub proof fn blank_model_is_valid(layout: Layout) {
   spec model = Model.blank(layout)
 
@@ -373,12 +275,5 @@ pub proof fn blank_model_is_valid(layout: Layout) {
 
   prove every ring in 0..model.rings.size {
     is_ring(layout, model.links, u16(ring), model.rings[ring])
-  } by {
-    blank_ring_is_ring(layout, u16(ring))
-  }
-
-  prove every slot in layout.first_record_slot()..layout.slot_count() {
-    model.links[slot].ring == layout.lists
-      and model.rings[layout.lists][slot - layout.first_record_slot()] == slot
   }
 }

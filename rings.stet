@@ -317,7 +317,6 @@ pub inline fn Rings.first(edit self, ring: Ring) -> Removal? {
   claim if result is some(removal) { removal.is_in(@slots) }
   claim if (old self).has_intact(ring) { result == @model.removal(ring, 0) }
 
-  proof look_at(@model, ring, -1)
   @removal(ring, try @start(ring))
 }
 

@@ -8,6 +8,8 @@ proof fn fault_is_diagnosed(rings: Rings, slot: Slot) {
   claim rings.slots.links(slot).differences(rings.model.links[slot]) <= 1
 
   header_is_near(rings.slots, rings.model.links, slot)
+
+  // This is what the diagnosis assumes.
   valid_model_is_healthy(rings.model)
   slot_is_in_place(rings.model, slot)
   one_damaged_field_is_diagnosed(rings.model.links, rings.slots, slot)
@@ -18,6 +20,7 @@ pub proof fn look_around(rings: Rings, ring: Ring, position: Int) {
   claim rings.has_position(ring, position) and rings.has_position(ring, position + 1)
   claim rings.has_position(ring, position + 2) and rings.has_position(ring, position + 3)
 
+  // Each is the same fact, about another position.
   look(rings, ring, position)
   look(rings, ring, position + 1)
   look(rings, ring, position + 2)
@@ -28,6 +31,8 @@ proof fn look(rings: Rings, ring: Ring, position: Int) {
   claim rings.has_position(ring, position)
 
   members = rings.model.members(ring)
+
+  // The model has the links, and the bodies agree with it.
   look_at(rings.model, ring, around(members, position))
   slot_is_not_foreign(
     rings.slots,

@@ -26,23 +26,6 @@ proof fn slot_is_listed(slots: Slots, slot: Slot) {
   claim slots.bodies()[slot] == slots.body_bytes(slot)
 }
 
-proof fn write_spares_the_rest(before: Slots, after: Slots, start: Int, end: Int, slot: Slot) {
-  require agree_outside(before, after, start, end), before.has(slot)
-
-  spec at = before.offset(slot)
-
-  claim if end <= at or at + header_size <= start {
-    after.headers()[slot] == before.headers()[slot]
-  }
-
-  claim if end <= at + header_size or at + before.layout.slot_size() <= start {
-    after.bodies()[slot] == before.bodies()[slot]
-  }
-
-  slot_is_listed(before, slot)
-  slot_is_listed(after, slot)
-}
-
 proof fn header_write_stays_in_header(before: Slots, after: Slots, slot: Slot) {
   require before.has(slot)
   require agree_outside(before, after, before.offset(slot), before.offset(slot) + header_size)
@@ -50,14 +33,11 @@ proof fn header_write_stays_in_header(before: Slots, after: Slots, slot: Slot) {
     .with_item_at(slot, Header { links: after.links(slot), seal: after.stored_seal(slot) })
   claim after.bodies() == before.bodies()
 
-  at = before.offset(slot)
-  slot_is_listed(after, slot)
   prove every other in 0..Int(before.layout.slot_count()) {
     after.bodies()[other] == before.bodies()[other]
       and (other == slot or after.headers()[other] == before.headers()[other])
   } by {
     slots_are_apart(before, slot, u32(other))
-    write_spares_the_rest(before, after, at, at + header_size, u32(other))
   }
 }
 
@@ -78,26 +58,12 @@ pub proof fn body_write_stays_in_body(before: Slots, after: Slots, slot: Slot) {
   claim after.bodies() == before.bodies().with_item_at(slot, after.bodies()[slot])
   claim after.bodies()[slot] == after.body_bytes(slot)
 
-  at = before.offset(slot)
-  slot_is_listed(after, slot)
   prove every other in 0..Int(before.layout.slot_count()) {
     after.headers()[other] == before.headers()[other]
       and (other == slot or after.bodies()[other] == before.bodies()[other])
   } by {
     slots_are_apart(before, slot, u32(other))
-    write_spares_the_rest(
-      before,
-      after,
-      at + header_size,
-      at + before.layout.slot_size(),
-      u32(other),
-    )
   }
-}
-
-proof fn same_word_is_same_bytes(a: [u8], b: [u8], at: Int) {
-  require 0 <= at, at + 4 <= a.size == b.size, a.load_le32(at) == b.load_le32(at)
-  claim every i in at..at + 4 { a[i] == b[i] }
 }
 
 proof fn same_slot_is_same_byte(a: Slots, b: Slots, i: Int) {
@@ -108,18 +74,7 @@ proof fn same_slot_is_same_byte(a: Slots, b: Slots, i: Int) {
   claim a.bytes[i] == b.bytes[i]
 
   slot = u32(i / a.layout.slot_size())
-  prove a.has(slot) and a.offset(slot) <= i < a.offset(slot) + a.layout.slot_size()
-  at = a.offset(slot)
   slot_is_listed(a, slot)
-  slot_is_listed(b, slot)
-  if i < at + header_size {
-    same_word_is_same_bytes(a.bytes, b.bytes, at)
-    same_word_is_same_bytes(a.bytes, b.bytes, at + 4)
-    same_word_is_same_bytes(a.bytes, b.bytes, at + 8)
-    same_word_is_same_bytes(a.bytes, b.bytes, at + 12)
-  } else {
-    prove a.body_bytes(slot)[i - at - header_size] == b.body_bytes(slot)[i - at - header_size]
-  }
 }
 
 // The headers and the bodies leave no byte out.
@@ -163,10 +118,6 @@ pub proof fn exact_headers_are_near(slots: Slots, intended: [Links]) {
   }
 
   claim slots.is_near(intended) and slots.fault(intended) is none
-
-  prove every slot in 0..intended.size {
-    wrong_fields(slots.salt, slots.headers(), intended, slot) == 0
-  }
 }
 
 // Writing some headers, as they're now intended, makes no new fault.
@@ -214,8 +165,7 @@ pub proof fn stray_write_is_near(
 
   header_write_stays_in_header(before, after, slot)
   header_is_near(before, intended, slot)
-  slot_is_listed(before, slot)
-  prove wrong_fields(after.salt, after.headers(), intended, slot) <= 1 by { cases field }
+  prove wrong_fields(after.salt, after.headers(), intended, slot) <= 1
   prove every other in 0..intended.size {
     other == slot
       or wrong_fields(after.salt, after.headers(), intended, other)
