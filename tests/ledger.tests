@@ -3,7 +3,7 @@
 
 import mending { Arena, Field, Finding, Layout, Record }
 import random
-import ./helpers { field_of, forge, overwrite, quarantine_identity, slot_size, wipe_header }
+import ./helpers { forge, overwrite, quarantine_identity, slot_size, wipe_header }
 
 // Records are numbered in the order that they're added, and the number is the payload. `is_hit`
 // says that the slot's body is no longer the `body` that was written.
@@ -131,7 +131,7 @@ fn body_of(arena: Arena, slot: Int) -> [u8] {
 pub data Census { lists: List<List<Int>>, quarantined: List<Int> }
 
 // Reads every list, patrols once around and reads the quarantine. Each record has to turn up
-// exactly once, as it was written, and each damaged payload and quarantine has to have been
+// exactly once, as it was written, and each repair, damaged payload and quarantine has to have been
 // reported. It works on a copy, so the damage is still there for the next call to meet.
 pub fn Ledger.audit(self) -> Census {
   var ledger = copy self
@@ -157,6 +157,11 @@ pub fn Ledger.audit(self) -> Census {
     expect quarantined.has(entry.slot) or is_reported == entry.is_hit
   }
 
+  named = findings.flat_map(finding => slots_named(finding, lists))
+  for slot in 0..@slot_count() {
+    expect named.has(slot) or header_of(ledger.arena, slot) == header_of(@arena, slot)
+  }
+
   // Now there's nothing left to mend, and every other slot can be used.
   mended = copy ledger.arena.bytes()
   expect ledger.arena.mend().all(finding => finding is :damaged_payload(_))
@@ -166,6 +171,23 @@ pub fn Ledger.audit(self) -> Census {
 
   Census { lists, quarantined }
 }
+
+// The slots whose headers a finding accounts for. Closing a gap takes three links.
+fn slots_named(finding: Finding, lists: [List<Int>]) -> List<Int> {
+  match finding {
+    :repaired(repair) => [repair.slot]
+    :quarantined(strays) => strays.slots
+    :damaged_payload(_) => []
+    :gap(gap) => {
+      head = 3 * gap.list
+      ring = List<Int>() + [head] + lists[gap.list] + [head + 1, head + 2]
+      before_gap = ring.find(gap.after else head) else return []
+      ring[before_gap..before_gap + 3]
+    }
+  }
+}
+
+fn header_of(arena: Arena, slot: Int) -> [u8] { arena.bytes()[slot * slot_size..slot * slot_size + 16] }
 
 fn Ledger.read_lists(edit self) -> List<List<Int>> {
   List.filled_by(@arena.layout().lists, list => {
@@ -179,9 +201,11 @@ fn Ledger.read_lists(edit self) -> List<List<Int>> {
   })
 }
 
-// Whether each list has its records in the order that they were added.
+// Whether each list has its records in the order that they were added, and none has come back from
+// quarantine.
 pub fn Ledger.is_in_order(self, census: Census) -> Bool {
   census.lists.all(slots => {
-    slots.filter_map(slot => @entries.first_where(entry => entry.slot == slot)?.number).is_sorted()
+    numbers = slots.filter_map(slot => @entries.first_where(entry => entry.slot == slot)?.number)
+    numbers.is_sorted() and not slots.any(slot => @reported.has(slot))
   })
 }
