@@ -3,6 +3,8 @@
 ## Open questions
 - **When does the evidence support two repairs?** SPEC.md doesn't say how to weigh it. Here three witnesses vote on what follows a record, and a repair needs two votes. A checksum has to back one of them, unless every link there agrees. Three votes beat two, and a tie is "two different repairs". So are two stretches of records that could go in either order.
 - **Which records does a quarantine take?** Here it's only those whose place is in doubt. The rest of the list is joined up around them, so that a logger can go on logging. The other reading would freeze the whole list.
+- **Should a record carry a sequence number?** Its order is only in the links. So three or more wrong links that agree, with checksums to match, can break the order in rule 4, though they lose no intact record. Enough of them make a healthy list in another order. Ruling that out would take a new field, and so a new format for saved arrays.
+- **Should the patrol report damaged payloads in quarantine?** Rule 6 says every one. Here it reports those in lists, and the others are marked as damaged when the quarantine is read.
 
 ## What must always hold
 1. One damaged link never costs me a record or changes their order, and it's put back as it was.
@@ -20,7 +22,7 @@
 - If a list is in pieces, one piece between its start and its end keeps its place, provided that it begins at a damaged slot and nothing in the list is disputed. Otherwise it's quarantined.
 - Where a tie is between a record and one further down the list, both are quarantined, along with those between them.
 - An intact record is never put in another list or freed, even if every link says so. It's quarantined.
-- A record or a free slot with a damaged payload is quarantined if only its own header says where it belongs.
+- A slot with a damaged payload is quarantined if only its own header says where it belongs. If its neighbors say that it's free, it's free.
 - A slot whose header and payload are both destroyed, and that no vote places, is quarantined even if it was free, since it might have held a record.
 - Quarantined records use up capacity until they're freed. They never go back into a list by themselves.
 - Damage to the header of a quarantined record isn't repaired. The record is quarantined and reported again, and may then be read in another order.

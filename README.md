@@ -50,26 +50,40 @@ Every call that follows links mends what it finds. Your tests can hide a damaged
 Each record has a forward link, a link that skips back two records, its list's identity, a checksum of those three, and a checksum of its payload. That's 24 bytes a record, and slots.stet has the format.
 
 1. **One damaged field** is rebuilt from the records around it, in constant time.
-2. **Anything worse goes to a vote** on what follows each record. The witnesses are the record behind, the candidate itself and the records ahead. A candidate needs two votes, and more than any other. This brings back a header that was wiped altogether, or a wrong link with a matching checksum.
+2. **Anything worse goes to a vote** on what follows each record. The witnesses are the record behind, the candidate itself and the records ahead. A candidate needs two votes, and more than any other. A checksum has to back one of them, unless every link there agrees. This brings back a header that was wiped altogether, or a wrong link with a matching checksum.
 3. **If the vote is tied, or nobody has two votes,** the records whose place is in doubt are quarantined with their payloads untouched. The list is joined up around them, and the patrol reports a gap.
 
-A vote goes through the whole array, so the call that sets one off takes time and temporary memory in proportion to the array, even if it's a patrol of four slots. One pass mends all the damage that there is.
+A vote goes through the whole array, so the call that sets one off takes time and temporary memory in proportion to the array, even if it's a patrol of four slots. One pass mends all the damage that there is. The arena also keeps a set of the slots that are in quarantine.
 
 With a million 40-byte records (64 MB), on one core of an ordinary server, it takes about 65 ns to append a record, 40 ns to read one, 100 ns to remove one and 30 ns to patrol one. A vote takes about 0.2 s and 60 MB. test/large.stet measures those times.
 
 ## What's proved
-- Whatever the bytes contain, reading a list or the quarantine, `patrol` and `mend` all end, stay inside the array and don't panic, unless your visitor does or memory runs out.
-- No other call goes outside the array either.
-- If an array is healthy, and any one field of a header outside the quarantine is overwritten with anything, the header's checksum shows it, and the diagnosis is the header exactly as it was. Writing that back, and that the other calls keep an array healthy, are only tested.
-- Given the candidates and their votes, one is elected exactly when it has two or more and leads all the others. If the best two are level, neither is. Gathering the votes, and the quarantine that follows a tie, are only tested.
+**Whatever the bytes contain:**
+- Reading a list or the quarantine, `patrol` and `mend` all end, stay inside the array and don't panic, unless your visitor does or memory runs out. No other call goes outside the array either.
+- Those four calls change only headers, and never a payload. `append` never writes over an intact record that hasn't been removed.
+
+**While at most one field of one header is damaged at a time,** with any value and whatever payloads are damaged:
+- `new` makes empty lists with room for `capacity` records.
+- `append` adds its record at the end of its list, and fails only if the record is too long or there's no room. `remove_first` shows you the first record and removes it. `retain` asks about each record in order, and keeps just those that you accept. None of them changes another record, or adds to the damage.
+- `each` shows exactly the list's records, in order.
+- A whole round of `patrol` repairs the field, and reports each damaged payload in a list. A patrol reports the slot of any repair that it makes, passes on the findings that were waiting, and reports nothing else.
+- So after any write over one field, the list reads as it did, and a round of the patrol puts back every byte. That's `survive_damage` in proved.stet. The patrol changes no byte of a healthy array.
+
+Those start from `new`, and go on through any number of those five calls and single faults. **They stop at `open`, and at the first vote,** which `mend`, the two quarantine calls and any worse damage all set off. A wrong link with a matching checksum counts as worse. Only the diagnosis is proved beyond that: in any array whose links all agree, one damaged field outside the quarantine is worked out as exactly what it was.
+
+**In a vote,** given the candidates and their votes, one wins the count exactly when it has two or more and leads all the others. If the best two are level, neither does. Gathering the votes, the test that a checksum backs the winner, and the quarantine are only tested.
 
 ## What's only tested
-- The lists behave like plain ones.
-- Each field of each header of some small arrays is set to every slot number and to values out of range, with and without a matching checksum. Reading, adding and removing are undisturbed, the bytes come back exactly, and the patrol names the field.
-- No pair of links that point to the wrong place in a list of six, and no random writes to headers, lose, repeat or reorder a record. Any that leave their list are reported, and are in quarantine.
-- A burst of damage never loses or reorders the records that it doesn't touch. They all stay in their lists if no slot has been reused, or if there's one list and it's drained oldest first. Otherwise one burst can cut a list in several places, and the records between the cuts go to quarantine.
-- Under heavy random damage, no slot is leaked, and no record is read twice or from the wrong list.
+Most of these run on arrays whose slots have been reused many times, with a ledger of every record.
+- Each field of each header of some small arrays is set to every slot number and to values out of range, with and without a matching checksum. Reading, adding and removing are undisturbed, the bytes come back exactly, and the patrol names the field. The bytes also come back after a vote or an `open`.
+- Under any amount of random damage to headers, even with matching checksums, each record is in its own list or in quarantine, once. No slot is leaked, and each repair and quarantine is reported.
+- The order is kept under any two faults in headers, and under any number of random writes and bursts. Three wrong links can reorder a list if checksums match them (see NOTES.md).
+- Wherever two links agree on a shortcut, neither repair is made, and the records in doubt are quarantined.
+- A burst of damage never loses the records that it doesn't touch. They all stay in their lists if no slot has been reused, or if there's one list and it's drained oldest first. Otherwise one burst can cut a list in several places, and the records between the cuts go to quarantine.
+- A record stays in its list if the visitor of `remove_first` fails.
+- A program that imports the package can be proved. test/importer.sh tries the example above, and each call by itself.
 
 ## What's checked as it runs
 - A payload is only called intact if its CRC-32C matches, on every read. Random damage gets past that once in 2^32. Nothing here stops deliberate tampering, or notices a slot that goes back to valid older contents with the same links.
+- The patrol checks each slot against its neighbors. It can't see three or more records that have been cut out into a ring of their own, with every link and checksum to match. `mend` and the quarantine calls do.
 - Adding and removing check the links again after a vote, and panic if those are still wrong, which no test has seen. A list number outside the layout panics too.
