@@ -187,7 +187,9 @@ fn slots_named(finding: Finding, lists: [List<Int>]) -> List<Int> {
   }
 }
 
-fn header_of(arena: Arena, slot: Int) -> [u8] { arena.bytes()[slot * slot_size..slot * slot_size + 16] }
+fn header_of(arena: Arena, slot: Int) -> [u8] {
+  arena.bytes()[slot * slot_size..slot * slot_size + 16]
+}
 
 fn Ledger.read_lists(edit self) -> List<List<Int>> {
   List.filled_by(@arena.layout().lists, list => {
