@@ -27,6 +27,16 @@ test "when two repairs are supported, neither is made" {
   expect letters(edit arena, 0) == "abchi" and full_round(edit arena) == []
 }
 
+test "when a list may or may not end early, neither repair is made" {
+  var arena = arena_of(["abcdef"])
+
+  // "b" and the list's tail agree that it ends there, but "c" and "d" say that it goes on.
+  forge(edit arena, 7, :forward_link, 1)
+  forge(edit arena, 1, :skip_link, 6)
+  expect full_round(edit arena) == [gap(7), quarantined(0, :ambiguous, [8, 9, 10, 11])]
+  expect letters(edit arena, 0) == "ab"
+}
+
 test "when a record may or may not have been taken out, neither repair is made" {
   var arena = arena_of(["abcdefg"])
 
