@@ -147,8 +147,8 @@ test "wherever two links agree on a shortcut, neither it nor the old way is take
   healthy = well_used(1, 10, edit rng)
   records = healthy.entries.map(entry => entry.slot)
 
-  // The list's pivot and head come before its records.
-  path = List<Int>() + [2, 0] + records
+  // The list's pivot and head come before its records, and its tail comes after them.
+  path = List<Int>() + [2, 0] + records + [1]
   for from in 1..path.size {
     for to in from + 2..path.size {
       var ledger = copy healthy
@@ -156,7 +156,8 @@ test "wherever two links agree on a shortcut, neither it nor the old way is take
       forge(edit ledger.arena, path[to], :skip_link, u32(path[from - 1]))
 
       // If the shortcut passes just one record, both repairs keep the one that it leads to.
-      in_doubt = path[from + 1..if to == from + 2 { to } else { to + 1 }]
+      passed = path[from + 1..if to == from + 2 { to } else { to + 1 }]
+      in_doubt = passed.filter(slot => records.has(slot))
       census = ledger.audit()
       expect census.quarantined.sorted() == in_doubt.sorted()
       expect census.lists[0] == records.filter(slot => not in_doubt.has(slot))
