@@ -20,7 +20,7 @@
 - Findings wait in memory until a patrol or `mend` returns them. They aren't saved with the array, and nor is a gap. The quarantine is, and `open` doesn't report it again.
 - A gap means that records may be missing there. It's also reported where the damage took only a list's anchors.
 - If a list is in pieces, one piece between its start and its end keeps its place, provided that it begins at a damaged slot and nothing in the list is disputed. Otherwise it's quarantined.
-- Where a tie is between a record and one further down the list, both are quarantined, along with those between them.
+- Where a tie is between a record and one further down the list, both are quarantined, along with those between them. Where it's between a record and the end of the list, so is the rest of the list.
 - An intact record is never put in another list or freed, even if every link says so. It's quarantined.
 - A slot with a damaged payload is quarantined if only its own header says where it belongs. If its neighbors say that it's free, it's free.
 - A slot whose header and payload are both destroyed, and that no vote places, is quarantined even if it was free, since it might have held a record.

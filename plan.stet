@@ -165,9 +165,9 @@ fn assemble(
   }
 
   // To keep a disputed record would be to choose one of the repairs. So would keeping those before
-  // it, which the other repair leaves out.
-  if back.find_last_where(slot => slot != tail(ring) and disputed.has(slot)) is some(last) {
-    undisputed = back.split_off(last + 1)
+  // it, which the other repair leaves out. The tail can be disputed too, but it has to stay.
+  if back.find_last_where(slot => disputed.has(slot)) is some(last) {
+    undisputed = back.split_off(min(last + 1, back.size - 1))
     leftovers.push(Leftover { ring, reason: :ambiguous, slots: replace(edit back, undisputed) })
   }
 
