@@ -4,7 +4,7 @@
 
 import mending { Arena, Finding, Gap, Quarantine, Reason }
 import ./helpers { arena_of, forge, full_round, letter, letters, quarantined_letters, wipe }
-import ./helpers { quarantine_identity, wipe_header }
+import ./helpers { overwrite, quarantine_identity, wipe_header }
 
 fn gap(after: Int?) -> Finding { :gap(Gap { list: 0, after }) }
 
@@ -45,6 +45,17 @@ test "when a record may or may not have been taken out, neither repair is made" 
   forge(edit arena, 10, :skip_link, 7)
   expect full_round(edit arena) == [gap(8), quarantined(0, :ambiguous, [9])]
   expect letters(edit arena, 0) == "abcefg"
+}
+
+test "a broken header isn't rebuilt to suit one side of a tie" {
+  var arena = arena_of(["abcdef"])
+
+  // The head says that "c" is first, and "c" has a stray link to "b", which says that it's second.
+  forge(edit arena, 0, :forward_link, 8)
+  forge(edit arena, 7, :forward_link, 10)
+  overwrite(edit arena, 8, :forward_link, 7)
+  if each(false, true) { _ = arena.mend() }
+  expect letters(edit arena, 0) == "ef" and quarantined_letters(edit arena) == "abcd"
 }
 
 test "a list goes on growing after a quarantine, but not into the quarantined slots" {
