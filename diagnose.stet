@@ -11,6 +11,11 @@ data Place { two_back: Slot, previous: Slot, ring: u32 }
 pub fn diagnose(slots: Slots, slot: Slot) -> Links? {
   require slots.has(slot)
 
+  // However much is damaged, it doesn't make up a header. Either the links or the seal survive.
+  claim if result is some(links) {
+    links == slots.links(slot) or slots.sealed(slot, links).seal == slots.stored_seal(slot)
+  }
+
   // One of the slot's two links may be the damaged one, so each is tried as a way to its neighbors.
   stored = slots.links(slot)
   place = try (place_from(slots, slot, stored.skip) else place_from_next(slots, slot, stored.next))
