@@ -34,7 +34,10 @@ pub fn diagnose(slots: Slots, slot: Slot) -> Links? {
   if not claims_place(slots, next, place) { return none }
   after_next = try slots.sealed_links((try slots.sealed_links(next)).next)
   if after_next.skip != slot { return none }
-  Links { next, skip: place.two_back, ring: place.ring }
+
+  // If a link and the seal would both have to be wrong, the damage may well be somewhere else.
+  links = Links { next, skip: place.two_back, ring: place.ring }
+  if next == by_seal or links == stored { links } else { none }
 }
 
 // Returns the slot's place, if two sealed links lead to it from `two_back`.

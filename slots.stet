@@ -187,7 +187,9 @@ pub fn Slots.is_quarantined(self, slot: Slot) -> Bool {
 // Returns the forward link that the slot's seal was made from, if the other two fields were these.
 pub fn Slots.next_by_seal(self, slot: Slot, skip: u32, ring: u32) -> u32 {
   require @has(slot)
+  claim @sealed(slot, Links { next: result, skip, ring }).seal == @stored_seal(slot)
 
+  proof any_seal_has_a_link(@salt, slot, skip, ring, @stored_seal(slot))
   unscramble(@stored_seal(slot) ^ seal(@salt, slot, Links { next: 0, skip, ring }))
 }
 

@@ -200,6 +200,27 @@ proof fn seal_keeps_each_field(salt: u32, slot: Slot, links: Links) {
   )
 }
 
+// Whatever a seal is, the forward link that's worked out from it gives that seal.
+proof fn any_seal_has_a_link(salt: u32, slot: Slot, skip: u32, ring: u32, whole: u32) {
+  spec rest = seal(salt, slot, Links { next: 0, skip, ring })
+
+  claim seal(salt, slot, Links { next: unscramble(whole ^ rest), skip, ring }) == whole
+
+  scrambling_comes_back(whole ^ rest)
+  blend_takes_any_next(
+    whole,
+    skip *% 0x85eb_ca6b,
+    ring *% 0xc2b2_ae35,
+    (slot *% 0x27d4_eb2f) ^ salt,
+  )
+}
+
+proof fn scrambling_comes_back(part: u32) { claim scramble(unscramble(part)) == part }
+
+proof fn blend_takes_any_next(whole: u32, skip: u32, ring: u32, place: u32) {
+  claim blend(whole ^ blend(0, skip, ring, place), skip, ring, place) == whole
+}
+
 proof fn blend_keeps_each_part(next: u32, skip: u32, ring: u32, place: u32) {
   claim blend(next, skip, ring, place) ^ blend(0, skip, ring, place) == next
   claim (blend(next, skip, ring, place) ^ blend(next, 0, ring, place)).rotate_right(11) == skip
