@@ -129,6 +129,35 @@ test "a record doesn't vote for its successor twice" {
   expect_no_harm(edit arena, ["abcd"])
 }
 
+test "two headers that go back to what they once were don't reorder a list" {
+  var arena = arena_of(["ab"], spare: 1)
+  earlier = arena_in_slots("xyz", [7, 6, 8])
+  for at in [6 * slot_size, 7 * slot_size] {
+    arena.bytes()[at..at + 16].copy_from(earlier.bytes()[at..at + 16])
+  }
+
+  // Three links now say that "a" comes first, and three say that "b" does.
+  expect_no_harm(edit arena, ["ab"])
+  expect quarantined_letters(edit arena).size == 2
+}
+
+test "stray links that agree on a shortcut don't put what it passes at the end" {
+  var arena = arena_of(["abcdefgh"])
+  overwrite(edit arena, 8, :forward_link, 13)
+  overwrite(edit arena, 13, :skip_link, 7)
+  overwrite(edit arena, 1, :skip_link, 8)
+  for slot in [0, 9] { wipe_header(edit arena, slot) }
+  expect_no_harm(edit arena, ["abcdefgh"])
+}
+
+test "three wrong links that agree don't turn two records around" {
+  var arena = arena_of(["abcdef"])
+  forge(edit arena, 0, :forward_link, 8)
+  forge(edit arena, 8, :skip_link, 2)
+  forge(edit arena, 8, :forward_link, 7)
+  expect_no_harm(edit arena, ["abcdef"])
+}
+
 test "an array whose header checksums are all damaged is repaired" {
   healthy = arena_of(["abcdef", "x", ""], spare: each(0, 1, 4))
   var arena = copy healthy
