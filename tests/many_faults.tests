@@ -3,7 +3,7 @@
 import mending { Arena, Field, Finding }
 import random
 import ./helpers { arena_of, forge, full_round, letter, letters, overwrite, slot_size, wipe }
-import ./helpers { quarantined_letters, wipe_header }
+import ./helpers { field_of, quarantined_letters, wipe_header }
 
 fn is_subsequence(part: [u8], whole: [u8]) -> Bool {
   var matched = 0
@@ -54,11 +54,8 @@ fn inflict(edit arena: Arena, fault: Fault, is_hidden: Bool) {
   }
 }
 
-test "no two wrong links lose, repeat or reorder a record" {
-  set_time_limit(120s)
-  texts: List<Str> = ["abcdef"]
-  healthy = arena_of(texts, spare: 0)
-  slots: List<u32> = [0, 1, 2, 6, 7, 8, 9, 10, 11]
+// Every way to point a link of one of these slots at one of them.
+fn link_faults(slots: [u32]) -> List<Fault> {
   var faults = List<Fault>()
   for slot in slots {
     for field in [Field.forward_link, :skip_link] {
@@ -66,6 +63,14 @@ test "no two wrong links lose, repeat or reorder a record" {
     }
   }
 
+  faults
+}
+
+test "no two wrong links lose, repeat or reorder a record" {
+  set_time_limit(120s)
+  texts: List<Str> = ["abcdef"]
+  healthy = arena_of(texts, spare: 0)
+  faults = link_faults([0, 1, 2, 6, 7, 8, 9, 10, 11])
   first_is_hidden = each(false, true)
   second_is_hidden = each(false, true)
   for i, first in faults {
@@ -74,6 +79,26 @@ test "no two wrong links lose, repeat or reorder a record" {
       inflict(edit arena, first, first_is_hidden)
       inflict(edit arena, second, second_is_hidden)
       expect_no_harm(edit arena, texts)
+    }
+  }
+}
+
+// Any two orders of a list differ in seven links or more, so three never justify another order.
+test "no three wrong links lose, repeat or reorder a record" {
+  set_time_limit(120s)
+  texts: List<Str> = ["abc"]
+  healthy = arena_of(texts, spare: 0)
+  faults = link_faults([0, 1, 2, 6, 7, 8])
+    .filter(fault => fault.value != field_of(healthy, fault.slot, fault.field))
+
+  is_hidden = [each(false, true), each(false, true), each(false, true)]
+  for i in 0..faults.size {
+    for j in 0..i {
+      for k in 0..j {
+        var arena = copy healthy
+        for n, at in [i, j, k] { inflict(edit arena, faults[at], is_hidden[n]) }
+        expect_no_harm(edit arena, texts)
+      }
     }
   }
 }
