@@ -1,9 +1,9 @@
 # Notes
 
 ## Open questions
-- **When does the evidence support two repairs?** SPEC.md doesn't say how to weigh it. Here three witnesses vote on what follows a record, and a repair needs two votes. A checksum has to back one of them, unless every link there agrees. Three votes beat two, and a tie is "two different repairs". So are two stretches of records that could go in either order.
+- **When does the evidence support two repairs?** SPEC.md doesn't say how to weigh it. Here three witnesses vote on what follows a record, and a repair needs two votes. A checksum has to back one of them, unless every link there agrees. Three votes beat two, and a tie is "two different repairs". So are two stretches of records that could go in either order, and a gap with a good link beside it that gives another order.
 - **Which records does a quarantine take?** Here it's only those whose place is in doubt. The rest of the list is joined up around them, so that a logger can go on logging. The other reading would freeze the whole list.
-- **Should a record carry a sequence number?** Its order is only in the links. So three or more wrong links that agree, with checksums to match, can break the order in rule 4, though they lose no intact record. Enough of them make a healthy list in another order. Ruling that out would take a new field, and so a new format for saved arrays.
+- **Should a record carry a sequence number?** Its order is only in the links. So four or more wrong links that agree can break the order in rule 4, though they lose no intact record. Two lost writes can do that, and so, very rarely, can stray writes with no matching checksum. Seven links make a healthy list in another order. Ruling that out would take a new field, and so a new format for saved arrays.
 - **Should the patrol report damaged payloads in quarantine?** Rule 6 says every one. Here it reports those in lists, and the others are marked as damaged when the quarantine is read.
 
 ## What must always hold
@@ -21,6 +21,7 @@
 - A gap means that records may be missing there. It's also reported where the damage took only a list's anchors.
 - If a list is in pieces, one piece between its start and its end keeps its place, provided that it begins at a damaged slot and nothing in the list is disputed. Otherwise it's quarantined.
 - Where a tie is between a record and one further down the list, both are quarantined, along with those between them. Where it's between a record and the end of the list, so is the rest of the list.
+- Where a link with a right checksum is beside a gap and gives another order, the records that it spans are quarantined, and so is any piece in the middle. Those at the start of the list on which every link agrees stay.
 - An intact record is never put in another list or freed, even if every link says so. It's quarantined.
 - A slot with a damaged payload is quarantined if only its own header says where it belongs. If its neighbors say that it's free, it's free.
 - A slot whose header and payload are both destroyed, and that no vote places, is quarantined even if it was free, since it might have held a record.

@@ -51,7 +51,7 @@ Each record has a forward link, a link that skips back two records, its list's i
 
 1. **One damaged field** is rebuilt from the records around it, in constant time.
 2. **Anything worse goes to a vote** on what follows each record. The witnesses are the record behind, the candidate itself and the records ahead. A candidate needs two votes, and more than any other. A checksum has to back one of them, unless every link there agrees. This brings back a header that was wiped altogether, or a wrong link with a matching checksum.
-3. **If the vote is tied, or nobody has two votes,** the records whose place is in doubt are quarantined with their payloads untouched. The list is joined up around them, and the patrol reports a gap.
+3. **If the vote is tied, or nobody has two votes,** the records whose place is in doubt are quarantined with their payloads untouched. The list is joined up around them, and the patrol reports a gap. If a good link beside the gap gives another order, the records that it spans are quarantined too.
 
 A vote goes through the whole array, so the call that sets one off takes time and temporary memory in proportion to the array, even if it's a patrol of four slots. One pass mends all the damage that there is. The arena also keeps a set of the slots that are in quarantine.
 
@@ -77,7 +77,7 @@ Those start from `new`, and go on through any number of those five calls and sin
 Most of these run on arrays whose slots have been reused many times, with a ledger of every record.
 - Each field of each header of some small arrays is set to every slot number and to values out of range, with and without a matching checksum. Reading, adding and removing are undisturbed, the bytes come back exactly, and the patrol names the field. The bytes also come back after a vote or an `open`.
 - Under any amount of random damage to headers, even with matching checksums, each record is in its own list or in quarantine, once. No slot is leaked, and each repair and quarantine is reported.
-- The order is kept under any two faults in headers, and under any number of random writes and bursts. Three wrong links can reorder a list if checksums match them (see NOTES.md).
+- The order is kept under every two wrong links in a list of six, and every three in a list of three, with or without matching checksums. It's also kept under random writes and bursts. Four wrong links that agree can reorder a list (see NOTES.md).
 - Wherever two links agree on a shortcut, neither repair is made, and the records in doubt are quarantined.
 - A burst of damage never loses the records that it doesn't touch. They all stay in their lists if no slot has been reused, or if there's one list and it's drained oldest first. Otherwise one burst can cut a list in several places, and the records between the cuts go to quarantine.
 - A record stays in its list if the visitor of `remove_first` fails.

@@ -1,7 +1,8 @@
 // Decides what the rings should be, from the runs that the votes found.
 //
 // If a ring is in pieces, the run from its head goes first and the run to its tail goes last. One
-// more run can only go between them. Two more could go in either order, so neither goes in.
+// more run can only go between them. Two more could go in either order, so neither goes in. No vote
+// backs the order across a gap, so one sealed link there is enough to put it in doubt.
 
 import ./findings { Reason }
 import ./runs { Election, find_runs }
@@ -50,7 +51,7 @@ pub fn make_plan(slots: Slots, known_strays: Set<Slot>) -> Plan {
   claim result.fits(slots.layout)
 
   layout = slots.layout
-  Election { runs, disputed } = find_runs(slots)
+  Election { runs, disputed, is_settled } = find_runs(slots)
 
   var is_in_run = List.filled(layout.slot_count(), false)
   var runs_by_ring = List.filled(layout.lists + 1, List<List<Slot>>())
@@ -65,7 +66,8 @@ pub fn make_plan(slots: Slots, known_strays: Set<Slot>) -> Plan {
 
   var rings = List<RingPlan>(), leftovers = List<Leftover>()
   for number, pieces in take runs_by_ring {
-    rings.push(assemble(slots, u16(number), pieces, disputed, edit leftovers))
+    assembled = assemble(slots, u16(number), pieces, disputed, edit leftovers)
+    rings.push(without_contradictions(slots, u16(number), assembled, is_settled, edit leftovers))
   }
 
   for slot in layout.first_record_slot()..layout.slot_count() {
@@ -173,6 +175,62 @@ fn assemble(
 
   stretches.push(back + [pivot(ring)])
   RingPlan { stretches }
+}
+
+// If a link at a gap gives another order, this widens the gap to take in each record that the link
+// spans, and any stretch in the middle.
+fn without_contradictions(
+  slots: Slots,
+  ring: Ring,
+  take plan: RingPlan,
+  is_settled: [Bool],
+  edit leftovers: List<Leftover>,
+) -> RingPlan {
+  proved require plan.fits(slots.layout) and is_settled.size == slots.layout.slot_count()
+  proved require every leftover in leftovers { slots.layout.has_all(leftover.slots) }
+  claim result.fits(slots.layout)
+  claim every leftover in leftovers { slots.layout.has_all(leftover.slots) }
+
+  [front, .., back] = plan.stretches else return plan
+  order = plan.stretches.flat_map(stretch => copy stretch)
+  after_gaps = plan.stretches[1..].filter_map(stretch => stretch.first())
+  [first, .., last] = contradictions(slots, ring, order, after_gaps).sorted() else return plan
+
+  // The settled records have to stay, since a reader may already have been shown them.
+  var before = List<Slot>(), in_doubt = List<Slot>(), after = List<Slot>()
+  for at, slot in order {
+    if at < front.size and (at < first or is_settled[slot]) {
+      before.push(slot)
+    } else if at >= order.size - back.size
+        and (at > last or slot == tail(ring) or slot == pivot(ring)) {
+      after.push(slot)
+    } else {
+      in_doubt.push(slot)
+    }
+  }
+
+  leftovers.push(Leftover { ring, reason: :ambiguous, slots: in_doubt })
+  RingPlan { stretches: [before, after] }
+}
+
+// Closing a gap writes over the forward link before it and the two skip links after it. For each of
+// those that's sealed and leads somewhere else in `order`, this returns the positions of both ends.
+fn contradictions(slots: Slots, ring: Ring, order: [Slot], after_gaps: [Slot]) -> List<Int> {
+  var ends = List<Int>()
+  for gap in after_gaps.filter_map(slot => order.find(slot)) {
+    for at, slot in order {
+      if not gap - 1 <= at <= gap + 1 { continue }
+      links = slots.sealed_links(slot) else continue
+      link = if at < gap { links.next } else { links.skip }
+      target = if link == pivot(ring) { -1 } else { order.find(link) else continue }
+
+      // If a record is missing in the gap, a skip link leads just one slot back.
+      is_in_place = if at < gap { target == at + 1 } else { at - 2 <= target < at }
+      if not is_in_place { ends.extend([at, target]) }
+    }
+  }
+
+  ends
 }
 
 // Whether one of the two slots before this one is damaged. If both are sealed and have moved on

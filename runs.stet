@@ -7,8 +7,9 @@ import ./vote { Position, SkipIndex, elect, unanimous_choice }
 
 pub data Run { ring: Ring, slots: List<Slot> }
 
-// A slot is disputed if it was in a tie, or if it and another elected the same successor.
-pub data Election { runs: List<Run>, disputed: Set<Slot> }
+// A slot is disputed if it was in a tie, or if it and another elected the same successor. It's
+// settled if it's a head or a tail, or if unanimous votes lead to it from a head.
+pub data Election { runs: List<Run>, disputed: Set<Slot>, is_settled: List<Bool> }
 
 // The marks have an item for each slot.
 type Tally { marks: List<Mark>, disputed: Set<Slot> = Set() }
@@ -29,6 +30,7 @@ spec fn Tally.fits(self, slots: Slots) -> Bool {
 }
 
 pub fn find_runs(slots: Slots) -> Election {
+  claim result.is_settled.size == slots.layout.slot_count()
   claim every run in result.runs {
     run.ring <= slots.layout.lists and slots.layout.has_all(run.slots)
   }
@@ -47,6 +49,7 @@ pub fn find_runs(slots: Slots) -> Election {
     ends.push(tally.extend(slots, skips, start, accepts_split_votes: false))
   }
 
+  is_settled = tally.marks.map(mark => mark.ring is not none)
   for end in ends {
     _ = tally.extend(slots, skips, end, accepts_split_votes: true)
   }
@@ -66,7 +69,7 @@ pub fn find_runs(slots: Slots) -> Election {
     runs.push(Run { ring, slots: run })
   }
 
-  Election { runs, disputed: tally.disputed }
+  Election { runs, disputed: tally.disputed, is_settled }
 }
 
 // Holds votes from `start` on, until one fails or the run joins another. Returns where it stopped.
