@@ -94,6 +94,30 @@ test "a burst costs only what it touches, if one list's records are removed olde
   }
 }
 
+// The list has the last slot of the array, and then the first four after the anchors.
+fn wrapped_around() -> Ledger {
+  var ledger = Ledger.new(1, 5)
+  for _ in 0..4 {
+    ledger.append(0)
+    ledger.remove_first(0)
+  }
+
+  for _ in 0..5 { ledger.append(0) }
+  ledger
+}
+
+test "a burst over the anchors doesn't cost a list that wraps around the array" {
+  var ledger = wrapped_around()
+  ledger.burst(0, 8 * slot_size, 0xff)
+  expect ledger.audit().lists == [[10, 8, 9]]
+}
+
+test "headers of zeros don't make a tie" {
+  var ledger = wrapped_around()
+  ledger.burst(6, 7 * slot_size + 2, 0)
+  expect ledger.audit().lists[0].filter(slot => slot > 7) == [10, 8, 9]
+}
+
 test "a burst that cuts a list in several places quarantines what's between the cuts" {
   var ledger = Ledger.new(1, 30)
   for _ in 0..30 { ledger.append(0) }
