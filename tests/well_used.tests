@@ -94,6 +94,33 @@ test "a burst costs only what it touches, if one list's records are removed olde
   }
 }
 
+test "a drained list keeps what a burst doesn't touch, wherever in a slot the burst ends" {
+  set_time_limit(120s)
+  var healthy = Ledger.new(1, 4)
+  for _ in 0..each(1..=4) { healthy.append(0) }
+  for _ in 0..each(0..4) {
+    healthy.remove_first(0)
+    healthy.append(0)
+  }
+
+  // These are in each field of a header, between two of them, and in the body.
+  edges = List
+    .filled_by(healthy.slot_count(), slot => slot * slot_size)
+    .flat_map(start => [0, 2, 4, 6, 10, 14, 20].map(offset => start + offset))
+  filler: u8 = each(0, 0xff)
+  for i, end in edges + [healthy.arena.bytes().size] {
+    for start in edges[..i] {
+      var arena = copy healthy.arena, found = List<Int>()
+      arena.bytes()[start..end].fill(filler)
+      arena.each(0, record => found.push(record.slot))
+      untouched = healthy.entries
+        .map(entry => entry.slot)
+        .filter(slot => (slot + 1) * slot_size <= start or slot * slot_size >= end)
+      expect found.filter(slot => untouched.has(slot)) == untouched
+    }
+  }
+}
+
 // The list has the last slot of the array, and then the first four after the anchors.
 fn wrapped_around() -> Ledger {
   var ledger = Ledger.new(1, 5)
