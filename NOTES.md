@@ -19,7 +19,7 @@
 - A damaged payload keeps its place in its list, and is reported on every round until it's removed. It's handed over as its slot's whole payload area, which may hold bytes of an earlier record, since removing a record doesn't erase it.
 - Findings wait in memory until a patrol or `mend` returns them. They aren't saved with the array, and nor is a gap. The quarantine is, and `open` doesn't report it again.
 - A gap means that records may be missing there. It's also reported where the damage took only a list's anchors.
-- If a list is in pieces, one piece between its start and its end keeps its place, provided that it begins at a damaged slot and nothing in the list is disputed. Otherwise it's quarantined.
+- If a list is in pieces, one piece between its start and its end keeps its place, provided that it begins at a damaged slot and nothing in the list is disputed. So do two, if good links say that one begins the list and the other ends it. Otherwise they're quarantined.
 - Where a tie is between a record and one further down the list, both are quarantined, along with those between them. Where it's between a record and the end of the list, so is the rest of the list.
 - Where a link with a right checksum is beside a gap and gives another order, the records that it spans are quarantined, and so is any piece in the middle. Those at the start of the list on which every link agrees stay.
 - An intact record is never put in another list or freed, even if every link says so. It's quarantined.

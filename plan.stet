@@ -1,8 +1,9 @@
 // Decides what the rings should be, from the runs that the votes found.
 //
 // If a ring is in pieces, the run from its head goes first and the run to its tail goes last. One
-// more run can only go between them. Two more could go in either order, so neither goes in. No vote
-// backs the order across a gap, so one sealed link there is enough to put it in doubt.
+// more run can only go between them. Two more could go in either order, so neither goes in, unless
+// their links say that they're the ring's two ends. No vote backs the order across a gap, so one
+// sealed link there is enough to put it in doubt.
 
 import ./findings { Reason }
 import ./runs { Election, find_runs }
@@ -155,7 +156,8 @@ fn assemble(
   }
 
   var stretches: List<List<Slot>> = [front]
-  is_ambiguous = has_dispute or middles.size > 1
+  if are_first_and_last(slots, ring, middles.reversed()) { middles.reverse() }
+  is_ambiguous = has_dispute or (middles.size > 1 and not are_first_and_last(slots, ring, middles))
   for middle in take middles {
     if is_ambiguous {
       leftovers.push(Leftover { ring, reason: :ambiguous, slots: middle })
@@ -175,6 +177,12 @@ fn assemble(
 
   stretches.push(back + [pivot(ring)])
   RingPlan { stretches }
+}
+
+// Whether there are just two pieces, and sealed links say that they begin and end the ring.
+fn are_first_and_last(slots: Slots, ring: Ring, pieces: [List<Slot>]) -> Bool {
+  [[first, ..], [.., last]] = pieces else return false
+  slots.sealed_links(first)?.skip == pivot(ring) and slots.sealed_links(last)?.next == tail(ring)
 }
 
 // If a link at a gap gives another order, this widens the gap to take in each record that the link

@@ -9,7 +9,7 @@
 // two votes, and gives no other slot more than one. Two stray writes can happen to agree, so the
 // winner also needs a vote that's backed by a seal, or else every link around it to agree.
 
-import ./slots { Ring, Slot, Slots }
+import ./slots { Links, Ring, Slot, Slots }
 
 // What's known of a ring where the vote is held. At the start of a stretch that has been cut off,
 // the slots before the current one may be unknown.
@@ -156,8 +156,10 @@ fn named_by_current(slots: Slots, position: Position) -> List<u32> {
 fn votes_for_itself(slots: Slots, position: Position, candidate: Slot) -> Bool {
   require slots.has(candidate)
 
+  // A header of zeros would otherwise say that it's the second record of list 0.
   links = slots.links(candidate)
-  position.previous == links.skip and links.ring == position.ring
+  is_blank = links == Links { next: 0, skip: 0, ring: 0 }
+  position.previous == links.skip and links.ring == position.ring and not is_blank
 }
 
 fn links_to_follower(slots: Slots, position: Position, candidate: Slot) -> Bool {

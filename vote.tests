@@ -1,4 +1,4 @@
-import ./slots { Layout, Links, head, pivot, tail }
+import ./slots { Layout, head, pivot, tail }
 
 fn ballot(votes: [Votes]) -> List<Candidate> {
   List.filled_by(votes.size, i => Candidate { slot: u32(i), votes: votes[i] })

@@ -136,6 +136,14 @@ test "a stray link to a header of zeros doesn't reorder a list" {
   expect_no_harm(edit arena, ["abc"])
 }
 
+test "a header of zeros doesn't get a record elected as the second" {
+  var arena = arena_of(["abcd"])
+  forge(edit arena, 7, :forward_link, 1)
+  forge(edit arena, 7, :skip_link, 6)
+  wipe_header(edit arena, 8)
+  expect_no_harm(edit arena, ["abcd"])
+}
+
 test "stray links that win all three votes don't reorder a list" {
   var arena = arena_in_slots("abcdef", [7, 9, 11, 8, 10, 6])
   for slot in [1, 9] { wipe_header(edit arena, slot) }
