@@ -1,0 +1,36 @@
+// A vote takes time in proportion to the array, whatever the bytes are. These arrays are large
+// enough that time in proportion to its square would run far past a test's limit.
+
+import mending { Arena, Layout }
+import ./helpers { forge, overwrite }
+
+const count = 20_000
+
+// The records are in the slots from 6 up.
+fn long_list() -> Arena {
+  var arena = Arena.new(Layout { lists: 1, capacity: count, max_payload: 4 })
+  for _ in 0..count {
+    _ = arena.append(0, []) catch e { panic("{e}") }
+  }
+
+  arena
+}
+
+fn expect_mended(edit arena: Arena) {
+  _ = arena.mend()
+  var found = 0
+  arena.each(0, _ => { found += 1 })
+  arena.each_quarantined((_, _) => { found += 1 })
+  expect found == count
+}
+
+test "a vote is quick when every record says that it follows one damaged slot" {
+  var arena = long_list()
+  overwrite(edit arena, 6, :checksum, 0)
+  for slot in 7..6 + count {
+    forge(edit arena, slot, :forward_link, 7)
+    forge(edit arena, slot, :skip_link, 6)
+  }
+
+  expect_mended(edit arena)
+}
