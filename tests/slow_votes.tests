@@ -34,3 +34,29 @@ test "a vote is quick when every record says that it follows one damaged slot" {
 
   expect_mended(edit arena)
 }
+
+// A link goes to the same slot from every record, or to one that's a fixed way from its own.
+type Target = fixed(Int) | relative(Int)
+
+const targets: List<Target> = [:fixed(0), :fixed(6), :fixed(7), :relative(-2), :relative(1)]
+
+fn Target.from(self, slot: Int) -> u32 {
+  match self {
+    :fixed(target) => u32(target)
+    :relative(distance) => u32(slot + distance)
+  }
+}
+
+test "a vote is quick whatever pattern the records' links repeat" {
+  var arena = long_list()
+  overwrite(edit arena, 6, :checksum, 0)
+  (next, skip) = (targets[each(0..targets.size)], targets[each(0..targets.size)])
+  is_sealed = each(false, true)
+  for slot in 7..6 + count {
+    overwrite(edit arena, slot, :forward_link, next.from(slot))
+    overwrite(edit arena, slot, :skip_link, skip.from(slot))
+    if is_sealed { mending.reseal(edit arena, slot) }
+  }
+
+  expect_mended(edit arena)
+}
