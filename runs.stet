@@ -55,11 +55,16 @@ pub fn find_runs(slots: Slots) -> Election {
   }
 
   // Any sealed slot that no head leads to may begin a run that was cut off.
+  var followed = Set<Slot>()
   for slot in layout.first_record_slot()..layout.slot_count() {
-    if tally.marks[slot].ring is none and position_of(slots, slot) is some(start) {
-      tally.marks[slot].ring = start.ring
-      _ = tally.extend(slots, skips, start, accepts_split_votes: true)
-    }
+    if tally.marks[slot].ring is not none { continue }
+    var start = position_of(slots, slot) else continue
+
+    // A vote looks at every slot that skips back to `previous`. If any number of runs could say
+    // that they begin after one slot, that would take time in proportion to the array's square.
+    if start.previous is some(previous) and not followed.add(previous) { start.previous = none }
+    tally.marks[slot].ring = start.ring
+    _ = tally.extend(slots, skips, start, accepts_split_votes: true)
   }
 
   var runs = List<Run>()
