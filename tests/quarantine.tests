@@ -2,7 +2,7 @@
 //
 // With one list, the slots 0 to 5 are anchors, and "a" is in slot 6.
 
-import mending { Arena, Finding, Gap, Quarantine, Reason }
+import mending { Arena, Finding, Gap, Quarantine, Reason, Repair }
 import ./helpers { arena_of, forge, full_round, letter, letters, quarantined_letters, wipe }
 import ./helpers { overwrite, quarantine_identity, wipe_header }
 
@@ -72,6 +72,14 @@ test "a hole in a list costs only the records in it" {
   expect letters(edit arena, 0) == "abcfgh"
   expect full_round(edit arena)
     == [gap(8), quarantined(none, :cut_off, [9]), quarantined(none, :cut_off, [10])]
+}
+
+test "a repair beside a gap is reported" {
+  var arena = arena_of(["abcdefgh"])
+  wipe(edit arena, 8, 2)
+  overwrite(edit arena, 11, :forward_link, 99)
+  expect full_round(edit arena).has(:repaired(Repair { list: 0, slot: 11, field: :forward_link }))
+  expect letters(edit arena, 0) == "abefgh"
 }
 
 test "the one stretch between two holes keeps its place" {
