@@ -3,7 +3,7 @@
 
 import mending { Arena, Field, Finding, Layout, Record }
 import random
-import ./helpers { forge, overwrite, quarantine_identity, slot_size, wipe_header }
+import ./helpers { field_of, forge, overwrite, quarantine_identity, slot_size, wipe_header }
 
 // Records are numbered in the order that they're added, and the number is the payload. `is_hit`
 // says that the slot's body is no longer the `body` that was written.
@@ -157,9 +157,13 @@ pub fn Ledger.audit(self) -> Census {
     expect quarantined.has(entry.slot) or is_reported == entry.is_hit
   }
 
-  named = findings.flat_map(finding => slots_named(finding, lists))
+  // A checksum changes along with any link, so any finding about its slot accounts for that.
+  named = findings.flat_map(finding => fields_named(finding, lists))
   for slot in 0..@slot_count() {
-    expect named.has(slot) or header_of(ledger.arena, slot) == header_of(@arena, slot)
+    for field in Field.all {
+      if field_of(ledger.arena, slot, field) == field_of(@arena, slot, field) { continue }
+      expect named.any(each => each.0 == slot and (each.1 == field or field == :checksum))
+    }
   }
 
   // Now there's nothing left to mend, and every other slot can be used.
@@ -172,23 +176,19 @@ pub fn Ledger.audit(self) -> Census {
   Census { lists, quarantined }
 }
 
-// The slots whose headers a finding accounts for. Closing a gap takes three links.
-fn slots_named(finding: Finding, lists: [List<Int>]) -> List<Int> {
+// The fields that a finding accounts for, by their slots. Closing a gap takes three links.
+fn fields_named(finding: Finding, lists: [List<Int>]) -> List<(Int, Field)> {
   match finding {
-    :repaired(repair) => [repair.slot]
-    :quarantined(strays) => strays.slots
+    :repaired(repair) => [(repair.slot, repair.field)]
+    :quarantined(strays) => strays.slots.flat_map(slot => Field.all.map(field => (slot, field)))
     :damaged_payload(_) => []
     :gap(gap) => {
       head = 3 * gap.list
       ring = List<Int>() + [head] + lists[gap.list] + [head + 1, head + 2]
-      before_gap = ring.find(gap.after else head) else return []
-      ring[before_gap..before_gap + 3]
+      at = ring.find(gap.after else head) else return []
+      [(ring[at], :forward_link), (ring[at + 1], :skip_link), (ring[at + 2], :skip_link)]
     }
   }
-}
-
-fn header_of(arena: Arena, slot: Int) -> [u8] {
-  arena.bytes()[slot * slot_size..slot * slot_size + 16]
 }
 
 fn Ledger.read_lists(edit self) -> List<List<Int>> {
