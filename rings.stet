@@ -417,13 +417,17 @@ fn Rings.relink(edit self, ring: Ring, plan: RingPlan) {
       next = stretch.get(i + 1) else after_gap else head(ring)
       links = Links { next, skip: two_back, ring }
       ends_at_gap = i + 1 == stretch.size and after_gap is not none
+      skips_gap = number > 0 and i < 2
 
-      // A link across a gap is new, so it isn't reported as a repair.
-      if ends_at_gap or (number > 0 and i < 2) {
-        @slots.set_links(slot, links)
-      } else {
-        @repair(slot, links)
+      // A link across a gap is new, so only the rest of the header is reported as repaired.
+      repaired = Links {
+        next: if ends_at_gap { @slots.links(slot).next } else { next },
+        skip: if skips_gap { @slots.links(slot).skip } else { two_back },
+        ring,
       }
+
+      @repair(slot, repaired)
+      if repaired != links { @slots.set_links(slot, links) }
 
       if ends_at_gap {
         after = if slot == head(ring) { none } else { some(Int(slot)) }

@@ -2,9 +2,11 @@
 //
 // With one list, the slots 0 to 5 are anchors, and "a" is in slot 6.
 
-import mending { Arena, Finding, Gap, Quarantine, Reason, Repair }
+import mending { Arena, Field, Finding, Gap, Quarantine, Reason, Repair }
 import ./helpers { arena_of, forge, full_round, letter, letters, quarantined_letters, wipe }
 import ./helpers { overwrite, quarantine_identity, wipe_header }
+
+fn repaired(slot: Int, field: Field) -> Finding { :repaired(Repair { list: 0, slot, field }) }
 
 fn gap(after: Int?) -> Finding { :gap(Gap { list: 0, after }) }
 
@@ -78,7 +80,7 @@ test "a repair beside a gap is reported" {
   var arena = arena_of(["abcdefgh"])
   wipe(edit arena, 8, 2)
   overwrite(edit arena, 11, :forward_link, 99)
-  expect full_round(edit arena).has(:repaired(Repair { list: 0, slot: 11, field: :forward_link }))
+  expect full_round(edit arena).has(repaired(11, :forward_link))
   expect letters(edit arena, 0) == "abefgh"
 }
 
@@ -159,7 +161,7 @@ test "a record that only says that it's in quarantine is reported" {
   wipe_header(edit arena, 6)
 
   findings = if each(false, true) { arena.mend() } else { full_round(edit arena) }
-  expect findings == [gap(6), quarantined(0, :cut_off, [7])]
+  expect findings == [repaired(6, :skip_link), gap(6), quarantined(0, :cut_off, [7])]
   expect quarantined_letters(edit arena) == "b" and letters(edit arena, 0) == "acdef"
   expect full_round(edit arena) == []
 }
@@ -182,7 +184,7 @@ test "a record that only says that it's in quarantine is reported after it's sav
   wipe_header(edit saved, 6)
 
   var arena = Arena.open(saved.layout(), copy saved.bytes())
-  expect arena.mend() == [gap(6), quarantined(0, :cut_off, [7])]
+  expect arena.mend() == [repaired(6, :skip_link), gap(6), quarantined(0, :cut_off, [7])]
 }
 
 test "a saved quarantine is still there, and isn't reported again" {
