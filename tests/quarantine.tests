@@ -132,11 +132,12 @@ test "quarantined records can be read, and freed" {
   expect full_round(edit arena).size == 2
 }
 
-test "a run is read in its own order, and not in the order of its slots" {
+// The slots 13, 14, 6 and 7 will go to quarantine, with the records "defg".
+fn with_two_repairs_wrapped_around() -> Arena {
   var arena = arena_of(["--------"], spare: 1)
   while arena.remove_first(0, _ => {}) {}
   for _ in 0..5 {
-    _ = arena.append(0, "-")
+    _ = arena.append(0, "-") catch e { panic("{e}") }
     _ = arena.remove_first(0, _ => {})
   }
 
@@ -144,6 +145,18 @@ test "a run is read in its own order, and not in the order of its slots" {
   expect slots == [10, 11, 12, 13, 14, 6, 7, 8, 9]
   forge(edit arena, 12, :forward_link, 7)
   forge(edit arena, 7, :skip_link, 11)
+  arena
+}
+
+test "a run is read in its own order, and not in the order of its slots" {
+  var arena = with_two_repairs_wrapped_around()
+  expect quarantined_letters(edit arena) == "defg"
+}
+
+test "one damaged link doesn't reorder the records in quarantine" {
+  var arena = with_two_repairs_wrapped_around()
+  _ = arena.mend()
+  overwrite(edit arena, 14, :forward_link, 6 ^ 1)
   expect quarantined_letters(edit arena) == "defg"
 }
 
