@@ -183,12 +183,19 @@ test "one fault is still put back as it was after a vote, a quarantine or an ope
 
     quarantined = healthy.audit().quarantined
     for slot in 0..healthy.slot_count() {
-      if quarantined.has(slot) { continue }
       var arena = copy healthy.arena
       overwrite(edit arena, slot, Field.all[rng.below(4)], u32(rng.below(healthy.slot_count())))
-      if rng.below(2) == 0 { mending.reseal(edit arena, slot) }
-      _ = full_round(edit arena)
+
+      // In quarantine, a header's checksum is its only witness.
+      if rng.below(2) == 0 and not quarantined.has(slot) { mending.reseal(edit arena, slot) }
+      if rng.below(2) == 0 { arena = Arena.open(arena.layout(), copy arena.bytes()) }
+
+      was_damaged = arena.bytes() != healthy.arena.bytes()
+      findings = if rng.below(2) == 0 { arena.mend() } else { full_round(edit arena) }
       expect arena.bytes() == healthy.arena.bytes()
+      expect findings.any(found => found is :repaired(repair) and repair.slot == slot)
+        == was_damaged
+      expect not findings.any(found => found is :quarantined(_) | :gap(_))
     }
   }
 }
