@@ -26,6 +26,6 @@
 - A slot with a damaged payload is quarantined if only its own header says where it belongs. If its neighbors say that it's free, it's free.
 - A slot whose header and payload are both destroyed, and that no vote places, is quarantined even if it was free, since it might have held a record.
 - Quarantined records use up capacity until they're freed. They never go back into a list by themselves.
-- Damage to the header of a quarantined record isn't repaired. The record is quarantined and reported again, and may then be read in another order.
+- One damaged field in the header of a quarantined record is repaired. After worse damage the record is quarantined and reported again, and may then be read in another order. A wrong forward link there with a matching checksum changes that order unnoticed.
 - Freed slots are reused oldest first, and a slot's number says nothing about the record that has it later.
 - `open` refuses an array that doesn't have two linked headers with right checksums, since it can't tell that from one with another layout.

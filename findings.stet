@@ -3,8 +3,8 @@
 // The parts of a slot's header.
 pub type Field = forward_link | skip_link | identity | checksum
 
-// `list` is none for a free slot.
-pub data Repair { list: Int?, slot: Int, field: Field }
+// `list` is none for a slot that's free or in quarantine.
+pub data Repair { list: Int?, slot: Int, field: Field, is_quarantined: Bool = false }
 
 pub data DamagedPayload { list: Int, slot: Int }
 
@@ -28,7 +28,8 @@ Finding is Shown {
   fn text(self) -> Text {
     match self {
       :repaired(repair) => {
-        place = if repair.list is some(list) { "in list {list}" } else { "which is free" }
+        outside_lists = if repair.is_quarantined { "in quarantine" } else { "which is free" }
+        place = if repair.list is some(list) { "in list {list}" } else { outside_lists }
         "repaired the {describe(repair.field)} of slot {repair.slot}, {place}"
       }
       :damaged_payload(damage) =>

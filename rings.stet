@@ -3,7 +3,7 @@
 
 part rings_proof
 
-import ./diagnose { diagnose, one_damaged_field_is_diagnosed }
+import ./diagnose { diagnose, diagnose_stray, one_damaged_field_is_diagnosed }
 import ./findings { Field, Finding, Gap, Quarantine, Repair }
 import ./model {
   Model, around, links_at, blank_model_is_valid, every_slot_has_a_place, look_at, ring_fits,
@@ -101,7 +101,9 @@ pub spec fn Rings.is_before_tail(self, ring: Ring, cursor: Cursor) -> Bool {
 pub fn Rings.open(take slots: Slots) -> Rings {
   var known_strays = Set<Slot>()
   for slot in slots.layout.first_record_slot()..slots.layout.slot_count() {
-    if slots.is_quarantined(slot) { known_strays.add(slot) }
+    if slots.is_quarantined(slot) or diagnose_stray(slots, slot) is not none {
+      known_strays.add(slot)
+    }
   }
 
   Rings {
@@ -154,13 +156,19 @@ fn Rings.restore(edit self, slot: u32) -> Links? {
   if not @slots.has(slot) { return none }
   spec before = self
   proof if @is_intact() { fault_is_diagnosed(self, slot) }
-  links = try diagnose(@slots, slot)
+  links = try (diagnose(@slots, slot) else @diagnose_known_stray(slot))
   @repair(slot, links)
   proof if before.is_intact() {
     rewriting_keeps_near(before.slots, @slots, @model.links, @model.links)
   }
 
   links
+}
+
+fn Rings.diagnose_known_stray(self, slot: Slot) -> Links? {
+  require @slots.has(slot)
+
+  if @known_strays.has(slot) { diagnose_stray(@slots, slot) } else { none }
 }
 
 // Gives a slot these links, and notes each field that was wrong.
@@ -181,6 +189,7 @@ fn Rings.repair(edit self, slot: Slot, links: Links) {
   if stored == links and @slots.is_sealed(slot) { return }
 
   list = @slots.list_of(links.ring)
+  is_quarantined = links.ring == quarantine
   for field in Field.all {
     was_wrong = match field {
       :forward_link => stored.next != links.next
@@ -189,7 +198,9 @@ fn Rings.repair(edit self, slot: Slot, links: Links) {
       :checksum => stored == links
     }
 
-    if was_wrong { @findings.push(:repaired(Repair { list, slot, field })) }
+    if was_wrong {
+      @findings.push(:repaired(Repair { list, slot, field, is_quarantined }))
+    }
   }
 
   @slots.set_links(slot, links)
@@ -398,6 +409,11 @@ inline fn Rings.push(edit self, end: End, slot: Slot) {
 pub fn Rings.mend(edit self) -> Plan {
   claim result.fits(@slots.layout)
   claim @slots.bodies() == (old self).slots.bodies()
+
+  // No vote is held in quarantine, so a header there is diagnosed first.
+  for slot in @slots.layout.first_record_slot()..@slots.layout.slot_count() {
+    if @diagnose_known_stray(slot) is some(links) { @repair(slot, links) }
+  }
 
   plan = make_plan(@slots, @known_strays)
   for number, ring_plan in plan.rings { @relink(u16(number), ring_plan) }

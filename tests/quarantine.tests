@@ -158,6 +158,8 @@ test "one damaged link doesn't reorder the records in quarantine" {
   _ = arena.mend()
   overwrite(edit arena, 14, :forward_link, 6 ^ 1)
   expect quarantined_letters(edit arena) == "defg"
+  expect full_round(edit arena)
+    == [:repaired(Repair { list: none, slot: 14, field: :forward_link, is_quarantined: true })]
 }
 
 test "a record whose header is damaged in quarantine stays there" {

@@ -3,7 +3,7 @@
 
 import mending { Arena, Field }
 import random
-import ./helpers { forge, full_round, overwrite, slot_size }
+import ./helpers { field_of, forge, full_round, overwrite, slot_size }
 import ./ledger { Ledger, well_used }
 
 // Six times over, damages an array, audits it, and lets the logger go on with the damage there.
@@ -183,6 +183,10 @@ test "one fault is still put back as it was after a vote, a quarantine or an ope
 
     quarantined = healthy.audit().quarantined
     for slot in 0..healthy.slot_count() {
+      // A link that was forged in quarantine is still wrong, so this would be a second fault there.
+      next = field_of(healthy.arena, slot, :forward_link)
+      if quarantined.has(slot) and not quarantined.has(next) { continue }
+
       var arena = copy healthy.arena
       overwrite(edit arena, slot, Field.all[rng.below(4)], u32(rng.below(healthy.slot_count())))
 
