@@ -162,6 +162,17 @@ test "one damaged link doesn't reorder the records in quarantine" {
     == [:repaired(Repair { list: none, slot: 14, field: :forward_link, is_quarantined: true })]
 }
 
+test "wrong links don't vote a record out of quarantine" {
+  var arena = with_two_repairs()
+  _ = arena.mend()
+
+  // "h" links to "d", which links to the tail, and "i" no longer says that it follows "h".
+  forge(edit arena, 13, :forward_link, 9)
+  forge(edit arena, 9, :forward_link, 1)
+  overwrite(edit arena, 14, :skip_link, 0)
+  expect letters(edit arena, 0) == "abch" and quarantined_letters(edit arena).has('d')
+}
+
 test "a record whose header is damaged in quarantine stays there" {
   var arena = with_two_repairs()
   _ = full_round(edit arena)
