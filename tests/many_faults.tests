@@ -83,24 +83,42 @@ test "no two wrong links lose, repeat or reorder a record" {
   }
 }
 
-// Any two orders of a list differ in seven links or more, so three never justify another order.
-test "no three wrong links lose, repeat or reorder a record" {
-  set_time_limit(120s)
-  texts: List<Str> = ["abc"]
-  healthy = arena_of(texts, spare: 0)
+// Calls `check` with a copy of an array of three records, for every three wrong links.
+fn each_three_links(healthy: Arena, is_hidden: [Bool; 3], check: fn(edit Arena)) {
   faults = link_faults([0, 1, 2, 6, 7, 8])
     .filter(fault => fault.value != field_of(healthy, fault.slot, fault.field))
 
-  is_hidden = [each(false, true), each(false, true), each(false, true)]
   for i in 0..faults.size {
     for j in 0..i {
       for k in 0..j {
         var arena = copy healthy
         for n, at in [i, j, k] { inflict(edit arena, faults[at], is_hidden[n]) }
-        expect_no_harm(edit arena, texts)
+        check(edit arena)
       }
     }
   }
+}
+
+// Any two orders of a list differ in seven links or more, so three never justify another order.
+test "no three wrong links lose, repeat or reorder a record" {
+  set_time_limit(120s)
+  is_hidden = [each(false, true), each(false, true), each(false, true)]
+  each_three_links(arena_of(["abc"], spare: 0), is_hidden, (edit arena) => {
+    expect_no_harm(edit arena, ["abc"])
+  })
+}
+
+test "no three wrong links bring a record back from quarantine" {
+  set_time_limit(120s)
+  var healthy = arena_of(["abc"], spare: 0)
+  forge(edit healthy, 0, :forward_link, 7)
+  forge(edit healthy, 7, :skip_link, 2)
+  expect quarantined_letters(edit healthy) == "a"
+
+  is_hidden = [each(false, true), each(false, true), each(false, true)]
+  each_three_links(healthy, is_hidden, (edit arena) => {
+    expect is_subsequence(letters(edit arena, 0), "bc")
+  })
 }
 
 test "no number of stray writes to headers loses, repeats or reorders a record" (seed: u64) {
