@@ -176,10 +176,12 @@ fn skip_of_successor(slots: Slots, slot: u32) -> u32? {
 }
 
 // A split vote can't take a free slot into a list, since that would bring back a removed record.
+// Nor can it take one out of quarantine, where its place in the list has been forgotten.
 fn belongs_elsewhere(slots: Slots, ring: Ring, slot: Slot) -> Bool {
   require slots.has(slot)
 
-  slot >= slots.layout.first_record_slot() and slots.body(slot) is some(body) and body.owner != ring
+  if slot < slots.layout.first_record_slot() { return false }
+  slots.is_quarantined(slot) or (slots.body(slot) is some(body) and body.owner != ring)
 }
 
 // Finds the slots that skip back to a given one. Without it, each vote would search the whole
