@@ -162,6 +162,13 @@ test "one damaged link doesn't reorder the records in quarantine" {
     == [:repaired(Repair { list: none, slot: 14, field: :forward_link, is_quarantined: true })]
 }
 
+test "the patrol reports a damaged payload in quarantine" {
+  var arena = with_two_repairs()
+  _ = arena.mend()
+  arena.bytes()[10 * 28 + 24] = 'x'
+  expect full_round(edit arena).any(found => found is :damaged_payload(hit) and hit.slot == 10)
+}
+
 test "wrong links don't vote a record out of quarantine" {
   var arena = with_two_repairs()
   _ = arena.mend()
