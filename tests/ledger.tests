@@ -154,7 +154,7 @@ pub fn Ledger.audit(self) -> Census {
   for entry in @entries {
     expect lists[entry.list].has(entry.slot) or quarantined.has(entry.slot)
     is_reported = findings.any(each => each is :damaged_payload(hit) and hit.slot == entry.slot)
-    expect quarantined.has(entry.slot) or is_reported == entry.is_hit
+    expect is_reported == entry.is_hit
   }
 
   // A checksum changes along with any link, so any finding about its slot accounts for that.
