@@ -4,7 +4,6 @@
 - **When does the evidence support two repairs?** SPEC.md doesn't say how to weigh it. Here three witnesses vote on what follows a record, and a repair needs two votes. A checksum has to back one of them, unless every link there agrees. Three votes beat two, and a tie is "two different repairs". So are two stretches of records that could go in either order, and a gap with a good link beside it that gives another order.
 - **Which records does a quarantine take?** Here it's only those whose place is in doubt. The rest of the list is joined up around them, so that a logger can go on logging. The other reading would freeze the whole list.
 - **Should a record carry a sequence number?** Its order is only in the links. So four or more wrong links that agree can break the order in rule 4, though they lose no intact record. Two lost writes can do that, and so, very rarely, can stray writes with no matching checksum. Seven links make a healthy list in another order. Ruling that out would take a new field, and so a new format for saved arrays.
-- **Should the patrol report damaged payloads in quarantine?** Rule 6 says every one. Here it reports those in lists, and the others are marked as damaged when the quarantine is read.
 
 ## What must always hold
 1. One damaged link never costs me a record or changes their order, and it's put back as it was.
@@ -16,7 +15,7 @@
 
 ## Other rules
 - The patrol goes through the slots in the array's order, so its count includes free slots and the three anchors that each list and the free slots have. One call goes around at most once.
-- A damaged payload keeps its place in its list, and is reported on every round until it's removed. It's handed over as its slot's whole payload area, which may hold bytes of an earlier record, since removing a record doesn't erase it.
+- A damaged payload keeps its place in its list, and is reported on every round until it's removed. So is one in quarantine, until it's freed. It's handed over as its slot's whole payload area, which may hold bytes of an earlier record, since removing a record doesn't erase it.
 - Findings wait in memory until a patrol or `mend` returns them. They aren't saved with the array, and nor is a gap. The quarantine is, and `open` doesn't report it again.
 - A gap means that records may be missing there. It's also reported where the damage took only a list's anchors.
 - If a list is in pieces, one piece between its start and its end keeps its place, provided that it begins at a damaged slot and nothing in the list is disputed. So do two, if good links say that one begins the list and the other ends it. Otherwise they're quarantined.

@@ -6,7 +6,8 @@ pub type Field = forward_link | skip_link | identity | checksum
 // `list` is none for a slot that's free or in quarantine.
 pub data Repair { list: Int?, slot: Int, field: Field, is_quarantined: Bool = false }
 
-pub data DamagedPayload { list: Int, slot: Int }
+// `list` is none for a record in quarantine.
+pub data DamagedPayload { list: Int?, slot: Int }
 
 // A break in a list that couldn't be repaired. The list now goes straight across it. `after` is the
 // slot of the record before it, or none if it's at the start of the list.
@@ -32,8 +33,10 @@ Finding is Shown {
         place = if repair.list is some(list) { "in list {list}" } else { outside_lists }
         "repaired the {describe(repair.field)} of slot {repair.slot}, {place}"
       }
-      :damaged_payload(damage) =>
-        "the payload of slot {damage.slot}, in list {damage.list}, is damaged"
+      :damaged_payload(damage) => {
+        place = if damage.list is some(list) { "list {list}" } else { "quarantine" }
+        "the payload of slot {damage.slot}, in {place}, is damaged"
+      }
       :gap(gap) => {
         place = if gap.after is some(slot) { "after slot {slot}" } else { "at its start" }
         "list {gap.list} may be missing records {place}"

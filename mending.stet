@@ -12,7 +12,7 @@ import ./model { ring_fits }
 import ./rings { Cursor, End, Removal, Rings, look_around }
 import ./runs { group_into_runs }
 import ./slots { body_write_stays_in_body, header_is_near, same_parts_are_same_bytes }
-import ./slots { Ring, Slot, Slots, decode, payload_area, stray_write_is_near, tail }
+import ./slots { Ring, Slot, Slots, decode, payload_area, quarantine, stray_write_is_near, tail }
 
 pub type PayloadSize = slots.PayloadSize
 
@@ -507,8 +507,15 @@ fn Arena.check_payload(edit self, slot: Slot) {
 
   proof if @is_intact() { header_is_near(@rings.slots, @rings.model.links, slot) }
   if slot < @layout().first_record_slot() { return }
-  list = @rings.slots.list_of(@rings.slots.links(slot).ring) else return
-  if @record(u16(list), slot).payload is :damaged(_) {
+  ring = @rings.slots.links(slot).ring
+  list = @rings.slots.list_of(ring)
+  is_damaged = if list is some(number) {
+    @record(u16(number), slot).payload is :damaged(_)
+  } else {
+    ring == quarantine and @visit_quarantined(slot, (_, record) => record.payload is :damaged(_))
+  }
+
+  if is_damaged {
     @rings.findings.push(:damaged_payload(DamagedPayload { list, slot }))
   }
 }

@@ -2,11 +2,13 @@
 //
 // With one list, the slots 0 to 5 are anchors, and "a" is in slot 6.
 
-import mending { Arena, Field, Finding, Gap, Quarantine, Reason, Repair }
+import mending { Arena, DamagedPayload, Field, Finding, Gap, Quarantine, Reason, Repair }
 import ./helpers { arena_of, forge, full_round, letter, letters, quarantined_letters, wipe }
 import ./helpers { overwrite, quarantine_identity, wipe_header }
 
 fn repaired(slot: Int, field: Field) -> Finding { :repaired(Repair { list: 0, slot, field }) }
+
+fn damaged(slot: Int) -> Finding { :damaged_payload(DamagedPayload { list: none, slot }) }
 
 fn gap(after: Int?) -> Finding { :gap(Gap { list: 0, after }) }
 
@@ -72,8 +74,13 @@ test "a hole in a list costs only the records in it" {
   var arena = arena_of(["abcdefgh"])
   wipe(edit arena, 9, 2, each(0, 0xff))
   expect letters(edit arena, 0) == "abcfgh"
-  expect full_round(edit arena)
-    == [gap(8), quarantined(none, :cut_off, [9]), quarantined(none, :cut_off, [10])]
+  expect full_round(edit arena) == [
+    gap(8),
+    quarantined(none, :cut_off, [9]),
+    quarantined(none, :cut_off, [10]),
+    damaged(9),
+    damaged(10),
+  ]
 }
 
 test "a repair beside a gap is reported" {
@@ -166,7 +173,7 @@ test "the patrol reports a damaged payload in quarantine" {
   var arena = with_two_repairs()
   _ = arena.mend()
   arena.bytes()[10 * 28 + 24] = 'x'
-  expect full_round(edit arena).any(found => found is :damaged_payload(hit) and hit.slot == 10)
+  expect full_round(edit arena) == [damaged(10)]
 }
 
 test "wrong links don't vote a record out of quarantine" {
