@@ -117,9 +117,14 @@ internal spec fn Arena.differs_in_body(self, before: Arena, slot: Slot) -> Bool 
   @rings.model == before.rings.model and @rings.slots.differs_in_body(before.rings.slots, slot)
 }
 
+// Whether a slot has an intact record for a list that it had none for.
+internal spec fn Arena.has_new_owner(self, before: Arena, slot: Slot) -> Bool {
+  @has_record_in(slot) and @rings.slots.list_by_body(slot) != before.rings.slots.list_by_body(slot)
+}
+
 internal proof fn damaged_body_is_no_fault(before: Arena, after: Arena, slot: Slot) {
   require before.is_intact(), after.differs_in_body(before, slot)
-  claim after.has_record_in(slot) or after.is_no_worse_than(before)
+  claim after.has_new_owner(before, slot) or after.is_no_worse_than(before)
 
   body_write_stays_in_body(before.rings.slots, after.rings.slots, slot)
 }

@@ -82,11 +82,12 @@ pub fn damage_field(edit arena: Arena, slot: Size, field: Field, value: u32) {
   proof one_stray_write_is_one_fault(before, arena, u32(slot), Int(field))
 }
 
-// A write over a byte of a body leaves the array intact too, unless the checksum comes out right.
+// A write over a byte of a body leaves the array intact too, unless it makes an intact record for
+// another list than before.
 pub fn damage_body(edit arena: Arena, slot: Slot, offset: Size, value: u8) {
   require slot < arena.layout().slot_count(), header_size <= offset < arena.layout().slot_size()
   proved require arena.is_intact()
-  claim arena.has_record_in(slot) or arena.is_no_worse_than(old arena)
+  claim arena.has_new_owner(old arena, slot) or arena.is_no_worse_than(old arena)
 
   spec before = arena
   at = Int(slot) * arena.layout().slot_size() + offset
