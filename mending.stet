@@ -426,6 +426,15 @@ pub fn Arena.patrol(edit self, count: Size) -> List<Finding> {
     @is_no_worse_than(old self) and @has_same_records(old self) and @accounts_for(old self, result)
   }
 
+  // It checks the next slots, and the next call goes on from there, so small calls make a round.
+  claim (old self).distance_to(@next_to_patrol)
+    == if count < @layout().slot_count() { count } else { 0 }
+  claim if (old self).is_intact() {
+    every slot in 0..@layout().slot_count() {
+      if (old self).distance_to(slot) < count { @has_checked(slot, result) }
+    }
+  }
+
   // A whole round repairs the fault, and reports each damaged payload.
   claim if (old self).is_intact() and count >= @layout().slot_count() {
     @fault() is none and every slot in 0..@layout().slot_count() { @has_checked(slot, result) }
@@ -452,6 +461,11 @@ pub fn Arena.patrol(edit self, count: Size) -> List<Finding> {
   }
 
   replace(edit @rings.findings, [])
+}
+
+// How many slots the patrol has to check before it gets to this one.
+spec fn Arena.distance_to(self, slot: Slot) -> Int {
+  Int(slot) - @next_to_patrol + if slot < @next_to_patrol { Int(@layout().slot_count()) } else { 0 }
 }
 
 // Whether the findings tell the truth about what has happened since `before`, and have any that
