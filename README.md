@@ -40,16 +40,16 @@ demo/main.stet goes on to a quarantine and a damaged payload.
 | `each(list, visit)` | Visits the records in order. Each payload is `:intact` or `:damaged`. |
 | `remove_first(list, visit)` | Visits the first record and removes it. It stays if `visit` fails. |
 | `retain(list, keep)` | Removes the records for which `keep` returns false. |
-| `patrol(count)` | Checks the next `count` slots. Returns each repair, damaged payload, gap and quarantine, including those that other calls came across. |
+| `patrol(count)` | Checks the next `count` slots. Returns each damaged payload among them, and each repair, gap and quarantine since the last patrol, whichever call made it. |
 | `mend()` | Does the same for the whole array at once. |
 | `each_quarantined(visit)`, `retain_quarantined(keep)` | Read and free the records in quarantine. |
 
-Every call that follows links mends what it finds. Your tests can hide a damaged link from its checksum with `mending.reseal`.
+Every call that follows links mends what it finds. Your tests can hide a damaged link from its checksum with `mending.reseal`. If your program says `must only panic explicitly` and has several lists, test `arena.layout().lists` once after `new`, since the prover doesn't learn it from that call.
 
 ## How it mends
 Each record has a forward link, a link that skips back two records, its list's identity, a checksum of those three, and a checksum of its payload. That's 24 bytes a record, and slots.stet has the format.
 
-1. **One damaged field** is rebuilt from the records around it, in constant time.
+1. **One damaged field** is rebuilt from the records around it, in constant time. In quarantine, it's rebuilt from the header's own checksum.
 2. **Anything worse goes to a vote** on what follows each record. The witnesses are the record behind, the candidate itself and the records ahead. A candidate needs two votes, and more than any other. A checksum has to back one of them, unless every link there agrees. This brings back a header that was wiped altogether, or a wrong link with a matching checksum.
 3. **If the vote is tied, or nobody has two votes,** the records whose place is in doubt are quarantined with their payloads untouched. The list is joined up around them, and the patrol reports a gap. If a good link beside the gap gives another order, the records that it spans are quarantined too.
 
@@ -60,13 +60,14 @@ With a million 40-byte records (64 MB), on one core of an ordinary server, it ta
 ## What's proved
 **Whatever the bytes contain:**
 - Reading a list or the quarantine, `patrol` and `mend` all end, stay inside the array and don't panic, unless your visitor does or memory runs out. No other call goes outside the array either.
-- Those four calls change only headers, and never a payload. `append` never writes over an intact record that hasn't been removed.
+- Those four calls change only headers, and never a payload. `append` never writes over an intact record that hasn't been removed. That the calls which remove records spare the others is only tested, beyond one damaged field.
+- Without a vote, a header in a list is only rebuilt if its links or its checksum already agree with the result.
 
 **While at most one field of one header is damaged at a time,** with any value and whatever payloads are damaged:
 - `new` makes empty lists with room for `capacity` records.
 - `append` adds its record at the end of its list, and fails only if the record is too long or there's no room. `remove_first` shows you the first record and removes it. `retain` asks about each record in order, and keeps just those that you accept. None of them changes another record, or adds to the damage.
 - `each` shows exactly the list's records, in order.
-- A whole round of `patrol` repairs the field, and reports each damaged payload in a list. A patrol reports the slot of any repair that it makes, passes on the findings that were waiting, and reports nothing else.
+- `patrol` checks the next `count` slots, and the next call goes on from there. It repairs the field if that's among them, and reports each of their damaged payloads that's in a list. A patrol reports the slot of any repair that it makes, passes on the findings that were waiting, and reports nothing else.
 - So after any write over one field, the list reads as it did, and a round of the patrol puts back every byte. That's `survive_damage` in proved.stet. The patrol changes no byte of a healthy array.
 
 Those start from `new`, and go on through any number of those five calls and single faults. **They stop at `open`, and at the first vote,** which `mend`, the two quarantine calls and any worse damage all set off. A wrong link with a matching checksum counts as worse. Only the diagnosis is proved beyond that: in any array whose links all agree, one damaged field outside the quarantine is worked out as exactly what it was.
@@ -75,11 +76,13 @@ Those start from `new`, and go on through any number of those five calls and sin
 
 ## What's only tested
 Most of these run on arrays whose slots have been reused many times, with a ledger of every record.
-- Each field of each header of some small arrays is set to every slot number and to values out of range, with and without a matching checksum. Reading, adding and removing are undisturbed, the bytes come back exactly, and the patrol names the field. The bytes also come back after a vote or an `open`.
-- Under any amount of random damage to headers, even with matching checksums, each record is in its own list or in quarantine, once. No slot is leaked, and each repair and quarantine is reported.
+- Each field of each header of some small arrays is set to every slot number and to values out of range, with and without a matching checksum. Reading, adding and removing are undisturbed, the bytes come back exactly, and the patrol names the field. The bytes also come back after a vote or an `open`, and in quarantine unless the checksum matches the fault.
+- Under any amount of random damage to headers, even with matching checksums, each record is in its own list or in quarantine, once. No slot is leaked, and each quarantine and each repaired field is reported. So is each damaged payload after a burst, in a list or in quarantine.
 - The order is kept under every two wrong links in a list of six, and every three in a list of three, with or without matching checksums. It's also kept under random writes and bursts. Four wrong links that agree can reorder a list (see NOTES.md).
-- Wherever two links agree on a shortcut, neither repair is made, and the records in doubt are quarantined.
+- No three wrong links bring a record back from quarantine, in an array of three records.
+- Wherever two links agree on a shortcut, to a record or to the end of the list, neither repair is made, and the records in doubt are quarantined.
 - A burst of damage never loses the records that it doesn't touch. They all stay in their lists if no slot has been reused, or if there's one list and it's drained oldest first. Otherwise one burst can cut a list in several places, and the records between the cuts go to quarantine.
+- A vote stays quick when the links of 20,000 records repeat a pattern.
 - A record stays in its list if the visitor of `remove_first` fails.
 - A program that imports the package can be proved. test/importer.sh tries the example above, and each call by itself.
 
