@@ -19,7 +19,7 @@
 ## Other rules
 - The patrol goes through the slots in the array's order, so its count includes free slots and the three anchors that each list and the free slots have. One call goes around at most once.
 - A damaged payload keeps its place in its list, and is reported on every round until it's removed. So is one in quarantine, until it's freed. It's handed over as its slot's whole payload area, which may hold bytes of an earlier record, since removing a record doesn't erase it.
-- Only the patrol and `mend` report a damaged payload. If its record is removed before they get to it, only that call's visitor is told.
+- Only the patrol and `mend` report a damaged payload. If its record is removed before they get to it, only the visitor that removes it is told.
 - Findings wait in memory until a patrol or `mend` returns them. They aren't saved with the array, and nor is a gap. The quarantine is, and `open` doesn't report it again.
 - A gap means that records may be missing there. It's also reported where the damage took only a list's anchors.
 - If a list is in pieces, one piece between its start and its end keeps its place, provided that it begins at a damaged slot and nothing in the list is disputed. So do two, if good links say that one begins the list and the other ends it. Otherwise they're quarantined.
