@@ -158,7 +158,10 @@ fn assemble(
   var stretches: List<List<Slot>> = [front]
   if are_first_and_last(slots, ring, middles.reversed()) { middles.reverse() }
   is_ambiguous = has_dispute or (middles.size > 1 and not are_first_and_last(slots, ring, middles))
+  prove every middle in middles { slots.layout.has_all(middle) }
   for middle in take middles {
+    invariant every leftover in leftovers { slots.layout.has_all(leftover.slots) }
+
     if is_ambiguous {
       leftovers.push(Leftover { ring, reason: :ambiguous, slots: middle })
     } else if middle.first() is some(first) and follows_damage(slots, first) {

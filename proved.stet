@@ -65,8 +65,14 @@ pub fn take_first(edit arena: Arena, list: Int) -> Seen? {
   claim never panics
   claim terminates
 
+  spec records = arena.lists()[list]
   var shown: Seen? = none
-  _ = arena.remove_first(list, record => { shown = seen(record) })
+  was_removed = arena.remove_first(list, record => {
+    prove records.size > 0 and record == records[0]
+    shown = seen(record)
+  })
+
+  prove was_removed == (records.size > 0)
   shown
 }
 
