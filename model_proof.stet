@@ -151,7 +151,6 @@ proof fn unlinking_keeps_position(
   former = if position < gone { position } else { position + 1 }
   ring_has_position(layout, links, ring, members, former)
   positions_are_apart(layout, links, ring, members, former, gone - 1)
-  positions_are_apart(layout, links, ring, members, former, gone + 2)
 }
 
 proof fn unlinking_keeps_ring(

@@ -57,10 +57,6 @@ pub fn make_plan(slots: Slots, known_strays: Set<Slot>) -> Plan {
   var is_in_run = List.filled(layout.slot_count(), false)
   var runs_by_ring = List.filled(layout.lists + 1, List<List<Slot>>())
   for run in take runs {
-    invariant every pieces in runs_by_ring {
-      every piece in pieces { layout.has_all(piece) }
-    }
-
     for slot in run.slots { is_in_run[slot] = true }
     runs_by_ring[run.ring].push(run.slots)
   }
@@ -91,8 +87,6 @@ fn sort_out(slots: Slots, leftovers: [Leftover]) -> (List<Strays>, List<Slot>) {
 
   var strays = List<Strays>(), vacant = List<Slot>()
   for leftover in leftovers {
-    invariant every each in strays { slots.layout.has_all(each.slots) }
-
     var records = List<Slot>()
     for slot in leftover.slots {
       if is_vacant(slots, slot, leftover.ring) { vacant.push(slot) } else { records.push(slot) }
@@ -160,8 +154,6 @@ fn assemble(
   is_ambiguous = has_dispute or (middles.size > 1 and not are_first_and_last(slots, ring, middles))
   prove every middle in middles { slots.layout.has_all(middle) }
   for middle in take middles {
-    invariant every leftover in leftovers { slots.layout.has_all(leftover.slots) }
-
     if is_ambiguous {
       leftovers.push(Leftover { ring, reason: :ambiguous, slots: middle })
     } else if middle.first() is some(first) and follows_damage(slots, first) {

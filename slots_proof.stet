@@ -9,6 +9,7 @@ spec fn agree_outside(a: Slots, b: Slots, start: Int, end: Int) -> Bool {
   }
 }
 
+// This is why a write to one slot leaves the others alone.
 proof fn slots_are_apart(slots: Slots, a: Slot, b: Slot) {
   require slots.has(a), slots.has(b)
   claim if a < b {
