@@ -4,7 +4,7 @@
 - **When does the evidence support two repairs?** SPEC.md doesn't say how to weigh it. Here three witnesses vote on what follows a record, and a repair needs two votes. A checksum has to back one of them, unless every link there agrees. Three votes beat two, and a tie is "two different repairs". So are two stretches of records that could go in either order, and a gap with a good link beside it that gives another order.
 - **Which records does a quarantine take?** Here it's only those whose place is in doubt. The rest of the list is joined up around them, so that a logger can go on logging. The other reading would freeze the whole list.
 - **Should a record carry a sequence number?** Its order is only in the links. So four or more wrong links that agree can break the order in rule 4, though they lose no intact record. Two lost writes can do that, and so, very rarely, can stray writes with no matching checksum. Seven links make a healthy list in another order. Ruling that out would take a new field, and so a new format for saved arrays.
-- **May a patrol of a few slots hold a vote on the whole array?** SPEC.md has it check a few records per call. Here it does, until it meets more than one damaged field, and that call then takes about 0.2 s for a million records. The alternative is to report the damage and leave it until `mend` is called.
+- **May a patrol of a few slots hold a vote on the whole array?** SPEC.md has it check a few records per call. Here it does, until it meets damage that needs a vote, and that call then takes about 0.2 s for a million records. The alternative is to report the damage and leave it until `mend` is called.
 - **Should the patrol find records that have been cut out into a ring of their own?** That takes six wrong links with matching checksums. The records are then in no list and aren't reported, against rules 4 and 6, until something holds a vote. The alternative is a vote in every round.
 - **Should `open` have a way to insist?** It refuses an array that doesn't have two linked headers with right checksums, since it can't tell that from one with another layout. So it refuses one whose header checksums are all damaged, which a running arena mends. For now, copy such an array into the `bytes()` of a new arena.
 
