@@ -61,7 +61,7 @@ With a million 40-byte records (64 MB), on one core of an ordinary server, it ta
 **Whatever the bytes contain:**
 - Reading a list or the quarantine, `patrol` and `mend` all end, stay inside the array and don't panic, unless your visitor does or memory runs out. No other call goes outside the array either.
 - Those four calls change only headers, and never a payload. `append` never writes over an intact record that hasn't been removed. That the calls which remove records spare the others is only tested, beyond one damaged field.
-- Without a vote, a header in a list is only rebuilt if its links or its checksum already agree with the result.
+- The constant-time diagnosis of a list's header only gives an answer that the header's links or its checksum already agree with.
 
 **While at most one field of one header is damaged at a time,** with any value and whatever payloads are damaged:
 - `new` makes empty lists with room for `capacity` records.
