@@ -1,10 +1,11 @@
 import ./rings { Rings }
 import ./slots { Layout }
 
+const layout = Layout { lists: 1, capacity: 10, max_payload: 0 }
+const slot_size = layout.slot_size()
+
 // The free ring has the head 3, the slots 6 to 15 in order, and the tail 4.
-fn healthy() -> Slots {
-  Rings.blank(Layout { lists: 1, capacity: 10, max_payload: 0 }).slots
-}
+fn healthy() -> Slots { Rings.blank(layout).slots }
 
 fn free_runs(slots: Slots) -> List<List<Slot>> {
   find_runs(slots).runs.filter(run => run.ring == 1).map(run => run.slots)
@@ -15,13 +16,13 @@ test "a ring is one run, even with a lost header" {
   expect free_runs(slots) == [[3, 6, 7, 8, 9, 10, 11, 12, 13, 14, 15, 4]]
 
   lost = each(0..16)
-  slots.raw()[lost * 24..lost * 24 + 16].fill(each(0, 0xff))
+  slots.raw()[lost * slot_size..lost * slot_size + 16].fill(each(0, 0xff))
   expect free_runs(slots) == [[3, 6, 7, 8, 9, 10, 11, 12, 13, 14, 15, 4]]
 }
 
 test "two lost headers in a row cut a ring in two" {
   var slots = healthy()
-  slots.raw()[9 * 24..11 * 24].fill(0)
+  slots.raw()[9 * slot_size..11 * slot_size].fill(0)
   expect free_runs(slots) == [[3, 6, 7, 8], [11, 12, 13, 14, 15, 4]]
 }
 

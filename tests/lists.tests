@@ -1,7 +1,7 @@
 // The lists, when nothing is damaged.
 
 import mending { Arena, Layout }
-import ./helpers { arena_of, full_round, letter, letters }
+import ./helpers { arena_of, full_round, letter, letters, slot_size }
 
 type Step = append(Bool, u8) | remove_first(Bool) | keep_even(Bool)
 
@@ -70,6 +70,6 @@ test "a record stays in its list if its visitor fails" {
 
 test "a damaged payload keeps its place, and is marked" {
   var arena = arena_of(["abc"])
-  arena.bytes()[7 * 28 + 24] = 'x'
+  arena.bytes()[7 * slot_size + 24] = 'x'
   expect letters(edit arena, 0) == "a?c"
 }

@@ -68,8 +68,8 @@ test "a record isn't removed with another list even if every link says that it's
 
 test "a record whose payload goes back to being free keeps its place, as a damaged one" {
   var arena = arena_of(["abc"])
-  at = 7 * slot_size + 16
-  arena.bytes()[at..at + 12].copy_from(Arena.new(arena.layout()).bytes()[at..at + 12])
+  (start, end) = (7 * slot_size + 16, 8 * slot_size)
+  arena.bytes()[start..end].copy_from(Arena.new(arena.layout()).bytes()[start..end])
   expect arena.mend() == [:damaged_payload(DamagedPayload { list: 0, slot: 7 })]
   expect letters(edit arena, 0) == "a?c"
 }

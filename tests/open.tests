@@ -1,6 +1,6 @@
 import crc
 import mending { Arena, DamagedPayload, Layout, Repair }
-import ./helpers { arena_of, letters, overwrite, wipe }
+import ./helpers { arena_of, letters, overwrite, slot_size, wipe }
 
 test "a saved array opens as it was" {
   saved = arena_of(["abc", "xy"])
@@ -12,7 +12,7 @@ test "a saved array opens as it was" {
 test "a damaged array opens, and can be mended in one call" {
   var saved = arena_of(["abc"])
   overwrite(edit saved, 6, :forward_link, 8)
-  saved.bytes()[8 * 28 + 24] = 'x'
+  saved.bytes()[8 * slot_size + 24] = 'x'
 
   var arena = Arena.open(saved.layout(), copy saved.bytes())
   expect arena.mend() == [

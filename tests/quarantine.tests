@@ -4,7 +4,7 @@
 
 import mending { Arena, DamagedPayload, Field, Finding, Gap, Quarantine, Reason, Repair }
 import ./helpers { arena_of, forge, full_round, letter, letters, quarantined_letters, wipe }
-import ./helpers { overwrite, quarantine_identity, wipe_header }
+import ./helpers { overwrite, quarantine_identity, slot_size, wipe_header }
 
 fn repaired(slot: Int, field: Field) -> Finding { :repaired(Repair { list: 0, slot, field }) }
 
@@ -114,17 +114,20 @@ test "losing every anchor loses no record" {
   expect not full_round(edit arena).any(found => found is :quarantined(_))
 
   // An anchor has no use for the bytes after its header, so nothing puts those back.
-  for slot in 0..12 { arena.bytes()[slot * 28 + 16..slot * 28 + 28].fill(0) }
+  for slot in 0..12 {
+    arena.bytes()[slot * slot_size + 16..(slot + 1) * slot_size].fill(0)
+  }
+
   expect arena.bytes() == healthy
 }
 
 test "slots that go back to what they once held don't bring removed records back" {
   var arena = arena_of(["xxxxSTALEDxxxxxx", ""], spare: 0)
-  stale = copy arena.bytes()[13 * 28..19 * 28]
+  stale = copy arena.bytes()[13 * slot_size..19 * slot_size]
   while arena.remove_first(0, _ => {}) {}
   for i, byte in "aAbBcCdDeEfFgGhH".bytes { _ = arena.append(i % 2, [byte]) }
 
-  arena.bytes()[13 * 28..19 * 28].copy_from(stale)
+  arena.bytes()[13 * slot_size..19 * slot_size].copy_from(stale)
   expect letters(edit arena, 0) == "abfgh" and letters(edit arena, 1) == "ABFGH"
 }
 
@@ -172,7 +175,7 @@ test "one damaged link doesn't reorder the records in quarantine" {
 test "the patrol reports a damaged payload in quarantine" {
   var arena = with_two_repairs()
   _ = arena.mend()
-  arena.bytes()[10 * 28 + 24] = 'x'
+  arena.bytes()[10 * slot_size + 24] = 'x'
   expect full_round(edit arena) == [damaged(10)]
 }
 
@@ -190,7 +193,7 @@ test "wrong links don't vote a record out of quarantine" {
 test "a record whose header is damaged in quarantine stays there" {
   var arena = with_two_repairs()
   _ = full_round(edit arena)
-  arena.bytes()[10 * 28..10 * 28 + 16].fill(0)
+  arena.bytes()[10 * slot_size..10 * slot_size + 16].fill(0)
   expect full_round(edit arena) == [quarantined(0, :cut_off, [10])]
   expect quarantined_letters(edit arena) == "defg"
 }
@@ -239,10 +242,10 @@ test "a saved quarantine is still there, and isn't reported again" {
 test "a freed slot that goes back to being in quarantine is reported again" {
   var arena = with_two_repairs()
   _ = arena.mend()
-  stale = copy arena.bytes()[12 * 28..13 * 28]
+  stale = copy arena.bytes()[12 * slot_size..13 * slot_size]
   arena.retain_quarantined((_, _) => false)
 
-  arena.bytes()[12 * 28..13 * 28].copy_from(stale)
+  arena.bytes()[12 * slot_size..13 * slot_size].copy_from(stale)
   expect full_round(edit arena).has(quarantined(0, :cut_off, [12]))
   expect quarantined_letters(edit arena) == "g"
 }
