@@ -1,0 +1,86 @@
+// Arrays that were saved before records had sequence numbers. That version of the package wrote
+// the ones here, and each line is a slot.
+
+import codec
+import mending { Arena, Layout, Repair }
+import ./helpers { full_round, letters, quarantined_letters }
+
+const layout = Layout { lists: 1, capacity: 6, max_payload: 4 }
+
+// The list is "defghi", in the slots 9, 10, 11, 6, 7 and 8.
+const healthy = """
+  090000000100000000000000970c855e000000000000000000000000
+  020000000700000000000000f12e325e000000000000000000000000
+  0000000008000000000000004998c28f000000000000000000000000
+  0400000004000000010000006172a094000000000000000000000000
+  050000000500000001000000e843c4da000000000000000000000000
+  0300000003000000010000003627ee60000000000000000000000000
+  070000000a0000000000000097d997a42a7258c50000010067000000
+  080000000b000000000000007287bc3ba2215aa30000010068000000
+  010000000600000000000000e74513e574a7203c0000010069000000
+  0a000000020000000000000010859a260b8419bb0000010064000000
+  0b000000000000000000000064a435f7fcb741010000010065000000
+  060000000900000000000000d5e03647a42b002a0000010066000000
+  """
+
+// The same array, after the headers of "efgh" were wiped and it was mended.
+const mended = """
+  090000000100000000000000970c855e000000000000000000000000
+  020000000900000000000000105e9b9a000000000000000000000000
+  0000000008000000000000004998c28f000000000000000000000000
+  0400000004000000010000006172a094000000000000000000000000
+  050000000500000001000000e843c4da000000000000000000000000
+  0300000003000000010000003627ee60000000000000000000000000
+  06000000060000005241555121f038d72a7258c50000010067000000
+  070000000700000052415551ed7a820fa2215aa30000010068000000
+  010000000000000000000000fb54e7d074a7203c0000010069000000
+  08000000020000000000000072880bf90b8419bb0000010064000000
+  0a0000000a000000524155514eefeeb5fcb741010000010065000000
+  0b0000000b000000524155514913b06ca42b002a0000010066000000
+  """
+
+// This one has a max_payload of 12.
+const wide = """
+  06000000010000000000000097b288530000000000000000000000000000000000000000
+  020000000700000000000000ee0d80690000000000000000000000000000000000000000
+  00000000080000000000000056bb70b80000000000000000000000000000000000000000
+  09000000040000000100000083f03c540000000000000000000000000000000000000000
+  050000000a00000001000000c2ad97950000000000000000000000000000000000000000
+  030000000b00000001000000aec632400000000000000000000000000000000000000000
+  0700000002000000000000000f3bc280c295f9e300000100610000000000000000000000
+  080000000000000000000000646a9a019a09b8c800000100620000000000000000000000
+  010000000600000000000000f866a1d24c8fc25700000100630000000000000000000000
+  0a000000050000000100000028bf800b212823be01000000000000000000000000000000
+  0b0000000300000001000000609ed3ab18a101dc01000000000000000000000000000000
+  040000000900000001000000bdeabbcca00b440101000000000000000000000000000000
+  """
+
+fn bytes_of(hex: Str) -> List<u8> { codec.from_hex(hex.replace("\n", "")) else panic("not hex") }
+
+fn reopened(arena: Arena) -> Arena { Arena.open(arena.layout(), copy arena.bytes()) }
+
+test "an old array opens with a damaged link, and the patrol reports the repair" {
+  var bytes = bytes_of(healthy)
+  bytes.store_le32(10 * 28, 0xdead_beef)
+  var arena = Arena.open(layout, bytes)
+  expect letters(edit arena, 0) == "defghi"
+  expect full_round(edit arena) == [:repaired(Repair { list: 0, slot: 10, field: :forward_link })]
+
+  arena = reopened(arena)
+  expect letters(edit arena, 0) == "defghi" and full_round(edit arena) == []
+}
+
+test "an old array's quarantine reads as it did" {
+  var arena = Arena.open(layout, bytes_of(mended))
+  for _ in 0..2 {
+    expect letters(edit arena, 0) == "di" and quarantined_letters(edit arena) == "ghef"
+    expect full_round(edit arena) == []
+    arena = reopened(arena)
+  }
+}
+
+test "an old array isn't opened with another max_payload, even if its size fits" {
+  var arena = Arena.open(Layout { ..layout, max_payload: 12 }, bytes_of(wide))
+  expect letters(edit arena, 0) == "abc"
+  expect Arena.open(Layout { ..layout, max_payload: each(0..12) }, bytes_of(wide)) fails _
+}
