@@ -12,6 +12,7 @@ import ./model { ring_fits }
 import ./rings { Cursor, End, Removal, Rings, look_around }
 import ./runs { group_into_runs }
 import ./slots { body_write_stays_in_body, header_is_near, same_parts_are_same_bytes }
+import ./slots { old_byte_size }
 import ./slots { Ring, Slot, Slots, decode, payload_area, quarantine, stray_write_is_near, tail }
 
 pub type PayloadSize = slots.PayloadSize
@@ -120,11 +121,19 @@ pub fn Arena.new(layout: Layout) -> Arena {
 }
 
 // Takes over an array that was saved, however damaged it is, so long as two linked headers are
-// left. Without those, it may well have another layout, and mending it would wreck it.
+// left. Without those, it may well have another layout, and mending it would wreck it. An array in
+// the old format is mended, and converted to the new one.
 pub fn Arena.open(layout: Layout, take bytes: List<u8>) -> Arena fails OpenError {
-  if bytes.size != layout.byte_size() { fail :wrong_size }
-  array = Slots.new(layout, bytes)
-  for slot in 0..layout.slot_count() {
+  if bytes.size == layout.byte_size() { return recognize(Slots.new(layout, bytes)) }
+  if bytes.size != old_byte_size(layout) { fail :wrong_size }
+
+  var arena = recognize(Slots.from_old_format(layout, bytes))
+  arena.number_as_read()
+  arena
+}
+
+fn recognize(take array: Slots) -> Arena fails OpenError {
+  for slot in 0..array.layout.slot_count() {
     links = array.sealed_links(slot) else continue
     if links.next != slot and array.sealed_links(links.next) is not none {
       return Arena { rings: Rings.open(array) }
@@ -132,6 +141,14 @@ pub fn Arena.open(layout: Layout, take bytes: List<u8>) -> Arena fails OpenError
   }
 
   fail :not_recognized
+}
+
+// While every number is 0, only the links say what order the records are read in. This makes that
+// order last. The quarantine is numbered first, so that it stays ahead of whatever joins it.
+fn Arena.number_as_read(edit self) {
+  var in_lists = List<Slot>()
+  for list in 0..@layout().lists { @each(list, record => in_lists.push(u32(record.slot))) }
+  @rings.number_in_order(@quarantined_slots() + in_lists)
 }
 
 pub fn Arena.layout(self) -> Layout { @rings.slots.layout }
@@ -181,6 +198,7 @@ pub fn Arena.append(edit self, list: Int, payload: [u8]) -> Int fails AppendErro
   slot = vacancy.target.slot
   if slot == tail(free) { fail :full }
 
+  @rings.draw_number()
   @move(vacancy, end, ring, payload)
   slot
 }

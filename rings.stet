@@ -12,7 +12,7 @@ import ./model {
 import ./plan { Plan, RingPlan, Strays, make_plan }
 import ./slots { Layout, Links, Ring, Slot, Slots, blank_links, head, pivot, quarantine, tail }
 import ./model { moving_keeps_model_valid }
-import ./slots { Header, decode }
+import ./slots { Header, Number, decode }
 import ./slots { exact_headers_are_near, header_is_near, rewriting_keeps_near, slot_is_not_foreign }
 
 // A header whose seal was right when it was read.
@@ -45,13 +45,14 @@ pub fn End.is_in(self, slots: Slots) -> Bool {
 
 // The findings are those that no patrol has reported yet. `known_strays` has the slots in
 // quarantine that the user has been told of, or will be. Their headers can't say that, since damage
-// can put a slot in quarantine too.
+// can put a slot in quarantine too. `last_number` is the highest number that has been given out.
 //
 // The model is for proofs. It follows each call that adds or removes, and knows nothing of damage.
 pub type Rings {
   pub slots: Slots,
   pub findings: List<Finding> = [],
   known_strays: Set<Slot>,
+  pub readonly last_number: Number = 0,
   pub readonly model: ProofOnly<Model>,
 }
 
@@ -109,7 +110,37 @@ pub fn Rings.open(take slots: Slots) -> Rings {
   Rings {
     slots,
     known_strays,
+    last_number: highest_number(slots),
     model: proof_only(Model { layout: slots.layout, links: [], rings: [] }),
+  }
+}
+
+// A free slot has the last number as of when it was freed, so this doesn't fall as records go.
+fn highest_number(slots: Slots) -> Number {
+  var highest: Number = 0
+  for slot in reverse 0..slots.layout.slot_count() {
+    if slots.stored_number(slot) > highest and slots.body(slot) is some(body) {
+      highest = body.number
+    }
+  }
+
+  highest
+}
+
+// Moves `last_number` on to one that no record has had.
+pub inline fn Rings.draw_number(edit self) {
+  // A saved array may have been copied into a new arena.
+  if @last_number == 0 { @last_number = highest_number(@slots) }
+  @last_number += 1
+}
+
+// Numbers the records of an array that was in the old format.
+pub fn Rings.number_in_order(edit self, order: [Slot]) {
+  proved require @slots.layout.has_all(order)
+
+  for slot in order {
+    @draw_number()
+    @slots.renumber(slot, @last_number)
   }
 }
 
@@ -125,7 +156,7 @@ pub fn Rings.blank(layout: Layout) -> Rings {
     }
 
     slots.set_links(slot, blank_links(layout, slot))
-    if slot >= layout.first_record_slot() { slots.set_body(slot, slots.free_ring(), []) }
+    if slot >= layout.first_record_slot() { slots.set_body(slot, slots.free_ring(), 0, []) }
   }
 
   proof blank_model_is_valid(layout)
@@ -348,7 +379,8 @@ pub fn Rings.end(edit self, ring: Ring) -> End? {
   End { second_last: second_last.slot, last, tail: tail_node, pivot: pivot_node }
 }
 
-// Takes a slot out of its ring, gives it this payload, and adds it at the end of another ring.
+// Takes a slot out of its ring, gives it this payload and the last number, and adds it at the end
+// of another ring.
 pub inline fn Rings.move(edit self, removal: Removal, end: End, destination: Ring, payload: [u8]) {
   require removal.is_in(@slots), end.is_in(@slots), payload.size <= @slots.layout.max_payload
 
@@ -367,7 +399,7 @@ pub inline fn Rings.move(edit self, removal: Removal, end: End, destination: Rin
 
   spec before = self
   @unlink(removal)
-  @slots.set_body(removal.target.slot, destination, payload)
+  @slots.set_body(removal.target.slot, destination, @last_number, payload)
   @push(end, removal.target.slot)
   @model = proof_only(@model.moved(source, position, destination))
   proof if before.can_move(removal, end, destination) {
@@ -419,6 +451,7 @@ pub fn Rings.mend(edit self) -> Plan {
   for number, ring_plan in plan.rings { @relink(u16(number), ring_plan) }
   for strays in plan.strays { @put_in_quarantine(strays) }
   @known_strays.retain(slot => @slots.is_quarantined(slot))
+  @last_number = max(@last_number, highest_number(@slots))
   plan
 }
 
@@ -473,6 +506,6 @@ pub fn Rings.release(edit self, slot: Slot, free_end: End) {
   require @slots.has(slot), free_end.is_in(@slots)
 
   _ = @known_strays.swap_remove(slot)
-  @slots.set_body(slot, @slots.free_ring(), [])
+  @slots.set_body(slot, @slots.free_ring(), @last_number, [])
   @push(free_end, slot)
 }

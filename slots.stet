@@ -5,13 +5,15 @@
 //   4   u32  skip      the slot that comes two before it
 //   8   u32  ring      the identity of the ring that it's in
 //   12  u32  seal      a checksum of those three fields, the slot's own number and the layout
-//   16  u32  checksum  the CRC-32C of the next three fields, started from the slot's number
+//   16  u32  checksum  the CRC-32C of the next four fields, started from the slot's number
 //   20  u16  owner     the ring that the payload was written for
 //   22  u16  size      how many bytes the payload has
 //   24       payload
+//   ... u64  number   the record's sequence number, in the slot's last eight bytes
 //
 // The first four fields are the header, and the rest are the body. They're checked separately, so
-// that damage to a payload doesn't put its links in doubt.
+// that damage to a payload doesn't put its links in doubt, and no damage to a header can change
+// a number. The old format is the same, but for having no numbers.
 //
 // Each list is a ring, and one more ring holds the free slots. A ring begins with three anchors,
 // which are slots without a record at the start of the array:
@@ -26,6 +28,7 @@ import crc
 
 pub const header_size = 16
 pub const payload_offset = 24
+const number_size = 8
 
 // The identity of a slot that's in quarantine. Its forward link is to the next record of the run
 // that it was found in, or else to itself, and its skip link is to itself.
@@ -38,6 +41,9 @@ pub type PayloadSize = Int where 0 <= it <= 65_535
 
 pub type Slot = u32
 pub type Ring = u16
+
+// Records are numbered from 1 in the order that they're added, whichever list they go to.
+pub type Number = u64
 
 // How many lists an array has, how many records they can hold between them, and the most bytes
 // that one record can have.
@@ -52,9 +58,13 @@ pub spec fn Layout.has_all(self, slots: [Slot]) -> Bool {
   every slot in slots { slot < @slot_count() }
 }
 
-pub fn Layout.slot_size(self) -> Size { payload_offset + @max_payload }
+pub fn Layout.slot_size(self) -> Size { payload_offset + @max_payload + number_size }
 
 pub fn Layout.byte_size(self) -> Size { Int(@slot_count()) * @slot_size() }
+
+pub fn old_byte_size(layout: Layout) -> Size {
+  Int(layout.slot_count()) * (layout.slot_size() - number_size)
+}
 
 // A head is never a candidate in a vote. Slot 0 is a head, so a forward link that was filled with
 // zeros doesn't nominate anything.
@@ -100,7 +110,7 @@ pub fn blank_links(layout: Layout, slot: Slot) -> Links {
 }
 
 // A payload whose checksum is right.
-pub data Body { owner: Ring, payload: [u8] }
+pub data Body { owner: Ring, number: Number, payload: [u8] }
 
 // Nothing is assumed about the bytes but how many there are.
 pub type Slots { pub readonly layout: Layout, salt: u32, bytes: List<u8> }
@@ -112,6 +122,22 @@ pub fn Slots.new(layout: Layout, take bytes: List<u8>) -> Slots {
   sizes = u32(layout.lists) << 16 | u32(layout.max_payload)
   salt = crc.crc32c(sizes, u32(layout.capacity).le_bytes())
   Slots { layout, salt, bytes }
+}
+
+// Copies an array in the old format, and gives each slot the number 0. Its checksum is carried on
+// over that number, so it's right exactly if it was before, and all damage is still there.
+pub fn Slots.from_old_format(layout: Layout, bytes: [u8]) -> Slots {
+  require bytes.size == old_byte_size(layout)
+
+  var slots = Slots.new(layout, List.filled(layout.byte_size(), u8(0)))
+  old_size = layout.slot_size() - number_size
+  for slot in 0..layout.slot_count() {
+    (from, to) = (Int(slot) * old_size, slots.offset(slot))
+    slots.bytes[to..to + old_size].copy_from(bytes[from..from + old_size])
+    slots.bytes.store_le32(to + 16, with_number(bytes.load_le32(from + 16), 0))
+  }
+
+  slots
 }
 
 pub fn Slots.raw(self) -> edit [u8] { @bytes[..] }
@@ -147,9 +173,15 @@ pub inline fn Slots.has_foreign_record(self, ring: u32, slot: Slot) -> Bool {
 
 fn Slots.offset(self, slot: Slot) -> Size {
   require @has(slot)
-  claim result + payload_offset + @layout.max_payload <= @bytes.size
+  claim result + payload_offset + @layout.max_payload + number_size <= @bytes.size
 
   Int(slot) * @layout.slot_size()
+}
+
+fn Slots.number_offset(self, slot: Slot) -> Size {
+  require @has(slot)
+
+  @offset(slot) + payload_offset + @layout.max_payload
 }
 
 pub inline fn Slots.links(self, slot: Slot) -> Links {
@@ -242,8 +274,32 @@ pub inline fn Slots.body(self, slot: Slot) -> Body? {
   size = Int(@bytes.load_le16(at + 22))
   if size > @layout.max_payload { return none }
   end = at + payload_offset + size
-  if @bytes.load_le32(at + 16) != crc.crc32c(slot, @bytes[at + 20..end]) { return none }
-  Body { owner: @bytes.load_le16(at + 20), payload: @bytes[at + payload_offset..end] }
+  number = @stored_number(slot)
+  checksum = with_number(crc.crc32c(slot, @bytes[at + 20..end]), number)
+  if @bytes.load_le32(at + 16) != checksum { return none }
+  Body { owner: @bytes.load_le16(at + 20), number, payload: @bytes[at + payload_offset..end] }
+}
+
+inline fn with_number(checksum: u32, number: Number) -> u32 {
+  crc.crc32c(checksum, number.le_bytes())
+}
+
+// This may be anything if the body is damaged.
+pub inline fn Slots.stored_number(self, slot: Slot) -> Number {
+  require @has(slot)
+
+  @bytes.load_le64(@number_offset(slot))
+}
+
+// Changes a slot's number, and leaves its body as intact or as damaged as it was. That changes a
+// CRC by the same bits, whatever comes before the number.
+pub fn Slots.renumber(edit self, slot: Slot, number: Number) {
+  require @has(slot)
+
+  at = @offset(slot) + 16
+  change = with_number(0, @stored_number(slot)) ^ with_number(0, number)
+  @bytes.store_le32(at, @bytes.load_le32(at) ^ change)
+  @bytes.store_le64(@number_offset(slot), number)
 }
 
 // Returns all of the room for a payload, since the size in a damaged body can't be trusted.
@@ -255,12 +311,13 @@ pub fn Slots.payload_area(self, slot: Slot) -> [u8] {
   @bytes[start..start + @layout.max_payload]
 }
 
-pub inline fn Slots.set_body(edit self, slot: Slot, owner: Ring, payload: [u8]) {
+pub inline fn Slots.set_body(edit self, slot: Slot, owner: Ring, number: Number, payload: [u8]) {
   require @has(slot), payload.size <= @layout.max_payload
   claim @headers() == (old self).headers()
   claim @bodies() == (old self).bodies().with_item_at(slot, @bodies()[slot])
   claim decode(slot, @bodies()[slot]) is some(body)
     and body.owner == owner
+    and body.number == number
     and body.payload == payload
 
   spec before = self
@@ -269,7 +326,8 @@ pub inline fn Slots.set_body(edit self, slot: Slot, owner: Ring, payload: [u8]) 
   @bytes.store_le16(at + 20, owner)
   @bytes.store_le16(at + 22, u16(payload.size))
   @bytes[at + payload_offset..end].copy_from(payload)
-  @bytes.store_le32(at + 16, crc.crc32c(slot, @bytes[at + 20..end]))
+  @bytes.store_le64(@number_offset(slot), number)
+  @bytes.store_le32(at + 16, with_number(crc.crc32c(slot, @bytes[at + 20..end]), number))
   proof body_write_stays_in_body(before, self, slot)
 }
 
@@ -313,14 +371,16 @@ spec fn Slots.body_bytes(self, slot: Slot) -> [u8] {
 pub spec fn decode(slot: Slot, bytes: [u8]) -> Body? {
   opaque
 
-  if not 8 <= bytes.size <= 8 + 65_535 { return none }
+  if not 16 <= bytes.size <= 16 + 65_535 { return none }
   end = 8 + Int(bytes.load_le16(6))
-  if end > bytes.size or bytes.load_le32(0) != crc.crc32c(slot, bytes[4..end]) { return none }
-  Body { owner: bytes.load_le16(4), payload: bytes[8..end] }
+  if end > bytes.size - 8 { return none }
+  number = bytes.load_le64(bytes.size - 8)
+  if bytes.load_le32(0) != with_number(crc.crc32c(slot, bytes[4..end]), number) { return none }
+  Body { owner: bytes.load_le16(4), number, payload: bytes[8..end] }
 }
 
 pub spec fn payload_area(bytes: [u8]) -> [u8] {
-  if 8 <= bytes.size <= 8 + 65_535 { bytes[8..] } else { [] }
+  if 16 <= bytes.size <= 16 + 65_535 { bytes[8..bytes.size - 8] } else { [] }
 }
 
 // The list that a slot's record was written for, if it has one that's intact.

@@ -5,13 +5,13 @@ fn blank() -> Slots { Slots.new(layout, List.filled(layout.byte_size(), u8(0))) 
 test "a slot's fields are where the format says" {
   var slots = blank()
   slots.set_links(7, Links { next: 1, skip: 0x0302, ring: 4 })
-  slots.set_body(7, 5, "abc")
-  expect slots.raw().size == 8 * 28
+  slots.set_body(7, 5, 0x0900_0000_0806, "abc")
+  expect slots.raw().size == 8 * 36
 
-  bytes = slots.raw()[7 * 28..]
+  bytes = slots.raw()[7 * 36..]
   expect bytes[..12] == [1, 0, 0, 0, 2, 3, 0, 0, 4, 0, 0, 0]
-  expect bytes[20..] == [5, 0, 3, 0, 'a', 'b', 'c', 0]
-  expect bytes.load_le32(16) == crc.crc32c(7, [5, 0, 3, 0, 'a', 'b', 'c'])
+  expect bytes[20..] == [5, 0, 3, 0, 'a', 'b', 'c', 0, 6, 8, 0, 0, 0, 9, 0, 0]
+  expect bytes.load_le32(16) == crc.crc32c(7, [5, 0, 3, 0, 'a', 'b', 'c', 6, 8, 0, 0, 0, 9, 0, 0])
 }
 
 test "a seal gives back a forward link that was overwritten" (links: Links, junk: u32) {
@@ -28,7 +28,7 @@ test "every flipped bit shows, and only in its own half of the slot" {
   for bit in 0..8 * layout.slot_size() {
     var slots = blank()
     slots.set_links(0, Links { next: 1, skip: 2, ring: 0 })
-    slots.set_body(0, 0, "full")
+    slots.set_body(0, 0, 1, "full")
     slots.raw()[bit / 8] ^= u8(1) << (bit % 8)
     expect slots.is_sealed(0) == (bit / 8 >= header_size)
     expect (slots.body(0) is not none) == (bit / 8 < header_size)
@@ -40,8 +40,21 @@ test "a slot that's blank, or a copy of another, isn't valid" {
   expect not slots.is_sealed(0) and slots.body(0) is none
 
   slots.set_links(0, Links { next: 1, skip: 2, ring: 0 })
-  slots.set_body(0, 0, "full")
-  slots.raw().copy_items(0, 28, 28)
+  slots.set_body(0, 0, 1, "full")
+  slots.raw().copy_items(0, 36, 36)
   expect slots.links(1) == slots.links(0)
   expect not slots.is_sealed(1) and slots.body(1) is none
+}
+
+test "a new number leaves a body as intact or as damaged as it was" (first: u64, second: u64) {
+  var slots = blank(), expected = blank()
+  slots.set_body(0, 0, first, "abc")
+  expected.set_body(0, 0, second, "abc")
+  if each(false, true) {
+    slots.raw()[24] = 'x'
+    expected.raw()[24] = 'x'
+  }
+
+  slots.renumber(0, second)
+  expect slots.raw() == expected.raw()
 }

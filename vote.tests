@@ -23,7 +23,7 @@ fn healthy() -> Slots {
   for i, slot in order {
     links = Links { next: order[(i + 1) % 11], skip: order[(i + 9) % 11], ring: 0 }
     slots.set_links(slot, links)
-    slots.set_body(slot, 0, [])
+    slots.set_body(slot, 0, 0, [])
   }
 
   slots
@@ -67,7 +67,7 @@ test "two wrong links that agree make a tie, unless the seal remembers the right
 test "a split vote doesn't take a record that was written for another ring" {
   var slots = healthy()
   slots.raw()[9 * slot_size..9 * slot_size + 16].fill(0)
-  slots.set_body(9, 1, [])
+  slots.set_body(9, 1, 0, [])
   expect verdict(slots) == :no_majority
 }
 

@@ -1,9 +1,10 @@
 // Helpers for tests that see the package as its users do.
 
+import crc
 import mending { Arena, Field, Finding, Layout, Record }
 
 // The size of a slot in the arrays that `arena_of` makes.
-pub const slot_size = 28
+pub const slot_size = 36
 
 pub const quarantine_identity: u32 = 0x5155_4152
 
@@ -67,4 +68,27 @@ pub fn wipe(edit arena: Arena, first: Int, count: Int, byte: u8 = 0) {
 
 pub fn wipe_header(edit arena: Arena, slot: Int) {
   arena.bytes()[slot * slot_size..slot * slot_size + 16].fill(0)
+}
+
+// Returns the bytes that an array would have had before records had numbers. Damaged bodies stay
+// damaged, and the anchors had no use for theirs.
+pub fn in_old_format(arena: Arena) -> List<u8> {
+  var bytes = List<u8>()
+  size = arena.layout().slot_size()
+  for slot in 0..arena.layout().slot_count() {
+    var old_slot = copy arena.bytes()[slot * size..(slot + 1) * size - 8]
+    number = arena.bytes()[(slot + 1) * size - 8..(slot + 1) * size]
+    if slot < arena.layout().first_record_slot() {
+      old_slot[16..].fill(0)
+    } else if old_slot.slice(20, 24 + Int(old_slot.load_le16(22))) is some(fields) {
+      checksum = crc.crc32c(slot, fields)
+      if crc.crc32c(checksum, number) == old_slot.load_le32(16) {
+        old_slot.store_le32(16, checksum)
+      }
+    }
+
+    bytes.extend(old_slot)
+  }
+
+  bytes
 }

@@ -56,6 +56,15 @@ pub fn Ledger.patrol(edit self, count: Size) { @note(@arena.patrol(count)) }
 
 pub fn Ledger.mend(edit self) { @note(@arena.mend()) }
 
+// Goes on with an array that was saved. Findings aren't saved, so those that wait are taken first.
+pub fn Ledger.reopen(edit self, take bytes: List<u8>) {
+  @patrol(0)
+  @arena = Arena.open(@arena.layout(), bytes)
+  for edit entry in @entries {
+    if not entry.is_hit { entry.body = copy body_of(@arena, entry.slot) }
+  }
+}
+
 fn Ledger.note(edit self, findings: [Finding]) {
   for finding in findings {
     if finding is :quarantined(strays) { @reported.extend(strays.slots) }

@@ -3,7 +3,9 @@
 
 import codec
 import mending { Arena, Layout, Repair }
-import ./helpers { full_round, letters, quarantined_letters }
+import random
+import ./helpers { full_round, in_old_format, letters, quarantined_letters, slot_size }
+import ./ledger { well_used }
 
 const layout = Layout { lists: 1, capacity: 6, max_payload: 4 }
 
@@ -83,4 +85,42 @@ test "an old array isn't opened with another max_payload, even if its size fits"
   var arena = Arena.open(Layout { ..layout, max_payload: 12 }, bytes_of(wide))
   expect letters(edit arena, 0) == "abc"
   expect Arena.open(Layout { ..layout, max_payload: each(0..12) }, bytes_of(wide)) fails _
+}
+
+test "a new array isn't opened as an old one of the same size" {
+  expect Arena.open(
+    Layout { ..layout, max_payload: 12 },
+    copy Arena.new(layout).bytes(),
+  ) fails :not_recognized
+}
+
+// Each record's slot, whether it's intact and its bytes, for each list and then the quarantine.
+fn readings(edit arena: Arena) -> List<Text> {
+  var found = List<Text>()
+  for list in 0..arena.layout().lists { arena.each(list, record => found.push("{list} {record}")) }
+  arena.each_quarantined((_, record) => found.push("quarantined {record}"))
+  found
+}
+
+test "opening an old array costs no record, however it's damaged" (seed: u64) {
+  var rng = random.new(seed)
+  for _ in 0..10 {
+    var ledger = well_used(1 + rng.below(3), 2 + rng.below(12), edit rng)
+    for _ in 0..rng.below(3) {
+      for _ in 0..rng.below(6) { ledger.spoil_header(edit rng) }
+      start = rng.below(ledger.slot_count()) * slot_size + 24
+      ledger.burst(start, start + rng.below(2), 0xff)
+      if rng.below(2) == 0 { ledger.mend() }
+    }
+
+    ledger.reopen(in_old_format(ledger.arena)) catch :not_recognized {
+      // No two linked headers are left, so it's refused in either format.
+      expect Arena.open(ledger.arena.layout(), copy ledger.arena.bytes()) fails :not_recognized
+      continue
+    }
+
+    expect ledger.is_in_order(ledger.audit())
+    var again = reopened(ledger.arena)
+    expect readings(edit again) == readings(edit ledger.arena)
+  }
 }

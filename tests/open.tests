@@ -1,6 +1,6 @@
 import crc
 import mending { Arena, DamagedPayload, Layout, Repair }
-import ./helpers { arena_of, letters, overwrite, slot_size, wipe }
+import ./helpers { arena_of, in_old_format, letters, overwrite, slot_size, wipe }
 
 test "a saved array opens as it was" {
   saved = arena_of(["abc", "xy"])
@@ -36,14 +36,14 @@ test "an array isn't opened with another layout, even one of the same size" {
   bytes = copy Arena.new(layout).bytes()
   expect Arena.open(Layout { ..layout, capacity: 9 }, bytes) fails :wrong_size
   expect Arena.open(Layout { ..layout, lists: 2, capacity: 5 }, bytes) fails :not_recognized
-  expect Arena.open(Layout { ..layout, capacity: 1, max_payload: 32 }, bytes) fails :not_recognized
+  expect Arena.open(Layout { ..layout, capacity: 1, max_payload: 40 }, bytes) fails :not_recognized
 }
 
 test "the bytes of an array don't change between versions of the package" {
-  sums = [0, 1, 2, 7].map(capacity => {
-    crc.crc32c(0, Arena.new(Layout { lists: 2, capacity, max_payload: 3 }).bytes())
-  })
-
-  expect sums == [3281728855, 2748040678, 562701996, 822667933]
-  expect crc.crc32c(0, arena_of(["abc", "xy"]).bytes()) == 51667088
+  arenas = [0, 1, 2, 7].map(capacity => Arena.new(Layout { lists: 2, capacity, max_payload: 3 }))
+    + [arena_of(["abc", "xy"])]
+  expect arenas.map(arena => crc.crc32c(0, arena.bytes()))
+    == [543142134, 96316818, 4215858052, 1869479744, 2236940554]
+  expect arenas.map(arena => crc.crc32c(0, in_old_format(arena)))
+    == [3281728855, 2748040678, 562701996, 822667933, 51667088]
 }
