@@ -92,3 +92,24 @@ pub fn in_old_format(arena: Arena) -> List<u8> {
 
   bytes
 }
+
+pub fn header_of(arena: Arena, slot: Int) -> List<u8> {
+  copy arena.bytes()[slot * slot_size..slot * slot_size + 16]
+}
+
+pub fn put_header(edit arena: Arena, slot: Int, header: [u8]) {
+  arena.bytes()[slot * slot_size..slot * slot_size + 16].copy_from(header)
+}
+
+// Gives these slots the links of a healthy ring, with checksums to match.
+pub fn forge_ring(edit arena: Arena, slots: [Int]) {
+  for i, slot in slots {
+    overwrite(edit arena, slot, :forward_link, u32(slots[(i + 1) % slots.size]))
+    forge(edit arena, slot, :skip_link, u32(slots[(i - 2).floor_mod(slots.size)]))
+  }
+}
+
+// The ring begins with the list's tail, pivot and head.
+pub fn forge_list(edit arena: Arena, list: Int, slots: [Int]) {
+  forge_ring(edit arena, List<Int>() + [3 * list + 1, 3 * list + 2, 3 * list] + slots)
+}

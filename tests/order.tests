@@ -1,0 +1,56 @@
+// Records are read in the order that they were added, whatever the links say.
+//
+// With one list, the slots 0 to 5 are anchors, and "a" is in slot 6.
+
+import mending { Arena }
+import ./helpers { arena_of, forge_list, full_round, header_of, letter, letters, put_header }
+import ./helpers { quarantined_letters }
+
+fn drain(edit arena: Arena) -> Text {
+  var found = List<u8>()
+  while arena.remove_first(0, record => found.push(letter(record))) {}
+  found.utf8_lossy()
+}
+
+test "two lost writes don't turn a list around" {
+  var arena = arena_of(["a"], spare: 2)
+  header_of_a = header_of(arena, 6)
+  for byte in "bc".bytes { _ = arena.append(0, [byte]) }
+  _ = arena.remove_first(0, _ => {})
+  header_of_c = header_of(arena, 8)
+  expect arena.append(0, "d") == 6
+  _ = arena.remove_first(0, _ => {})
+  _ = arena.append(0, "e")
+
+  put_header(edit arena, 6, header_of_a)
+  put_header(edit arena, 8, header_of_c)
+  if each(false, true) { expect letters(edit arena, 0) == "cd" }
+  expect full_round(edit arena).any(found => found is :quarantined(strays) and strays.slots == [7])
+  expect letters(edit arena, 0) == "cd" and quarantined_letters(edit arena) == "e"
+}
+
+fn with_two_swapped() -> Arena {
+  var arena = arena_of(["abcdef"], spare: 0)
+  forge_list(edit arena, 0, [6, 8, 7, 9, 10, 11])
+  arena
+}
+
+test "two records that every link has swapped are read in their right places" {
+  var arena = with_two_swapped()
+  match each(0, 1, 2) {
+    0 => expect letters(edit arena, 0) == "abcdef"
+    1 => expect drain(edit arena) == "abcdef"
+    else => {
+      var asked = List<u8>()
+      arena.retain(0, record => {
+        asked.push(letter(record))
+        true
+      })
+
+      expect asked == "abcdef".bytes
+    }
+  }
+
+  findings = full_round(edit arena)
+  expect not findings.is_empty() and findings.all(found => found is :repaired(_))
+}
