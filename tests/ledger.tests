@@ -4,18 +4,21 @@
 import mending { Arena, Field, Finding, Layout, Record }
 import random
 import ./helpers { field_of, forge, overwrite, quarantine_identity, slot_size, wipe_header }
+import ./helpers { forge_list, header_of, put_header }
 
 // Records are numbered in the order that they're added, and the number is the payload. `is_hit`
 // says that the slot's body is no longer the `body` that was written.
 pub data Entry { number: u32, list: Int, slot: Int, body: List<u8>, is_hit: Bool = false }
 
 // `entries` has the records that haven't been removed, oldest first. `reported` has the slots that
-// findings have said are in quarantine, and that haven't been freed since.
+// findings have said are in quarantine, and that haven't been freed since. `drained` has the last
+// intact record that `remove_first` showed from each list.
 pub type Ledger {
   pub arena: Arena,
   pub readonly entries: List<Entry> = [],
   added: u32 = 0,
   reported: Set<Int> = Set(),
+  drained: Map<Int, u32> = Map(),
 }
 
 pub fn Ledger.new(lists: Int, capacity: Int) -> Ledger {
@@ -32,11 +35,16 @@ pub fn Ledger.append(edit self, list: Int) {
 }
 
 pub fn Ledger.remove_first(edit self, list: Int) {
-  _ = @arena.remove_first(list, record => cross_out(edit @entries, list, record))
+  _ = @arena.remove_first(list, record => {
+    expect_in_order(edit @drained, list, record)
+    cross_out(edit @entries, list, record)
+  })
 }
 
 pub fn Ledger.remove_where(edit self, list: Int, is_removed: fn(Int) -> Bool) {
+  var shown = copy @drained
   @arena.retain(list, record => {
+    expect_in_order(edit shown, list, record)
     if not is_removed(record.slot) { return true }
     cross_out(edit @entries, list, record)
     false
@@ -74,6 +82,14 @@ fn Ledger.note(edit self, findings: [Finding]) {
 fn cross_out(edit entries: List<Entry>, list: Int?, record: Record) {
   expect_as_written(entries, list, record)
   entries.retain(entry => entry.slot != record.slot)
+}
+
+// `shown` has the last intact record that was shown from each list.
+fn expect_in_order(edit shown: Map<Int, u32>, list: Int, record: Record) {
+  :intact(bytes) = record.payload else return
+  number = bytes.load_le32(0)
+  if shown.get(list) is some(last) { expect last < number }
+  shown[list] = number
 }
 
 // A free slot that was damaged may be handed over too, but never as intact.
@@ -126,10 +142,38 @@ pub fn Ledger.forge_header(edit self, edit rng: random.Rng) {
   }
 }
 
+// Links a list's records in some other order, with checksums to match.
+pub fn Ledger.forge_order(edit self, edit rng: random.Rng) {
+  list = rng.below(@arena.layout().lists)
+  var slots = @entries.filter(entry => entry.list == list).map(entry => entry.slot)
+  slots.retain(slot => not @reported.has(slot))
+  if rng.below(2) == 0 {
+    rng.shuffle(edit slots)
+  } else {
+    slots = slots.split_off(rng.below(slots.size + 1)) + slots
+  }
+
+  forge_list(edit @arena, list, slots)
+}
+
+// Puts some of the headers back as they were in an earlier array, or all of them.
+pub fn Ledger.lose_writes(edit self, earlier: Arena, edit rng: random.Rng) {
+  odds = 1 + rng.below(5)
+  for slot in 0..@slot_count() {
+    if rng.below(odds) == 0 { put_header(edit @arena, slot, header_of(earlier, slot)) }
+  }
+}
+
 // Fills some bytes with one value, and notes whose payloads that changes.
 pub fn Ledger.burst(edit self, start: Int, end: Int, filler: u8) {
   @arena.bytes()[start..end].fill(filler)
   for edit entry in @entries { entry.is_hit = body_of(@arena, entry.slot) != entry.body }
+}
+
+// Writes over one byte of a body.
+pub fn Ledger.spoil_body(edit self, edit rng: random.Rng) {
+  at = rng.below(@slot_count()) * slot_size + 16 + rng.below(slot_size - 16)
+  @burst(at, at + 1, u8(rng.below(256)))
 }
 
 fn body_of(arena: Arena, slot: Int) -> [u8] {
@@ -140,8 +184,9 @@ fn body_of(arena: Arena, slot: Int) -> [u8] {
 pub data Census { lists: List<List<Int>>, quarantined: List<Int> }
 
 // Reads every list, patrols once around and reads the quarantine. Each record has to turn up
-// exactly once, as it was written, and each repair, damaged payload and quarantine has to have been
-// reported. It works on a copy, so the damage is still there for the next call to meet.
+// exactly once, as it was written and in order, and each repair, damaged payload and quarantine has
+// to have been reported. It works on a copy, so the damage is still there for the next call to
+// meet.
 pub fn Ledger.audit(self) -> Census {
   var ledger = copy self
   first_reading = ledger.read_lists()
@@ -200,10 +245,17 @@ fn fields_named(finding: Finding, lists: [List<Int>]) -> List<(Int, Field)> {
   }
 }
 
+// Reads every list of a copy, and leaves the damage for the next call to meet.
+pub fn Ledger.read(self) {
+  var ledger = copy self
+  expect ledger.read_lists() == ledger.read_lists()
+}
+
 fn Ledger.read_lists(edit self) -> List<List<Int>> {
   List.filled_by(@arena.layout().lists, list => {
-    var slots = List<Int>()
+    var slots = List<Int>(), shown = copy @drained
     @arena.each(list, record => {
+      expect_in_order(edit shown, list, record)
       expect_as_written(@entries, list, record)
       slots.push(record.slot)
     })

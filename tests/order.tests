@@ -3,8 +3,10 @@
 // With one list, the slots 0 to 5 are anchors, and "a" is in slot 6.
 
 import mending { Arena }
+import random
 import ./helpers { arena_of, forge_list, full_round, header_of, letter, letters, put_header }
 import ./helpers { quarantined_letters }
+import ./ledger { well_used }
 
 fn drain(edit arena: Arena) -> Text {
   var found = List<u8>()
@@ -53,4 +55,27 @@ test "two records that every link has swapped are read in their right places" {
 
   findings = full_round(edit arena)
   expect not findings.is_empty() and findings.all(found => found is :repaired(_))
+}
+
+// The ledger checks the order of all that it's shown, from one call of `remove_first` to the next.
+test "no links reorder a list, whatever is done between one fault and the next" (seed: u64) {
+  var rng = random.new(seed)
+  for _ in 0..4 {
+    var ledger = well_used(1 + rng.below(2), 2 + rng.below(10), edit rng)
+    var earlier = copy ledger.arena
+    for _ in 0..30 {
+      match rng.below(12) {
+        0 | 1 => ledger.forge_order(edit rng)
+        2 => ledger.lose_writes(earlier, edit rng)
+        3 => earlier = ledger.arena
+        4 => ledger.forge_header(edit rng)
+        5 => ledger.spoil_body(edit rng)
+        6 => ledger.remove_first(0)
+        7 => if rng.below(2) == 0 { ledger.free_quarantine() }
+        else => ledger.work(edit rng)
+      }
+
+      ledger.read()
+    }
+  }
 }

@@ -7,14 +7,14 @@ import ./helpers { field_of, forge, full_round, overwrite, slot_size }
 import ./ledger { Ledger, well_used }
 
 // Six times over, damages an array, audits it, and lets the logger go on with the damage there.
-fn run_rounds(seed: u64, keeps_order: Bool, damage: fn(edit Ledger, edit random.Rng)) {
+fn run_rounds(seed: u64, keeps_places: Bool, damage: fn(edit Ledger, edit random.Rng)) {
   var rng = random.new(seed)
   for _ in 0..8 {
     var ledger = well_used(1 + rng.below(3), 2 + rng.below(12), edit rng)
     for _ in 0..6 {
       damage(edit ledger, edit rng)
       census = ledger.audit()
-      expect ledger.is_in_order(census) or not keeps_order
+      expect ledger.is_in_order(census) or not keeps_places
       if rng.below(4) == 0 { ledger.free_quarantine() } else { ledger.work(edit rng) }
     }
 
@@ -22,10 +22,10 @@ fn run_rounds(seed: u64, keeps_order: Bool, damage: fn(edit Ledger, edit random.
   }
 }
 
-// Enough forged links make a healthy list in another order, which nothing could tell from the real
-// one. So this is the one test that can't ask for the order.
-test "no damage to headers loses a record, even with checksums to match" (seed: u64) {
-  run_rounds(seed, keeps_order: false, (edit ledger, edit rng) => {
+// The audit checks the order of intact records. Enough forged links can bring one back from
+// quarantine, though, so this can't ask for more.
+test "no damage to headers loses or reorders a record, even with checksums to match" (seed: u64) {
+  run_rounds(seed, keeps_places: false, (edit ledger, edit rng) => {
     for _ in 0..rng.below(1 << rng.below(6)) {
       if rng.below(3) == 0 { ledger.spoil_header(edit rng) } else { ledger.forge_header(edit rng) }
     }
@@ -33,13 +33,13 @@ test "no damage to headers loses a record, even with checksums to match" (seed: 
 }
 
 test "no stray writes to headers lose or reorder a record" (seed: u64) {
-  run_rounds(seed, keeps_order: true, (edit ledger, edit rng) => {
+  run_rounds(seed, keeps_places: true, (edit ledger, edit rng) => {
     for _ in 0..rng.below(1 << rng.below(6)) { ledger.spoil_header(edit rng) }
   })
 }
 
 test "no bursts lose or reorder a record, or pass off a damaged payload" (seed: u64) {
-  run_rounds(seed, keeps_order: true, (edit ledger, edit rng) => {
+  run_rounds(seed, keeps_places: true, (edit ledger, edit rng) => {
     size = ledger.arena.bytes().size
     start = rng.below(size)
     ledger.burst(start, min(size, start + rng.below(1 << rng.below(9))), u8(255 * rng.below(2)))
