@@ -13,8 +13,9 @@ pub data DamagedPayload { list: Int?, slot: Int }
 // slot of the record before it, or none if it's at the start of the list.
 pub data Gap { list: Int, after: Int? }
 
-// Either the evidence supports two places for the records, or it supports none.
-pub type Reason = ambiguous | cut_off
+// The evidence supports two places for the records, or it supports none, or their place is before
+// a record that had already been read.
+pub type Reason = ambiguous | cut_off | out_of_order
 
 // `list` is where the records came from, if anything that's left of them says so.
 pub data Quarantine { list: Int?, reason: Reason, slots: List<Int> }
@@ -57,6 +58,7 @@ table describe(field: Field) -> Str {
 }
 
 table explain(reason: Reason) -> Str {
-  :ambiguous => "the evidence supports two repairs"
-  :cut_off   => "too few links lead there"
+  :ambiguous    => "the evidence supports two repairs"
+  :cut_off      => "too few links lead there"
+  :out_of_order => "a later record had already been read"
 }

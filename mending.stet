@@ -9,6 +9,7 @@ part mending_proof
 
 import ./findings
 import ./model { ring_fits }
+import ./plan { Progress }
 import ./rings { Cursor, End, Removal, Rings, look_around }
 import ./runs { group_into_runs }
 import ./slots { body_write_stays_in_body, header_is_near, same_parts_are_same_bytes }
@@ -224,7 +225,10 @@ pub fn Arena.remove_first<E>(edit self, list: Int, visit: fn(Record) fails E) ->
   (first, free_end) = @prepare_move(ring, free)
   if first.target.slot == tail(ring) { return false }
 
-  visit(@record(ring, first.target.slot))
+  record = @record(ring, first.target.slot)
+  is_intact = record.payload is :intact(_)
+  visit(record)
+  if is_intact { @rings.note_drained(ring, first.target.slot) }
   @move(first, free_end, free, [])
   true
 }
@@ -235,8 +239,8 @@ pub fn Arena.each<E>(edit self, list: Int, visit: fn(Record) fails E) fails E {
 
   ring = u16(list)
   proof ring_fits(@rings.model, ring)
-  var visited = 0
-  if @rings.start(ring) is some(start) {
+  var visited: Size = 0
+  if @rings.start(ring) is some(start) and @rings.is_in_order(ring, start) {
     var cursor = start
 
     // No list is longer than this, so the walk ends whatever the links say.
@@ -250,23 +254,27 @@ pub fn Arena.each<E>(edit self, list: Int, visit: fn(Record) fails E) fails E {
       proof look_around(@rings, ring, visited - 1)
       cursor = @rings.advance(ring, cursor) else break
       if cursor.at.slot == tail(ring) { return }
+
+      // This looks one record ahead, so that if two are swapped, neither has been shown yet.
+      if not @rings.is_in_order(ring, cursor) { break }
       visit(@record(ring, cursor.at.slot))
       visited += 1
     }
   }
 
-  // The witnesses disagree. They agreed on each record so far, so those are still the list's first.
-  for position, slot in @mended_records(ring) {
+  // The witnesses or the numbers disagree. They agreed on each record so far, so those are still
+  // the list's first.
+  for position, slot in @mended_records(ring, visited) {
     if position >= visited { visit(@record(ring, @checked(slot))) }
   }
 }
 
-fn Arena.mended_records(edit self, ring: Ring) -> List<Slot> {
+fn Arena.mended_records(edit self, ring: Ring, shown: Size) -> List<Slot> {
   require ring <= @layout().lists
   claim @layout().has_all(result)
   claim @bodies() == (old self).bodies()
 
-  plan = @rings.mend()
+  plan = @rings.mend(Progress { ring, shown })
   plan.rings[ring].records(@layout())
 }
 

@@ -4,10 +4,13 @@
 // more run can only go between them. Two more could go in either order, so neither goes in, unless
 // their links say that they're the ring's two ends. No vote backs the order across a gap, so one
 // sealed link there is enough to put it in doubt.
+//
+// That settles which records a list keeps. Their numbers then have the last word on the order.
 
+import ./drained { Drained }
 import ./findings { Reason }
 import ./runs { Election, find_runs }
-import ./slots { Layout, Ring, Slot, Slots, head, pivot, tail }
+import ./slots { Layout, Number, Ring, Slot, Slots, head, pivot, tail }
 
 // The first stretch begins with the ring's head, and the last ends with its tail and its pivot.
 // There's a gap between each stretch and the next.
@@ -19,6 +22,9 @@ pub data Strays { list: Int?, reason: Reason, slots: List<Slot> }
 // There's a RingPlan for each ring. Each slot is in one of those, or in `strays`, or was known
 // to be in quarantine already.
 pub data Plan { rings: List<RingPlan>, strays: List<Strays> }
+
+// How many records of a list a reader has been shown, in a call that isn't over.
+pub data Progress { ring: Ring, shown: Size }
 
 pub spec fn RingPlan.fits(self, layout: Layout) -> Bool {
   every stretch in @stretches { layout.has_all(stretch) }
@@ -48,7 +54,12 @@ pub fn RingPlan.records(self, layout: Layout) -> List<Slot> {
 // A run that was left out of its ring, or a slot that's in no run.
 data Leftover { ring: Ring?, reason: Reason, slots: List<Slot> }
 
-pub fn make_plan(slots: Slots, known_strays: Set<Slot>) -> Plan {
+pub fn make_plan(
+  slots: Slots,
+  known_strays: Set<Slot>,
+  drained: Drained,
+  reader: Progress?,
+) -> Plan {
   claim result.fits(slots.layout)
 
   layout = slots.layout
@@ -63,8 +74,11 @@ pub fn make_plan(slots: Slots, known_strays: Set<Slot>) -> Plan {
 
   var rings = List<RingPlan>(), leftovers = List<Leftover>()
   for number, pieces in take runs_by_ring {
-    assembled = assemble(slots, u16(number), pieces, disputed, edit leftovers)
-    rings.push(without_contradictions(slots, u16(number), assembled, is_settled, edit leftovers))
+    ring = u16(number)
+    assembled = assemble(slots, ring, pieces, disputed, edit leftovers)
+    voted = without_contradictions(slots, ring, assembled, is_settled, edit leftovers)
+    shown = if reader is some(progress) and progress.ring == ring { progress.shown } else { 0 }
+    rings.push(in_order_of_numbers(slots, ring, voted, drained.up_to(ring), shown, edit leftovers))
   }
 
   for slot in layout.first_record_slot()..layout.slot_count() {
@@ -234,6 +248,50 @@ fn contradictions(slots: Slots, ring: Ring, order: [Slot], after_gaps: [Slot]) -
   }
 
   ends
+}
+
+// Sorts a list's intact records among the places that they have, so that damaged ones keep theirs.
+// It's too late for a record that's older than `drained`, or than one of the first `shown`, so it's
+// added to `leftovers`.
+fn in_order_of_numbers(
+  slots: Slots,
+  ring: Ring,
+  take plan: RingPlan,
+  drained: Number,
+  shown: Size,
+  edit leftovers: List<Leftover>,
+) -> RingPlan {
+  proved require ring <= slots.layout.lists and plan.fits(slots.layout)
+  proved require every leftover in leftovers { slots.layout.has_all(leftover.slots) }
+  claim result.fits(slots.layout)
+  claim every leftover in leftovers { slots.layout.has_all(leftover.slots) }
+
+  if ring == slots.free_ring() { return plan }
+  records = plan.records(slots.layout)
+  if ([drained] + records.map(slot => slots.stored_number(slot))).is_sorted() { return plan }
+
+  read = records.first_items(shown)
+  latest = read.filter_map(slot => slots.number_in(ring, slot)).max() else drained
+  var late = List<Slot>(), places = List<Slot>()
+  for slot in records[read.size..] {
+    number = slots.number_in(ring, slot) else continue
+    if number < latest { late.push(slot) } else { places.push(slot) }
+  }
+
+  var moves = Map<Slot, Slot>()
+  for i, slot in places.sorted_by(slot => slots.stored_number(slot)) {
+    if slot != places[i] { moves[places[i]] = slot }
+  }
+
+  is_late = Set.of(late)
+  var stretches = List<List<Slot>>()
+  for stretch in plan.stretches {
+    kept = stretch.filter(slot => not is_late.has(slot)).map(slot => moves.get(slot) else slot)
+    if not kept.is_empty() { stretches.push(kept) }
+  }
+
+  leftovers.push(Leftover { ring, reason: :out_of_order, slots: late })
+  RingPlan { stretches }
 }
 
 // Whether one of the two slots before this one is damaged. If both are sealed and have moved on

@@ -4,12 +4,13 @@
 part rings_proof
 
 import ./diagnose { diagnose, diagnose_stray, one_damaged_field_is_diagnosed }
+import ./drained { Drained }
 import ./findings { Field, Finding, Gap, Quarantine, Repair }
 import ./model {
   Model, around, links_at, blank_model_is_valid, every_slot_has_a_place, look_at, ring_fits,
   slot_is_in_place, valid_model_is_healthy,
 }
-import ./plan { Plan, RingPlan, Strays, make_plan }
+import ./plan { Plan, Progress, RingPlan, Strays, make_plan }
 import ./slots { Layout, Links, Ring, Slot, Slots, blank_links, head, pivot, quarantine, tail }
 import ./model { moving_keeps_model_valid }
 import ./slots { Header, Number, decode }
@@ -53,6 +54,7 @@ pub type Rings {
   pub findings: List<Finding> = [],
   known_strays: Set<Slot>,
   pub readonly last_number: Number = 0,
+  drained: Drained = Drained(),
   pub readonly model: ProofOnly<Model>,
 }
 
@@ -107,30 +109,35 @@ pub fn Rings.open(take slots: Slots) -> Rings {
     }
   }
 
-  Rings {
+  var rings = Rings {
     slots,
     known_strays,
-    last_number: highest_number(slots),
     model: proof_only(Model { layout: slots.layout, links: [], rings: [] }),
   }
+
+  rings.catch_up()
+  rings
 }
 
-// A free slot has the last number as of when it was freed, so this doesn't fall as records go.
-fn highest_number(slots: Slots) -> Number {
-  var highest: Number = 0
-  for slot in reverse 0..slots.layout.slot_count() {
-    if slots.stored_number(slot) > highest and slots.body(slot) is some(body) {
-      highest = body.number
+// Raises `last_number` and `drained` to what the array says. A free slot has the last number as of
+// when it was freed, so that isn't lost as records go.
+fn Rings.catch_up(edit self) {
+  for slot in reverse 0..@slots.layout.slot_count() {
+    if @slots.stored_number(slot) > @last_number and @slots.body(slot) is some(body) {
+      @last_number = body.number
     }
   }
 
-  highest
+  for list in 0..@slots.layout.lists {
+    ring = u16(list)
+    if @slots.number_in(ring, head(ring)) is some(number) { @drained.raise(ring, number) }
+  }
 }
 
 // Moves `last_number` on to one that no record has had.
 pub inline fn Rings.draw_number(edit self) {
   // A saved array may have been copied into a new arena.
-  if @last_number == 0 { @last_number = highest_number(@slots) }
+  if @last_number == 0 { @catch_up() }
   @last_number += 1
 }
 
@@ -313,7 +320,56 @@ pub fn Rings.cursor_at(edit self, slot: Slot) -> Cursor? {
   Cursor { at, ahead: try @node(at.links.next) }
 }
 
-// Whether every link of a ring is right.
+// Whether a list's order holds from the cursor's slot to the one ahead. If that's so all along a
+// list, its intact records are in order, and none is older than one that it has been drained of.
+pub inline fn Rings.is_in_order(edit self, ring: Ring, cursor: Cursor) -> Bool {
+  @numbers_rise(ring, cursor) or @is_in_order_across(ring, cursor)
+}
+
+inline fn Rings.numbers_rise(self, ring: Ring, cursor: Cursor) -> Bool {
+  (at, ahead) = (cursor.at.slot, cursor.ahead.slot)
+  if ahead < @slots.layout.first_record_slot() { return true }
+  if not @slots.has(at) or not @slots.has(ahead) { return false }
+  number = if at == head(ring) { @drained.up_to(ring) } else { @slots.stored_number(at) }
+  number < @slots.stored_number(ahead)
+}
+
+// A number that doesn't rise may only be damaged, so this compares the nearest intact ones on each
+// side. That's done at just the first such place between them, or it would take quadratic time.
+fn Rings.is_in_order_across(edit self, ring: Ring, cursor: Cursor) -> Bool {
+  var back = cursor
+  for _ in 0..@slots.layout.capacity + 1 {
+    slot = back.at.slot
+    if not @slots.has(slot) { return false }
+    earlier = if slot == head(ring) {
+      some(@drained.up_to(ring))
+    } else {
+      @slots.number_in(ring, slot)
+    }
+
+    if earlier is some(number) { return @goes_on_from(ring, number, cursor) }
+
+    back = @cursor_at(back.ahead.links.skip) else return false
+    if back.ahead.slot != slot { return false }
+    if not @numbers_rise(ring, back) { return true }
+  }
+
+  false
+}
+
+// Whether the first intact record ahead of the cursor, if any, may follow one with this number.
+fn Rings.goes_on_from(edit self, ring: Ring, number: Number, cursor: Cursor) -> Bool {
+  var forward = cursor
+  for _ in 0..@slots.layout.capacity + 1 {
+    forward = @advance(ring, forward) else return false
+    if forward.at.slot == tail(ring) { return true }
+    if @slots.number_in(ring, forward.at.slot) is some(later) { return later >= number }
+  }
+
+  false
+}
+
+// Whether every link of a list is right, and its records are in order.
 pub fn Rings.is_sound(edit self, ring: Ring) -> Bool {
   claim @is_read_from(old self)
   claim if (old self).has_intact(ring) { result }
@@ -327,6 +383,7 @@ pub fn Rings.is_sound(edit self, ring: Ring) -> Bool {
     }
 
     proof look_around(self, ring, passed - 1)
+    if not @is_in_order(ring, cursor) { return false }
     cursor = @advance(ring, cursor) else return false
     if cursor.at.slot == tail(ring) {
       return cursor.ahead.slot == pivot(ring) and cursor.ahead.links.next == head(ring)
@@ -353,13 +410,30 @@ pub inline fn Rings.removal(edit self, ring: Ring, cursor: Cursor) -> Removal? {
   Removal { previous: cursor.at, target: target.at, next: target.ahead, after_next }
 }
 
+// A list's first record can't be older than one that has gone before it, or than the second.
 pub inline fn Rings.first(edit self, ring: Ring) -> Removal? {
   claim @is_read_from(old self)
   claim if result is some(removal) { not @slots.is_foreign(ring, removal.target.slot) }
   claim if result is some(removal) { removal.is_in(@slots) }
   claim if (old self).has_intact(ring) { result == @model.removal(ring, 0) }
 
-  @removal(ring, try @start(ring))
+  removal = try @removal(ring, try @start(ring))
+  (first, second) = (removal.target.slot, removal.next.slot)
+  if ring == @slots.free_ring() or first == tail(ring) { return removal }
+  is_late = @slots.is_older(ring, first, @drained.up_to(ring))
+  is_early = second != tail(ring)
+    and @slots.is_older(ring, second, @slots.stored_number(first))
+    and @slots.number_in(ring, first) is not none
+  if is_late or is_early { none } else { removal }
+}
+
+// Notes that a list's first record, which is intact, is about to be removed.
+pub inline fn Rings.note_drained(edit self, ring: Ring, first: Slot) {
+  require ring < @slots.layout.lists, @slots.has(first)
+
+  number = @slots.stored_number(first)
+  @drained.raise(ring, number)
+  @slots.set_body(head(ring), ring, number, [])
 }
 
 pub fn Rings.end(edit self, ring: Ring) -> End? {
@@ -438,7 +512,7 @@ inline fn Rings.push(edit self, end: End, slot: Slot) {
 }
 
 // Makes every ring sound, whatever the bytes were, and returns the plan that it followed.
-pub fn Rings.mend(edit self) -> Plan {
+pub fn Rings.mend(edit self, reader: Progress? = none) -> Plan {
   claim result.fits(@slots.layout)
   claim @slots.bodies() == (old self).slots.bodies()
 
@@ -447,11 +521,11 @@ pub fn Rings.mend(edit self) -> Plan {
     if @diagnose_known_stray(slot) is some(links) { @repair(slot, links) }
   }
 
-  plan = make_plan(@slots, @known_strays)
+  @catch_up()
+  plan = make_plan(@slots, @known_strays, @drained, reader)
   for number, ring_plan in plan.rings { @relink(u16(number), ring_plan) }
   for strays in plan.strays { @put_in_quarantine(strays) }
   @known_strays.retain(slot => @slots.is_quarantined(slot))
-  @last_number = max(@last_number, highest_number(@slots))
   plan
 }
 

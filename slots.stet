@@ -20,7 +20,8 @@
 //
 //   tail -> pivot -> head -> first record -> ... -> last record -> tail
 //
-// So a walk from the head knows, without reading anything, which two slots are behind it.
+// So a walk from the head knows, without reading anything, which two slots are behind it. A list's
+// head has a body too, with the number of the last intact record that `remove_first` took.
 
 part slots_proof
 
@@ -289,6 +290,22 @@ pub inline fn Slots.stored_number(self, slot: Slot) -> Number {
   require @has(slot)
 
   @bytes.load_le64(@number_offset(slot))
+}
+
+// Returns none unless the body is intact, and was written for this ring.
+pub fn Slots.number_in(self, ring: Ring, slot: Slot) -> Number? {
+  require @has(slot)
+
+  body = try @body(slot)
+  if body.owner == ring { body.number } else { none }
+}
+
+// Whether a slot has an intact record of this ring, with a lower number than this one.
+pub inline fn Slots.is_older(self, ring: Ring, slot: Slot, number: Number) -> Bool {
+  require @has(slot)
+
+  // It nearly never is, and then there's no need for the checksum.
+  @stored_number(slot) < number and @number_in(ring, slot) is not none
 }
 
 // Changes a slot's number, and leaves its body as intact or as damaged as it was. That changes a

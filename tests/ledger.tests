@@ -18,6 +18,7 @@ pub type Ledger {
   pub readonly entries: List<Entry> = [],
   added: u32 = 0,
   reported: Set<Int> = Set(),
+  spoiled: Set<Int> = Set(),
   drained: Map<Int, u32> = Map(),
 }
 
@@ -31,6 +32,7 @@ pub fn Ledger.append(edit self, list: Int) {
   slot = @arena.append(list, @added.le_bytes()) catch _ { return }
   expect @entries.all(entry => entry.slot != slot)
   @entries.push(Entry { number: @added, list, slot, body: copy body_of(@arena, slot) })
+  _ = @spoiled.swap_remove(slot)
   @added += 1
 }
 
@@ -145,8 +147,8 @@ pub fn Ledger.forge_header(edit self, edit rng: random.Rng) {
 // Links a list's records in some other order, with checksums to match.
 pub fn Ledger.forge_order(edit self, edit rng: random.Rng) {
   list = rng.below(@arena.layout().lists)
-  var slots = @entries.filter(entry => entry.list == list).map(entry => entry.slot)
-  slots.retain(slot => not @reported.has(slot))
+  var slots = List<Int>(), reader = copy @arena
+  reader.each(list, record => slots.push(record.slot))
   if rng.below(2) == 0 {
     rng.shuffle(edit slots)
   } else {
@@ -170,10 +172,13 @@ pub fn Ledger.burst(edit self, start: Int, end: Int, filler: u8) {
   for edit entry in @entries { entry.is_hit = body_of(@arena, entry.slot) != entry.body }
 }
 
-// Writes over one byte of a body.
+// Changes one byte of a body that this hasn't changed yet, and writes off any record there. With
+// its payload damaged, a record is only known by its links, and enough wrong ones can free it.
 pub fn Ledger.spoil_body(edit self, edit rng: random.Rng) {
-  at = rng.below(@slot_count()) * slot_size + 16 + rng.below(slot_size - 16)
-  @burst(at, at + 1, u8(rng.below(256)))
+  slot = rng.below(@slot_count())
+  if not @spoiled.add(slot) { return }
+  @arena.bytes()[slot * slot_size + 16 + rng.below(slot_size - 16)] ^= u8(1 + rng.below(255))
+  @entries.retain(entry => entry.slot != slot)
 }
 
 fn body_of(arena: Arena, slot: Int) -> [u8] {

@@ -2,10 +2,10 @@
 //
 // With one list, the slots 0 to 5 are anchors, and "a" is in slot 6.
 
-import mending { Arena }
+import mending { Arena, Quarantine }
 import random
 import ./helpers { arena_of, forge_list, full_round, header_of, letter, letters, put_header }
-import ./helpers { quarantined_letters }
+import ./helpers { forge_ring, quarantined_letters, slot_size }
 import ./ledger { well_used }
 
 fn drain(edit arena: Arena) -> Text {
@@ -55,6 +55,51 @@ test "two records that every link has swapped are read in their right places" {
 
   findings = full_round(edit arena)
   expect not findings.is_empty() and findings.all(found => found is :repaired(_))
+}
+
+test "records whose place a reader has already passed are quarantined" {
+  var arena = arena_of(["abcdef"], spare: 0)
+  forge_list(edit arena, 0, [6, 9, 11, 7, 8, 10])
+  if each(false, true) {
+    expect letters(edit arena, 0) == "adef" and letters(edit arena, 0) == "adef"
+  } else {
+    expect drain(edit arena) == "adef"
+  }
+
+  expect full_round(edit arena).filter(found => found is not :repaired(_))
+    == [:quarantined(Quarantine { list: 0, reason: :out_of_order, slots: [7, 8] })]
+}
+
+test "remove_first doesn't go back, even after the list has been emptied, saved and opened" {
+  var arena = arena_of(["abcd"], spare: 0)
+  forge_list(edit arena, 0, [9])
+  forge_ring(edit arena, [6, 7, 8])
+  expect drain(edit arena) == "d"
+
+  arena = Arena.open(arena.layout(), copy arena.bytes())
+  forge_list(edit arena, 0, [6, 7, 8])
+  _ = arena.append(0, "e")
+  expect drain(edit arena) == "e" and quarantined_letters(edit arena) == "abc"
+}
+
+test "damaged numbers keep their places, and don't hide the order of the records around them" {
+  var arena = arena_of(["a---b"], spare: 0)
+  for slot in 7..10 {
+    arena.bytes().store_le64((slot + 1) * slot_size - 8, each(0, 3, 9, 99))
+  }
+
+  for slot in 7..10 { arena.bytes()[slot * slot_size + 24] = 'x' }
+  expect letters(edit arena, 0) == "a???b"
+  expect full_round(edit arena).all(found => found is :damaged_payload(_))
+
+  forge_list(edit arena, 0, [10, 7, 8, 9, 6])
+  if each(false, true) {
+    arena.retain(0, _ => true)
+    expect letters(edit arena, 0) == "a???b"
+  } else {
+    shown = letters(edit arena, 0)
+    expect (shown, quarantined_letters(edit arena)) is ("a???b", "") | ("b???", "a")
+  }
 }
 
 // The ledger checks the order of all that it's shown, from one call of `remove_first` to the next.
