@@ -2,7 +2,7 @@
 //
 // With one list, the slots 0 to 5 are anchors, and "a" is in slot 6.
 
-import mending { Arena, Quarantine }
+import mending { Arena, Finding, Quarantine }
 import random
 import ./helpers { arena_of, forge_list, full_round, header_of, letter, letters, put_header }
 import ./helpers { forge_ring, quarantined_letters, slot_size }
@@ -55,6 +55,28 @@ test "two records that every link has swapped are read in their right places" {
 
   findings = full_round(edit arena)
   expect not findings.is_empty() and findings.all(found => found is :repaired(_))
+}
+
+fn round_of_small_patrols(edit arena: Arena) -> List<Finding> {
+  var findings = List<Finding>()
+  for _ in 0..arena.layout().slot_count() { findings.append(arena.patrol(1)) }
+  findings
+}
+
+test "the patrol puts back two records that every link has swapped" {
+  var arena = with_two_swapped()
+  findings = round_of_small_patrols(edit arena)
+  expect not findings.is_empty() and findings.all(found => found is :repaired(_))
+  expect arena.bytes() == arena_of(["abcdef"], spare: 0).bytes()
+}
+
+test "the patrol finds records that have been cut out into a ring of their own" {
+  var arena = arena_of(["abcdef"], spare: 0)
+  forge_list(edit arena, 0, [6, 10, 11])
+  forge_ring(edit arena, [7, 8, 9])
+  expect round_of_small_patrols(edit arena)
+    == [:quarantined(Quarantine { list: 0, reason: :cut_off, slots: [7, 8, 9] })]
+  expect letters(edit arena, 0) == "aef" and quarantined_letters(edit arena) == "bcd"
 }
 
 test "records whose place a reader has already passed are quarantined" {
