@@ -4,7 +4,7 @@
 import mending { Arena, Field, Finding, Layout, Record }
 import random
 import ./helpers { field_of, forge, overwrite, quarantine_identity, slot_size, wipe_header }
-import ./helpers { forge_list, header_of, put_header }
+import ./helpers { forge_list, forge_ring, header_of, put_header }
 
 // Records are numbered in the order that they're added, and the number is the payload. `is_hit`
 // says that the slot's body is no longer the `body` that was written.
@@ -144,7 +144,8 @@ pub fn Ledger.forge_header(edit self, edit rng: random.Rng) {
   }
 }
 
-// Links a list's records in some other order, with checksums to match.
+// Links a list's records in some other order, with checksums to match. It may cut some of them out
+// into a ring of their own.
 pub fn Ledger.forge_order(edit self, edit rng: random.Rng) {
   list = rng.below(@arena.layout().lists)
   var slots = List<Int>(), reader = copy @arena
@@ -155,6 +156,7 @@ pub fn Ledger.forge_order(edit self, edit rng: random.Rng) {
     slots = slots.split_off(rng.below(slots.size + 1)) + slots
   }
 
+  if rng.below(2) == 0 { forge_ring(edit @arena, slots.split_off(rng.below(slots.size + 1))) }
   forge_list(edit @arena, list, slots)
 }
 
@@ -247,6 +249,21 @@ fn fields_named(finding: Finding, lists: [List<Int>]) -> List<(Int, Field)> {
       at = ring.find(gap.after else head) else return []
       [(ring[at], :forward_link), (ring[at + 1], :skip_link), (ring[at + 2], :skip_link)]
     }
+  }
+}
+
+// Patrols a copy once around, a slot at a time and with no other call. By then each record has to be
+// in its list and in order, or reported and in quarantine. Later findings don't count.
+pub fn Ledger.audit_patrol(self) {
+  var ledger = copy self
+  for _ in 0..@slot_count() { ledger.patrol(1) }
+
+  patrolled = copy ledger.arena.bytes()
+  lists = ledger.read_lists()
+  expect ledger.arena.bytes() == patrolled
+  for entry in @entries {
+    expect lists[entry.list].has(entry.slot) or (ledger.reported.has(entry.slot)
+      and field_of(ledger.arena, entry.slot, :identity) == quarantine_identity)
   }
 }
 

@@ -125,7 +125,9 @@ test "damaged numbers keep their places, and don't hide the order of the records
 }
 
 // The ledger checks the order of all that it's shown, from one call of `remove_first` to the next.
-test "no links reorder a list, whatever is done between one fault and the next" (seed: u64) {
+test "no links reorder or hide a record, whatever is done between one fault and the next" (
+  seed: u64,
+) {
   var rng = random.new(seed)
   for _ in 0..4 {
     var ledger = well_used(1 + rng.below(2), 2 + rng.below(10), edit rng)
@@ -143,6 +145,7 @@ test "no links reorder a list, whatever is done between one fault and the next" 
       }
 
       ledger.read()
+      ledger.audit_patrol()
     }
   }
 }
