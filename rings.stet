@@ -244,7 +244,8 @@ fn Rings.repair(edit self, slot: Slot, links: Links) {
   @slots.set_links(slot, links)
 }
 
-// Whether a slot is sealed, and its body and the two slots that follow it agree with it.
+// Whether a slot is sealed, and its body and the two slots that follow it agree with it. In a list,
+// the numbers have to agree too. They can't rise all the way around a ring that has been cut out.
 pub fn Rings.is_confirmed(edit self, slot: Slot) -> Bool {
   claim @is_read_from(old self)
   claim if (old self).is_intact() and @slots.has(slot) { result and @fault() != slot }
@@ -259,7 +260,9 @@ pub fn Rings.is_confirmed(edit self, slot: Slot) -> Bool {
   after_next = @follow(slot, next) else return false
 
   // No ring has fewer than three slots, and a slot that links to itself would agree with itself.
-  next.links.ring == node.links.ring and after_next.slot != slot
+  if next.links.ring != node.links.ring or after_next.slot == slot { return false }
+  list = @slots.list_of(node.links.ring) else return true
+  @is_in_order(u16(list), Cursor { at: node, ahead: next })
 }
 
 // An anchor's ring is fixed by where it is, and so is its forward link unless it's a head.
@@ -347,7 +350,7 @@ fn Rings.is_in_order_across(edit self, ring: Ring, cursor: Cursor) -> Bool {
       @slots.number_in(ring, slot)
     }
 
-    if earlier is some(number) { return @goes_on_from(ring, number, cursor) }
+    if earlier is some(number) { return @goes_on_from(ring, slot, number, cursor) }
 
     back = @cursor_at(back.ahead.links.skip) else return false
     if back.ahead.slot != slot { return false }
@@ -357,13 +360,20 @@ fn Rings.is_in_order_across(edit self, ring: Ring, cursor: Cursor) -> Bool {
   false
 }
 
-// Whether the first intact record ahead of the cursor, if any, may follow one with this number.
-fn Rings.goes_on_from(edit self, ring: Ring, number: Number, cursor: Cursor) -> Bool {
+// Whether the first intact record ahead of the cursor, if any, may follow `earlier` and its number.
+fn Rings.goes_on_from(
+  edit self,
+  ring: Ring,
+  earlier: Slot,
+  number: Number,
+  cursor: Cursor,
+) -> Bool {
   var forward = cursor
   for _ in 0..@slots.layout.capacity + 1 {
     forward = @advance(ring, forward) else return false
-    if forward.at.slot == tail(ring) { return true }
-    if @slots.number_in(ring, forward.at.slot) is some(later) { return later >= number }
+    slot = forward.at.slot
+    if slot == tail(ring) { return true }
+    if @slots.number_in(ring, slot) is some(later) { return later >= number and slot != earlier }
   }
 
   false

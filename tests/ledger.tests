@@ -156,7 +156,10 @@ pub fn Ledger.forge_order(edit self, edit rng: random.Rng) {
     slots = slots.split_off(rng.below(slots.size + 1)) + slots
   }
 
-  if rng.below(2) == 0 { forge_ring(edit @arena, slots.split_off(rng.below(slots.size + 1))) }
+  if rng.below(2) == 0 {
+    forge_ring(edit @arena, slots.split_off(rng.below(slots.size + 1)))
+  }
+
   forge_list(edit @arena, list, slots)
 }
 
@@ -252,8 +255,8 @@ fn fields_named(finding: Finding, lists: [List<Int>]) -> List<(Int, Field)> {
   }
 }
 
-// Patrols a copy once around, a slot at a time and with no other call. By then each record has to be
-// in its list and in order, or reported and in quarantine. Later findings don't count.
+// Patrols a copy once around, a slot at a time and with no other call. By then each record has to
+// be in its list and in order, or reported and in quarantine. Later findings don't count.
 pub fn Ledger.audit_patrol(self) {
   var ledger = copy self
   for _ in 0..@slot_count() { ledger.patrol(1) }
@@ -262,8 +265,9 @@ pub fn Ledger.audit_patrol(self) {
   lists = ledger.read_lists()
   expect ledger.arena.bytes() == patrolled
   for entry in @entries {
-    expect lists[entry.list].has(entry.slot) or (ledger.reported.has(entry.slot)
-      and field_of(ledger.arena, entry.slot, :identity) == quarantine_identity)
+    expect lists[entry.list].has(entry.slot)
+      or (ledger.reported.has(entry.slot)
+        and field_of(ledger.arena, entry.slot, :identity) == quarantine_identity)
   }
 }
 

@@ -79,6 +79,19 @@ test "the patrol finds records that have been cut out into a ring of their own" 
   expect letters(edit arena, 0) == "aef" and quarantined_letters(edit arena) == "bcd"
 }
 
+test "the patrol finds such a ring even if just one of its payloads is intact" {
+  var arena = arena_of(["abcdef"], spare: 0)
+  forge_list(edit arena, 0, [6, 11])
+  forge_ring(edit arena, [7, 8, 9, 10])
+  intact = each(7..11)
+  for slot in 7..11 {
+    if slot != intact { arena.bytes()[slot * slot_size + 24] = 'x' }
+  }
+
+  expect round_of_small_patrols(edit arena)
+    .has(:quarantined(Quarantine { list: 0, reason: :cut_off, slots: [7, 8, 9, 10] }))
+}
+
 test "records whose place a reader has already passed are quarantined" {
   var arena = arena_of(["abcdef"], spare: 0)
   forge_list(edit arena, 0, [6, 9, 11, 7, 8, 10])
