@@ -55,7 +55,9 @@ pub fn Ledger.remove_where(edit self, list: Int, is_removed: fn(Int) -> Bool) {
 
 pub fn Ledger.free_quarantine(edit self) {
   @mend()
+  var shown = Map<Int, u32>()
   @arena.retain_quarantined((list, record) => {
+    expect_in_order(edit shown, list, record)
     expect @reported.swap_remove(record.slot)
     cross_out(edit @entries, list, record)
     false
@@ -87,11 +89,12 @@ fn cross_out(edit entries: List<Entry>, list: Int?, record: Record) {
 }
 
 // `shown` has the last intact record that was shown from each list.
-fn expect_in_order(edit shown: Map<Int, u32>, list: Int, record: Record) {
+fn expect_in_order(edit shown: Map<Int, u32>, list: Int?, record: Record) {
   :intact(bytes) = record.payload else return
+  owner = list else panic("an intact record has a list")
   number = bytes.load_le32(0)
-  if shown.get(list) is some(last) { expect last < number }
-  shown[list] = number
+  if shown.get(owner) is some(last) { expect last < number }
+  shown[owner] = number
 }
 
 // A free slot that was damaged may be handed over too, but never as intact.
@@ -203,8 +206,9 @@ pub fn Ledger.audit(self) -> Census {
   findings = ledger.arena.patrol(@slot_count())
   ledger.note(findings)
 
-  var quarantined = List<Int>()
+  var quarantined = List<Int>(), shown = Map<Int, u32>()
   ledger.arena.each_quarantined((list, record) => {
+    expect_in_order(edit shown, list, record)
     expect_as_written(@entries, list, record)
     expect ledger.reported.has(record.slot)
     quarantined.push(record.slot)
@@ -271,10 +275,13 @@ pub fn Ledger.audit_patrol(self) {
   }
 }
 
-// Reads every list of a copy, and leaves the damage for the next call to meet.
+// Reads the lists and the quarantine of a copy, and leaves the damage for the next call to meet.
 pub fn Ledger.read(self) {
   var ledger = copy self
   expect ledger.read_lists() == ledger.read_lists()
+
+  var shown = Map<Int, u32>()
+  ledger.arena.each_quarantined((list, record) => expect_in_order(edit shown, list, record))
 }
 
 fn Ledger.read_lists(edit self) -> List<List<Int>> {

@@ -1,7 +1,9 @@
 // The quarantine is read in the order that its records were added, whatever the links say.
 
 import mending { Arena }
+import random
 import ./helpers { arena_of, forge, full_round, letter, letters, quarantined_letters, wipe_header }
+import ./ledger { well_used }
 
 // The list was "defghi", in the slots 9, 10, 11, 6, 7 and 8.
 fn with_four_headers_wiped() -> Arena {
@@ -41,4 +43,46 @@ test "the quarantine stays in order after a forged link, an emptied list and an 
 
   for slot in slots { wipe_header(edit arena, slot) }
   expect quarantined_letters(edit arena) == "efghjk"
+}
+
+// The slots of each list in order, and then those of the quarantine.
+fn places(edit arena: Arena) -> List<List<Int>> {
+  var found = List.filled(arena.layout().lists + 1, List<Int>())
+  for list in 0..arena.layout().lists { arena.each(list, record => found[list].push(record.slot)) }
+  arena.each_quarantined((_, record) => found[found.size - 1].push(record.slot))
+  found
+}
+
+// For an array with no damaged payload and no findings that wait.
+fn expect_no_bit_to_matter(healthy: Arena, is_opened: Bool) {
+  var original = copy healthy
+  expected = places(edit original)
+  for bit in 0..8 * healthy.bytes().size {
+    var arena = copy healthy
+    arena.bytes()[bit / 8] ^= u8(1) << (bit % 8)
+    if is_opened { arena = Arena.open(arena.layout(), copy arena.bytes()) }
+
+    findings = full_round(edit arena)
+    expect findings.size <= 1 and findings.all(found => found is :repaired(_) | :damaged_payload(_))
+    expect places(edit arena) == expected
+  }
+}
+
+test "one flipped bit moves no record and quarantines none" {
+  expect_no_bit_to_matter(arena_of(["abcdef"], spare: 2), each(false, true))
+}
+
+test "one flipped bit moves no record in quarantine either" {
+  var arena = with_four_headers_wiped()
+  _ = arena.mend()
+  expect_no_bit_to_matter(arena, each(false, true))
+}
+
+test "one flipped bit moves no record in an array that has been well used" {
+  var rng = random.new(each(0..8))
+  var ledger = well_used(2, 10, edit rng)
+  for _ in 0..12 { ledger.spoil_header(edit rng) }
+  ledger.mend()
+  for _ in 0..6 { ledger.work(edit rng) }
+  expect_no_bit_to_matter(ledger.arena, each(false, true))
 }
