@@ -10,8 +10,8 @@ part mending_proof
 import ./findings
 import ./model { ring_fits }
 import ./plan { Progress }
+import ./quarantine_order { list_quarantine }
 import ./rings { Cursor, End, Removal, Rings, look_around }
-import ./runs { group_into_runs }
 import ./slots { body_write_stays_in_body, header_is_near, same_parts_are_same_bytes }
 import ./slots { old_byte_size }
 import ./slots { Ring, Slot, Slots, decode, payload_area, quarantine, stray_write_is_near, tail }
@@ -391,8 +391,8 @@ fn ask(record: Record, keep: fn(Record) -> Bool) -> Answer {
 data Answer { record: Record, is_kept: Bool }
 
 // Calls `visit` with each record in quarantine, and the list that it was written for if its payload
-// is intact. Records that were found linked together come in that order. It mends the whole array
-// first, so that none is missed.
+// is intact. Intact records come in the order that they were added. It mends the whole array first,
+// so that none is missed.
 pub fn Arena.each_quarantined<E>(edit self, visit: fn(Int?, Record) fails E) fails E {
   for slot in @quarantined_slots() { @visit_quarantined(@checked(slot), visit) }
 }
@@ -403,7 +403,7 @@ pub fn Arena.retain_quarantined(edit self, keep: fn(Int?, Record) -> Bool) {
   var last_kept: Slot? = none
   for slot in @quarantined_slots() {
     if @visit_quarantined(slot, keep) {
-      // The kept records are linked up, so that they come in the same order next time.
+      // The kept records are linked up, since only that places one whose number is destroyed.
       if last_kept is some(previous) { @rings.slots.set_quarantined(previous, next: slot) }
       @rings.slots.set_quarantined(slot, next: slot)
       last_kept = slot
@@ -418,15 +418,7 @@ fn Arena.quarantined_slots(edit self) -> List<Slot> {
   claim @bodies() == (old self).bodies()
 
   _ = @rings.mend()
-  array = @rings.slots
-  count = array.layout.slot_count()
-  is_member = List.filled_by(count, slot => array.is_quarantined(u32(slot)))
-  next = List.filled_by(count, slot => {
-    target = array.links(u32(slot)).next
-    if target != slot { some(target) } else { none }
-  })
-
-  group_into_runs(is_member, next).flat_map(run => copy run)
+  list_quarantine(@rings.slots, @rings.last_number)
 }
 
 inline fn Arena.visit_quarantined<T, E>(self, slot: Slot, visit: fn(Int?, Record) -> T fails E) -> T

@@ -300,6 +300,25 @@ pub fn Slots.number_in(self, ring: Ring, slot: Slot) -> Number? {
   if body.owner == ring { body.number } else { none }
 }
 
+// Returns the stored number, or if the checksum says that one bit of it has flipped, what it was.
+pub fn Slots.likely_number(self, slot: Slot) -> Number {
+  require @has(slot)
+
+  at = @offset(slot)
+  number = @stored_number(slot)
+  size = Int(@bytes.load_le16(at + 22))
+  if size > @layout.max_payload { return number }
+  stored = @bytes.load_le32(at + 16)
+  rest = crc.crc32c(slot, @bytes[at + 20..at + payload_offset + size])
+  if with_number(rest, number) == stored { return number }
+  for bit in 0..64 {
+    flipped = number ^ (u64(1) << bit)
+    if with_number(rest, flipped) == stored { return flipped }
+  }
+
+  number
+}
+
 // Whether a slot has an intact record of this ring, with a lower number than this one.
 pub inline fn Slots.is_older(self, ring: Ring, slot: Slot, number: Number) -> Bool {
   require @has(slot)

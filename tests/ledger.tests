@@ -4,11 +4,18 @@
 import mending { Arena, Field, Finding, Layout, Record }
 import random
 import ./helpers { field_of, forge, overwrite, quarantine_identity, slot_size, wipe_header }
-import ./helpers { forge_list, forge_ring, header_of, put_header }
+import ./helpers { forge_list, forge_ring, header_of, in_old_format, put_header }
 
 // Records are numbered in the order that they're added, and the number is the payload. `is_hit`
 // says that the slot's body is no longer the `body` that was written.
-pub data Entry { number: u32, list: Int, slot: Int, body: List<u8>, is_hit: Bool = false }
+pub data Entry {
+  number: u32,
+  list: Int,
+  slot: Int,
+  body: List<u8>,
+  is_hit: Bool = false,
+  has_no_place: Bool = false,
+}
 
 // `entries` has the records that haven't been removed, oldest first. `reported` has the slots that
 // findings have said are in quarantine, and that haven't been freed since. `drained` has the last
@@ -39,6 +46,7 @@ pub fn Ledger.append(edit self, list: Int) {
 pub fn Ledger.remove_first(edit self, list: Int) {
   _ = @arena.remove_first(list, record => {
     expect_in_order(edit @drained, list, record)
+    if record.payload is :intact(_) { _ = @spoiled.swap_remove(3 * list) }
     cross_out(edit @entries, list, record)
   })
 }
@@ -57,7 +65,7 @@ pub fn Ledger.free_quarantine(edit self) {
   @mend()
   var shown = Map<Int, u32>()
   @arena.retain_quarantined((list, record) => {
-    expect_in_order(edit shown, list, record)
+    expect_stray_in_order(@entries, edit shown, list, record)
     expect @reported.swap_remove(record.slot)
     cross_out(edit @entries, list, record)
     false
@@ -69,11 +77,25 @@ pub fn Ledger.patrol(edit self, count: Size) { @note(@arena.patrol(count)) }
 pub fn Ledger.mend(edit self) { @note(@arena.mend()) }
 
 // Goes on with an array that was saved. Findings aren't saved, so those that wait are taken first.
-pub fn Ledger.reopen(edit self, take bytes: List<u8>) {
+pub fn Ledger.reopen(edit self) {
   @patrol(0)
-  @arena = Arena.open(@arena.layout(), bytes)
+  @arena = Arena.open(@arena.layout(), copy @arena.bytes())
+
+  // Only a list's head saves how far it has been drained.
+  @drained.retain((list, _) => not @spoiled.has(3 * list))
+
+  // `open` doesn't report a saved quarantine, so the logger looks for itself.
+  var reader = copy @arena
+  reader.each_quarantined((_, record) => { _ = @reported.add(record.slot) })
+}
+
+// The same in the old format, which doesn't say where a record in quarantine belongs.
+pub fn Ledger.convert(edit self) {
+  @patrol(0)
+  @arena = Arena.open(@arena.layout(), in_old_format(@arena))
   for edit entry in @entries {
     if not entry.is_hit { entry.body = copy body_of(@arena, entry.slot) }
+    entry.has_no_place = field_of(@arena, entry.slot, :identity) == quarantine_identity
   }
 }
 
@@ -89,12 +111,21 @@ fn cross_out(edit entries: List<Entry>, list: Int?, record: Record) {
 }
 
 // `shown` has the last intact record that was shown from each list.
-fn expect_in_order(edit shown: Map<Int, u32>, list: Int?, record: Record) {
+fn expect_in_order(edit shown: Map<Int, u32>, list: Int, record: Record) {
   :intact(bytes) = record.payload else return
-  owner = list else panic("an intact record has a list")
   number = bytes.load_le32(0)
-  if shown.get(owner) is some(last) { expect last < number }
-  shown[owner] = number
+  if shown.get(list) is some(last) { expect last < number }
+  shown[list] = number
+}
+
+// The records that were in an old array's quarantine come before all others.
+fn expect_stray_in_order(entries: [Entry], edit shown: Map<Int, u32>, list: Int?, record: Record) {
+  owner = list else return
+  if entries.any(entry => entry.slot == record.slot and entry.has_no_place) {
+    expect shown.is_empty()
+  } else {
+    expect_in_order(edit shown, owner, record)
+  }
 }
 
 // A free slot that was damaged may be handed over too, but never as intact.
@@ -208,7 +239,7 @@ pub fn Ledger.audit(self) -> Census {
 
   var quarantined = List<Int>(), shown = Map<Int, u32>()
   ledger.arena.each_quarantined((list, record) => {
-    expect_in_order(edit shown, list, record)
+    expect_stray_in_order(@entries, edit shown, list, record)
     expect_as_written(@entries, list, record)
     expect ledger.reported.has(record.slot)
     quarantined.push(record.slot)
@@ -281,7 +312,9 @@ pub fn Ledger.read(self) {
   expect ledger.read_lists() == ledger.read_lists()
 
   var shown = Map<Int, u32>()
-  ledger.arena.each_quarantined((list, record) => expect_in_order(edit shown, list, record))
+  ledger.arena.each_quarantined(
+    (list, record) => expect_stray_in_order(@entries, edit shown, list, record)
+  )
 }
 
 fn Ledger.read_lists(edit self) -> List<List<Int>> {

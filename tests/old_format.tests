@@ -4,7 +4,8 @@
 import codec
 import mending { Arena, Layout, Repair }
 import random
-import ./helpers { full_round, in_old_format, letters, quarantined_letters, slot_size }
+import ./helpers { full_round, letters, quarantined_letters, slot_size, wipe_header }
+import ./helpers { forge_list }
 import ./ledger { well_used }
 
 const layout = Layout { lists: 1, capacity: 6, max_payload: 4 }
@@ -81,6 +82,21 @@ test "an old array's quarantine reads as it did" {
   }
 }
 
+test "an old array's quarantine comes before the records that join it later" {
+  var arena = Arena.open(layout, bytes_of(mended))
+  for slot in [9, 8] { wipe_header(edit arena, slot) }
+  expect quarantined_letters(edit arena) == "ghefdi"
+}
+
+test "an old array's records keep their order once it has been opened" {
+  var arena = Arena.open(layout, bytes_of(healthy))
+  if each(false, true) { arena = reopened(arena) }
+  forge_list(edit arena, 0, [9, 11, 10, 6, 7, 8])
+  expect letters(edit arena, 0) == "defghi"
+  for slot in [10, 11, 6, 7] { wipe_header(edit arena, slot) }
+  expect quarantined_letters(edit arena) == "efgh"
+}
+
 test "an old array isn't opened with another max_payload, even if its size fits" {
   var arena = Arena.open(Layout { ..layout, max_payload: 12 }, bytes_of(wide))
   expect letters(edit arena, 0) == "abc"
@@ -113,14 +129,21 @@ test "opening an old array costs no record, however it's damaged" (seed: u64) {
       if rng.below(2) == 0 { ledger.mend() }
     }
 
-    ledger.reopen(in_old_format(ledger.arena)) catch :not_recognized {
-      // No two linked headers are left, so it's refused in either format.
-      expect Arena.open(ledger.arena.layout(), copy ledger.arena.bytes()) fails :not_recognized
+    // If no two linked headers are left, it's refused in either format.
+    _ = Arena.open(ledger.arena.layout(), copy ledger.arena.bytes()) catch :not_recognized {
       continue
     }
 
+    ledger.convert()
     expect ledger.is_in_order(ledger.audit())
     var again = reopened(ledger.arena)
     expect readings(edit again) == readings(edit ledger.arena)
+
+    // From then on it's like any other.
+    for _ in 0..3 {
+      ledger.work(edit rng)
+      for _ in 0..rng.below(6) { ledger.spoil_header(edit rng) }
+      expect ledger.is_in_order(ledger.audit())
+    }
   }
 }

@@ -3,6 +3,7 @@
 import mending { Arena }
 import random
 import ./helpers { arena_of, forge, full_round, letter, letters, quarantined_letters, wipe_header }
+import ./helpers { slot_size }
 import ./ledger { well_used }
 
 // The list was "defghi", in the slots 9, 10, 11, 6, 7 and 8.
@@ -43,6 +44,14 @@ test "the quarantine stays in order after a forged link, an emptied list and an 
 
   for slot in slots { wipe_header(edit arena, slot) }
   expect quarantined_letters(edit arena) == "efghjk"
+}
+
+test "a record whose number is destroyed stays beside the one that it's linked to, or goes last" {
+  var arena = with_four_headers_wiped()
+  is_linked = each(false, true)
+  if is_linked { arena.retain_quarantined((_, _) => true) }
+  arena.bytes()[11 * slot_size + 16..12 * slot_size].fill(each(0, 0xff))
+  expect quarantined_letters(edit arena) == if is_linked { "e?gh" } else { "egh?" }
 }
 
 // The slots of each list in order, and then those of the quarantine.

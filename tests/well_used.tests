@@ -158,7 +158,7 @@ test "a burst that cuts a list in several places quarantines what's between the 
   census = ledger.audit()
   expect census.lists == [[8, 11, 14, 17, 25, 28, 31, 34]]
   expect census.quarantined.filter(slot => not 18 <= slot < 24)
-    == [24, 27, 30, 33, 7, 10, 13, 16, 26, 29, 32, 35, 6, 9, 12, 15]
+    == [26, 29, 32, 35, 6, 9, 12, 15, 24, 27, 30, 33, 7, 10, 13, 16]
 }
 
 // The proofs stop at the first vote, and at `open`, so this goes on from there.
