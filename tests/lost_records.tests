@@ -1,8 +1,8 @@
 // A record is in its own list or in quarantine, whatever the headers say of it.
 
-import mending { Arena, DamagedPayload, Gap, Quarantine }
+import mending { Arena, DamagedPayload, Finding, Gap, Quarantine }
 import ./helpers { arena_of, forge, full_round, letters, quarantined_letters, slot_size }
-import ./helpers { wipe_header }
+import ./helpers { header_of, put_header, wipe_header }
 
 test "a record that says that it's free isn't written over" {
   var arena = arena_of(["abc"], spare: 0)
@@ -79,4 +79,39 @@ test "a free slot with a damaged payload is still free" {
   arena.bytes()[7 * slot_size + each(16..24)] ^= 1
   expect full_round(edit arena) == [] and arena.mend() == []
   expect arena.append(0, "b") == 7 and letters(edit arena, 0) == "ab"
+}
+
+// The list is "bc", and "a" is in quarantine, in slot 6.
+fn with_first_quarantined() -> Arena {
+  var arena = arena_of(["abc"], spare: 0)
+  forge(edit arena, 0, :forward_link, 7)
+  forge(edit arena, 7, :skip_link, 2)
+  _ = arena.mend()
+  arena
+}
+
+fn has_quarantine_of(findings: [Finding], slot: Int) -> Bool {
+  findings.any(found => found is :quarantined(strays) and strays.slots.has(slot))
+}
+
+test "a record is reported even if the last one in its slot was in quarantine too" {
+  earlier = with_first_quarantined()
+  var arena = copy earlier
+  copy_headers(edit arena, arena_of(["abc"], spare: 0))
+  _ = arena.remove_first(0, _ => {})
+  expect arena.append(0, "d") == 6
+
+  copy_headers(edit arena, earlier)
+  expect has_quarantine_of(full_round(edit arena), 6) and quarantined_letters(edit arena) == "d"
+}
+
+test "a record whose header goes back to being in quarantine is reported after it's saved" {
+  var arena = with_first_quarantined()
+  stale = header_of(arena, 6)
+  arena.retain_quarantined((_, _) => false)
+  expect arena.append(0, "d") == 6
+
+  put_header(edit arena, 6, stale)
+  arena = Arena.open(arena.layout(), copy arena.bytes())
+  expect has_quarantine_of(full_round(edit arena), 6) and quarantined_letters(edit arena) == "d"
 }
