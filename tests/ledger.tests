@@ -40,6 +40,7 @@ pub fn Ledger.append(edit self, list: Int) {
   expect @entries.all(entry => entry.slot != slot)
   @entries.push(Entry { number: @added, list, slot, body: copy body_of(@arena, slot) })
   _ = @spoiled.swap_remove(slot)
+  _ = @reported.swap_remove(slot)
   @added += 1
 }
 

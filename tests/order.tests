@@ -163,3 +163,20 @@ test "no links reorder or hide a record, whatever is done between one fault and 
     }
   }
 }
+
+test "no lost writes hide a record, even if they bring back an earlier quarantine" (seed: u64) {
+  var rng = random.new(seed)
+  var ledger = well_used(1, 2 + rng.below(5), edit rng)
+  var earlier: List<Arena> = [ledger.arena]
+  for _ in 0..8 {
+    for _ in 0..rng.below(6) { ledger.spoil_header(edit rng) }
+    ledger.mend()
+    earlier.push(ledger.arena)
+    for _ in 0..2 {
+      ledger.lose_writes(earlier[rng.below(earlier.size)], edit rng)
+      ledger.audit_patrol()
+      ledger.remove_first(0)
+      ledger.append(0)
+    }
+  }
+}

@@ -3,7 +3,7 @@
 
 import mending { Arena, Field }
 import random
-import ./helpers { field_of, forge, full_round, overwrite, slot_size }
+import ./helpers { field_of, forge, full_round, overwrite, quarantine_identity, slot_size }
 import ./ledger { Ledger, well_used }
 
 // Six times over, damages an array, audits it, and lets the logger go on with the damage there.
@@ -233,5 +233,21 @@ test "wherever two links agree on a shortcut, neither it nor the old way is take
 
       expect reported.sorted() == in_doubt.sorted()
     }
+  }
+}
+
+test "whatever one header is made to say, it's all reported after the array is saved" (seed: u64) {
+  var rng = random.new(seed)
+  healthy = well_used(1 + rng.below(2), 2 + rng.below(8), edit rng)
+  for slot in 0..healthy.slot_count() {
+    var ledger = copy healthy
+    for field in [Field.forward_link, :skip_link] {
+      value = if rng.below(2) == 0 { slot } else { rng.below(healthy.slot_count()) }
+      forge(edit ledger.arena, slot, field, u32(value))
+    }
+
+    forge(edit ledger.arena, slot, :identity, [0, 1, quarantine_identity][rng.below(3)])
+    ledger.arena = Arena.open(ledger.arena.layout(), copy ledger.arena.bytes())
+    expect ledger.is_in_order(ledger.audit())
   }
 }
