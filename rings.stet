@@ -100,7 +100,9 @@ pub spec fn Rings.is_before_tail(self, ring: Ring, cursor: Cursor) -> Bool {
     and cursor == @model.cursor(ring, position)
 }
 
-// Takes over a saved array. Any quarantine in it is taken as known, and it has no valid model.
+// Takes over a saved array, which has no valid model. Any quarantine in it is taken as known, but
+// for a slot that a ring still links to in both ways, since a real quarantine takes those links
+// out.
 pub fn Rings.open(take slots: Slots) -> Rings {
   var known_strays = Set<Slot>()
   for slot in slots.layout.first_record_slot()..slots.layout.slot_count() {
@@ -109,6 +111,15 @@ pub fn Rings.open(take slots: Slots) -> Rings {
     }
   }
 
+  var has_forward_link = Set<Slot>(), has_skip_link = Set<Slot>()
+  for slot in 0..slots.layout.slot_count() {
+    links = slots.sealed_links(slot) else continue
+    if links.ring == quarantine { continue }
+    if known_strays.has(links.next) { has_forward_link.add(links.next) }
+    if known_strays.has(links.skip) { has_skip_link.add(links.skip) }
+  }
+
+  known_strays.retain(slot => not (has_forward_link.has(slot) and has_skip_link.has(slot)))
   var rings = Rings {
     slots,
     known_strays,
@@ -482,6 +493,9 @@ pub inline fn Rings.move(edit self, removal: Removal, end: End, destination: Rin
   }
 
   spec before = self
+
+  // Wrong links may have brought it back from quarantine, and its next record hasn't been reported.
+  if not @known_strays.is_empty() { _ = @known_strays.swap_remove(removal.target.slot) }
   @unlink(removal)
   @slots.set_body(removal.target.slot, destination, @last_number, payload)
   @push(end, removal.target.slot)
