@@ -140,8 +140,9 @@ fn Rings.catch_up(edit self) {
   }
 
   for list in 0..@slots.layout.lists {
-    ring = u16(list)
-    if @slots.number_in(ring, head(ring)) is some(number) { @drained.raise(ring, number) }
+    number = @slots.drained_number(u16(list)) else continue
+    @drained.raise(u16(list), number)
+    @last_number = max(@last_number, number)
   }
 }
 
@@ -454,7 +455,7 @@ pub inline fn Rings.note_drained(edit self, ring: Ring, first: Slot) {
 
   number = @slots.stored_number(first)
   @drained.raise(ring, number)
-  @slots.set_body(head(ring), ring, number, [])
+  @slots.set_drained_number(ring, number)
 }
 
 pub fn Rings.end(edit self, ring: Ring) -> End? {

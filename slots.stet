@@ -5,7 +5,8 @@
 //   4   u32  skip      the slot that comes two before it
 //   8   u32  ring      the identity of the ring that it's in
 //   12  u32  seal      a checksum of those three fields, the slot's own number and the layout
-//   16  u32  checksum  the CRC-32C of the next four fields, started from the slot's number
+//   16  u32  checksum  the CRC-32C of the next three fields, started from the slot's number, with
+//                      the sequence number mixed in
 //   20  u16  owner     the ring that the payload was written for
 //   22  u16  size      how many bytes the payload has
 //   24       payload
@@ -21,7 +22,8 @@
 //   tail -> pivot -> head -> first record -> ... -> last record -> tail
 //
 // So a walk from the head knows, without reading anything, which two slots are behind it. A list's
-// head has a body too, with the number of the last intact record that `remove_first` took.
+// head saves the number of the last intact record that `remove_first` took, and its checksum covers
+// just that.
 
 part slots_proof
 
@@ -125,8 +127,8 @@ pub fn Slots.new(layout: Layout, take bytes: List<u8>) -> Slots {
   Slots { layout, salt, bytes }
 }
 
-// Copies an array in the old format, and gives each slot the number 0. Its checksum is carried on
-// over that number, so it's right exactly if it was before, and all damage is still there.
+// Copies an array in the old format, and gives each slot the number 0. That leaves each checksum as
+// right or as wrong as it was, so all damage is still there.
 pub fn Slots.from_old_format(layout: Layout, bytes: [u8]) -> Slots {
   require bytes.size == old_byte_size(layout)
 
@@ -135,7 +137,6 @@ pub fn Slots.from_old_format(layout: Layout, bytes: [u8]) -> Slots {
   for slot in 0..layout.slot_count() {
     (from, to) = (Int(slot) * old_size, slots.offset(slot))
     slots.bytes[to..to + old_size].copy_from(bytes[from..from + old_size])
-    slots.bytes.store_le32(to + 16, with_number(bytes.load_le32(from + 16), 0))
   }
 
   slots
@@ -281,9 +282,13 @@ pub inline fn Slots.body(self, slot: Slot) -> Body? {
   Body { owner: @bytes.load_le16(at + 20), number, payload: @bytes[at + payload_offset..end] }
 }
 
+// A change to either half of the number changes the result, and 0 leaves it alone. This takes a few
+// cycles, where carrying the CRC on over the number made reading short records half as slow again.
 inline fn with_number(checksum: u32, number: Number) -> u32 {
-  crc.crc32c(checksum, number.le_bytes())
+  checksum ^ stir(u32.wrap(number) ^ stir(u32(number >> 32)))
 }
+
+inline fn stir(half: u32) -> u32 { scramble(half) ^ (scramble(half) >> 15) }
 
 // This may be anything if the body is damaged.
 pub inline fn Slots.stored_number(self, slot: Slot) -> Number {
@@ -327,8 +332,7 @@ pub inline fn Slots.is_older(self, ring: Ring, slot: Slot, number: Number) -> Bo
   @stored_number(slot) < number and @number_in(ring, slot) is not none
 }
 
-// Changes a slot's number, and leaves its body as intact or as damaged as it was. That changes a
-// CRC by the same bits, whatever comes before the number.
+// Changes a slot's number, and leaves its body as intact or as damaged as it was.
 pub fn Slots.renumber(edit self, slot: Slot, number: Number) {
   require @has(slot)
 
@@ -365,6 +369,23 @@ pub inline fn Slots.set_body(edit self, slot: Slot, owner: Ring, number: Number,
   @bytes.store_le64(@number_offset(slot), number)
   @bytes.store_le32(at + 16, with_number(crc.crc32c(slot, @bytes[at + 20..end]), number))
   proof body_write_stays_in_body(before, self, slot)
+}
+
+// Returns none if the list has never been drained, or if its head's body is damaged.
+pub fn Slots.drained_number(self, ring: Ring) -> Number? {
+  require ring < @layout.lists
+
+  number = @stored_number(head(ring))
+  is_intact = @bytes.load_le32(@offset(head(ring)) + 16) == with_number(head(ring), number)
+  if is_intact { number } else { none }
+}
+
+pub inline fn Slots.set_drained_number(edit self, ring: Ring, number: Number) {
+  require ring < @layout.lists
+
+  slot = head(ring)
+  @bytes.store_le64(@number_offset(slot), number)
+  @bytes.store_le32(@offset(slot) + 16, with_number(slot, number))
 }
 
 // All four fields of a header.

@@ -1,6 +1,5 @@
 // Helpers for tests that see the package as its users do.
 
-import crc
 import mending { Arena, Field, Finding, Layout, Record }
 
 // The size of a slot in the arrays that `arena_of` makes.
@@ -70,24 +69,28 @@ pub fn wipe_header(edit arena: Arena, slot: Int) {
   arena.bytes()[slot * slot_size..slot * slot_size + 16].fill(0)
 }
 
-// Returns the bytes that an array would have had before records had numbers. Damaged bodies stay
-// damaged, and the anchors had no use for theirs.
+// What a sequence number adds to its slot's checksum.
+fn checksum_part(number: u64) -> u32 { stir(u32.wrap(number) ^ stir(u32(number >> 32))) }
+
+fn stir(half: u32) -> u32 {
+  product = half *% 0x9e37_79b1
+  product ^ (product >> 15)
+}
+
+// Changes the number in a slot's bytes, and leaves its body as intact or as damaged as it was.
+pub fn renumber(edit slot: [u8], number: u64) {
+  change = checksum_part(slot.load_le64(slot.size - 8)) ^ checksum_part(number)
+  slot.store_le32(16, slot.load_le32(16) ^ change)
+  slot.store_le64(slot.size - 8, number)
+}
+
+// Returns the bytes that an array would have had before records had numbers.
 pub fn in_old_format(arena: Arena) -> List<u8> {
   var bytes = List<u8>()
-  size = arena.layout().slot_size()
-  for slot in 0..arena.layout().slot_count() {
-    var old_slot = copy arena.bytes()[slot * size..(slot + 1) * size - 8]
-    number = arena.bytes()[(slot + 1) * size - 8..(slot + 1) * size]
-    if slot < arena.layout().first_record_slot() {
-      old_slot[16..].fill(0)
-    } else if old_slot.slice(20, 24 + Int(old_slot.load_le16(22))) is some(fields) {
-      checksum = crc.crc32c(slot, fields)
-      if crc.crc32c(checksum, number) == old_slot.load_le32(16) {
-        old_slot.store_le32(16, checksum)
-      }
-    }
-
-    bytes.extend(old_slot)
+  for slot in arena.bytes().chunks(arena.layout().slot_size()) {
+    var unnumbered = copy slot
+    renumber(edit unnumbered, 0)
+    bytes.extend(unnumbered[..slot.size - 8])
   }
 
   bytes

@@ -43,7 +43,7 @@ test "the bytes of an array don't change between versions of the package" {
   arenas = [0, 1, 2, 7].map(capacity => Arena.new(Layout { lists: 2, capacity, max_payload: 3 }))
     + [arena_of(["abc", "xy"])]
   expect arenas.map(arena => crc.crc32c(0, arena.bytes()))
-    == [543142134, 96316818, 4215858052, 1869479744, 2236940554]
+    == [543142134, 542399563, 3716667582, 3983113362, 3450580317]
   expect arenas.map(arena => crc.crc32c(0, in_old_format(arena)))
     == [3281728855, 2748040678, 562701996, 822667933, 51667088]
 }
