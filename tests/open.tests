@@ -1,6 +1,7 @@
 import crc
 import mending { Arena, DamagedPayload, Layout, Repair }
-import ./helpers { arena_of, in_old_format, letters, overwrite, slot_size, wipe }
+import ./helpers { arena_of, in_old_format, letter, letters, overwrite, slot_size, wipe }
+import ./helpers { quarantined_letters }
 
 test "a saved array opens as it was" {
   saved = arena_of(["abc", "xy"])
@@ -29,6 +30,45 @@ test "two linked headers are enough to open an array" {
 
   wipe(edit saved, 7, 1)
   expect Arena.open(saved.layout(), copy saved.bytes()) fails :not_recognized
+}
+
+// The list is "bcd", and no header has a right checksum.
+fn unrecognizable() -> Arena {
+  var arena = arena_of(["abc"], spare: each(0, 1, 4))
+  _ = arena.remove_first(0, _ => {})
+  _ = arena.append(0, "d") catch e { panic("{e}") }
+  for slot in 0..Int(arena.layout().slot_count()) { overwrite(edit arena, slot, :checksum, 0) }
+  arena
+}
+
+// This is README.md's way round the limit.
+test "an array that's refused opens once it has two headers of a new one" {
+  saved = unrecognizable()
+  layout = saved.layout()
+  var bytes = if each(false, true) { in_old_format(saved) } else { copy saved.bytes() }
+  expect Arena.open(layout, bytes) fails :not_recognized
+
+  blank = Arena.new(layout)
+  for slot in [3 * layout.lists + 1, 3 * layout.lists + 2] {
+    (from, to) = (slot * layout.slot_size(), slot * (bytes.size / layout.slot_count()))
+    bytes[to..to + 16].copy_from(blank.bytes()[from..from + 16])
+  }
+
+  var arena = Arena.open(layout, bytes)
+  expect letters(edit arena, 0) == "bcd" and quarantined_letters(edit arena) == ""
+}
+
+test "an array that's copied into a new arena goes on in order" {
+  var saved = unrecognizable()
+  saved.retain(0, record => letter(record) != 'c')
+  if each(false, true) {
+    for slot in 0..Int(saved.layout().slot_count()) { overwrite(edit saved, slot, :checksum, 0) }
+  }
+
+  var arena = Arena.new(saved.layout())
+  arena.bytes().copy_from(saved.bytes())
+  _ = arena.append(0, "e")
+  expect letters(edit arena, 0) == "bde" and quarantined_letters(edit arena) == ""
 }
 
 test "an array isn't opened with another layout, even one of the same size" {

@@ -6,6 +6,7 @@ import mending { Arena, Finding, Quarantine }
 import random
 import ./helpers { arena_of, forge_list, full_round, header_of, letter, letters, put_header }
 import ./helpers { forge_ring, quarantined_letters, slot_size }
+import ./helpers { renumber, wipe_header }
 import ./ledger { well_used }
 
 fn drain(edit arena: Arena) -> Text {
@@ -135,6 +136,23 @@ test "damaged numbers keep their places, and don't hide the order of the records
     shown = letters(edit arena, 0)
     expect (shown, quarantined_letters(edit arena)) is ("a???b", "") | ("b???", "a")
   }
+}
+
+// slow/many_records.stet really does add that many.
+test "the order holds after 2^32 records, even beside one that has been there all along" {
+  var saved = arena_of(["ab"], spare: 4)
+  renumber(
+    edit saved.bytes()[7 * slot_size..8 * slot_size],
+    each(1, 2, 1 << 31) * (u64(1) << 32) - 2,
+  )
+  var arena = Arena.open(saved.layout(), copy saved.bytes())
+  for byte in "cdef".bytes { _ = arena.append(0, [byte]) }
+  expect full_round(edit arena) == []
+
+  forge_list(edit arena, 0, [11, 10, 9, 8, 7, 6])
+  expect letters(edit arena, 0) == "abcdef"
+  for slot in 6..12 { wipe_header(edit arena, slot) }
+  expect quarantined_letters(edit arena) == "abcdef"
 }
 
 // The ledger checks the order of all that it's shown, from one call of `remove_first` to the next.

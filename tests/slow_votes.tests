@@ -2,7 +2,7 @@
 // enough that time in proportion to its square would run far past a test's limit.
 
 import mending { Arena, Layout }
-import ./helpers { forge, overwrite }
+import ./helpers { forge, forge_list, full_round, overwrite, slot_size }
 
 const count = 20_000
 
@@ -59,4 +59,28 @@ test "a vote is quick whatever pattern the records' links repeat" {
   }
 
   expect_mended(edit arena)
+}
+
+test "checking the order is quick however many numbers in a row are damaged" {
+  var arena = long_list()
+  _ = arena.remove_first(0, _ => {})
+  step: Int = each(-1, 0, 1)
+  for slot in 7..5 + count {
+    arena.bytes().store_le64((slot + 1) * slot_size - 8, u64(3 * count + step * slot))
+  }
+
+  expect full_round(edit arena).size == count - 2
+  arena.retain(0, _ => true)
+  arena.each(0, _ => {})
+  var removed = 0
+  while arena.remove_first(0, _ => {}) { removed += 1 }
+  expect removed == count - 1 and full_round(edit arena) == []
+}
+
+test "one vote puts back a list that's linked in reverse" {
+  var arena = long_list()
+  healthy = copy arena.bytes()
+  forge_list(edit arena, 0, List.filled_by(count, i => 5 + count - i))
+  _ = arena.patrol(8)
+  expect arena.bytes() == healthy
 }
