@@ -11,6 +11,11 @@ pub fn Drained.new() -> Drained { Drained {} }
 pub inline fn Drained.up_to(self, ring: Ring) -> Number { @numbers.get(ring) else 0 }
 
 pub inline fn Drained.raise(edit self, ring: Ring, number: Number) {
+  claim every other: Ring {
+    @up_to(other)
+      == if other == ring { max((old self).up_to(ring), number) } else { (old self).up_to(other) }
+  }
+
   if ring >= @numbers.size { @numbers.grow_to(Int(ring) + 1, 0) }
   @numbers[ring] = max(@numbers[ring], number)
 }

@@ -11,9 +11,9 @@ import ./findings
 import ./model { ring_fits }
 import ./plan { Progress }
 import ./quarantine_order { list_quarantine }
-import ./rings { Cursor, End, Removal, Rings, look_around }
+import ./rings { Cursor, End, Removal, Rings, damage_keeps_numbers, look_around }
 import ./slots { body_write_stays_in_body, header_is_near, same_parts_are_same_bytes }
-import ./slots { old_byte_size }
+import ./slots { head, old_byte_size }
 import ./slots { Ring, Slot, Slots, decode, payload_area, quarantine, stray_write_is_near, tail }
 
 pub type PayloadSize = slots.PayloadSize
@@ -228,7 +228,12 @@ pub fn Arena.remove_first<E>(edit self, list: Int, visit: fn(Record) fails E) ->
   record = @record(ring, first.target.slot)
   is_intact = record.payload is :intact(_)
   visit(record)
-  if is_intact { @rings.note_drained(ring, first.target.slot) }
+  spec before = self
+  if is_intact {
+    @rings.note_drained(ring, first.target.slot)
+    proof if before.is_intact() { anchor_has_no_record(before, self, head(ring)) }
+  }
+
   @move(first, free_end, free, [])
   true
 }

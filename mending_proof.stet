@@ -38,6 +38,25 @@ proof fn move_carries_one_record(
   }
 }
 
+// A write to an anchor's body changes no list.
+proof fn anchor_has_no_record(before: Arena, after: Arena, anchor: Slot) {
+  require before.is_intact(),
+    after.layout() == before.layout(),
+    after.rings.model == before.rings.model
+  require anchor < before.layout().first_record_slot(),
+    after.bodies() == before.bodies().with_item_at(anchor, after.bodies()[anchor])
+  claim after.lists() == before.lists()
+
+  prove every ring: Ring {
+    if ring < before.layout().lists { after.records(ring) == before.records(ring) }
+  } by {
+    members = before.rings.model.members(ring)
+    prove every i in 0..members.size { members[i] != anchor } by {
+      look_around(before.rings, ring, i)
+    }
+  }
+}
+
 spec fn records_asked() -> [Record] {
   ask.calls.filter_map(call => call.result).map(answer => answer.record)
 }
@@ -97,8 +116,7 @@ proof fn cursor_splits_list(arena: Arena, ring: Ring, cursor: Cursor) {
 
 // Whether the only difference is in one field of one header, counting the fields from 0.
 internal spec fn Arena.differs_in_field(self, before: Arena, slot: Slot, field: Int) -> Bool {
-  @rings.model == before.rings.model
-    and @rings.slots.differs_in_field(before.rings.slots, slot, field)
+  @rings.remembers(before.rings) and @rings.slots.differs_in_field(before.rings.slots, slot, field)
 }
 
 internal proof fn one_stray_write_is_one_fault(
@@ -114,19 +132,21 @@ internal proof fn one_stray_write_is_one_fault(
 }
 
 internal spec fn Arena.differs_in_body(self, before: Arena, slot: Slot) -> Bool {
-  @rings.model == before.rings.model and @rings.slots.differs_in_body(before.rings.slots, slot)
+  @rings.remembers(before.rings) and @rings.slots.differs_in_body(before.rings.slots, slot)
 }
 
-// Whether a slot has an intact record for a list that it had none for.
-internal spec fn Arena.has_new_owner(self, before: Arena, slot: Slot) -> Bool {
-  @has_record_in(slot) and @rings.slots.list_by_body(slot) != before.rings.slots.list_by_body(slot)
+internal spec fn Arena.has_new_record(self, before: Arena, slot: Slot) -> Bool {
+  @rings.slots.has_new_record(before.rings.slots, slot)
 }
+
+internal spec fn Arena.has_numbers_left(self) -> Bool { @rings.has_numbers_left() }
 
 internal proof fn damaged_body_is_no_fault(before: Arena, after: Arena, slot: Slot) {
   require before.is_intact(), after.differs_in_body(before, slot)
-  claim after.has_new_owner(before, slot) or after.is_no_worse_than(before)
+  claim after.has_new_record(before, slot) or after.is_no_worse_than(before)
 
   body_write_stays_in_body(before.rings.slots, after.rings.slots, slot)
+  damage_keeps_numbers(before.rings, after.rings, slot)
 }
 
 // An intact array with no fault has just one set of bytes for its records.

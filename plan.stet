@@ -274,18 +274,24 @@ fn in_order_of_numbers(
   latest = read.filter_map(slot => slots.number_in(ring, slot)).max() else drained
   var late = List<Slot>(), places = List<Slot>()
   for slot in records[read.size..] {
+    invariant slots.layout.has_all(late) and slots.layout.has_all(places)
+
     number = slots.number_in(ring, slot) else continue
     if number < latest { late.push(slot) } else { places.push(slot) }
   }
 
   var moves = Map<Slot, Slot>()
   for i, slot in places.sorted_by(slot => slots.stored_number(slot)) {
+    invariant every _, moved in moves { slots.has(moved) }
+
     if slot != places[i] { moves[places[i]] = slot }
   }
 
   is_late = Set.of(late)
   var stretches = List<List<Slot>>()
   for stretch in plan.stretches {
+    invariant every done in stretches { slots.layout.has_all(done) }
+
     kept = stretch.filter(slot => not is_late.has(slot)).map(slot => moves.get(slot) else slot)
     if not kept.is_empty() { stretches.push(kept) }
   }

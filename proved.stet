@@ -89,11 +89,11 @@ pub fn damage_field(edit arena: Arena, slot: Size, field: Field, value: u32) {
 }
 
 // A write over a byte of a body leaves the array intact too, unless it makes an intact record for
-// another list than before.
+// another list than before, or with another number.
 pub fn damage_body(edit arena: Arena, slot: Slot, offset: Size, value: u8) {
   require slot < arena.layout().slot_count(), header_size <= offset < arena.layout().slot_size()
   proved require arena.is_intact()
-  claim arena.has_new_owner(old arena, slot) or arena.is_no_worse_than(old arena)
+  claim arena.has_new_record(old arena, slot) or arena.is_no_worse_than(old arena)
 
   spec before = arena
   at = Int(slot) * arena.layout().slot_size() + offset
@@ -102,10 +102,10 @@ pub fn damage_body(edit arena: Arena, slot: Slot, offset: Size, value: u8) {
 }
 
 // Adding and removing have their own claims, for the calls that return. In an intact array, they
-// all do.
+// all do, until the numbers run out.
 pub fn add(edit arena: Arena, list: Int, payload: [u8]) -> Int fails AppendError {
   require 0 <= list < arena.layout().lists
-  proved require arena.is_intact()
+  proved require arena.is_intact() and arena.has_numbers_left()
   claim terminates
   claim never panics
 

@@ -7,13 +7,27 @@ import ./slots { Number, Slot, Slots }
 pub fn list_quarantine(slots: Slots, last_number: Number) -> List<Slot> {
   claim slots.layout.has_all(result)
 
+  // Whatever the links say, records whose numbers are known come in that order.
+  claim every j in 0..result.size {
+    every i in 0..j {
+      if believable_number(slots, result[i], last_number) is some(earlier)
+          and believable_number(slots, result[j], last_number) is some(later) {
+        earlier <= later
+      }
+    }
+  }
+
   var numbered = List<(Number, Slot)>()
   for run in linked_runs(slots) {
+    invariant every each in numbered { is_own(slots, each, last_number) }
+
     numbers = run.map(slot => believable_number(slots, slot, last_number))
 
     // A record with no number stays beside its neighbor in the run. A run with none goes last.
-    var number = numbers.filter_map(each => each).first() else u64.max_value()
+    var number = numbers.filter_map(known => known).first() else u64.max_value()
     for i, slot in run {
+      invariant every each in numbered { is_own(slots, each, last_number) }
+
       number = numbers[i] else number
       numbered.push((number, slot))
     }
@@ -21,6 +35,11 @@ pub fn list_quarantine(slots: Slots, last_number: Number) -> List<Slot> {
 
   numbered.sort_by(((number, _)) => number)
   numbered.map(((_, slot)) => slot)
+}
+
+spec fn is_own(slots: Slots, numbered: (Number, Slot), last_number: Number) -> Bool {
+  (number, slot) = numbered
+  slots.has(slot) and if believable_number(slots, slot, last_number) is some(own) { own == number }
 }
 
 fn linked_runs(slots: Slots) -> List<List<Slot>> {
@@ -40,6 +59,9 @@ fn linked_runs(slots: Slots) -> List<List<Slot>> {
 // ones, so `last_number` may be short by as many records as are damaged.
 fn believable_number(slots: Slots, slot: Slot, last_number: Number) -> Number? {
   require slots.has(slot)
+  claim if slots.body(slot) is some(body) and 0 < body.number <= last_number {
+    result == body.number
+  }
 
   number = slots.likely_number(slot)
   if 0 < i128(number) <= i128(last_number) + slots.layout.capacity { number } else { none }

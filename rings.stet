@@ -13,7 +13,7 @@ import ./model {
 import ./plan { Plan, Progress, RingPlan, Strays, make_plan }
 import ./slots { Layout, Links, Ring, Slot, Slots, blank_links, head, pivot, quarantine, tail }
 import ./model { moving_keeps_model_valid }
-import ./slots { Header, Number, decode }
+import ./slots { Header, Number, decode, number_field, intact_number }
 import ./slots { exact_headers_are_near, header_is_near, rewriting_keeps_near, slot_is_not_foreign }
 
 // A header whose seal was right when it was read.
@@ -65,6 +65,49 @@ pub spec fn Rings.is_intact(self) -> Bool {
     and @model.layout == @slots.layout
     and @slots.is_near(@model.links)
     and @slots.has_nothing_foreign(@model.links)
+    and are_numbered(@model, @slots.bodies(), @drained, @last_number)
+}
+
+// Whether the intact numbers of each list rise, from where it has been drained to `last` at the
+// most.
+spec fn are_numbered(model: Model, bodies: [[u8]], drained: Drained, last: Number) -> Bool {
+  opaque
+
+  every ring: Ring {
+    if ring < model.layout.lists {
+      is_numbered(ring, model.members(ring), bodies, drained.up_to(ring), last)
+    }
+  }
+}
+
+spec fn is_numbered(
+  ring: Ring,
+  members: [Slot],
+  bodies: [[u8]],
+  drained: Number,
+  last: Number,
+) -> Bool {
+  opaque
+
+  drained <= last and every j in 0..members.size {
+    if intact_number(ring, members[j], bodies) is some(later) {
+      max(drained, 1) <= later <= last and every i in 0..j {
+        if intact_number(ring, members[i], bodies) is some(earlier) { earlier < later }
+      }
+    }
+  }
+}
+
+// Whether all that's kept outside the array, and that an intact one depends on, is as it was.
+pub spec fn Rings.remembers(self, before: Rings) -> Bool {
+  @model == before.model and @drained == before.drained and @last_number == before.last_number
+}
+
+// Whether the numbers haven't run out, which takes 2^64 records. Until it has given one out, an
+// arena goes by what's in its array.
+pub spec fn Rings.has_numbers_left(self) -> Bool {
+  @last_number < u64.max_value()
+    and (@last_number > 0 or every body in @slots.bodies() { number_field(body) < u64.max_value() })
 }
 
 // The slot that has that field.
@@ -100,6 +143,10 @@ pub spec fn Rings.is_before_tail(self, ring: Ring, cursor: Cursor) -> Bool {
     and cursor == @model.cursor(ring, position)
 }
 
+pub spec fn Rings.is_in_list(self, ring: Ring, cursor: Cursor) -> Bool {
+  ring < @slots.layout.lists and @is_before_tail(ring, cursor)
+}
+
 // Takes over a saved array, which has no valid model. Any quarantine in it is taken as known, but
 // for a slot that a ring still links to in both ways, since a real quarantine takes those links
 // out.
@@ -133,6 +180,14 @@ pub fn Rings.open(take slots: Slots) -> Rings {
 // Raises `last_number` and `drained` to what the array says. A free slot has the last number as of
 // when it was freed, so that isn't lost as records go.
 fn Rings.catch_up(edit self) {
+  claim every ring: Ring {
+    @drained.up_to(ring) <= max((old @drained).up_to(ring), @last_number)
+  }
+
+  claim if old @last_number == 0 and (old self).has_numbers_left() {
+    @last_number < u64.max_value()
+  }
+
   for slot in reverse 0..@slots.layout.slot_count() {
     if @slots.stored_number(slot) > @last_number and @slots.body(slot) is some(body) {
       @last_number = body.number
@@ -148,9 +203,19 @@ fn Rings.catch_up(edit self) {
 
 // Moves `last_number` on to one that no record has had.
 pub inline fn Rings.draw_number(edit self) {
+  claim if (old self).is_intact() { @is_intact() and @has_unused_number() }
+
+  spec before = self
+
   // A saved array may have been copied into a new arena.
   if @last_number == 0 { @catch_up() }
   @last_number += 1
+  proof if before.is_intact() { drawing_keeps_numbers(before, self) }
+}
+
+// Whether no list has a record with the last number.
+pub spec fn Rings.has_unused_number(self) -> Bool {
+  @last_number > 0 and are_numbered(@model, @slots.bodies(), @drained, @last_number - 1)
 }
 
 // Numbers the records of an array that was in the old format.
@@ -338,6 +403,9 @@ pub fn Rings.cursor_at(edit self, slot: Slot) -> Cursor? {
 // Whether a list's order holds from the cursor's slot to the one ahead. If that's so all along a
 // list, its intact records are in order, and none is older than one that it has been drained of.
 pub inline fn Rings.is_in_order(edit self, ring: Ring, cursor: Cursor) -> Bool {
+  claim @is_read_from(old self)
+  claim if (old self).is_in_list(ring, cursor) { result }
+
   @numbers_rise(ring, cursor) or @is_in_order_across(ring, cursor)
 }
 
@@ -352,8 +420,20 @@ inline fn Rings.numbers_rise(self, ring: Ring, cursor: Cursor) -> Bool {
 // A number that doesn't rise may only be damaged, so this compares the nearest intact ones on each
 // side. That's done at just the first such place between them, or it would take quadratic time.
 fn Rings.is_in_order_across(edit self, ring: Ring, cursor: Cursor) -> Bool {
+  spec position = (old @model).position_of(ring, cursor.at.slot)
+
+  claim @is_read_from(old self)
+  claim if (old self).is_in_list(ring, cursor) { result }
+
+  proof ring_fits(@model, ring)
   var back = cursor
-  for _ in 0..@slots.layout.capacity + 1 {
+  for passed in 0..@slots.layout.capacity + 1 {
+    invariant @is_read_from(old self)
+    invariant if (old self).is_in_list(ring, cursor) {
+      position - passed >= -1 and back == @model.cursor(ring, position - passed)
+    }
+
+    proof look_around(self, ring, position - passed - 1)
     slot = back.at.slot
     if not @slots.has(slot) { return false }
     earlier = if slot == head(ring) {
@@ -380,8 +460,26 @@ fn Rings.goes_on_from(
   number: Number,
   cursor: Cursor,
 ) -> Bool {
+  spec position = (old @model).position_of(ring, cursor.at.slot)
+  spec from = (old @model).position_of(ring, earlier)
+  spec is_true = (old self).is_in_list(ring, cursor)
+    and -1 <= from <= position
+    and (old self).number_at(ring, from) == number
+
+  claim @is_read_from(old self)
+  claim if is_true { result }
+
+  proof ring_fits(@model, ring)
   var forward = cursor
-  for _ in 0..@slots.layout.capacity + 1 {
+  for passed in 0..@slots.layout.capacity + 1 {
+    invariant @is_read_from(old self)
+    invariant if is_true {
+      position + passed < @model.members(ring).size
+        and forward == @model.cursor(ring, position + passed)
+    }
+
+    proof look_around(self, ring, position + passed)
+    proof compare_numbers(self, ring, from, position + passed + 1)
     forward = @advance(ring, forward) else return false
     slot = forward.at.slot
     if slot == tail(ring) { return true }
@@ -394,13 +492,13 @@ fn Rings.goes_on_from(
 // Whether every link of a list is right, and its records are in order.
 pub fn Rings.is_sound(edit self, ring: Ring) -> Bool {
   claim @is_read_from(old self)
-  claim if (old self).has_intact(ring) { result }
+  claim if (old self).has_intact(ring) and ring < @slots.layout.lists { result }
 
   proof ring_fits(@model, ring)
   var cursor = @start(ring) else return false
   for passed in 0..@slots.layout.capacity + 1 {
     invariant @is_read_from(old self)
-    invariant if (old self).has_intact(ring) {
+    invariant if (old self).has_intact(ring) and ring < @slots.layout.lists {
       passed <= @model.members(ring).size and cursor == @model.cursor(ring, passed - 1)
     }
 
@@ -441,6 +539,12 @@ pub inline fn Rings.first(edit self, ring: Ring) -> Removal? {
 
   removal = try @removal(ring, try @start(ring))
   (first, second) = (removal.target.slot, removal.next.slot)
+  proof {
+    look_around(self, ring, -1)
+    compare_numbers(self, ring, -1, 0)
+    compare_numbers(self, ring, 0, 1)
+  }
+
   if ring == @slots.free_ring() or first == tail(ring) { return removal }
   is_late = @slots.is_older(ring, first, @drained.up_to(ring))
   is_early = second != tail(ring)
@@ -452,10 +556,26 @@ pub inline fn Rings.first(edit self, ring: Ring) -> Removal? {
 // Notes that a list's first record, which is intact, is about to be removed.
 pub inline fn Rings.note_drained(edit self, ring: Ring, first: Slot) {
   require ring < @slots.layout.lists, @slots.has(first)
+  claim @slots.bodies()
+    == (old @slots).bodies().with_item_at(head(ring), @slots.bodies()[head(ring)])
+  claim if (old self).begins_with_intact(ring, first) {
+    @is_intact() and @fault() == (old self).fault()
+  }
 
+  spec before = self
   number = @slots.stored_number(first)
   @drained.raise(ring, number)
   @slots.set_drained_number(ring, number)
+  proof if before.begins_with_intact(ring, first) {
+    draining_keeps_intact(before, self, ring, first)
+  }
+}
+
+pub spec fn Rings.begins_with_intact(self, ring: Ring, first: Slot) -> Bool {
+  @is_intact()
+    and ring < @slots.layout.lists
+    and @model.members(ring).first() == first
+    and intact_number(ring, first, @slots.bodies()) is not none
 }
 
 pub fn Rings.end(edit self, ring: Ring) -> End? {
@@ -487,6 +607,7 @@ pub inline fn Rings.move(edit self, removal: Removal, end: End, destination: Rin
   claim @slots.bodies() == (old @slots).bodies().with_item_at(slot, @slots.bodies()[slot])
   claim decode(slot, @slots.bodies()[slot]) is some(body)
     and body.owner == destination
+    and body.number == @last_number
     and body.payload == payload
   claim @model == (old @model).moved(source, position, destination)
   claim if (old self).can_move(removal, end, destination) {
@@ -514,6 +635,7 @@ pub spec fn Rings.can_move(self, removal: Removal, end: End, destination: Ring) 
     and @model.can_move(source, position, destination)
     and removal == @model.removal(source, position)
     and end == @model.end(destination)
+    and (destination == @slots.free_ring() or @has_unused_number())
 }
 
 inline fn Rings.unlink(edit self, removal: Removal) {

@@ -92,6 +92,9 @@ proof fn move_keeps_intact(
   require before.slots.has(slot),
     after.slots.bodies() == before.slots.bodies().with_item_at(slot, after.slots.bodies()[slot])
   require not after.slots.is_foreign(destination, slot)
+  require after.drained == before.drained, after.last_number == before.last_number
+  require intact_number(destination, slot, after.slots.bodies()) == before.last_number,
+    destination == before.slots.free_ring() or before.has_unused_number()
 
   claim after.is_intact() and (after.fault() is none or after.fault() == before.fault())
 
@@ -100,4 +103,159 @@ proof fn move_keeps_intact(
   moving_keeps_model_valid(before.model, source, position, destination)
   rewriting_keeps_near(before.slots, after.slots, before.model.links, after.model.links)
   prove after.slots.has_nothing_foreign(after.model.links)
+  prove every ring: Ring {
+    if ring < after.model.layout.lists { after.has_numbered(ring) }
+  } by {
+    move_keeps_numbers(before, after, source, position, destination, ring)
+  }
+}
+
+spec fn Rings.has_numbered(self, ring: Ring) -> Bool {
+  is_numbered(ring, @model.members(ring), @slots.bodies(), @drained.up_to(ring), @last_number)
+}
+
+// The number at a position of a list, if it's intact. The head has the one that was last drained.
+spec fn Rings.number_at(self, ring: Ring, position: Int) -> Number? {
+  if position == -1 { return @drained.up_to(ring) }
+  intact_number(ring, try @model.members(ring).get(position), @slots.bodies())
+}
+
+proof fn compare_numbers(rings: Rings, ring: Ring, i: Int, j: Int) {
+  claim if rings.is_intact() and ring < rings.slots.layout.lists and -1 <= i < j {
+    if rings.number_at(ring, i) is some(earlier) and rings.number_at(ring, j) is some(later) {
+      earlier <= later
+    }
+  }
+
+  if rings.is_intact() and ring < rings.slots.layout.lists { prove rings.has_numbered(ring) }
+}
+
+proof fn move_keeps_numbers(
+  before: Rings,
+  after: Rings,
+  source: Ring,
+  position: Int,
+  destination: Ring,
+  ring: Ring,
+) {
+  spec slot = before.model.slot_at(source, position)
+
+  require before.is_intact(), before.model.can_move(source, position, destination)
+  require after.model == before.model.moved(source, position, destination)
+  require before.slots.has(slot),
+    after.slots.bodies() == before.slots.bodies().with_item_at(slot, after.slots.bodies()[slot])
+  require after.drained == before.drained, after.last_number == before.last_number
+  require intact_number(destination, slot, after.slots.bodies()) == before.last_number,
+    destination == before.slots.free_ring() or before.has_unused_number()
+  require ring < before.slots.layout.lists
+
+  claim after.has_numbered(ring)
+
+  members = before.model.members(ring)
+  look_around(before, source, position)
+  prove before.has_numbered(ring)
+  prove every i in 0..members.size {
+    if members[i] == slot { ring == source and i == position }
+  } by {
+    look_around(before, ring, i)
+  }
+
+  if ring == destination {
+    prove is_numbered(
+      ring,
+      members,
+      before.slots.bodies(),
+      before.drained.up_to(ring),
+      before.last_number - 1,
+    )
+    prove after.model.members(ring) == members + [slot]
+    prove after.has_numbered(ring)
+  } else if ring == source {
+    prove after.model.members(ring) == members.without(position)
+    prove after.has_numbered(ring)
+  } else {
+    prove after.model.members(ring) == members
+  }
+}
+
+proof fn drawing_keeps_numbers(before: Rings, after: Rings) {
+  require before.is_intact(),
+    after.model == before.model,
+    after.slots.bodies() == before.slots.bodies()
+  require before.last_number < after.last_number
+  require if before.last_number > 0 { after.drained == before.drained }
+  require every ring: Ring {
+    after.drained.up_to(ring) <= max(before.drained.up_to(ring), after.last_number - 1)
+  }
+
+  claim after.has_unused_number()
+  claim are_numbered(after.model, after.slots.bodies(), after.drained, after.last_number)
+
+  prove every ring: Ring {
+    if ring < after.model.layout.lists {
+      after.has_numbered(ring)
+        and is_numbered(
+          ring,
+          after.model.members(ring),
+          after.slots.bodies(),
+          after.drained.up_to(ring),
+          after.last_number - 1,
+        )
+    }
+  } by {
+    prove before.has_numbered(ring)
+  }
+}
+
+proof fn draining_keeps_intact(before: Rings, after: Rings, ring: Ring, first: Slot) {
+  spec bodies = after.slots.bodies()
+
+  require before.begins_with_intact(ring, first), after.model == before.model
+  require after.slots.has_format_of(before.slots), after.slots.headers() == before.slots.headers()
+  require bodies == before.slots.bodies().with_item_at(head(ring), bodies[head(ring)])
+  require after.last_number == before.last_number
+  require every other: Ring {
+    after.drained.up_to(other) == before.drained.up_to(other)
+      or (other == ring and after.drained.up_to(other) == before.number_at(ring, 0))
+  }
+
+  claim after.is_intact() and after.fault() == before.fault()
+
+  prove every other: Ring {
+    if other < after.model.layout.lists { after.has_numbered(other) }
+  } by {
+    members = before.model.members(other)
+    prove before.has_numbered(other)
+    prove every i in 0..members.size { members[i] != head(ring) } by {
+      look_around(before, other, i)
+    }
+  }
+}
+
+// A write to a body can take a number away, so long as it doesn't make another.
+pub proof fn damage_keeps_numbers(before: Rings, after: Rings, slot: Slot) {
+  spec bodies = after.slots.bodies()
+
+  require before.is_intact(),
+    after.remembers(before),
+    before.slots.has(slot),
+    after.slots.has_format_of(before.slots)
+  require bodies == before.slots.bodies().with_item_at(slot, bodies[slot])
+
+  claim after.slots.has_new_record(before.slots, slot)
+    or are_numbered(after.model, bodies, after.drained, after.last_number)
+
+  if not after.slots.has_new_record(before.slots, slot) {
+    prove every ring: Ring {
+      if ring < after.model.layout.lists { after.has_numbered(ring) }
+    } by {
+      members = before.model.members(ring)
+      prove before.has_numbered(ring)
+      prove every i in 0..members.size {
+        members[i] >= before.slots.layout.first_record_slot()
+      } by {
+        look_around(before, ring, i)
+      }
+    }
+  }
 }

@@ -293,13 +293,17 @@ inline fn stir(half: u32) -> u32 { scramble(half) ^ (scramble(half) >> 15) }
 // This may be anything if the body is damaged.
 pub inline fn Slots.stored_number(self, slot: Slot) -> Number {
   require @has(slot)
+  claim result == number_field(@bodies()[slot])
 
+  proof slot_is_listed(self, slot)
   @bytes.load_le64(@number_offset(slot))
 }
 
 // Returns none unless the body is intact, and was written for this ring.
 pub fn Slots.number_in(self, ring: Ring, slot: Slot) -> Number? {
   require @has(slot)
+  claim result == intact_number(ring, slot, @bodies())
+  claim if result is some(number) { number == number_field(@bodies()[slot]) }
 
   body = try @body(slot)
   if body.owner == ring { body.number } else { none }
@@ -308,6 +312,7 @@ pub fn Slots.number_in(self, ring: Ring, slot: Slot) -> Number? {
 // Returns the stored number, or if the checksum says that one bit of it has flipped, what it was.
 pub fn Slots.likely_number(self, slot: Slot) -> Number {
   require @has(slot)
+  claim if @body(slot) is some(body) { result == body.number }
 
   at = @offset(slot)
   number = @stored_number(slot)
@@ -374,6 +379,7 @@ pub inline fn Slots.set_body(edit self, slot: Slot, owner: Ring, number: Number,
 // Returns none if the list has never been drained, or if its head's body is damaged.
 pub fn Slots.drained_number(self, ring: Ring) -> Number? {
   require ring < @layout.lists
+  claim if result is some(number) { number == number_field(@bodies()[head(ring)]) }
 
   number = @stored_number(head(ring))
   is_intact = @bytes.load_le32(@offset(head(ring)) + 16) == with_number(head(ring), number)
@@ -382,10 +388,14 @@ pub fn Slots.drained_number(self, ring: Ring) -> Number? {
 
 pub inline fn Slots.set_drained_number(edit self, ring: Ring, number: Number) {
   require ring < @layout.lists
+  claim @headers() == (old self).headers()
+  claim @bodies() == (old self).bodies().with_item_at(head(ring), @bodies()[head(ring)])
 
+  spec before = self
   slot = head(ring)
   @bytes.store_le64(@number_offset(slot), number)
   @bytes.store_le32(@offset(slot) + 16, with_number(slot, number))
+  proof body_write_stays_in_body(before, self, slot)
 }
 
 // All four fields of a header.
@@ -436,6 +446,16 @@ pub spec fn decode(slot: Slot, bytes: [u8]) -> Body? {
   Body { owner: bytes.load_le16(4), number, payload: bytes[8..end] }
 }
 
+pub spec fn number_field(bytes: [u8]) -> Number {
+  if 16 <= bytes.size <= 16 + 65_535 { bytes.load_le64(bytes.size - 8) } else { 0 }
+}
+
+// The number of a slot's record, if it's intact and was written for this ring.
+pub spec fn intact_number(ring: Ring, slot: Slot, bodies: [[u8]]) -> Number? {
+  body = try decode(slot, try bodies.get(slot))
+  if body.owner == ring { body.number } else { none }
+}
+
 pub spec fn payload_area(bytes: [u8]) -> [u8] {
   if 16 <= bytes.size <= 16 + 65_535 { bytes[8..bytes.size - 8] } else { [] }
 }
@@ -447,6 +467,12 @@ spec fn list_by_body(layout: Layout, bodies: [[u8]], slot: Slot) -> Ring? {
   if slot < layout.first_record_slot() { return none }
   body = try decode(slot, try bodies.get(slot))
   if body.owner != layout.lists { body.owner } else { none }
+}
+
+// Whether a slot has an intact record with a list or a number that it didn't have.
+pub spec fn Slots.has_new_record(self, before: Slots, slot: Slot) -> Bool {
+  @list_by_body(slot) is some(list)
+    and intact_number(list, slot, @bodies()) != intact_number(list, slot, before.bodies())
 }
 
 pub spec fn Slots.is_foreign(self, ring: u32, slot: Slot) -> Bool {
