@@ -147,26 +147,9 @@ pub spec fn Rings.is_in_list(self, ring: Ring, cursor: Cursor) -> Bool {
   ring < @slots.layout.lists and @is_before_tail(ring, cursor)
 }
 
-// Takes over a saved array, which has no valid model. Any quarantine in it is taken as known, but
-// for a slot that a ring still links to in both ways, since a real quarantine takes those links
-// out.
+// Takes over a saved array, which has no valid model.
 pub fn Rings.open(take slots: Slots) -> Rings {
-  var known_strays = Set<Slot>()
-  for slot in slots.layout.first_record_slot()..slots.layout.slot_count() {
-    if slots.is_quarantined(slot) or diagnose_stray(slots, slot) is not none {
-      known_strays.add(slot)
-    }
-  }
-
-  var has_forward_link = Set<Slot>(), has_skip_link = Set<Slot>()
-  for slot in 0..slots.layout.slot_count() {
-    links = slots.sealed_links(slot) else continue
-    if links.ring == quarantine { continue }
-    if known_strays.has(links.next) { has_forward_link.add(links.next) }
-    if known_strays.has(links.skip) { has_skip_link.add(links.skip) }
-  }
-
-  known_strays.retain(slot => not (has_forward_link.has(slot) and has_skip_link.has(slot)))
+  known_strays = saved_strays(slots)
   var rings = Rings {
     slots,
     known_strays,
@@ -175,6 +158,31 @@ pub fn Rings.open(take slots: Slots) -> Rings {
 
   rings.catch_up()
   rings
+}
+
+// A saved quarantine is taken as known. But a real one takes out the links to its records, so a
+// record that still has both kinds only says that it's there, and has yet to be reported.
+fn saved_strays(slots: Slots) -> Set<Slot> {
+  var strays = Set<Slot>()
+  for slot in slots.layout.first_record_slot()..slots.layout.slot_count() {
+    if slots.is_quarantined(slot) or diagnose_stray(slots, slot) is not none { strays.add(slot) }
+  }
+
+  var has_forward_link = Set<Slot>(), has_skip_link = Set<Slot>()
+  for slot in 0..slots.layout.slot_count() {
+    links = slots.sealed_links(slot) else continue
+    if links.ring == quarantine { continue }
+    if strays.has(links.next) { has_forward_link.add(links.next) }
+    if strays.has(links.skip) { has_skip_link.add(links.skip) }
+  }
+
+  for slot in has_forward_link.intersection(has_skip_link) {
+    if slots.has(slot) and slots.number_in(slots.free_ring(), slot) is none {
+      _ = strays.swap_remove(slot)
+    }
+  }
+
+  strays
 }
 
 // Raises `last_number` and `drained` to what the array says. A free slot has the last number as of

@@ -236,10 +236,10 @@ test "wherever two links agree on a shortcut, neither it nor the old way is take
   }
 }
 
-test "whatever one header is made to say, it's all reported after the array is saved" (seed: u64) {
+test "whatever a record's header is made to say, it's reported after an open" (seed: u64) {
   var rng = random.new(seed)
   healthy = well_used(1 + rng.below(2), 2 + rng.below(8), edit rng)
-  for slot in 0..healthy.slot_count() {
+  for slot in healthy.entries.map(entry => entry.slot) {
     var ledger = copy healthy
     for field in [Field.forward_link, :skip_link] {
       value = if rng.below(2) == 0 { slot } else { rng.below(healthy.slot_count()) }
