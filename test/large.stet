@@ -1,5 +1,6 @@
 // Runs a long experiment's worth of records through the package, checks what comes back, and prints
 // how long each part took.
+import crc
 import mending { Arena, Finding, Layout }
 import random
 
@@ -47,6 +48,31 @@ fn damage_headers(edit arena: Arena, damage: fn(edit [u8])) {
   }
 }
 
+// Gives each list the links that it would have if its first 1,000 records had been added last.
+fn rotate_links(edit arena: Arena) {
+  var other = copy arena
+  for turn in 0..1000 * layout.lists {
+    _ = other.remove_first(turn % layout.lists, _ => {})
+    _ = other.append(turn % layout.lists, [])
+  }
+
+  for at in 0..layout.byte_size() by layout.slot_size() {
+    arena.bytes()[at..at + 16].copy_from(other.bytes()[at..at + 16])
+  }
+}
+
+// For an array whose payloads are all intact, and fill their slots.
+fn in_old_format(bytes: [u8]) -> List<u8> {
+  var saved = List<u8>()
+  for slot in 0..layout.slot_count() {
+    var unnumbered = copy bytes[slot * layout.slot_size()..][..layout.slot_size() - 8]
+    unnumbered.store_le32(16, crc.crc32c(slot, unnumbered[20..]))
+    saved.extend(unnumbered)
+  }
+
+  saved
+}
+
 fn main() {
   var arena = Arena.new(layout), rng = random.new(1), payload = [u8(7); 40]
   timed(
@@ -76,6 +102,29 @@ fn main() {
   })
 
   check(arena.bytes() == healthy, "a wiped header wasn't rebuilt")
+
+  rotate_links(edit arena)
+  timed("patrol, with every list out of order", count, () => { _ = patrol_once_around(edit arena) })
+  check(arena.bytes() == healthy, "a list wasn't put back in order")
+
+  saved = in_old_format(healthy)
+  timed("open, in the old format", count, () => { arena = Arena.open(layout, saved) })
+  check(read_all(edit arena) == count and arena.mend() == [], "opening cost a record")
+
+  var headless = copy arena
+  for at in 0..layout.byte_size() by layout.slot_size() { headless.bytes()[at..at + 16].fill(0) }
+  timed("read the quarantine, with no header left", count, () => {
+    var last = List.filled(layout.lists, -1), found = 0
+    headless.each_quarantined((list, record) => {
+      if list is some(owner) and record.payload is :intact(bytes) {
+        check(bytes.load_le32(0) > last[owner], "the quarantine is out of order")
+        last[owner] = bytes.load_le32(0)
+        found += 1
+      }
+    })
+
+    check(found == count, "a record is missing")
+  })
 
   burst = 1024 * layout.slot_size()
   arena.bytes()[100 * burst..101 * burst].fill(0xff)
