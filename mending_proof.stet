@@ -49,11 +49,6 @@ proof fn anchor_has_no_record(before: Arena, after: Arena, anchor: Slot) {
 
   prove every ring: Ring {
     if ring < before.layout().lists { after.records(ring) == before.records(ring) }
-  } by {
-    members = before.rings.model.members(ring)
-    prove every i in 0..members.size { members[i] != anchor } by {
-      look_around(before.rings, ring, i)
-    }
   }
 }
 

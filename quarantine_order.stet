@@ -26,8 +26,6 @@ pub fn list_quarantine(slots: Slots, last_number: Number) -> List<Slot> {
     // A record with no number stays beside its neighbor in the run. A run with none goes last.
     var number = numbers.filter_map(known => known).first() else u64.max_value()
     for i, slot in run {
-      invariant every each in numbered { is_own(slots, each, last_number) }
-
       number = numbers[i] else number
       numbered.push((number, slot))
     }

@@ -213,12 +213,9 @@ fn Rings.catch_up(edit self) {
 pub inline fn Rings.draw_number(edit self) {
   claim if (old self).is_intact() { @is_intact() and @has_unused_number() }
 
-  spec before = self
-
   // A saved array may have been copied into a new arena.
   if @last_number == 0 { @catch_up() }
   @last_number += 1
-  proof if before.is_intact() { drawing_keeps_numbers(before, self) }
 }
 
 // Whether no list has a record with the last number.
@@ -548,7 +545,6 @@ pub inline fn Rings.first(edit self, ring: Ring) -> Removal? {
   removal = try @removal(ring, try @start(ring))
   (first, second) = (removal.target.slot, removal.next.slot)
   proof {
-    look_around(self, ring, -1)
     compare_numbers(self, ring, -1, 0)
     compare_numbers(self, ring, 0, 1)
   }

@@ -169,41 +169,8 @@ proof fn move_keeps_numbers(
       before.last_number - 1,
     )
     prove after.model.members(ring) == members + [slot]
-    prove after.has_numbered(ring)
   } else if ring == source {
     prove after.model.members(ring) == members.without(position)
-    prove after.has_numbered(ring)
-  } else {
-    prove after.model.members(ring) == members
-  }
-}
-
-proof fn drawing_keeps_numbers(before: Rings, after: Rings) {
-  require before.is_intact(),
-    after.model == before.model,
-    after.slots.bodies() == before.slots.bodies()
-  require before.last_number < after.last_number
-  require if before.last_number > 0 { after.drained == before.drained }
-  require every ring: Ring {
-    after.drained.up_to(ring) <= max(before.drained.up_to(ring), after.last_number - 1)
-  }
-
-  claim after.has_unused_number()
-  claim are_numbered(after.model, after.slots.bodies(), after.drained, after.last_number)
-
-  prove every ring: Ring {
-    if ring < after.model.layout.lists {
-      after.has_numbered(ring)
-        and is_numbered(
-          ring,
-          after.model.members(ring),
-          after.slots.bodies(),
-          after.drained.up_to(ring),
-          after.last_number - 1,
-        )
-    }
-  } by {
-    prove before.has_numbered(ring)
   }
 }
 
@@ -226,9 +193,7 @@ proof fn draining_keeps_intact(before: Rings, after: Rings, ring: Ring, first: S
   } by {
     members = before.model.members(other)
     prove before.has_numbered(other)
-    prove every i in 0..members.size { members[i] != head(ring) } by {
-      look_around(before, other, i)
-    }
+    prove every i in 0..members.size { members[i] != head(ring) }
   }
 }
 
@@ -251,11 +216,7 @@ pub proof fn damage_keeps_numbers(before: Rings, after: Rings, slot: Slot) {
     } by {
       members = before.model.members(ring)
       prove before.has_numbered(ring)
-      prove every i in 0..members.size {
-        members[i] >= before.slots.layout.first_record_slot()
-      } by {
-        look_around(before, ring, i)
-      }
+      prove every i in 0..members.size { members[i] >= before.slots.layout.first_record_slot() }
     }
   }
 }
