@@ -1,12 +1,7 @@
 # Notes
 
 ## Open questions
-- **When does the evidence support two repairs?** SPEC.md doesn't say how to weigh it. Here three witnesses vote on what follows a record, and a repair needs two votes. A checksum has to back one of them, unless every link there agrees. Three votes beat two, and a tie is "two different repairs". So are two stretches of records that could go in either order, and a gap with a good link beside it that gives another order.
-- **Which records does a quarantine take?** Here it's only those whose place is in doubt. The rest of the list is joined up around them, so that a logger can go on logging. The other reading would freeze the whole list.
-- **Should a record carry a sequence number?** Its order is only in the links. So four or more wrong links that agree can break the order in rule 4, though they lose no intact record. Two lost writes can do that, and so, very rarely, can stray writes with no matching checksum. Seven links make a healthy list in another order. Ruling that out would take a new field, and so a new format for saved arrays.
-- **May a patrol of a few slots hold a vote on the whole array?** SPEC.md has it check a few records per call. Here it does, until it meets damage that needs a vote, and that call then takes about 0.2 s for a million records. The alternative is to report the damage and leave it until `mend` is called.
-- **Should the patrol find records that have been cut out into a ring of their own?** That takes six wrong links with matching checksums. The records are then in no list and aren't reported, against rules 4 and 6, until something holds a vote. The alternative is a vote in every round.
-- **Should `open` have a way to insist?** It refuses an array that doesn't have two linked headers with right checksums, since it can't tell that from one with another layout. So it refuses one whose header checksums are all damaged, which a running arena mends. For now, copy such an array into the `bytes()` of a new arena.
+- **Should a saved array say which quarantines have been reported?** Rule 8 has one exception. Wrong headers can make an array look just as if a record had been quarantined, with its list joined up around it. A running arena reports that. If the array is saved first, `open` takes it for a quarantine that has been reported, so the record is only found by reading the quarantine. To tell them apart, the patrol would have to write outside the headers, or `open` would have to report every saved quarantine again.
 
 ## What must always hold
 1. One damaged link never costs me a record or changes their order, and it's put back as it was.
@@ -15,19 +10,32 @@
 4. A record that I haven't removed is either in its list, in the order that I added it, or in quarantine. It's never written over.
 5. A damaged payload is never handed to me as a good one.
 6. The patrol tells me of every repair, damaged payload and quarantine, and leaves healthy bytes alone.
+7. Whatever happens to the links, I never read a list's intact records in another order than I added them, in the list or in quarantine.
+8. An intact record that I haven't removed is in its list, or is reported and in quarantine, by the end of one round of the patrol.
+9. Opening a log that I saved before records had sequence numbers costs me no record.
 
 ## Other rules
+- Three witnesses vote on what follows a record, and a repair needs two votes. A checksum has to back one of them, unless every link there agrees. Three votes beat two, and a tie is "two different repairs". So are two stretches of records that could go in either order, and a gap with a good link beside it that gives another order. The sequence numbers don't break a tie.
+- A quarantine takes only the records whose place is in doubt, or has been read past. The rest of the list is joined up around them, so that a logger can go on logging.
+- A patrol of a few slots holds a vote on the whole array when it meets damage that needs one. On a healthy array it never does.
+- One flipped bit, wherever it is, moves no record and quarantines none. In a sequence number, it makes the payload a damaged one.
 - The patrol goes through the slots in the array's order, so its count includes free slots and the three anchors that each list and the free slots have. One call goes around at most once.
 - A damaged payload keeps its place in its list, and is reported on every round until it's removed. So is one in quarantine, until it's freed. It's handed over as its slot's whole payload area, which may hold bytes of an earlier record, since removing a record doesn't erase it.
 - Only the patrol and `mend` report a damaged payload. If its record is removed before they get to it, only the visitor that removes it is told.
-- Findings wait in memory until a patrol or `mend` returns them. They aren't saved with the array, and nor is a gap. The quarantine is, and `open` doesn't report it again.
-- A gap means that records may be missing there. It's also reported where the damage took only a list's anchors.
+- Findings wait in memory until a patrol or `mend` returns them. They aren't saved with the array, and nor is a gap. The quarantine is, and `open` doesn't report it again, but for a record that a list still links to with both kinds of link.
+- A gap means that records may be missing there. It's also reported where the damage took only a list's anchors. It isn't reported for records that are quarantined as `:out_of_order`, or that were in a ring of their own.
 - If a list is in pieces, one piece between its start and its end keeps its place, provided that it begins at a damaged slot and nothing in the list is disputed. So do two, if good links say that one begins the list and the other ends it. Otherwise they're quarantined.
 - Where a tie is between a record and one further down the list, both are quarantined, along with those between them. Where it's between a record and the end of the list, so is the rest of the list.
 - Where a link with a right checksum is beside a gap and gives another order, the records that it spans are quarantined, and so is any piece in the middle. Those at the start of the list on which every link agrees stay.
+- Records that are put back in order are reported as the links that were repaired.
+- A reader looks one record ahead, so two neighbors that have only been swapped are put back before either is shown. A record that's older than one already shown is quarantined. `retain` checks the whole list first.
+- A record that's older than the last intact one that `remove_first` took never appears in that list again. Removing with `retain` sets no such mark.
+- Records in a ring of their own are quarantined, and not put back.
 - An intact record is never put in another list or freed, even if every link says so. It's quarantined.
 - A slot with a damaged payload is quarantined if only its own header says where it belongs. If its neighbors say that it's free, it's free.
 - A slot whose header and payload are both destroyed, and that no vote places, is quarantined even if it was free, since it might have held a record.
 - Quarantined records use up capacity until they're freed. They never go back into a list by themselves.
-- One damaged field in the header of a quarantined record is repaired. After worse damage the record is quarantined and reported again, and may then be read in another order. A wrong forward link there with a matching checksum changes that order unnoticed.
+- The quarantine is one sequence for all the lists, in the order that its records were added.
+- One damaged field in the header of a quarantined record is repaired. After worse damage the record is quarantined and reported again. A wrong forward link there with a matching checksum isn't repaired or reported, and can only move a record whose sequence number is destroyed.
+- If opening an old array sends records to quarantine, they count as having been there already.
 - Freed slots are reused oldest first, and a slot's number says nothing about the record that has it later.

@@ -34,7 +34,7 @@ demo/main.stet goes on to a quarantine and a damaged payload.
 | Call | What it does |
 |-|-|
 | `Arena.new(layout)` | Allocates the array. The lists are numbered from 0, and share its `capacity` slots. |
-| `Arena.open(layout, bytes)` | Takes over a saved array, damaged or not. The layout isn't stored, so keep it yourself. A wrong one is refused. |
+| `Arena.open(layout, bytes)` | Takes over a saved array, damaged or not. The layout isn't stored, so keep it yourself. A wrong one is refused. See "Opening a saved array". |
 | `bytes()` | Returns the array, to save it. |
 | `append(list, payload)` | Adds a record at the end, and returns its slot. It fails with `:full` or `:too_long`. |
 | `each(list, visit)` | Visits the records in order. Each payload is `:intact` or `:damaged`. |
@@ -42,35 +42,52 @@ demo/main.stet goes on to a quarantine and a damaged payload.
 | `retain(list, keep)` | Removes the records for which `keep` returns false. |
 | `patrol(count)` | Checks the next `count` slots. Returns each damaged payload among them, and each repair, gap and quarantine since the last patrol, whichever call made it. |
 | `mend()` | Does the same for the whole array at once. |
-| `each_quarantined(visit)`, `retain_quarantined(keep)` | Read and free the records in quarantine. |
+| `each_quarantined(visit)`, `retain_quarantined(keep)` | Read and free the records in quarantine, in the order that they were added. |
 
 Every call that follows links mends what it finds. Your tests can hide a damaged link from its checksum with `mending.reseal`. If your program says `must only panic explicitly` and has several lists, test `arena.layout().lists` once after `new`, since the prover doesn't learn it from that call.
 
 ## How it mends
-Each record has a forward link, a link that skips back two records, its list's identity, a checksum of those three, and a checksum of its payload. That's 24 bytes a record, and slots.stet has the format.
+Each record has a forward link, a link that skips back two records, its list's identity, a checksum of those three, a 64-bit sequence number, and a checksum of that and its payload. That's 32 bytes a record, and slots.stet has the format.
 
 1. **One damaged field** is rebuilt from the records around it, in constant time. In quarantine, it's rebuilt from the header's own checksum.
 2. **Anything worse goes to a vote** on what follows each record. The witnesses are the record behind, the candidate itself and the records ahead. A candidate needs two votes, and more than any other. A checksum has to back one of them, unless every link there agrees. This brings back a header that was wiped altogether, or a wrong link with a matching checksum.
 3. **If the vote is tied, or nobody has two votes,** the records whose place is in doubt are quarantined with their payloads untouched. The list is joined up around them, and the patrol reports a gap. If a good link beside the gap gives another order, the records that it spans are quarantined too.
+4. **The sequence numbers have the last word on the order.** Readers and the patrol compare them as they go, and hold a vote if two intact records are the wrong way round. That also finds records that have been cut out into a ring of their own. The records that the vote keeps are sorted back into place. One whose place a reader has already gone past is quarantined.
 
 A vote goes through the whole array, so the call that sets one off takes time and temporary memory in proportion to the array, even if it's a patrol of four slots. One pass mends all the damage that there is. The arena also keeps a set of the slots that are in quarantine.
 
-With a million 40-byte records (64 MB), on one core of an ordinary server, it takes about 65 ns to append a record, 40 ns to read one, 100 ns to remove one and 30 ns to patrol one. A vote takes about 0.2 s and 60 MB. test/large.stet measures those times.
+With a million 40-byte records (72 MB), on one core of an ordinary server, it takes about 35 ns to append a record, 13 ns to read one, 45 ns to remove one and 13 ns to patrol one. A vote takes about 0.1 s and 60 MB, and opening an old array about 0.2 s. test/large.stet measures those times. The first `append` to a new arena also looks through the array once, in case a saved one has been copied there.
+
+## What can't be known about the order
+- **A damaged payload's place can't be checked,** since its sequence number is under the same checksum. In a list it keeps the place that the links give it, while intact records are sorted around it. So if the links are wrong too, it may be out of order. The patrol may also miss a ring that has no intact record, though `mend` doesn't.
+- **In quarantine, a damaged payload goes by the number that it seems to have.** That's right if the damage missed the number, or was one flipped bit. If the number is one that no record could have, it stays beside a record that it's linked to, or else goes last.
+- **A saved array has one copy of how far `remove_first` has got in each list,** in the list's first anchor. If those bytes are damaged when it's opened, and wrong links had made `remove_first` pass over a record that no vote has found yet, that record can be shown late.
+
+## Opening a saved array
+**An array from before records had sequence numbers** opens with the same layout. It's mended there and then, and its lists and its quarantine read as they did. Its records are numbered in that order, so any disorder that it already had stays. Those in its quarantine have no known place, and come before any that are quarantined later. From then on `bytes()` is in the new format, which is eight bytes a slot longer, and which the old version can't open.
+
+**`open` refuses an array that doesn't have two linked headers with right checksums,** since it can't tell that from one with another layout. So it refuses one whose header checksums are all damaged, which a running arena mends. If you're sure of the layout, keep a copy, and then do one of these:
+- Copy the array into the `bytes()` of a new arena, and call `mend`.
+- If it's in the old format, it won't fit there. Take the first 16 bytes of the slots `3 * lists + 1` and `3 * lists + 2` of a new arena, write them over the first 16 of the same slots in your array, and open that. Those slots hold no record. An old slot has `24 + max_payload` bytes.
+
+Findings aren't saved, and `open` doesn't report a saved quarantine, so read the quarantine after you open an array.
 
 ## What's proved
 **Whatever the bytes contain:**
 - Reading a list or the quarantine, `patrol` and `mend` all end, stay inside the array and don't panic, unless your visitor does or memory runs out. No other call goes outside the array either.
 - Those four calls change only headers, and never a payload. `append` never writes over an intact record that hasn't been removed. That the calls which remove records spare the others is only tested, beyond one damaged field.
 - The constant-time diagnosis of a list's header only gives an answer that the header's links or its checksum already agree with.
+- The quarantine's intact records are listed in the order of their sequence numbers, if those are between 1 and the last one given out. That they are, and that no record is left out, is only tested.
 
 **While at most one field of one header is damaged at a time,** with any value and whatever payloads are damaged:
 - `new` makes empty lists with room for `capacity` records.
-- `append` adds its record at the end of its list, and fails only if the record is too long or there's no room. `remove_first` shows you the first record and removes it. `retain` asks about each record in order, and keeps just those that you accept. None of them changes another record, or adds to the damage.
+- `append` adds its record at the end of its list, with a higher sequence number than the intact ones there, and fails only if the record is too long or there's no room. `remove_first` shows you the first record and removes it. `retain` asks about each record in order, and keeps just those that you accept. None of them changes another record, or adds to the damage.
 - `each` shows exactly the list's records, in order.
+- A damaged sequence number is just a damaged payload. The patrol doesn't take it for a record that's out of order.
 - `patrol` checks the next `count` slots, and the next call goes on from there. It repairs the field if that's among them, and reports each of their damaged payloads that's in a list. A patrol reports the slot of any repair that it makes, passes on the findings that were waiting, and reports nothing else.
 - So after any write over one field, the list reads as it did, and a round of the patrol puts back every byte. That's `survive_damage` in proved.stet. The patrol changes no byte of a healthy array.
 
-Those start from `new`, and go on through any number of those five calls and single faults. **They stop at `open`, and at the first vote,** which `mend`, the two quarantine calls and any worse damage all set off. A wrong link with a matching checksum counts as worse. Only the diagnosis is proved beyond that: in any array whose links all agree, one damaged field outside the quarantine is worked out as exactly what it was.
+Those start from `new`, and go on through any number of those five calls and single faults. **They stop at `open`, and at the first vote,** which `mend`, the two quarantine calls and any worse damage all set off. A wrong link with a matching checksum counts as worse. That worse damage never changes the order is only tested. Of the mending, only the diagnosis is proved beyond that: in any array whose links all agree, one damaged field outside the quarantine is worked out as exactly what it was.
 
 **In a vote,** given the candidates and their votes, one wins the count exactly when it has two or more and leads all the others. If the best two are level, neither does. Gathering the votes, the test that a checksum backs the winner, and the quarantine are only tested.
 
@@ -78,15 +95,18 @@ Those start from `new`, and go on through any number of those five calls and sin
 Most of these run on arrays whose slots have been reused many times, with a ledger of every record.
 - Each field of each header of some small arrays is set to every slot number and to values out of range, with and without a matching checksum. Reading, adding and removing are undisturbed, the bytes come back exactly, and the patrol names the field. The bytes also come back after a vote or an `open`, and in quarantine unless the checksum matches the fault.
 - Under any amount of random damage to headers, even with matching checksums, each record is in its own list or in quarantine, once. No slot is leaked, and each quarantine and each repaired field is reported. So is each damaged payload after a burst, in a list or in quarantine.
-- The order is kept under every two wrong links in a list of six, and every three in a list of three, with or without matching checksums. It's also kept under random writes and bursts. Four wrong links that agree can reorder a list (see NOTES.md).
+- Intact records are shown in order by `each`, `retain`, both quarantine calls, and `remove_first` from one call to the next. That's tried with lists linked in random orders, lost writes, forged headers, damaged numbers, and saving and opening in between. One round of `patrol(1)` then leaves each record in order, or reported and in quarantine, even if it was in a ring of its own.
+- The order is kept under every two wrong links in a list of six, and every three in a list of three, with or without matching checksums.
+- The order holds past 2^32 records. The gate starts the numbers just short of that, and slow/many_records.stet adds them all, in about five minutes.
+- No flipped bit of some small arrays moves a record or quarantines one, in a list or in quarantine.
+- Three arrays that the old version saved read as they did, and randomly damaged ones in its format lose no record. Both ways round a refusal work.
 - No three wrong links bring a record back from quarantine, in an array of three records.
 - Wherever two links agree on a shortcut, to a record or to the end of the list, neither repair is made, and the records in doubt are quarantined.
 - A burst of damage never loses the records that it doesn't touch. They all stay in their lists if no slot has been reused, or if there's one list and it's drained oldest first. Otherwise one burst can cut a list in several places, and the records between the cuts go to quarantine.
-- A vote stays quick when the links of 20,000 records repeat a pattern.
+- A vote stays quick when the links of 20,000 records repeat a pattern, and so does checking the order when their numbers are damaged.
 - A record stays in its list if the visitor of `remove_first` fails.
 - A program that imports the package can be proved. test/importer.sh tries the example above, and each call by itself.
 
 ## What's checked as it runs
-- A payload is only called intact if its CRC-32C matches, on every read. Random damage gets past that once in 2^32. Nothing here stops deliberate tampering, or notices a slot that goes back to valid older contents with the same links.
-- The patrol checks each slot against its neighbors. It can't see three or more records that have been cut out into a ring of their own, with every link and checksum to match. `mend` and the quarantine calls do.
-- Adding and removing check the links again after a vote, and panic if those are still wrong, which no test has seen. A list number outside the layout panics too.
+- A payload is only called intact if its checksum matches, on every read. That's a CRC-32C with the sequence number mixed in. Random damage gets past that once in 2^32. Nothing here stops deliberate tampering, or is sure to notice a slot that goes back to valid older contents with the same links.
+- Adding and removing check the links again after a vote, and panic if those are still wrong, which no test has seen. A list number outside the layout panics too, and so does `append` once the 2^64 sequence numbers have run out.
