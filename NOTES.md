@@ -1,7 +1,7 @@
 # Notes
 
 ## Open questions
-- **Should a saved array say which quarantines have been reported?** Rule 8 has one exception. Wrong headers can make an array look just as if a record had been quarantined, with its list joined up around it. A running arena reports that. If the array is saved first, `open` takes it for a quarantine that has been reported, so the record is only found by reading the quarantine. To tell them apart, the patrol would have to write outside the headers, or `open` would have to report every saved quarantine again.
+- **Should the patrol say when a mark is written again?** The anchors keep copies of two kinds of mark: how far `remove_first` has got in each list, and which records have no known place. `open` and each vote write them all afresh, so that damage to them doesn't add up. I don't count that as a repair under rule 6: no finding names such a field, and damage to those bytes has never been reported.
 
 ## What must always hold
 1. One damaged link never costs me a record or changes their order, and it's put back as it was.
@@ -10,9 +10,11 @@
 4. A record that I haven't removed is either in its list, in the order that I added it, or in quarantine. It's never written over.
 5. A damaged payload is never handed to me as a good one.
 6. The patrol tells me of every repair, damaged payload and quarantine, and leaves healthy bytes alone.
-7. Whatever happens to the links, I never read a list's intact records in another order than I added them, in the list or in quarantine.
-8. An intact record that I haven't removed is in its list, or is reported and in quarantine, by the end of one round of the patrol.
+7. Whatever happens to the links, I never read a list's intact records in another order than I added them, in the list or in quarantine. In a list, that counts those that I've already taken from its front.
+8. An intact record that I haven't removed is in its list, or is reported and in quarantine, by the end of one round of the patrol, even in an array that I've just opened.
 9. Opening a log that I saved before records had sequence numbers costs me no record.
+10. Putting back loses, doubles and alters no record, and moves only those that I accepted, each to its own list, whatever the bytes contain.
+11. Every intact record that has a known place, isn't too late and is accepted goes back, and a round of the patrol then finds nothing more to repair or quarantine.
 
 ## Other rules
 - Three witnesses vote on what follows a record, and a repair needs two votes. A checksum has to back one of them, unless every link there agrees. Three votes beat two, and a tie is "two different repairs". So are two stretches of records that could go in either order, and a gap with a good link beside it that gives another order. The sequence numbers don't break a tie.
@@ -22,20 +24,27 @@
 - The patrol goes through the slots in the array's order, so its count includes free slots and the three anchors that each list and the free slots have. One call goes around at most once.
 - A damaged payload keeps its place in its list, and is reported on every round until it's removed. So is one in quarantine, until it's freed. It's handed over as its slot's whole payload area, which may hold bytes of an earlier record, since removing a record doesn't erase it.
 - Only the patrol and `mend` report a damaged payload. If its record is removed before they get to it, only the visitor that removes it is told.
-- Findings wait in memory until a patrol or `mend` returns them. They aren't saved with the array, and nor is a gap. The quarantine is, and `open` doesn't report it again, but for a record that a list still links to with both kinds of link.
+- Findings wait in memory until a patrol or `mend` returns them. They aren't saved with the array, and nor is a gap. They still come if their records have been put back or freed since.
+- `open` leaves a finding waiting for each list that has records in the saved quarantine, and one for the damaged payloads there, with the reason `:already_there`. A record that a list still links to with both kinds of link, or whose header no longer says that it's in quarantine, is reported by the vote instead, with the vote's reason.
 - A gap means that records may be missing there. It's also reported where the damage took only a list's anchors. It isn't reported for records that are quarantined as `:out_of_order`, or that were in a ring of their own.
 - If a list is in pieces, one piece between its start and its end keeps its place, provided that it begins at a damaged slot and nothing in the list is disputed. So do two, if good links say that one begins the list and the other ends it. Otherwise they're quarantined.
 - Where a tie is between a record and one further down the list, both are quarantined, along with those between them. Where it's between a record and the end of the list, so is the rest of the list.
 - Where a link with a right checksum is beside a gap and gives another order, the records that it spans are quarantined, and so is any piece in the middle. Those at the start of the list on which every link agrees stay.
-- Records that are put back in order are reported as the links that were repaired.
+- Records that a vote sorts back into order are reported as the links that were repaired.
 - A reader looks one record ahead, so two neighbors that have only been swapped are put back before either is shown. A record that's older than one already shown is quarantined. `retain` checks the whole list first.
 - A record that's older than the last intact one that `remove_first` took never appears in that list again. Removing with `retain` sets no such mark.
-- Records in a ring of their own are quarantined, and not put back.
+- Records in a ring of their own are quarantined. The vote doesn't put them back.
 - An intact record is never put in another list or freed, even if every link says so. It's quarantined.
 - A slot with a damaged payload is quarantined if only its own header says where it belongs. If its neighbors say that it's free, it's free.
 - A slot whose header and payload are both destroyed, and that no vote places, is quarantined even if it was free, since it might have held a record.
 - Quarantined records use up capacity until they're freed. They never go back into a list by themselves.
 - The quarantine is one sequence for all the lists, in the order that its records were added.
 - One damaged field in the header of a quarantined record is repaired. After worse damage the record is quarantined and reported again. A wrong forward link there with a matching checksum isn't repaired or reported, and can only move a record whose sequence number is destroyed.
-- If opening an old array sends records to quarantine, they count as having been there already.
+- If opening an old array sends records to quarantine, they have no known place either. They're reported once, with the vote's reason.
+- `put_back` mends the whole array, and answers for each record in quarantine, in reading order, with the first that applies: damaged, no known place, too late, declined, put back. It only asks about the last two, and all but the last stay in quarantine in the order that they had.
+- A record has no known place if it was in the quarantine of an array from before sequence numbers, or while another intact record of its list has its number. In an array that an earlier version converted, the records go by their numbers.
+- A record is too late if it's no newer than the last intact one that `remove_first` took from its list.
+- A record that's put back keeps its slot, payload and number. It goes after every older intact record of its list, and from there just before the first newer record, or else at the end. A damaged payload is newer only if the number that it seems to have is believable and higher.
+- The links that `put_back` writes aren't reported. What its mending finds waits for the patrol, and a later quarantine of the same record is reported again.
+- Saving and opening changes none of `put_back`'s answers. Nor does damage to any one anchor, unless an earlier version saved the array.
 - Freed slots are reused oldest first, and a slot's number says nothing about the record that has it later.
