@@ -70,7 +70,7 @@ With a million 40-byte records (72 MB), on one core of an ordinary server, it ta
 - Copy the array into the `bytes()` of a new arena, and call `mend`.
 - If it's in the old format, it won't fit there. Take the first 16 bytes of the slots `3 * lists + 1` and `3 * lists + 2` of a new arena, write them over the first 16 of the same slots in your array, and open that. Those slots hold no record. An old slot has `24 + max_payload` bytes.
 
-Findings aren't saved, and `open` doesn't report a saved quarantine, so read the quarantine after you open an array.
+**Findings aren't saved,** so the first `patrol` or `mend` after `open` reports the whole saved quarantine, once, with the reason `:already_there`.
 
 ## What's proved
 **Whatever the bytes contain:**

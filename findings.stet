@@ -14,8 +14,8 @@ pub data DamagedPayload { list: Int?, slot: Int }
 pub data Gap { list: Int, after: Int? }
 
 // The evidence supports two places for the records, or it supports none, or their place is before
-// a record that had already been read.
-pub type Reason = ambiguous | cut_off | out_of_order
+// a record that had already been read, or they were in quarantine when the array was opened.
+pub type Reason = ambiguous | cut_off | out_of_order | already_there
 
 // `list` is where the records came from, if anything that's left of them says so.
 pub data Quarantine { list: Int?, reason: Reason, slots: List<Int> }
@@ -58,7 +58,8 @@ table describe(field: Field) -> Str {
 }
 
 table explain(reason: Reason) -> Str {
-  :ambiguous    => "the evidence supports two repairs"
-  :cut_off      => "too few links lead there"
-  :out_of_order => "a later record had already been read"
+  :ambiguous     => "the evidence supports two repairs"
+  :cut_off       => "too few links lead there"
+  :out_of_order  => "a later record had already been read"
+  :already_there => "already in quarantine when the array was opened"
 }

@@ -8,4 +8,5 @@ test text_of {
   :damaged_payload(DamagedPayload { list: none, slot: 8 })              => "the payload of slot 8, in quarantine, is damaged"
   :gap(Gap { list: 2, after: none })                                    => "list 2 may be missing records at its start"
   :quarantined(Quarantine { list: none, reason: :cut_off, slots: [8] }) => "quarantined 1 record: too few links lead there"
+  :quarantined(Quarantine { list: 0, reason: :already_there, slots: [8, 9] }) => "quarantined 2 records of list 0: already in quarantine when the array was opened"
 }

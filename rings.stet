@@ -150,8 +150,10 @@ pub spec fn Rings.is_in_list(self, ring: Ring, cursor: Cursor) -> Bool {
 // Takes over a saved array, which has no valid model.
 pub fn Rings.open(take slots: Slots) -> Rings {
   known_strays = saved_strays(slots)
+  findings = report_saved(slots, known_strays)
   var rings = Rings {
     slots,
+    findings,
     known_strays,
     model: proof_only(Model { layout: slots.layout, links: [], rings: [] }),
   }
@@ -160,9 +162,28 @@ pub fn Rings.open(take slots: Slots) -> Rings {
   rings
 }
 
-// A saved quarantine is taken as known. But a real one takes out the links to its records, so a
-// record that still has both kinds only says that it's there, and has yet to be reported.
+// The array can't say whether its quarantine was ever reported, so all of it is, list by list.
+fn report_saved(slots: Slots, strays: Set<Slot>) -> List<Finding> {
+  proved require every slot in strays { slots.has(slot) }
+
+  var by_list = Map<Int?, List<Int>>()
+  for slot in strays.keys().sorted_by(slot => slots.stored_number(slot)) {
+    list = if slots.body(slot) is some(body) { slots.list_of(body.owner) } else { none }
+    by_list.get_or_insert(list, []).push(slot)
+  }
+
+  by_list.map((list, found) => Finding.quarantined(Quarantine {
+    list,
+    reason: :already_there,
+    slots: found,
+  }))
+}
+
+// A real quarantine takes out the links to its records, so a record that still has both kinds only
+// says that it's there, and is left to the vote.
 fn saved_strays(slots: Slots) -> Set<Slot> {
+  claim every slot in result { slots.has(slot) }
+
   var strays = Set<Slot>()
   for slot in slots.layout.first_record_slot()..slots.layout.slot_count() {
     if slots.is_quarantined(slot) or diagnose_stray(slots, slot) is not none { strays.add(slot) }

@@ -44,6 +44,45 @@ pub fn arena_of(lists: [Str], spare: Size = 2) -> Arena {
 
 pub fn full_round(edit arena: Arena) -> List<Finding> { arena.patrol(arena.layout().slot_count()) }
 
+pub fn round_of_small_patrols(edit arena: Arena) -> List<Finding> {
+  var findings = List<Finding>()
+  for _ in 0..arena.layout().slot_count() { findings.append(arena.patrol(1)) }
+  findings
+}
+
+pub fn reopened(arena: Arena) -> Arena { Arena.open(arena.layout(), copy arena.bytes()) }
+
+// Takes the reports of a saved quarantine out of `findings`, and returns their slots, sorted.
+pub fn take_already_there(edit findings: List<Finding>) -> List<Int> {
+  var slots = List<Int>()
+  findings.retain(found => {
+    :quarantined(strays) = found else return true
+    if strays.reason == :already_there { slots.extend(strays.slots) }
+    strays.reason != :already_there
+  })
+
+  slots.sorted()
+}
+
+// The list was "defghi", in the slots 9, 10, 11, 6, 7 and 8.
+pub fn with_four_headers_wiped() -> Arena {
+  var arena = arena_of(["abcdef"], spare: 0)
+  for byte in "ghi".bytes {
+    _ = arena.remove_first(0, _ => {})
+    _ = arena.append(0, [byte]) catch e { panic("{e}") }
+  }
+
+  for slot in [10, 11, 6, 7] { wipe_header(edit arena, slot) }
+  arena
+}
+
+// The same once it has been patrolled. The list is "di", and "efgh" is in quarantine.
+pub fn cut_log() -> Arena {
+  var arena = with_four_headers_wiped()
+  _ = full_round(edit arena)
+  arena
+}
+
 pub fn field_of(arena: Arena, slot: Int, field: Field) -> u32 {
   arena.bytes().load_le32(slot * slot_size + 4 * Int(field))
 }

@@ -85,15 +85,15 @@ pub fn Ledger.reopen(edit self) {
   // Only a list's head saves how far it has been drained.
   @drained.retain((list, _) => not @spoiled.has(3 * list))
 
-  // `open` doesn't report a saved quarantine, so the logger looks for itself.
-  var reader = copy @arena
-  reader.each_quarantined((_, record) => { _ = @reported.add(record.slot) })
+  // The whole quarantine has to be reported again.
+  @reported.clear()
 }
 
 // The same in the old format, which doesn't say where a record in quarantine belongs.
 pub fn Ledger.convert(edit self) {
   @patrol(0)
   @arena = Arena.open(@arena.layout(), in_old_format(@arena))
+  @reported.clear()
   for edit entry in @entries {
     if not entry.is_hit { entry.body = copy body_of(@arena, entry.slot) }
     entry.has_no_place = field_of(@arena, entry.slot, :identity) == quarantine_identity

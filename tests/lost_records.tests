@@ -2,7 +2,7 @@
 
 import mending { Arena, DamagedPayload, Finding, Gap, Quarantine }
 import ./helpers { arena_of, forge, full_round, letters, quarantined_letters, slot_size }
-import ./helpers { header_of, put_header, wipe_header }
+import ./helpers { header_of, put_header, reopened, wipe_header }
 
 test "a record that says that it's free isn't written over" {
   var arena = arena_of(["abc"], spare: 0)
@@ -114,4 +114,11 @@ test "a record whose header goes back to being in quarantine is reported after i
   put_header(edit arena, 6, stale)
   arena = Arena.open(arena.layout(), copy arena.bytes())
   expect has_quarantine_of(full_round(edit arena), 6) and quarantined_letters(edit arena) == "d"
+}
+
+test "a record is reported even if wrong headers look like a finished quarantine when it's saved" {
+  var arena = arena_of(["abc"], spare: 0)
+  copy_headers(edit arena, with_first_quarantined())
+  arena = reopened(arena)
+  expect has_quarantine_of(full_round(edit arena), 6) and quarantined_letters(edit arena) == "a"
 }

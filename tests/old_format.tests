@@ -2,10 +2,10 @@
 // the ones here, and each line is a slot.
 
 import codec
-import mending { Arena, Layout, Repair }
+import mending { Arena, Finding, Layout, Quarantine, Repair }
 import random
 import ./helpers { full_round, letters, quarantined_letters, slot_size, wipe_header }
-import ./helpers { forge_list }
+import ./helpers { forge_list, reopened }
 import ./ledger { well_used }
 
 const layout = Layout { lists: 1, capacity: 6, max_payload: 4 }
@@ -60,8 +60,6 @@ const wide = """
 
 fn bytes_of(hex: Str) -> List<u8> { codec.from_hex(hex.replace("\n", "")) else panic("not hex") }
 
-fn reopened(arena: Arena) -> Arena { Arena.open(arena.layout(), copy arena.bytes()) }
-
 test "an old array opens with a damaged link, and the patrol reports the repair" {
   var bytes = bytes_of(healthy)
   bytes.store_le32(10 * 28, 0xdead_beef)
@@ -77,9 +75,22 @@ test "an old array's quarantine reads as it did" {
   var arena = Arena.open(layout, bytes_of(mended))
   for _ in 0..2 {
     expect letters(edit arena, 0) == "di" and quarantined_letters(edit arena) == "ghef"
-    expect full_round(edit arena) == []
+    expect full_round(edit arena)
+      == [:quarantined(Quarantine { list: 0, reason: :already_there, slots: [6, 7, 10, 11] })]
     arena = reopened(arena)
   }
+}
+
+test "records that opening an old array sends to quarantine are reported once, by the vote" {
+  var bytes = bytes_of(healthy)
+  for slot in [10, 11, 6, 7] { bytes[slot * 28..][..16].fill(0) }
+  var arena = Arena.open(layout, bytes)
+  expect full_round(edit arena).filter(found => found is :quarantined(_))
+    == [6, 7, 10, 11].map(slot => Finding.quarantined(Quarantine {
+      list: 0,
+      reason: :cut_off,
+      slots: [slot],
+    }))
 }
 
 test "an old array's quarantine comes before the records that join it later" {

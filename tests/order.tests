@@ -6,7 +6,7 @@ import mending { Arena, Finding, Quarantine }
 import random
 import ./helpers { arena_of, forge_list, full_round, header_of, letter, letters, put_header }
 import ./helpers { forge_ring, quarantined_letters, slot_size }
-import ./helpers { renumber, wipe_header }
+import ./helpers { renumber, round_of_small_patrols, wipe_header }
 import ./ledger { well_used }
 
 fn drain(edit arena: Arena) -> Text {
@@ -56,12 +56,6 @@ test "two records that every link has swapped are read in their right places" {
 
   findings = full_round(edit arena)
   expect not findings.is_empty() and findings.all(found => found is :repaired(_))
-}
-
-fn round_of_small_patrols(edit arena: Arena) -> List<Finding> {
-  var findings = List<Finding>()
-  for _ in 0..arena.layout().slot_count() { findings.append(arena.patrol(1)) }
-  findings
 }
 
 test "the patrol puts back two records that every link has swapped" {

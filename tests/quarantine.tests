@@ -5,6 +5,7 @@
 import mending { Arena, DamagedPayload, Field, Finding, Gap, Quarantine, Reason, Repair }
 import ./helpers { arena_of, forge, full_round, letter, letters, quarantined_letters, wipe }
 import ./helpers { overwrite, quarantine_identity, slot_size, wipe_header }
+import ./helpers { cut_log, reopened, round_of_small_patrols }
 
 fn repaired(slot: Int, field: Field) -> Finding { :repaired(Repair { list: 0, slot, field }) }
 
@@ -230,13 +231,39 @@ test "a record that only says that it's in quarantine is reported after it's sav
   expect arena.mend() == [repaired(6, :skip_link), gap(6), quarantined(0, :cut_off, [7])]
 }
 
-test "a saved quarantine is still there, and isn't reported again" {
+test "a saved quarantine is still there, and is reported once more" {
   var saved = with_two_repairs()
   _ = saved.mend()
 
-  var arena = Arena.open(saved.layout(), copy saved.bytes())
+  var arena = reopened(saved)
+  findings = if each(false, true) { arena.mend() } else { full_round(edit arena) }
+  expect findings == [quarantined(0, :already_there, [9, 10, 11, 12])]
   expect full_round(edit arena) == [] and arena.mend() == []
   expect quarantined_letters(edit arena) == "defg" and arena.bytes() == saved.bytes()
+}
+
+test "the first round of small patrols reports a saved quarantine, and changes no byte" {
+  saved = cut_log()
+  var arena = reopened(saved)
+  expect round_of_small_patrols(edit arena) == [quarantined(0, :already_there, [10, 11, 6, 7])]
+  expect arena.bytes() == saved.bytes() and round_of_small_patrols(edit arena) == []
+}
+
+test "a saved quarantine is reported by its lists, even where it's damaged" {
+  var saved = arena_of(["ab", "XY"])
+  for slot in 9..13 { wipe_header(edit saved, slot) }
+  _ = saved.mend()
+  overwrite(edit saved, 11, :identity, 0)
+  saved.bytes()[12 * slot_size + 24] ^= 1
+
+  var arena = reopened(saved)
+  expect full_round(edit arena) == [
+    quarantined(0, :already_there, [9, 11]),
+    quarantined(1, :already_there, [10]),
+    quarantined(none, :already_there, [12]),
+    :repaired(Repair { list: none, slot: 11, field: :identity, is_quarantined: true }),
+    damaged(12),
+  ]
 }
 
 test "a freed slot that goes back to being in quarantine is reported again" {

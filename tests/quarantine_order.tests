@@ -3,20 +3,8 @@
 import mending { Arena }
 import random
 import ./helpers { arena_of, forge, full_round, letter, letters, quarantined_letters, wipe_header }
-import ./helpers { slot_size }
+import ./helpers { slot_size, take_already_there, with_four_headers_wiped }
 import ./ledger { well_used }
-
-// The list was "defghi", in the slots 9, 10, 11, 6, 7 and 8.
-fn with_four_headers_wiped() -> Arena {
-  var arena = arena_of(["abcdef"], spare: 0)
-  for byte in "ghi".bytes {
-    _ = arena.remove_first(0, _ => {})
-    _ = arena.append(0, [byte]) catch e { panic("{e}") }
-  }
-
-  for slot in [10, 11, 6, 7] { wipe_header(edit arena, slot) }
-  arena
-}
 
 test "records that lose their headers are read in order from the quarantine" {
   var arena = with_four_headers_wiped()
@@ -71,7 +59,11 @@ fn expect_no_bit_to_matter(healthy: Arena, is_opened: Bool) {
     arena.bytes()[bit / 8] ^= u8(1) << (bit % 8)
     if is_opened { arena = Arena.open(arena.layout(), copy arena.bytes()) }
 
-    findings = full_round(edit arena)
+    var findings = full_round(edit arena)
+    if is_opened {
+      expect take_already_there(edit findings) == expected[expected.size - 1].sorted()
+    }
+
     expect findings.size <= 1 and findings.all(found => found is :repaired(_) | :damaged_payload(_))
     expect places(edit arena) == expected
   }

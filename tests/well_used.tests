@@ -4,6 +4,7 @@
 import mending { Arena, Field }
 import random
 import ./helpers { field_of, forge, full_round, overwrite, quarantine_identity, slot_size }
+import ./helpers { take_already_there }
 import ./ledger { Ledger, well_used }
 
 // Six times over, damages an array, audits it, and lets the logger go on with the damage there.
@@ -177,6 +178,7 @@ test "one fault is still put back as it was after a vote, a quarantine or an ope
     healthy.mend()
     if rng.below(2) == 0 {
       healthy.arena = Arena.open(healthy.arena.layout(), copy healthy.arena.bytes())
+      healthy.patrol(0)
     }
 
     for _ in 0..rng.below(8) { healthy.work(edit rng) }
@@ -192,10 +194,15 @@ test "one fault is still put back as it was after a vote, a quarantine or an ope
 
       // In quarantine, a header's checksum is its only witness.
       if rng.below(2) == 0 and not quarantined.has(slot) { mending.reseal(edit arena, slot) }
-      if rng.below(2) == 0 { arena = Arena.open(arena.layout(), copy arena.bytes()) }
+      is_opened = rng.below(2) == 0
+      if is_opened { arena = Arena.open(arena.layout(), copy arena.bytes()) }
 
       was_damaged = arena.bytes() != healthy.arena.bytes()
-      findings = if rng.below(2) == 0 { arena.mend() } else { full_round(edit arena) }
+      var findings = if rng.below(2) == 0 { arena.mend() } else { full_round(edit arena) }
+      if is_opened {
+        expect take_already_there(edit findings) == quarantined.sorted()
+      }
+
       expect arena.bytes() == healthy.arena.bytes()
       expect findings.any(found => found is :repaired(repair) and repair.slot == slot)
         == was_damaged
