@@ -160,6 +160,11 @@ pub fn Arena.bytes(self) -> edit [u8] { @rings.slots.raw() }
 // The checksum, size and payload of each slot, as bytes.
 pub spec fn Arena.bodies(self) -> [[u8]] { @rings.slots.bodies() }
 
+// Whether each body is as it was, but for the marks in the anchors.
+pub spec fn Arena.has_payloads_of(self, before: Arena) -> Bool {
+  @rings.slots.has_payloads_of(before.rings.slots)
+}
+
 // Whether a slot has an intact record that hasn't been removed, whatever its links say.
 pub spec fn Arena.has_record_in(self, slot: Slot) -> Bool {
   @rings.slots.list_by_body(slot) is not none
@@ -231,7 +236,7 @@ pub fn Arena.remove_first<E>(edit self, list: Int, visit: fn(Record) fails E) ->
   spec before = self
   if is_intact {
     @rings.note_drained(ring, first.target.slot)
-    proof if before.is_intact() { anchor_has_no_record(before, self, head(ring)) }
+    proof if before.is_intact() { anchors_have_no_record(before, self) }
   }
 
   @move(first, free_end, free, [])
@@ -277,7 +282,7 @@ pub fn Arena.each<E>(edit self, list: Int, visit: fn(Record) fails E) fails E {
 fn Arena.mended_records(edit self, ring: Ring, shown: Size) -> List<Slot> {
   require ring <= @layout().lists
   claim @layout().has_all(result)
-  claim @bodies() == (old self).bodies()
+  claim @has_payloads_of(old self)
 
   plan = @rings.mend(Progress { ring, shown })
   plan.rings[ring].records(@layout())
@@ -420,7 +425,7 @@ pub fn Arena.retain_quarantined(edit self, keep: fn(Int?, Record) -> Bool) {
 
 fn Arena.quarantined_slots(edit self) -> List<Slot> {
   claim result.all(slot => slot < @layout().slot_count())
-  claim @bodies() == (old self).bodies()
+  claim @has_payloads_of(old self)
 
   _ = @rings.mend()
   list_quarantine(@rings.slots, @rings.last_number)
@@ -442,7 +447,7 @@ inline fn Arena.visit_quarantined<T, E>(self, slot: Slot, visit: fn(Int?, Record
 pub fn Arena.patrol(edit self, count: Size) -> List<Finding> {
   claim terminates
   claim never panics
-  claim @bodies() == (old self).bodies()
+  claim @has_payloads_of(old self)
 
   // In an intact array, it reports the repair if it makes one, and nothing that isn't so.
   claim if (old self).is_intact() {
@@ -524,7 +529,7 @@ spec fn Arena.damage_in(self, slot: Slot) -> DamagedPayload? {
 pub fn Arena.mend(edit self) -> List<Finding> {
   claim terminates
   claim never panics
-  claim @bodies() == (old self).bodies()
+  claim @has_payloads_of(old self)
 
   _ = @rings.mend()
   for slot in 0..@layout().slot_count() { @check_payload(slot) }
@@ -570,7 +575,7 @@ inline fn Arena.record(self, ring: Ring, slot: Slot) -> Record {
 
 // Finds the first slot of one ring and the end of another.
 inline fn Arena.prepare_move(edit self, source: Ring, destination: Ring) -> (Removal, End) {
-  claim @bodies() == (old self).bodies()
+  claim @has_payloads_of(old self)
   claim not @rings.slots.is_foreign(source, result.0.target.slot)
   claim result.0.is_in(@rings.slots) and result.1.is_in(@rings.slots)
   claim if (old @rings).has_intact(source) and (old @rings).has_intact(destination) {

@@ -39,12 +39,11 @@ proof fn move_carries_one_record(
 }
 
 // A write to an anchor's body changes no list.
-proof fn anchor_has_no_record(before: Arena, after: Arena, anchor: Slot) {
+proof fn anchors_have_no_record(before: Arena, after: Arena) {
   require before.is_intact(),
     after.layout() == before.layout(),
     after.rings.model == before.rings.model
-  require anchor < before.layout().first_record_slot(),
-    after.bodies() == before.bodies().with_item_at(anchor, after.bodies()[anchor])
+  require after.has_payloads_of(before)
   claim after.lists() == before.lists()
 
   prove every ring: Ring {

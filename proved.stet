@@ -12,7 +12,7 @@ pub fn read_list(edit arena: Arena, list: Int) {
   require 0 <= list < arena.layout().lists
   claim terminates
   claim never panics
-  claim arena.bodies() == (old arena).bodies()
+  claim arena.has_payloads_of(old arena)
 
   arena.each(list, _ => {})
 }
@@ -20,7 +20,7 @@ pub fn read_list(edit arena: Arena, list: Int) {
 pub fn read_quarantine(edit arena: Arena) {
   claim terminates
   claim never panics
-  claim arena.bodies() == (old arena).bodies()
+  claim arena.has_payloads_of(old arena)
 
   arena.each_quarantined((_, _) => {})
 }

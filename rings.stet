@@ -159,6 +159,7 @@ pub fn Rings.open(take slots: Slots) -> Rings {
   }
 
   rings.catch_up()
+  rings.save_marks()
   rings
 }
 
@@ -224,9 +225,19 @@ fn Rings.catch_up(edit self) {
   }
 
   for list in 0..@slots.layout.lists {
-    number = @slots.drained_number(u16(list)) else continue
+    number = @slots.mark(u16(list))
     @drained.raise(u16(list), number)
     @last_number = max(@last_number, number)
+  }
+}
+
+// Writes every copy of each mark, so that the array can afford to lose an anchor again.
+fn Rings.save_marks(edit self) {
+  claim @slots.has_payloads_of(old @slots)
+
+  for list in 0..@slots.layout.lists {
+    number = @drained.up_to(u16(list))
+    if number > 0 { @slots.set_mark(u16(list), number) }
   }
 }
 
@@ -581,8 +592,7 @@ pub inline fn Rings.first(edit self, ring: Ring) -> Removal? {
 // Notes that a list's first record, which is intact, is about to be removed.
 pub inline fn Rings.note_drained(edit self, ring: Ring, first: Slot) {
   require ring < @slots.layout.lists, @slots.has(first)
-  claim @slots.bodies()
-    == (old @slots).bodies().with_item_at(head(ring), @slots.bodies()[head(ring)])
+  claim @slots.has_payloads_of(old @slots)
   claim if (old self).begins_with_intact(ring, first) {
     @is_intact() and @fault() == (old self).fault()
   }
@@ -590,7 +600,7 @@ pub inline fn Rings.note_drained(edit self, ring: Ring, first: Slot) {
   spec before = self
   number = @slots.stored_number(first)
   @drained.raise(ring, number)
-  @slots.set_drained_number(ring, number)
+  @slots.set_mark(ring, number)
   proof if before.begins_with_intact(ring, first) {
     draining_keeps_intact(before, self, ring, first)
   }
@@ -686,7 +696,7 @@ inline fn Rings.push(edit self, end: End, slot: Slot) {
 // Makes every ring sound, whatever the bytes were, and returns the plan that it followed.
 pub fn Rings.mend(edit self, reader: Progress? = none) -> Plan {
   claim result.fits(@slots.layout)
-  claim @slots.bodies() == (old self).slots.bodies()
+  claim @slots.has_payloads_of(old @slots)
 
   // No vote is held in quarantine, so a header there is diagnosed first.
   for slot in @slots.layout.first_record_slot()..@slots.layout.slot_count() {
@@ -694,6 +704,7 @@ pub fn Rings.mend(edit self, reader: Progress? = none) -> Plan {
   }
 
   @catch_up()
+  @save_marks()
   plan = make_plan(@slots, @known_strays, @drained, reader)
   for number, ring_plan in plan.rings { @relink(u16(number), ring_plan) }
   for strays in plan.strays { @put_in_quarantine(strays) }

@@ -175,11 +175,9 @@ proof fn move_keeps_numbers(
 }
 
 proof fn draining_keeps_intact(before: Rings, after: Rings, ring: Ring, first: Slot) {
-  spec bodies = after.slots.bodies()
-
   require before.begins_with_intact(ring, first), after.model == before.model
   require after.slots.has_format_of(before.slots), after.slots.headers() == before.slots.headers()
-  require bodies == before.slots.bodies().with_item_at(head(ring), bodies[head(ring)])
+  require after.slots.has_payloads_of(before.slots)
   require after.last_number == before.last_number
   require every other: Ring {
     after.drained.up_to(other) == before.drained.up_to(other)
@@ -193,7 +191,7 @@ proof fn draining_keeps_intact(before: Rings, after: Rings, ring: Ring, first: S
   } by {
     members = before.model.members(other)
     prove before.has_numbered(other)
-    prove every i in 0..members.size { members[i] != head(ring) }
+    prove every i in 0..members.size { members[i] >= before.slots.layout.first_record_slot() }
   }
 }
 

@@ -21,9 +21,11 @@
 //
 //   tail -> pivot -> head -> first record -> ... -> last record -> tail
 //
-// So a walk from the head knows, without reading anything, which two slots are behind it. A list's
-// head saves the number of the last intact record that `remove_first` took, and its checksum covers
-// just that.
+// So a walk from the head knows, without reading anything, which two slots are behind it.
+//
+// Each of a ring's anchors saves a copy of its mark as its number, with a checksum of just that.
+// A list's mark is the number of the last intact record that `remove_first` took. Earlier versions
+// only wrote the copy in the head.
 
 part slots_proof
 
@@ -376,26 +378,41 @@ pub inline fn Slots.set_body(edit self, slot: Slot, owner: Ring, number: Number,
   proof body_write_stays_in_body(before, self, slot)
 }
 
-// Returns none if the list has never been drained, or if its head's body is damaged.
-pub fn Slots.drained_number(self, ring: Ring) -> Number? {
-  require ring < @layout.lists
-  claim if result is some(number) { number == number_field(@bodies()[head(ring)]) }
+// Returns the highest intact copy, since marks only rise and a write may have been lost. It's 0 if
+// there's none.
+pub fn Slots.mark(self, ring: Ring) -> Number {
+  require ring <= @layout.lists
+  claim result == 0 or any body in @bodies() { result == number_field(body) }
 
-  number = @stored_number(head(ring))
-  is_intact = @bytes.load_le32(@offset(head(ring)) + 16) == with_number(head(ring), number)
-  if is_intact { number } else { none }
+  max(@mark_in(head(ring)), max(@mark_in(tail(ring)), @mark_in(pivot(ring))))
 }
 
-pub inline fn Slots.set_drained_number(edit self, ring: Ring, number: Number) {
-  require ring < @layout.lists
+fn Slots.mark_in(self, anchor: Slot) -> Number {
+  require @has(anchor)
+
+  number = @stored_number(anchor)
+  if @bytes.load_le32(@offset(anchor) + 16) == with_number(anchor, number) { number } else { 0 }
+}
+
+pub inline fn Slots.set_mark(edit self, ring: Ring, number: Number) {
+  require ring <= @layout.lists
   claim @headers() == (old self).headers()
-  claim @bodies() == (old self).bodies().with_item_at(head(ring), @bodies()[head(ring)])
+  claim @has_payloads_of(old self)
+
+  @set_mark_in(head(ring), number)
+  @set_mark_in(tail(ring), number)
+  @set_mark_in(pivot(ring), number)
+}
+
+inline fn Slots.set_mark_in(edit self, anchor: Slot, number: Number) {
+  require @has(anchor)
+  claim @headers() == (old self).headers()
+  claim @bodies() == (old self).bodies().with_item_at(anchor, @bodies()[anchor])
 
   spec before = self
-  slot = head(ring)
-  @bytes.store_le64(@number_offset(slot), number)
-  @bytes.store_le32(@offset(slot) + 16, with_number(slot, number))
-  proof body_write_stays_in_body(before, self, slot)
+  @bytes.store_le64(@number_offset(anchor), number)
+  @bytes.store_le32(@offset(anchor) + 16, with_number(anchor, number))
+  proof body_write_stays_in_body(before, self, anchor)
 }
 
 // All four fields of a header.
@@ -426,6 +443,13 @@ pub spec fn Slots.bodies(self) -> [[u8]] {
   claim result.size == @layout.slot_count()
 
   range_list(0, @layout.slot_count()).map(slot => @body_bytes(u32(slot)))
+}
+
+// Whether each slot's body is as it was. That leaves out the anchors, which have no payload.
+pub spec fn Slots.has_payloads_of(self, before: Slots) -> Bool {
+  @layout == before.layout and every slot in @layout.first_record_slot()..@layout.slot_count() {
+    @bodies()[slot] == before.bodies()[slot]
+  }
 }
 
 spec fn Slots.body_bytes(self, slot: Slot) -> [u8] {

@@ -47,7 +47,10 @@ pub fn Ledger.append(edit self, list: Int) {
 pub fn Ledger.remove_first(edit self, list: Int) {
   _ = @arena.remove_first(list, record => {
     expect_in_order(edit @drained, list, record)
-    if record.payload is :intact(_) { _ = @spoiled.swap_remove(3 * list) }
+    if record.payload is :intact(_) {
+      for anchor in 0..3 { _ = @spoiled.swap_remove(3 * list + anchor) }
+    }
+
     cross_out(edit @entries, list, record)
   })
 }
@@ -82,8 +85,8 @@ pub fn Ledger.reopen(edit self) {
   @patrol(0)
   @arena = Arena.open(@arena.layout(), copy @arena.bytes())
 
-  // Only a list's head saves how far it has been drained.
-  @drained.retain((list, _) => not @spoiled.has(3 * list))
+  // Only a list's three anchors save how far it has been drained.
+  @drained.retain((list, _) => not [0, 1, 2].all(anchor => @spoiled.has(3 * list + anchor)))
 
   // The whole quarantine has to be reported again.
   @reported.clear()

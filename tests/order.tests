@@ -5,8 +5,8 @@
 import mending { Arena, Finding, Quarantine }
 import random
 import ./helpers { arena_of, forge_list, full_round, header_of, letter, letters, put_header }
-import ./helpers { forge_ring, quarantined_letters, slot_size }
-import ./helpers { renumber, round_of_small_patrols, wipe_header }
+import ./helpers { forge_ring, overwrite, quarantined_letters, slot_size }
+import ./helpers { renumber, reopened, round_of_small_patrols, wipe, wipe_header }
 import ./ledger { well_used }
 
 fn drain(edit arena: Arena) -> Text {
@@ -100,16 +100,54 @@ test "records whose place a reader has already passed are quarantined" {
     == [:quarantined(Quarantine { list: 0, reason: :out_of_order, slots: [7, 8] })]
 }
 
-test "remove_first doesn't go back, even after the list has been emptied, saved and opened" {
+// "d" has been taken from the front, while "abc" were in a ring of their own.
+fn drained_past_three() -> Arena {
   var arena = arena_of(["abcd"], spare: 0)
   forge_list(edit arena, 0, [9])
   forge_ring(edit arena, [6, 7, 8])
   expect drain(edit arena) == "d"
+  arena
+}
 
-  arena = Arena.open(arena.layout(), copy arena.bytes())
+fn expect_no_going_back(saved: Arena) {
+  var arena = reopened(saved)
+  for slot in [6, 7, 8] { overwrite(edit arena, slot, :identity, 0) }
   forge_list(edit arena, 0, [6, 7, 8])
   _ = arena.append(0, "e")
   expect drain(edit arena) == "e" and quarantined_letters(edit arena) == "abc"
+}
+
+test "remove_first doesn't go back, even after the list has been emptied, saved and opened" {
+  expect_no_going_back(drained_past_three())
+}
+
+test "remove_first doesn't go back if any one anchor is damaged, or has lost a write" {
+  var saved = drained_past_three()
+  anchor = each(0..6)
+  if each(false, true) {
+    wipe(edit saved, anchor, 1, each(0, 0xff))
+  } else {
+    renumber(edit saved.bytes()[anchor * slot_size..][..slot_size], 1)
+  }
+
+  expect_no_going_back(saved)
+}
+
+test "damage to the anchors doesn't add up from one save to the next" {
+  var arena = drained_past_three()
+  for anchor in 0..3 {
+    arena.bytes()[anchor * slot_size + 16] ^= 1
+    arena = reopened(arena)
+  }
+
+  expect_no_going_back(arena)
+}
+
+test "a vote saves how far a list has been drained, after all its anchors were wiped" {
+  var arena = drained_past_three()
+  wipe(edit arena, 0, 6, each(0, 0xff))
+  _ = full_round(edit arena)
+  expect_no_going_back(arena)
 }
 
 test "damaged numbers keep their places, and don't hide the order of the records around them" {
