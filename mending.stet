@@ -11,6 +11,7 @@ import ./findings
 import ./model { ring_fits }
 import ./plan { Progress }
 import ./quarantine_order { list_quarantine }
+import ./recovery { obstacle, shared_numbers }
 import ./rings { Cursor, End, Removal, Rings, damage_keeps_numbers, look_around }
 import ./slots { body_write_stays_in_body, header_is_near, same_parts_are_same_bytes }
 import ./slots { head, old_byte_size }
@@ -31,6 +32,9 @@ pub type DamagedPayload = findings.DamagedPayload
 pub type Gap = findings.Gap
 pub type Quarantine = findings.Quarantine
 pub type Reason = findings.Reason
+
+pub type Recovery = recovery.Recovery
+pub type Outcome = recovery.Outcome
 
 // A damaged payload has all of its slot's room, since its size is in doubt too.
 pub type Payload = intact([u8]) | damaged([u8])
@@ -421,6 +425,31 @@ pub fn Arena.retain_quarantined(edit self, keep: fn(Int?, Record) -> Bool) {
       @rings.release(slot, @rings.end(free) else still_damaged())
     }
   }
+}
+
+// Mends the whole array, and asks `accept` about each record in quarantine that can go back to its
+// list. Those that it accepts go where their numbers say, and keep their slots. Returns what became
+// of every record that was in quarantine, in the order of `each_quarantined`.
+pub fn Arena.put_back(edit self, accept: fn(Int, Record) -> Bool) -> List<Recovery> {
+  plan = @rings.mend()
+  repeated = shared_numbers(@rings.slots)
+  var recoveries = List<Recovery>(), accepted = List<Slot>(), kept = List<Slot>()
+  for slot in list_quarantine(@rings.slots, @rings.last_number) {
+    outcome = obstacle(@rings.slots, slot, @rings.drained, repeated) else @offer(slot, accept)
+    if outcome == :put_back { accepted.push(slot) } else { kept.push(slot) }
+    recoveries.push(Recovery { slot, outcome })
+  }
+
+  if not accepted.is_empty() { @rings.put_back(plan, accepted, kept) }
+  recoveries
+}
+
+fn Arena.offer(self, slot: Slot, accept: fn(Int, Record) -> Bool) -> Outcome {
+  require @rings.slots.has(slot)
+
+  is_accepted =
+    @visit_quarantined(slot, (list, record) => list is some(owner) and accept(owner, record))
+  if is_accepted { :put_back } else { :declined }
 }
 
 fn Arena.quarantined_slots(edit self) -> List<Slot> {

@@ -55,7 +55,7 @@ fn linked_runs(slots: Slots) -> List<List<Slot>> {
 
 // A damaged record's number is believed if it could have been given out. `open` only goes by intact
 // ones, so `last_number` may be short by as many records as are damaged.
-fn believable_number(slots: Slots, slot: Slot, last_number: Number) -> Number? {
+pub fn believable_number(slots: Slots, slot: Slot, last_number: Number) -> Number? {
   require slots.has(slot)
   claim if slots.body(slot) is some(body) and 0 < body.number <= last_number {
     result == body.number

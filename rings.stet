@@ -11,6 +11,7 @@ import ./model {
   slot_is_in_place, valid_model_is_healthy,
 }
 import ./plan { Plan, Progress, RingPlan, Strays, make_plan }
+import ./recovery { merge }
 import ./slots { Layout, Links, Ring, Slot, Slots, blank_links, head, pivot, quarantine, tail }
 import ./model { moving_keeps_model_valid }
 import ./slots { Header, Number, decode, number_field, intact_number }
@@ -54,7 +55,7 @@ pub type Rings {
   pub findings: List<Finding> = [],
   known_strays: Set<Slot>,
   pub readonly last_number: Number = 0,
-  drained: Drained = Drained(),
+  pub readonly drained: Drained = Drained(),
   pub readonly model: ProofOnly<Model>,
 }
 
@@ -749,13 +750,17 @@ fn Rings.put_in_quarantine(edit self, strays: Strays) {
   proved require @slots.layout.has_all(strays.slots)
   claim @slots.bodies() == (old self).slots.bodies()
 
-  for i, slot in strays.slots {
-    @slots.set_quarantined(slot, strays.slots.get(i + 1) else slot)
-  }
-
+  @link_in_quarantine(strays.slots)
   @known_strays.extend(strays.slots)
   slots = strays.slots.map(slot => Int(slot))
   @findings.push(:quarantined(Quarantine { list: strays.list, reason: strays.reason, slots }))
+}
+
+fn Rings.link_in_quarantine(edit self, run: [Slot]) {
+  proved require @slots.layout.has_all(run)
+  claim @slots.bodies() == (old self).slots.bodies()
+
+  for i, slot in run { @slots.set_quarantined(slot, run.get(i + 1) else slot) }
 }
 
 // Frees a slot that's in quarantine.
@@ -765,4 +770,38 @@ pub fn Rings.release(edit self, slot: Slot, free_end: End) {
   _ = @known_strays.swap_remove(slot)
   @slots.set_body(slot, @slots.free_ring(), @last_number, [])
   @push(free_end, slot)
+}
+
+// Moves the `accepted` records from quarantine to their lists, and leaves the `kept` ones. Both are
+// in the quarantine's order, and `plan` is the one that the rings have just been mended by.
+pub fn Rings.put_back(edit self, plan: Plan, accepted: [Slot], kept: [Slot]) {
+  proved require plan.fits(@slots.layout)
+  proved require @slots.layout.has_all(accepted) and @slots.layout.has_all(kept)
+  claim @slots.bodies() == (old self).slots.bodies()
+
+  by_owner = accepted.group_by(slot => @slots.body(slot)?.owner)
+  for list in 0..@slots.layout.lists {
+    ring = u16(list)
+    returning = by_owner.get(ring) else continue
+    members = plan.rings[list].records(@slots.layout)
+    @link_ring(ring, merge(@slots, ring, members, returning, @last_number))
+  }
+
+  for slot in accepted { _ = @known_strays.swap_remove(slot) }
+
+  // The kept records are linked up, since only that places one whose number is destroyed.
+  @link_in_quarantine(kept)
+}
+
+// Unlike `relink`, this reports nothing.
+fn Rings.link_ring(edit self, ring: Ring, records: [Slot]) {
+  proved require ring <= @slots.layout.lists and @slots.layout.has_all(records)
+  claim @slots.bodies() == (old self).slots.bodies()
+
+  order = [head(ring)] + records + [tail(ring), pivot(ring)]
+  var two_back = tail(ring), previous = pivot(ring)
+  for i, slot in order {
+    @slots.set_links(slot, Links { next: order.get(i + 1) else head(ring), skip: two_back, ring })
+    (two_back, previous) = (previous, slot)
+  }
 }

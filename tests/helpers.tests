@@ -1,6 +1,6 @@
 // Helpers for tests that see the package as its users do.
 
-import mending { Arena, Field, Finding, Layout, Record }
+import mending { Arena, Field, Finding, Layout, Outcome, Record }
 
 // The size of a slot in the arrays that `arena_of` makes.
 pub const slot_size = 36
@@ -25,6 +25,18 @@ pub fn quarantined_letters(edit arena: Arena) -> Text {
   var found = List<u8>()
   arena.each_quarantined((_, record) => found.push(letter(record)))
   found.utf8_lossy()
+}
+
+// Accepts every record but these letters. Returns the letters that it was asked about, and what
+// became of each record in quarantine.
+pub fn put_back(edit arena: Arena, declining: Str = "") -> (Text, List<Outcome>) {
+  var asked = List<u8>()
+  recoveries = arena.put_back((_, record) => {
+    asked.push(letter(record))
+    not declining.bytes.has(letter(record))
+  })
+
+  (asked.utf8_lossy(), recoveries.map(recovery => recovery.outcome))
 }
 
 // Makes a list of each text's letters. They're added in turns, so the lists' slots are interleaved.

@@ -1,0 +1,83 @@
+// Decides which records in quarantine can go back to their lists, and where. It goes by their
+// bodies alone, which no damage to a header can change.
+
+import ./drained { Drained }
+import ./quarantine_order { believable_number }
+import ./slots { Number, Ring, Slot, Slots }
+
+// A record gets the first of these that applies. All but the last leave it in quarantine.
+pub type Outcome = damaged | no_known_place | too_late | declined | put_back
+
+// What became of a record that was in quarantine.
+pub data Recovery { slot: Int, outcome: Outcome }
+
+// Returns each list and number that two intact records have. A lost write can bring back a record
+// whose number has been given out again.
+pub fn shared_numbers(slots: Slots) -> Set<(Ring, Number)> {
+  var seen = Set<(Ring, Number)>(), repeated = Set<(Ring, Number)>()
+  for slot in slots.layout.first_record_slot()..slots.layout.slot_count() {
+    body = slots.body(slot) else continue
+    if not seen.add((body.owner, body.number)) { repeated.add((body.owner, body.number)) }
+  }
+
+  repeated
+}
+
+// Returns why a record in quarantine can't go back, or none if it can.
+pub fn obstacle(
+  slots: Slots,
+  slot: Slot,
+  drained: Drained,
+  repeated: Set<(Ring, Number)>,
+) -> Outcome? {
+  require slots.has(slot)
+
+  body = slots.body(slot) else return :damaged
+  if slots.list_of(body.owner) is none { return :damaged }
+  if repeated.has((body.owner, body.number)) { return :no_known_place }
+  if body.number <= drained.up_to(body.owner) { :too_late } else { none }
+}
+
+// Merges records into their list. They have to be in the order of their numbers.
+pub fn merge(
+  slots: Slots,
+  ring: Ring,
+  members: [Slot],
+  returning: [Slot],
+  last_number: Number,
+) -> List<Slot> {
+  proved require slots.layout.has_all(members) and slots.layout.has_all(returning)
+  claim slots.layout.has_all(result)
+
+  limits = limits_of(slots, ring, members, last_number)
+  var merged = List<Slot>(), placed = 0
+  for at, member in members {
+    while placed < returning.size and slots.stored_number(returning[placed]) < limits[at] {
+      merged.push(returning[placed])
+      placed += 1
+    }
+
+    merged.push(member)
+  }
+
+  merged + returning[placed..]
+}
+
+// A record goes just before the first member whose limit is above its number. A damaged member's
+// limit is no higher than the next intact one's, or it could draw a record ahead of an older one.
+fn limits_of(slots: Slots, ring: Ring, members: [Slot], last_number: Number) -> List<Number> {
+  proved require slots.layout.has_all(members)
+  claim result.size == members.size
+
+  var limits = List.filled(members.size, u64(0)), next_intact = u64.max_value()
+  for at, slot in reverse members {
+    if slots.number_in(ring, slot) is some(number) {
+      next_intact = number
+      limits[at] = number
+    } else if believable_number(slots, slot, last_number) is some(number) {
+      limits[at] = min(number, next_intact)
+    }
+  }
+
+  limits
+}

@@ -1,0 +1,182 @@
+// Records go back from quarantine to where they belong, if they can and the caller agrees.
+//
+// In the cut log, "defghi" are in the slots 9, 10, 11, 6, 7 and 8.
+
+import mending { Arena, DamagedPayload, Finding, Outcome, Quarantine, Recovery }
+import ./helpers { arena_of, cut_log, full_round, letter, letters, put_back, quarantined_letters }
+import ./helpers { reopened, slot_size, wipe, wipe_header, with_four_headers_wiped }
+import ./helpers { header_of, put_header, renumber }
+
+fn flip_payload(edit arena: Arena, slot: Int) { arena.bytes()[slot * slot_size + 24] ^= 1 }
+
+fn overwrite_number(edit arena: Arena, slot: Int, number: u64) {
+  arena.bytes().store_le64((slot + 1) * slot_size - 8, number)
+}
+
+fn damaged(slot: Int) -> Finding { :damaged_payload(DamagedPayload { list: 0, slot }) }
+
+test "the cut log is put together again, in a full array" {
+  var arena = cut_log(), asked = List<(Int, u8)>()
+  recoveries = arena.put_back((list, record) => {
+    asked.push((list, letter(record)))
+    true
+  })
+
+  expect asked == "efgh".bytes.map(byte => (0, byte))
+  expect recoveries == [10, 11, 6, 7].map(slot => Recovery { slot, outcome: :put_back })
+  expect full_round(edit arena) == []
+
+  var slots = List<Int>()
+  arena.each(0, record => slots.push(record.slot))
+  expect slots == [9, 10, 11, 6, 7, 8]
+  expect letters(edit arena, 0) == "defghi" and quarantined_letters(edit arena) == ""
+  expect arena.append(0, "j") fails :full
+
+  before = copy arena.bytes()
+  expect put_back(edit arena) == ("", []) and arena.bytes() == before
+}
+
+test "a declined record is asked about again, until it's too late" {
+  var arena = cut_log()
+  expect put_back(edit arena, declining: "eg")
+    == ("efgh", [:declined, :put_back, :declined, :put_back])
+  expect letters(edit arena, 0) == "dfhi" and quarantined_letters(edit arena) == "eg"
+
+  for _ in 0..2 {
+    _ = arena.remove_first(0, _ => {})
+  }
+
+  if each(false, true) {
+    wipe(edit arena, each(0..6), 1, each(0, 0xff))
+    arena = reopened(arena)
+  }
+
+  expect put_back(edit arena) == ("g", [:too_late, :put_back])
+  expect letters(edit arena, 0) == "ghi"
+
+  while arena.remove_first(0, _ => {}) {}
+  expect put_back(edit arena) == ("", [:too_late]) and quarantined_letters(edit arena) == "e"
+}
+
+test "a record isn't too late because of retain, or of a damaged payload that was taken" {
+  var arena = cut_log()
+  if each(false, true) {
+    arena.retain(0, _ => false)
+  } else {
+    flip_payload(edit arena, 8)
+    while arena.remove_first(0, _ => {}) {}
+  }
+
+  expect put_back(edit arena).0 == "efgh" and letters(edit arena, 0) == "efgh"
+}
+
+test "the records of a save that was cut short go back" {
+  first = arena_of(["abcd"], spare: 0)
+  var second = copy first
+  _ = second.remove_first(0, _ => {})
+  _ = second.append(0, "e")
+
+  cut = 7 * slot_size
+  var arena = Arena.open(first.layout(), second.bytes()[..cut] + first.bytes()[cut..])
+  if each(false, true) {
+    expect letters(edit arena, 0) == "" and quarantined_letters(edit arena) == "bcde"
+  }
+
+  expect put_back(edit arena).0 == "bcde" and letters(edit arena, 0) == "bcde"
+}
+
+test "each record goes to its own list, and a damaged one stays" {
+  var arena = arena_of(["abc", "XYZ"], spare: 1)
+  for slot in 9..15 { wipe_header(edit arena, slot) }
+  _ = arena.mend()
+  _ = arena.append(0, "d")
+  flip_payload(edit arena, 11)
+
+  expect put_back(edit arena)
+    == ("aXYcZ", [:put_back, :put_back, :damaged, :put_back, :put_back, :put_back])
+  expect letters(edit arena, 0) == "acd" and letters(edit arena, 1) == "XYZ"
+  expect arena.put_back((_, _) => true) == [Recovery { slot: 11, outcome: :damaged }]
+}
+
+test "records go between damaged payloads by the numbers that those seem to have" {
+  var arena = cut_log()
+  flip_payload(edit arena, 9)
+
+  // That's a bit of the payload of "i", or the top bit of its number.
+  arena.bytes()[8 * slot_size + each(24, 35)] ^= 0x80
+  _ = put_back(edit arena)
+  expect full_round(edit arena) == [damaged(8), damaged(9)] and letters(edit arena, 0) == "?efgh?"
+}
+
+test "a damaged payload isn't newer if its number can't be believed" {
+  var arena = cut_log()
+  overwrite_number(edit arena, 8, u64.max_value())
+  _ = put_back(edit arena)
+  expect full_round(edit arena) == [damaged(8)] and letters(edit arena, 0) == "d?efgh"
+}
+
+test "a damaged payload that seems newer doesn't draw a record ahead of an older one" {
+  var arena = cut_log()
+  _ = put_back(edit arena, declining: "egh")
+  overwrite_number(edit arena, 9, 11)
+  _ = put_back(edit arena)
+  expect full_round(edit arena) == [damaged(9)] and letters(edit arena, 0) == "e?fghi"
+}
+
+test "two records in quarantine with one number have no known place" {
+  saved = arena_of(["abc"], spare: 0)
+  var other = reopened(saved), arena = reopened(saved)
+  other.retain(0, record => letter(record) != 'a')
+  arena.retain(0, record => letter(record) != 'b')
+  expect other.append(0, "x") == 6 and arena.append(0, "y") == 7
+
+  arena.bytes()[6 * slot_size..][..slot_size].copy_from(other.bytes()[6 * slot_size..][..slot_size])
+  for slot in 6..9 { wipe_header(edit arena, slot) }
+  expect put_back(edit arena) == ("c", [:put_back, :no_known_place, :no_known_place])
+  expect letters(edit arena, 0) == "c" and quarantined_letters(edit arena) == "xy"
+}
+
+test "a record has no known place while an intact one in its list has its number" {
+  var arena = cut_log()
+  renumber(edit arena.bytes()[7 * slot_size..][..slot_size], 9)
+  expect put_back(edit arena) == ("efg", [:put_back, :put_back, :put_back, :no_known_place])
+
+  flip_payload(edit arena, 8)
+  expect put_back(edit arena) == ("h", [:put_back]) and letters(edit arena, 0) == "defg?h"
+}
+
+test "records of two lists can have the same number" {
+  var arena = arena_of(["abc", "XYZ"])
+  renumber(edit arena.bytes()[10 * slot_size..][..slot_size], 1)
+  for slot in 9..15 { wipe_header(edit arena, slot) }
+  _ = put_back(edit arena)
+  expect letters(edit arena, 0) == "abc" and letters(edit arena, 1) == "XYZ"
+}
+
+test "a record whose number is destroyed keeps its place in quarantine when its neighbors go" {
+  var arena = cut_log()
+  arena.retain_quarantined((_, _) => true)
+  overwrite_number(edit arena, 11, 0)
+  expect quarantined_letters(edit arena) == "e?gh"
+  _ = put_back(edit arena, declining: "h")
+  expect quarantined_letters(edit arena) == "?h"
+}
+
+test "the findings of the call's own mending wait, and so do earlier ones" {
+  var arena = with_four_headers_wiped(), untouched = with_four_headers_wiped()
+  if each(false, true) { _ = letters(edit arena, 0) }
+  _ = put_back(edit arena)
+  expect full_round(edit arena) == full_round(edit untouched)
+}
+
+test "a record that goes to quarantine again is reported again" {
+  earlier = cut_log()
+  var arena = copy earlier
+  _ = put_back(edit arena)
+  for slot in 0..12 { put_header(edit arena, slot, header_of(earlier, slot)) }
+  expect full_round(edit arena) == [6, 7, 10, 11].map(slot => Finding.quarantined(Quarantine {
+    list: 0,
+    reason: :cut_off,
+    slots: [slot],
+  }))
+}
