@@ -153,7 +153,7 @@ fn recognize(take array: Slots) -> Arena fails OpenError {
 fn Arena.number_as_read(edit self) {
   var in_lists = List<Slot>()
   for list in 0..@layout().lists { @each(list, record => in_lists.push(u32(record.slot))) }
-  @rings.number_in_order(@quarantined_slots() + in_lists)
+  @rings.number_old_records(@quarantined_slots(), in_lists)
 }
 
 pub fn Arena.layout(self) -> Layout { @rings.slots.layout }
@@ -435,7 +435,8 @@ pub fn Arena.put_back(edit self, accept: fn(Int, Record) -> Bool) -> List<Recove
   repeated = shared_numbers(@rings.slots)
   var recoveries = List<Recovery>(), accepted = List<Slot>(), kept = List<Slot>()
   for slot in list_quarantine(@rings.slots, @rings.last_number) {
-    outcome = obstacle(@rings.slots, slot, @rings.drained, repeated) else @offer(slot, accept)
+    outcome = obstacle(@rings.slots, slot, @rings.last_unplaced, repeated, @rings.drained)
+      else @offer(slot, accept)
     if outcome == :put_back { accepted.push(slot) } else { kept.push(slot) }
     recoveries.push(Recovery { slot, outcome })
   }

@@ -27,14 +27,18 @@ pub fn shared_numbers(slots: Slots) -> Set<(Ring, Number)> {
 pub fn obstacle(
   slots: Slots,
   slot: Slot,
-  drained: Drained,
+  last_unplaced: Number,
   repeated: Set<(Ring, Number)>,
+  drained: Drained,
 ) -> Outcome? {
   require slots.has(slot)
 
   body = slots.body(slot) else return :damaged
   if slots.list_of(body.owner) is none { return :damaged }
-  if repeated.has((body.owner, body.number)) { return :no_known_place }
+  if body.number <= last_unplaced or repeated.has((body.owner, body.number)) {
+    return :no_known_place
+  }
+
   if body.number <= drained.up_to(body.owner) { :too_late } else { none }
 }
 

@@ -48,6 +48,7 @@ pub fn End.is_in(self, slots: Slots) -> Bool {
 // The findings are those that no patrol has reported yet. `known_strays` has the slots in
 // quarantine that the user has been told of, or will be. Their headers can't say that, since damage
 // can put a slot in quarantine too. `last_number` is the highest number that has been given out.
+// Those up to `last_unplaced` went to an old array's quarantine, and say nothing of a record's age.
 //
 // The model is for proofs. It follows each call that adds or removes, and knows nothing of damage.
 pub type Rings {
@@ -55,6 +56,7 @@ pub type Rings {
   pub findings: List<Finding> = [],
   known_strays: Set<Slot>,
   pub readonly last_number: Number = 0,
+  pub readonly last_unplaced: Number = 0,
   pub readonly drained: Drained = Drained(),
   pub readonly model: ProofOnly<Model>,
 }
@@ -208,7 +210,7 @@ fn saved_strays(slots: Slots) -> Set<Slot> {
   strays
 }
 
-// Raises `last_number` and `drained` to what the array says. A free slot has the last number as of
+// Raises `last_number` and the marks to what the array says. A free slot has the last number as of
 // when it was freed, so that isn't lost as records go.
 fn Rings.catch_up(edit self) {
   claim every ring: Ring {
@@ -230,6 +232,10 @@ fn Rings.catch_up(edit self) {
     @drained.raise(u16(list), number)
     @last_number = max(@last_number, number)
   }
+
+  unplaced = @slots.mark(@slots.free_ring())
+  @last_unplaced = max(@last_unplaced, unplaced)
+  @last_number = max(@last_number, unplaced)
 }
 
 // Writes every copy of each mark, so that the array can afford to lose an anchor again.
@@ -240,6 +246,8 @@ fn Rings.save_marks(edit self) {
     number = @drained.up_to(u16(list))
     if number > 0 { @slots.set_mark(u16(list), number) }
   }
+
+  if @last_unplaced > 0 { @slots.set_mark(@slots.free_ring(), @last_unplaced) }
 }
 
 // Moves `last_number` on to one that no record has had.
@@ -257,7 +265,16 @@ pub spec fn Rings.has_unused_number(self) -> Bool {
 }
 
 // Numbers the records of an array that was in the old format.
-pub fn Rings.number_in_order(edit self, order: [Slot]) {
+pub fn Rings.number_old_records(edit self, in_quarantine: [Slot], in_lists: [Slot]) {
+  proved require @slots.layout.has_all(in_quarantine) and @slots.layout.has_all(in_lists)
+
+  @number_in_order(in_quarantine)
+  @last_unplaced = @last_number
+  @save_marks()
+  @number_in_order(in_lists)
+}
+
+fn Rings.number_in_order(edit self, order: [Slot]) {
   proved require @slots.layout.has_all(order)
 
   for slot in order {

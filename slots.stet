@@ -25,7 +25,8 @@
 //
 // Each of a ring's anchors saves a copy of its mark as its number, with a checksum of just that.
 // A list's mark is the number of the last intact record that `remove_first` took. Earlier versions
-// only wrote the copy in the head.
+// only wrote the copy in the head. The free ring's mark is the last number that was given to the
+// quarantine of an array in the old format.
 
 part slots_proof
 

@@ -1,5 +1,6 @@
 // Helpers for tests that see the package as its users do.
 
+import codec
 import mending { Arena, Field, Finding, Layout, Outcome, Record }
 
 // The size of a slot in the arrays that `arena_of` makes.
@@ -145,6 +146,10 @@ pub fn in_old_format(arena: Arena) -> List<u8> {
   }
 
   bytes
+}
+
+pub fn bytes_of(hex: Str) -> List<u8> {
+  codec.from_hex(hex.replace("\n", "")) else panic("not hex")
 }
 
 pub fn header_of(arena: Arena, slot: Int) -> List<u8> {

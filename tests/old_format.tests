@@ -1,11 +1,10 @@
 // Arrays that were saved before records had sequence numbers. That version of the package wrote
 // the ones here, and each line is a slot.
 
-import codec
-import mending { Arena, Finding, Layout, Quarantine, Repair }
+import mending { Arena, Finding, Layout, Outcome, Quarantine, Repair }
 import random
 import ./helpers { full_round, letters, quarantined_letters, slot_size, wipe_header }
-import ./helpers { forge_list, reopened }
+import ./helpers { bytes_of, forge_list, put_back, reopened, wipe }
 import ./ledger { well_used }
 
 const layout = Layout { lists: 1, capacity: 6, max_payload: 4 }
@@ -58,8 +57,6 @@ const wide = """
   040000000900000001000000bdeabbcca00b440101000000000000000000000000000000
   """
 
-fn bytes_of(hex: Str) -> List<u8> { codec.from_hex(hex.replace("\n", "")) else panic("not hex") }
-
 test "an old array opens with a damaged link, and the patrol reports the repair" {
   var bytes = bytes_of(healthy)
   bytes.store_le32(10 * 28, 0xdead_beef)
@@ -91,12 +88,49 @@ test "records that opening an old array sends to quarantine are reported once, b
       reason: :cut_off,
       slots: [slot],
     }))
+
+  expect put_back(edit arena) == ("", four_unplaced)
 }
 
 test "an old array's quarantine comes before the records that join it later" {
   var arena = Arena.open(layout, bytes_of(mended))
   for slot in [9, 8] { wipe_header(edit arena, slot) }
   expect quarantined_letters(edit arena) == "ghefdi"
+}
+
+const four_unplaced = List.filled(4, Outcome.no_known_place)
+
+test "an old array's quarantine has no known place, but the records that join it later do" {
+  var arena = Arena.open(layout, bytes_of(mended))
+  expect put_back(edit arena) == ("", four_unplaced)
+
+  arena = reopened(arena)
+  for slot in [9, 8] { wipe_header(edit arena, slot) }
+  expect put_back(edit arena) == ("di", four_unplaced + [:put_back, :put_back])
+  expect letters(edit arena, 0) == "di" and quarantined_letters(edit arena) == "ghef"
+}
+
+test "an old array's quarantine still has no known place after damage to the anchors" {
+  var arena = Arena.open(layout, bytes_of(mended))
+  filler: u8 = each(0, 0xff)
+  for anchor in 0..6 {
+    wipe(edit arena, anchor, 1, filler)
+    arena = reopened(arena)
+  }
+
+  wipe(edit arena, 0, 6, filler)
+  _ = arena.mend()
+  arena = reopened(arena)
+  expect put_back(edit arena) == ("", four_unplaced)
+}
+
+test "a new record has a known place, even if no record of the old array is intact" {
+  var arena = Arena.open(layout, bytes_of(mended))
+  for slot in 6..12 { arena.bytes()[slot * slot_size + 24] ^= 1 }
+  arena = reopened(arena)
+  arena.retain_quarantined((_, _) => false)
+  for slot in [arena.append(0, "j"), arena.append(0, "k")] { wipe_header(edit arena, slot) }
+  expect put_back(edit arena) == ("jk", [:put_back, :put_back])
 }
 
 test "an old array's records keep their order once it has been opened" {
