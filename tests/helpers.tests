@@ -28,6 +28,14 @@ pub fn quarantined_letters(edit arena: Arena) -> Text {
   found.utf8_lossy()
 }
 
+// The slots of each list in order, and then those of the quarantine.
+pub fn places(edit arena: Arena) -> List<List<Int>> {
+  var found = List.filled(arena.layout().lists + 1, List<Int>())
+  for list in 0..arena.layout().lists { arena.each(list, record => found[list].push(record.slot)) }
+  arena.each_quarantined((_, record) => found[found.size - 1].push(record.slot))
+  found
+}
+
 // Accepts every record but these letters. Returns the letters that it was asked about, and what
 // became of each record in quarantine.
 pub fn put_back(edit arena: Arena, declining: Str = "") -> (Text, List<Outcome>) {
@@ -122,7 +130,7 @@ pub fn wipe_header(edit arena: Arena, slot: Int) {
 }
 
 // What a sequence number adds to its slot's checksum.
-fn checksum_part(number: u64) -> u32 { stir(u32.wrap(number) ^ stir(u32(number >> 32))) }
+pub fn checksum_part(number: u64) -> u32 { stir(u32.wrap(number) ^ stir(u32(number >> 32))) }
 
 fn stir(half: u32) -> u32 {
   product = half *% 0x9e37_79b1

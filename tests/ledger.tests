@@ -76,6 +76,26 @@ pub fn Ledger.free_quarantine(edit self) {
   })
 }
 
+// Puts back most of the records that can go. If one is quarantined again, it has to be reported
+// again.
+pub fn Ledger.put_back(edit self, edit rng: random.Rng) {
+  var shown = copy @drained
+  recoveries = @arena.put_back((list, record) => {
+    expect_in_order(edit shown, list, record)
+    expect_as_written(@entries, list, record)
+    rng.below(4) > 0
+  })
+
+  @patrol(0)
+  for recovery in recoveries {
+    expect @reported.has(recovery.slot)
+    if recovery.outcome == :put_back { _ = @reported.swap_remove(recovery.slot) }
+    if recovery.outcome == :damaged { continue }
+    expect (recovery.outcome == :no_known_place)
+      == @entries.any(entry => entry.slot == recovery.slot and entry.has_no_place)
+  }
+}
+
 pub fn Ledger.patrol(edit self, count: Size) { @note(@arena.patrol(count)) }
 
 pub fn Ledger.mend(edit self) { @note(@arena.mend()) }

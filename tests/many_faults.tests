@@ -260,12 +260,13 @@ test "every call works whatever the bytes are, and no slot is ever leaked" (seed
     for _ in 0..6 {
       scramble(edit arena, edit rng)
       list = rng.below(2)
-      match rng.below(6) {
+      match rng.below(7) {
         0 => _ = arena.append(list, ["m", "M"][list]) catch :full { 0 }
         1 => _ = arena.remove_first(list, _ => {})
         2 => arena.retain(list, record => record.slot % 2 == 0)
         3 => arena.retain_quarantined((_, _) => false)
         4 => _ = arena.patrol(3)
+        5 => _ = arena.put_back((_, record) => record.slot % 3 > 0)
         else => {
           var seen = Set<Int>()
           arena.each(list, record => {
@@ -288,6 +289,7 @@ fn expect_no_record_in(noise: [u8]) {
   var arena = arena_of(["abc", "x"])
   for i, edit byte in arena.bytes() { byte = noise[i % noise.size] }
   for list in 0..2 { expect letters(edit arena, list).replace("?", "") == "" }
+  expect arena.put_back((_, _) => true).all(recovery => recovery.outcome == :damaged)
   expect count_slots(edit arena) == 6
 }
 

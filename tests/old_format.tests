@@ -190,5 +190,8 @@ test "opening an old array costs no record, however it's damaged" (seed: u64) {
       for _ in 0..rng.below(6) { ledger.spoil_header(edit rng) }
       expect ledger.is_in_order(ledger.audit())
     }
+
+    ledger.put_back(edit rng)
+    expect ledger.is_in_order(ledger.audit())
   }
 }

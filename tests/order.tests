@@ -196,7 +196,7 @@ test "no links reorder or hide a record, whatever is done between one fault and 
     var ledger = well_used(1 + rng.below(2), 2 + rng.below(10), edit rng)
     var earlier = copy ledger.arena
     for _ in 0..30 {
-      match rng.below(14) {
+      match rng.below(15) {
         0 | 1 => ledger.forge_order(edit rng)
         2 => ledger.lose_writes(earlier, edit rng)
         3 => earlier = ledger.arena
@@ -205,6 +205,7 @@ test "no links reorder or hide a record, whatever is done between one fault and 
         6 => ledger.remove_first(0)
         7 => if rng.below(2) == 0 { ledger.free_quarantine() }
         8 => ledger.reopen() catch :not_recognized {}
+        9 => ledger.put_back(edit rng)
         else => ledger.work(edit rng)
       }
 

@@ -180,3 +180,41 @@ test "a record that goes to quarantine again is reported again" {
     slots: [slot],
   }))
 }
+
+test "a lost write offers a removed record again, unless the list's mark covers it" {
+  earlier = arena_of(["abc"], spare: 0)
+  var arena = copy earlier
+  is_from_front = each(false, true)
+  if is_from_front {
+    _ = arena.remove_first(0, _ => {})
+  } else {
+    arena.retain(0, record => letter(record) != 'a')
+  }
+
+  // The slot of "a" goes back to what it was, and so may the bodies of the list's anchors.
+  arena.bytes()[6 * slot_size..][..slot_size]
+    .copy_from(earlier.bytes()[6 * slot_size..][..slot_size])
+  lost_marks = each(0..=3)
+  for anchor in 0..lost_marks { arena.bytes()[anchor * slot_size..][16..slot_size].fill(0) }
+
+  arena = reopened(arena)
+  expect put_back(edit arena).1
+    == [if is_from_front and lost_marks < 3 { :too_late } else { :put_back }]
+}
+
+test "wherever a save is cut short, every intact record that wasn't taken goes back in order" {
+  first = arena_of(["abcdefghij"], spare: each(0, 2))
+  var second = copy first
+  for byte in "klmn".bytes {
+    _ = second.remove_first(0, _ => {})
+    _ = second.append(0, [byte])
+  }
+
+  for cut in 0..=first.bytes().size {
+    var arena = Arena.open(first.layout(), second.bytes()[..cut] + first.bytes()[cut..])
+    _ = put_back(edit arena)
+    found = letters(edit arena, 0).replace("?", "")
+    expect found.bytes.is_sorted() and found.contains("efghij")
+    expect quarantined_letters(edit arena).bytes.all(byte => "abcd?".bytes.has(byte))
+  }
+}

@@ -3,7 +3,7 @@
 import mending { Arena }
 import random
 import ./helpers { arena_of, forge, full_round, letter, letters, quarantined_letters, wipe_header }
-import ./helpers { slot_size, take_already_there, with_four_headers_wiped }
+import ./helpers { places, slot_size, take_already_there, with_four_headers_wiped }
 import ./ledger { well_used }
 
 test "records that lose their headers are read in order from the quarantine" {
@@ -40,14 +40,6 @@ test "a record whose number is destroyed stays beside the one that it's linked t
   if is_linked { arena.retain_quarantined((_, _) => true) }
   arena.bytes()[11 * slot_size + 16..12 * slot_size].fill(each(0, 0xff))
   expect quarantined_letters(edit arena) == if is_linked { "e?gh" } else { "egh?" }
-}
-
-// The slots of each list in order, and then those of the quarantine.
-fn places(edit arena: Arena) -> List<List<Int>> {
-  var found = List.filled(arena.layout().lists + 1, List<Int>())
-  for list in 0..arena.layout().lists { arena.each(list, record => found[list].push(record.slot)) }
-  arena.each_quarantined((_, record) => found[found.size - 1].push(record.slot))
-  found
 }
 
 // For an array with no damaged payload and no findings that wait.
