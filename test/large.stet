@@ -48,6 +48,10 @@ fn damage_headers(edit arena: Arena, damage: fn(edit [u8])) {
   }
 }
 
+fn wipe_headers(edit arena: Arena) {
+  for at in 0..arena.bytes().size by layout.slot_size() { arena.bytes()[at..at + 16].fill(0) }
+}
+
 // Gives each list the links that it would have if its first 1,000 records had been added last.
 fn rotate_links(edit arena: Arena) {
   var other = copy arena
@@ -71,6 +75,23 @@ fn in_old_format(bytes: [u8]) -> List<u8> {
   }
 
   saved
+}
+
+fn time_putting_back(name: Str, edit arena: Arena, healthy: [u8]) {
+  timed(
+    name,
+    count,
+    () => check(arena.put_back((_, _) => true).size == count, "a record is missing"),
+  )
+  check(arena.bytes() == healthy, "a record wasn't put back in its place")
+}
+
+fn put_back_into(lists: Int) {
+  var arena = Arena.new(Layout { ..layout, lists })
+  for number in 0..count { _ = arena.append(number % lists, [u8(7); 40]) }
+  healthy = copy arena.bytes()
+  wipe_headers(edit arena)
+  time_putting_back("put back, into {lists.with_noun("list", "lists")}", edit arena, healthy)
 }
 
 fn main() {
@@ -112,7 +133,7 @@ fn main() {
   check(read_all(edit arena) == count and arena.mend() == [], "opening cost a record")
 
   var headless = copy arena
-  for at in 0..layout.byte_size() by layout.slot_size() { headless.bytes()[at..at + 16].fill(0) }
+  wipe_headers(edit headless)
   timed("read the quarantine, with no header left", count, () => {
     var last = List.filled(layout.lists, -1), found = 0
     headless.each_quarantined((list, record) => {
@@ -125,6 +146,9 @@ fn main() {
 
     check(found == count, "a record is missing")
   })
+
+  time_putting_back("put back that quarantine", edit headless, arena.bytes())
+  for lists in [1, 65_535] { put_back_into(lists) }
 
   burst = 1024 * layout.slot_size()
   arena.bytes()[100 * burst..101 * burst].fill(0xff)
