@@ -25,6 +25,18 @@ pub fn read_quarantine(edit arena: Arena) {
   arena.each_quarantined((_, _) => {})
 }
 
+pub fn put_back_every_other(edit arena: Arena) {
+  claim terminates
+  claim never panics
+  claim arena.has_payloads_of(old arena)
+
+  var is_accepted = false
+  _ = arena.put_back((_, _) => {
+    is_accepted = not is_accepted
+    is_accepted
+  })
+}
+
 // A record that a visitor has copied.
 pub data Seen { slot: Int, is_intact: Bool, payload: List<u8> }
 
