@@ -3,7 +3,7 @@
 
 import ./drained { Drained }
 import ./quarantine_order { believable_number }
-import ./slots { Number, Ring, Slot, Slots }
+import ./slots { Number, Ring, Slot, Slots, intact_number, number_field }
 
 // A record gets the first of these that applies. All but the last leave it in quarantine.
 pub type Outcome = damaged | no_known_place | too_late | declined | put_back
@@ -53,10 +53,31 @@ pub fn merge(
   proved require slots.layout.has_all(members) and slots.layout.has_all(returning)
   claim slots.layout.has_all(result)
 
+  // No record is lost or doubled, and no damaged number can put two intact ones out of order.
+  claim is_permutation(result, members + returning)
+  spec is_sorted = are_in_order(slots, ring, members) and are_sorted(slots, returning)
+  claim if is_sorted { are_in_order(slots, ring, result) }
+
   limits = limits_of(slots, ring, members, last_number)
   var merged = List<Slot>(), placed = 0
   for at, member in members {
+    invariant 0 <= placed <= returning.size
+      and is_permutation(merged, members[..at] + returning[..placed])
+    invariant if is_sorted {
+      are_in_order(slots, ring, merged)
+        and precede(slots, ring, merged, members[at..])
+        and precede(slots, ring, merged, returning[placed..])
+    }
+
     while placed < returning.size and slots.stored_number(returning[placed]) < limits[at] {
+      invariant 0 <= placed <= returning.size
+        and is_permutation(merged, members[..at] + returning[..placed])
+      invariant if is_sorted {
+        are_in_order(slots, ring, merged)
+          and precede(slots, ring, merged, members[at..])
+          and precede(slots, ring, merged, returning[placed..])
+      }
+
       merged.push(returning[placed])
       placed += 1
     }
@@ -67,14 +88,60 @@ pub fn merge(
   merged + returning[placed..]
 }
 
+spec fn are_sorted(slots: Slots, records: [Slot]) -> Bool {
+  slots.layout.has_all(records) and every j in 0..records.size {
+    every i in 0..j {
+      number_field(slots.bodies()[records[i]]) <= number_field(slots.bodies()[records[j]])
+    }
+  }
+}
+
+spec fn are_in_order(slots: Slots, ring: Ring, records: [Slot]) -> Bool {
+  every j in 0..records.size {
+    every i in 0..j { may_precede(slots, ring, records[i], records[j]) }
+  }
+}
+
+spec fn precede(slots: Slots, ring: Ring, earlier: [Slot], later: [Slot]) -> Bool {
+  every a in earlier {
+    every b in later { may_precede(slots, ring, a, b) }
+  }
+}
+
+spec fn may_precede(slots: Slots, ring: Ring, a: Slot, b: Slot) -> Bool {
+  if intact_number(ring, a, slots.bodies()) is some(earlier)
+      and intact_number(ring, b, slots.bodies()) is some(later) {
+    earlier <= later
+  }
+}
+
 // A record goes just before the first member whose limit is above its number. A damaged member's
 // limit is no higher than the next intact one's, or it could draw a record ahead of an older one.
 fn limits_of(slots: Slots, ring: Ring, members: [Slot], last_number: Number) -> List<Number> {
   proved require slots.layout.has_all(members)
   claim result.size == members.size
+  claim every j in 0..members.size {
+    if intact_number(ring, members[j], slots.bodies()) is some(number) {
+      result[j] == number
+        and if are_in_order(slots, ring, members) {
+          every i in 0..j { result[i] <= number }
+        }
+    }
+  }
 
   var limits = List.filled(members.size, u64(0)), next_intact = u64.max_value()
   for at, slot in reverse members {
+    invariant every j in at..members.size {
+      if intact_number(ring, members[j], slots.bodies()) is some(number) {
+        limits[j] == number
+          and if are_in_order(slots, ring, members) {
+            next_intact <= number and every i in at..j { limits[i] <= number }
+          }
+      }
+    }
+
+    invariant every i in 0..at { limits[i] == 0 }
+
     if slots.number_in(ring, slot) is some(number) {
       next_intact = number
       limits[at] = number
