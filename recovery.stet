@@ -140,8 +140,6 @@ fn limits_of(slots: Slots, ring: Ring, members: [Slot], last_number: Number) -> 
       }
     }
 
-    invariant every i in 0..at { limits[i] == 0 }
-
     if slots.number_in(ring, slot) is some(number) {
       next_intact = number
       limits[at] = number

@@ -32,8 +32,10 @@ proof fn look(rings: Rings, ring: Ring, position: Int) {
 
   members = rings.model.members(ring)
 
-  // The model has the links, and the bodies agree with it.
+  // The model has the links.
   look_at(rings.model, ring, around(members, position))
+
+  // The bodies agree with it.
   slot_is_not_foreign(
     rings.slots,
     rings.model.links,

@@ -38,6 +38,7 @@ proof fn header_write_stays_in_header(before: Slots, after: Slots, slot: Slot) {
     after.bodies()[other] == before.bodies()[other]
       and (other == slot or after.headers()[other] == before.headers()[other])
   } by {
+    // The write can't reach another slot's bytes.
     slots_are_apart(before, slot, u32(other))
   }
 }
@@ -63,6 +64,7 @@ pub proof fn body_write_stays_in_body(before: Slots, after: Slots, slot: Slot) {
     after.headers()[other] == before.headers()[other]
       and (other == slot or after.bodies()[other] == before.bodies()[other])
   } by {
+    // The write can't reach another slot's bytes.
     slots_are_apart(before, slot, u32(other))
   }
 }
