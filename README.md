@@ -43,6 +43,7 @@ demo/main.stet goes on to a quarantine and a damaged payload.
 | `patrol(count)` | Checks the next `count` slots. Returns each damaged payload among them, and each repair, gap and quarantine since the last patrol, whichever call made it. |
 | `mend()` | Does the same for the whole array at once. |
 | `each_quarantined(visit)`, `retain_quarantined(keep)` | Read and free the records in quarantine, in the order that they were added. |
+| `put_back(accept)` | Puts the quarantined records that you accept back in their lists. See "Putting records back". |
 
 Every call that follows links mends what it finds. Your tests can hide a damaged link from its checksum with `mending.reseal`. If your program says `must only panic explicitly` and has several lists, test `arena.layout().lists` once after `new`, since the prover doesn't learn it from that call.
 
@@ -56,15 +57,88 @@ Each record has a forward link, a link that skips back two records, its list's i
 
 A vote goes through the whole array, so the call that sets one off takes time and temporary memory in proportion to the array, even if it's a patrol of four slots. One pass mends all the damage that there is. The arena also keeps a set of the slots that are in quarantine.
 
-With a million 40-byte records (72 MB), on one core of an ordinary server, it takes about 35 ns to append a record, 13 ns to read one, 45 ns to remove one and 13 ns to patrol one. A vote takes about 0.1 s and 60 MB, and opening an old array about 0.2 s. test/large.stet measures those times. The first `append` to a new arena also looks through the array once, in case a saved one has been copied there.
+With a million 40-byte records (72 MB), on one core of an ordinary server, it takes about 35 ns to append a record, 13 ns to read one, 45 ns to remove one and 13 ns to patrol one. A vote takes about 0.1 s and 60 MB, and opening an old array about 0.2 s. Putting back all million takes as long as three or four votes, into one list or 65,535. test/large.stet measures those times. The first `append` to a new arena also looks through the array once, in case a saved one has been copied there.
+
+## Putting records back
+A save that's cut short can send many intact records to quarantine. To recover, open the array, mend it, put back what can go back, and free what's left:
+
+```stet
+import lab/mending { Arena, Layout }
+
+const layout = Layout { lists: 1, capacity: 4, max_payload: 4 }
+
+fn recover(saved: [u8]) -> Arena {
+  var arena = Arena.open(layout, saved)
+  for finding in arena.mend() {
+    if finding is :quarantined(_) { Console.print("{finding}") }
+  }
+
+  // You're shown each record that can go back, and its list. This accepts them all.
+  for recovery in arena.put_back((_list, _record) => true) {
+    Console.print("slot {recovery.slot}: {recovery.outcome}")
+  }
+
+  // This is the last chance to copy what's left.
+  arena.retain_quarantined((_, record) => {
+    Console.print("freeing slot {record.slot}")
+    false
+  })
+
+  arena
+}
+
+fn main() {
+  var log = Arena.new(layout)
+  for letter in "abcd".bytes { _ = log.append(0, [letter]) }
+  var saved = copy log.bytes()
+  _ = log.remove_first(0, _ => {})
+  _ = log.append(0, "e")
+
+  // The next save stops partway through "e".
+  for at, byte in log.bytes().first_items(6 * layout.slot_size() + 20) { saved[at] = byte }
+
+  var arena = recover(saved)
+  arena.each(0, record => if record.payload is :intact(bytes) { Console.print(bytes.utf8_lossy()) })
+}
+```
+```text
+quarantined 4 records of list 0: the evidence supports two repairs
+slot 6: damaged
+slot 7: put_back
+slot 8: put_back
+slot 9: put_back
+freeing slot 6
+b
+c
+d
+```
+`put_back` mends the array itself too, and leaves those findings for the patrol. For each record in quarantine, in reading order, it returns the slot and the first of these outcomes that applies. All but the last stay in quarantine, in the order that they had.
+
+| Outcome | Why |
+|-|-|
+| `:damaged` | Its payload isn't intact. |
+| `:no_known_place` | It was in the quarantine of an array from before sequence numbers, or another intact record of its list has the same number. |
+| `:too_late` | It's no newer than the last intact record that `remove_first` took from its list. `retain` sets no such mark. |
+| `:declined` | You said no. A later call asks again. |
+| `:put_back` | It's in its list, with the slot, payload and number that it had, so this works in a full array. |
+
+Its limits are these:
+- **Beside a damaged payload, the place is a guess.** A record goes after every older intact record, and from there just before the first newer one. A damaged payload counts as newer only if the number that it seems to have is believable and higher. So a record may land on the wrong side of it, though never of an intact one.
+- **An old array that an earlier version has already converted** can't say which records have no known place. They're offered, and go by the numbers that it gave them: at the front of the list, in the order that the old quarantine read. Decline them if that won't do.
+- **Damage to several anchors can lose a mark.** A list's three anchors each save how far `remove_first` has got, and the three of the free slots each save which of an old array's records have no known place. One copy is enough, and `open` and each vote write all three again. But they're side by side, and if a saved array has lost all three, records that were too late or had no known place are offered, and you may read them out of order. An array that an earlier version saved has only one copy, in the list's first anchor.
+- **A lost write can offer you a record that you had removed,** if its slot goes back to holding it. Nothing tells it from one that you never removed, so decline it if you know better. That can happen to a record that's newer than its list's mark, and:
+  - that you removed with `retain`
+  - that you freed from quarantine, even if you then added a copy of it
+  - that `remove_first` took while its payload was damaged
+  - that `remove_first` took intact, if the array was then opened with every copy of the mark stale or damaged, as after a save that wrote other slots but not the anchors
 
 ## What can't be known about the order
 - **A damaged payload's place can't be checked,** since its sequence number is under the same checksum. In a list it keeps the place that the links give it, while intact records are sorted around it. So if the links are wrong too, it may be out of order. The patrol may also miss a ring that has no intact record, though `mend` doesn't.
 - **In quarantine, a damaged payload goes by the number that it seems to have.** That's right if the damage missed the number, or was one flipped bit. If the number is one that no record could have, it stays beside a record that it's linked to, or else goes last.
-- **A saved array has one copy of how far `remove_first` has got in each list,** in the list's first anchor. If those bytes are damaged when it's opened, and wrong links had made `remove_first` pass over a record that no vote has found yet, that record can be shown late.
+- **Only a list's three anchors save how far `remove_first` has got.** If every copy is damaged when the array is opened, and wrong links had made `remove_first` pass over a record that no vote has found yet, that record can be shown late.
 
 ## Opening a saved array
-**An array from before records had sequence numbers** opens with the same layout. It's mended there and then, and its lists and its quarantine read as they did. Its records are numbered in that order, so any disorder that it already had stays. Those in its quarantine have no known place, and come before any that are quarantined later. From then on `bytes()` is in the new format, which is eight bytes a slot longer, and which the old version can't open.
+**An array from before records had sequence numbers** opens with the same layout. It's mended there and then, and its lists and its quarantine read as they did. Its records are numbered in that order, so any disorder that it already had stays. Those in its quarantine have no known place, so `put_back` leaves them there. They come before any that are quarantined later. From then on `bytes()` is in the new format, which is eight bytes a slot longer, and which the old version can't open.
 
 **`open` refuses an array that doesn't have two linked headers with right checksums,** since it can't tell that from one with another layout. So it refuses one whose header checksums are all damaged, which a running arena mends. If you're sure of the layout, keep a copy, and then do one of these:
 - Copy the array into the `bytes()` of a new arena, and call `mend`.
@@ -74,10 +148,11 @@ With a million 40-byte records (72 MB), on one core of an ordinary server, it ta
 
 ## What's proved
 **Whatever the bytes contain:**
-- Reading a list or the quarantine, `patrol` and `mend` all end, stay inside the array and don't panic, unless your visitor does or memory runs out. No other call goes outside the array either.
-- Those four calls change only headers, and never a payload. `append` never writes over an intact record that hasn't been removed. That the calls which remove records spare the others is only tested, beyond one damaged field.
+- Reading a list or the quarantine, `patrol`, `mend` and `put_back` all end, stay inside the array and don't panic, unless your visitor does or memory runs out. No other call goes outside the array either.
+- Those five calls change only headers and the marks in the anchors, and never a record's payload or number. `append` never writes over an intact record that hasn't been removed. That the calls which remove records spare the others is only tested, beyond one damaged field.
 - The constant-time diagnosis of a list's header only gives an answer that the header's links or its checksum already agree with.
 - The quarantine's intact records are listed in the order of their sequence numbers, if those are between 1 and the last one given out. That they are, and that no record is left out, is only tested.
+- The new order that `put_back` works out for a list has each of the list's records and each returning one, and no more. If both were in the order of their numbers, so are its intact records, whatever numbers the damaged ones seem to have. Which records return, and writing their links, are only tested.
 
 **While at most one field of one header is damaged at a time,** with any value and whatever payloads are damaged:
 - `new` makes empty lists with room for `capacity` records.
@@ -87,7 +162,7 @@ With a million 40-byte records (72 MB), on one core of an ordinary server, it ta
 - `patrol` checks the next `count` slots, and the next call goes on from there. It repairs the field if that's among them, and reports each of their damaged payloads that's in a list. A patrol reports the slot of any repair that it makes, passes on the findings that were waiting, and reports nothing else.
 - So after any write over one field, the list reads as it did, and a round of the patrol puts back every byte. That's `survive_damage` in proved.stet. The patrol changes no byte of a healthy array.
 
-Those start from `new`, and go on through any number of those five calls and single faults. **They stop at `open`, and at the first vote,** which `mend`, the two quarantine calls and any worse damage all set off. A wrong link with a matching checksum counts as worse. That worse damage never changes the order is only tested. Of the mending, only the diagnosis is proved beyond that: in any array whose links all agree, one damaged field outside the quarantine is worked out as exactly what it was.
+Those start from `new`, and go on through any number of those five calls and single faults. **They stop at `open`, and at the first vote,** which `mend`, the two quarantine calls, `put_back` and any worse damage all set off. A wrong link with a matching checksum counts as worse. That worse damage never changes the order is only tested. Of the mending, only the diagnosis is proved beyond that: in any array whose links all agree, one damaged field outside the quarantine is worked out as exactly what it was.
 
 **In a vote,** given the candidates and their votes, one wins the count exactly when it has two or more and leads all the others. If the best two are level, neither does. Gathering the votes, the test that a checksum backs the winner, and the quarantine are only tested.
 
@@ -96,16 +171,18 @@ Most of these run on arrays whose slots have been reused many times, with a ledg
 - Each field of each header of some small arrays is set to every slot number and to values out of range, with and without a matching checksum. Reading, adding and removing are undisturbed, the bytes come back exactly, and the patrol names the field. The bytes also come back after a vote or an `open`, and in quarantine unless the checksum matches the fault.
 - Under any amount of random damage to headers, even with matching checksums, each record is in its own list or in quarantine, once. No slot is leaked, and each quarantine and each repaired field is reported. So is each damaged payload after a burst, in a list or in quarantine.
 - Intact records are shown in order by `each`, `retain`, both quarantine calls, and `remove_first` from one call to the next. That's tried with lists linked in random orders, lost writes, forged headers, damaged numbers, and saving and opening in between. One round of `patrol(1)` then leaves each record in order, or reported and in quarantine, even if it was in a ring of its own.
+- `put_back` asks, answers and places records as a slow model of its rules does, under wiped and forged headers, damaged payloads and numbers, lost writes and old arrays. The patrol then finds only damaged payloads. The answers are the same once the mended array has been saved and opened, with any one anchor wiped.
+- A saved quarantine is reported in the first round after `open`, and not in the second.
 - The order is kept under every two wrong links in a list of six, and every three in a list of three, with or without matching checksums.
 - The order holds past 2^32 records. The gate starts the numbers just short of that, and slow/many_records.stet adds them all, in about five minutes.
 - No flipped bit of some small arrays moves a record or quarantines one, in a list or in quarantine.
-- Three arrays that the old version saved read as they did, and randomly damaged ones in its format lose no record. Both ways round a refusal work.
+- Five arrays that earlier versions saved read as they did, and randomly damaged ones in the old format lose no record. Both ways round a refusal work.
 - No three wrong links bring a record back from quarantine, in an array of three records.
 - Wherever two links agree on a shortcut, to a record or to the end of the list, neither repair is made, and the records in doubt are quarantined.
 - A burst of damage never loses the records that it doesn't touch. They all stay in their lists if no slot has been reused, or if there's one list and it's drained oldest first. Otherwise one burst can cut a list in several places, and the records between the cuts go to quarantine.
 - A vote stays quick when the links of 20,000 records repeat a pattern, and so does checking the order when their numbers are damaged.
 - A record stays in its list if the visitor of `remove_first` fails.
-- A program that imports the package can be proved. test/importer.sh tries the example above, and each call by itself.
+- A program that imports the package can be proved. test/importer.sh tries the examples above, and each call by itself.
 
 ## What's checked as it runs
 - A payload is only called intact if its checksum matches, on every read. That's a CRC-32C with the sequence number mixed in. Random damage gets past that once in 2^32. Nothing here stops deliberate tampering, or is sure to notice a slot that goes back to valid older contents with the same links.

@@ -12,12 +12,19 @@ cp "$package/package.stet" .
 mkdir src
 stet add "$package" lab/mending
 
-readme_block() { sed -n "/^\`\`\`$1\$/,/^\`\`\`\$/p" "$package/README.md" | sed '1d;$d'; }
+# Prints the README's nth block in a language.
+readme_block() {
+  awk -v start="\`\`\`$1" -v n="$2" \
+    '$0 == "```" { inside = 0 } inside { print } $0 == start && ++seen == n { inside = 1 }' \
+    "$package/README.md"
+}
 
-echo "The README's example"
-readme_block stet > src/main.stet
-stet prove
-test "$(stet run src/main.stet)" = "$(readme_block text)"
+for example in 1 2; do
+  echo "The README's example $example"
+  readme_block stet $example > src/main.stet
+  stet prove
+  test "$(stet run src/main.stet)" = "$(readme_block text $example)"
+done
 
 # Each call is proved alone, since the claims that one brings in can hide a guard in another.
 while read -r call; do
@@ -42,5 +49,6 @@ arena.retain(0, record => record.slot % 2 == 0)
 var seen = List<Int>(); arena.retain(0, record => { seen.push(record.slot); seen.size > 1 })
 arena.each_quarantined((_, record) => Console.print("{record.slot}"))
 arena.retain_quarantined((list, _) => list is none)
+_ = arena.put_back((list, record) => list < record.slot)
 _ = arena.patrol(4) + arena.mend()
 END
