@@ -1,13 +1,13 @@
 # Notes
 
 ## Open questions
-- **Should the patrol say when a mark is written again?** The anchors keep copies of two kinds of mark: how far `remove_first` has got in each list, and which records have no known place. `open` and each vote write them all afresh, so that damage to them doesn't add up. I don't count that as a repair under rule 6: no finding names such a field, and damage to those bytes has never been reported.
+- **What should a change to a damaged payload do?** The ticket gives two reasons for failing, and neither is this. A new checksum would pass the damage off as good, against rule 5, so `change` refuses with a third reason, `:damaged`. It could instead write the bytes and leave the checksum wrong, but it can't know where such a payload ends, and nobody could trust the bytes afterward.
 
 ## What must always hold
 1. One damaged link never costs me a record or changes their order, and it's put back as it was.
 2. Reading a list always ends and stays inside the array, whatever the bytes contain.
 3. When the evidence supports two repairs, neither is made, and the records in question are quarantined.
-4. A record that I haven't removed is either in its list, in the order that I added it, or in quarantine. It's never written over.
+4. A record that I haven't removed is either in its list, in the order that I added it, or in quarantine. It's never written over, but for the bytes that I change.
 5. A damaged payload is never handed to me as a good one.
 6. The patrol tells me of every repair, damaged payload and quarantine, and leaves healthy bytes alone.
 7. Whatever happens to the links, I never read a list's intact records in another order than I added them, in the list or in quarantine. In a list, that counts those that I've already taken from its front.
@@ -15,6 +15,8 @@
 9. Opening a log that I saved before records had sequence numbers costs me no record.
 10. Putting back loses, doubles and alters no record, and moves only those that I accepted, each to its own list, whatever the bytes contain.
 11. Every intact record that has a known place, isn't too late and is accepted goes back, and a round of the patrol then finds nothing more to repair or quarantine.
+12. Of all my payloads, a change alters only the bytes that I named, in the record that I named.
+13. A change adds, removes and moves no record.
 
 ## Other rules
 - Three witnesses vote on what follows a record, and a repair needs two votes. A checksum has to back one of them, unless every link there agrees. Three votes beat two, and a tie is "two different repairs". So are two stretches of records that could go in either order, and a gap with a good link beside it that gives another order. The sequence numbers don't break a tie.
@@ -47,4 +49,8 @@
 - A record that's put back keeps its slot, payload and number. It goes after every older intact record of its list, and from there just before the first newer record, or else at the end. A damaged payload is newer only if the number that it seems to have is believable and higher.
 - The links that `put_back` writes aren't reported. What its mending finds waits for the patrol, and a later quarantine of the same record is reported again.
 - Saving and opening changes none of `put_back`'s answers. Nor does damage to any one anchor, unless an earlier version saved the array.
+- The anchors keep copies of two kinds of mark: how far `remove_first` has got in each list, and which records have no known place. `open` and each vote write them all again. That isn't a repair, and isn't reported.
+- `change` writes bytes into a record's payload, and the record keeps its slot, size, number and place. That isn't a repair, and isn't reported. It lasts through saving, opening, quarantine and putting back.
+- A change that fails alters no record, and gives the first reason that applies: no such record in that list, doesn't fit, damaged. Writing no bytes succeeds at any offset from 0 to the payload's size. A damaged payload's size is taken to be the one that it's handed over with.
+- A change that meets damaged links at its slot mends them first, as other calls do, and answers for the mended array. What that mending repairs or quarantines is reported, even if the change then fails. On a healthy array it holds no vote, and its time doesn't grow with the list.
 - Freed slots are reused oldest first, and a slot's number says nothing about the record that has it later.
