@@ -39,6 +39,12 @@ pub type Outcome = recovery.Outcome
 // A damaged payload has all of its slot's room, since its size is in doubt too.
 pub type Payload = intact([u8]) | damaged([u8])
 
+fn Payload.bytes(self) -> [u8] {
+  match self {
+    :intact(bytes) | :damaged(bytes) => bytes
+  }
+}
+
 // A record stays in the same slot until it's removed.
 pub data Record { slot: Int, payload: Payload }
 
@@ -49,6 +55,18 @@ AppendError is Shown {
     match self {
       :full => "there's no free slot for another record"
       :too_long => "the payload is longer than the layout's max_payload"
+    }
+  }
+}
+
+pub type ChangeError = no_such_record | does_not_fit | damaged
+
+ChangeError is Shown {
+  fn text(self) -> Text {
+    match self {
+      :no_such_record => "the list has no record in that slot"
+      :does_not_fit => "the bytes don't fit in the payload at that offset"
+      :damaged => "the record's payload is damaged"
     }
   }
 }
@@ -211,6 +229,31 @@ pub fn Arena.append(edit self, list: Int, payload: [u8]) -> Int fails AppendErro
   @rings.draw_number()
   @move(vacancy, end, ring, payload)
   slot
+}
+
+// Writes bytes into the payload of a list's record, starting at `offset`. The record keeps its
+// slot, size, number and place. It fails with the first reason that applies, and then alters no
+// payload.
+pub fn Arena.change(edit self, list: Int, slot: Int, offset: Int, bytes: [u8]) fails ChangeError {
+  require 0 <= list < @layout().lists
+
+  ring = u16(list)
+  member = @find_member(ring, slot) else fail :no_such_record
+  payload = @record(ring, member).payload
+  if not 0 <= offset <= payload.bytes().size - bytes.size { fail :does_not_fit }
+  if bytes.is_empty() { return }
+
+  // A new checksum would pass the damage off as good.
+  if payload is :damaged(_) { fail :damaged }
+  @rings.slots.change_payload(member, offset, bytes)
+}
+
+// Returns the slot if the list has a record there, once any damage around it has been mended.
+inline fn Arena.find_member(edit self, ring: Ring, slot: Int) -> Slot? {
+  if not @layout().first_record_slot() <= slot < @layout().slot_count() { return none }
+  member = u32(slot)
+  if not @rings.is_confirmed(member) { _ = @rings.mend() }
+  if @rings.slots.links(member).ring == ring { member } else { none }
 }
 
 // Shows `visit` the first record of a list, and then removes it, unless `visit` fails. Returns

@@ -379,6 +379,19 @@ pub inline fn Slots.set_body(edit self, slot: Slot, owner: Ring, number: Number,
   proof body_write_stays_in_body(before, self, slot)
 }
 
+// Writes over part of a payload. The body has to be intact, since it gets a checksum that's right.
+pub inline fn Slots.change_payload(edit self, slot: Slot, offset: Size, bytes: [u8]) {
+  require @has(slot)
+  proved require @body(slot) is some(body) and offset + bytes.size <= body.payload.size
+
+  at = @offset(slot)
+  start = at + payload_offset + offset
+  end = at + payload_offset + @bytes.load_le16(at + 22)
+  number = @stored_number(slot)
+  @bytes[start..start + bytes.size].copy_from(bytes)
+  @bytes.store_le32(at + 16, with_number(crc.crc32c(slot, @bytes[at + 20..end]), number))
+}
+
 // Returns the highest intact copy, since marks only rise and a write may have been lost. It's 0 if
 // there's none.
 pub fn Slots.mark(self, ring: Ring) -> Number {

@@ -22,6 +22,17 @@ pub fn letters(edit arena: Arena, list: Int) -> Text {
   found.utf8_lossy()
 }
 
+// A list's whole payloads, with spaces between them.
+pub fn payloads(edit arena: Arena, list: Int) -> Text {
+  var found = List<Text>()
+  arena.each(list, record => match record.payload {
+    :intact(bytes) => found.push(bytes.utf8_lossy())
+    :damaged(_) => found.push("?")
+  })
+
+  found.join(" ")
+}
+
 pub fn quarantined_letters(edit arena: Arena) -> Text {
   var found = List<u8>()
   arena.each_quarantined((_, record) => found.push(letter(record)))

@@ -57,6 +57,28 @@ const wide = """
   040000000900000001000000bdeabbcca00b440101000000000000000000000000000000
   """
 
+// This one has a capacity of 3, and the records "ab" and "cd".
+const small = """
+  06000000010000000000000052ad0939000000000000000000000000
+  0200000006000000000000007c6eb2a2000000000000000000000000
+  000000000700000000000000a2082cb4000000000000000000000000
+  080000000400000001000000f765f540000000000000000000000000
+  05000000030000000100000050cfad4a000000000000000000000000
+  03000000080000000100000018d6bdd5000000000000000000000000
+  070000000200000000000000ca2443ea5b96f7920000020061620000
+  01000000000000000000000098c19704442a237c0000020063640000
+  0400000005000000010000002d5e30cd998266630100000000000000
+  """
+
+test "an old array's records can be changed" {
+  var arena = Arena.open(Layout { ..layout, capacity: 3 }, bytes_of(small))
+  arena.change(0, 6, 0, "Z")
+  expect full_round(edit arena) == []
+  for text in ["Zb", "cd"] {
+    expect arena.remove_first(0, record => { expect record.payload == :intact(text.bytes) })
+  }
+}
+
 test "an old array opens with a damaged link, and the patrol reports the repair" {
   var bytes = bytes_of(healthy)
   bytes.store_le32(10 * 28, 0xdead_beef)
