@@ -252,7 +252,7 @@ pub fn Arena.change(edit self, list: Int, slot: Int, offset: Int, bytes: [u8]) f
 inline fn Arena.find_member(edit self, ring: Ring, slot: Int) -> Slot? {
   if not @layout().first_record_slot() <= slot < @layout().slot_count() { return none }
   member = u32(slot)
-  if not @rings.is_confirmed(member) { _ = @rings.mend() }
+  if not @rings.is_placed(member) { _ = @rings.mend() }
   if @rings.slots.links(member).ring == ring { member } else { none }
 }
 

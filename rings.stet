@@ -397,6 +397,19 @@ pub fn Rings.is_confirmed(edit self, slot: Slot) -> Bool {
   @is_in_order(u16(list), Cursor { at: node, ahead: next })
 }
 
+// Whether a slot's header can be believed about its ring, with no walk from the head to back it. A
+// record that has left its list may still agree with the slots ahead, so this looks behind it too.
+pub fn Rings.is_placed(edit self, slot: Slot) -> Bool {
+  require @slots.has(slot)
+
+  if not @is_confirmed(slot) { return false }
+  links = @slots.links(slot)
+  ring = u16(@slots.list_of(links.ring) else return true)
+  if @known_strays.has(slot) or @slots.is_older(ring, slot, @drained.up_to(ring)) { return false }
+  previous = (@cursor_at(links.skip) else return false).ahead
+  previous.links.next == slot and previous.links.ring == ring
+}
+
 // An anchor's ring is fixed by where it is, and so is its forward link unless it's a head.
 fn is_anchored(anchor: Node) -> Bool {
   ring = u16.of(anchor.links.ring) else return false

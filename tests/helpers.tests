@@ -1,7 +1,7 @@
 // Helpers for tests that see the package as its users do.
 
 import codec
-import mending { Arena, Field, Finding, Layout, Outcome, Record }
+import mending { Arena, ChangeError, Field, Finding, Layout, Outcome, Record }
 
 // The size of a slot in the arrays that `arena_of` makes.
 pub const slot_size = 36
@@ -57,6 +57,18 @@ pub fn put_back(edit arena: Arena, declining: Str = "") -> (Text, List<Outcome>)
   })
 
   (asked.utf8_lossy(), recoveries.map(recovery => recovery.outcome))
+}
+
+// Returns why the change failed, if it did.
+pub fn try_change(
+  edit arena: Arena,
+  list: Int,
+  slot: Int,
+  offset: Int,
+  bytes: [u8],
+) -> ChangeError? {
+  arena.change(list, slot, offset, bytes) catch e { return e }
+  none
 }
 
 // Makes a list of each text's letters. They're added in turns, so the lists' slots are interleaved.

@@ -2,6 +2,7 @@
 
 import mending { Arena, DamagedPayload, Field, Repair }
 import ./helpers { arena_of, field_of, forge, full_round, letter, letters, overwrite, slot_size }
+import ./helpers { try_change }
 
 // Short rings are the hard ones, since a slot's neighbors on both sides are the same slots.
 const worlds: List<List<Text>> = [[""], ["a"], ["ab"], ["abc", ""], ["abcdef", "xy"]]
@@ -64,6 +65,19 @@ test "adding and removing aren't disturbed by any one field" {
     add_and_remove(edit arena)
     expect full_round(edit arena).size == 1 and arena.bytes() == expected.bytes()
   })
+}
+
+test "a change isn't disturbed by any one field" {
+  healthy = world(worlds[each(0..worlds.size)], 1)
+  for slot in healthy.layout().first_record_slot()..healthy.layout().slot_count() {
+    var expected = copy healthy
+    refusal = try_change(edit expected, 0, slot, 0, "Z")
+
+    each_fault(healthy, (edit arena, _, _) => {
+      expect try_change(edit arena, 0, slot, 0, "Z") == refusal
+      expect full_round(edit arena).size == 1 and arena.bytes() == expected.bytes()
+    })
+  }
 }
 
 test "a header that's lost altogether is rebuilt" {

@@ -1,0 +1,67 @@
+// Changing a record while the links around it are wrong.
+
+import mending { Arena }
+import ./helpers { arena_of, cut_log, forge, forge_list, forge_ring, full_round, letters }
+import ./helpers { quarantined_letters, reopened, slot_size, with_four_headers_wiped }
+
+test "a change mends what it meets, and that's reported even if it fails" {
+  var arena = with_four_headers_wiped(), mended = with_four_headers_wiped()
+  expect arena.change(0, 10, 0, "E") fails :no_such_record
+  expect arena.patrol(0) == mended.mend() and arena.bytes() == mended.bytes()
+}
+
+test "a removed record isn't changed when a lost write brings it back with the two after it" {
+  earlier = arena_of(["abcdefg"])
+  var arena = copy earlier
+  slot = each(6..9)
+  arena.retain(0, record => not slot <= record.slot < slot + 4)
+
+  (start, end) = (slot * slot_size, (slot + 3) * slot_size)
+  arena.bytes()[start..end].copy_from(earlier.bytes()[start..end])
+  expect arena.change(0, slot, 0, "Z") fails :no_such_record
+  expect quarantined_letters(edit arena) == "abcdefg"[slot - 6..slot - 3]
+}
+
+test "a record in quarantine isn't changed when its neighbors there say that it's in the list" {
+  var arena = cut_log()
+  for slot in [10, 11, 6, 7] { forge(edit arena, slot, :identity, 0) }
+  forge_ring(edit arena, [10, 11, 6, 7])
+  expect arena.change(0, 11, 0, "F") fails :no_such_record
+  expect letters(edit arena, 0) == "di" and quarantined_letters(edit arena) == "efgh"
+}
+
+test "a record that was cut out of its list isn't changed once a later one has been taken" {
+  var arena = arena_of(["abcde"])
+  forge_ring(edit arena, [6, 7, 8])
+  forge_list(edit arena, 0, [9, 10])
+  expect arena.remove_first(0, record => { expect record.slot == 9 })
+  expect arena.change(0, 7, 0, "B") fails :no_such_record
+  expect letters(edit arena, 0) == "e" and quarantined_letters(edit arena) == "abc"
+}
+
+test "a change can't see damage that's far from its record, and lasts once that's found" {
+  var arena = arena_of(["abcde"])
+  forge_ring(edit arena, [6, 7, 8])
+  forge_list(edit arena, 0, [9, 10])
+  arena.change(0, 7, 0, "B")
+  _ = full_round(edit arena)
+  expect letters(edit arena, 0) == "de" and quarantined_letters(edit arena) == "aBc"
+}
+
+test "a change holds no vote for a quarantine, a free slot or a damaged payload" {
+  var arena = cut_log()
+  arena.retain_quarantined((_, record) => record.slot != 6)
+  arena.bytes()[each(8, 9) * slot_size + each(24, 28, 35)] ^= 0x0f
+  if each(false, true) { arena = reopened(arena) }
+
+  // Any vote would write this copy of the list's mark again.
+  arena.bytes()[16] ^= 1
+  spoiled = arena.bytes()[16]
+  for slot in -1..13 {
+    arena.change(0, slot, 0, "Z") catch _ {}
+  }
+
+  expect arena.bytes()[16] == spoiled
+  _ = arena.mend()
+  expect arena.bytes()[16] != spoiled
+}
