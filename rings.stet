@@ -405,7 +405,10 @@ pub fn Rings.is_placed(edit self, slot: Slot) -> Bool {
   if not @is_confirmed(slot) { return false }
   links = @slots.links(slot)
   ring = u16(@slots.list_of(links.ring) else return true)
-  if @known_strays.has(slot) or @slots.is_older(ring, slot, @drained.up_to(ring)) { return false }
+  seems_gone = @known_strays.has(slot)
+    or @slots.was_freed(slot)
+    or @slots.is_older(ring, slot, @drained.up_to(ring))
+  if seems_gone { return false }
   previous = (@cursor_at(links.skip) else return false).ahead
   previous.links.next == slot and previous.links.ring == ring
 }

@@ -176,6 +176,13 @@ pub inline fn Slots.has_foreign_record(self, ring: u32, slot: Slot) -> Bool {
     and @body(slot) is not none
 }
 
+// Whether a slot's body is intact, and was written for the free ring.
+pub inline fn Slots.was_freed(self, slot: Slot) -> Bool {
+  require @has(slot)
+
+  @bytes.load_le16(@offset(slot) + 20) == @free_ring() and @body(slot) is not none
+}
+
 fn Slots.offset(self, slot: Slot) -> Size {
   require @has(slot)
   claim result + payload_offset + @layout.max_payload + number_size <= @bytes.size

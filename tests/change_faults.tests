@@ -22,6 +22,14 @@ test "a removed record isn't changed when a lost write brings it back with the t
   expect quarantined_letters(edit arena) == "abcdefg"[slot - 6..slot - 3]
 }
 
+test "a freed slot isn't taken for a damaged record when its neighbors say that it's in the list" {
+  var arena = arena_of(["abcde"])
+  arena.retain(0, record => record.slot > 8)
+  for slot in 6..9 { forge(edit arena, slot, :identity, 0) }
+  forge_ring(edit arena, [6, 7, 8])
+  expect arena.change(0, 7, 0, "B") fails :no_such_record
+}
+
 test "a record in quarantine isn't changed when its neighbors there say that it's in the list" {
   var arena = cut_log()
   for slot in [10, 11, 6, 7] { forge(edit arena, slot, :identity, 0) }

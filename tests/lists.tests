@@ -1,9 +1,9 @@
 // The lists, when nothing is damaged.
 
 import mending { Arena, Layout }
-import ./helpers { arena_of, full_round, letter, letters, slot_size }
+import ./helpers { arena_of, full_round, letter, letters, places, slot_size }
 
-type Step = append(Bool, u8) | remove_first(Bool) | keep_even(Bool)
+type Step = append(Bool, u8) | remove_first(Bool) | keep_even(Bool) | change(Bool, u8, u8)
 
 test "two lists behave like plain ones that share five places" (steps: List<Step>) {
   var arena = Arena.new(Layout { lists: 2, capacity: 5, max_payload: 1 })
@@ -27,6 +27,12 @@ test "two lists behave like plain ones that share five places" (steps: List<Step
       :keep_even(which) => {
         arena.retain(Int(which), record => letter(record) % 2 == 0)
         model[Int(which)].retain(byte => byte % 2 == 0)
+      }
+      :change(which, choice, byte) => if not model[Int(which)].is_empty() {
+        position = choice % model[Int(which)].size
+        var reader = copy arena
+        arena.change(Int(which), places(edit reader)[Int(which)][position], 0, [byte])
+        model[Int(which)][position] = byte
       }
     }
 

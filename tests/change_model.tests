@@ -1,0 +1,111 @@
+// Compares `change` with a slow model of its rules, on arrays with every kind of damage. The model
+// finds a record by reading its whole list.
+
+import crc
+import mending { Arena, ChangeError }
+import random
+import ./helpers { checksum_part, places, slot_size, try_change }
+import ./ledger { well_used }
+
+data Change { list: Int, slot: Int, offset: Int, bytes: List<u8> }
+
+fn Change.apply(self, edit arena: Arena) -> ChangeError? {
+  try_change(edit arena, @list, @slot, @offset, @bytes)
+}
+
+fn Change.refusal_in(self, edit arena: Arena) -> ChangeError? {
+  var found: (Int, Bool)? = none
+  arena.each(@list, record => if record.slot == @slot {
+    found = match record.payload {
+      :intact(payload) => (payload.size, true)
+      :damaged(payload) => (payload.size, false)
+    }
+  })
+
+  (size, is_intact) = found else return :no_such_record
+  if @offset < 0 or @offset + @bytes.size > size { return :does_not_fit }
+  if is_intact or @bytes.is_empty() { none } else { :damaged }
+}
+
+// Writes the bytes and the checksum straight into the array.
+fn Change.write(self, edit arena: Arena) {
+  if @bytes.is_empty() { return }
+  edit slot = arena.bytes()[@slot * slot_size..][..slot_size]
+  for i, byte in @bytes { slot[24 + @offset + i] = byte }
+  slot.store_le32(16, checksum_of(@slot, slot) else panic("the size is damaged"))
+}
+
+fn checksum_of(slot: Int, bytes: [u8]) -> u32? {
+  size = bytes.load_le16(22)
+  if size > 4 { return none }
+  crc.crc32c(u32(slot), bytes[20..24 + size]) ^ checksum_part(bytes.load_le64(slot_size - 8))
+}
+
+fn bodies(arena: Arena) -> List<List<u8>> {
+  records = arena.bytes()[arena.layout().first_record_slot() * slot_size..]
+  records.chunks(slot_size).map(slot => copy slot[16..])
+}
+
+fn check_in_mended(mended: Arena, change: Change) {
+  var arena = copy mended, expected = copy mended
+  refusal = change.refusal_in(edit expected)
+  if refusal is none { change.write(edit expected) }
+  expect change.apply(edit arena) == refusal
+  expect arena.bytes() == expected.bytes() and arena.patrol(0) == []
+
+  var unchanged = copy mended
+  expect arena.mend() == unchanged.mend() and places(edit arena) == places(edit unchanged)
+}
+
+fn check_in_damaged(damaged: Arena, change: Change) {
+  var arena = copy damaged, expected = copy damaged
+  refusal = change.apply(edit arena)
+  if refusal is none { change.write(edit expected) }
+  expect bodies(arena) == bodies(expected)
+
+  // The answer is the mended array's, unless it takes a vote to find that the record was cut off,
+  // or that a damaged payload, which only links can place, belongs elsewhere.
+  _ = arena.patrol(0)
+  slot = damaged.bytes().chunks(slot_size).get(change.slot)
+  is_damaged = slot is some(bytes) and bytes.load_le32(16) != checksum_of(change.slot, bytes)
+  is_moved = arena.mend().any(found => match found {
+    :quarantined(strays) => strays.slots.has(change.slot)
+    :repaired(repair) => is_damaged and repair.slot == change.slot and repair.field == :identity
+    else => false
+  })
+
+  expect is_moved or refusal == change.refusal_in(edit arena)
+}
+
+test "a change does as its rules say, whatever has happened to the array" (seed: u64) {
+  var rng = random.new(seed)
+  var ledger = well_used(1 + rng.below(2), 2 + rng.below(10), edit rng)
+  var earlier = copy ledger.arena
+  for _ in 0..20 {
+    match rng.below(12) {
+      0 => ledger.forge_order(edit rng)
+      1 => ledger.lose_writes(earlier, edit rng)
+      2 => earlier = ledger.arena
+      3 => for _ in 0..rng.below(4) { ledger.forge_header(edit rng) }
+      4 => for _ in 0..rng.below(4) { ledger.spoil_header(edit rng) }
+      5 => ledger.spoil_body(edit rng)
+      6 => ledger.reopen() catch :not_recognized {}
+      7 => ledger.put_back(edit rng)
+      else => ledger.work(edit rng)
+    }
+
+    var mended = copy ledger.arena
+    _ = mended.mend()
+    for slot in mended.layout().first_record_slot() - 1..=ledger.slot_count() {
+      change = Change {
+        list: rng.below(mended.layout().lists),
+        slot,
+        offset: rng.below(7) - 1,
+        bytes: List.filled_by(rng.below(4), _ => u8(rng.below(256))),
+      }
+
+      check_in_mended(mended, change)
+      check_in_damaged(ledger.arena, change)
+    }
+  }
+}
