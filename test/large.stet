@@ -12,9 +12,16 @@ fn check(is_right: Bool, what: Str) {
 }
 
 fn timed<E>(name: Str, operations: Int, work: fn() fails E) fails E {
+  print_time(name, operations, time_of(work))
+}
+
+fn time_of<E>(work: fn() fails E) -> Duration fails E {
   start = Clock.monotonic()
   work()
-  taken = Clock.monotonic() - start
+  Clock.monotonic() - start
+}
+
+fn print_time(name: Str, operations: Int, taken: Duration) {
   Console.print("{name.pad_end(44)}{taken.ms()} ms, {taken.micros() * 1000 / operations} ns each")
 }
 
@@ -94,6 +101,43 @@ fn put_back_into(lists: Int) {
   time_putting_back("put back, into {lists.with_noun("list", "lists")}", edit arena, healthy)
 }
 
+// Fills one list, and sets each record's first byte from the last to the first. Returns both times.
+fn add_and_change() -> (Duration, Duration) {
+  var arena = Arena.new(Layout { ..layout, lists: 1 }), payload = [u8(7); 40]
+  adding = time_of(
+    () => for number in 0..count {
+      payload.store_le32(1, u32(number))
+      _ = arena.append(0, payload)
+    }
+  )
+
+  first = arena.layout().first_record_slot()
+  changing =
+    time_of(() => for number in reverse 0..count { arena.change(0, first + number, 0, "Z") })
+
+  var found = 0
+  payload[0] = 'Z'
+  arena.each(0, record => {
+    payload.store_le32(1, u32(found))
+    check(record.payload == :intact(payload), "a changed record is wrong")
+    found += 1
+  })
+
+  check(found == count and patrol_once_around(edit arena) == [], "a change did damage")
+  (adding, changing)
+}
+
+// The best of several runs is compared, since a busy machine can hold up any one of them.
+fn time_changing() {
+  var runs = List<(Duration, Duration)>()
+  for _ in 0..5 { runs.push(add_and_change()) }
+  adding = runs.map(run => run.0).sorted()[0]
+  changing = runs.map(run => run.1).sorted()[0]
+  print_time("append, to one list", count, adding)
+  print_time("change a byte, from last to first", count, changing)
+  check(changing < adding * 5, "changing is much slower than adding")
+}
+
 fn main() {
   var arena = Arena.new(layout), rng = random.new(1), payload = [u8(7); 40]
   timed(
@@ -149,6 +193,7 @@ fn main() {
 
   time_putting_back("put back that quarantine", edit headless, arena.bytes())
   for lists in [1, 65_535] { put_back_into(lists) }
+  time_changing()
 
   burst = 1024 * layout.slot_size()
   arena.bytes()[100 * burst..101 * burst].fill(0xff)
