@@ -13,8 +13,9 @@ import ./plan { Progress }
 import ./quarantine_order { list_quarantine }
 import ./recovery { obstacle, shared_numbers }
 import ./rings { Cursor, End, Removal, Rings, damage_keeps_numbers, look_around }
+import ./rings { header_names_its_ring }
 import ./slots { body_write_stays_in_body, header_is_near, same_parts_are_same_bytes }
-import ./slots { head, old_byte_size }
+import ./slots { head, is_change, old_byte_size }
 import ./slots { Ring, Slot, Slots, decode, payload_area, quarantine, stray_write_is_near, tail }
 
 pub type PayloadSize = slots.PayloadSize
@@ -113,6 +114,11 @@ pub spec fn Arena.has_same_records(self, before: Arena) -> Bool {
     and @rings.model == before.rings.model
     and @bodies() == before.bodies()
     and @rings.slots.has_format_of(before.rings.slots)
+}
+
+// Whether each list has the slots that it had, in the same order, and there's as much room.
+pub spec fn Arena.has_same_places(self, before: Arena) -> Bool {
+  @layout() == before.layout() and @rings.model == before.rings.model
 }
 
 spec fn Arena.records(self, ring: Ring) -> [Record] {
@@ -236,8 +242,48 @@ pub fn Arena.append(edit self, list: Int, payload: [u8]) -> Int fails AppendErro
 // payload.
 pub fn Arena.change(edit self, list: Int, slot: Int, offset: Int, bytes: [u8]) fails ChangeError {
   require 0 <= list < @layout().lists
+  claim terminates
+  claim never panics
+
+  // However the array is damaged, it writes just those bytes, and only to an intact record of the
+  // list.
+  claim every other in @layout().first_record_slot()..@layout().slot_count() {
+    other == slot or @bodies()[other] == (old self).bodies()[other]
+  }
+
+  claim if succeeds and not bytes.is_empty() {
+    0 <= slot < @layout().slot_count()
+      and (old @rings).slots.list_by_body(u32(slot)) == u16(list)
+      and is_change(u32(slot), (old self).bodies()[slot], @bodies()[slot], offset, bytes)
+  } else {
+    @has_payloads_of(old self)
+  }
+
+  // An intact array needs no vote, and each record stays where it is.
+  spec is_sound = (old self).is_intact() and not (old @rings).has_freed_body(slot)
+  claim if is_sound { Rings.mend never called }
+  claim if is_sound {
+    @is_no_worse_than(old self)
+      and @has_same_places(old self)
+      and (@rings.findings == old @rings.findings or @fault() != (old self).fault())
+  }
+
+  claim if is_sound {
+    if (old self).lists()[list].first_where(record => record.slot == slot) is some(record) {
+      if offset < 0 or offset + bytes.size > record.payload.bytes().size {
+        fails :does_not_fit
+      } else if record.payload is :damaged(_) and not bytes.is_empty() {
+        fails :damaged
+      } else {
+        succeeds
+      }
+    } else {
+      fails :no_such_record
+    }
+  }
 
   ring = u16(list)
+  proof record_is_found_by_slot(self, ring, slot)
   member = @find_member(ring, slot) else fail :no_such_record
   payload = @record(ring, member).payload
   if not 0 <= offset <= payload.bytes().size - bytes.size { fail :does_not_fit }
@@ -245,14 +291,24 @@ pub fn Arena.change(edit self, list: Int, slot: Int, offset: Int, bytes: [u8]) f
 
   // A new checksum would pass the damage off as good.
   if payload is :damaged(_) { fail :damaged }
+  spec before = self
   @rings.slots.change_payload(member, offset, bytes)
+  proof if before.is_intact() { change_is_no_fault(before, self, member, offset, bytes) }
 }
 
 // Returns the slot if the list has a record there, once any damage around it has been mended.
 inline fn Arena.find_member(edit self, ring: Ring, slot: Int) -> Slot? {
+  require ring < @layout().lists
+  claim @has_payloads_of(old self)
+  claim if (old self).is_intact() and not (old @rings).has_freed_body(slot) {
+    @rings.is_read_from(old @rings)
+      and (result is not none) == any member in @rings.model.members(ring) { member == slot }
+  }
+
   if not @layout().first_record_slot() <= slot < @layout().slot_count() { return none }
   member = u32(slot)
   if not @rings.is_placed(member) { _ = @rings.mend() }
+  proof if @is_intact() { header_names_its_ring(@rings, ring, member) }
   if @rings.slots.links(member).ring == ring { member } else { none }
 }
 

@@ -143,6 +143,30 @@ internal proof fn damaged_body_is_no_fault(before: Arena, after: Arena, slot: Sl
   damage_keeps_numbers(before.rings, after.rings, slot)
 }
 
+proof fn record_is_found_by_slot(arena: Arena, ring: Ring, slot: Int) {
+  require ring < arena.layout().lists
+
+  spec found = arena.lists()[ring].first_where(record => record.slot == slot)
+
+  claim (found is not none) == any member in arena.rings.model.members(ring) { member == slot }
+  claim if found is some(record) and 0 <= slot < arena.layout().slot_count() {
+    record == record_in(ring, u32(slot), arena.bodies()[slot])
+  }
+}
+
+proof fn change_is_no_fault(before: Arena, after: Arena, slot: Slot, offset: Int, bytes: [u8]) {
+  spec (was, now) = (before.rings.slots, after.rings.slots)
+
+  require before.is_intact(), after.rings.remembers(before.rings), was.has(slot)
+  require now.has_format_of(was), now.headers() == was.headers()
+  require now.bodies() == was.bodies().with_item_at(slot, now.bodies()[slot])
+  require is_change(slot, was.bodies()[slot], now.bodies()[slot], offset, bytes)
+
+  claim after.is_intact() and after.fault() == before.fault()
+
+  damage_keeps_numbers(before.rings, after.rings, slot)
+}
+
 // An intact array with no fault has just one set of bytes for its records.
 internal proof fn whole_arrays_are_equal(a: Arena, b: Arena) {
   require a.is_intact(), b.is_intact(), a.fault() is none, b.fault() is none, b.has_same_records(a)

@@ -68,6 +68,7 @@ pub spec fn Rings.is_intact(self) -> Bool {
     and @model.layout == @slots.layout
     and @slots.is_near(@model.links)
     and @slots.has_nothing_foreign(@model.links)
+    and @known_strays.is_empty()
     and are_numbered(@model, @slots.bodies(), @drained, @last_number)
 }
 
@@ -103,7 +104,10 @@ spec fn is_numbered(
 
 // Whether all that's kept outside the array, and that an intact one depends on, is as it was.
 pub spec fn Rings.remembers(self, before: Rings) -> Bool {
-  @model == before.model and @drained == before.drained and @last_number == before.last_number
+  @model == before.model
+    and @drained == before.drained
+    and @last_number == before.last_number
+    and @known_strays == before.known_strays
 }
 
 // Whether the numbers haven't run out, which takes 2^64 records. Until it has given one out, an
@@ -401,8 +405,22 @@ pub fn Rings.is_confirmed(edit self, slot: Slot) -> Bool {
 // record that has left its list may still agree with the slots ahead, so this looks behind it too.
 pub fn Rings.is_placed(edit self, slot: Slot) -> Bool {
   require @slots.has(slot)
+  claim @is_read_from(old self)
+  claim if (old self).is_intact()
+      and slot >= @slots.layout.first_record_slot()
+      and not (old self).has_freed_body(slot) {
+    result and @fault() != slot
+  }
 
   if not @is_confirmed(slot) { return false }
+  proof if @is_intact() {
+    (place, position) = @model.place_of(slot)
+    header_is_near(@slots, @model.links, slot)
+    every_slot_has_a_place(@model, slot)
+    look_around(self, place, position - 2)
+    compare_numbers(self, place, -1, position)
+  }
+
   links = @slots.links(slot)
   ring = u16(@slots.list_of(links.ring) else return true)
   seems_gone = @known_strays.has(slot)
@@ -411,6 +429,13 @@ pub fn Rings.is_placed(edit self, slot: Slot) -> Bool {
   if seems_gone { return false }
   previous = (@cursor_at(links.skip) else return false).ahead
   previous.links.next == slot and previous.links.ring == ring
+}
+
+// Whether a list's record has a free slot's body, as it would if the write of its own were lost.
+pub spec fn Rings.has_freed_body(self, slot: Int) -> Bool {
+  u32.of(slot) is some(member)
+    and @model.links_of(member).ring < @slots.layout.lists
+    and intact_number(@slots.free_ring(), member, @slots.bodies()) is not none
 }
 
 // An anchor's ring is fixed by where it is, and so is its forward link unless it's a head.
@@ -690,6 +715,7 @@ pub inline fn Rings.move(edit self, removal: Removal, end: End, destination: Rin
   @unlink(removal)
   @slots.set_body(removal.target.slot, destination, @last_number, payload)
   @push(end, removal.target.slot)
+  prove @slots.headers() == headers_after_move(before.slots, removal, end)
   @model = proof_only(@model.moved(source, position, destination))
   proof if before.can_move(removal, end, destination) {
     move_keeps_intact(before, self, source, position, destination)

@@ -56,6 +56,20 @@ pub spec fn Rings.has_position(self, ring: Ring, position: Int) -> Bool {
   }
 }
 
+// This is why a record can be found without walking its list.
+pub proof fn header_names_its_ring(rings: Rings, ring: Ring, slot: Slot) {
+  require rings.has_intact(ring),
+    rings.slots.has(slot),
+    slot >= rings.slots.layout.first_record_slot()
+  claim if rings.fault() != slot {
+    (rings.slots.links(slot).ring == ring) == rings.model.members(ring).has(slot)
+  }
+
+  header_is_near(rings.slots, rings.model.links, slot)
+  every_slot_has_a_place(rings.model, slot)
+  look_at(rings.model, ring, rings.model.members(ring).find(slot) else 0)
+}
+
 // The headers after the writes of `unlink` and `push`.
 spec fn headers_after_move(slots: Slots, removal: Removal, end: End) -> [Header] {
   Removal { previous, target, next, after_next } = removal
@@ -93,7 +107,7 @@ proof fn move_keeps_intact(
   )
   require before.slots.has(slot),
     after.slots.bodies() == before.slots.bodies().with_item_at(slot, after.slots.bodies()[slot])
-  require not after.slots.is_foreign(destination, slot)
+  require not after.slots.is_foreign(destination, slot), after.known_strays.is_empty()
   require after.drained == before.drained, after.last_number == before.last_number
   require intact_number(destination, slot, after.slots.bodies()) == before.last_number,
     destination == before.slots.free_ring() or before.has_unused_number()
@@ -180,7 +194,7 @@ proof fn draining_keeps_intact(before: Rings, after: Rings, ring: Ring, first: S
   require before.begins_with_intact(ring, first), after.model == before.model
   require after.slots.has_format_of(before.slots), after.slots.headers() == before.slots.headers()
   require after.slots.has_payloads_of(before.slots)
-  require after.last_number == before.last_number
+  require after.last_number == before.last_number, after.known_strays.is_empty()
   require every other: Ring {
     after.drained.up_to(other) == before.drained.up_to(other)
       or (other == ring and after.drained.up_to(other) == before.number_at(ring, 0))

@@ -179,6 +179,7 @@ pub inline fn Slots.has_foreign_record(self, ring: u32, slot: Slot) -> Bool {
 // Whether a slot's body is intact, and was written for the free ring.
 pub inline fn Slots.was_freed(self, slot: Slot) -> Bool {
   require @has(slot)
+  claim result == (intact_number(@free_ring(), slot, @bodies()) is not none)
 
   @bytes.load_le16(@offset(slot) + 20) == @free_ring() and @body(slot) is not none
 }
@@ -390,13 +391,28 @@ pub inline fn Slots.set_body(edit self, slot: Slot, owner: Ring, number: Number,
 pub inline fn Slots.change_payload(edit self, slot: Slot, offset: Size, bytes: [u8]) {
   require @has(slot)
   proved require @body(slot) is some(body) and offset + bytes.size <= body.payload.size
+  claim @headers() == (old self).headers()
+  claim @bodies() == (old self).bodies().with_item_at(slot, @bodies()[slot])
+  claim is_change(slot, (old self).bodies()[slot], @bodies()[slot], offset, bytes)
 
+  spec before = self
   at = @offset(slot)
   start = at + payload_offset + offset
   end = at + payload_offset + @bytes.load_le16(at + 22)
   number = @stored_number(slot)
   @bytes[start..start + bytes.size].copy_from(bytes)
   @bytes.store_le32(at + 16, with_number(crc.crc32c(slot, @bytes[at + 20..end]), number))
+  proof body_write_stays_in_body(before, self, slot)
+}
+
+// Whether an intact body is still intact, and differs only by these bytes of its payload.
+pub spec fn is_change(slot: Slot, before: [u8], after: [u8], offset: Int, bytes: [u8]) -> Bool {
+  decode(slot, before) is some(was)
+    and decode(slot, after) is some(body)
+    and body.owner == was.owner
+    and body.number == was.number
+    and 0 <= offset <= was.payload.size - bytes.size
+    and body.payload == was.payload[..offset] + bytes + was.payload[offset + bytes.size..]
 }
 
 // Returns the highest intact copy, since marks only rise and a write may have been lost. It's 0 if
