@@ -23,7 +23,11 @@ pub proof fn look_around(rings: Rings, ring: Ring, position: Int) {
   // Each is the same fact, about another position.
   look(rings, ring, position)
   look(rings, ring, position + 1)
+
+  // This one skips back to the first.
   look(rings, ring, position + 2)
+
+  // A removal changes links as far ahead as this.
   look(rings, ring, position + 3)
 }
 
@@ -66,7 +70,6 @@ pub proof fn header_names_its_ring(rings: Rings, ring: Ring, slot: Slot) {
   }
 
   header_is_near(rings.slots, rings.model.links, slot)
-  every_slot_has_a_place(rings.model, slot)
   look_at(rings.model, ring, rings.model.members(ring).find(slot) else 0)
 }
 
@@ -142,8 +145,6 @@ proof fn compare_numbers(rings: Rings, ring: Ring, i: Int, j: Int) {
       earlier <= later
     }
   }
-
-  if rings.is_intact() and ring < rings.slots.layout.lists { prove rings.has_numbered(ring) }
 }
 
 proof fn move_keeps_numbers(
