@@ -52,5 +52,5 @@
 - The anchors keep copies of two kinds of mark: how far `remove_first` has got in each list, and which records have no known place. `open` and each vote write them all again. That isn't a repair, and isn't reported.
 - `change` writes bytes into a record's payload, and the record keeps its slot, size, number and place. That isn't a repair, and isn't reported. It lasts through saving, opening, quarantine and putting back.
 - A change that fails alters no record, and gives the first reason that applies: no such record in that list, doesn't fit, damaged. Writing no bytes succeeds at any offset from 0 to the payload's size. A damaged payload's size is taken to be the one that it's handed over with.
-- A change that meets damaged links at its slot mends them first, as other calls do, and answers for the mended array. What that mending repairs or quarantines is reported, even if the change then fails. On a healthy array it holds no vote, and its time doesn't grow with the list.
+- A change that meets damaged links at its slot mends them first, as other calls do, and answers for the mended array. What that mending repairs, sorts or quarantines doesn't count under rule 13, and is reported even if the change then fails. On a healthy array it holds no vote, and its time doesn't grow with the list.
 - Freed slots are reused oldest first, and a slot's number says nothing about the record that has it later.

@@ -37,6 +37,7 @@ demo/main.stet goes on to a quarantine and a damaged payload.
 | `Arena.open(layout, bytes)` | Takes over a saved array, damaged or not. The layout isn't stored, so keep it yourself. A wrong one is refused. See "Opening a saved array". |
 | `bytes()` | Returns the array, to save it. |
 | `append(list, payload)` | Adds a record at the end, and returns its slot. It fails with `:full` or `:too_long`. |
+| `change(list, slot, offset, bytes)` | Writes over some bytes of a record's payload, where it is. See "Changing a record". |
 | `each(list, visit)` | Visits the records in order. Each payload is `:intact` or `:damaged`. |
 | `remove_first(list, visit)` | Visits the first record and removes it. It stays if `visit` fails. |
 | `retain(list, keep)` | Removes the records for which `keep` returns false. |
@@ -57,7 +58,43 @@ Each record has a forward link, a link that skips back two records, its list's i
 
 A vote goes through the whole array, so the call that sets one off takes time and temporary memory in proportion to the array, even if it's a patrol of four slots. One pass mends all the damage that there is. The arena also keeps a set of the slots that are in quarantine.
 
-With a million 40-byte records (72 MB), on one core of an ordinary server, it takes about 35 ns to append a record, 13 ns to read one, 45 ns to remove one and 13 ns to patrol one. A vote takes about 0.1 s and 60 MB, and opening an old array about 0.2 s. Putting back all million takes as long as three or four votes, into one list or 65,535. test/large.stet measures those times. The first `append` to a new arena also looks through the array once, in case a saved one has been copied there.
+With a million 40-byte records (72 MB), on one core of an ordinary server, it takes about 35 ns to append a record, 13 ns to read one, 45 ns to remove one and 13 ns to patrol one. Changing one takes about as long as appending it. A vote takes about 0.1 s and 60 MB, and opening an old array about 0.2 s. Putting back all million takes as long as three or four votes, into one list or 65,535. test/large.stet measures those times. The first `append` to a new arena also looks through the array once, in case a saved one has been copied there.
+
+## Changing a record
+`change` writes bytes into a record's payload, starting at an offset that counts from 0. The record keeps its slot, size, sequence number and place, so this works in a full array. You get the slot from `append`, or from a record that you're shown.
+
+```stet
+import lab/mending { Arena, Layout }
+
+fn main() {
+  var arena = Arena.new(Layout { lists: 1, capacity: 2, max_payload: 16 })
+  first = arena.append(0, "- 21.5 C")
+  _ = arena.append(0, "- 21.7 C")
+
+  // The first reading has been sent, so this sets its status byte.
+  arena.change(0, first, 0, "S")
+
+  arena.each(0, record => if record.payload is :intact(bytes) { Console.print(bytes.utf8_lossy()) })
+}
+```
+```text
+S 21.5 C
+- 21.7 C
+```
+A call that fails alters no payload, and gives the first of these reasons that applies.
+
+| Reason | Why |
+|-|-|
+| `:no_such_record` | That list has no record in that slot. The slot may be free, an anchor, outside the array, another list's or in quarantine. |
+| `:does_not_fit` | The offset is negative, or the bytes would go past the end of the payload as `each` shows it, even if its slot has room. Writing no bytes succeeds at any offset from 0 to that size. |
+| `:damaged` | There are bytes to write, and the payload is damaged. A new checksum would pass the damage off as good. |
+
+A change isn't a repair, and the patrol doesn't report it. It lasts through saving, opening, quarantine and putting back. On a healthy array it holds no vote, and its time goes by the size of the payload, and not by the length of the list.
+
+Its limits are these:
+- **A lost write can undo a change unnoticed.** If the slot goes back to what it held before, that's an intact record with the same number and links, and nothing is reported. If only part of the change is lost, the payload is a damaged one.
+- **It only checks the slots around the record.** If they disagree, it mends first, as other calls do, even if it then fails. That mending may sort or quarantine records, and the patrol reports it. If wrong links agree all around the slot, it believes them until a vote is held. So it can change a record that's on its way to quarantine, and can mistake a damaged record for no record, or the other way round.
+- **Slots are reused.** Once you've removed a record, its slot may hold a newer one of the same list, and a change would go to that.
 
 ## Putting records back
 A save that's cut short can send many intact records to quarantine. To recover, open the array, mend it, put back what can go back, and free what's left:
@@ -150,6 +187,7 @@ Its limits are these:
 **Whatever the bytes contain:**
 - Reading a list or the quarantine, `patrol`, `mend` and `put_back` all end, stay inside the array and don't panic, unless your visitor does or memory runs out. No other call goes outside the array either.
 - Those five calls change only headers and the marks in the anchors, and never a record's payload or number. `append` never writes over an intact record that hasn't been removed. That the calls which remove records spare the others is only tested, beyond one damaged field.
+- `change` ends and doesn't panic, for any slot and offset, unless memory runs out. If it fails or has no bytes to write, it alters no payload or number. Otherwise the slot held an intact record that was written for that list, and it's still intact, with the same list, size and number. Just the bytes that you named are replaced, and no other record's payload or number changes.
 - The constant-time diagnosis of a list's header only gives an answer that the header's links or its checksum already agree with.
 - The quarantine's intact records are listed in the order of their sequence numbers, if those are between 1 and the last one given out. That they are, and that no record is left out, is only tested.
 - The new order that `put_back` works out for a list has each of the list's records and each returning one, and no more. If both were in the order of their numbers, so are its intact records, whatever numbers the damaged ones seem to have. Which records return, and writing their links, are only tested.
@@ -158,20 +196,23 @@ Its limits are these:
 - `new` makes empty lists with room for `capacity` records.
 - `append` adds its record at the end of its list, with a higher sequence number than the intact ones there, and fails only if the record is too long or there's no room. `remove_first` shows you the first record and removes it. `retain` asks about each record in order, and keeps just those that you accept. None of them changes another record, or adds to the damage.
 - `each` shows exactly the list's records, in order.
+- `change` succeeds or fails exactly as its table says, and holds no vote. It adds, removes and moves no record, doesn't add to the damage, and leaves nothing to report unless it repairs the field. That leaves out a record whose body has gone back to being a free slot's, for which it holds a vote.
 - A damaged sequence number is just a damaged payload. The patrol doesn't take it for a record that's out of order.
 - `patrol` checks the next `count` slots, and the next call goes on from there. It repairs the field if that's among them, and reports each of their damaged payloads that's in a list. A patrol reports the slot of any repair that it makes, passes on the findings that were waiting, and reports nothing else.
 - So after any write over one field, the list reads as it did, and a round of the patrol puts back every byte. That's `survive_damage` in proved.stet. The patrol changes no byte of a healthy array.
 
-Those start from `new`, and go on through any number of those five calls and single faults. **They stop at `open`, and at the first vote,** which `mend`, the two quarantine calls, `put_back` and any worse damage all set off. A wrong link with a matching checksum counts as worse. That worse damage never changes the order is only tested. Of the mending, only the diagnosis is proved beyond that: in any array whose links all agree, one damaged field outside the quarantine is worked out as exactly what it was.
+Those start from `new`, and go on through any number of those six calls and single faults. **They stop at `open`, and at the first vote,** which `mend`, the two quarantine calls, `put_back` and any worse damage all set off. A wrong link with a matching checksum counts as worse. That worse damage never changes the order is only tested. Of the mending, only the diagnosis is proved beyond that: in any array whose links all agree, one damaged field outside the quarantine is worked out as exactly what it was.
 
 **In a vote,** given the candidates and their votes, one wins the count exactly when it has two or more and leads all the others. If the best two are level, neither does. Gathering the votes, the test that a checksum backs the winner, and the quarantine are only tested.
 
 ## What's only tested
 Most of these run on arrays whose slots have been reused many times, with a ledger of every record.
-- Each field of each header of some small arrays is set to every slot number and to values out of range, with and without a matching checksum. Reading, adding and removing are undisturbed, the bytes come back exactly, and the patrol names the field. The bytes also come back after a vote or an `open`, and in quarantine unless the checksum matches the fault.
+- Each field of each header of some small arrays is set to every slot number and to values out of range, with and without a matching checksum. Reading, adding, changing and removing are undisturbed, the bytes come back exactly, and the patrol names the field. The bytes also come back after a vote or an `open`, and in quarantine unless the checksum matches the fault.
 - Under any amount of random damage to headers, even with matching checksums, each record is in its own list or in quarantine, once. No slot is leaked, and each quarantine and each repaired field is reported. So is each damaged payload after a burst, in a list or in quarantine.
 - Intact records are shown in order by `each`, `retain`, both quarantine calls, and `remove_first` from one call to the next. That's tried with lists linked in random orders, lost writes, forged headers, damaged numbers, and saving and opening in between. One round of `patrol(1)` then leaves each record in order, or reported and in quarantine, even if it was in a ring of its own.
 - `put_back` asks, answers and places records as a slow model of its rules does, under wiped and forged headers, damaged payloads and numbers, lost writes and old arrays. The patrol then finds only damaged payloads. The answers are the same once the mended array has been saved and opened, with any one anchor wiped.
+- `change` answers and writes as a slow model of its rules does, in arrays that have been mended after wiped and forged headers, damaged payloads and lost writes. It touches no other byte there, and adds no finding. Before they're mended its answers are the same, within the limit above. It holds no vote because of a quarantine, and a million changes take less than five times as long as adding the records.
+- A change lasts through saving, opening, quarantine and putting back, and works in an array from before sequence numbers.
 - A saved quarantine is reported in the first round after `open`, and not in the second.
 - The order is kept under every two wrong links in a list of six, and every three in a list of three, with or without matching checksums.
 - The order holds past 2^32 records. The gate starts the numbers just short of that, and slow/many_records.stet adds them all, in about five minutes.

@@ -19,7 +19,7 @@ readme_block() {
     "$package/README.md"
 }
 
-for example in 1 2; do
+for example in 1 2 3; do
   echo "The README's example $example"
   readme_block stet $example > src/main.stet
   stet prove
@@ -42,6 +42,7 @@ END
   stet prove < /dev/null
 done <<'END'
 _ = arena.append(0, "a")
+arena.change(0, 6, 0, "a")
 arena.each(0, record => Console.print("{record.slot}"))
 arena.each(0, record => if record.payload is :damaged(_) { fail Stop {} })
 _ = arena.remove_first(0, record => Console.print("{record.slot}"))

@@ -81,6 +81,18 @@ test "a change lasts through quarantine, and none can be made there" {
   expect letters(edit arena, 0) == "dEfGhi"
 }
 
+test "a lost write undoes a change unnoticed, and half of one leaves a damaged payload" {
+  original = log_of(["ab"])
+  var arena = copy original
+  arena.change(0, 6, 0, "Z")
+
+  payload = 6 * slot_size + 24
+  arena.bytes()[..payload].copy_from(original.bytes()[..payload])
+  expect payloads(edit arena, 0) == "?"
+  arena.bytes()[payload..].copy_from(original.bytes()[payload..])
+  expect payloads(edit arena, 0) == "ab" and full_round(edit arena) == []
+}
+
 test "a change can reach the end of the longest payload" {
   var arena = Arena.new(Layout { ..layout, max_payload: 65_535 })
   slot = arena.append(0, "a".repeat(65_535))
