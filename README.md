@@ -184,26 +184,36 @@ Its limits are these:
 **Findings aren't saved,** so the first `patrol` or `mend` after `open` reports the whole saved quarantine, once, with the reason `:already_there`.
 
 ## What's proved
-**Whatever the bytes contain:**
-- Reading a list or the quarantine, `patrol`, `mend` and `put_back` all end, stay inside the array and don't panic, unless your visitor does or memory runs out. No other call goes outside the array either.
-- Those five calls change only headers and the marks in the anchors, and never a record's payload or number. `append` never writes over an intact record that hasn't been removed. That the calls which remove records spare the others is only tested, beyond one damaged field.
-- `change` ends and doesn't panic, for any slot and offset, unless memory runs out. If it fails or has no bytes to write, it alters no payload or number. Otherwise the slot held an intact record that was written for that list, and it's still intact, with the same list, size and number. Just the bytes that you named are replaced, and no other record's payload or number changes.
-- The constant-time diagnosis of a list's header only gives an answer that the header's links or its checksum already agree with.
-- The quarantine's intact records are listed in the order of their sequence numbers, if those are between 1 and the last one given out. That they are, and that no record is left out, is only tested.
-- The new order that `put_back` works out for a list has each of the list's records and each returning one, and no more. If both were in the order of their numbers, so are its intact records, whatever numbers the damaged ones seem to have. Which records return, and writing their links, are only tested.
+### Whatever the bytes contain
+- No call goes outside the array.
+- Reading a list or the quarantine, `patrol`, `mend`, `put_back` and `change` all end. They don't panic, unless your visitor does, the list isn't in the layout or memory runs out.
+- Reading, `patrol`, `mend` and `put_back` never alter a record's payload or sequence number.
+- `append` never writes over an intact record that hasn't been removed.
+- A `change` that succeeds replaces just the bytes that you named, in an intact record that was added to that list. The record stays intact, with the same size and number, and no other payload or number is altered. One that fails, or has no bytes to write, alters none.
 
-**While at most one field of one header is damaged at a time,** with any value and whatever payloads are damaged:
+That removing a record spares the others is only proved under the conditions below.
+
+### In a new arena, with one damaged field at a time
+These rules hold from `new`, through any number of calls of `append`, `change`, `each`, `remove_first`, `retain` and `patrol`. Any one field of a header may be overwritten with any value, once the last such fault has been repaired. Any payloads and sequence numbers may be damaged too.
+
+**They're only tested after `open`, and after the first vote.** `mend`, `put_back`, `each_quarantined` and `retain_quarantined` always hold a vote, even on a healthy array. The proofs also leave out worse damage: two damaged fields at once, a wrong link with a matching checksum, or a lost write that brings back an earlier record. REVIEWS.md has such cases that go wrong, including one flipped bit in an array that has been opened.
+
 - `new` makes empty lists with room for `capacity` records.
-- `append` adds its record at the end of its list, with a higher sequence number than the intact ones there, and fails only if the record is too long or there's no room. `remove_first` shows you the first record and removes it. `retain` asks about each record in order, and keeps just those that you accept. None of them changes another record, or adds to the damage.
+- `append` adds its record at the end of its list, with a higher sequence number than the intact ones there. It fails only if the record is too long or there's no room.
+- `remove_first` shows you the first record and removes it. `retain` asks about each record in order, and keeps just those that you accept.
 - `each` shows exactly the list's records, in order.
-- `change` succeeds or fails exactly as its table says, and holds no vote. It adds, removes and moves no record, doesn't add to the damage, and leaves nothing to report unless it repairs the field. That leaves out a record whose body has gone back to being a free slot's, for which it holds a vote.
-- A damaged sequence number is just a damaged payload. The patrol doesn't take it for a record that's out of order.
-- `patrol` checks the next `count` slots, and the next call goes on from there. It repairs the field if that's among them, and reports each of their damaged payloads that's in a list. A patrol reports the slot of any repair that it makes, passes on the findings that were waiting, and reports nothing else.
+- `change` succeeds or fails exactly as its table says. It holds no vote, adds, removes and moves no record, and leaves nothing to report unless it repairs the field. That leaves out a record whose payload a lost write has turned back into a free slot's, for which it holds a vote.
+- None of these calls alters another record, or adds to the damage.
+- `patrol` checks the next `count` slots, and the next call goes on from there. Among those, it repairs the damaged field and reports each damaged payload of a list. A damaged sequence number counts as a damaged payload, and not as a record that's out of order.
+- `patrol` also reports the slot of any repair that it makes, and the findings that were waiting, and nothing else. That it names the right field, and that the other calls leave a finding for their repairs, are only tested.
 - So after any write over one field, the list reads as it did, and a round of the patrol puts back every byte. That's `survive_damage` in proved.stet. The patrol changes no byte of a healthy array.
 
-Those start from `new`, and go on through any number of those six calls and single faults. **They stop at `open`, and at the first vote,** which `mend`, the two quarantine calls, `put_back` and any worse damage all set off. A wrong link with a matching checksum counts as worse. That worse damage never changes the order is only tested. Of the mending, only the diagnosis is proved beyond that: in any array whose links all agree, one damaged field outside the quarantine is worked out as exactly what it was.
-
-**In a vote,** given the candidates and their votes, one wins the count exactly when it has two or more and leads all the others. If the best two are level, neither does. Gathering the votes, the test that a checksum backs the winner, and the quarantine are only tested.
+### Single steps of the mending
+Beyond those conditions, only these steps are proved. That the mending as a whole keeps every record, and keeps the order, is only tested.
+- **Rebuilding a header from its neighbors.** If just one field of the array's headers is damaged, and it's outside the quarantine, it's worked out as exactly what it was. With more damage, any answer agrees with either the header's links or its checksum. A vote doesn't use this step.
+- **Counting votes.** A candidate wins exactly when it has two or more, and leads all the others. If the best two are level, neither wins. Gathering the votes, checking that a checksum backs the winner, and then relinking or quarantining are only tested.
+- **Sorting the quarantine.** Its intact records come in the order of their sequence numbers, if those are numbers that the arena has given out. That they always are, and that no record is left out, are only tested.
+- **Merging records back into a list.** The new order has each of the list's records and each returning one, and no others. If both were in order, so are its intact records, whatever numbers the damaged ones seem to have. Choosing which records return, and writing their links, are only tested.
 
 ## What's only tested
 Most of these run on arrays whose slots have been reused many times, with a ledger of every record.
