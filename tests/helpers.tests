@@ -96,6 +96,11 @@ pub fn round_of_small_patrols(edit arena: Arena) -> List<Finding> {
 
 pub fn reopened(arena: Arena) -> Arena { Arena.open(arena.layout(), copy arena.bytes()) }
 
+// Opens what's left if the arena is saved over an earlier save, and that stops after `cut` bytes.
+pub fn cut_save(arena: Arena, earlier: Arena, cut: Int) -> Arena {
+  Arena.open(arena.layout(), arena.bytes()[..cut] + earlier.bytes()[cut..])
+}
+
 // Takes the reports of a saved quarantine out of `findings`, and returns their slots, sorted.
 pub fn take_already_there(edit findings: List<Finding>) -> List<Int> {
   var slots = List<Int>()
