@@ -8,11 +8,11 @@
 2. Reading a list always ends and stays inside the array, whatever the bytes contain.
 3. When the evidence supports two repairs, neither is made, and the records in question are quarantined.
 4. A record that I haven't removed is either in its list, in the order that I added it, or in quarantine. It's never written over, but for the bytes that I change.
-5. A damaged payload is never handed to me as a good one.
+5. A damaged payload is never handed to me as a good one. One that's partly old and partly new is as sure to be called damaged when my readings carry their own CRCs as when they don't, unless its checksum is still the one that an earlier version wrote.
 6. The patrol tells me of every repair, damaged payload and quarantine, and leaves healthy bytes alone.
 7. Whatever happens to the links, I never read a list's intact records in another order than I added them, in the list or in quarantine. In a list, that counts those that I've already taken from its front.
 8. An intact record that I haven't removed is in its list, or is reported and in quarantine, by the end of one round of the patrol, even in an array that I've just opened.
-9. Opening a log that I saved before records had sequence numbers costs me no record.
+9. Opening a log that any earlier version saved costs me no record, even from before records had sequence numbers.
 10. Putting back loses, doubles and alters no record, and moves only those that I accepted, each to its own list, whatever the bytes contain.
 11. Every intact record that has a known place, isn't too late and is accepted goes back, and a round of the patrol then finds nothing more to repair or quarantine.
 12. Of all my payloads, a change alters only the bytes that I named, in the record that I named.

@@ -175,7 +175,9 @@ Its limits are these:
 - **Only a list's three anchors save how far `remove_first` has got.** If every copy is damaged when the array is opened, and wrong links had made `remove_first` pass over a record that no vote has found yet, that record can be shown late.
 
 ## Opening a saved array
-**An array from before records had sequence numbers** opens with the same layout. It's mended there and then, and its lists and its quarantine read as they did. Its records are numbered in that order, so any disorder that it already had stays. Those in its quarantine have no known place, so `put_back` leaves them there. They come before any that are quarantined later. From then on `bytes()` is in the new format, which is eight bytes a slot longer, and which the old version can't open.
+**An array that any earlier version saved** opens with the same layout, and loses nothing. But its records keep their CRC-32C, and its weakness: if your readings each end with their own CRC-32C, a write over such a record that's partly lost can leave old and new readings in one intact payload. That ends once the record has been changed or removed, and the array saved in full. Don't go back to an earlier version, which would call the newer payloads damaged.
+
+**An array from before records had sequence numbers** is mended as it's opened, and its lists and its quarantine read as they did. Its records are numbered in that order, so any disorder that it already had stays. Those in its quarantine have no known place, so `put_back` leaves them there. They come before any that are quarantined later. From then on `bytes()` is in the new format, which is eight bytes a slot longer, and which the old version can't open.
 
 **`open` refuses an array that doesn't have two linked headers with right checksums,** since it can't tell that from one with another layout. So it refuses one whose header checksums are all damaged, which a running arena mends. If you're sure of the layout, keep a copy, and then do one of these:
 - Copy the array into the `bytes()` of a new arena, and call `mend`.
@@ -222,6 +224,7 @@ Most of these run on arrays whose slots have been reused many times, with a ledg
 - Intact records are shown in order by `each`, `retain`, both quarantine calls, and `remove_first` from one call to the next. That's tried with lists linked in random orders, lost writes, forged headers, damaged numbers, and saving and opening in between. One round of `patrol(1)` then leaves each record in order, or reported and in quarantine, even if it was in a ring of its own.
 - `put_back` asks, answers and places records as a slow model of its rules does, under wiped and forged headers, damaged payloads and numbers, lost writes and old arrays. The patrol then finds only damaged payloads. The answers are the same once the mended array has been saved and opened, with any one anchor wiped.
 - `change` answers and writes as a slow model of its rules does, in arrays that have been mended after wiped and forged headers, damaged payloads and lost writes. It touches no other byte there, and adds no finding. Before they're mended its answers are the same, within the limit above. It holds no vote because of a quarantine, and a million changes take less than five times as long as adding the records.
+- When part of an `append` or a `change` is lost, a payload that's shown as intact is the old one or the new one. That's tried with readings that carry six kinds of CRC.
 - A change lasts through saving, opening, quarantine and putting back, and works in an array from before sequence numbers.
 - A saved quarantine is reported in the first round after `open`, and not in the second.
 - The order is kept under every two wrong links in a list of six, and every three in a list of three, with or without matching checksums.
@@ -236,5 +239,5 @@ Most of these run on arrays whose slots have been reused many times, with a ledg
 - A program that imports the package can be proved. test/importer.sh tries the examples above, and each call by itself.
 
 ## What's checked as it runs
-- A payload is only called intact if its checksum matches, on every read. That's a CRC-32C with the sequence number mixed in. Random damage gets past that once in 2^32. Nothing here stops deliberate tampering, or is sure to notice a slot that goes back to valid older contents with the same links.
+- A payload is only called intact if its checksum matches, on every read. That's 32 bits of its XXH64, with the sequence number mixed in. It isn't a CRC, so it makes no difference whether your readings carry their own. The CRC-32C that earlier versions wrote is accepted too, so random damage gets past twice in 2^32. Nothing here stops deliberate tampering, or is sure to notice a slot that goes back to valid older contents with the same links.
 - Adding and removing check the links again after a vote, and panic if those are still wrong, which no test has seen. A list number outside the layout panics too, and so does `append` once the 2^64 sequence numbers have run out.

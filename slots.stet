@@ -5,8 +5,8 @@
 //   4   u32  skip      the slot that comes two before it
 //   8   u32  ring      the identity of the ring that it's in
 //   12  u32  seal      a checksum of those three fields, the slot's own number and the layout
-//   16  u32  checksum  the CRC-32C of the next three fields, started from the slot's number, with
-//                      the sequence number mixed in
+//   16  u32  checksum  the low half of the XXH64 of the next three fields, seeded with the slot's
+//                      number, with the sequence number mixed in
 //   20  u16  owner     the ring that the payload was written for
 //   22  u16  size      how many bytes the payload has
 //   24       payload
@@ -15,6 +15,9 @@
 // The first four fields are the header, and the rest are the body. They're checked separately, so
 // that damage to a payload doesn't put its links in doubt, and no damage to a header can change
 // a number. The old format is the same, but for having no numbers.
+//
+// Earlier versions wrote a CRC-32C in place of the XXH64. Either is accepted in any slot, since a
+// save that's cut short can leave some of each.
 //
 // Each list is a ring, and one more ring holds the free slots. A ring begins with three anchors,
 // which are slots without a record at the start of the array:
@@ -31,6 +34,7 @@
 part slots_proof
 
 import crc
+import xxh
 
 pub const header_size = 16
 pub const payload_offset = 24
@@ -288,13 +292,22 @@ pub inline fn Slots.body(self, slot: Slot) -> Body? {
   if size > @layout.max_payload { return none }
   end = at + payload_offset + size
   number = @stored_number(slot)
-  checksum = with_number(crc.crc32c(slot, @bytes[at + 20..end]), number)
-  if @bytes.load_le32(at + 16) != checksum { return none }
+  if not is_checksum(@bytes.load_le32(at + 16), slot, @bytes[at + 20..end], number) { return none }
   Body { owner: @bytes.load_le16(at + 20), number, payload: @bytes[at + payload_offset..end] }
 }
 
-// A change to either half of the number changes the result, and 0 leaves it alone. This takes a few
-// cycles, where carrying the CRC on over the number made reading short records half as slow again.
+// This mustn't be a CRC. Readings that end with a CRC of the same kind all look alike to one, so it
+// can't tell if some of them are left from an earlier payload.
+inline fn checksum_of(slot: Slot, fields: [u8], number: Number) -> u32 {
+  with_number(u32.wrap(xxh.xxh64(fields, slot)), number)
+}
+
+inline fn is_checksum(stored: u32, slot: Slot, fields: [u8], number: Number) -> Bool {
+  stored == checksum_of(slot, fields, number)
+    or stored == with_number(crc.crc32c(slot, fields), number)
+}
+
+// A change to either half of the number changes the result, and 0 leaves it alone.
 inline fn with_number(checksum: u32, number: Number) -> u32 {
   checksum ^ stir(u32.wrap(number) ^ stir(u32(number >> 32)))
 }
@@ -330,11 +343,12 @@ pub fn Slots.likely_number(self, slot: Slot) -> Number {
   size = Int(@bytes.load_le16(at + 22))
   if size > @layout.max_payload { return number }
   stored = @bytes.load_le32(at + 16)
-  rest = crc.crc32c(slot, @bytes[at + 20..at + payload_offset + size])
-  if with_number(rest, number) == stored { return number }
+  fields = @bytes[at + 20..at + payload_offset + size]
+  if is_checksum(stored, slot, fields, number) { return number }
+  unnumbered = [checksum_of(slot, fields, 0), crc.crc32c(slot, fields)]
   for bit in 0..64 {
     flipped = number ^ (u64(1) << bit)
-    if with_number(rest, flipped) == stored { return flipped }
+    if unnumbered.any(rest => with_number(rest, flipped) == stored) { return flipped }
   }
 
   number
@@ -383,8 +397,10 @@ pub inline fn Slots.set_body(edit self, slot: Slot, owner: Ring, number: Number,
   @bytes.store_le16(at + 22, u16(payload.size))
   @bytes[at + payload_offset..end].copy_from(payload)
   @bytes.store_le64(@number_offset(slot), number)
-  @bytes.store_le32(at + 16, with_number(crc.crc32c(slot, @bytes[at + 20..end]), number))
+  spec fields = @bytes[at + 20..end]
+  @bytes.store_le32(at + 16, checksum_of(slot, @bytes[at + 20..end], number))
   proof body_write_stays_in_body(before, self, slot)
+  prove @bodies()[slot][4..end - at - header_size] == fields
 }
 
 // Writes over part of a payload. The body has to be intact, since it gets a checksum that's right.
@@ -401,8 +417,10 @@ pub inline fn Slots.change_payload(edit self, slot: Slot, offset: Size, bytes: [
   end = at + payload_offset + @bytes.load_le16(at + 22)
   number = @stored_number(slot)
   @bytes[start..start + bytes.size].copy_from(bytes)
-  @bytes.store_le32(at + 16, with_number(crc.crc32c(slot, @bytes[at + 20..end]), number))
+  spec fields = @bytes[at + 20..end]
+  @bytes.store_le32(at + 16, checksum_of(slot, @bytes[at + 20..end], number))
   proof body_write_stays_in_body(before, self, slot)
+  prove @bodies()[slot][4..end - at - header_size] == fields
 }
 
 // Whether an intact body is still intact, and differs only by these bytes of its payload.
@@ -503,7 +521,7 @@ pub spec fn decode(slot: Slot, bytes: [u8]) -> Body? {
   end = 8 + Int(bytes.load_le16(6))
   if end > bytes.size - 8 { return none }
   number = bytes.load_le64(bytes.size - 8)
-  if bytes.load_le32(0) != with_number(crc.crc32c(slot, bytes[4..end]), number) { return none }
+  if not is_checksum(bytes.load_le32(0), slot, bytes[4..end], number) { return none }
   Body { owner: bytes.load_le16(4), number, payload: bytes[8..end] }
 }
 

@@ -12,7 +12,7 @@ test "a slot's fields are where the format says" {
   expect bytes[..12] == [1, 0, 0, 0, 2, 3, 0, 0, 4, 0, 0, 0]
   expect bytes[20..] == [5, 0, 3, 0, 'a', 'b', 'c', 0, 6, 8, 0, 0, 0, 9, 0, 0]
   expect bytes.load_le32(16)
-    == with_number(crc.crc32c(7, [5, 0, 3, 0, 'a', 'b', 'c']), 0x0900_0000_0806)
+    == with_number(u32.wrap(xxh.xxh64([5, 0, 3, 0, 'a', 'b', 'c'], 7)), 0x0900_0000_0806)
 }
 
 test "a seal gives back a forward link that was overwritten" (links: Links, junk: u32) {

@@ -1,10 +1,9 @@
 // Compares `change` with a slow model of its rules, on arrays with every kind of damage. The model
 // finds a record by reading its whole list.
 
-import crc
 import mending { Arena, ChangeError }
 import random
-import ./helpers { checksum_part, places, slot_size, try_change }
+import ./helpers { checksums_of, places, slot_size, try_change }
 import ./ledger { well_used }
 
 data Change { list: Int, slot: Int, offset: Int, bytes: List<u8> }
@@ -32,13 +31,11 @@ fn Change.write(self, edit arena: Arena) {
   if @bytes.is_empty() { return }
   edit slot = arena.bytes()[@slot * slot_size..][..slot_size]
   for i, byte in @bytes { slot[24 + @offset + i] = byte }
-  slot.store_le32(16, checksum_of(@slot, slot) else panic("the size is damaged"))
+  slot.store_le32(16, right_checksums(@slot, slot)[0])
 }
 
-fn checksum_of(slot: Int, bytes: [u8]) -> u32? {
-  size = bytes.load_le16(22)
-  if size > 4 { return none }
-  crc.crc32c(u32(slot), bytes[20..24 + size]) ^ checksum_part(bytes.load_le64(slot_size - 8))
+fn right_checksums(slot: Int, bytes: [u8]) -> List<u32> {
+  checksums_of(slot, bytes, bytes.load_le64(slot_size - 8))
 }
 
 fn bodies(arena: Arena) -> List<List<u8>> {
@@ -67,7 +64,8 @@ fn check_in_damaged(damaged: Arena, change: Change) {
   // or that a damaged payload, which only links can place, belongs elsewhere.
   _ = arena.patrol(0)
   slot = damaged.bytes().chunks(slot_size).get(change.slot)
-  is_damaged = slot is some(bytes) and bytes.load_le32(16) != checksum_of(change.slot, bytes)
+  is_damaged =
+    slot is some(bytes) and not right_checksums(change.slot, bytes).has(bytes.load_le32(16))
   is_moved = arena.mend().any(found => match found {
     :quarantined(strays) => strays.slots.has(change.slot)
     :repaired(repair) => is_damaged and repair.slot == change.slot and repair.field == :identity

@@ -1,7 +1,9 @@
 // Helpers for tests that see the package as its users do.
 
 import codec
+import crc
 import mending { Arena, ChangeError, Field, Finding, Layout, Outcome, Record }
+import xxh
 
 // The size of a slot in the arrays that `arena_of` makes.
 pub const slot_size = 36
@@ -172,10 +174,31 @@ pub fn renumber(edit slot: [u8], number: u64) {
   slot.store_le64(slot.size - 8, number)
 }
 
+// The checksum that a slot's bytes should have with this number, and then the one that earlier
+// versions wrote. There are none if the size is out of range.
+pub fn checksums_of(slot: Int, bytes: [u8], number: u64) -> List<u32> {
+  fields = bytes[..bytes.size - 8].slice(20, 24 + Int(bytes.load_le16(22))) else return []
+  part = checksum_part(number)
+  [u32.wrap(xxh.xxh64(fields, u64(slot))) ^ part, crc.crc32c(u32(slot), fields) ^ part]
+}
+
+// Returns the bytes that an array would have had when the checksum of a payload was a CRC.
+pub fn with_crcs(arena: Arena) -> List<u8> {
+  layout = arena.layout()
+  var saved = copy arena.bytes()
+  for slot in layout.first_record_slot()..layout.slot_count() {
+    edit bytes = saved[slot * layout.slot_size()..][..layout.slot_size()]
+    [current, earlier] = checksums_of(slot, bytes, bytes.load_le64(bytes.size - 8)) else continue
+    if bytes.load_le32(16) == current { bytes.store_le32(16, earlier) }
+  }
+
+  saved
+}
+
 // Returns the bytes that an array would have had before records had numbers.
 pub fn in_old_format(arena: Arena) -> List<u8> {
   var bytes = List<u8>()
-  for slot in arena.bytes().chunks(arena.layout().slot_size()) {
+  for slot in with_crcs(arena).chunks(arena.layout().slot_size()) {
     var unnumbered = copy slot
     renumber(edit unnumbered, 0)
     bytes.extend(unnumbered[..slot.size - 8])

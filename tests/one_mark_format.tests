@@ -3,6 +3,7 @@
 
 import mending { Arena, Layout, Quarantine }
 import ./helpers { bytes_of, cut_log, full_round, letters, put_back, quarantined_letters }
+import ./helpers { with_crcs }
 
 const layout = Layout { lists: 1, capacity: 6, max_payload: 4 }
 
@@ -39,7 +40,7 @@ const converted = """
 
 test "the cut log reads as it did, gains the other copies of its mark, and can be put back" {
   var arena = Arena.open(layout, bytes_of(saved_cut_log))
-  expect arena.bytes() == cut_log().bytes()
+  expect arena.bytes() == with_crcs(cut_log())
   expect letters(edit arena, 0) == "di" and quarantined_letters(edit arena) == "efgh"
   expect full_round(edit arena)
     == [:quarantined(Quarantine { list: 0, reason: :already_there, slots: [10, 11, 6, 7] })]

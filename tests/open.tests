@@ -1,7 +1,7 @@
 import crc
 import mending { Arena, DamagedPayload, Layout, Repair }
 import ./helpers { arena_of, in_old_format, letter, letters, overwrite, slot_size, wipe }
-import ./helpers { quarantined_letters }
+import ./helpers { quarantined_letters, with_crcs }
 
 test "a saved array opens as it was" {
   saved = arena_of(["abc", "xy"])
@@ -83,6 +83,8 @@ test "the bytes of an array don't change between versions of the package" {
   arenas = [0, 1, 2, 7].map(capacity => Arena.new(Layout { lists: 2, capacity, max_payload: 3 }))
     + [arena_of(["abc", "xy"])]
   expect arenas.map(arena => crc.crc32c(0, arena.bytes()))
+    == [543142134, 3434181646, 2961180972, 3538325665, 4169826298]
+  expect arenas.map(arena => crc.crc32c(0, with_crcs(arena)))
     == [543142134, 542399563, 3716667582, 3983113362, 3450580317]
   expect arenas.map(arena => crc.crc32c(0, in_old_format(arena)))
     == [3281728855, 2748040678, 562701996, 822667933, 51667088]

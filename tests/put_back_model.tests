@@ -1,10 +1,9 @@
 // Compares `put_back` with a slow model of its rules, on arrays with every kind of damage. The
 // model only knows what a caller could read, and the format of a slot.
 
-import crc
 import mending { Arena, Field, Layout, Outcome, Recovery }
 import random
-import ./helpers { checksum_part, forge, in_old_format, places, renumber, reopened }
+import ./helpers { checksums_of, forge, in_old_format, places, renumber, reopened }
 import ./helpers { round_of_small_patrols, slot_size, wipe, wipe_header }
 
 // `taken` has the last intact number that was taken from the front of each list, and `unplaced` has
@@ -23,13 +22,10 @@ fn number_in(arena: Arena, slot: Int) -> u64 { bytes_in(arena, slot).load_le64(s
 // The number that a damaged payload seems to have, if that's believable.
 fn seeming_number(arena: Arena, slot: Int) -> u64? {
   bytes = bytes_in(arena, slot)
-  size = Int(bytes.load_le16(22))
   stored = number_in(arena, slot)
-  unflipped = List.filled_by(64, bit => stored ^ (u64(1) << bit)).filter(number => {
-    size <= 4
-      and (crc.crc32c(u32(slot), bytes[20..24 + size]) ^ checksum_part(number))
-        == bytes.load_le32(16)
-  })
+  unflipped = List
+    .filled_by(64, bit => stored ^ (u64(1) << bit))
+    .filter(number => checksums_of(slot, bytes, number).has(bytes.load_le32(16)))
 
   number = unflipped.first() else stored
   if 0 < number < next_number(arena) + u64(arena.layout().capacity) { number } else { none }

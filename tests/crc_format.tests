@@ -1,0 +1,55 @@
+// Arrays that were saved when the checksum of a payload was a CRC-32C.
+
+import mending { Arena, Layout, Quarantine }
+import ./helpers { arena_of, bytes_of, cut_log, full_round, letters, put_back, quarantined_letters }
+import ./helpers { reopened, slot_size, with_crcs }
+
+// The last such version wrote this. The list is "i", and "efGh" is in quarantine.
+const saved = """
+  0800000001000000000000002686cd207f17dd7800000000000000000400000000000000
+  020000000000000000000000ba4375ca7e17dd7800000000000000000400000000000000
+  0000000008000000000000004998c28f7d17dd7800000000000000000400000000000000
+  0900000004000000010000009cd38e630000000000000000000000000000000000000000
+  0500000003000000010000008af39e170000000000000000000000000000000000000000
+  0300000009000000010000001236fa2a0000000000000000000000000000000000000000
+  06000000060000005241555121f038d72b0861b600000100470000000700000000000000
+  070000000700000052415551ed7a820f5d0fe05200000100680000000800000000000000
+  010000000200000000000000a5e4416cabffd2b300000100690000000900000000000000
+  04000000050000000100000019bac56afe70d13101000000640000000900000000000000
+  0a0000000a000000524155514eefeeb5a3f9541600000100650000000500000000000000
+  0b0000000b000000524155514913b06c1b9b4d9f00000100660000000600000000000000
+  """
+
+test "an array with CRCs reads as it did, and can be put back, changed and added to" {
+  var arena = Arena.open(Layout { lists: 1, capacity: 6, max_payload: 4 }, bytes_of(saved))
+  expect letters(edit arena, 0) == "i" and quarantined_letters(edit arena) == "efGh"
+  expect full_round(edit arena)
+    == [:quarantined(Quarantine { list: 0, reason: :already_there, slots: [10, 11, 6, 7] })]
+
+  expect put_back(edit arena).0 == "efGh"
+  arena.change(0, 10, 0, "E")
+  _ = arena.append(0, "j")
+  arena = reopened(arena)
+  expect letters(edit arena, 0) == "EfGhij" and arena.mend() == []
+}
+
+test "wherever the first save over an array with CRCs is cut short, its records are intact" {
+  earlier = arena_of(["abc"])
+  bytes = with_crcs(earlier)
+  var log = Arena.open(earlier.layout(), bytes)
+  _ = log.append(0, "d")
+  for cut in 0..=bytes.size {
+    var arena = Arena.open(log.layout(), log.bytes()[..cut] + bytes[cut..])
+    _ = put_back(edit arena)
+    expect letters(edit arena, 0).starts_with("abc")
+  }
+}
+
+test "a flipped bit in the number of a record with a CRC doesn't move it in quarantine" {
+  earlier = cut_log()
+  for bit in 0..64 {
+    var arena = Arena.open(earlier.layout(), with_crcs(earlier))
+    arena.bytes()[12 * slot_size - 8 + bit / 8] ^= u8(1) << (bit % 8)
+    expect quarantined_letters(edit arena) == "e?gh"
+  }
+}
