@@ -3,8 +3,10 @@
 // With one list, the slots 0 to 5 are anchors, and "a" is in slot 6.
 
 import mending { Arena, DamagedPayload, Field, Repair }
+import random
 import ./helpers { arena_of, cut_save, header_of, letters, put_header, quarantined_letters }
-import ./helpers { slot_size, wipe_header }
+import ./helpers { field_of, full_round, overwrite, places, reopened, slot_size, wipe_header }
+import ./history { History }
 
 // The header of "c" was saved, but its body is still a free slot's.
 fn after_cut_save() -> Arena {
@@ -38,4 +40,70 @@ test "a damaged record isn't freed because its header has gone back to being fre
   expect arena.mend().has(:damaged_payload(DamagedPayload { list: none, slot: 6 }))
   expect letters(edit arena, 0) == "bc" and quarantined_letters(edit arena) == "?"
   expect arena.append(0, "d") fails :full
+}
+
+fn expect_one_field_not_to_matter(mended: Arena, edit rng: random.Rng) {
+  layout = mended.layout()
+  var original = copy mended
+  expected = places(edit original)
+  for slot in 0..Int(layout.slot_count()) {
+    var arena = copy mended
+    field = Field.all[rng.below(4)]
+    flipped = field_of(arena, slot, field) ^ (u32(1) << rng.below(32))
+    value = if rng.below(2) == 0 { flipped } else { u32(rng.below(layout.slot_count())) }
+    overwrite(edit arena, slot, field, value)
+
+    // With a checksum to match, that could be just the bytes of a slot that's free again.
+    says_free = field == :identity and value == layout.lists
+    if not says_free and rng.below(3) == 0 { mending.reseal(edit arena, slot) }
+    if rng.below(2) == 0 { arena = reopened(arena) }
+    match rng.below(4) {
+      0 => _ = arena.mend()
+      1 => _ = full_round(edit arena)
+      2 => arena.each_quarantined((_, _) => {})
+      else => arena.retain(0, _ => true)
+    }
+
+    found = places(edit arena)
+    expect found[..layout.lists] == expected[..layout.lists]
+    expect found[layout.lists].sorted() == expected[layout.lists].sorted()
+    expect expected[layout.lists].has(slot) or arena.bytes() == mended.bytes()
+  }
+}
+
+test "once mended, whatever came before, one damaged field moves no record of a list" (seed: u64) {
+  var rng = random.new(seed)
+  var history = History.new(edit rng)
+  for _ in 0..12 {
+    history.work(edit rng)
+    for _ in 0..1 + rng.below(2) { history.suffer(edit rng) }
+    _ = history.arena.mend()
+    expect_one_field_not_to_matter(history.arena, edit rng)
+  }
+}
+
+test "damaged records are shown and reported, whatever their own headers go back to" (seed: u64) {
+  var rng = random.new(seed)
+  var history = History.new(edit rng)
+  for _ in 0..30 {
+    history.work(edit rng)
+    var arena = copy history.arena
+    hit = places(edit arena).flat_map(slots => slots.filter(_ => rng.below(2) == 0))
+    earlier = history.any_save(edit rng)
+    for slot in hit {
+      put_header(edit arena, slot, header_of(earlier, slot))
+      arena.bytes()[slot * slot_size + 16 + rng.below(slot_size - 16)] ^= 1
+    }
+
+    for _ in 0..rng.below(4) {
+      wipe_header(edit arena, rng.below(arena.layout().slot_count()))
+    }
+
+    findings = arena.mend()
+    shown = places(edit arena)
+    for slot in hit {
+      expect findings.any(found => found is :damaged_payload(damage) and damage.slot == slot)
+      expect shown.any(slots => slots.has(slot))
+    }
+  }
 }

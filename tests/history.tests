@@ -1,0 +1,63 @@
+// A logger whose writes are lost and whose saves are cut short. Unlike a Ledger, it can't say which
+// records its array should have, so it's for rules that hold whatever has happened.
+
+import mending { Arena, Field, Layout }
+import random
+import ./helpers { forge, slot_size, wipe_header }
+
+// Each payload is a count of the records that were added before it.
+pub type History { pub arena: Arena, pub readonly saves: List<Arena>, added: u32 = 0 }
+
+pub fn History.new(edit rng: random.Rng) -> History {
+  layout = Layout { lists: 1 + rng.below(2), capacity: 2 + rng.below(8), max_payload: 4 }
+  History { arena: Arena.new(layout), saves: [Arena.new(layout)] }
+}
+
+// Saves the array, and then makes a few calls.
+pub fn History.work(edit self, edit rng: random.Rng) {
+  @saves.push(@arena)
+  for _ in 0..1 + rng.below(8) {
+    list = rng.below(@arena.layout().lists)
+    match rng.below(12) {
+      0..=2 => _ = @arena.remove_first(list, _ => {})
+      3 => @arena.retain(list, _ => rng.below(3) > 0)
+      4 => @arena.retain_quarantined((_, _) => rng.below(3) == 0)
+      5 => _ = @arena.put_back((_, _) => rng.below(3) > 0)
+      else => {
+        _ = @arena.append(list, @added.le_bytes()) catch _ { continue }
+        @added += 1
+      }
+    }
+  }
+}
+
+pub fn History.any_save(self, edit rng: random.Rng) -> Arena { @saves[rng.below(@saves.size)] }
+
+pub fn History.lose(edit self, earlier: Arena, start: Int, end: Int) {
+  @arena.bytes()[start..end].copy_from(earlier.bytes()[start..end])
+}
+
+// Goes on with the same arena if its bytes are refused.
+pub fn History.reopen(edit self) {
+  @arena = Arena.open(@arena.layout(), copy @arena.bytes()) catch _ { return }
+}
+
+pub fn History.suffer(edit self, edit rng: random.Rng) {
+  (size, slot_count) = (@arena.bytes().size, @arena.layout().slot_count())
+  (at, slot) = (rng.below(size), rng.below(slot_count))
+  match rng.below(10) {
+    0..=2 => {
+      @lose(@saves[@saves.size - 1], at, size)
+      @reopen()
+    }
+    3 => {
+      @lose(@any_save(edit rng), rng.below(at + 1), at)
+      @reopen()
+    }
+    4 => @lose(@any_save(edit rng), slot * slot_size, (slot + 1) * slot_size)
+    5 => @lose(@any_save(edit rng), slot * slot_size + 16, (slot + 1) * slot_size)
+    6 => @arena.bytes()[at] ^= u8(1 + rng.below(255))
+    7 => forge(edit @arena, slot, Field.all[rng.below(3)], u32(rng.below(slot_count)))
+    else => for _ in 0..rng.below(6) { wipe_header(edit @arena, rng.below(slot_count)) }
+  }
+}
