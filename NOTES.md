@@ -17,6 +17,7 @@
 11. Every intact record that has a known place, isn't too late and is accepted goes back, and a round of the patrol then finds nothing more to repair or quarantine.
 12. Of all my payloads, a change alters only the bytes that I named, in the record that I named.
 13. A change adds, removes and moves no record.
+14. Once an array has been mended, whatever happened to it before, one damaged field of a header moves, frees and quarantines no record of a list.
 
 ## Other rules
 - Three witnesses vote on what follows a record, and a repair needs two votes. A checksum has to back one of them, unless every link there agrees. Three votes beat two, and a tie is "two different repairs". So are two stretches of records that could go in either order, and a gap with a good link beside it that gives another order. The sequence numbers don't break a tie.
@@ -37,7 +38,8 @@
 - A record that's older than the last intact one that `remove_first` took never appears in that list again. Removing with `retain` sets no such mark.
 - Records in a ring of their own are quarantined. The vote doesn't put them back.
 - An intact record is never put in another list or freed, even if every link says so. It's quarantined.
-- A slot with a damaged payload is quarantined if only its own header says where it belongs. If its neighbors say that it's free, it's free.
+- A slot with a damaged payload is quarantined if only its own header says where it belongs. It's free only if the free slots' links lead to it, and even then it's quarantined if their ring is in pieces and a list links to it too.
+- A record whose body is still a free slot's, because it was never saved, is a damaged payload in its list. It's taken for a free slot, and leaves a gap, if it's cut off from the list, or its header is destroyed, or says with a right checksum that it's free.
 - A slot whose header and payload are both destroyed, and that no vote places, is quarantined even if it was free, since it might have held a record.
 - Quarantined records use up capacity until they're freed. They never go back into a list by themselves.
 - The quarantine is one sequence for all the lists, in the order that its records were added.

@@ -220,6 +220,8 @@ Beyond those conditions, only these steps are proved. That the mending as a whol
 ## What's only tested
 Most of these run on arrays whose slots have been reused many times, with a ledger of every record.
 - Each field of each header of some small arrays is set to every slot number and to values out of range, with and without a matching checksum. Reading, adding, changing and removing are undisturbed, the bytes come back exactly, and the patrol names the field. The bytes also come back after a vote or an `open`, and in quarantine unless the checksum matches the fault.
+- After any history of cut saves, lost writes and damage, and then `mend`, one damaged field moves, frees and quarantines no record, whichever call finds it. Outside the quarantine, it's put back as it was.
+- A record whose payload is damaged is shown and reported, whatever its own header goes back to, so long as no free slot links to it.
 - Under any amount of random damage to headers, even with matching checksums, each record is in its own list or in quarantine, once. No slot is leaked, and each quarantine and each repaired field is reported. So is each damaged payload after a burst, in a list or in quarantine.
 - Intact records are shown in order by `each`, `retain`, both quarantine calls, and `remove_first` from one call to the next. That's tried with lists linked in random orders, lost writes, forged headers, damaged numbers, and saving and opening in between. One round of `patrol(1)` then leaves each record in order, or reported and in quarantine, even if it was in a ring of its own.
 - `put_back` asks, answers and places records as a slow model of its rules does, under wiped and forged headers, damaged payloads and numbers, lost writes and old arrays. The patrol then finds only damaged payloads. The answers are the same once the mended array has been saved and opened, with any one anchor wiped.

@@ -9,7 +9,7 @@
 
 import ./drained { Drained }
 import ./findings { Reason }
-import ./runs { Election, find_runs }
+import ./runs { Election, Run, find_runs }
 import ./slots { Layout, Number, Ring, Slot, Slots, head, pivot, tail }
 
 // The first stretch begins with the ring's head, and the last ends with its tail and its pivot.
@@ -65,11 +65,14 @@ pub fn make_plan(
   layout = slots.layout
   Election { runs, disputed, is_settled } = find_runs(slots)
 
+  in_doubt = doubtfully_free(slots, runs, is_settled)
   var is_in_run = List.filled(layout.slot_count(), false)
   var runs_by_ring = List.filled(layout.lists + 1, List<List<Slot>>())
   for run in take runs {
-    for slot in run.slots { is_in_run[slot] = true }
-    runs_by_ring[run.ring].push(run.slots)
+    var members = run.slots
+    members.retain(slot => not in_doubt.has(slot))
+    for slot in members { is_in_run[slot] = true }
+    runs_by_ring[run.ring].push(members)
   }
 
   var rings = List<RingPlan>(), leftovers = List<Leftover>()
@@ -88,13 +91,53 @@ pub fn make_plan(
   }
 
   free = slots.free_ring()
-  (strays, vacant) = sort_out(slots, leftovers)
+  (strays, vacant) = sort_out(slots, known_strays, leftovers)
   rings[free] = with_more_free_slots(slots, rings[free], vacant)
   Plan { rings, strays }
 }
 
+// Returns the slots in the free ring's runs that may be damaged records with stale headers. Such a
+// slot is only free if sealed links lead to it from one that surely is. If the ring is in pieces,
+// no list may link to it either.
+fn doubtfully_free(slots: Slots, runs: [Run], is_settled: [Bool]) -> Set<Slot> {
+  proved require every run in runs { slots.layout.has_all(run.slots) }
+  proved require is_settled.size == slots.layout.slot_count()
+
+  free = slots.free_ring()
+  var in_doubt = Set<Slot>()
+  for run in runs {
+    if run.ring != free { continue }
+    in_doubt.extend(run.slots.filter(slot => not is_settled[slot] and not slots.was_freed(slot)))
+  }
+
+  if in_doubt.is_empty() { return in_doubt }
+  var witnesses = List<Slot>(), claimed = List<Slot>()
+  for slot in 0..slots.layout.slot_count() {
+    if slots.sealed_links(slot) is some(links) and links.ring < free {
+      claimed.extend([links.next, links.skip].filter(target => in_doubt.has(target)))
+    } else if is_settled[slot] or slot == pivot(free) or slots.was_freed(slot) {
+      witnesses.push(slot)
+    }
+  }
+
+  // No slot is a witness twice, so they run out before this range does.
+  for _ in 0..slots.layout.slot_count() {
+    links = slots.sealed_links(witnesses.pop() else break) else continue
+    for target in [links.next, links.skip] {
+      if links.ring == free and in_doubt.swap_remove(target) { witnesses.push(target) }
+    }
+  }
+
+  if runs.count(run => run.ring == free) > 1 { in_doubt.extend(claimed) }
+  in_doubt
+}
+
 // Separates the leftover records from the slots that are only vacant.
-fn sort_out(slots: Slots, leftovers: [Leftover]) -> (List<Strays>, List<Slot>) {
+fn sort_out(
+  slots: Slots,
+  known_strays: Set<Slot>,
+  leftovers: [Leftover],
+) -> (List<Strays>, List<Slot>) {
   proved require every leftover in leftovers { slots.layout.has_all(leftover.slots) }
   claim every strays in result.0 { slots.layout.has_all(strays.slots) }
   claim slots.layout.has_all(result.1)
@@ -103,7 +146,11 @@ fn sort_out(slots: Slots, leftovers: [Leftover]) -> (List<Strays>, List<Slot>) {
   for leftover in leftovers {
     var records = List<Slot>()
     for slot in leftover.slots {
-      if is_vacant(slots, slot, leftover.ring) { vacant.push(slot) } else { records.push(slot) }
+      if is_vacant(slots, slot, leftover.ring) and not known_strays.has(slot) {
+        vacant.push(slot)
+      } else {
+        records.push(slot)
+      }
     }
 
     first = records.first() else continue

@@ -194,7 +194,7 @@ fn saved_strays(slots: Slots) -> Set<Slot> {
 
   var strays = Set<Slot>()
   for slot in slots.layout.first_record_slot()..slots.layout.slot_count() {
-    if slots.is_quarantined(slot) or diagnose_stray(slots, slot) is not none { strays.add(slot) }
+    if slots.seems_quarantined(slot) or diagnose_stray(slots, slot) is not none { strays.add(slot) }
   }
 
   var has_forward_link = Set<Slot>(), has_skip_link = Set<Slot>()

@@ -233,6 +233,16 @@ pub fn Slots.is_quarantined(self, slot: Slot) -> Bool {
   @sealed_links(slot) is some(links) and links.ring == quarantine and links.skip == slot
 }
 
+// Whether a header is a quarantine's, but for one damaged field at the most. Two of its fields are
+// always the same, and if one of those is the damaged one, the seal shows it.
+pub fn Slots.seems_quarantined(self, slot: Slot) -> Bool {
+  require @has(slot)
+
+  Links { next, skip, ring } = @links(slot)
+  if skip == slot and ring == quarantine { return true }
+  (skip == slot or ring == quarantine) and @next_by_seal(slot, slot, quarantine) == next
+}
+
 // Returns the forward link that the slot's seal was made from, if the other two fields were these.
 pub fn Slots.next_by_seal(self, slot: Slot, skip: u32, ring: u32) -> u32 {
   require @has(slot)

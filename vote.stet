@@ -108,7 +108,7 @@ pub fn elect(slots: Slots, skips: SkipIndex, position: Position) -> Verdict {
     itself = votes_for_itself(slots, position, slot)
     ahead = links_to_follower(slots, position, slot) or named_from_ahead.has(slot)
     votes = Int(behind) + Int(itself) + Int(ahead)
-    if votes == 3 or not belongs_elsewhere(slots, position.ring, slot) {
+    if votes == 3 or not belongs_elsewhere(slots, position, slot) {
       candidates.push(Candidate { slot, votes })
     }
   }
@@ -158,7 +158,7 @@ fn votes_for_itself(slots: Slots, position: Position, candidate: Slot) -> Bool {
 
   // A header of zeros would otherwise say that it's the second record of list 0.
   links = slots.links(candidate)
-  is_blank = links == Links { next: 0, skip: 0, ring: 0 }
+  is_blank = links == Links { next: 0, skip: 0, ring: 0 } and not slots.is_sealed(candidate)
   position.previous == links.skip and links.ring == position.ring and not is_blank
 }
 
@@ -177,11 +177,38 @@ fn skip_of_successor(slots: Slots, slot: u32) -> u32? {
 
 // A split vote can't take a free slot into a list, since that would bring back a removed record.
 // Nor can it take one out of quarantine, where its place in the list has been forgotten.
-fn belongs_elsewhere(slots: Slots, ring: Ring, slot: Slot) -> Bool {
+fn belongs_elsewhere(slots: Slots, position: Position, slot: Slot) -> Bool {
   require slots.has(slot)
 
   if slot < slots.layout.first_record_slot() { return false }
-  slots.is_quarantined(slot) or (slots.body(slot) is some(body) and body.owner != ring)
+  if slots.is_quarantined(slot) { return true }
+
+  // A record has a free slot's body too, if its own was never saved. Then only the headers can
+  // tell.
+  slots.body(slot) is some(body)
+    and body.owner != position.ring
+    and (not has_list_header(slots, position, slot) or objections(slots, position, slot) > 1)
+}
+
+// Whether a candidate's header is a list's, or would be but for one field.
+fn has_list_header(slots: Slots, position: Position, candidate: Slot) -> Bool {
+  require slots.has(candidate)
+
+  if slots.sealed_links(candidate) is some(links) { return links.ring != slots.free_ring() }
+  previous = position.previous else return false
+  votes_for_itself(slots, position, candidate)
+    or slots.has(slots.next_by_seal(candidate, previous, position.ring))
+}
+
+// Counts the sealed fields which say that a candidate doesn't come next.
+fn objections(slots: Slots, position: Position, candidate: Slot) -> Int {
+  own = slots.sealed_links(candidate)
+  next = if own is some(links) { slots.sealed_links(links.next) } else { none }
+  after_next = if next is some(links) { slots.sealed_links(links.next) } else { none }
+  Int(slots.sealed_links(position.current) is some(links) and links.next != candidate)
+    + Int(own is not none and not votes_for_itself(slots, position, candidate))
+    + Int(next is some(links) and links.skip != position.current)
+    + Int(after_next is some(links) and links.skip != candidate)
 }
 
 // Finds the slots that skip back to a given one. Without it, each vote would search the whole

@@ -6,6 +6,7 @@ import mending { Arena, DamagedPayload, Field, Repair }
 import random
 import ./helpers { arena_of, cut_save, header_of, letters, put_header, quarantined_letters }
 import ./helpers { field_of, full_round, overwrite, places, reopened, slot_size, wipe_header }
+import ./helpers { cut_log, forge }
 import ./history { History }
 
 // The header of "c" was saved, but its body is still a free slot's.
@@ -42,6 +43,63 @@ test "a damaged record isn't freed because its header has gone back to being fre
   expect arena.append(0, "d") fails :full
 }
 
+test "a damaged record's stale header doesn't win it the place of a free slot that's wiped" {
+  var arena = arena_of(["a"], spare: 2)
+  for i, value in [u32(4), 3, 1] { forge(edit arena, 6, Field.all[i], value) }
+  arena.bytes()[6 * slot_size + 24] = 'z'
+  for slot in [0, 5, 8] { wipe_header(edit arena, slot) }
+  expect quarantined_letters(edit arena) == "?"
+}
+
+test "a record that's torn where a lost write ends isn't freed with the slots before it" {
+  var arena = arena_of(["abcdef"])
+  (start, end) = (7 * slot_size, 9 * slot_size + 20)
+  arena.bytes()[start..end].copy_from(Arena.new(arena.layout()).bytes()[start..end])
+  expect letters(edit arena, 0) == "aef" and quarantined_letters(edit arena) == "?"
+}
+
+test "a record whose body was never saved keeps its place if a neighbor's header is wiped" {
+  healthy = after_cut_save()
+  var arena = copy healthy
+  wipe_header(edit arena, each(6, 7, 9, 10))
+  _ = arena.mend()
+  expect arena.bytes() == healthy.bytes()
+}
+
+test "such a record keeps its place if one wrong link leaves its header all zeros" {
+  var arena = cut_save(arena_of(["ab"], spare: 0), arena_of(["a"], spare: 1), 7 * slot_size + 16)
+  overwrite(edit arena, 7, :forward_link, 0)
+  if each(false, true) { mending.reseal(edit arena, 7) }
+  _ = arena.mend()
+  expect letters(edit arena, 0) == "a?"
+}
+
+test "free slots with damaged payloads stay free if any one header is wiped" {
+  var healthy = arena_of(["a"], spare: 5)
+  for slot in 7..12 { healthy.bytes()[slot * slot_size + 16] ^= 1 }
+  var arena = copy healthy
+  wipe_header(edit arena, each(0..12))
+  expect arena.mend().all(found => found is :repaired(_)) and arena.bytes() == healthy.bytes()
+}
+
+test "a slot that goes all the way back to being free leaves a gap, and no damaged record" {
+  var arena = arena_of(["abcdef"])
+  (start, end) = (8 * slot_size, 9 * slot_size)
+  arena.bytes()[start..end].copy_from(Arena.new(arena.layout()).bytes()[start..end])
+  expect arena.mend().any(found => found is :gap(_))
+  expect letters(edit arena, 0) == "abdef" and quarantined_letters(edit arena) == ""
+}
+
+test "one damaged field doesn't free a record in quarantine that has a free slot's body" {
+  var arena = cut_log()
+  (start, end) = (10 * slot_size + 16, 11 * slot_size)
+  arena.bytes()[start..end].copy_from(Arena.new(arena.layout()).bytes()[start..end])
+  forge(edit arena, 10, :forward_link, 9)
+  arena.bytes()[10 * slot_size + 4 * each(0..4)] ^= 0x40
+  if each(false, true) { arena = reopened(arena) }
+  expect quarantined_letters(edit arena) == "fgh?"
+}
+
 fn expect_one_field_not_to_matter(mended: Arena, edit rng: random.Rng) {
   layout = mended.layout()
   var original = copy mended
@@ -55,7 +113,8 @@ fn expect_one_field_not_to_matter(mended: Arena, edit rng: random.Rng) {
 
     // With a checksum to match, that could be just the bytes of a slot that's free again.
     says_free = field == :identity and value == layout.lists
-    if not says_free and rng.below(3) == 0 { mending.reseal(edit arena, slot) }
+    is_forged = not says_free and rng.below(3) == 0
+    if is_forged { mending.reseal(edit arena, slot) }
     if rng.below(2) == 0 { arena = reopened(arena) }
     match rng.below(4) {
       0 => _ = arena.mend()
@@ -66,6 +125,9 @@ fn expect_one_field_not_to_matter(mended: Arena, edit rng: random.Rng) {
 
     found = places(edit arena)
     expect found[..layout.lists] == expected[..layout.lists]
+
+    // In quarantine, a header's checksum is its only witness.
+    if is_forged and expected[layout.lists].has(slot) { continue }
     expect found[layout.lists].sorted() == expected[layout.lists].sorted()
     expect expected[layout.lists].has(slot) or arena.bytes() == mended.bytes()
   }
