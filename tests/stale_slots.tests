@@ -3,8 +3,10 @@
 // With one list, the slots 0 to 5 are anchors, and "a" is in slot 6.
 
 import mending { Arena, Finding, Gap }
+import random
 import ./helpers { arena_of, letters, quarantined_letters, reopened, round_of_small_patrols }
-import ./helpers { slot_size }
+import ./helpers { forge_list, places, slot_size }
+import ./history { History }
 
 // Adds "g" and "h", and then slot 7 goes back to holding "b". Returns the gaps that are reported.
 fn gaps_once_stale(edit arena: Arena) -> List<Finding> {
@@ -33,4 +35,50 @@ test "a gap is reported when a stale slot's record is too late for the list" {
 
   expect gaps_once_stale(edit arena) == [:gap(Gap { list: 0, after: 6 })]
   expect letters(edit arena, 0) == "defg" and quarantined_letters(edit arena) == "b"
+}
+
+// Lets any call meet the damage, and returns the lists in which a gap is then reported.
+fn lists_with_gaps(edit arena: Arena, edit rng: random.Rng) -> List<Int> {
+  if rng.below(2) == 0 { arena = reopened(arena) }
+  var findings = List<Finding>()
+  match rng.below(4) {
+    0 => findings = arena.mend()
+    1 => arena.each(0, _ => {})
+    2 => arena.retain(0, _ => true)
+    else => {}
+  }
+
+  findings.append(round_of_small_patrols(edit arena))
+  findings.filter_map(found => if found is :gap(gap) { some(gap.list) } else { none })
+}
+
+test "if a stale slot changes which slots a list has or their order, it has a gap" (seed: u64) {
+  var rng = random.new(seed)
+  var history = History.new(edit rng)
+  for _ in 0..40 {
+    history.work(edit rng)
+    layout = history.arena.layout()
+    before = places(edit history.arena)
+    var stale = copy history
+    start = (layout.first_record_slot() + rng.below(layout.capacity)) * slot_size
+    stale.lose(history.any_save(edit rng), start, start + slot_size)
+
+    with_gaps = lists_with_gaps(edit stale.arena, edit rng)
+    after = places(edit stale.arena)
+    for list in 0..layout.lists { expect with_gaps.has(list) == (after[list] != before[list]) }
+  }
+}
+
+test "a list has a gap just if its links gave another order than its numbers" (seed: u64) {
+  var rng = random.new(seed)
+  var history = History.new(edit rng)
+  for _ in 0..20 {
+    history.work(edit rng)
+    var arena = copy history.arena
+    order = places(edit arena)[0]
+    var shuffled = copy order
+    rng.shuffle(edit shuffled)
+    forge_list(edit arena, 0, shuffled)
+    expect lists_with_gaps(edit arena, edit rng) == if shuffled == order { [] } else { [0] }
+  }
 }
