@@ -29,11 +29,12 @@
 - Only the patrol and `mend` report a damaged payload. If its record is removed before they get to it, only the visitor that removes it is told.
 - Findings wait in memory until a patrol or `mend` returns them. They aren't saved with the array, and nor is a gap. They still come if their records have been put back or freed since.
 - `open` leaves a finding waiting for each list that has records in the saved quarantine, and one for the damaged payloads there, with the reason `:already_there`. A record that a list still links to with both kinds of link, or whose header no longer says that it's in quarantine, is reported by the vote instead, with the vote's reason.
-- A gap means that records may be missing there. It's also reported where the damage took only a list's anchors. It isn't reported for records that are quarantined as `:out_of_order`, or that were in a ring of their own.
+- A gap means that records may be missing there. It's also reported where the damage took only a list's anchors. It isn't reported for records that were in a ring of their own.
+- Whenever mending moves a record, or takes it from a list into quarantine, because of its sequence number, it also reports a gap in that list. There's one for each list and vote, after the record that the links put before the first number that's out of order.
 - If a list is in pieces, one piece between its start and its end keeps its place, provided that it begins at a damaged slot and nothing in the list is disputed. So do two, if good links say that one begins the list and the other ends it. Otherwise they're quarantined.
 - Where a tie is between a record and one further down the list, both are quarantined, along with those between them. Where it's between a record and the end of the list, so is the rest of the list.
 - Where a link with a right checksum is beside a gap and gives another order, the records that it spans are quarantined, and so is any piece in the middle. Those at the start of the list on which every link agrees stay.
-- Records that a vote sorts back into order are reported as the links that were repaired.
+- Records that a vote sorts back into order are reported as the links that were repaired, along with that gap.
 - A reader looks one record ahead, so two neighbors that have only been swapped are put back before either is shown. A record that's older than one already shown is quarantined. `retain` checks the whole list first.
 - A record that's older than the last intact one that `remove_first` took never appears in that list again. Removing with `retain` sets no such mark.
 - Records in a ring of their own are quarantined. The vote doesn't put them back.

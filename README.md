@@ -54,7 +54,7 @@ Each record has a forward link, a link that skips back two records, its list's i
 1. **One damaged field** is rebuilt from the records around it, in constant time. In quarantine, it's rebuilt from the header's own checksum.
 2. **Anything worse goes to a vote** on what follows each record. The witnesses are the record behind, the candidate itself and the records ahead. A candidate needs two votes, and more than any other. A checksum has to back one of them, unless every link there agrees. This brings back a header that was wiped altogether, or a wrong link with a matching checksum.
 3. **If the vote is tied, or nobody has two votes,** the records whose place is in doubt are quarantined with their payloads untouched. The list is joined up around them, and the patrol reports a gap. If a good link beside the gap gives another order, the records that it spans are quarantined too.
-4. **The sequence numbers have the last word on the order.** Readers and the patrol compare them as they go, and hold a vote if two intact records are the wrong way round. That also finds records that have been cut out into a ring of their own. The records that the vote keeps are sorted back into place. One whose place a reader has already gone past is quarantined.
+4. **The sequence numbers have the last word on the order.** Readers and the patrol compare them as they go, and hold a vote if two intact records are the wrong way round. That also finds records that have been cut out into a ring of their own. The records that the vote keeps are sorted back into place. One whose place a reader has already gone past is quarantined. Either way a gap is reported in that list, since a slot that has gone back to older contents looks the same, and has cost you a record. **Such a gap may be a false alarm, and its place is a guess.**
 
 A vote goes through the whole array, so the call that sets one off takes time and temporary memory in proportion to the array, even if it's a patrol of four slots. One pass mends all the damage that there is. The arena also keeps a set of the slots that are in quarantine.
 
@@ -170,6 +170,7 @@ Its limits are these:
   - that `remove_first` took intact, if the array was then opened with every copy of the mark stale or damaged, as after a save that wrote other slots but not the anchors
 
 ## What can't be known about the order
+- **A stale slot can bring a removed record back into its list,** if that's newer than the last one that `remove_first` took. The record that the slot should hold is lost. A gap is reported, unless the old record happens to be in order just where the lost one was.
 - **A damaged payload's place can't be checked,** since its sequence number is under the same checksum. In a list it keeps the place that the links give it, while intact records are sorted around it. So if the links are wrong too, it may be out of order. The patrol may also miss a ring that has no intact record, though `mend` doesn't.
 - **In quarantine, a damaged payload goes by the number that it seems to have.** That's right if the damage missed the number, or was one flipped bit. If the number is one that no record could have, it stays beside a record that it's linked to, or else goes last.
 - **Only a list's three anchors save how far `remove_first` has got.** If every copy is damaged when the array is opened, and wrong links had made `remove_first` pass over a record that no vote has found yet, that record can be shown late.
@@ -228,6 +229,7 @@ Most of these run on arrays whose slots have been reused many times, with a ledg
 - `change` answers and writes as a slow model of its rules does, in arrays that have been mended after wiped and forged headers, damaged payloads and lost writes. It touches no other byte there, and adds no finding. Before they're mended its answers are the same, within the limit above. It holds no vote because of a quarantine, and a million changes take less than five times as long as adding the records.
 - When part of an `append` or a `change` is lost, a payload that's shown as intact is the old one or the new one. That's tried with readings that carry six kinds of CRC.
 - A change lasts through saving, opening, quarantine and putting back, and works in an array from before sequence numbers.
+- If one slot goes back to any earlier contents, a gap is reported in just the lists whose slots or order that changes. One is also reported whenever a list has been linked in another order.
 - A saved quarantine is reported in the first round after `open`, and not in the second.
 - The order is kept under every two wrong links in a list of six, and every three in a list of three, with or without matching checksums.
 - The order holds past 2^32 records. The gate starts the numbers just short of that, and slow/many_records.stet adds them all, in about five minutes.

@@ -10,7 +10,8 @@ pub data Repair { list: Int?, slot: Int, field: Field, is_quarantined: Bool = fa
 pub data DamagedPayload { list: Int?, slot: Int }
 
 // A break in a list that couldn't be repaired. The list now goes straight across it. `after` is the
-// slot of the record before it, or none if it's at the start of the list.
+// slot of the record before it, or none if it's at the start of the list. A gap is also reported if
+// a record is moved or quarantined because of its number, and then its place is a guess.
 pub data Gap { list: Int, after: Int? }
 
 // The evidence supports two places for the records, or it supports none, or their place is before

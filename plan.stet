@@ -8,13 +8,14 @@
 // That settles which records a list keeps. Their numbers then have the last word on the order.
 
 import ./drained { Drained }
-import ./findings { Reason }
+import ./findings { Gap, Reason }
 import ./runs { Election, Run, find_runs }
 import ./slots { Layout, Number, Ring, Slot, Slots, head, pivot, tail }
 
 // The first stretch begins with the ring's head, and the last ends with its tail and its pivot.
-// There's a gap between each stretch and the next.
-pub data RingPlan { stretches: List<List<Slot>> }
+// There's a gap between each stretch and the next. If the numbers overruled the links, a stale slot
+// may have taken the place of a record, and `guessed_gap` says where.
+pub data RingPlan { stretches: List<List<Slot>>, guessed_gap: Gap? = none }
 
 // Records that have no place in a ring, in the order that the votes gave them.
 pub data Strays { list: Int?, reason: Reason, slots: List<Slot> }
@@ -319,11 +320,16 @@ fn in_order_of_numbers(
 
   read = records.first_items(shown)
   latest = read.filter_map(slot => slots.number_in(ring, slot)).max() else drained
-  var late = List<Slot>(), places = List<Slot>()
+  var late = List<Slot>(), places = List<Slot>(), previous = latest, guessed_gap: Gap? = none
   for slot in records[read.size..] {
     invariant slots.layout.has_all(late) and slots.layout.has_all(places)
 
     number = slots.number_in(ring, slot) else continue
+    if number < previous and guessed_gap is none {
+      guessed_gap = Gap { list: ring, after: (places.last() else read.last()).map(at => Int(at)) }
+    }
+
+    previous = number
     if number < latest { late.push(slot) } else { places.push(slot) }
   }
 
@@ -344,7 +350,7 @@ fn in_order_of_numbers(
   }
 
   leftovers.push(Leftover { ring, reason: :out_of_order, slots: late })
-  RingPlan { stretches }
+  RingPlan { stretches, guessed_gap }
 }
 
 // Whether one of the two slots before this one is damaged. If both are sealed and have moved on

@@ -797,12 +797,15 @@ fn Rings.relink(edit self, ring: Ring, plan: RingPlan) {
 
       if ends_at_gap {
         after = if slot == head(ring) { none } else { some(Int(slot)) }
-        @findings.push(:gap(Gap { list: ring, after }))
+        gap = Gap { list: ring, after }
+        if gap != plan.guessed_gap { @findings.push(:gap(gap)) }
       }
 
       (two_back, previous) = (previous, slot)
     }
   }
+
+  if plan.guessed_gap is some(gap) { @findings.push(:gap(gap)) }
 }
 
 fn Rings.put_in_quarantine(edit self, strays: Strays) {

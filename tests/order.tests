@@ -2,7 +2,7 @@
 //
 // With one list, the slots 0 to 5 are anchors, and "a" is in slot 6.
 
-import mending { Arena, Finding, Quarantine }
+import mending { Arena, Finding, Gap, Quarantine }
 import random
 import ./helpers { arena_of, forge_list, full_round, header_of, letter, letters, put_header }
 import ./helpers { forge_ring, overwrite, quarantined_letters, slot_size }
@@ -55,13 +55,15 @@ test "two records that every link has swapped are read in their right places" {
   }
 
   findings = full_round(edit arena)
-  expect not findings.is_empty() and findings.all(found => found is :repaired(_))
+  expect findings.any(found => found is :repaired(_))
+  expect findings.filter(found => found is not :repaired(_)) == [:gap(Gap { list: 0, after: 8 })]
 }
 
 test "the patrol puts back two records that every link has swapped" {
   var arena = with_two_swapped()
   findings = round_of_small_patrols(edit arena)
-  expect not findings.is_empty() and findings.all(found => found is :repaired(_))
+  expect findings.any(found => found is :repaired(_))
+  expect findings.filter(found => found is not :repaired(_)) == [:gap(Gap { list: 0, after: 8 })]
   expect arena.bytes() == arena_of(["abcdef"], spare: 0).bytes()
 }
 
@@ -96,8 +98,10 @@ test "records whose place a reader has already passed are quarantined" {
     expect drain(edit arena) == "adef"
   }
 
-  expect full_round(edit arena).filter(found => found is not :repaired(_))
-    == [:quarantined(Quarantine { list: 0, reason: :out_of_order, slots: [7, 8] })]
+  expect full_round(edit arena).filter(found => found is not :repaired(_)) == [
+    :gap(Gap { list: 0, after: 11 }),
+    :quarantined(Quarantine { list: 0, reason: :out_of_order, slots: [7, 8] }),
+  ]
 }
 
 // "d" has been taken from the front, while "abc" were in a ring of their own.
