@@ -706,6 +706,7 @@ inline fn Arena.record(self, ring: Ring, slot: Slot) -> Record {
 inline fn Arena.prepare_move(edit self, source: Ring, destination: Ring) -> (Removal, End) {
   claim @has_payloads_of(old self)
   claim not @rings.slots.is_foreign(source, result.0.target.slot)
+  claim not @rings.has_taken(source, result.0.target.slot)
   claim result.0.is_in(@rings.slots) and result.1.is_in(@rings.slots)
   claim if (old @rings).has_intact(source) and (old @rings).has_intact(destination) {
     @rings.is_read_from(old @rings)

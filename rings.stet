@@ -632,6 +632,7 @@ pub inline fn Rings.first(edit self, ring: Ring) -> Removal? {
   claim if result is some(removal) { not @slots.is_foreign(ring, removal.target.slot) }
   claim if result is some(removal) { removal.is_in(@slots) }
   claim if (old self).has_intact(ring) { result == @model.removal(ring, 0) }
+  claim if result is some(removal) { not @has_taken(ring, removal.target.slot) }
 
   removal = try @removal(ring, try @start(ring))
   (first, second) = (removal.target.slot, removal.next.slot)
@@ -646,6 +647,14 @@ pub inline fn Rings.first(edit self, ring: Ring) -> Removal? {
     and @slots.is_older(ring, second, @slots.stored_number(first))
     and @slots.number_in(ring, first) is not none
   if is_late or is_early { none } else { removal }
+}
+
+// Whether a slot has an intact record that its list has been drained of.
+pub spec fn Rings.has_taken(self, ring: Ring, slot: Slot) -> Bool {
+  ring < @slots.layout.lists
+    and slot != tail(ring)
+    and intact_number(ring, slot, @slots.bodies()) is some(number)
+    and 0 < number <= @drained.up_to(ring)
 }
 
 // Notes that a list's first record, which is intact, is about to be removed.

@@ -1,8 +1,10 @@
 // A list never shows a record that the array says has been taken.
 
-import mending { Arena, Quarantine }
+import mending { Arena, Quarantine, Record }
+import random
 import ./helpers { arena_of, cut_save, letter, put_back, quarantined_letters }
-import ./helpers { round_of_small_patrols }
+import ./helpers { checksum_part, round_of_small_patrols, slot_size, try_change }
+import ./history { History }
 
 test "the last record that was taken isn't handed over again after a cut save" {
   saved = arena_of(["abc"], spare: 1)
@@ -24,4 +26,46 @@ test "the last record that was taken isn't handed over again after a cut save" {
   }))
 
   expect quarantined_letters(edit arena) == "a" and put_back(edit arena) == ("", [:too_late])
+}
+
+fn number_in(arena: Arena, slot: Int) -> u64 { arena.bytes().load_le64((slot + 1) * slot_size - 8) }
+
+// Whether any of a list's anchors says that the record in this slot has been taken.
+fn is_taken(arena: Arena, list: Int, slot: Int) -> Bool {
+  [3 * list, 3 * list + 1, 3 * list + 2].any(anchor => {
+    mark = number_in(arena, anchor)
+    arena.bytes().load_le32(anchor * slot_size + 16) == (u32(anchor) ^ checksum_part(mark))
+      and number_in(arena, slot) <= mark
+  })
+}
+
+fn expect_not_taken(saved: Arena, list: Int, record: Record) {
+  expect record.payload is :damaged(_) or not is_taken(saved, list, record.slot)
+}
+
+test "no call shows or changes a record that the array says was taken" (seed: u64) {
+  var rng = random.new(seed)
+  var history = History.new(edit rng)
+  for _ in 0..40 {
+    history.work(edit rng)
+    history.suffer(edit rng)
+    saved = copy history.arena
+    list = rng.below(saved.layout().lists)
+    for call in 0..4 {
+      var arena = copy saved
+      if rng.below(3) == 0 { _ = arena.mend() }
+      match call {
+        0 => arena.each(list, record => expect_not_taken(saved, list, record))
+        1 => while arena.remove_first(list, record => expect_not_taken(saved, list, record)) {}
+        2 => arena.retain(list, record => {
+          expect_not_taken(saved, list, record)
+          true
+        })
+        else => for slot in 0..saved.layout().slot_count() {
+          expect try_change(edit arena, list, slot, 0, "Z") is not none
+            or not is_taken(saved, list, slot)
+        }
+      }
+    }
+  }
 }
