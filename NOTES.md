@@ -18,6 +18,7 @@
 12. Of all my payloads, a change alters only the bytes that I named, in the record that I named.
 13. A change adds, removes and moves no record.
 14. Once an array has been mended, whatever happened to it before, one damaged field of a header moves, frees and quarantines no record of a list.
+15. A list never shows me a record that the array says I've already taken.
 
 ## Other rules
 - Three witnesses vote on what follows a record, and a repair needs two votes. A checksum has to back one of them, unless every link there agrees. Three votes beat two, and a tie is "two different repairs". So are two stretches of records that could go in either order, and a gap with a good link beside it that gives another order. The sequence numbers don't break a tie.
@@ -36,7 +37,7 @@
 - Where a link with a right checksum is beside a gap and gives another order, the records that it spans are quarantined, and so is any piece in the middle. Those at the start of the list on which every link agrees stay.
 - Records that a vote sorts back into order are reported as the links that were repaired, along with that gap.
 - A reader looks one record ahead, so two neighbors that have only been swapped are put back before either is shown. A record that's older than one already shown is quarantined. `retain` checks the whole list first.
-- A record that's older than the last intact one that `remove_first` took never appears in that list again. Removing with `retain` sets no such mark.
+- The last intact record that `remove_first` took, and any older one, never appears in that list again. If a lost write brings one back, it's quarantined and reported, and is too late to put back. Removing with `retain` sets no such mark.
 - Records in a ring of their own are quarantined. The vote doesn't put them back.
 - An intact record is never put in another list or freed, even if every link says so. It's quarantined.
 - A slot with a damaged payload is quarantined if only its own header says where it belongs. It's free only if the free slots' links lead to it, and even then it's quarantined if their ring is in pieces and a list links to it too.

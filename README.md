@@ -54,7 +54,7 @@ Each record has a forward link, a link that skips back two records, its list's i
 1. **One damaged field** is rebuilt from the records around it, in constant time. In quarantine, it's rebuilt from the header's own checksum.
 2. **Anything worse goes to a vote** on what follows each record. The witnesses are the record behind, the candidate itself and the records ahead. A candidate needs two votes, and more than any other. A checksum has to back one of them, unless every link there agrees. This brings back a header that was wiped altogether, or a wrong link with a matching checksum.
 3. **If the vote is tied, or nobody has two votes,** the records whose place is in doubt are quarantined with their payloads untouched. The list is joined up around them, and the patrol reports a gap. If a good link beside the gap gives another order, the records that it spans are quarantined too.
-4. **The sequence numbers have the last word on the order.** Readers and the patrol compare them as they go, and hold a vote if two intact records are the wrong way round. That also finds records that have been cut out into a ring of their own. The records that the vote keeps are sorted back into place. One whose place a reader has already gone past is quarantined. Either way a gap is reported in that list, since a slot that has gone back to older contents looks the same, and has cost you a record. **Such a gap may be a false alarm, and its place is a guess.**
+4. **The sequence numbers have the last word on the order.** Readers and the patrol compare them as they go, and hold a vote if two intact records are the wrong way round. That also finds records that have been cut out into a ring of their own. The records that the vote keeps are sorted back into place. One that has been taken, or whose place a reader has already gone past, is quarantined. Either way a gap is reported in that list, since a slot that has gone back to older contents looks the same, and has cost you a record. **Such a gap may be a false alarm, and its place is a guess.**
 
 A vote goes through the whole array, so the call that sets one off takes time and temporary memory in proportion to the array, even if it's a patrol of four slots. One pass mends all the damage that there is. The arena also keeps a set of the slots that are in quarantine.
 
@@ -191,6 +191,7 @@ Its limits are these:
 - No call goes outside the array.
 - Reading a list or the quarantine, `patrol`, `mend`, `put_back` and `change` all end. They don't panic, unless your visitor does, the list isn't in the layout or memory runs out.
 - Reading, `patrol`, `mend` and `put_back` never alter a record's payload or sequence number.
+- The record that `remove_first` picks, if it's intact and has a number, is newer than the arena's mark of the last one taken. That `open` recovers the mark from the array is only tested.
 - `append` never writes over an intact record that hasn't been removed.
 - A `change` that succeeds replaces just the bytes that you named, in an intact record that was added to that list. The record stays intact, with the same size and number, and no other payload or number is altered. One that fails, or has no bytes to write, alters none.
 
@@ -230,6 +231,7 @@ Most of these run on arrays whose slots have been reused many times, with a ledg
 - When part of an `append` or a `change` is lost, a payload that's shown as intact is the old one or the new one. That's tried with readings that carry six kinds of CRC.
 - A change lasts through saving, opening, quarantine and putting back, and works in an array from before sequence numbers.
 - If one slot goes back to any earlier contents, a gap is reported in just the lists whose slots or order that changes. One is also reported whenever a list has been linked in another order.
+- After cut saves, lost writes and damage, `each`, `retain`, `remove_first` and `change` never get an intact record that the array's marks say was taken. The marks are read by `open` and by each vote, so if you copy other contents into `bytes()`, call `mend`.
 - A saved quarantine is reported in the first round after `open`, and not in the second.
 - The order is kept under every two wrong links in a list of six, and every three in a list of three, with or without matching checksums.
 - The order holds past 2^32 records. The gate starts the numbers just short of that, and slow/many_records.stet adds them all, in about five minutes.

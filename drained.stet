@@ -1,5 +1,5 @@
-// How far each list has been drained. A record that's older than that can't be shown any more,
-// since a later one has been already.
+// How far each list has been drained. A record that's no newer than that can't be shown any more,
+// since it or a later one has been already.
 
 import ./slots { Number, Ring }
 

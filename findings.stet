@@ -14,8 +14,8 @@ pub data DamagedPayload { list: Int?, slot: Int }
 // a record is moved or quarantined because of its number, and then its place is a guess.
 pub data Gap { list: Int, after: Int? }
 
-// The evidence supports two places for the records, or it supports none, or their place is before
-// a record that had already been read, or they were in quarantine when the array was opened.
+// The evidence supports two places for the records, or it supports none, or the list had already
+// been read past their place, or they were in quarantine when the array was opened.
 pub type Reason = ambiguous | cut_off | out_of_order | already_there
 
 // `list` is where the records came from, if anything that's left of them says so.

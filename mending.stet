@@ -13,7 +13,7 @@ import ./plan { Progress }
 import ./quarantine_order { list_quarantine }
 import ./recovery { obstacle, shared_numbers }
 import ./rings { Cursor, End, Removal, Rings, damage_keeps_numbers, look_around }
-import ./rings { header_names_its_ring }
+import ./rings { first_was_oldest, header_names_its_ring }
 import ./slots { body_write_stays_in_body, header_is_near, same_parts_are_same_bytes }
 import ./slots { head, is_change, old_byte_size }
 import ./slots { Ring, Slot, Slots, decode, payload_area, quarantine, stray_write_is_near, tail }
@@ -336,13 +336,19 @@ pub fn Arena.remove_first<E>(edit self, list: Int, visit: fn(Record) fails E) ->
   record = @record(ring, first.target.slot)
   is_intact = record.payload is :intact(_)
   visit(record)
+  number = @rings.slots.stored_number(first.target.slot)
   spec before = self
+  @move(first, free_end, free, [])
   if is_intact {
-    @rings.note_drained(ring, first.target.slot)
-    proof if before.is_intact() { anchors_have_no_record(before, self) }
+    spec moved = self
+    proof if (old self).is_intact() {
+      first_was_oldest(before.rings, @rings, ring, first.target.slot)
+    }
+
+    @rings.note_drained(ring, number)
+    proof if (old self).is_intact() { anchors_have_no_record(moved, self) }
   }
 
-  @move(first, free_end, free, [])
   true
 }
 

@@ -10,7 +10,7 @@
 import ./drained { Drained }
 import ./findings { Gap, Reason }
 import ./runs { Election, Run, find_runs }
-import ./slots { Layout, Number, Ring, Slot, Slots, head, pivot, tail }
+import ./slots { Layout, Number, Ring, Slot, Slots, can_follow, head, pivot, tail }
 
 // The first stretch begins with the ring's head, and the last ends with its tail and its pivot.
 // There's a gap between each stretch and the next. If the numbers overruled the links, a stale slot
@@ -299,8 +299,8 @@ fn contradictions(slots: Slots, ring: Ring, order: [Slot], after_gaps: [Slot]) -
 }
 
 // Sorts a list's intact records among the places that they have, so that damaged ones keep theirs.
-// It's too late for a record that's older than `drained`, or than one of the first `shown`, so it's
-// added to `leftovers`.
+// It's too late for a record that's no newer than `drained`, or older than one of the first
+// `shown`, so it's added to `leftovers`.
 fn in_order_of_numbers(
   slots: Slots,
   ring: Ring,
@@ -316,7 +316,7 @@ fn in_order_of_numbers(
 
   if ring == slots.free_ring() { return plan }
   records = plan.records(slots.layout)
-  if ([drained] + records.map(slot => slots.stored_number(slot))).is_sorted() { return plan }
+  if numbers_rise(slots, drained, records) { return plan }
 
   read = records.first_items(shown)
   latest = read.filter_map(slot => slots.number_in(ring, slot)).max() else drained
@@ -325,12 +325,13 @@ fn in_order_of_numbers(
     invariant slots.layout.has_all(late) and slots.layout.has_all(places)
 
     number = slots.number_in(ring, slot) else continue
-    if number < previous and guessed_gap is none {
+    is_late = number < latest or not can_follow(drained, number)
+    if (is_late or number < previous) and guessed_gap is none {
       guessed_gap = Gap { list: ring, after: (places.last() else read.last()).map(at => Int(at)) }
     }
 
     previous = number
-    if number < latest { late.push(slot) } else { places.push(slot) }
+    if is_late { late.push(slot) } else { places.push(slot) }
   }
 
   var moves = Map<Slot, Slot>()
@@ -351,6 +352,18 @@ fn in_order_of_numbers(
 
   leftovers.push(Leftover { ring, reason: :out_of_order, slots: late })
   RingPlan { stretches, guessed_gap }
+}
+
+fn numbers_rise(slots: Slots, drained: Number, records: [Slot]) -> Bool {
+  proved require slots.layout.has_all(records)
+
+  var previous = drained
+  for slot in records {
+    if not can_follow(previous, slots.stored_number(slot)) { return false }
+    previous = slots.stored_number(slot)
+  }
+
+  true
 }
 
 // Whether one of the two slots before this one is damaged. If both are sealed and have moved on

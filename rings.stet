@@ -14,7 +14,7 @@ import ./plan { Plan, Progress, RingPlan, Strays, make_plan }
 import ./recovery { merge }
 import ./slots { Layout, Links, Ring, Slot, Slots, blank_links, head, pivot, quarantine, tail }
 import ./model { moving_keeps_model_valid }
-import ./slots { Header, Number, decode, number_field, intact_number }
+import ./slots { Header, Number, can_follow, decode, number_field, intact_number }
 import ./slots { exact_headers_are_near, header_is_near, rewriting_keeps_near, slot_is_not_foreign }
 
 // A header whose seal was right when it was read.
@@ -95,7 +95,7 @@ spec fn is_numbered(
 
   drained <= last and every j in 0..members.size {
     if intact_number(ring, members[j], bodies) is some(later) {
-      max(drained, 1) <= later <= last and every i in 0..j {
+      drained < later <= last and every i in 0..j {
         if intact_number(ring, members[i], bodies) is some(earlier) { earlier < later }
       }
     }
@@ -425,7 +425,7 @@ pub fn Rings.is_placed(edit self, slot: Slot) -> Bool {
   ring = u16(@slots.list_of(links.ring) else return true)
   seems_gone = @known_strays.has(slot)
     or @slots.was_freed(slot)
-    or @slots.is_older(ring, slot, @drained.up_to(ring))
+    or @slots.is_too_old(ring, slot, @drained.up_to(ring))
   if seems_gone { return false }
   previous = (@cursor_at(links.skip) else return false).ahead
   previous.links.next == slot and previous.links.ring == ring
@@ -497,7 +497,7 @@ pub fn Rings.cursor_at(edit self, slot: Slot) -> Cursor? {
 }
 
 // Whether a list's order holds from the cursor's slot to the one ahead. If that's so all along a
-// list, its intact records are in order, and none is older than one that it has been drained of.
+// list, its intact records are in order, and all are newer than those that it has been drained of.
 pub inline fn Rings.is_in_order(edit self, ring: Ring, cursor: Cursor) -> Bool {
   claim @is_read_from(old self)
   claim if (old self).is_in_list(ring, cursor) { result }
@@ -579,7 +579,10 @@ fn Rings.goes_on_from(
     forward = @advance(ring, forward) else return false
     slot = forward.at.slot
     if slot == tail(ring) { return true }
-    if @slots.number_in(ring, slot) is some(later) { return later >= number and slot != earlier }
+    if @slots.number_in(ring, slot) is some(later) {
+      if earlier == head(ring) { return can_follow(number, later) }
+      return later >= number and slot != earlier
+    }
   }
 
   false
@@ -626,7 +629,7 @@ pub inline fn Rings.removal(edit self, ring: Ring, cursor: Cursor) -> Removal? {
   Removal { previous: cursor.at, target: target.at, next: target.ahead, after_next }
 }
 
-// A list's first record can't be older than one that has gone before it, or than the second.
+// A list's first record has to be newer than any that has been taken, and no newer than the second.
 pub inline fn Rings.first(edit self, ring: Ring) -> Removal? {
   claim @is_read_from(old self)
   claim if result is some(removal) { not @slots.is_foreign(ring, removal.target.slot) }
@@ -642,7 +645,7 @@ pub inline fn Rings.first(edit self, ring: Ring) -> Removal? {
   }
 
   if ring == @slots.free_ring() or first == tail(ring) { return removal }
-  is_late = @slots.is_older(ring, first, @drained.up_to(ring))
+  is_late = @slots.is_too_old(ring, first, @drained.up_to(ring))
   is_early = second != tail(ring)
     and @slots.is_older(ring, second, @slots.stored_number(first))
     and @slots.number_in(ring, first) is not none
@@ -657,28 +660,21 @@ pub spec fn Rings.has_taken(self, ring: Ring, slot: Slot) -> Bool {
     and 0 < number <= @drained.up_to(ring)
 }
 
-// Notes that a list's first record, which is intact, is about to be removed.
-pub inline fn Rings.note_drained(edit self, ring: Ring, first: Slot) {
-  require ring < @slots.layout.lists, @slots.has(first)
+// Notes the number of an intact record that has been taken from the front of a list.
+pub inline fn Rings.note_drained(edit self, ring: Ring, number: Number) {
+  require ring < @slots.layout.lists
   claim @slots.has_payloads_of(old @slots)
-  claim if (old self).begins_with_intact(ring, first) {
-    @is_intact() and @fault() == (old self).fault()
-  }
+  claim if (old self).is_all_newer(ring, number) { @is_intact() and @fault() == (old self).fault() }
 
   spec before = self
-  number = @slots.stored_number(first)
   @drained.raise(ring, number)
   @slots.set_mark(ring, number)
-  proof if before.begins_with_intact(ring, first) {
-    draining_keeps_intact(before, self, ring, first)
-  }
+  proof if before.is_all_newer(ring, number) { draining_keeps_intact(before, self, ring, number) }
 }
 
-pub spec fn Rings.begins_with_intact(self, ring: Ring, first: Slot) -> Bool {
-  @is_intact()
-    and ring < @slots.layout.lists
-    and @model.members(ring).first() == first
-    and intact_number(ring, first, @slots.bodies()) is not none
+// Whether the array is intact, and a list only has records that are newer than this number.
+pub spec fn Rings.is_all_newer(self, ring: Ring, number: Number) -> Bool {
+  @is_intact() and is_numbered(ring, @model.members(ring), @slots.bodies(), number, @last_number)
 }
 
 pub fn Rings.end(edit self, ring: Ring) -> End? {

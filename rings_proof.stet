@@ -142,7 +142,7 @@ spec fn Rings.number_at(self, ring: Ring, position: Int) -> Number? {
 proof fn compare_numbers(rings: Rings, ring: Ring, i: Int, j: Int) {
   claim if rings.is_intact() and ring < rings.slots.layout.lists and -1 <= i < j {
     if rings.number_at(ring, i) is some(earlier) and rings.number_at(ring, j) is some(later) {
-      earlier <= later
+      earlier < later
     }
   }
 }
@@ -191,14 +191,31 @@ proof fn move_keeps_numbers(
   }
 }
 
-proof fn draining_keeps_intact(before: Rings, after: Rings, ring: Ring, first: Slot) {
-  require before.begins_with_intact(ring, first), after.model == before.model
+pub proof fn first_was_oldest(before: Rings, after: Rings, ring: Ring, slot: Slot) {
+  require before.is_intact(), ring < before.slots.layout.lists
+  require before.model.members(ring).first() == slot
+  require intact_number(ring, slot, before.slots.bodies()) is not none
+  require after.is_intact(), after.last_number == before.last_number
+  require after.model == before.model.moved(ring, 0, before.slots.free_ring())
+  require before.slots.has(slot),
+    after.slots.bodies() == before.slots.bodies().with_item_at(slot, after.slots.bodies()[slot])
+
+  claim after.is_all_newer(ring, number_field(before.slots.bodies()[slot]))
+
+  members = before.model.members(ring)
+  prove before.has_numbered(ring)
+  prove every i in 1..members.size { members[i] != slot }
+  prove after.model.members(ring) == members[1..]
+}
+
+proof fn draining_keeps_intact(before: Rings, after: Rings, ring: Ring, number: Number) {
+  require before.is_all_newer(ring, number), after.model == before.model
   require after.slots.has_format_of(before.slots), after.slots.headers() == before.slots.headers()
   require after.slots.has_payloads_of(before.slots)
   require after.last_number == before.last_number, after.known_strays.is_empty()
   require every other: Ring {
     after.drained.up_to(other) == before.drained.up_to(other)
-      or (other == ring and after.drained.up_to(other) == before.number_at(ring, 0))
+      or (other == ring and after.drained.up_to(other) == number)
   }
 
   claim after.is_intact() and after.fault() == before.fault()

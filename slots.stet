@@ -55,6 +55,10 @@ pub type Ring = u16
 // Records are numbered from 1 in the order that they're added, whichever list they go to.
 pub type Number = u64
 
+// Whether a record with the `later` number can be shown after a record or a mark with the `earlier`
+// one. Anything can follow 0, which is all that an array in the old format has as it's opened.
+pub inline fn can_follow(earlier: Number, later: Number) -> Bool { earlier < later or earlier == 0 }
+
 // How many lists an array has, how many records they can hold between them, and the most bytes
 // that one record can have.
 pub data Layout { lists: ListCount, capacity: Capacity, max_payload: PayloadSize }
@@ -370,6 +374,14 @@ pub inline fn Slots.is_older(self, ring: Ring, slot: Slot, number: Number) -> Bo
 
   // It nearly never is, and then there's no need for the checksum.
   @stored_number(slot) < number and @number_in(ring, slot) is not none
+}
+
+// Whether a slot has an intact record of this ring, which can't be shown after this number.
+pub inline fn Slots.is_too_old(self, ring: Ring, slot: Slot, number: Number) -> Bool {
+  require @has(slot)
+
+  // It nearly never is, and then there's no need for the checksum.
+  not can_follow(number, @stored_number(slot)) and @number_in(ring, slot) is not none
 }
 
 // Changes a slot's number, and leaves its body as intact or as damaged as it was.

@@ -48,7 +48,14 @@ test "no call shows or changes a record that the array says was taken" (seed: u6
   var history = History.new(edit rng)
   for _ in 0..40 {
     history.work(edit rng)
+    before = copy history.arena
     history.suffer(edit rng)
+
+    // A save that was abandoned has another log's marks, which an arena only learns of by opening.
+    for anchor in 0..before.layout().first_record_slot() {
+      if number_in(history.arena, anchor) > number_in(before, anchor) { history.reopen() }
+    }
+
     saved = copy history.arena
     list = rng.below(saved.layout().lists)
     for call in 0..4 {
