@@ -4,7 +4,7 @@
 import mending { Arena, Finding, Layout, Outcome, Quarantine, Repair }
 import random
 import ./helpers { full_round, letters, quarantined_letters, slot_size, wipe_header }
-import ./helpers { bytes_of, forge_list, put_back, reopened, wipe }
+import ./helpers { bytes_of, forge_list, put_back, put_header, reopened, wipe }
 import ./ledger { well_used }
 
 const layout = Layout { lists: 1, capacity: 6, max_payload: 4 }
@@ -68,6 +68,32 @@ const small = """
   070000000200000000000000ca2443ea5b96f7920000020061620000
   01000000000000000000000098c19704442a237c0000020063640000
   0400000005000000010000002d5e30cd998266630100000000000000
+  """
+
+// With a capacity of 2, "ab" were freed from quarantine and "cd" added. That save was cut just
+// after the forward link of slot 7, which still has "b".
+const cut_in_quarantine = """
+  0600000001000000000000000780e3ff000000000000000000000000
+  02000000060000000000000029435864000000000000000000000000
+  000000000700000000000000f725c672000000000000000000000000
+  040000000400000001000000ee63790f000000000000000000000000
+  05000000050000000100000067521d41000000000000000000000000
+  030000000300000001000000b93637fb000000000000000000000000
+  0700000002000000000000009f09a92c35e5c2020000010063000000
+  010000000700000052415551626b5b949a09b8c80000010062000000
+  """
+
+// The same with a capacity of 3, where the list already had "c", and "de" were added.
+const cut_after_a_record = """
+  080000000100000000000000fcbafe7d000000000000000000000000
+  0200000006000000000000007c6eb2a2000000000000000000000000
+  000000000700000000000000a2082cb4000000000000000000000000
+  040000000400000001000000bb4e93c9000000000000000000000000
+  050000000500000001000000327ff787000000000000000000000000
+  030000000300000001000000ec1bdd3d000000000000000000000000
+  0700000000000000000000009494e556de8108d60000010064000000
+  0100000007000000524155513746b1529a09b8c80000010062000000
+  0100000002000000000000007fd872314c8fc2570000010063000000
   """
 
 test "an old array's records can be changed" {
@@ -143,6 +169,30 @@ test "an old array's quarantine still has no known place after damage to the anc
   wipe(edit arena, 0, 6, filler)
   _ = arena.mend()
   arena = reopened(arena)
+  expect put_back(edit arena) == ("", four_unplaced)
+}
+
+test "a record stays in an old array's quarantine if a save was cut inside its header" {
+  var arena = Arena.open(Layout { ..layout, capacity: 2 }, bytes_of(cut_in_quarantine))
+  expect letters(edit arena, 0) == "c" and quarantined_letters(edit arena) == "b"
+  expect put_back(edit arena) == ("", [:no_known_place])
+}
+
+test "such a header doesn't cost an old array's list a record" {
+  var arena = Arena.open(Layout { ..layout, capacity: 3 }, bytes_of(cut_after_a_record))
+  expect letters(edit arena, 0) == "c" and quarantined_letters(edit arena) == "db"
+}
+
+test "a record with no known place doesn't enter a list when its header goes back" {
+  var arena = Arena.open(layout, bytes_of(mended))
+  _ = arena.mend()
+  put_header(edit arena, 11, bytes_of(healthy)[11 * 28..][..16])
+  for slot in [1, 8] { wipe_header(edit arena, slot) }
+  _ = arena.mend()
+  expect quarantined_letters(edit arena).has('f')
+
+  _ = put_back(edit arena)
+  expect letters(edit arena, 0) == "di" and quarantined_letters(edit arena) == "ghef"
   expect put_back(edit arena) == ("", four_unplaced)
 }
 
