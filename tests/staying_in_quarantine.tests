@@ -1,6 +1,11 @@
 // A record doesn't leave quarantine by itself.
 
+import mending { Arena, Field }
+import random
 import ./helpers { arena_of, cut_save, letters, put_back, quarantined_letters, wipe_header }
+import ./helpers { field_of, forge, forge_list, header_of, in_old_format, overwrite, places }
+import ./helpers { put_header, renumber, reopened, round_of_small_patrols, slot_size }
+import ./history { History }
 
 test "a record stays in quarantine if a save was cut inside its header" {
   var log = arena_of(["ab"], spare: 0)
@@ -14,4 +19,104 @@ test "a record stays in quarantine if a save was cut inside its header" {
   expect arena.mend().count(found => found is :quarantined(strays) and strays.slots == [7]) == 1
   expect letters(edit arena, 0) == "c" and quarantined_letters(edit arena) == "b"
   expect put_back(edit arena) == ("b", [:put_back]) and letters(edit arena, 0) == "bc"
+}
+
+// Quarantines some records, along with whatever else has happened.
+fn make_strays(edit history: History, edit rng: random.Rng) {
+  history.work(edit rng)
+  history.suffer(edit rng)
+  layout = history.arena.layout()
+  for _ in 0..rng.below(6) {
+    wipe_header(edit history.arena, layout.first_record_slot() + rng.below(layout.capacity))
+  }
+
+  _ = history.arena.mend()
+}
+
+// Makes every link say that some of these slots are in list 0, in the order of their numbers.
+fn invite(edit arena: Arena, strays: [Int], edit rng: random.Rng) {
+  order = (places(edit arena)[0] + strays.filter(_ => rng.below(2) == 0)).sorted_by(
+    slot => arena.bytes().load_le64((slot + 1) * slot_size - 8)
+  )
+  for slot in order { forge(edit arena, slot, :identity, 0) }
+  forge_list(edit arena, 0, order)
+}
+
+// Lets any call meet the damage.
+fn expect_to_stay(edit arena: Arena, strays: [Int], edit rng: random.Rng) {
+  match rng.below(6) {
+    0 => _ = arena.mend()
+    1 => _ = round_of_small_patrols(edit arena)
+    2 => while arena.remove_first(0, record => { expect not strays.has(record.slot) }) {}
+    3 => arena.retain(0, _ => false)
+    4 => for slot in strays { expect arena.change(0, slot, 0, "Z") fails _ }
+    else => {}
+  }
+
+  found = places(edit arena)
+  for slot in strays {
+    expect found.find_where(slots => slots.has(slot)) == found.size - 1
+  }
+}
+
+test "a record with one damaged field stays in quarantine, whatever its neighbors say" (seed: u64) {
+  var rng = random.new(seed)
+  var history = History.new(edit rng)
+  for _ in 0..25 {
+    make_strays(edit history, edit rng)
+    var arena = copy history.arena
+    strays = places(edit arena)[arena.layout().lists]
+    invite(edit arena, strays, edit rng)
+    invited = copy arena
+    for slot in strays { put_header(edit arena, slot, header_of(history.arena, slot)) }
+
+    // The likeliest value to fool a vote is the one that the list would have there.
+    for slot in strays {
+      field = Field.all[rng.below(4)]
+      value = if rng.below(4) > 0 { field_of(invited, slot, field) } else { u32(rng.below(20)) }
+      overwrite(edit arena, slot, field, value)
+    }
+
+    if rng.below(2) == 0 { arena = reopened(arena) }
+    expect_to_stay(edit arena, strays, edit rng)
+  }
+}
+
+test "a record with no known place enters no list, whatever the headers say" (seed: u64) {
+  var rng = random.new(seed)
+  var history = History.new(edit rng)
+  for _ in 0..25 {
+    make_strays(edit history, edit rng)
+    var arena = copy history.arena
+    layout = arena.layout()
+    is_old = rng.below(2) == 0
+    if is_old {
+      arena = Arena.open(layout, in_old_format(arena))
+    } else {
+      number = u64(1 + rng.below(30))
+      for slot in places(edit arena)[layout.lists] {
+        renumber(edit arena.bytes()[slot * slot_size..][..slot_size], number)
+      }
+    }
+
+    unplaced = arena
+      .put_back((_, _) => false)
+      .filter(recovery => recovery.outcome == :no_known_place)
+      .map(recovery => recovery.slot)
+    invite(edit arena, unplaced, edit rng)
+    for _ in 0..rng.below(3) { wipe_header(edit arena, rng.below(layout.slot_count())) }
+
+    // Only its header saves that one of two records with the same number is in quarantine.
+    if is_old and rng.below(2) == 0 { arena = reopened(arena) }
+    expect_to_stay(edit arena, unplaced, edit rng)
+  }
+}
+
+test "a list shows neither of two records that have the same number" {
+  var arena = arena_of(["abxyz"])
+  renumber(edit arena.bytes()[8 * slot_size..][..slot_size], 4)
+  var rng = random.new(each(0..20))
+  if each(false, true) { arena = reopened(arena) }
+  expect_to_stay(edit arena, [8, 9], edit rng)
+  expect put_back(edit arena) == ("", [:no_known_place, :no_known_place])
 }
