@@ -54,7 +54,7 @@ Each record has a forward link, a link that skips back two records, its list's i
 1. **One damaged field** is rebuilt from the records around it, in constant time. In quarantine, it's rebuilt from the header's own checksum.
 2. **Anything worse goes to a vote** on what follows each record. The witnesses are the record behind, the candidate itself and the records ahead. A candidate needs two votes, and more than any other. A checksum has to back one of them, unless every link there agrees. This brings back a header that was wiped altogether, or a wrong link with a matching checksum.
 3. **If the vote is tied, or nobody has two votes,** the records whose place is in doubt are quarantined with their payloads untouched. The list is joined up around them, and the patrol reports a gap. If a good link beside the gap gives another order, the records that it spans are quarantined too.
-4. **The sequence numbers have the last word on the order.** Readers and the patrol compare them as they go, and hold a vote if two intact records are the wrong way round. That also finds records that have been cut out into a ring of their own. The records that the vote keeps are sorted back into place. One that has been taken, or whose place a reader has already gone past, is quarantined. Either way a gap is reported in that list, since a slot that has gone back to older contents looks the same, and has cost you a record. **Such a gap may be a false alarm, and its place is a guess.**
+4. **The sequence numbers have the last word on the order.** Readers and the patrol compare them as they go, and hold a vote if two intact records are the wrong way round. That also finds records that have been cut out into a ring of their own. The records that the vote keeps are sorted back into place. One that has been taken, or whose place a reader has already gone past, is quarantined, and so are two with the same number. Either way a gap is reported in that list, since a slot that has gone back to older contents looks the same, and has cost you a record. **Such a gap may be a false alarm, and its place is a guess.**
 
 A vote goes through the whole array, so the call that sets one off takes time and temporary memory in proportion to the array, even if it's a patrol of four slots. One pass mends all the damage that there is. The arena also keeps a set of the slots that are in quarantine.
 
@@ -160,9 +160,10 @@ d
 | `:put_back` | It's in its list, with the slot, payload and number that it had, so this works in a full array. |
 
 Its limits are these:
+- **Two damaged fields can let a record leave quarantine by itself.** It stays until you put it back so long as at most one field of its header is damaged, whatever its neighbors say. The checksum counts as a field. After worse, such as a header that goes back to what it was, the record may return to its list, in its right order. One with no known place never does, with one exception: if it only shares its number, and its header has lost the quarantine by the time the array is opened, nothing says that it was there.
 - **Beside a damaged payload, the place is a guess.** A record goes after every older intact record, and from there just before the first newer one. A damaged payload counts as newer only if the number that it seems to have is believable and higher. So a record may land on the wrong side of it, though never of an intact one.
 - **An old array that an earlier version has already converted** can't say which records have no known place. They're offered, and go by the numbers that it gave them: at the front of the list, in the order that the old quarantine read. Decline them if that won't do.
-- **Damage to several anchors can lose a mark.** A list's three anchors each save how far `remove_first` has got, and the three of the free slots each save which of an old array's records have no known place. One copy is enough, and `open` and each vote write all three again. But they're side by side, and if a saved array has lost all three, records that were too late or had no known place are offered, and you may read them out of order. An array that an earlier version saved has only one copy, in the list's first anchor.
+- **Damage to several anchors can lose a mark.** A list's three anchors each save how far `remove_first` has got, and the three of the free slots each save which of an old array's records have no known place. One copy is enough, and `open` and each vote write all three again. But they're side by side, and if a saved array has lost all three, records that were too late are offered, and you may read them again or out of order. An old array's records with no known place are called too late if the free slots' copies are lost, and are offered if their list's are too. An array that an earlier version saved has only one copy, in the list's first anchor.
 - **A lost write can offer you a record that you had removed,** if its slot goes back to holding it. Nothing tells it from one that you never removed, so decline it if you know better. That can happen to a record that's newer than its list's mark, and:
   - that you removed with `retain`
   - that you freed from quarantine, even if you then added a copy of it
@@ -237,6 +238,7 @@ Most of these run on arrays whose slots have been reused many times, with a ledg
 - The order holds past 2^32 records. The gate starts the numbers just short of that, and slow/many_records.stet adds them all, in about five minutes.
 - No flipped bit of some small arrays moves a record or quarantines one, in a list or in quarantine.
 - Five arrays that earlier versions saved read as they did, and randomly damaged ones in the old format lose no record. Both ways round a refusal work.
+- When every link puts quarantined records in a list, those with one damaged field stay in quarantine, whichever call meets them. So do those with no known place, whatever their headers say.
 - No three wrong links bring a record back from quarantine, in an array of three records.
 - Wherever two links agree on a shortcut, to a record or to the end of the list, neither repair is made, and the records in doubt are quarantined.
 - A burst of damage never loses the records that it doesn't touch. They all stay in their lists if no slot has been reused, or if there's one list and it's drained oldest first. Otherwise one burst can cut a list in several places, and the records between the cuts go to quarantine.

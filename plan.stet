@@ -58,6 +58,7 @@ data Leftover { ring: Ring?, reason: Reason, slots: List<Slot> }
 pub fn make_plan(
   slots: Slots,
   known_strays: Set<Slot>,
+  barred: Set<Slot>,
   drained: Drained,
   reader: Progress?,
 ) -> Plan {
@@ -82,7 +83,9 @@ pub fn make_plan(
     assembled = assemble(slots, ring, pieces, disputed, edit leftovers)
     voted = without_contradictions(slots, ring, assembled, is_settled, edit leftovers)
     shown = if reader is some(progress) and progress.ring == ring { progress.shown } else { 0 }
-    rings.push(in_order_of_numbers(slots, ring, voted, drained.up_to(ring), shown, edit leftovers))
+    rings.push(
+      in_order_of_numbers(slots, ring, voted, barred, drained.up_to(ring), shown, edit leftovers)
+    )
   }
 
   for slot in layout.first_record_slot()..layout.slot_count() {
@@ -299,12 +302,13 @@ fn contradictions(slots: Slots, ring: Ring, order: [Slot], after_gaps: [Slot]) -
 }
 
 // Sorts a list's intact records among the places that they have, so that damaged ones keep theirs.
-// It's too late for a record that's no newer than `drained`, or older than one of the first
-// `shown`, so it's added to `leftovers`.
+// It's too late for a record that's no newer than `drained`, or than one of the first `shown`.
+// Those are added to `leftovers`, and so are any that are `barred` or have the same number.
 fn in_order_of_numbers(
   slots: Slots,
   ring: Ring,
   take plan: RingPlan,
+  barred: Set<Slot>,
   drained: Number,
   shown: Size,
   edit leftovers: List<Leftover>,
@@ -316,22 +320,37 @@ fn in_order_of_numbers(
 
   if ring == slots.free_ring() { return plan }
   records = plan.records(slots.layout)
-  if numbers_rise(slots, drained, records) { return plan }
+  if numbers_rise(slots, drained, records) and not records.any(slot => barred.has(slot)) {
+    return plan
+  }
 
   read = records.first_items(shown)
   latest = read.filter_map(slot => slots.number_in(ring, slot)).max() else drained
-  var late = List<Slot>(), places = List<Slot>(), previous = latest, guessed_gap: Gap? = none
-  for slot in records[read.size..] {
-    invariant slots.layout.has_all(late) and slots.layout.has_all(places)
+  unread = records[read.size..]
+  repeated = repeated_numbers(slots, ring, unread.filter(slot => not barred.has(slot)))
+  var unplaced = List<Slot>(), late = List<Slot>(), places = List<Slot>()
+  var previous = latest, guessed_gap: Gap? = none
+  for slot in unread {
+    invariant slots.layout.has_all(unplaced)
+      and slots.layout.has_all(late)
+      and slots.layout.has_all(places)
 
-    number = slots.number_in(ring, slot) else continue
-    is_late = number < latest or not can_follow(drained, number)
-    if (is_late or number < previous) and guessed_gap is none {
-      guessed_gap = Gap { list: ring, after: (places.last() else read.last()).map(at => Int(at)) }
+    gap_here = Gap { list: ring, after: (places.last() else read.last()).map(at => Int(at)) }
+    if barred.has(slot) {
+      unplaced.push(slot)
+    } else {
+      number = slots.number_in(ring, slot) else continue
+      if not can_follow(latest, number) {
+        late.push(slot)
+      } else if repeated.has(number) {
+        unplaced.push(slot)
+      } else {
+        places.push(slot)
+        if can_follow(replace(edit previous, number), number) { continue }
+      }
     }
 
-    previous = number
-    if is_late { late.push(slot) } else { places.push(slot) }
+    guessed_gap = guessed_gap else gap_here
   }
 
   var moves = Map<Slot, Slot>()
@@ -341,15 +360,16 @@ fn in_order_of_numbers(
     if slot != places[i] { moves[places[i]] = slot }
   }
 
-  is_late = Set.of(late)
+  leaving = Set.of(unplaced + late)
   var stretches = List<List<Slot>>()
   for stretch in plan.stretches {
     invariant every done in stretches { slots.layout.has_all(done) }
 
-    kept = stretch.filter(slot => not is_late.has(slot)).map(slot => moves.get(slot) else slot)
+    kept = stretch.filter(slot => not leaving.has(slot)).map(slot => moves.get(slot) else slot)
     if not kept.is_empty() { stretches.push(kept) }
   }
 
+  leftovers.push(Leftover { ring, reason: :ambiguous, slots: unplaced })
   leftovers.push(Leftover { ring, reason: :out_of_order, slots: late })
   RingPlan { stretches, guessed_gap }
 }
@@ -364,6 +384,18 @@ fn numbers_rise(slots: Slots, drained: Number, records: [Slot]) -> Bool {
   }
 
   true
+}
+
+fn repeated_numbers(slots: Slots, ring: Ring, records: [Slot]) -> Set<Number> {
+  proved require slots.layout.has_all(records)
+
+  numbers = records.filter_map(slot => slots.number_in(ring, slot)).sorted()
+  var repeated = Set<Number>()
+  for i, number in numbers {
+    if numbers.get(i + 1) == number { repeated.add(number) }
+  }
+
+  repeated
 }
 
 // Whether one of the two slots before this one is damaged. If both are sealed and have moved on

@@ -11,7 +11,7 @@ import ./model {
   slot_is_in_place, valid_model_is_healthy,
 }
 import ./plan { Plan, Progress, RingPlan, Strays, make_plan }
-import ./recovery { merge }
+import ./recovery { merge, obstacle, shared_numbers }
 import ./slots { Layout, Links, Ring, Slot, Slots, blank_links, head, pivot, quarantine, tail }
 import ./model { moving_keeps_model_valid }
 import ./slots { Header, Number, can_follow, decode, number_field, intact_number }
@@ -187,14 +187,16 @@ fn report_saved(slots: Slots, strays: Set<Slot>) -> List<Finding> {
   }))
 }
 
-// A real quarantine takes out the links to its records, so a record that still has both kinds only
-// says that it's there, and is left to the vote.
+// A real quarantine takes out the links to its records. So if a sealed one still has both kinds,
+// it's left for the vote to quarantine and report.
 fn saved_strays(slots: Slots) -> Set<Slot> {
   claim every slot in result { slots.has(slot) }
 
   var strays = Set<Slot>()
   for slot in slots.layout.first_record_slot()..slots.layout.slot_count() {
-    if slots.seems_quarantined(slot) or diagnose_stray(slots, slot) is not none { strays.add(slot) }
+    is_stray = slots.seems_quarantined(slot)
+      or (diagnose_stray(slots, slot) is not none and diagnose(slots, slot) is none)
+    if is_stray { strays.add(slot) }
   }
 
   var has_forward_link = Set<Slot>(), has_skip_link = Set<Slot>()
@@ -206,9 +208,7 @@ fn saved_strays(slots: Slots) -> Set<Slot> {
   }
 
   for slot in has_forward_link.intersection(has_skip_link) {
-    if slots.has(slot) and slots.number_in(slots.free_ring(), slot) is none {
-      _ = strays.swap_remove(slot)
-    }
+    if slots.is_quarantined(slot) and not slots.was_freed(slot) { _ = strays.swap_remove(slot) }
   }
 
   strays
@@ -231,15 +231,15 @@ fn Rings.catch_up(edit self) {
     }
   }
 
+  // An old array's quarantine has the lowest numbers. Each list counts as drained of those, which
+  // keeps them out of it.
+  unplaced = @slots.mark(@slots.free_ring())
+  @last_unplaced = max(@last_unplaced, unplaced)
   for list in 0..@slots.layout.lists {
-    number = @slots.mark(u16(list))
+    number = max(@slots.mark(u16(list)), unplaced)
     @drained.raise(u16(list), number)
     @last_number = max(@last_number, number)
   }
-
-  unplaced = @slots.mark(@slots.free_ring())
-  @last_unplaced = max(@last_unplaced, unplaced)
-  @last_number = max(@last_number, unplaced)
 }
 
 // Writes every copy of each mark, so that the array can afford to lose an anchor again.
@@ -274,6 +274,7 @@ pub fn Rings.number_old_records(edit self, in_quarantine: [Slot], in_lists: [Slo
 
   @number_in_order(in_quarantine)
   @last_unplaced = @last_number
+  for list in 0..@slots.layout.lists { @drained.raise(u16(list), @last_unplaced) }
   @save_marks()
   @number_in_order(in_lists)
 }
@@ -330,19 +331,18 @@ fn Rings.restore(edit self, slot: u32) -> Links? {
   if not @slots.has(slot) { return none }
   spec before = self
   proof if @is_intact() { fault_is_diagnosed(self, slot) }
-  links = try (diagnose(@slots, slot) else @diagnose_known_stray(slot))
+  links = try (if @known_strays.has(slot) {
+    diagnose_stray(@slots, slot)
+  } else {
+    diagnose(@slots, slot)
+  })
+
   @repair(slot, links)
   proof if before.is_intact() {
     rewriting_keeps_near(before.slots, @slots, @model.links, @model.links)
   }
 
   links
-}
-
-fn Rings.diagnose_known_stray(self, slot: Slot) -> Links? {
-  require @slots.has(slot)
-
-  if @known_strays.has(slot) { diagnose_stray(@slots, slot) } else { none }
 }
 
 // Gives a slot these links, and notes each field that was wrong.
@@ -391,7 +391,7 @@ pub fn Rings.is_confirmed(edit self, slot: Slot) -> Bool {
   node = @node(slot) else return false
   if slot < @slots.layout.first_record_slot() and not is_anchored(node) { return false }
   if node.links.ring == quarantine { return node.links.skip == slot and @known_strays.has(slot) }
-  if @slots.has_foreign_record(node.links.ring, slot) { return false }
+  if @known_strays.has(slot) or @slots.has_foreign_record(node.links.ring, slot) { return false }
   next = @node(node.links.next) else return false
   after_next = @follow(slot, next) else return false
 
@@ -423,10 +423,7 @@ pub fn Rings.is_placed(edit self, slot: Slot) -> Bool {
 
   links = @slots.links(slot)
   ring = u16(@slots.list_of(links.ring) else return true)
-  seems_gone = @known_strays.has(slot)
-    or @slots.was_freed(slot)
-    or @slots.is_too_old(ring, slot, @drained.up_to(ring))
-  if seems_gone { return false }
+  if @slots.was_freed(slot) or @slots.is_too_old(ring, slot, @drained.up_to(ring)) { return false }
   previous = (@cursor_at(links.skip) else return false).ahead
   previous.links.next == slot and previous.links.ring == ring
 }
@@ -481,6 +478,7 @@ pub inline fn Rings.advance(edit self, ring: Ring, cursor: Cursor) -> Cursor? {
 
   proof look_around(self, ring, position)
   if not @slots.may_follow_head(ring, cursor.ahead.slot) { return none }
+  if @known_strays.has(cursor.ahead.slot) { return none }
   Cursor { at: cursor.ahead, ahead: try @follow(cursor.at.slot, cursor.ahead) }
 }
 
@@ -580,8 +578,7 @@ fn Rings.goes_on_from(
     slot = forward.at.slot
     if slot == tail(ring) { return true }
     if @slots.number_in(ring, slot) is some(later) {
-      if earlier == head(ring) { return can_follow(number, later) }
-      return later >= number and slot != earlier
+      return can_follow(number, later) and slot != earlier
     }
   }
 
@@ -629,7 +626,7 @@ pub inline fn Rings.removal(edit self, ring: Ring, cursor: Cursor) -> Removal? {
   Removal { previous: cursor.at, target: target.at, next: target.ahead, after_next }
 }
 
-// A list's first record has to be newer than any that has been taken, and no newer than the second.
+// A list's first record has to be newer than any that has been taken, and older than the second.
 pub inline fn Rings.first(edit self, ring: Ring) -> Removal? {
   claim @is_read_from(old self)
   claim if result is some(removal) { not @slots.is_foreign(ring, removal.target.slot) }
@@ -647,7 +644,7 @@ pub inline fn Rings.first(edit self, ring: Ring) -> Removal? {
   if ring == @slots.free_ring() or first == tail(ring) { return removal }
   is_late = @slots.is_too_old(ring, first, @drained.up_to(ring))
   is_early = second != tail(ring)
-    and @slots.is_older(ring, second, @slots.stored_number(first))
+    and @slots.is_too_old(ring, second, @slots.stored_number(first))
     and @slots.number_in(ring, first) is not none
   if is_late or is_early { none } else { removal }
 }
@@ -714,9 +711,6 @@ pub inline fn Rings.move(edit self, removal: Removal, end: End, destination: Rin
   }
 
   spec before = self
-
-  // Wrong links may have brought it back from quarantine, and its next record hasn't been reported.
-  if not @known_strays.is_empty() { _ = @known_strays.swap_remove(removal.target.slot) }
   @unlink(removal)
   @slots.set_body(removal.target.slot, destination, @last_number, payload)
   @push(end, removal.target.slot)
@@ -765,16 +759,32 @@ pub fn Rings.mend(edit self, reader: Progress? = none) -> Plan {
 
   // No vote is held in quarantine, so a header there is diagnosed first.
   for slot in @slots.layout.first_record_slot()..@slots.layout.slot_count() {
-    if @diagnose_known_stray(slot) is some(links) { @repair(slot, links) }
+    if @known_strays.has(slot) and diagnose_stray(@slots, slot) is some(links) {
+      @repair(slot, links)
+    }
   }
 
   @catch_up()
   @save_marks()
-  plan = make_plan(@slots, @known_strays, @drained, reader)
+  plan = make_plan(@slots, @known_strays, @barred_strays(), @drained, reader)
   for number, ring_plan in plan.rings { @relink(u16(number), ring_plan) }
   for strays in plan.strays { @put_in_quarantine(strays) }
   @known_strays.retain(slot => @slots.is_quarantined(slot))
   plan
+}
+
+// Returns the records in quarantine that a vote might take, but that no list may have. Either they
+// have no known place, or part of the header still says where they are.
+fn Rings.barred_strays(self) -> Set<Slot> {
+  loose =
+    @known_strays.keys().filter(slot => @slots.has(slot) and not @slots.seems_quarantined(slot))
+  if loose.is_empty() { return Set() }
+  repeated = shared_numbers(@slots)
+  Set.of(loose.filter(slot => {
+    @slots.links(slot).skip == slot
+      or @slots.links(slot).ring == quarantine
+      or obstacle(@slots, slot, @last_unplaced, repeated, @drained) == :no_known_place
+  }))
 }
 
 fn Rings.relink(edit self, ring: Ring, plan: RingPlan) {

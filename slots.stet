@@ -368,14 +368,6 @@ pub fn Slots.likely_number(self, slot: Slot) -> Number {
   number
 }
 
-// Whether a slot has an intact record of this ring, with a lower number than this one.
-pub inline fn Slots.is_older(self, ring: Ring, slot: Slot, number: Number) -> Bool {
-  require @has(slot)
-
-  // It nearly never is, and then there's no need for the checksum.
-  @stored_number(slot) < number and @number_in(ring, slot) is not none
-}
-
 // Whether a slot has an intact record of this ring, which can't be shown after this number.
 pub inline fn Slots.is_too_old(self, ring: Ring, slot: Slot, number: Number) -> Bool {
   require @has(slot)

@@ -181,7 +181,7 @@ fn belongs_elsewhere(slots: Slots, position: Position, slot: Slot) -> Bool {
   require slots.has(slot)
 
   if slot < slots.layout.first_record_slot() { return false }
-  if slots.is_quarantined(slot) { return true }
+  if slots.seems_quarantined(slot) { return true }
 
   // A record has a free slot's body too, if its own was never saved. Then only the headers can
   // tell.

@@ -77,7 +77,14 @@ test "a record with one damaged field stays in quarantine, whatever its neighbor
       overwrite(edit arena, slot, field, value)
     }
 
-    if rng.below(2) == 0 { arena = reopened(arena) }
+    // A checksum that matches the damage is a second field, which only a running arena sees
+    // through.
+    match rng.below(3) {
+      0 => arena = reopened(arena)
+      1 => for slot in strays { mending.reseal(edit arena, slot) }
+      else => {}
+    }
+
     expect_to_stay(edit arena, strays, edit rng)
   }
 }
