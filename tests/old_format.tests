@@ -4,7 +4,7 @@
 import mending { Arena, Finding, Layout, Outcome, Quarantine, Repair }
 import random
 import ./helpers { full_round, letters, quarantined_letters, slot_size, wipe_header }
-import ./helpers { bytes_of, forge_list, put_back, put_header, reopened, wipe }
+import ./helpers { bytes_of, forge_list, places, put_back, put_header, reopened, wipe }
 import ./ledger { well_used }
 
 const layout = Layout { lists: 1, capacity: 6, max_payload: 4 }
@@ -96,6 +96,39 @@ const cut_after_a_record = """
   0100000002000000000000007fd872314c8fc2570000010063000000
   """
 
+// This has a capacity of 3. Its save was cut in the header of slot 6, whose body is still free.
+const cut_before_a_body = """
+  06000000010000000000000052ad0939000000000000000000000000
+  0200000006000000000000007c6eb2a2000000000000000000000000
+  000000000700000000000000a2082cb4000000000000000000000000
+  080000000400000001000000f765f540000000000000000000000000
+  05000000030000000100000050cfad4a000000000000000000000000
+  03000000080000000100000018d6bdd5000000000000000000000000
+  070000000200000000000000ed3debf00df367510100000001000000
+  040000000300000001000000f6472989b559228c0100000000000000
+  0100000002000000000000007fd87231d96c3fd70000010001000000
+  """
+
+// This has two lists and a capacity of 6. Only the end of its last save was written, so list 1
+// still links to slot 9, which is in quarantine.
+const linked_to_quarantine = """
+  0c0000000100000000000000a6c24872000000000000000000000000
+  020000000d000000000000009900e9c9000000000000000000000000
+  000000000e00000000000000e0b6719c000000000000000000000000
+  0b00000004000000010000007a93b8e9000000000000000000000000
+  050000000300000001000000cece39de000000000000000000000000
+  030000000b00000001000000f5d827be000000000000000000000000
+  09000000070000000200000085c71569000000000000000000000000
+  080000000900000002000000bf42354c000000000000000000000000
+  060000000a000000020000009533e1f9000000000000000000000000
+  0c000000090000005241555184a1144881f07efc0000010002000000
+  040000000300000001000000645c79e1d92f5c8c0100010002000000
+  0a00000005000000010000008e7317e3823076550100010000000000
+  0c0000000c0000005241555102a4ceee69d27a370000010001000000
+  010000000200000000000000a19c3d7cc5bd6b0f0000010001000000
+  070000000800000002000000a6b5a595d21901c50200000001000000
+  """
+
 test "an old array's records can be changed" {
   var arena = Arena.open(Layout { ..layout, capacity: 3 }, bytes_of(small))
   arena.change(0, 6, 0, "Z")
@@ -181,6 +214,14 @@ test "a record stays in an old array's quarantine if a save was cut inside its h
 test "such a header doesn't cost an old array's list a record" {
   var arena = Arena.open(Layout { ..layout, capacity: 3 }, bytes_of(cut_after_a_record))
   expect letters(edit arena, 0) == "c" and quarantined_letters(edit arena) == "db"
+}
+
+test "old arrays whose saves were incomplete read as they did in the old version" {
+  var arena = Arena.open(Layout { ..layout, capacity: 3 }, bytes_of(cut_before_a_body))
+  expect places(edit arena) == [[8], []]
+
+  arena = Arena.open(Layout { ..layout, lists: 2 }, bytes_of(linked_to_quarantine))
+  expect places(edit arena) == [[], [11], [9, 12, 10, 13]]
 }
 
 test "a record with no known place doesn't enter a list when its header goes back" {
