@@ -41,7 +41,7 @@
 - Records in a ring of their own are quarantined. The vote doesn't put them back.
 - An intact record is never put in another list or freed, even if every link says so. It's quarantined.
 - A slot with a damaged payload is quarantined if only its own header says where it belongs. It's free only if the free slots' links lead to it, and even then it's quarantined if their ring is in pieces and a list links to it too.
-- A record whose body is still a free slot's, because it was never saved, is a damaged payload in its list. It's taken for a free slot, and leaves a gap, if it's cut off from the list, or its header is destroyed, or says with a right checksum that it's free.
+- A record whose body is still a free slot's, because it was never saved, is a damaged payload in its list. It's taken for a free slot, and leaves a gap, if more than one field around it is wrong, or its header says with a right checksum that it's free.
 - A slot whose header and payload are both destroyed, and that no vote places, is quarantined even if it was free, since it might have held a record.
 - Quarantined records use up capacity until they're freed. One with no known place never enters a list. Any other stays until it's put back, so long as at most one field of its header is damaged, whatever its neighbors say. A checksum that matches the damage is a second field, though an arena that has had the record in quarantine sees through that.
 - If the links put two intact records with the same number in a list, both are quarantined, unless one has just been shown or the other came from quarantine. Their reason is `:ambiguous`, as it is for any record that's sent back to quarantine. One from an old array's quarantine gets `:out_of_order` instead, if its header had lost that before the array was opened.

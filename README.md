@@ -179,7 +179,7 @@ Its limits are these:
 ## Opening a saved array
 **An array that any earlier version saved** opens with the same layout, and loses nothing. But its records keep their CRC-32C, and its weakness: if your readings each end with their own CRC-32C, a write over such a record that's partly lost can leave old and new readings in one intact payload. That ends once the record has been changed or removed, and the array saved in full. Don't go back to an earlier version, which would call the newer payloads damaged.
 
-**An array from before records had sequence numbers** is mended as it's opened, and its lists and its quarantine read as they did. Its records are numbered in that order, so any disorder that it already had stays. Those in its quarantine have no known place, so `put_back` leaves them there. They come before any that are quarantined later. From then on `bytes()` is in the new format, which is eight bytes a slot longer, and which the old version can't open.
+**An array from before records had sequence numbers** is mended as it's opened, and its lists and its quarantine read as they did, but that a damaged payload which the old version would have freed may be quarantined. Its records are numbered in that order, so any disorder that it already had stays. Those in its quarantine have no known place, so `put_back` leaves them there. They come before any that are quarantined later. From then on `bytes()` is in the new format, which is eight bytes a slot longer, and which the old version can't open.
 
 **`open` refuses an array that doesn't have two linked headers with right checksums,** since it can't tell that from one with another layout. So it refuses one whose header checksums are all damaged, which a running arena mends. If you're sure of the layout, keep a copy, and then do one of these:
 - Copy the array into the `bytes()` of a new arena, and call `mend`.

@@ -199,6 +199,8 @@ fn saved_strays(slots: Slots) -> Set<Slot> {
     if is_stray { strays.add(slot) }
   }
 
+  // The vote would write over its forward link, which is all that orders an old array's quarantine.
+  if slots.is_unnumbered { return strays }
   var has_forward_link = Set<Slot>(), has_skip_link = Set<Slot>()
   for slot in 0..slots.layout.slot_count() {
     links = slots.sealed_links(slot) else continue
@@ -277,6 +279,7 @@ pub fn Rings.number_old_records(edit self, in_quarantine: [Slot], in_lists: [Slo
   for list in 0..@slots.layout.lists { @drained.raise(u16(list), @last_unplaced) }
   @save_marks()
   @number_in_order(in_lists)
+  @slots.is_unnumbered = false
 }
 
 fn Rings.number_in_order(edit self, order: [Slot]) {

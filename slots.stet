@@ -126,9 +126,14 @@ pub fn blank_links(layout: Layout, slot: Slot) -> Links {
 // A payload whose checksum is right.
 pub data Body { owner: Ring, number: Number, payload: [u8] }
 
-// Nothing is assumed about the bytes but how many there are.
-pub type Slots { pub readonly layout: Layout, salt: u32, bytes: List<u8> }
-  where bytes.size == layout.byte_size()
+// Nothing is assumed about the bytes but how many there are. An array in the old format
+// `is_unnumbered` while it's opened, and has to be read just as the old version read it.
+pub type Slots {
+  pub readonly layout: Layout,
+  pub is_unnumbered: Bool = false,
+  salt: u32,
+  bytes: List<u8>,
+} where bytes.size == layout.byte_size()
 
 pub fn Slots.new(layout: Layout, take bytes: List<u8>) -> Slots {
   require bytes.size == layout.byte_size()
@@ -144,6 +149,7 @@ pub fn Slots.from_old_format(layout: Layout, bytes: [u8]) -> Slots {
   require bytes.size == old_byte_size(layout)
 
   var slots = Slots.new(layout, List.filled(layout.byte_size(), u8(0)))
+  slots.is_unnumbered = true
   old_size = layout.slot_size() - number_size
   for slot in 0..layout.slot_count() {
     (from, to) = (Int(slot) * old_size, slots.offset(slot))

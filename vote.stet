@@ -182,33 +182,40 @@ fn belongs_elsewhere(slots: Slots, position: Position, slot: Slot) -> Bool {
 
   if slot < slots.layout.first_record_slot() { return false }
   if slots.seems_quarantined(slot) { return true }
-
-  // A record has a free slot's body too, if its own was never saved. Then only the headers can
-  // tell.
   slots.body(slot) is some(body)
     and body.owner != position.ring
-    and (not has_list_header(slots, position, slot) or objections(slots, position, slot) > 1)
+    and (slots.is_unnumbered or not is_unsaved_record(slots, position, slot))
 }
 
-// Whether a candidate's header is a list's, or would be but for one field.
-fn has_list_header(slots: Slots, position: Position, candidate: Slot) -> Bool {
+// A record has a free slot's body too, if its own was never saved. Only the headers can tell, so
+// they have to agree on it, but for one fault.
+fn is_unsaved_record(slots: Slots, position: Position, candidate: Slot) -> Bool {
   require slots.has(candidate)
 
-  if slots.sealed_links(candidate) is some(links) { return links.ring != slots.free_ring() }
   previous = position.previous else return false
-  votes_for_itself(slots, position, candidate)
-    or slots.has(slots.next_by_seal(candidate, previous, position.ring))
-}
+  is_sealed = slots.is_sealed(candidate)
+  if is_sealed and slots.links(candidate).ring == slots.free_ring() { return false }
 
-// Counts the sealed fields which say that a candidate doesn't come next.
-fn objections(slots: Slots, position: Position, candidate: Slot) -> Int {
-  own = slots.sealed_links(candidate)
-  next = if own is some(links) { slots.sealed_links(links.next) } else { none }
-  after_next = if next is some(links) { slots.sealed_links(links.next) } else { none }
-  Int(slots.sealed_links(position.current) is some(links) and links.next != candidate)
-    + Int(own is not none and not votes_for_itself(slots, position, candidate))
-    + Int(next is some(links) and links.skip != position.current)
-    + Int(after_next is some(links) and links.skip != candidate)
+  // If its skip link or its identity is all that's damaged, its seal still names a slot.
+  itself = votes_for_itself(slots, position, candidate)
+  follower = if is_sealed or itself {
+    slots.links(candidate).next
+  } else {
+    slots.next_by_seal(candidate, previous, position.ring)
+  }
+
+  ahead = slots.sealed_links(follower)
+  faults = [
+    not (is_sealed and itself),
+    slots.sealed_links(position.current) is some(links) and links.next != candidate,
+    ahead is some(links) and links.skip != position.current,
+    ahead is some(links) and links.ring != position.ring,
+    ahead is some(links)
+      and slots.sealed_links(links.next) is some(last)
+      and last.skip != candidate,
+  ]
+
+  slots.has(follower) and faults.count(is_fault => is_fault) <= 1
 }
 
 // Finds the slots that skip back to a given one. Without it, each vote would search the whole
