@@ -1,7 +1,7 @@
 # Notes
 
 ## Open questions
-- **What should a change to a damaged payload do?** The ticket gives two reasons for failing, and neither is this. A new checksum would pass the damage off as good, against rule 5, so `change` refuses with a third reason, `:damaged`. It could instead write the bytes and leave the checksum wrong, but it can't know where such a payload ends, and nobody could trust the bytes afterward.
+- **Should two records with one number both leave their list?** Neither has a known place, so by rule 15 both are quarantined. Free one, and the other can be put back. But a listed record stays while its twin is in quarantine, and if a twin's header loses the quarantine before the array is opened, nothing says that it was there.
 
 ## What must always hold
 1. One damaged link never costs me a record or changes their order, and it's put back as it was.
@@ -46,15 +46,15 @@
 - Quarantined records use up capacity until they're freed. One with no known place never enters a list. Any other stays until it's put back, so long as at most one field of its header is damaged, whatever its neighbors say. A checksum that matches the damage is a second field, though an arena that has had the record in quarantine sees through that.
 - If the links put two intact records with the same number in a list, both are quarantined, unless one has just been shown or the other came from quarantine. Their reason is `:ambiguous`, as it is for any record that's sent back to quarantine. One from an old array's quarantine gets `:out_of_order` instead, if its header had lost that before the array was opened.
 - The quarantine is one sequence for all the lists, in the order that its records were added.
-- One damaged field in the header of a quarantined record is repaired. After worse damage the record is quarantined and reported again. A wrong forward link there with a matching checksum isn't repaired or reported, and can only move a record whose sequence number is destroyed.
+- One damaged field in the header of a quarantined record is repaired, though it may not come back as it was if its forward link leads out of the quarantine. After worse damage the record is quarantined and reported again. A wrong forward link there with a matching checksum isn't repaired or reported, and can only move a record whose sequence number is destroyed.
 - If opening an old array sends records to quarantine, they have no known place either. They're reported once, with the vote's reason.
 - `put_back` mends the whole array, and answers for each record in quarantine, in reading order, with the first that applies: damaged, no known place, too late, declined, put back. It only asks about the last two, and all but the last stay in quarantine in the order that they had.
 - A record has no known place if it was in the quarantine of an array from before sequence numbers, or while another intact record of its list has its number. In an array that an earlier version converted, the records go by their numbers.
 - A record is too late if it's no newer than the last intact one that `remove_first` took from its list.
 - A record that's put back keeps its slot, payload and number. It goes after every older intact record of its list, and from there just before the first newer record, or else at the end. A damaged payload is newer only if the number that it seems to have is believable and higher.
 - The links that `put_back` writes aren't reported. What its mending finds waits for the patrol, and a later quarantine of the same record is reported again.
-- Saving and opening changes none of `put_back`'s answers. Nor does damage to any one anchor, unless an earlier version saved the array.
-- The anchors keep copies of two kinds of mark: how far `remove_first` has got in each list, and which records have no known place. A list's mark starts at the latter. `open` and each vote write them all again. That isn't a repair, and isn't reported.
+- Saving and opening changes none of `put_back`'s answers. Nor does damage to any one anchor, unless an earlier version saved the array, or the anchor is left from another log.
+- The anchors keep copies of two kinds of mark: how far `remove_first` has got in each list, and which records have no known place. A list's mark starts at the latter. `open` and each vote read them, and write them all again. That isn't a repair, and isn't reported.
 - `change` writes bytes into a record's payload, and the record keeps its slot, size, number and place. That isn't a repair, and isn't reported. It lasts through saving, opening, quarantine and putting back.
 - A change that fails alters no record, and gives the first reason that applies: no such record in that list, doesn't fit, damaged. Writing no bytes succeeds at any offset from 0 to the payload's size. A damaged payload's size is taken to be the one that it's handed over with.
 - A change that meets damaged links at its slot mends them first, as other calls do, and answers for the mended array. What that mending repairs, sorts or quarantines doesn't count under rule 13, and is reported even if the change then fails. On a healthy array it holds no vote, and its time doesn't grow with the list.

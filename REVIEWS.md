@@ -1,4 +1,5 @@
 # Reviews
+These describe the commits that they name. The bugs 1 and 2 of each have since been fixed, and so has handing over the last record twice. README.md gives the other points as limits.
 
 ## 2027-01-08, at 182f945
 I called the package from a program of my own, which isn't committed.

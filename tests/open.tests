@@ -1,7 +1,7 @@
 import crc
 import mending { Arena, DamagedPayload, Layout, Repair }
 import ./helpers { arena_of, in_old_format, letter, letters, overwrite, slot_size, wipe }
-import ./helpers { quarantined_letters, with_crcs }
+import ./helpers { put_back, quarantined_letters, with_crcs }
 
 test "a saved array opens as it was" {
   saved = arena_of(["abc", "xy"])
@@ -56,6 +56,24 @@ test "an array that's refused opens once it has two headers of a new one" {
 
   var arena = Arena.open(layout, bytes)
   expect letters(edit arena, 0) == "bcd" and quarantined_letters(edit arena) == ""
+}
+
+// This is README.md's way to open one.
+test "a file that has lost its end opens once it's padded, with each record that's left" {
+  saved = arena_of(["abcdef"], spare: 4)
+  layout = saved.layout()
+  for size in 3 * slot_size..layout.byte_size() {
+    var bytes = copy saved.bytes()[..size]
+    expect Arena.open(layout, bytes) fails _
+    bytes.grow_to(layout.byte_size(), 0)
+
+    var arena = Arena.open(layout, bytes)
+    _ = put_back(edit arena)
+    arena.retain_quarantined((_, _) => false)
+    found = letters(edit arena, 0)
+    expect found.starts_with("abcdef".first_bytes(max(size / slot_size - 6, 0)))
+    for _ in found.size..layout.capacity { _ = arena.append(0, "x") }
+  }
 }
 
 test "an array that's copied into a new arena goes on in order" {
