@@ -62,7 +62,7 @@ Each record has a forward link, a link that skips back two records, its list's i
 
 A vote goes through the whole array, so the call that sets one off takes time and temporary memory in proportion to the array, even if it's a patrol of four slots. One pass mends all the damage that there is. The arena also keeps a set of the slots that are in quarantine.
 
-With a million 40-byte records (72 MB), on one core of an ordinary server, it takes about 35 ns to append a record, 13 ns to read one, 45 ns to remove one and 13 ns to patrol one. Changing one takes about as long as appending it. A vote takes about 0.1 s and 60 MB, and opening an old array about 0.2 s. Putting back all million takes as long as three or four votes, into one list or 65,535. test/large.stet measures those times. The first `append` to a new arena also looks through the array once, in case a saved one has been copied there.
+With a million 40-byte records (72 MB), on one core of an ordinary server, it takes about 65 ns to append a record, 40 ns to read one, 70 ns to remove one and 25 ns to patrol one. Changing one takes about as long as appending it. A vote takes about 0.15 s and 60 MB, and opening an old array about 0.2 s. Putting back all million takes as long as three or four votes, into one list or 65,535. test/large.stet measures those times. The first `append` to a new arena also looks through the array once, in case a saved one has been copied there.
 
 ## Changing a record
 `change` writes bytes into a record's payload, starting at an offset that counts from 0. The record keeps its slot, size, sequence number and place, so this works in a full array. You get the slot from `append`, or from a record that you're shown.

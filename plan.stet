@@ -350,6 +350,7 @@ fn in_order_of_numbers(
       }
     }
 
+    // This record has to move or leave. The gap goes where the first such one was.
     guessed_gap = guessed_gap else gap_here
   }
 

@@ -204,8 +204,9 @@ pub proof fn first_was_oldest(before: Rings, after: Rings, ring: Ring, slot: Slo
 
   members = before.model.members(ring)
   prove before.has_numbered(ring)
+
+  // So the other records' bodies are as they were.
   prove every i in 1..members.size { members[i] != slot }
-  prove after.model.members(ring) == members[1..]
 }
 
 proof fn draining_keeps_intact(before: Rings, after: Rings, ring: Ring, number: Number) {

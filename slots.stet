@@ -420,6 +420,8 @@ pub inline fn Slots.set_body(edit self, slot: Slot, owner: Ring, number: Number,
   spec fields = @bytes[at + 20..end]
   @bytes.store_le32(at + 16, checksum_of(slot, @bytes[at + 20..end], number))
   proof body_write_stays_in_body(before, self, slot)
+
+  // Storing the checksum leaves the bytes that it covers alone.
   prove @bodies()[slot][4..end - at - header_size] == fields
 }
 
@@ -440,6 +442,8 @@ pub inline fn Slots.change_payload(edit self, slot: Slot, offset: Size, bytes: [
   spec fields = @bytes[at + 20..end]
   @bytes.store_le32(at + 16, checksum_of(slot, @bytes[at + 20..end], number))
   proof body_write_stays_in_body(before, self, slot)
+
+  // Storing the checksum leaves the bytes that it covers alone.
   prove @bodies()[slot][4..end - at - header_size] == fields
 }
 
