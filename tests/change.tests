@@ -2,7 +2,8 @@
 
 import mending { Arena, Layout }
 import ./helpers { arena_of, full_round, letters, payloads, places, put_back, quarantined_letters }
-import ./helpers { reopened, slot_size, wipe_header }
+import ./helpers { reopened }
+import ./slot_bytes { slot_size, wipe_header }
 
 const layout = Layout { lists: 1, capacity: 3, max_payload: 4 }
 

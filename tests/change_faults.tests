@@ -1,8 +1,9 @@
 // Changing a record while the links around it are wrong.
 
 import mending { Arena }
-import ./helpers { arena_of, cut_log, forge, forge_list, forge_ring, full_round, letters }
-import ./helpers { quarantined_letters, reopened, slot_size, with_four_headers_wiped }
+import ./helpers { arena_of, cut_log, full_round, letters, quarantined_letters, reopened }
+import ./helpers { with_four_headers_wiped }
+import ./slot_bytes { forge, forge_list, forge_ring, slot_size }
 
 test "a change mends what it meets, and that's reported even if it fails" {
   var arena = with_four_headers_wiped(), mended = with_four_headers_wiped()

@@ -3,8 +3,9 @@
 
 import mending { Arena, ChangeError }
 import random
-import ./helpers { checksums_of, places, slot_size, try_change }
+import ./helpers { places, try_change }
 import ./ledger { well_used }
+import ./slot_bytes { checksums_of, slot_size }
 
 data Change { list: Int, slot: Int, offset: Int, bytes: List<u8> }
 

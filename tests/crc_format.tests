@@ -1,8 +1,8 @@
 // Arrays that were saved when the checksum of a payload was a CRC-32C.
 
 import mending { Arena, Layout, Quarantine }
-import ./helpers { arena_of, bytes_of, cut_log, full_round, letters, put_back, quarantined_letters }
-import ./helpers { reopened, slot_size, with_crcs }
+import ./helpers { arena_of, cut_log, full_round, letters, put_back, quarantined_letters, reopened }
+import ./slot_bytes { bytes_of, slot_size, with_crcs }
 
 // The last such version wrote this. The list is "i", and "efGh" is in quarantine.
 const saved = """

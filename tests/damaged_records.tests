@@ -4,10 +4,10 @@
 
 import mending { Arena, DamagedPayload, Field, Repair }
 import random
-import ./helpers { arena_of, cut_save, header_of, letters, put_header, quarantined_letters }
-import ./helpers { field_of, full_round, overwrite, places, reopened, slot_size, wipe_header }
-import ./helpers { cut_log, forge }
+import ./helpers { arena_of, cut_log, cut_save, full_round, letters, places, quarantined_letters }
+import ./helpers { reopened }
 import ./history { History }
+import ./slot_bytes { field_of, forge, header_of, overwrite, put_header, slot_size, wipe_header }
 
 // The header of "c" was saved, but its body is still a free slot's.
 fn after_cut_save() -> Arena {

@@ -3,7 +3,7 @@
 
 import mending { Arena, Field, Layout }
 import random
-import ./helpers { forge, slot_size, wipe_header }
+import ./slot_bytes { forge, slot_size, wipe_header }
 
 // Each payload is a count of the records that were added before it.
 pub type History { pub arena: Arena, pub readonly saves: List<Arena>, added: u32 = 0 }

@@ -3,8 +3,8 @@
 
 import mending { Arena, Field, Finding, Layout, Record }
 import random
-import ./helpers { field_of, forge, overwrite, quarantine_identity, slot_size, wipe_header }
-import ./helpers { forge_list, forge_ring, header_of, in_old_format, put_header }
+import ./slot_bytes { field_of, forge, forge_list, forge_ring, header_of, in_old_format, overwrite }
+import ./slot_bytes { put_header, quarantine_identity, slot_size, wipe_header }
 
 // Records are numbered in the order that they're added, and the number is the payload. `is_hit`
 // says that the slot's body is no longer the `body` that was written.

@@ -1,7 +1,8 @@
 // The lists, when nothing is damaged.
 
 import mending { Arena, Layout }
-import ./helpers { arena_of, full_round, letter, letters, places, slot_size }
+import ./helpers { arena_of, full_round, letter, letters, places }
+import ./slot_bytes { slot_size }
 
 type Step = append(Bool, u8) | remove_first(Bool) | keep_even(Bool) | change(Bool, u8, u8)
 

@@ -1,8 +1,8 @@
 // A record is in its own list or in quarantine, whatever the headers say of it.
 
 import mending { Arena, DamagedPayload, Finding, Gap, Quarantine }
-import ./helpers { arena_of, forge, full_round, letters, quarantined_letters, slot_size }
-import ./helpers { header_of, put_header, reopened, wipe_header }
+import ./helpers { arena_of, full_round, letters, quarantined_letters, reopened }
+import ./slot_bytes { forge, header_of, put_header, slot_size, wipe_header }
 
 test "a record that says that it's free isn't written over" {
   var arena = arena_of(["abc"], spare: 0)

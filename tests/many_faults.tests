@@ -2,8 +2,8 @@
 
 import mending { Arena, Field, Finding }
 import random
-import ./helpers { arena_of, forge, full_round, letter, letters, overwrite, slot_size, wipe }
-import ./helpers { field_of, quarantined_letters, wipe_header }
+import ./helpers { arena_of, full_round, letter, letters, quarantined_letters }
+import ./slot_bytes { field_of, forge, overwrite, slot_size, wipe, wipe_header }
 
 fn is_subsequence(part: [u8], whole: [u8]) -> Bool {
   var matched = 0

@@ -3,9 +3,9 @@
 
 import mending { Arena, Finding, Layout, Outcome, Quarantine, Repair }
 import random
-import ./helpers { full_round, letters, quarantined_letters, slot_size, wipe_header }
-import ./helpers { bytes_of, forge_list, places, put_back, put_header, reopened, wipe }
+import ./helpers { full_round, letters, places, put_back, quarantined_letters, reopened }
 import ./ledger { well_used }
+import ./slot_bytes { bytes_of, forge_list, put_header, slot_size, wipe, wipe_header }
 
 const layout = Layout { lists: 1, capacity: 6, max_payload: 4 }
 

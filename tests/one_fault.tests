@@ -1,8 +1,8 @@
 // Any single damaged field of a header is put back as it was.
 
 import mending { Arena, DamagedPayload, Field, Repair }
-import ./helpers { arena_of, field_of, forge, full_round, letter, letters, overwrite, slot_size }
-import ./helpers { try_change }
+import ./helpers { arena_of, full_round, letter, letters, try_change }
+import ./slot_bytes { field_of, forge, overwrite, slot_size }
 
 // Short rings are the hard ones, since a slot's neighbors on both sides are the same slots.
 const worlds: List<List<Text>> = [[""], ["a"], ["ab"], ["abc", ""], ["abcdef", "xy"]]

@@ -2,8 +2,8 @@
 // list's head had a mark. That version of the package wrote the ones here, and each line is a slot.
 
 import mending { Arena, Layout, Quarantine }
-import ./helpers { bytes_of, cut_log, full_round, letters, put_back, quarantined_letters }
-import ./helpers { with_crcs }
+import ./helpers { cut_log, full_round, letters, put_back, quarantined_letters }
+import ./slot_bytes { bytes_of, with_crcs }
 
 const layout = Layout { lists: 1, capacity: 6, max_payload: 4 }
 

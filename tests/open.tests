@@ -1,7 +1,7 @@
 import crc
 import mending { Arena, DamagedPayload, Layout, Repair }
-import ./helpers { arena_of, in_old_format, letter, letters, overwrite, slot_size, wipe }
-import ./helpers { put_back, quarantined_letters, with_crcs }
+import ./helpers { arena_of, letter, letters, put_back, quarantined_letters }
+import ./slot_bytes { in_old_format, overwrite, slot_size, wipe, with_crcs }
 
 test "a saved array opens as it was" {
   saved = arena_of(["abc", "xy"])

@@ -4,10 +4,11 @@
 
 import mending { Arena, Finding, Gap, Quarantine }
 import random
-import ./helpers { arena_of, forge_list, full_round, header_of, letter, letters, put_header }
-import ./helpers { forge_ring, overwrite, quarantined_letters, slot_size }
-import ./helpers { renumber, reopened, round_of_small_patrols, wipe, wipe_header }
+import ./helpers { arena_of, full_round, letter, letters, quarantined_letters, reopened }
+import ./helpers { round_of_small_patrols }
 import ./ledger { well_used }
+import ./slot_bytes { forge_list, forge_ring, header_of, overwrite, put_header, renumber }
+import ./slot_bytes { slot_size, wipe, wipe_header }
 
 fn drain(edit arena: Arena) -> Text {
   var found = List<u8>()

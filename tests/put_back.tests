@@ -4,8 +4,8 @@
 
 import mending { Arena, DamagedPayload, Finding, Outcome, Quarantine, Recovery }
 import ./helpers { arena_of, cut_log, full_round, letter, letters, put_back, quarantined_letters }
-import ./helpers { reopened, slot_size, wipe, wipe_header, with_four_headers_wiped }
-import ./helpers { header_of, put_header, renumber }
+import ./helpers { reopened, with_four_headers_wiped }
+import ./slot_bytes { header_of, put_header, renumber, slot_size, wipe, wipe_header }
 
 fn flip_payload(edit arena: Arena, slot: Int) { arena.bytes()[slot * slot_size + 24] ^= 1 }
 

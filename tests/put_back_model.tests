@@ -3,8 +3,8 @@
 
 import mending { Arena, Field, Layout, Outcome, Recovery }
 import random
-import ./helpers { checksums_of, forge, in_old_format, places, renumber, reopened }
-import ./helpers { round_of_small_patrols, slot_size, wipe, wipe_header }
+import ./helpers { places, reopened, round_of_small_patrols }
+import ./slot_bytes { checksums_of, forge, in_old_format, renumber, slot_size, wipe, wipe_header }
 
 // `taken` has the last intact number that was taken from the front of each list, and `unplaced` has
 // those of an old array's quarantine.

@@ -3,9 +3,9 @@
 // With one list, the slots 0 to 5 are anchors, and "a" is in slot 6.
 
 import mending { Arena, DamagedPayload, Field, Finding, Gap, Quarantine, Reason, Repair }
-import ./helpers { arena_of, forge, full_round, letter, letters, quarantined_letters, wipe }
-import ./helpers { overwrite, quarantine_identity, slot_size, wipe_header }
-import ./helpers { cut_log, reopened, round_of_small_patrols }
+import ./helpers { arena_of, cut_log, full_round, letter, letters, quarantined_letters, reopened }
+import ./helpers { round_of_small_patrols }
+import ./slot_bytes { forge, overwrite, quarantine_identity, slot_size, wipe, wipe_header }
 
 fn repaired(slot: Int, field: Field) -> Finding { :repaired(Repair { list: 0, slot, field }) }
 

@@ -2,9 +2,10 @@
 
 import mending { Arena }
 import random
-import ./helpers { arena_of, forge, full_round, letter, letters, quarantined_letters, wipe_header }
-import ./helpers { places, slot_size, take_already_there, with_four_headers_wiped }
+import ./helpers { arena_of, full_round, letter, letters, places, quarantined_letters }
+import ./helpers { take_already_there, with_four_headers_wiped }
 import ./ledger { well_used }
+import ./slot_bytes { forge, slot_size, wipe_header }
 
 test "records that lose their headers are read in order from the quarantine" {
   var arena = with_four_headers_wiped()

@@ -2,7 +2,8 @@
 // enough that time in proportion to its square would run far past a test's limit.
 
 import mending { Arena, Layout }
-import ./helpers { forge, forge_list, full_round, overwrite, slot_size }
+import ./helpers { full_round }
+import ./slot_bytes { forge, forge_list, overwrite, slot_size }
 
 const count = 20_000
 

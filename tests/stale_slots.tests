@@ -4,9 +4,10 @@
 
 import mending { Arena, Finding, Gap }
 import random
-import ./helpers { arena_of, letters, quarantined_letters, reopened, round_of_small_patrols }
-import ./helpers { forge_list, places, slot_size }
+import ./helpers { arena_of, letters, places, quarantined_letters, reopened }
+import ./helpers { round_of_small_patrols }
 import ./history { History }
+import ./slot_bytes { forge_list, slot_size }
 
 // Adds "g" and "h", and then slot 7 goes back to holding "b". Returns the gaps that are reported.
 fn gaps_once_stale(edit arena: Arena) -> List<Finding> {

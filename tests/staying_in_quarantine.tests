@@ -2,10 +2,11 @@
 
 import mending { Arena, Field }
 import random
-import ./helpers { arena_of, cut_save, letters, put_back, quarantined_letters, wipe_header }
-import ./helpers { field_of, forge, forge_list, header_of, in_old_format, overwrite, places }
-import ./helpers { put_header, renumber, reopened, round_of_small_patrols, slot_size }
+import ./helpers { arena_of, cut_save, letters, places, put_back, quarantined_letters, reopened }
+import ./helpers { round_of_small_patrols }
 import ./history { History }
+import ./slot_bytes { field_of, forge, forge_list, header_of, in_old_format, overwrite, put_header }
+import ./slot_bytes { renumber, slot_size, wipe_header }
 
 test "a record stays in quarantine if a save was cut inside its header" {
   var log = arena_of(["ab"], spare: 0)

@@ -3,8 +3,9 @@
 import mending { Arena, Quarantine, Record }
 import random
 import ./helpers { arena_of, cut_save, letter, put_back, quarantined_letters }
-import ./helpers { checksum_part, round_of_small_patrols, slot_size, try_change }
+import ./helpers { round_of_small_patrols, try_change }
 import ./history { History }
+import ./slot_bytes { checksum_part, slot_size }
 
 test "the last record that was taken isn't handed over again after a cut save" {
   saved = arena_of(["abc"], spare: 1)

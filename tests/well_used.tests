@@ -3,9 +3,9 @@
 
 import mending { Arena, Field }
 import random
-import ./helpers { field_of, forge, full_round, overwrite, quarantine_identity, slot_size }
-import ./helpers { take_already_there }
+import ./helpers { full_round, take_already_there }
 import ./ledger { Ledger, well_used }
+import ./slot_bytes { field_of, forge, overwrite, quarantine_identity, slot_size }
 
 // Six times over, damages an array, audits it, and lets the logger go on with the damage there.
 fn run_rounds(seed: u64, keeps_places: Bool, damage: fn(edit Ledger, edit random.Rng)) {
