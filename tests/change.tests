@@ -3,7 +3,7 @@
 import mending { Arena, Layout }
 import ./helpers { arena_of, full_round, letters, payloads, places, put_back, quarantined_letters }
 import ./helpers { reopened }
-import ./slot_bytes { slot_size, wipe_header }
+import ./slot_bytes { body_offset, flip_bit, payload_offset, slot_size, start_of, wipe_header }
 
 const layout = Layout { lists: 1, capacity: 3, max_payload: 4 }
 
@@ -87,7 +87,7 @@ test "a lost write undoes a change unnoticed, and half of one leaves a damaged p
   var arena = copy original
   arena.change(0, 6, 0, "Z")
 
-  payload = 6 * slot_size + 24
+  payload = start_of(6) + payload_offset
   arena.bytes()[..payload].copy_from(original.bytes()[..payload])
   expect payloads(edit arena, 0) == "?"
   arena.bytes()[payload..].copy_from(original.bytes()[payload..])
@@ -104,9 +104,9 @@ test "a change can reach the end of the longest payload" {
 }
 
 test "a change doesn't make a damaged payload a good one, whichever bit has flipped" {
-  for bit in 8 * 16..8 * slot_size {
+  for bit in 8 * body_offset..8 * slot_size {
     var arena = log_of(["abcd", "efgh", "ijkl"])
-    arena.bytes()[7 * slot_size + bit / 8] ^= u8(1) << (bit % 8)
+    flip_bit(edit arena, start_of(7), bit)
     before = copy arena.bytes()
     expect arena.change(0, 7, 1, "X") fails :damaged
     expect arena.change(0, 7, 0, "WXYZ") fails :damaged

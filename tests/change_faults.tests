@@ -1,9 +1,9 @@
 // Changing a record while the links around it are wrong.
 
-import mending { Arena }
 import ./helpers { arena_of, cut_log, full_round, letters, quarantined_letters, reopened }
 import ./helpers { with_four_headers_wiped }
-import ./slot_bytes { forge, forge_list, forge_ring, slot_size }
+import ./slot_bytes { bytes_in, forge, forge_list, forge_ring, number_offset, payload_offset }
+import ./slot_bytes { slot_size }
 
 test "a change mends what it meets, and that's reported even if it fails" {
   var arena = with_four_headers_wiped(), mended = with_four_headers_wiped()
@@ -60,7 +60,7 @@ test "a change can't see damage that's far from its record, and lasts once that'
 test "a change holds no vote for a quarantine, a free slot or a damaged payload" {
   var arena = cut_log()
   arena.retain_quarantined((_, record) => record.slot != 6)
-  arena.bytes()[each(8, 9) * slot_size + each(24, 28, 35)] ^= 0x0f
+  bytes_in(edit arena, each(8, 9))[each(payload_offset, number_offset, slot_size - 1)] ^= 0x0f
   if each(false, true) { arena = reopened(arena) }
 
   // Any vote would write this copy of the list's mark again.

@@ -5,7 +5,8 @@ import mending { Arena, ChangeError }
 import random
 import ./helpers { places, try_change }
 import ./ledger { well_used }
-import ./slot_bytes { checksums_of, slot_size }
+import ./slot_bytes { body_of, body_offset, bytes_in, checksum_in, checksums_of, number_in }
+import ./slot_bytes { payload_offset, slot_size, start_of }
 
 data Change { list: Int, slot: Int, offset: Int, bytes: List<u8> }
 
@@ -30,18 +31,21 @@ fn Change.refusal_in(self, edit arena: Arena) -> ChangeError? {
 // Writes the bytes and the checksum straight into the array.
 fn Change.write(self, edit arena: Arena) {
   if @bytes.is_empty() { return }
-  edit slot = arena.bytes()[@slot * slot_size..][..slot_size]
-  for i, byte in @bytes { slot[24 + @offset + i] = byte }
-  slot.store_le32(16, right_checksums(@slot, slot)[0])
+  for i, byte in @bytes {
+    bytes_in(edit arena, @slot)[payload_offset + @offset + i] = byte
+  }
+
+  checksum = right_checksums(arena, @slot)[0]
+  body_of(edit arena, @slot).store_le32(0, checksum)
 }
 
-fn right_checksums(slot: Int, bytes: [u8]) -> List<u32> {
-  checksums_of(slot, bytes, bytes.load_le64(slot_size - 8))
+fn right_checksums(arena: Arena, slot: Int) -> List<u32> {
+  checksums_of(slot, bytes_in(arena, slot), number_in(arena, slot))
 }
 
 fn bodies(arena: Arena) -> List<List<u8>> {
-  records = arena.bytes()[arena.layout().first_record_slot() * slot_size..]
-  records.chunks(slot_size).map(slot => copy slot[16..])
+  records = arena.bytes()[start_of(arena.layout().first_record_slot())..]
+  records.chunks(slot_size).map(slot => copy slot[body_offset..])
 }
 
 fn check_in_mended(mended: Arena, change: Change) {
@@ -64,9 +68,8 @@ fn check_in_damaged(damaged: Arena, change: Change) {
   // The answer is the mended array's, unless it takes a vote to find that the record was cut off,
   // or that a damaged payload, which only links can place, belongs elsewhere.
   _ = arena.patrol(0)
-  slot = damaged.bytes().chunks(slot_size).get(change.slot)
-  is_damaged =
-    slot is some(bytes) and not right_checksums(change.slot, bytes).has(bytes.load_le32(16))
+  is_damaged = change.slot < damaged.layout().slot_count()
+    and not right_checksums(damaged, change.slot).has(checksum_in(damaged, change.slot))
   is_moved = arena.mend().any(found => match found {
     :quarantined(strays) => strays.slots.has(change.slot)
     :repaired(repair) => is_damaged and repair.slot == change.slot and repair.field == :identity

@@ -2,7 +2,7 @@
 
 import mending { Arena, Layout, Quarantine }
 import ./helpers { arena_of, cut_log, full_round, letters, put_back, quarantined_letters, reopened }
-import ./slot_bytes { bytes_of, slot_size, with_crcs }
+import ./slot_bytes { bytes_of, flip_bit, number_offset, start_of, with_crcs }
 
 // The last such version wrote this. The list is "i", and "efGh" is in quarantine.
 const saved = """
@@ -49,7 +49,7 @@ test "a flipped bit in the number of a record with a CRC doesn't move it in quar
   earlier = cut_log()
   for bit in 0..64 {
     var arena = Arena.open(earlier.layout(), with_crcs(earlier))
-    arena.bytes()[12 * slot_size - 8 + bit / 8] ^= u8(1) << (bit % 8)
+    flip_bit(edit arena, start_of(11) + number_offset, bit)
     expect quarantined_letters(edit arena) == "e?gh"
   }
 }

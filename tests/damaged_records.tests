@@ -7,7 +7,8 @@ import random
 import ./helpers { arena_of, cut_log, cut_save, full_round, letters, places, quarantined_letters }
 import ./helpers { reopened }
 import ./history { History }
-import ./slot_bytes { field_of, forge, header_of, overwrite, put_header, slot_size, wipe_header }
+import ./slot_bytes { body_of, body_offset, body_size, field_of, forge, header_of, overwrite }
+import ./slot_bytes { overwrite_payload, put_header, slot_size, start_of, wipe_header }
 
 // The header of "c" was saved, but its body is still a free slot's.
 fn after_cut_save() -> Arena {
@@ -36,7 +37,7 @@ test "one flipped bit is put back beside a record whose body was never saved" {
 test "a damaged record isn't freed because its header has gone back to being free" {
   var arena = arena_of(["abc"], spare: 0)
   put_header(edit arena, 6, header_of(Arena.new(arena.layout()), 6))
-  arena.bytes()[6 * slot_size + 24] = 'z'
+  overwrite_payload(edit arena, 6, 'z')
   wipe_header(edit arena, 0)
   expect arena.mend().has(:damaged_payload(DamagedPayload { list: none, slot: 6 }))
   expect letters(edit arena, 0) == "bc" and quarantined_letters(edit arena) == "?"
@@ -46,7 +47,7 @@ test "a damaged record isn't freed because its header has gone back to being fre
 test "a damaged record's stale header doesn't win it the place of a free slot that's wiped" {
   var arena = arena_of(["a"], spare: 2)
   for i, value in [u32(4), 3, 1] { forge(edit arena, 6, Field.all[i], value) }
-  arena.bytes()[6 * slot_size + 24] = 'z'
+  overwrite_payload(edit arena, 6, 'z')
   for slot in [0, 5, 8] { wipe_header(edit arena, slot) }
   expect quarantined_letters(edit arena) == "?"
 }
@@ -67,7 +68,8 @@ test "a record whose body was never saved keeps its place if a neighbor's header
 }
 
 test "such a record keeps its place if one wrong link leaves its header all zeros" {
-  var arena = cut_save(arena_of(["ab"], spare: 0), arena_of(["a"], spare: 1), 7 * slot_size + 16)
+  var arena =
+    cut_save(arena_of(["ab"], spare: 0), arena_of(["a"], spare: 1), start_of(7) + body_offset)
   overwrite(edit arena, 7, :forward_link, 0)
   if each(false, true) { mending.reseal(edit arena, 7) }
   _ = arena.mend()
@@ -95,7 +97,7 @@ test "one damaged field doesn't free a record in quarantine that has a free slot
   (start, end) = (10 * slot_size + 16, 11 * slot_size)
   arena.bytes()[start..end].copy_from(Arena.new(arena.layout()).bytes()[start..end])
   forge(edit arena, 10, :forward_link, 9)
-  arena.bytes()[10 * slot_size + 4 * each(0..4)] ^= 0x40
+  header_of(edit arena, 10)[4 * each(0..4)] ^= 0x40
   if each(false, true) { arena = reopened(arena) }
   expect quarantined_letters(edit arena) == "fgh?"
 }
@@ -154,7 +156,7 @@ test "damaged records are shown and reported, whatever their own headers go back
     earlier = history.any_save(edit rng)
     for slot in hit {
       put_header(edit arena, slot, header_of(earlier, slot))
-      arena.bytes()[slot * slot_size + 16 + rng.below(slot_size - 16)] ^= 1
+      body_of(edit arena, slot)[rng.below(body_size)] ^= 1
     }
 
     for _ in 0..rng.below(4) {

@@ -3,8 +3,9 @@
 
 import mending { Arena, Field, Finding, Layout, Record }
 import random
-import ./slot_bytes { field_of, forge, forge_list, forge_ring, header_of, in_old_format, overwrite }
-import ./slot_bytes { put_header, quarantine_identity, slot_size, wipe_header }
+import ./slot_bytes { body_of, body_size, field_of, forge, forge_list, forge_ring, header_of }
+import ./slot_bytes { header_size, in_old_format, overwrite, put_header, quarantine_identity }
+import ./slot_bytes { wipe_header }
 
 // Records are numbered in the order that they're added, and the number is the payload. `is_hit`
 // says that the slot's body is no longer the `body` that was written.
@@ -187,7 +188,7 @@ pub fn Ledger.spoil_header(edit self, edit rng: random.Rng) {
   slot = rng.below(@slot_count())
   match rng.below(3) {
     0 => wipe_header(edit @arena, slot)
-    1 => @arena.bytes()[slot * slot_size + rng.below(16)] = u8(rng.below(256))
+    1 => header_of(edit @arena, slot)[rng.below(header_size)] = u8(rng.below(256))
     else => overwrite(edit @arena, slot, Field.all[rng.below(4)], u32(rng.below(@slot_count())))
   }
 }
@@ -240,12 +241,8 @@ pub fn Ledger.burst(edit self, start: Int, end: Int, filler: u8) {
 pub fn Ledger.spoil_body(edit self, edit rng: random.Rng) {
   slot = rng.below(@slot_count())
   if not @spoiled.add(slot) { return }
-  @arena.bytes()[slot * slot_size + 16 + rng.below(slot_size - 16)] ^= u8(1 + rng.below(255))
+  body_of(edit @arena, slot)[rng.below(body_size)] ^= u8(1 + rng.below(255))
   @entries.retain(entry => entry.slot != slot)
-}
-
-fn body_of(arena: Arena, slot: Int) -> [u8] {
-  arena.bytes()[slot * slot_size + 16..(slot + 1) * slot_size]
 }
 
 // Where an audit found the records, by their slots.

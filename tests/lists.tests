@@ -2,7 +2,7 @@
 
 import mending { Arena, Layout }
 import ./helpers { arena_of, full_round, letter, letters, places }
-import ./slot_bytes { slot_size }
+import ./slot_bytes { overwrite_payload }
 
 type Step = append(Bool, u8) | remove_first(Bool) | keep_even(Bool) | change(Bool, u8, u8)
 
@@ -77,6 +77,6 @@ test "a record stays in its list if its visitor fails" {
 
 test "a damaged payload keeps its place, and is marked" {
   var arena = arena_of(["abc"])
-  arena.bytes()[7 * slot_size + 24] = 'x'
+  overwrite_payload(edit arena, 7, 'x')
   expect letters(edit arena, 0) == "a?c"
 }

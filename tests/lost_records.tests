@@ -2,7 +2,8 @@
 
 import mending { Arena, DamagedPayload, Finding, Gap, Quarantine }
 import ./helpers { arena_of, full_round, letters, quarantined_letters, reopened }
-import ./slot_bytes { forge, header_of, put_header, slot_size, wipe_header }
+import ./slot_bytes { body_offset, bytes_in, forge, header_of, overwrite_payload, payload_offset }
+import ./slot_bytes { put_header, slot_size, wipe_header }
 
 test "a record that says that it's free isn't written over" {
   var arena = arena_of(["abc"], spare: 0)
@@ -10,7 +11,7 @@ test "a record that says that it's free isn't written over" {
   for slot in [0, 3, 4] { wipe_header(edit arena, slot) }
 
   is_payload_damaged = each(false, true)
-  if is_payload_damaged { arena.bytes()[6 * slot_size + 24] = 'x' }
+  if is_payload_damaged { overwrite_payload(edit arena, 6, 'x') }
   if each(false, true) { _ = arena.mend() }
   expect arena.append(0, "d") fails :full
   expect letters(edit arena, 0) == "bc"
@@ -23,7 +24,7 @@ test "a record that says that it's in another list isn't moved there" {
   for slot in [0, 3, 4] { wipe_header(edit arena, slot) }
 
   is_payload_damaged = each(false, true)
-  if is_payload_damaged { arena.bytes()[9 * slot_size + 24] = 'x' }
+  if is_payload_damaged { overwrite_payload(edit arena, 9, 'x') }
   expect letters(edit arena, 0) == "bc" and letters(edit arena, 1) == ""
   expect quarantined_letters(edit arena) == if is_payload_damaged { "?" } else { "a" }
 }
@@ -76,7 +77,7 @@ test "a record whose payload goes back to being free keeps its place, as a damag
 
 test "a free slot with a damaged payload is still free" {
   var arena = arena_of(["a"], spare: 1)
-  arena.bytes()[7 * slot_size + each(16..24)] ^= 1
+  bytes_in(edit arena, 7)[each(body_offset..payload_offset)] ^= 1
   expect full_round(edit arena) == [] and arena.mend() == []
   expect arena.append(0, "b") == 7 and letters(edit arena, 0) == "ab"
 }
@@ -107,7 +108,7 @@ test "a record is reported even if the last one in its slot was in quarantine to
 
 test "a record whose header goes back to being in quarantine is reported after it's saved" {
   var arena = with_first_quarantined()
-  stale = header_of(arena, 6)
+  stale = copy header_of(arena, 6)
   arena.retain_quarantined((_, _) => false)
   expect arena.append(0, "d") == 6
 

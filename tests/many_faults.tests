@@ -3,7 +3,8 @@
 import mending { Arena, Field, Finding }
 import random
 import ./helpers { arena_of, full_round, letter, letters, quarantined_letters }
-import ./slot_bytes { field_of, forge, overwrite, slot_size, wipe, wipe_header }
+import ./slot_bytes { bytes_in, field_of, forge, header_of, header_size, overwrite, slot_size }
+import ./slot_bytes { wipe, wipe_header }
 
 fn is_subsequence(part: [u8], whole: [u8]) -> Bool {
   var matched = 0
@@ -127,8 +128,7 @@ test "no number of stray writes to headers loses, repeats or reorders a record" 
   for _ in 0..20 {
     var arena = arena_of(texts, spare: 4)
     for _ in 0..rng.below(40) {
-      at = rng.below(40) * slot_size + rng.below(16)
-      arena.bytes()[at] = u8(rng.below(256))
+      header_of(edit arena, rng.below(40))[rng.below(header_size)] = u8(rng.below(256))
     }
 
     expect_no_harm(edit arena, texts)
@@ -245,7 +245,7 @@ fn scramble(edit arena: Arena, edit rng: random.Rng) {
     slot = rng.below(slot_count)
     match rng.below(8) {
       0 => wipe(edit arena, slot, 1, u8(rng.below(2) * 255))
-      1 => arena.bytes()[slot * slot_size + rng.below(slot_size)] = u8(rng.below(256))
+      1 => bytes_in(edit arena, slot)[rng.below(slot_size)] = u8(rng.below(256))
       2 => forge(edit arena, slot, :identity, u32(rng.below(4)))
       3 => overwrite(edit arena, slot, Field.all[rng.below(4)], u32(rng.below(slot_count + 1)))
       else => forge(edit arena, slot, Field.all[rng.below(2)], u32(rng.below(slot_count + 1)))

@@ -5,7 +5,8 @@ import mending { Arena, Finding, Layout, Outcome, Quarantine, Repair }
 import random
 import ./helpers { full_round, letters, places, put_back, quarantined_letters, reopened }
 import ./ledger { well_used }
-import ./slot_bytes { bytes_of, forge_list, put_header, slot_size, wipe, wipe_header }
+import ./slot_bytes { bytes_of, flip_payload, forge_list, header_size, payload_offset, put_header }
+import ./slot_bytes { start_of, wipe, wipe_header }
 
 const layout = Layout { lists: 1, capacity: 6, max_payload: 4 }
 
@@ -129,6 +130,10 @@ const linked_to_quarantine = """
   070000000800000002000000a6b5a595d21901c50200000001000000
   """
 
+const old_slot_size = 28
+
+fn old_header(bytes: [u8], slot: Int) -> edit [u8] { bytes[slot * old_slot_size..][..header_size] }
+
 test "an old array's records can be changed" {
   var arena = Arena.open(Layout { ..layout, capacity: 3 }, bytes_of(small))
   arena.change(0, 6, 0, "Z")
@@ -140,7 +145,7 @@ test "an old array's records can be changed" {
 
 test "an old array opens with a damaged link, and the patrol reports the repair" {
   var bytes = bytes_of(healthy)
-  bytes.store_le32(10 * 28, 0xdead_beef)
+  old_header(edit bytes, 10).store_le32(0, 0xdead_beef)
   var arena = Arena.open(layout, bytes)
   expect letters(edit arena, 0) == "defghi"
   expect full_round(edit arena) == [:repaired(Repair { list: 0, slot: 10, field: :forward_link })]
@@ -161,7 +166,7 @@ test "an old array's quarantine reads as it did" {
 
 test "records that opening an old array sends to quarantine are reported once, by the vote" {
   var bytes = bytes_of(healthy)
-  for slot in [10, 11, 6, 7] { bytes[slot * 28..][..16].fill(0) }
+  for slot in [10, 11, 6, 7] { old_header(edit bytes, slot).fill(0) }
   var arena = Arena.open(layout, bytes)
   expect full_round(edit arena).filter(found => found is :quarantined(_))
     == [6, 7, 10, 11].map(slot => Finding.quarantined(Quarantine {
@@ -227,7 +232,7 @@ test "old arrays whose saves were incomplete read as they did in the old version
 test "a record with no known place doesn't enter a list when its header goes back" {
   var arena = Arena.open(layout, bytes_of(mended))
   _ = arena.mend()
-  put_header(edit arena, 11, bytes_of(healthy)[11 * 28..][..16])
+  put_header(edit arena, 11, old_header(bytes_of(healthy), 11))
   for slot in [1, 8] { wipe_header(edit arena, slot) }
   _ = arena.mend()
   expect quarantined_letters(edit arena).has('f')
@@ -239,7 +244,7 @@ test "a record with no known place doesn't enter a list when its header goes bac
 
 test "a new record has a known place, even if no record of the old array is intact" {
   var arena = Arena.open(layout, bytes_of(mended))
-  for slot in 6..12 { arena.bytes()[slot * slot_size + 24] ^= 1 }
+  for slot in 6..12 { flip_payload(edit arena, slot) }
   arena = reopened(arena)
   arena.retain_quarantined((_, _) => false)
   for slot in [arena.append(0, "j"), arena.append(0, "k")] { wipe_header(edit arena, slot) }
@@ -282,7 +287,7 @@ test "opening an old array costs no record, however it's damaged" (seed: u64) {
     var ledger = well_used(1 + rng.below(3), 2 + rng.below(12), edit rng)
     for _ in 0..rng.below(3) {
       for _ in 0..rng.below(6) { ledger.spoil_header(edit rng) }
-      start = rng.below(ledger.slot_count()) * slot_size + 24
+      start = start_of(rng.below(ledger.slot_count())) + payload_offset
       ledger.burst(start, start + rng.below(2), 0xff)
       if rng.below(2) == 0 { ledger.mend() }
     }

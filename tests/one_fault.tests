@@ -2,7 +2,7 @@
 
 import mending { Arena, DamagedPayload, Field, Repair }
 import ./helpers { arena_of, full_round, letter, letters, try_change }
-import ./slot_bytes { field_of, forge, overwrite, slot_size }
+import ./slot_bytes { field_of, forge, overwrite, overwrite_payload, wipe_header }
 
 // Short rings are the hard ones, since a slot's neighbors on both sides are the same slots.
 const worlds: List<List<Text>> = [[""], ["a"], ["ab"], ["abc", ""], ["abcdef", "xy"]]
@@ -85,7 +85,7 @@ test "a header that's lost altogether is rebuilt" {
   filler: u8 = each(0, 0xff, 0x5a)
   for slot in 0..Int(healthy.layout().slot_count()) {
     var arena = copy healthy
-    arena.bytes()[slot * slot_size..slot * slot_size + 16].fill(filler)
+    wipe_header(edit arena, slot, filler)
     expect full_round(edit arena).all(found => found is :repaired(repair) and repair.slot == slot)
     expect arena.bytes() == healthy.bytes()
   }
@@ -93,7 +93,7 @@ test "a header that's lost altogether is rebuilt" {
 
 test "the patrol checks only as many slots as it's asked to, and goes on from there" {
   var arena = arena_of(["abcd"])
-  arena.bytes()[8 * slot_size + 24] = 'x'
+  overwrite_payload(edit arena, 8, 'x')
   damaged = DamagedPayload { list: 0, slot: 8 }
 
   // There are six anchors, four records and two free slots.

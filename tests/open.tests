@@ -1,7 +1,8 @@
 import crc
 import mending { Arena, DamagedPayload, Layout, Repair }
 import ./helpers { arena_of, letter, letters, put_back, quarantined_letters }
-import ./slot_bytes { in_old_format, overwrite, slot_size, wipe, with_crcs }
+import ./slot_bytes { in_old_format, overwrite, overwrite_payload, slot_size, start_of, wipe }
+import ./slot_bytes { with_crcs }
 
 test "a saved array opens as it was" {
   saved = arena_of(["abc", "xy"])
@@ -13,7 +14,7 @@ test "a saved array opens as it was" {
 test "a damaged array opens, and can be mended in one call" {
   var saved = arena_of(["abc"])
   overwrite(edit saved, 6, :forward_link, 8)
-  saved.bytes()[8 * slot_size + 24] = 'x'
+  overwrite_payload(edit saved, 8, 'x')
 
   var arena = Arena.open(saved.layout(), copy saved.bytes())
   expect arena.mend() == [
@@ -62,7 +63,7 @@ test "an array that's refused opens once it has two headers of a new one" {
 test "a file that has lost its end opens once it's padded, with each record that's left" {
   saved = arena_of(["abcdef"], spare: 4)
   layout = saved.layout()
-  for size in 3 * slot_size..layout.byte_size() {
+  for size in start_of(3)..layout.byte_size() {
     var bytes = copy saved.bytes()[..size]
     expect Arena.open(layout, bytes) fails _
     bytes.grow_to(layout.byte_size(), 0)

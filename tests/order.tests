@@ -7,8 +7,8 @@ import random
 import ./helpers { arena_of, full_round, letter, letters, quarantined_letters, reopened }
 import ./helpers { round_of_small_patrols }
 import ./ledger { well_used }
-import ./slot_bytes { forge_list, forge_ring, header_of, overwrite, put_header, renumber }
-import ./slot_bytes { slot_size, wipe, wipe_header }
+import ./slot_bytes { forge_list, forge_ring, header_of, overwrite, overwrite_number }
+import ./slot_bytes { overwrite_payload, put_header, renumber, slot_size, wipe, wipe_header }
 
 fn drain(edit arena: Arena) -> Text {
   var found = List<u8>()
@@ -18,10 +18,10 @@ fn drain(edit arena: Arena) -> Text {
 
 test "two lost writes don't turn a list around" {
   var arena = arena_of(["a"], spare: 2)
-  header_of_a = header_of(arena, 6)
+  header_of_a = copy header_of(arena, 6)
   for byte in "bc".bytes { _ = arena.append(0, [byte]) }
   _ = arena.remove_first(0, _ => {})
-  header_of_c = header_of(arena, 8)
+  header_of_c = copy header_of(arena, 8)
   expect arena.append(0, "d") == 6
   _ = arena.remove_first(0, _ => {})
   _ = arena.append(0, "e")
@@ -83,7 +83,7 @@ test "the patrol finds such a ring even if just one of its payloads is intact" {
   forge_ring(edit arena, [7, 8, 9, 10])
   intact = each(7..11)
   for slot in 7..11 {
-    if slot != intact { arena.bytes()[slot * slot_size + 24] = 'x' }
+    if slot != intact { overwrite_payload(edit arena, slot, 'x') }
   }
 
   expect round_of_small_patrols(edit arena)
@@ -132,7 +132,7 @@ test "remove_first doesn't go back if any one anchor is damaged, or has lost a w
   if each(false, true) {
     wipe(edit saved, anchor, 1, each(0, 0xff))
   } else {
-    renumber(edit saved.bytes()[anchor * slot_size..][..slot_size], 1)
+    renumber(edit saved, anchor, 1)
   }
 
   expect_no_going_back(saved)
@@ -157,11 +157,9 @@ test "a vote saves how far a list has been drained, after all its anchors were w
 
 test "damaged numbers keep their places, and don't hide the order of the records around them" {
   var arena = arena_of(["a---b"], spare: 0)
-  for slot in 7..10 {
-    arena.bytes().store_le64((slot + 1) * slot_size - 8, each(0, 3, 9, 99))
-  }
+  for slot in 7..10 { overwrite_number(edit arena, slot, each(0, 3, 9, 99)) }
 
-  for slot in 7..10 { arena.bytes()[slot * slot_size + 24] = 'x' }
+  for slot in 7..10 { overwrite_payload(edit arena, slot, 'x') }
   expect letters(edit arena, 0) == "a???b"
   expect full_round(edit arena).all(found => found is :damaged_payload(_))
 
@@ -178,10 +176,7 @@ test "damaged numbers keep their places, and don't hide the order of the records
 // slow/many_records.stet really does add that many.
 test "the order holds after 2^32 records, even beside one that has been there all along" {
   var saved = arena_of(["ab"], spare: 4)
-  renumber(
-    edit saved.bytes()[7 * slot_size..8 * slot_size],
-    each(1, 2, 1 << 31) * (u64(1) << 32) - 2,
-  )
+  renumber(edit saved, 7, each(1, 2, 1 << 31) * (u64(1) << 32) - 2)
   var arena = Arena.open(saved.layout(), copy saved.bytes())
   for byte in "cdef".bytes { _ = arena.append(0, [byte]) }
   expect full_round(edit arena) == []

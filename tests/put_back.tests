@@ -5,13 +5,8 @@
 import mending { Arena, DamagedPayload, Finding, Outcome, Quarantine, Recovery }
 import ./helpers { arena_of, cut_log, full_round, letter, letters, put_back, quarantined_letters }
 import ./helpers { reopened, with_four_headers_wiped }
-import ./slot_bytes { header_of, put_header, renumber, slot_size, wipe, wipe_header }
-
-fn flip_payload(edit arena: Arena, slot: Int) { arena.bytes()[slot * slot_size + 24] ^= 1 }
-
-fn overwrite_number(edit arena: Arena, slot: Int, number: u64) {
-  arena.bytes().store_le64((slot + 1) * slot_size - 8, number)
-}
+import ./slot_bytes { bytes_in, flip_payload, header_of, overwrite_number, payload_offset }
+import ./slot_bytes { put_header, renumber, slot_size, wipe, wipe_header }
 
 fn damaged(slot: Int) -> Finding { :damaged_payload(DamagedPayload { list: 0, slot }) }
 
@@ -103,7 +98,7 @@ test "records go between damaged payloads by the numbers that those seem to have
   flip_payload(edit arena, 9)
 
   // That's a bit of the payload of "i", or the top bit of its number.
-  arena.bytes()[8 * slot_size + each(24, 35)] ^= 0x80
+  bytes_in(edit arena, 8)[each(payload_offset, slot_size - 1)] ^= 0x80
   _ = put_back(edit arena)
   expect full_round(edit arena) == [damaged(8), damaged(9)] and letters(edit arena, 0) == "?efgh?"
 }
@@ -138,7 +133,7 @@ test "two records in quarantine with one number have no known place" {
 
 test "a record has no known place while an intact one in its list has its number" {
   var arena = cut_log()
-  renumber(edit arena.bytes()[7 * slot_size..][..slot_size], 9)
+  renumber(edit arena, 7, 9)
   expect put_back(edit arena) == ("efg", [:put_back, :put_back, :put_back, :no_known_place])
 
   flip_payload(edit arena, 8)
@@ -147,7 +142,7 @@ test "a record has no known place while an intact one in its list has its number
 
 test "records of two lists can have the same number" {
   var arena = arena_of(["abc", "XYZ"])
-  renumber(edit arena.bytes()[10 * slot_size..][..slot_size], 1)
+  renumber(edit arena, 10, 1)
   for slot in 9..15 { wipe_header(edit arena, slot) }
   _ = put_back(edit arena)
   expect letters(edit arena, 0) == "abc" and letters(edit arena, 1) == "XYZ"

@@ -4,7 +4,9 @@
 import mending { Arena, Field, Layout, Outcome, Recovery }
 import random
 import ./helpers { places, reopened, round_of_small_patrols }
-import ./slot_bytes { checksums_of, forge, in_old_format, renumber, slot_size, wipe, wipe_header }
+import ./slot_bytes { body_of, body_size, bytes_in, checksum_in, checksums_of, forge }
+import ./slot_bytes { in_old_format, number_in, number_offset, overwrite_number, payload_offset }
+import ./slot_bytes { renumber, wipe, wipe_header }
 
 // `taken` has the last intact number that was taken from the front of each list, and `unplaced` has
 // those of an old array's quarantine.
@@ -15,17 +17,14 @@ type Logger {
   unplaced: List<u64> = [],
 }
 
-fn bytes_in(arena: Arena, slot: Int) -> [u8] { arena.bytes()[slot * slot_size..][..slot_size] }
-
-fn number_in(arena: Arena, slot: Int) -> u64 { bytes_in(arena, slot).load_le64(slot_size - 8) }
-
 // The number that a damaged payload seems to have, if that's believable.
 fn seeming_number(arena: Arena, slot: Int) -> u64? {
-  bytes = bytes_in(arena, slot)
   stored = number_in(arena, slot)
   unflipped = List
     .filled_by(64, bit => stored ^ (u64(1) << bit))
-    .filter(number => checksums_of(slot, bytes, number).has(bytes.load_le32(16)))
+    .filter(
+      number => checksums_of(slot, bytes_in(arena, slot), number).has(checksum_in(arena, slot))
+    )
 
   number = unflipped.first() else stored
   if 0 < number < next_number(arena) + u64(arena.layout().capacity) { number } else { none }
@@ -106,7 +105,7 @@ fn Logger.put_back(edit self, edit rng: random.Rng) {
   var asked = List<Int>()
   recoveries = @arena.put_back((list, record) => {
     expect list == owners[record.slot]
-      and record.payload == :intact(bytes_in(mended, record.slot)[24..28])
+      and record.payload == :intact(bytes_in(mended, record.slot)[payload_offset..number_offset])
     asked.push(record.slot)
     not declined.has(record.slot)
   })
@@ -115,7 +114,7 @@ fn Logger.put_back(edit self, edit rng: random.Rng) {
   expect asked
     == expected.filter(each => each.outcome is :declined | :put_back).map(each => each.slot)
   for slot in layout.first_record_slot()..layout.slot_count() {
-    expect bytes_in(@arena, slot)[16..] == bytes_in(mended, slot)[16..]
+    expect body_of(@arena, slot) == body_of(mended, slot)
   }
 
   after = copy @arena.bytes()
@@ -151,14 +150,13 @@ fn Logger.damage(edit self, edit rng: random.Rng) {
   layout = @arena.layout()
   any_slot = rng.below(layout.slot_count())
   slot = layout.first_record_slot() + rng.below(layout.capacity)
-  at = slot * slot_size
   match rng.below(8) {
     0 => forge(edit @arena, any_slot, Field.all[rng.below(3)], u32(rng.below(layout.slot_count())))
-    1 => @arena.bytes()[at + 16 + rng.below(slot_size - 16)] ^= u8(1) << rng.below(8)
-    2 => @arena.bytes().store_le64(at + slot_size - 8, u64(rng.below(60)))
-    3 => renumber(edit @arena.bytes()[at..][..slot_size], u64(1 + rng.below(20)))
+    1 => body_of(edit @arena, slot)[rng.below(body_size)] ^= u8(1) << rng.below(8)
+    2 => overwrite_number(edit @arena, slot, u64(rng.below(60)))
+    3 => renumber(edit @arena, slot, u64(1 + rng.below(20)))
     4 => if rng.choice(@saves) is some(save) {
-      @arena.bytes()[at..][..slot_size].copy_from(bytes_in(save, slot))
+      bytes_in(edit @arena, slot).copy_from(bytes_in(save, slot))
     }
     5 => wipe_header(edit @arena, any_slot)
     else => wipe_header(edit @arena, slot)

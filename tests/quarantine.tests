@@ -5,7 +5,8 @@
 import mending { Arena, DamagedPayload, Field, Finding, Gap, Quarantine, Reason, Repair }
 import ./helpers { arena_of, cut_log, full_round, letter, letters, quarantined_letters, reopened }
 import ./helpers { round_of_small_patrols }
-import ./slot_bytes { forge, overwrite, quarantine_identity, slot_size, wipe, wipe_header }
+import ./slot_bytes { body_of, flip_payload, forge, overwrite, overwrite_payload }
+import ./slot_bytes { quarantine_identity, slot_size, wipe, wipe_header }
 
 fn repaired(slot: Int, field: Field) -> Finding { :repaired(Repair { list: 0, slot, field }) }
 
@@ -115,9 +116,7 @@ test "losing every anchor loses no record" {
   expect not full_round(edit arena).any(found => found is :quarantined(_))
 
   // An anchor has no use for the bytes after its header, so nothing puts those back.
-  for slot in 0..12 {
-    arena.bytes()[slot * slot_size + 16..(slot + 1) * slot_size].fill(0)
-  }
+  for slot in 0..12 { body_of(edit arena, slot).fill(0) }
 
   expect arena.bytes() == healthy
 }
@@ -176,7 +175,7 @@ test "one damaged link doesn't reorder the records in quarantine" {
 test "the patrol reports a damaged payload in quarantine" {
   var arena = with_two_repairs()
   _ = arena.mend()
-  arena.bytes()[10 * slot_size + 24] = 'x'
+  overwrite_payload(edit arena, 10, 'x')
   expect full_round(edit arena) == [damaged(10)]
 }
 
@@ -194,7 +193,7 @@ test "wrong links don't vote a record out of quarantine" {
 test "a record whose header is damaged in quarantine stays there" {
   var arena = with_two_repairs()
   _ = full_round(edit arena)
-  arena.bytes()[10 * slot_size..10 * slot_size + 16].fill(0)
+  wipe_header(edit arena, 10)
   expect full_round(edit arena) == [quarantined(0, :cut_off, [10])]
   expect quarantined_letters(edit arena) == "defg"
 }
@@ -254,7 +253,7 @@ test "a saved quarantine is reported by its lists, even where it's damaged" {
   for slot in 9..13 { wipe_header(edit saved, slot) }
   _ = saved.mend()
   overwrite(edit saved, 11, :identity, 0)
-  saved.bytes()[12 * slot_size + 24] ^= 1
+  flip_payload(edit saved, 12)
 
   var arena = reopened(saved)
   expect full_round(edit arena) == [

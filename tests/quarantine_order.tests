@@ -5,7 +5,7 @@ import random
 import ./helpers { arena_of, full_round, letter, letters, places, quarantined_letters }
 import ./helpers { take_already_there, with_four_headers_wiped }
 import ./ledger { well_used }
-import ./slot_bytes { forge, slot_size, wipe_header }
+import ./slot_bytes { body_of, flip_bit, forge, wipe_header }
 
 test "records that lose their headers are read in order from the quarantine" {
   var arena = with_four_headers_wiped()
@@ -39,7 +39,7 @@ test "a record whose number is destroyed stays beside the one that it's linked t
   var arena = with_four_headers_wiped()
   is_linked = each(false, true)
   if is_linked { arena.retain_quarantined((_, _) => true) }
-  arena.bytes()[11 * slot_size + 16..12 * slot_size].fill(each(0, 0xff))
+  body_of(edit arena, 11).fill(each(0, 0xff))
   expect quarantined_letters(edit arena) == if is_linked { "e?gh" } else { "egh?" }
 }
 
@@ -49,7 +49,7 @@ fn expect_no_bit_to_matter(healthy: Arena, is_opened: Bool) {
   expected = places(edit original)
   for bit in 0..8 * healthy.bytes().size {
     var arena = copy healthy
-    arena.bytes()[bit / 8] ^= u8(1) << (bit % 8)
+    flip_bit(edit arena, 0, bit)
     if is_opened { arena = Arena.open(arena.layout(), copy arena.bytes()) }
 
     var findings = full_round(edit arena)

@@ -3,7 +3,7 @@
 
 import mending { Arena, Layout }
 import ./helpers { full_round }
-import ./slot_bytes { forge, forge_list, overwrite, slot_size }
+import ./slot_bytes { forge, forge_list, overwrite, overwrite_number }
 
 const count = 20_000
 
@@ -67,7 +67,7 @@ test "checking the order is quick however many numbers in a row are damaged" {
   _ = arena.remove_first(0, _ => {})
   step: Int = each(-1, 0, 1)
   for slot in 7..5 + count {
-    arena.bytes().store_le64((slot + 1) * slot_size - 8, u64(3 * count + step * slot))
+    overwrite_number(edit arena, slot, u64(3 * count + step * slot))
   }
 
   expect full_round(edit arena).size == count - 2

@@ -5,8 +5,8 @@ import random
 import ./helpers { arena_of, cut_save, letters, places, put_back, quarantined_letters, reopened }
 import ./helpers { round_of_small_patrols }
 import ./history { History }
-import ./slot_bytes { field_of, forge, forge_list, header_of, in_old_format, overwrite, put_header }
-import ./slot_bytes { renumber, slot_size, wipe_header }
+import ./slot_bytes { field_of, forge, forge_list, header_of, in_old_format, number_in, overwrite }
+import ./slot_bytes { put_header, renumber, wipe_header }
 
 test "a record stays in quarantine if a save was cut inside its header" {
   var log = arena_of(["ab"], spare: 0)
@@ -37,7 +37,7 @@ fn make_strays(edit history: History, edit rng: random.Rng) {
 // Makes every link say that some of these slots are in list 0, in the order of their numbers.
 fn invite(edit arena: Arena, strays: [Int], edit rng: random.Rng) {
   order = (places(edit arena)[0] + strays.filter(_ => rng.below(2) == 0)).sorted_by(
-    slot => arena.bytes().load_le64((slot + 1) * slot_size - 8)
+    slot => number_in(arena, slot)
   )
   for slot in order { forge(edit arena, slot, :identity, 0) }
   forge_list(edit arena, 0, order)
@@ -102,9 +102,7 @@ test "a record with no known place enters no list, whatever the headers say" (se
       arena = Arena.open(layout, in_old_format(arena))
     } else {
       number = u64(1 + rng.below(30))
-      for slot in places(edit arena)[layout.lists] {
-        renumber(edit arena.bytes()[slot * slot_size..][..slot_size], number)
-      }
+      for slot in places(edit arena)[layout.lists] { renumber(edit arena, slot, number) }
     }
 
     unplaced = arena
@@ -122,7 +120,7 @@ test "a record with no known place enters no list, whatever the headers say" (se
 
 test "a list shows neither of two records that have the same number" {
   var arena = arena_of(["abxyz"])
-  renumber(edit arena.bytes()[8 * slot_size..][..slot_size], 4)
+  renumber(edit arena, 8, 4)
   var rng = random.new(each(0..20))
   if each(false, true) { arena = reopened(arena) }
   expect_to_stay(edit arena, [8, 9], edit rng)

@@ -5,7 +5,7 @@ import random
 import ./helpers { arena_of, cut_save, letter, put_back, quarantined_letters }
 import ./helpers { round_of_small_patrols, try_change }
 import ./history { History }
-import ./slot_bytes { checksum_part, slot_size }
+import ./slot_bytes { checksum_in, checksum_part, number_in }
 
 test "the last record that was taken isn't handed over again after a cut save" {
   saved = arena_of(["abc"], spare: 1)
@@ -29,13 +29,11 @@ test "the last record that was taken isn't handed over again after a cut save" {
   expect quarantined_letters(edit arena) == "a" and put_back(edit arena) == ("", [:too_late])
 }
 
-fn number_in(arena: Arena, slot: Int) -> u64 { arena.bytes().load_le64((slot + 1) * slot_size - 8) }
-
 // Whether any of a list's anchors says that the record in this slot has been taken.
 fn is_taken(arena: Arena, list: Int, slot: Int) -> Bool {
   [3 * list, 3 * list + 1, 3 * list + 2].any(anchor => {
     mark = number_in(arena, anchor)
-    arena.bytes().load_le32(anchor * slot_size + 16) == (u32(anchor) ^ checksum_part(mark))
+    checksum_in(arena, anchor) == (u32(anchor) ^ checksum_part(mark))
       and number_in(arena, slot) <= mark
   })
 }

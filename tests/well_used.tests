@@ -5,7 +5,7 @@ import mending { Arena, Field }
 import random
 import ./helpers { full_round, take_already_there }
 import ./ledger { Ledger, well_used }
-import ./slot_bytes { field_of, forge, overwrite, quarantine_identity, slot_size }
+import ./slot_bytes { field_of, forge, overwrite, quarantine_identity, start_of }
 
 // Six times over, damages an array, audits it, and lets the logger go on with the damage there.
 fn run_rounds(seed: u64, keeps_places: Bool, damage: fn(edit Ledger, edit random.Rng)) {
@@ -88,7 +88,7 @@ test "a burst costs only what it touches, if one list's records are removed olde
   for first in 0..healthy.slot_count() {
     for end in first + 1..=healthy.slot_count() {
       var ledger = copy healthy
-      ledger.burst(first * slot_size, end * slot_size, 0)
+      ledger.burst(start_of(first), start_of(end), 0)
       untouched = healthy.entries.map(entry => entry.slot).filter(slot => not first <= slot < end)
       expect ledger.audit().lists[0].filter(slot => not first <= slot < end) == untouched
     }
@@ -106,7 +106,7 @@ test "a drained list keeps what a burst doesn't touch, wherever in a slot the bu
 
   // These are in each field of a header, between two of them, and in the body.
   edges = List
-    .filled_by(healthy.slot_count(), slot => slot * slot_size)
+    .filled_by(healthy.slot_count(), slot => start_of(slot))
     .flat_map(start => [0, 2, 4, 6, 10, 14, 20].map(offset => start + offset))
   filler: u8 = each(0, 0xff)
   for i, end in edges + [healthy.arena.bytes().size] {
@@ -116,7 +116,7 @@ test "a drained list keeps what a burst doesn't touch, wherever in a slot the bu
       arena.each(0, record => found.push(record.slot))
       untouched = healthy.entries
         .map(entry => entry.slot)
-        .filter(slot => (slot + 1) * slot_size <= start or slot * slot_size >= end)
+        .filter(slot => start_of(slot + 1) <= start or start_of(slot) >= end)
       expect found.filter(slot => untouched.has(slot)) == untouched
     }
   }
@@ -136,13 +136,13 @@ fn wrapped_around() -> Ledger {
 
 test "a burst over the anchors doesn't cost a list that wraps around the array" {
   var ledger = wrapped_around()
-  ledger.burst(0, 8 * slot_size, 0xff)
+  ledger.burst(0, start_of(8), 0xff)
   expect ledger.audit().lists == [[10, 8, 9]]
 }
 
 test "headers of zeros don't make a tie" {
   var ledger = wrapped_around()
-  ledger.burst(6, 7 * slot_size + 2, 0)
+  ledger.burst(6, start_of(7) + 2, 0)
   expect ledger.audit().lists[0].filter(slot => slot > 7) == [10, 8, 9]
 }
 
@@ -155,7 +155,7 @@ test "a burst that cuts a list in several places quarantines what's between the 
   }
 
   // The list has the slots 8, 11 ... 35, then 6, 9 ... 33, and then 7, 10 ... 34.
-  ledger.burst(18 * slot_size, 24 * slot_size, 0)
+  ledger.burst(start_of(18), start_of(24), 0)
   census = ledger.audit()
   expect census.lists == [[8, 11, 14, 17, 25, 28, 31, 34]]
   expect census.quarantined.filter(slot => not 18 <= slot < 24)
