@@ -3,7 +3,8 @@
 import mending { Arena, Layout }
 import ./helpers { arena_of, full_round, letters, payloads, places, put_back, quarantined_letters }
 import ./helpers { reopened }
-import ./slot_bytes { body_offset, flip_bit, payload_offset, slot_size, start_of, wipe_header }
+import ./slot_bytes { body_offset, flip_bit, payload_offset, revert_bytes, slot_size, start_of }
+import ./slot_bytes { wipe_header }
 
 const layout = Layout { lists: 1, capacity: 3, max_payload: 4 }
 
@@ -88,9 +89,9 @@ test "a lost write undoes a change unnoticed, and half of one leaves a damaged p
   arena.change(0, 6, 0, "Z")
 
   payload = start_of(6) + payload_offset
-  arena.bytes()[..payload].copy_from(original.bytes()[..payload])
+  revert_bytes(edit arena, original, 0, payload)
   expect payloads(edit arena, 0) == "?"
-  arena.bytes()[payload..].copy_from(original.bytes()[payload..])
+  revert_bytes(edit arena, original, payload, layout.byte_size())
   expect payloads(edit arena, 0) == "ab" and full_round(edit arena) == []
 }
 

@@ -2,8 +2,8 @@
 
 import ./helpers { arena_of, cut_log, full_round, letters, quarantined_letters, reopened }
 import ./helpers { with_four_headers_wiped }
-import ./slot_bytes { bytes_in, forge, forge_list, forge_ring, number_offset, payload_offset }
-import ./slot_bytes { slot_size }
+import ./slot_bytes { bytes_in, checksum_in, flip_checksum, forge, forge_list, forge_ring }
+import ./slot_bytes { number_offset, payload_offset, revert_slot, slot_size }
 
 test "a change mends what it meets, and that's reported even if it fails" {
   var arena = with_four_headers_wiped(), mended = with_four_headers_wiped()
@@ -17,8 +17,7 @@ test "a removed record isn't changed when a lost write brings it back with the t
   slot = each(6..9)
   arena.retain(0, record => not slot <= record.slot < slot + 4)
 
-  (start, end) = (slot * slot_size, (slot + 3) * slot_size)
-  arena.bytes()[start..end].copy_from(earlier.bytes()[start..end])
+  for stale in slot..slot + 3 { revert_slot(edit arena, earlier, stale) }
   expect arena.change(0, slot, 0, "Z") fails :no_such_record
   expect quarantined_letters(edit arena) == "abcdefg"[slot - 6..slot - 3]
 }
@@ -64,13 +63,13 @@ test "a change holds no vote for a quarantine, a free slot or a damaged payload"
   if each(false, true) { arena = reopened(arena) }
 
   // Any vote would write this copy of the list's mark again.
-  arena.bytes()[16] ^= 1
-  spoiled = arena.bytes()[16]
+  flip_checksum(edit arena, 0)
+  spoiled = checksum_in(arena, 0)
   for slot in -1..13 {
     arena.change(0, slot, 0, "Z") catch _ {}
   }
 
-  expect arena.bytes()[16] == spoiled
+  expect checksum_in(arena, 0) == spoiled
   _ = arena.mend()
-  expect arena.bytes()[16] != spoiled
+  expect checksum_in(arena, 0) != spoiled
 }

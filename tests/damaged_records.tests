@@ -7,8 +7,9 @@ import random
 import ./helpers { arena_of, cut_log, cut_save, full_round, letters, places, quarantined_letters }
 import ./helpers { reopened }
 import ./history { History }
-import ./slot_bytes { body_of, body_offset, body_size, field_of, forge, header_of, overwrite }
-import ./slot_bytes { overwrite_payload, put_header, slot_size, start_of, wipe_header }
+import ./slot_bytes { body_of, body_offset, body_size, field_of, flip_checksum, forge, header_of }
+import ./slot_bytes { overwrite, overwrite_payload, owner_offset, revert_body, revert_bytes }
+import ./slot_bytes { revert_header, revert_slot, slot_size, start_of, wipe_header }
 
 // The header of "c" was saved, but its body is still a free slot's.
 fn after_cut_save() -> Arena {
@@ -36,7 +37,7 @@ test "one flipped bit is put back beside a record whose body was never saved" {
 
 test "a damaged record isn't freed because its header has gone back to being free" {
   var arena = arena_of(["abc"], spare: 0)
-  put_header(edit arena, 6, header_of(Arena.new(arena.layout()), 6))
+  revert_header(edit arena, Arena.new(arena.layout()), 6)
   overwrite_payload(edit arena, 6, 'z')
   wipe_header(edit arena, 0)
   expect arena.mend().has(:damaged_payload(DamagedPayload { list: none, slot: 6 }))
@@ -54,8 +55,7 @@ test "a damaged record's stale header doesn't win it the place of a free slot th
 
 test "a record that's torn where a lost write ends isn't freed with the slots before it" {
   var arena = arena_of(["abcdef"])
-  (start, end) = (7 * slot_size, 9 * slot_size + 20)
-  arena.bytes()[start..end].copy_from(Arena.new(arena.layout()).bytes()[start..end])
+  revert_bytes(edit arena, Arena.new(arena.layout()), start_of(7), start_of(9) + owner_offset)
   expect letters(edit arena, 0) == "aef" and quarantined_letters(edit arena) == "?"
 }
 
@@ -78,7 +78,7 @@ test "such a record keeps its place if one wrong link leaves its header all zero
 
 test "free slots with damaged payloads stay free if any one header is wiped" {
   var healthy = arena_of(["a"], spare: 5)
-  for slot in 7..12 { healthy.bytes()[slot * slot_size + 16] ^= 1 }
+  for slot in 7..12 { flip_checksum(edit healthy, slot) }
   var arena = copy healthy
   wipe_header(edit arena, each(0..12))
   expect arena.mend().all(found => found is :repaired(_)) and arena.bytes() == healthy.bytes()
@@ -86,16 +86,14 @@ test "free slots with damaged payloads stay free if any one header is wiped" {
 
 test "a slot that goes all the way back to being free leaves a gap, and no damaged record" {
   var arena = arena_of(["abcdef"])
-  (start, end) = (8 * slot_size, 9 * slot_size)
-  arena.bytes()[start..end].copy_from(Arena.new(arena.layout()).bytes()[start..end])
+  revert_slot(edit arena, Arena.new(arena.layout()), 8)
   expect arena.mend().any(found => found is :gap(_))
   expect letters(edit arena, 0) == "abdef" and quarantined_letters(edit arena) == ""
 }
 
 test "one damaged field doesn't free a record in quarantine that has a free slot's body" {
   var arena = cut_log()
-  (start, end) = (10 * slot_size + 16, 11 * slot_size)
-  arena.bytes()[start..end].copy_from(Arena.new(arena.layout()).bytes()[start..end])
+  revert_body(edit arena, Arena.new(arena.layout()), 10)
   forge(edit arena, 10, :forward_link, 9)
   header_of(edit arena, 10)[4 * each(0..4)] ^= 0x40
   if each(false, true) { arena = reopened(arena) }
@@ -155,7 +153,7 @@ test "damaged records are shown and reported, whatever their own headers go back
     hit = places(edit arena).flat_map(slots => slots.filter(_ => rng.below(2) == 0))
     earlier = history.any_save(edit rng)
     for slot in hit {
-      put_header(edit arena, slot, header_of(earlier, slot))
+      revert_header(edit arena, earlier, slot)
       body_of(edit arena, slot)[rng.below(body_size)] ^= 1
     }
 

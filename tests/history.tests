@@ -3,7 +3,8 @@
 
 import mending { Arena, Field, Layout }
 import random
-import ./slot_bytes { forge, slot_size, wipe_header }
+import ./helpers { reopened }
+import ./slot_bytes { forge, revert_body, revert_bytes, revert_slot, wipe_header }
 
 // Each payload is a count of the records that were added before it.
 pub type History { pub arena: Arena, pub readonly saves: List<Arena>, added: u32 = 0 }
@@ -33,13 +34,9 @@ pub fn History.work(edit self, edit rng: random.Rng) {
 
 pub fn History.any_save(self, edit rng: random.Rng) -> Arena { @saves[rng.below(@saves.size)] }
 
-pub fn History.lose(edit self, earlier: Arena, start: Int, end: Int) {
-  @arena.bytes()[start..end].copy_from(earlier.bytes()[start..end])
-}
-
 // Goes on with the same arena if its bytes are refused.
 pub fn History.reopen(edit self) {
-  @arena = Arena.open(@arena.layout(), copy @arena.bytes()) catch _ { return }
+  @arena = reopened(@arena) catch _ { return }
 }
 
 pub fn History.suffer(edit self, edit rng: random.Rng) {
@@ -47,15 +44,15 @@ pub fn History.suffer(edit self, edit rng: random.Rng) {
   (at, slot) = (rng.below(size), rng.below(slot_count))
   match rng.below(10) {
     0..=2 => {
-      @lose(@saves[@saves.size - 1], at, size)
+      revert_bytes(edit @arena, @saves[@saves.size - 1], at, size)
       @reopen()
     }
     3 => {
-      @lose(@any_save(edit rng), rng.below(at + 1), at)
+      revert_bytes(edit @arena, @any_save(edit rng), rng.below(at + 1), at)
       @reopen()
     }
-    4 => @lose(@any_save(edit rng), slot * slot_size, (slot + 1) * slot_size)
-    5 => @lose(@any_save(edit rng), slot * slot_size + 16, (slot + 1) * slot_size)
+    4 => revert_slot(edit @arena, @any_save(edit rng), slot)
+    5 => revert_body(edit @arena, @any_save(edit rng), slot)
     6 => @arena.bytes()[at] ^= u8(1 + rng.below(255))
     7 => forge(edit @arena, slot, Field.all[rng.below(3)], u32(rng.below(slot_count)))
     else => for _ in 0..rng.below(6) { wipe_header(edit @arena, rng.below(slot_count)) }

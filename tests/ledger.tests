@@ -3,8 +3,9 @@
 
 import mending { Arena, Field, Finding, Layout, Record }
 import random
+import ./helpers { reopened }
 import ./slot_bytes { body_of, body_size, field_of, forge, forge_list, forge_ring, header_of }
-import ./slot_bytes { header_size, in_old_format, overwrite, put_header, quarantine_identity }
+import ./slot_bytes { header_size, in_old_format, overwrite, quarantine_identity, revert_header }
 import ./slot_bytes { wipe_header }
 
 // Records are numbered in the order that they're added, and the number is the payload. `is_hit`
@@ -104,7 +105,7 @@ pub fn Ledger.mend(edit self) { @note(@arena.mend()) }
 // Goes on with an array that was saved. Findings aren't saved, so those that wait are taken first.
 pub fn Ledger.reopen(edit self) {
   @patrol(0)
-  @arena = Arena.open(@arena.layout(), copy @arena.bytes())
+  @arena = reopened(@arena)
 
   // Only a list's three anchors save how far it has been drained.
   @drained.retain((list, _) => not [0, 1, 2].all(anchor => @spoiled.has(3 * list + anchor)))
@@ -226,7 +227,7 @@ pub fn Ledger.forge_order(edit self, edit rng: random.Rng) {
 pub fn Ledger.lose_writes(edit self, earlier: Arena, edit rng: random.Rng) {
   odds = 1 + rng.below(5)
   for slot in 0..@slot_count() {
-    if rng.below(odds) == 0 { put_header(edit @arena, slot, header_of(earlier, slot)) }
+    if rng.below(odds) == 0 { revert_header(edit @arena, earlier, slot) }
   }
 }
 

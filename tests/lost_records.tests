@@ -3,7 +3,7 @@
 import mending { Arena, DamagedPayload, Finding, Gap, Quarantine }
 import ./helpers { arena_of, full_round, letters, quarantined_letters, reopened }
 import ./slot_bytes { body_offset, bytes_in, forge, header_of, overwrite_payload, payload_offset }
-import ./slot_bytes { put_header, slot_size, wipe_header }
+import ./slot_bytes { put_header, revert_all_headers, revert_body, wipe_header }
 
 test "a record that says that it's free isn't written over" {
   var arena = arena_of(["abc"], spare: 0)
@@ -29,16 +29,9 @@ test "a record that says that it's in another list isn't moved there" {
   expect quarantined_letters(edit arena) == if is_payload_damaged { "?" } else { "a" }
 }
 
-// Puts every header back as it is in `other`, so the links all agree with each other.
-fn copy_headers(edit arena: Arena, other: Arena) {
-  for at in 0..arena.bytes().size by slot_size {
-    arena.bytes()[at..at + 16].copy_from(other.bytes()[at..at + 16])
-  }
-}
-
 test "a record isn't written over even if every link says that its slot is free" {
   var arena = arena_of(["a"], spare: 1)
-  copy_headers(edit arena, Arena.new(arena.layout()))
+  revert_all_headers(edit arena, Arena.new(arena.layout()))
 
   if each(false, true) {
     expect full_round(edit arena)
@@ -51,7 +44,7 @@ test "a record isn't written over even if every link says that its slot is free"
 
 test "a record isn't removed with another list even if every link says that it's there" {
   var arena = arena_of(["", "a"])
-  copy_headers(edit arena, arena_of(["a", ""]))
+  revert_all_headers(edit arena, arena_of(["a", ""]))
 
   match each(0, 1, 2) {
     0 => expect not arena.remove_first(0, _ => {})
@@ -69,8 +62,7 @@ test "a record isn't removed with another list even if every link says that it's
 
 test "a record whose payload goes back to being free keeps its place, as a damaged one" {
   var arena = arena_of(["abc"])
-  (start, end) = (7 * slot_size + 16, 8 * slot_size)
-  arena.bytes()[start..end].copy_from(Arena.new(arena.layout()).bytes()[start..end])
+  revert_body(edit arena, Arena.new(arena.layout()), 7)
   expect arena.mend() == [:damaged_payload(DamagedPayload { list: 0, slot: 7 })]
   expect letters(edit arena, 0) == "a?c"
 }
@@ -98,11 +90,11 @@ fn has_quarantine_of(findings: [Finding], slot: Int) -> Bool {
 test "a record is reported even if the last one in its slot was in quarantine too" {
   earlier = with_first_quarantined()
   var arena = copy earlier
-  copy_headers(edit arena, arena_of(["abc"], spare: 0))
+  revert_all_headers(edit arena, arena_of(["abc"], spare: 0))
   _ = arena.remove_first(0, _ => {})
   expect arena.append(0, "d") == 6
 
-  copy_headers(edit arena, earlier)
+  revert_all_headers(edit arena, earlier)
   expect has_quarantine_of(full_round(edit arena), 6) and quarantined_letters(edit arena) == "d"
 }
 
@@ -113,13 +105,13 @@ test "a record whose header goes back to being in quarantine is reported after i
   expect arena.append(0, "d") == 6
 
   put_header(edit arena, 6, stale)
-  arena = Arena.open(arena.layout(), copy arena.bytes())
+  arena = reopened(arena)
   expect has_quarantine_of(full_round(edit arena), 6) and quarantined_letters(edit arena) == "d"
 }
 
 test "a record is reported even if wrong headers look like a finished quarantine when it's saved" {
   var arena = arena_of(["abc"], spare: 0)
-  copy_headers(edit arena, with_first_quarantined())
+  revert_all_headers(edit arena, with_first_quarantined())
   arena = reopened(arena)
   expect has_quarantine_of(full_round(edit arena), 6) and quarantined_letters(edit arena) == "a"
 }

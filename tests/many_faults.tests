@@ -3,8 +3,8 @@
 import mending { Arena, Field, Finding }
 import random
 import ./helpers { arena_of, full_round, letter, letters, quarantined_letters }
-import ./slot_bytes { bytes_in, field_of, forge, header_of, header_size, overwrite, slot_size }
-import ./slot_bytes { wipe, wipe_header }
+import ./slot_bytes { bytes_in, field_of, forge, header_of, header_size, overwrite, revert_header }
+import ./slot_bytes { slot_size, wipe, wipe_header }
 
 fn is_subsequence(part: [u8], whole: [u8]) -> Bool {
   var matched = 0
@@ -183,9 +183,7 @@ test "a record doesn't vote for its successor twice" {
 test "two headers that go back to what they once were don't reorder a list" {
   var arena = arena_of(["ab"], spare: 1)
   earlier = arena_in_slots("xyz", [7, 6, 8])
-  for at in [6 * slot_size, 7 * slot_size] {
-    arena.bytes()[at..at + 16].copy_from(earlier.bytes()[at..at + 16])
-  }
+  for slot in [6, 7] { revert_header(edit arena, earlier, slot) }
 
   // Three links now say that "a" comes first, and three say that "b" does.
   expect_no_harm(edit arena, ["ab"])

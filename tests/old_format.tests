@@ -293,9 +293,7 @@ test "opening an old array costs no record, however it's damaged" (seed: u64) {
     }
 
     // If no two linked headers are left, it's refused in either format.
-    _ = Arena.open(ledger.arena.layout(), copy ledger.arena.bytes()) catch :not_recognized {
-      continue
-    }
+    _ = reopened(ledger.arena) catch :not_recognized { continue }
 
     ledger.convert()
     expect ledger.is_in_order(ledger.audit())

@@ -1,12 +1,12 @@
 import crc
 import mending { Arena, DamagedPayload, Layout, Repair }
-import ./helpers { arena_of, letter, letters, put_back, quarantined_letters }
-import ./slot_bytes { in_old_format, overwrite, overwrite_payload, slot_size, start_of, wipe }
-import ./slot_bytes { with_crcs }
+import ./helpers { arena_of, letter, letters, put_back, quarantined_letters, reopened }
+import ./slot_bytes { header_of, header_size, in_old_format, overwrite, overwrite_payload }
+import ./slot_bytes { slot_size, start_of, wipe, with_crcs }
 
 test "a saved array opens as it was" {
   saved = arena_of(["abc", "xy"])
-  var arena = Arena.open(saved.layout(), copy saved.bytes())
+  var arena = reopened(saved)
   expect letters(edit arena, 0) == "abc" and letters(edit arena, 1) == "xy"
   expect arena.mend() == [] and arena.bytes() == saved.bytes()
 }
@@ -16,7 +16,7 @@ test "a damaged array opens, and can be mended in one call" {
   overwrite(edit saved, 6, :forward_link, 8)
   overwrite_payload(edit saved, 8, 'x')
 
-  var arena = Arena.open(saved.layout(), copy saved.bytes())
+  var arena = reopened(saved)
   expect arena.mend() == [
     :repaired(Repair { list: 0, slot: 6, field: :forward_link }),
     :damaged_payload(DamagedPayload { list: 0, slot: 8 }),
@@ -26,11 +26,11 @@ test "a damaged array opens, and can be mended in one call" {
 test "two linked headers are enough to open an array" {
   var saved = arena_of(["abc"], spare: 0)
   wipe(edit saved, 0, 7)
-  var arena = Arena.open(saved.layout(), copy saved.bytes())
+  var arena = reopened(saved)
   expect letters(edit arena, 0) == "bc"
 
   wipe(edit saved, 7, 1)
-  expect Arena.open(saved.layout(), copy saved.bytes()) fails :not_recognized
+  expect reopened(saved) fails :not_recognized
 }
 
 // The list is "bcd", and no header has a right checksum.
@@ -51,8 +51,8 @@ test "an array that's refused opens once it has two headers of a new one" {
 
   blank = Arena.new(layout)
   for slot in [3 * layout.lists + 1, 3 * layout.lists + 2] {
-    (from, to) = (slot * layout.slot_size(), slot * (bytes.size / layout.slot_count()))
-    bytes[to..to + 16].copy_from(blank.bytes()[from..from + 16])
+    start = slot * (bytes.size / layout.slot_count())
+    bytes[start..][..header_size].copy_from(header_of(blank, slot))
   }
 
   var arena = Arena.open(layout, bytes)

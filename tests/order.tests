@@ -7,8 +7,8 @@ import random
 import ./helpers { arena_of, full_round, letter, letters, quarantined_letters, reopened }
 import ./helpers { round_of_small_patrols }
 import ./ledger { well_used }
-import ./slot_bytes { forge_list, forge_ring, header_of, overwrite, overwrite_number }
-import ./slot_bytes { overwrite_payload, put_header, renumber, slot_size, wipe, wipe_header }
+import ./slot_bytes { flip_checksum, forge_list, forge_ring, header_of, overwrite }
+import ./slot_bytes { overwrite_number, overwrite_payload, put_header, renumber, wipe, wipe_header }
 
 fn drain(edit arena: Arena) -> Text {
   var found = List<u8>()
@@ -141,7 +141,7 @@ test "remove_first doesn't go back if any one anchor is damaged, or has lost a w
 test "damage to the anchors doesn't add up from one save to the next" {
   var arena = drained_past_three()
   for anchor in 0..3 {
-    arena.bytes()[anchor * slot_size + 16] ^= 1
+    flip_checksum(edit arena, anchor)
     arena = reopened(arena)
   }
 
@@ -177,7 +177,7 @@ test "damaged numbers keep their places, and don't hide the order of the records
 test "the order holds after 2^32 records, even beside one that has been there all along" {
   var saved = arena_of(["ab"], spare: 4)
   renumber(edit saved, 7, each(1, 2, 1 << 31) * (u64(1) << 32) - 2)
-  var arena = Arena.open(saved.layout(), copy saved.bytes())
+  var arena = reopened(saved)
   for byte in "cdef".bytes { _ = arena.append(0, [byte]) }
   expect full_round(edit arena) == []
 

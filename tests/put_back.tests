@@ -3,10 +3,10 @@
 // In the cut log, "defghi" are in the slots 9, 10, 11, 6, 7 and 8.
 
 import mending { Arena, DamagedPayload, Finding, Outcome, Quarantine, Recovery }
-import ./helpers { arena_of, cut_log, full_round, letter, letters, put_back, quarantined_letters }
-import ./helpers { reopened, with_four_headers_wiped }
-import ./slot_bytes { bytes_in, flip_payload, header_of, overwrite_number, payload_offset }
-import ./slot_bytes { put_header, renumber, slot_size, wipe, wipe_header }
+import ./helpers { arena_of, cut_log, cut_save, full_round, letter, letters, put_back }
+import ./helpers { quarantined_letters, reopened, with_four_headers_wiped }
+import ./slot_bytes { body_of, bytes_in, flip_payload, overwrite_number, payload_offset, renumber }
+import ./slot_bytes { revert_header, revert_slot, slot_size, start_of, wipe, wipe_header }
 
 fn damaged(slot: Int) -> Finding { :damaged_payload(DamagedPayload { list: 0, slot }) }
 
@@ -71,8 +71,7 @@ test "the records of a save that was cut short go back" {
   _ = second.remove_first(0, _ => {})
   _ = second.append(0, "e")
 
-  cut = 7 * slot_size
-  var arena = Arena.open(first.layout(), second.bytes()[..cut] + first.bytes()[cut..])
+  var arena = cut_save(second, first, start_of(7))
   if each(false, true) {
     expect letters(edit arena, 0) == "" and quarantined_letters(edit arena) == "bcde"
   }
@@ -125,7 +124,7 @@ test "two records in quarantine with one number have no known place" {
   arena.retain(0, record => letter(record) != 'b')
   expect other.append(0, "x") == 6 and arena.append(0, "y") == 7
 
-  arena.bytes()[6 * slot_size..][..slot_size].copy_from(other.bytes()[6 * slot_size..][..slot_size])
+  revert_slot(edit arena, other, 6)
   for slot in 6..9 { wipe_header(edit arena, slot) }
   expect put_back(edit arena) == ("c", [:put_back, :no_known_place, :no_known_place])
   expect letters(edit arena, 0) == "c" and quarantined_letters(edit arena) == "xy"
@@ -168,7 +167,7 @@ test "a record that goes to quarantine again is reported again" {
   earlier = cut_log()
   var arena = copy earlier
   _ = put_back(edit arena)
-  for slot in 0..12 { put_header(edit arena, slot, header_of(earlier, slot)) }
+  for slot in 0..12 { revert_header(edit arena, earlier, slot) }
   expect full_round(edit arena) == [6, 7, 10, 11].map(slot => Finding.quarantined(Quarantine {
     list: 0,
     reason: :cut_off,
@@ -187,10 +186,9 @@ test "a lost write offers a removed record again, unless the list's mark covers 
   }
 
   // The slot of "a" goes back to what it was, and so may the bodies of the list's anchors.
-  arena.bytes()[6 * slot_size..][..slot_size]
-    .copy_from(earlier.bytes()[6 * slot_size..][..slot_size])
+  revert_slot(edit arena, earlier, 6)
   lost_marks = each(0..=3)
-  for anchor in 0..lost_marks { arena.bytes()[anchor * slot_size..][16..slot_size].fill(0) }
+  for anchor in 0..lost_marks { body_of(edit arena, anchor).fill(0) }
 
   arena = reopened(arena)
   expect put_back(edit arena).1
@@ -206,7 +204,7 @@ test "wherever a save is cut short, every intact record that wasn't taken goes b
   }
 
   for cut in 0..=first.bytes().size {
-    var arena = Arena.open(first.layout(), second.bytes()[..cut] + first.bytes()[cut..])
+    var arena = cut_save(second, first, cut)
     _ = put_back(edit arena)
     found = letters(edit arena, 0).replace("?", "")
     expect found.bytes.is_sorted() and found.contains("efghij")

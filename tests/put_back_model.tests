@@ -6,7 +6,7 @@ import random
 import ./helpers { places, reopened, round_of_small_patrols }
 import ./slot_bytes { body_of, body_size, bytes_in, checksum_in, checksums_of, forge }
 import ./slot_bytes { in_old_format, number_in, number_offset, overwrite_number, payload_offset }
-import ./slot_bytes { renumber, wipe, wipe_header }
+import ./slot_bytes { renumber, revert_slot, wipe, wipe_header }
 
 // `taken` has the last intact number that was taken from the front of each list, and `unplaced` has
 // those of an old array's quarantine.
@@ -155,9 +155,7 @@ fn Logger.damage(edit self, edit rng: random.Rng) {
     1 => body_of(edit @arena, slot)[rng.below(body_size)] ^= u8(1) << rng.below(8)
     2 => overwrite_number(edit @arena, slot, u64(rng.below(60)))
     3 => renumber(edit @arena, slot, u64(1 + rng.below(20)))
-    4 => if rng.choice(@saves) is some(save) {
-      bytes_in(edit @arena, slot).copy_from(bytes_in(save, slot))
-    }
+    4 => if rng.choice(@saves) is some(save) { revert_slot(edit @arena, save, slot) }
     5 => wipe_header(edit @arena, any_slot)
     else => wipe_header(edit @arena, slot)
   }

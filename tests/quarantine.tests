@@ -6,7 +6,7 @@ import mending { Arena, DamagedPayload, Field, Finding, Gap, Quarantine, Reason,
 import ./helpers { arena_of, cut_log, full_round, letter, letters, quarantined_letters, reopened }
 import ./helpers { round_of_small_patrols }
 import ./slot_bytes { body_of, flip_payload, forge, overwrite, overwrite_payload }
-import ./slot_bytes { quarantine_identity, slot_size, wipe, wipe_header }
+import ./slot_bytes { quarantine_identity, revert_slot, wipe, wipe_header }
 
 fn repaired(slot: Int, field: Field) -> Finding { :repaired(Repair { list: 0, slot, field }) }
 
@@ -123,11 +123,11 @@ test "losing every anchor loses no record" {
 
 test "slots that go back to what they once held don't bring removed records back" {
   var arena = arena_of(["xxxxSTALEDxxxxxx", ""], spare: 0)
-  stale = copy arena.bytes()[13 * slot_size..19 * slot_size]
+  earlier = copy arena
   while arena.remove_first(0, _ => {}) {}
   for i, byte in "aAbBcCdDeEfFgGhH".bytes { _ = arena.append(i % 2, [byte]) }
 
-  arena.bytes()[13 * slot_size..19 * slot_size].copy_from(stale)
+  for slot in 13..19 { revert_slot(edit arena, earlier, slot) }
   expect letters(edit arena, 0) == "abfgh" and letters(edit arena, 1) == "ABFGH"
 }
 
@@ -226,7 +226,7 @@ test "a record that only says that it's in quarantine is reported after it's sav
   forge(edit saved, 7, :identity, quarantine_identity)
   wipe_header(edit saved, 6)
 
-  var arena = Arena.open(saved.layout(), copy saved.bytes())
+  var arena = reopened(saved)
   expect arena.mend() == [repaired(6, :skip_link), gap(6), quarantined(0, :cut_off, [7])]
 }
 
@@ -268,10 +268,10 @@ test "a saved quarantine is reported by its lists, even where it's damaged" {
 test "a freed slot that goes back to being in quarantine is reported again" {
   var arena = with_two_repairs()
   _ = arena.mend()
-  stale = copy arena.bytes()[12 * slot_size..13 * slot_size]
+  earlier = copy arena
   arena.retain_quarantined((_, _) => false)
 
-  arena.bytes()[12 * slot_size..13 * slot_size].copy_from(stale)
+  revert_slot(edit arena, earlier, 12)
   expect full_round(edit arena).has(quarantined(0, :cut_off, [12]))
   expect quarantined_letters(edit arena) == "g"
 }

@@ -2,7 +2,7 @@
 
 import mending { Arena }
 import random
-import ./helpers { arena_of, full_round, letter, letters, places, quarantined_letters }
+import ./helpers { arena_of, full_round, letter, letters, places, quarantined_letters, reopened }
 import ./helpers { take_already_there, with_four_headers_wiped }
 import ./ledger { well_used }
 import ./slot_bytes { body_of, flip_bit, forge, wipe_header }
@@ -27,7 +27,7 @@ test "the quarantine stays in order after a forged link, an emptied list and an 
   expect quarantined_letters(edit arena) == "efgh"
 
   while arena.remove_first(0, _ => {}) {}
-  arena = Arena.open(arena.layout(), copy arena.bytes())
+  arena = reopened(arena)
   slots = [arena.append(0, "j"), arena.append(0, "k")]
   expect letters(edit arena, 0) == "jk"
 
@@ -50,7 +50,7 @@ fn expect_no_bit_to_matter(healthy: Arena, is_opened: Bool) {
   for bit in 0..8 * healthy.bytes().size {
     var arena = copy healthy
     flip_bit(edit arena, 0, bit)
-    if is_opened { arena = Arena.open(arena.layout(), copy arena.bytes()) }
+    if is_opened { arena = reopened(arena) }
 
     var findings = full_round(edit arena)
     if is_opened {

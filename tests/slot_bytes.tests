@@ -14,7 +14,7 @@ const number_size = 8
 
 // Where each part of a slot begins. The body begins with its checksum, and ends with the number.
 pub const body_offset = header_size
-const owner_offset = 20
+pub const owner_offset = 20
 const size_offset = 22
 pub const payload_offset = 24
 pub const number_offset = slot_size - number_size
@@ -70,6 +70,28 @@ pub fn put_header(edit arena: Arena, slot: Int, header: [u8]) {
   header_of(edit arena, slot).copy_from(header)
 }
 
+// These put a part of the array back as it is in `earlier`, as if the writes since had been lost.
+pub fn revert_bytes(edit arena: Arena, earlier: Arena, start: Int, end: Int) {
+  arena.bytes()[start..end].copy_from(earlier.bytes()[start..end])
+}
+
+pub fn revert_slot(edit arena: Arena, earlier: Arena, slot: Int) {
+  bytes_in(edit arena, slot).copy_from(bytes_in(earlier, slot))
+}
+
+pub fn revert_body(edit arena: Arena, earlier: Arena, slot: Int) {
+  body_of(edit arena, slot).copy_from(body_of(earlier, slot))
+}
+
+pub fn revert_header(edit arena: Arena, earlier: Arena, slot: Int) {
+  put_header(edit arena, slot, header_of(earlier, slot))
+}
+
+// This leaves links that all agree with each other.
+pub fn revert_all_headers(edit arena: Arena, earlier: Arena) {
+  for slot in 0..arena.layout().slot_count() { revert_header(edit arena, earlier, slot) }
+}
+
 // Fills `count` whole slots with one byte.
 pub fn wipe(edit arena: Arena, first: Int, count: Int, byte: u8 = 0) {
   arena.bytes()[start_of(first)..start_of(first + count)].fill(byte)
@@ -84,7 +106,9 @@ pub fn flip_bit(edit arena: Arena, start: Int, bit: Int) {
   arena.bytes()[start + bit / 8] ^= u8(1) << (bit % 8)
 }
 
-// These three leave the checksum as it was, so they make the payload a damaged one.
+// Each of these four makes a body a damaged one.
+pub fn flip_checksum(edit arena: Arena, slot: Int) { body_of(edit arena, slot)[0] ^= 1 }
+
 pub fn flip_payload(edit arena: Arena, slot: Int) {
   bytes_in(edit arena, slot)[payload_offset] ^= 1
 }

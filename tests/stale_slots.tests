@@ -7,13 +7,12 @@ import random
 import ./helpers { arena_of, letters, places, quarantined_letters, reopened }
 import ./helpers { round_of_small_patrols }
 import ./history { History }
-import ./slot_bytes { forge_list, slot_size }
+import ./slot_bytes { forge_list, revert_slot }
 
 // Adds "g" and "h", and then slot 7 goes back to holding "b". Returns the gaps that are reported.
 fn gaps_once_stale(edit arena: Arena) -> List<Finding> {
   for byte in "gh".bytes { _ = arena.append(0, [byte]) }
-  (start, end) = (7 * slot_size, 8 * slot_size)
-  arena.bytes()[start..end].copy_from(arena_of(["abcdef"], spare: 0).bytes()[start..end])
+  revert_slot(edit arena, arena_of(["abcdef"], spare: 0), 7)
 
   is_opened = each(false, true)
   if is_opened { arena = reopened(arena) }
@@ -60,12 +59,12 @@ test "if a stale slot changes which slots a list has or their order, it has a ga
     history.work(edit rng)
     layout = history.arena.layout()
     before = places(edit history.arena)
-    var stale = copy history
-    start = (layout.first_record_slot() + rng.below(layout.capacity)) * slot_size
-    stale.lose(history.any_save(edit rng), start, start + slot_size)
+    var stale = copy history.arena
+    slot = layout.first_record_slot() + rng.below(layout.capacity)
+    revert_slot(edit stale, history.any_save(edit rng), slot)
 
-    with_gaps = lists_with_gaps(edit stale.arena, edit rng)
-    after = places(edit stale.arena)
+    with_gaps = lists_with_gaps(edit stale, edit rng)
+    after = places(edit stale)
     for list in 0..layout.lists { expect with_gaps.has(list) == (after[list] != before[list]) }
   }
 }

@@ -5,8 +5,8 @@ import random
 import ./helpers { arena_of, cut_save, letters, places, put_back, quarantined_letters, reopened }
 import ./helpers { round_of_small_patrols }
 import ./history { History }
-import ./slot_bytes { field_of, forge, forge_list, header_of, in_old_format, number_in, overwrite }
-import ./slot_bytes { put_header, renumber, wipe_header }
+import ./slot_bytes { field_of, forge, forge_list, in_old_format, number_in, overwrite, renumber }
+import ./slot_bytes { revert_header, wipe_header }
 
 test "a record stays in quarantine if a save was cut inside its header" {
   var log = arena_of(["ab"], spare: 0)
@@ -69,7 +69,7 @@ test "a record with one damaged field stays in quarantine, whatever its neighbor
     strays = places(edit arena)[arena.layout().lists]
     invite(edit arena, strays, edit rng)
     invited = copy arena
-    for slot in strays { put_header(edit arena, slot, header_of(history.arena, slot)) }
+    for slot in strays { revert_header(edit arena, history.arena, slot) }
 
     // The likeliest value to fool a vote is the one that the list would have there.
     for slot in strays {

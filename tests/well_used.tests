@@ -3,7 +3,7 @@
 
 import mending { Arena, Field }
 import random
-import ./helpers { full_round, take_already_there }
+import ./helpers { full_round, reopened, take_already_there }
 import ./ledger { Ledger, well_used }
 import ./slot_bytes { field_of, forge, overwrite, quarantine_identity, start_of }
 
@@ -177,7 +177,7 @@ test "one fault is still put back as it was after a vote, a quarantine or an ope
 
     healthy.mend()
     if rng.below(2) == 0 {
-      healthy.arena = Arena.open(healthy.arena.layout(), copy healthy.arena.bytes())
+      healthy.arena = reopened(healthy.arena)
       healthy.patrol(0)
     }
 
@@ -195,7 +195,7 @@ test "one fault is still put back as it was after a vote, a quarantine or an ope
       // In quarantine, a header's checksum is its only witness.
       if rng.below(2) == 0 and not quarantined.has(slot) { mending.reseal(edit arena, slot) }
       is_opened = rng.below(2) == 0
-      if is_opened { arena = Arena.open(arena.layout(), copy arena.bytes()) }
+      if is_opened { arena = reopened(arena) }
 
       was_damaged = arena.bytes() != healthy.arena.bytes()
       var findings = if rng.below(2) == 0 { arena.mend() } else { full_round(edit arena) }
@@ -254,7 +254,7 @@ test "whatever a record's header is made to say, it's reported after an open" (s
     }
 
     forge(edit ledger.arena, slot, :identity, [0, 1, quarantine_identity][rng.below(3)])
-    ledger.arena = Arena.open(ledger.arena.layout(), copy ledger.arena.bytes())
+    ledger.arena = reopened(ledger.arena)
     expect ledger.is_in_order(ledger.audit())
   }
 }
