@@ -1,7 +1,7 @@
 // Changing a record while the links around it are wrong.
 
-import ./helpers { arena_of, cut_log, full_round, letters, quarantined_letters, reopened }
-import ./helpers { with_four_headers_wiped }
+import ./helpers { arena_of, full_round, letters, quarantined_letters, reopened }
+import ./helpers { with_four_headers_wiped, with_four_quarantined }
 import ./slot_bytes { bytes_in, checksum_in, flip_checksum, forge, forge_list, forge_ring }
 import ./slot_bytes { number_offset, payload_offset, revert_slot, slot_size }
 
@@ -31,7 +31,7 @@ test "a freed slot isn't taken for a damaged record when its neighbors say that 
 }
 
 test "a record in quarantine isn't changed when its neighbors there say that it's in the list" {
-  var arena = cut_log()
+  var arena = with_four_quarantined()
   for slot in [10, 11, 6, 7] { forge(edit arena, slot, :identity, 0) }
   forge_ring(edit arena, [10, 11, 6, 7])
   expect arena.change(0, 11, 0, "F") fails :no_such_record
@@ -57,7 +57,7 @@ test "a change can't see damage that's far from its record, and lasts once that'
 }
 
 test "a change holds no vote for a quarantine, a free slot or a damaged payload" {
-  var arena = cut_log()
+  var arena = with_four_quarantined()
   arena.retain_quarantined((_, record) => record.slot != 6)
   bytes_in(edit arena, each(8, 9))[each(payload_offset, number_offset, slot_size - 1)] ^= 0x0f
   if each(false, true) { arena = reopened(arena) }

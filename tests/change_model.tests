@@ -71,7 +71,7 @@ fn check_in_damaged(damaged: Arena, change: Change) {
   is_damaged = change.slot < damaged.layout().slot_count()
     and not right_checksums(damaged, change.slot).has(checksum_in(damaged, change.slot))
   is_moved = arena.mend().any(found => match found {
-    :quarantined(strays) => strays.slots.has(change.slot)
+    :quarantined(batch) => batch.slots.has(change.slot)
     :repaired(repair) => is_damaged and repair.slot == change.slot and repair.field == :identity
     else => false
   })

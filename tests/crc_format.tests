@@ -1,7 +1,8 @@
 // Arrays that were saved when the checksum of a payload was a CRC-32C.
 
 import mending { Arena, Layout, Quarantine }
-import ./helpers { arena_of, cut_log, full_round, letters, put_back, quarantined_letters, reopened }
+import ./helpers { arena_of, full_round, letters, put_back, quarantined_letters, reopened }
+import ./helpers { with_four_quarantined }
 import ./slot_bytes { bytes_of, flip_bit, number_offset, start_of, with_crcs }
 
 // The last such version wrote this. The list is "i", and "efGh" is in quarantine.
@@ -46,7 +47,7 @@ test "wherever the first save over an array with CRCs is cut short, its records 
 }
 
 test "a flipped bit in the number of a record with a CRC doesn't move it in quarantine" {
-  earlier = cut_log()
+  earlier = with_four_quarantined()
   for bit in 0..64 {
     var arena = Arena.open(earlier.layout(), with_crcs(earlier))
     flip_bit(edit arena, start_of(11) + number_offset, bit)

@@ -4,8 +4,8 @@
 
 import mending { Arena, DamagedPayload, Field, Repair }
 import random
-import ./helpers { arena_of, cut_log, cut_save, full_round, letters, places, quarantined_letters }
-import ./helpers { reopened }
+import ./helpers { arena_of, cut_save, damaged_in_list, damaged_in_quarantine, full_round, letters }
+import ./helpers { places, quarantined_letters, reopened, with_four_quarantined }
 import ./history { History }
 import ./slot_bytes { body_of, body_offset, body_size, field_of, flip_checksum, forge, header_of }
 import ./slot_bytes { overwrite, overwrite_payload, owner_offset, revert_body, revert_bytes }
@@ -28,7 +28,7 @@ test "one flipped bit is put back beside a record whose body was never saved" {
   if each(false, true) { expect quarantined_letters(edit arena) == "" }
   expect arena.mend() == [
     :repaired(Repair { list: 0, slot: at / slot_size, field: Field.all[at % slot_size / 4] }),
-    :damaged_payload(DamagedPayload { list: 0, slot: 8 }),
+    damaged_in_list(8),
   ]
 
   expect letters(edit arena, 0) == "ab?defg" and quarantined_letters(edit arena) == ""
@@ -40,7 +40,7 @@ test "a damaged record isn't freed because its header has gone back to being fre
   revert_header(edit arena, Arena.new(arena.layout()), 6)
   overwrite_payload(edit arena, 6, 'z')
   wipe_header(edit arena, 0)
-  expect arena.mend().has(:damaged_payload(DamagedPayload { list: none, slot: 6 }))
+  expect arena.mend().has(damaged_in_quarantine(6))
   expect letters(edit arena, 0) == "bc" and quarantined_letters(edit arena) == "?"
   expect arena.append(0, "d") fails :full
 }
@@ -92,7 +92,7 @@ test "a slot that goes all the way back to being free leaves a gap, and no damag
 }
 
 test "one damaged field doesn't free a record in quarantine that has a free slot's body" {
-  var arena = cut_log()
+  var arena = with_four_quarantined()
   revert_body(edit arena, Arena.new(arena.layout()), 10)
   forge(edit arena, 10, :forward_link, 9)
   header_of(edit arena, 10)[4 * each(0..4)] ^= 0x40

@@ -1,6 +1,6 @@
 // Helpers for tests that see the package as its users do.
 
-import mending { Arena, ChangeError, Finding, Layout, Outcome, Record }
+import mending { Arena, ChangeError, DamagedPayload, Finding, Layout, Outcome, Record }
 import ./slot_bytes { wipe_header }
 
 // Each test record is one byte, so that a list can be compared with a text such as "abc".
@@ -96,13 +96,20 @@ pub fn cut_save(arena: Arena, earlier: Arena, cut: Int) -> Arena {
   Arena.open(arena.layout(), arena.bytes()[..cut] + earlier.bytes()[cut..])
 }
 
+// What the patrol says of a damaged payload in list 0, and of one in quarantine.
+pub fn damaged_in_list(slot: Int) -> Finding { :damaged_payload(DamagedPayload { list: 0, slot }) }
+
+pub fn damaged_in_quarantine(slot: Int) -> Finding {
+  :damaged_payload(DamagedPayload { list: none, slot })
+}
+
 // Takes the reports of a saved quarantine out of `findings`, and returns their slots, sorted.
 pub fn take_already_there(edit findings: List<Finding>) -> List<Int> {
   var slots = List<Int>()
   findings.retain(found => {
-    :quarantined(strays) = found else return true
-    if strays.reason == :already_there { slots.extend(strays.slots) }
-    strays.reason != :already_there
+    :quarantined(batch) = found else return true
+    if batch.reason == :already_there { slots.extend(batch.slots) }
+    batch.reason != :already_there
   })
 
   slots.sorted()
@@ -121,7 +128,7 @@ pub fn with_four_headers_wiped() -> Arena {
 }
 
 // The same once it has been patrolled. The list is "di", and "efgh" is in quarantine.
-pub fn cut_log() -> Arena {
+pub fn with_four_quarantined() -> Arena {
   var arena = with_four_headers_wiped()
   _ = full_round(edit arena)
   arena

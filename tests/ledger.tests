@@ -71,7 +71,7 @@ pub fn Ledger.free_quarantine(edit self) {
   @mend()
   var shown = Map<Int, u32>()
   @arena.retain_quarantined((list, record) => {
-    expect_stray_in_order(@entries, edit shown, list, record)
+    expect_quarantine_order(@entries, edit shown, list, record)
     expect @reported.swap_remove(record.slot)
     cross_out(edit @entries, list, record)
     false
@@ -127,7 +127,7 @@ pub fn Ledger.convert(edit self) {
 
 fn Ledger.note(edit self, findings: [Finding]) {
   for finding in findings {
-    if finding is :quarantined(strays) { @reported.extend(strays.slots) }
+    if finding is :quarantined(batch) { @reported.extend(batch.slots) }
   }
 }
 
@@ -145,7 +145,12 @@ fn expect_in_order(edit shown: Map<Int, u32>, list: Int, record: Record) {
 }
 
 // The records that were in an old array's quarantine come before all others.
-fn expect_stray_in_order(entries: [Entry], edit shown: Map<Int, u32>, list: Int?, record: Record) {
+fn expect_quarantine_order(
+  entries: [Entry],
+  edit shown: Map<Int, u32>,
+  list: Int?,
+  record: Record,
+) {
   owner = list else return
   if entries.any(entry => entry.slot == record.slot and entry.has_no_place) {
     expect shown.is_empty()
@@ -261,7 +266,7 @@ pub fn Ledger.audit(self) -> Census {
 
   var quarantined = List<Int>(), shown = Map<Int, u32>()
   ledger.arena.each_quarantined((list, record) => {
-    expect_stray_in_order(@entries, edit shown, list, record)
+    expect_quarantine_order(@entries, edit shown, list, record)
     expect_as_written(@entries, list, record)
     expect ledger.reported.has(record.slot)
     quarantined.push(record.slot)
@@ -301,7 +306,7 @@ pub fn Ledger.audit(self) -> Census {
 fn fields_named(finding: Finding, lists: [List<Int>]) -> List<(Int, Field)> {
   match finding {
     :repaired(repair) => [(repair.slot, repair.field)]
-    :quarantined(strays) => strays.slots.flat_map(slot => Field.all.map(field => (slot, field)))
+    :quarantined(batch) => batch.slots.flat_map(slot => Field.all.map(field => (slot, field)))
     :damaged_payload(_) => []
     :gap(gap) => {
       head = 3 * gap.list
@@ -335,7 +340,7 @@ pub fn Ledger.read(self) {
 
   var shown = Map<Int, u32>()
   ledger.arena.each_quarantined(
-    (list, record) => expect_stray_in_order(@entries, edit shown, list, record)
+    (list, record) => expect_quarantine_order(@entries, edit shown, list, record)
   )
 }
 

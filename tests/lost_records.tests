@@ -1,7 +1,7 @@
 // A record is in its own list or in quarantine, whatever the headers say of it.
 
 import mending { Arena, DamagedPayload, Finding, Gap, Quarantine }
-import ./helpers { arena_of, full_round, letters, quarantined_letters, reopened }
+import ./helpers { arena_of, damaged_in_list, full_round, letters, quarantined_letters, reopened }
 import ./slot_bytes { body_offset, bytes_in, forge, header_of, overwrite_payload, payload_offset }
 import ./slot_bytes { put_header, revert_all_headers, revert_body, wipe_header }
 
@@ -63,7 +63,7 @@ test "a record isn't removed with another list even if every link says that it's
 test "a record whose payload goes back to being free keeps its place, as a damaged one" {
   var arena = arena_of(["abc"])
   revert_body(edit arena, Arena.new(arena.layout()), 7)
-  expect arena.mend() == [:damaged_payload(DamagedPayload { list: 0, slot: 7 })]
+  expect arena.mend() == [damaged_in_list(7)]
   expect letters(edit arena, 0) == "a?c"
 }
 
@@ -84,7 +84,7 @@ fn with_first_quarantined() -> Arena {
 }
 
 fn has_quarantine_of(findings: [Finding], slot: Int) -> Bool {
-  findings.any(found => found is :quarantined(strays) and strays.slots.has(slot))
+  findings.any(found => found is :quarantined(batch) and batch.slots.has(slot))
 }
 
 test "a record is reported even if the last one in its slot was in quarantine too" {

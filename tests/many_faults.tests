@@ -33,15 +33,15 @@ fn count_slots(edit arena: Arena) -> Int {
 fn expect_no_harm(edit arena: Arena, texts: [Str]) {
   first_reading = List.filled_by(texts.size, list => letters(edit arena, list))
   findings = full_round(edit arena)
-  strays = quarantined_letters(edit arena)
+  quarantined = quarantined_letters(edit arena)
   for list, text in texts {
     kept = letters(edit arena, list)
     expect kept == first_reading[list] and is_subsequence(kept, text)
-    expect text.bytes.all(byte => (kept + strays).bytes.count(each => each == byte) == 1)
+    expect text.bytes.all(byte => (kept + quarantined).bytes.count(each => each == byte) == 1)
   }
 
   expect findings.sum(found => if found is :quarantined(run) { run.slots.size } else { 0 })
-    == strays.size
+    == quarantined.size
   expect full_round(edit arena) == []
 }
 

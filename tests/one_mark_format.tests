@@ -2,12 +2,12 @@
 // list's head had a mark. That version of the package wrote the ones here, and each line is a slot.
 
 import mending { Arena, Layout, Quarantine }
-import ./helpers { cut_log, full_round, letters, put_back, quarantined_letters }
+import ./helpers { full_round, letters, put_back, quarantined_letters, with_four_quarantined }
 import ./slot_bytes { bytes_of, with_crcs }
 
 const layout = Layout { lists: 1, capacity: 6, max_payload: 4 }
 
-const saved_cut_log = """
+const four_quarantined = """
   090000000100000000000000970c855e5fd8a7da00000000000000000300000000000000
   020000000900000000000000105e9b9a0000000000000000000000000000000000000000
   0000000008000000000000004998c28f0000000000000000000000000000000000000000
@@ -38,9 +38,9 @@ const converted = """
   0b0000000b000000524155514913b06cdb3cdd5200000100660000000400000000000000
   """
 
-test "the cut log reads as it did, gains the other copies of its mark, and can be put back" {
-  var arena = Arena.open(layout, bytes_of(saved_cut_log))
-  expect arena.bytes() == with_crcs(cut_log())
+test "such an array reads as it did, gains the other copies of its mark, and can be put back" {
+  var arena = Arena.open(layout, bytes_of(four_quarantined))
+  expect arena.bytes() == with_crcs(with_four_quarantined())
   expect letters(edit arena, 0) == "di" and quarantined_letters(edit arena) == "efgh"
   expect full_round(edit arena)
     == [:quarantined(Quarantine { list: 0, reason: :already_there, slots: [10, 11, 6, 7] })]

@@ -1,6 +1,7 @@
 import crc
 import mending { Arena, DamagedPayload, Layout, Repair }
-import ./helpers { arena_of, letter, letters, put_back, quarantined_letters, reopened }
+import ./helpers { arena_of, damaged_in_list, letter, letters, put_back, quarantined_letters }
+import ./helpers { reopened }
 import ./slot_bytes { header_of, header_size, in_old_format, overwrite, overwrite_payload }
 import ./slot_bytes { slot_size, start_of, wipe, with_crcs }
 
@@ -17,10 +18,8 @@ test "a damaged array opens, and can be mended in one call" {
   overwrite_payload(edit saved, 8, 'x')
 
   var arena = reopened(saved)
-  expect arena.mend() == [
-    :repaired(Repair { list: 0, slot: 6, field: :forward_link }),
-    :damaged_payload(DamagedPayload { list: 0, slot: 8 }),
-  ]
+  expect arena.mend()
+    == [:repaired(Repair { list: 0, slot: 6, field: :forward_link }), damaged_in_list(8)]
 }
 
 test "two linked headers are enough to open an array" {
@@ -98,7 +97,8 @@ test "an array isn't opened with another layout, even one of the same size" {
   expect Arena.open(Layout { ..layout, capacity: 1, max_payload: 40 }, bytes) fails :not_recognized
 }
 
-test "the bytes of an array don't change between versions of the package" {
+// The second and third rows also check the helpers that make the earlier formats for other tests.
+test "the bytes of an array are the known ones, in this format and in each earlier one" {
   arenas = [0, 1, 2, 7].map(capacity => Arena.new(Layout { lists: 2, capacity, max_payload: 3 }))
     + [arena_of(["abc", "xy"])]
   expect arenas.map(arena => crc.crc32c(0, arena.bytes()))

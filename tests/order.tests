@@ -29,7 +29,7 @@ test "two lost writes don't turn a list around" {
   put_header(edit arena, 6, header_of_a)
   put_header(edit arena, 8, header_of_c)
   if each(false, true) { expect letters(edit arena, 0) == "cd" }
-  expect full_round(edit arena).any(found => found is :quarantined(strays) and strays.slots == [7])
+  expect full_round(edit arena).any(found => found is :quarantined(batch) and batch.slots == [7])
   expect letters(edit arena, 0) == "cd" and quarantined_letters(edit arena) == "e"
 }
 

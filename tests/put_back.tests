@@ -1,17 +1,15 @@
 // Records go back from quarantine to where they belong, if they can and the caller agrees.
 //
-// In the cut log, "defghi" are in the slots 9, 10, 11, 6, 7 and 8.
+// In `with_four_quarantined`, "defghi" are in the slots 9, 10, 11, 6, 7 and 8.
 
 import mending { Arena, DamagedPayload, Finding, Outcome, Quarantine, Recovery }
-import ./helpers { arena_of, cut_log, cut_save, full_round, letter, letters, put_back }
-import ./helpers { quarantined_letters, reopened, with_four_headers_wiped }
+import ./helpers { arena_of, cut_save, damaged_in_list, full_round, letter, letters, put_back }
+import ./helpers { quarantined_letters, reopened, with_four_headers_wiped, with_four_quarantined }
 import ./slot_bytes { body_of, bytes_in, flip_payload, overwrite_number, payload_offset, renumber }
 import ./slot_bytes { revert_header, revert_slot, slot_size, start_of, wipe, wipe_header }
 
-fn damaged(slot: Int) -> Finding { :damaged_payload(DamagedPayload { list: 0, slot }) }
-
-test "the cut log is put together again, in a full array" {
-  var arena = cut_log(), asked = List<(Int, u8)>()
+test "four records go back between the two that stayed, in a full array" {
+  var arena = with_four_quarantined(), asked = List<(Int, u8)>()
   recoveries = arena.put_back((list, record) => {
     asked.push((list, letter(record)))
     true
@@ -32,7 +30,7 @@ test "the cut log is put together again, in a full array" {
 }
 
 test "a declined record is asked about again, until it's too late" {
-  var arena = cut_log()
+  var arena = with_four_quarantined()
   expect put_back(edit arena, declining: "eg")
     == ("efgh", [:declined, :put_back, :declined, :put_back])
   expect letters(edit arena, 0) == "dfhi" and quarantined_letters(edit arena) == "eg"
@@ -54,7 +52,7 @@ test "a declined record is asked about again, until it's too late" {
 }
 
 test "a record isn't too late because of retain, or of a damaged payload that was taken" {
-  var arena = cut_log()
+  var arena = with_four_quarantined()
   if each(false, true) {
     arena.retain(0, _ => false)
   } else {
@@ -93,28 +91,29 @@ test "each record goes to its own list, and a damaged one stays" {
 }
 
 test "records go between damaged payloads by the numbers that those seem to have" {
-  var arena = cut_log()
+  var arena = with_four_quarantined()
   flip_payload(edit arena, 9)
 
   // That's a bit of the payload of "i", or the top bit of its number.
   bytes_in(edit arena, 8)[each(payload_offset, slot_size - 1)] ^= 0x80
   _ = put_back(edit arena)
-  expect full_round(edit arena) == [damaged(8), damaged(9)] and letters(edit arena, 0) == "?efgh?"
+  expect full_round(edit arena) == [damaged_in_list(8), damaged_in_list(9)]
+    and letters(edit arena, 0) == "?efgh?"
 }
 
 test "a damaged payload isn't newer if its number can't be believed" {
-  var arena = cut_log()
+  var arena = with_four_quarantined()
   overwrite_number(edit arena, 8, u64.max_value())
   _ = put_back(edit arena)
-  expect full_round(edit arena) == [damaged(8)] and letters(edit arena, 0) == "d?efgh"
+  expect full_round(edit arena) == [damaged_in_list(8)] and letters(edit arena, 0) == "d?efgh"
 }
 
 test "a damaged payload that seems newer doesn't draw a record ahead of an older one" {
-  var arena = cut_log()
+  var arena = with_four_quarantined()
   _ = put_back(edit arena, declining: "egh")
   overwrite_number(edit arena, 9, 11)
   _ = put_back(edit arena)
-  expect full_round(edit arena) == [damaged(9)] and letters(edit arena, 0) == "e?fghi"
+  expect full_round(edit arena) == [damaged_in_list(9)] and letters(edit arena, 0) == "e?fghi"
 }
 
 test "two records in quarantine with one number have no known place" {
@@ -131,7 +130,7 @@ test "two records in quarantine with one number have no known place" {
 }
 
 test "a record has no known place while an intact one in its list has its number" {
-  var arena = cut_log()
+  var arena = with_four_quarantined()
   renumber(edit arena, 7, 9)
   expect put_back(edit arena) == ("efg", [:put_back, :put_back, :put_back, :no_known_place])
 
@@ -148,7 +147,7 @@ test "records of two lists can have the same number" {
 }
 
 test "a record whose number is destroyed keeps its place in quarantine when its neighbors go" {
-  var arena = cut_log()
+  var arena = with_four_quarantined()
   arena.retain_quarantined((_, _) => true)
   overwrite_number(edit arena, 11, 0)
   expect quarantined_letters(edit arena) == "e?gh"
@@ -164,7 +163,7 @@ test "the findings of the call's own mending wait, and so do earlier ones" {
 }
 
 test "a record that goes to quarantine again is reported again" {
-  earlier = cut_log()
+  earlier = with_four_quarantined()
   var arena = copy earlier
   _ = put_back(edit arena)
   for slot in 0..12 { revert_header(edit arena, earlier, slot) }

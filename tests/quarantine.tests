@@ -3,14 +3,12 @@
 // With one list, the slots 0 to 5 are anchors, and "a" is in slot 6.
 
 import mending { Arena, DamagedPayload, Field, Finding, Gap, Quarantine, Reason, Repair }
-import ./helpers { arena_of, cut_log, full_round, letter, letters, quarantined_letters, reopened }
-import ./helpers { round_of_small_patrols }
+import ./helpers { arena_of, damaged_in_quarantine, full_round, letter, letters }
+import ./helpers { quarantined_letters, reopened, round_of_small_patrols, with_four_quarantined }
 import ./slot_bytes { body_of, flip_payload, forge, overwrite, overwrite_payload }
 import ./slot_bytes { quarantine_identity, revert_slot, wipe, wipe_header }
 
 fn repaired(slot: Int, field: Field) -> Finding { :repaired(Repair { list: 0, slot, field }) }
-
-fn damaged(slot: Int) -> Finding { :damaged_payload(DamagedPayload { list: none, slot }) }
 
 fn gap(after: Int?) -> Finding { :gap(Gap { list: 0, after }) }
 
@@ -80,8 +78,8 @@ test "a hole in a list costs only the records in it" {
     gap(8),
     quarantined(none, :cut_off, [9]),
     quarantined(none, :cut_off, [10]),
-    damaged(9),
-    damaged(10),
+    damaged_in_quarantine(9),
+    damaged_in_quarantine(10),
   ]
 }
 
@@ -115,7 +113,7 @@ test "losing every anchor loses no record" {
   wipe(edit arena, 0, 12, each(0, 0xff))
   expect not full_round(edit arena).any(found => found is :quarantined(_))
 
-  // An anchor has no use for the bytes after its header, so nothing puts those back.
+  // An anchor's body only saves a mark. Nothing has been taken, so none is written over the filler.
   for slot in 0..12 { body_of(edit arena, slot).fill(0) }
 
   expect arena.bytes() == healthy
@@ -176,7 +174,7 @@ test "the patrol reports a damaged payload in quarantine" {
   var arena = with_two_repairs()
   _ = arena.mend()
   overwrite_payload(edit arena, 10, 'x')
-  expect full_round(edit arena) == [damaged(10)]
+  expect full_round(edit arena) == [damaged_in_quarantine(10)]
 }
 
 test "wrong links don't vote a record out of quarantine" {
@@ -242,7 +240,7 @@ test "a saved quarantine is still there, and is reported once more" {
 }
 
 test "the first round of small patrols reports a saved quarantine, and changes no byte" {
-  saved = cut_log()
+  saved = with_four_quarantined()
   var arena = reopened(saved)
   expect round_of_small_patrols(edit arena) == [quarantined(0, :already_there, [10, 11, 6, 7])]
   expect arena.bytes() == saved.bytes() and round_of_small_patrols(edit arena) == []
@@ -261,7 +259,7 @@ test "a saved quarantine is reported by its lists, even where it's damaged" {
     quarantined(1, :already_there, [10]),
     quarantined(none, :already_there, [12]),
     :repaired(Repair { list: none, slot: 11, field: :identity, is_quarantined: true }),
-    damaged(12),
+    damaged_in_quarantine(12),
   ]
 }
 

@@ -17,13 +17,13 @@ test "a record stays in quarantine if a save was cut inside its header" {
   for byte in "cd".bytes { _ = log.append(0, [byte]) }
 
   var arena = cut_save(log, saved, 256)
-  expect arena.mend().count(found => found is :quarantined(strays) and strays.slots == [7]) == 1
+  expect arena.mend().count(found => found is :quarantined(batch) and batch.slots == [7]) == 1
   expect letters(edit arena, 0) == "c" and quarantined_letters(edit arena) == "b"
   expect put_back(edit arena) == ("b", [:put_back]) and letters(edit arena, 0) == "bc"
 }
 
 // Quarantines some records, along with whatever else has happened.
-fn make_strays(edit history: History, edit rng: random.Rng) {
+fn quarantine_some(edit history: History, edit rng: random.Rng) {
   history.work(edit rng)
   history.suffer(edit rng)
   layout = history.arena.layout()
@@ -35,8 +35,8 @@ fn make_strays(edit history: History, edit rng: random.Rng) {
 }
 
 // Makes every link say that some of these slots are in list 0, in the order of their numbers.
-fn invite(edit arena: Arena, strays: [Int], edit rng: random.Rng) {
-  order = (places(edit arena)[0] + strays.filter(_ => rng.below(2) == 0)).sorted_by(
+fn invite(edit arena: Arena, quarantined: [Int], edit rng: random.Rng) {
+  order = (places(edit arena)[0] + quarantined.filter(_ => rng.below(2) == 0)).sorted_by(
     slot => number_in(arena, slot)
   )
   for slot in order { forge(edit arena, slot, :identity, 0) }
@@ -44,18 +44,18 @@ fn invite(edit arena: Arena, strays: [Int], edit rng: random.Rng) {
 }
 
 // Lets any call meet the damage.
-fn expect_to_stay(edit arena: Arena, strays: [Int], edit rng: random.Rng) {
+fn expect_to_stay(edit arena: Arena, quarantined: [Int], edit rng: random.Rng) {
   match rng.below(6) {
     0 => _ = arena.mend()
     1 => _ = round_of_small_patrols(edit arena)
-    2 => while arena.remove_first(0, record => { expect not strays.has(record.slot) }) {}
+    2 => while arena.remove_first(0, record => { expect not quarantined.has(record.slot) }) {}
     3 => arena.retain(0, _ => false)
-    4 => for slot in strays { expect arena.change(0, slot, 0, "Z") fails _ }
+    4 => for slot in quarantined { expect arena.change(0, slot, 0, "Z") fails _ }
     else => {}
   }
 
   found = places(edit arena)
-  for slot in strays {
+  for slot in quarantined {
     expect found.find_where(slots => slots.has(slot)) == found.size - 1
   }
 }
@@ -64,15 +64,15 @@ test "a record with one damaged field stays in quarantine, whatever its neighbor
   var rng = random.new(seed)
   var history = History.new(edit rng)
   for _ in 0..25 {
-    make_strays(edit history, edit rng)
+    quarantine_some(edit history, edit rng)
     var arena = copy history.arena
-    strays = places(edit arena)[arena.layout().lists]
-    invite(edit arena, strays, edit rng)
+    quarantined = places(edit arena)[arena.layout().lists]
+    invite(edit arena, quarantined, edit rng)
     invited = copy arena
-    for slot in strays { revert_header(edit arena, history.arena, slot) }
+    for slot in quarantined { revert_header(edit arena, history.arena, slot) }
 
     // The likeliest value to fool a vote is the one that the list would have there.
-    for slot in strays {
+    for slot in quarantined {
       field = Field.all[rng.below(4)]
       value = if rng.below(4) > 0 { field_of(invited, slot, field) } else { u32(rng.below(20)) }
       overwrite(edit arena, slot, field, value)
@@ -82,11 +82,11 @@ test "a record with one damaged field stays in quarantine, whatever its neighbor
     // through.
     match rng.below(3) {
       0 => arena = reopened(arena)
-      1 => for slot in strays { mending.reseal(edit arena, slot) }
+      1 => for slot in quarantined { mending.reseal(edit arena, slot) }
       else => {}
     }
 
-    expect_to_stay(edit arena, strays, edit rng)
+    expect_to_stay(edit arena, quarantined, edit rng)
   }
 }
 
@@ -94,7 +94,7 @@ test "a record with no known place enters no list, whatever the headers say" (se
   var rng = random.new(seed)
   var history = History.new(edit rng)
   for _ in 0..25 {
-    make_strays(edit history, edit rng)
+    quarantine_some(edit history, edit rng)
     var arena = copy history.arena
     layout = arena.layout()
     is_old = rng.below(2) == 0

@@ -3,7 +3,7 @@
 import crc
 import mending { Arena, DamagedPayload, Layout }
 import random
-import ./helpers { cut_save, letters }
+import ./helpers { cut_save, damaged_in_list, letters }
 
 // Each frame is a number and then its CRC-32C.
 fn frames(first: u32, count: u32) -> List<u8> {
@@ -17,7 +17,7 @@ fn frames(first: u32, count: u32) -> List<u8> {
 }
 
 fn expect_damaged(edit arena: Arena) {
-  expect arena.mend() == [:damaged_payload(DamagedPayload { list: 0, slot: 6 })]
+  expect arena.mend() == [damaged_in_list(6)]
   expect letters(edit arena, 0) == "?"
 }
 

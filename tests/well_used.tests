@@ -233,8 +233,8 @@ test "wherever two links agree on a shortcut, neither it nor the old way is take
 
       var reported = List<Int>()
       for found in ledger.arena.mend() {
-        if found is :quarantined(strays) and strays.reason == :ambiguous {
-          reported.extend(strays.slots)
+        if found is :quarantined(batch) and batch.reason == :ambiguous {
+          reported.extend(batch.slots)
         }
       }
 
