@@ -1,9 +1,9 @@
 // Arrays that were saved when the checksum of a payload was a CRC-32C.
 
 import mending { Arena, Layout, Quarantine }
-import ./helpers { arena_of, full_round, letters, put_back, quarantined_letters, reopened }
-import ./helpers { with_four_quarantined }
-import ./slot_bytes { bytes_of, flip_bit, number_offset, start_of, with_crcs }
+import ./helpers { arena_of, damaged_in_list, frames, full_round, letters, put_back }
+import ./helpers { quarantined_letters, reopened, with_four_quarantined }
+import ./slot_bytes { bytes_of, flip_bit, number_offset, revert_bytes, start_of, with_crcs }
 
 // The last such version wrote this. The list is "i", and "efGh" is in quarantine.
 const saved = """
@@ -53,4 +53,32 @@ test "a flipped bit in the number of a record with a CRC doesn't move it in quar
     flip_bit(edit arena, start_of(11) + number_offset, bit)
     expect quarantined_letters(edit arena) == "e?gh"
   }
+}
+
+// The last such version wrote this too. Its one record has the frames for 1 and 2.
+const with_frames = """
+  06000000010000000000000048a060400000000000000000000000000000000000000000000000000000000000000000
+  0200000000000000000000007a722fee0000000000000000000000000000000000000000000000000000000000000000
+  000000000600000000000000ef79f66c0000000000000000000000000000000000000000000000000000000000000000
+  040000000400000001000000a143fab00000000000000000000000000000000000000000000000000000000000000000
+  05000000050000000100000028729efe0000000000000000000000000000000000000000000000000000000000000000
+  030000000300000001000000f616b4440000000000000000000000000000000000000000000000000000000000000000
+  010000000200000000000000b603995e25d6b4ca00001000010000007fe1229502000000466800f70100000000000000
+  """
+
+test "a record loses its CRC at the first change that has bytes to write" {
+  layout = Layout { lists: 1, capacity: 1, max_payload: 16 }
+  original = bytes_of(with_frames)
+  var log = Arena.open(layout, original)
+  log.change(0, 6, 0, [])
+  expect log.bytes() == original
+
+  log.change(0, 6, 0, [1])
+  for at, byte in log.bytes() { expect (byte != original[at]) == (304 <= at <= 307) }
+
+  earlier = copy log
+  log.change(0, 6, 0, frames(3, 2))
+  revert_bytes(edit log, earlier, 0, 320)
+  var arena = reopened(log)
+  expect arena.mend() == [damaged_in_list(6)] and letters(edit arena, 0) == "?"
 }

@@ -169,3 +169,10 @@ test "damaged records are shown and reported, whatever their own headers go back
     }
   }
 }
+
+test "a damaged payload that's taken is shown with all of its room, and isn't reported later" {
+  var arena = arena_of(["abc"], spare: 0)
+  overwrite_payload(edit arena, 6, 'z')
+  expect arena.remove_first(0, record => { expect record.payload == :damaged(['z', 0, 0, 0]) })
+  expect arena.mend() == [] and letters(edit arena, 0) == "bc"
+}

@@ -1,5 +1,6 @@
 // Helpers for tests that see the package as its users do.
 
+import crc
 import mending { Arena, ChangeError, DamagedPayload, Finding, Layout, Outcome, Record }
 import ./slot_bytes { wipe_header }
 
@@ -132,4 +133,15 @@ pub fn with_four_quarantined() -> Arena {
   var arena = with_four_headers_wiped()
   _ = full_round(edit arena)
   arena
+}
+
+// Each frame is a number and then its CRC-32C.
+pub fn frames(first: u32, count: u32) -> List<u8> {
+  var bytes = List<u8>()
+  for number in first..first + count {
+    bytes.put_le32(number)
+    bytes.put_le32(crc.crc32c(0, number.le_bytes()))
+  }
+
+  bytes
 }

@@ -3,7 +3,8 @@
 
 import mending { Arena, Finding, Layout, Outcome, Quarantine, Repair }
 import random
-import ./helpers { full_round, letters, places, put_back, quarantined_letters, reopened }
+import ./helpers { damaged_in_list, damaged_in_quarantine, full_round, letters, places, put_back }
+import ./helpers { quarantined_letters, reopened }
 import ./ledger { well_used }
 import ./slot_bytes { bytes_of, flip_payload, forge_list, header_size, payload_offset, put_header }
 import ./slot_bytes { start_of, wipe, wipe_header }
@@ -128,6 +129,22 @@ const linked_to_quarantine = """
   0c0000000c0000005241555102a4ceee69d27a370000010001000000
   010000000200000000000000a19c3d7cc5bd6b0f0000010001000000
   070000000800000002000000a6b5a595d21901c50200000001000000
+  """
+
+// The list is "abcd", and the last two slots are free.
+const partly_full = """
+  06000000010000000000000088913a64000000000000000000000000
+  020000000800000000000000c082ef38000000000000000000000000
+  0000000009000000000000009944b62d000000000000000000000000
+  0a00000004000000010000004f5457c2000000000000000000000000
+  050000000a00000001000000dd8e25a2000000000000000000000000
+  030000000b00000001000000b1e58077000000000000000000000000
+  070000000200000000000000101870b7c295f9e30000010061000000
+  0800000000000000000000007b4928369a09b8c80000010062000000
+  0900000006000000000000006f7bd7f44c8fc2570000010063000000
+  0100000007000000000000005ee166be0b8419bb0000010064000000
+  0b00000005000000010000001d0d3b5118a101dc0100000000000000
+  04000000030000000100000086d81db1a00b44010100000000000000
   """
 
 const old_slot_size = 28
@@ -258,6 +275,21 @@ test "an old array's records keep their order once it has been opened" {
   expect letters(edit arena, 0) == "defghi"
   for slot in [10, 11, 6, 7] { wipe_header(edit arena, slot) }
   expect quarantined_letters(edit arena) == "efgh"
+}
+
+test "an old file that has lost its end opens once it's padded" {
+  var bytes = copy bytes_of(partly_full)[..252]
+  expect Arena.open(layout, bytes) fails :wrong_size
+  bytes.grow_to(336, 0)
+
+  var arena = Arena.open(layout, bytes)
+  expect arena.mend().filter(found => found is :damaged_payload(_))
+    == [damaged_in_list(9), damaged_in_quarantine(10), damaged_in_quarantine(11)]
+  expect letters(edit arena, 0) == "abc?" and places(edit arena) == [[6, 7, 8, 9], [10, 11]]
+
+  arena.retain_quarantined((_, _) => false)
+  for byte in "ef".bytes { _ = arena.append(0, [byte]) }
+  expect arena.append(0, "g") fails :full
 }
 
 test "an old array isn't opened with another max_payload, even if its size fits" {

@@ -2,11 +2,13 @@
 //
 // In `with_four_quarantined`, "defghi" are in the slots 9, 10, 11, 6, 7 and 8.
 
-import mending { Arena, DamagedPayload, Finding, Outcome, Quarantine, Recovery }
-import ./helpers { arena_of, cut_save, damaged_in_list, full_round, letter, letters, put_back }
-import ./helpers { quarantined_letters, reopened, with_four_headers_wiped, with_four_quarantined }
-import ./slot_bytes { body_of, bytes_in, flip_payload, overwrite_number, payload_offset, renumber }
-import ./slot_bytes { revert_header, revert_slot, slot_size, start_of, wipe, wipe_header }
+import mending { Arena, Gap, Layout, DamagedPayload, Finding, Outcome, Quarantine, Recovery }
+import ./helpers { arena_of, cut_save, damaged_in_list, full_round, letter, letters, places }
+import ./helpers { put_back, quarantined_letters, reopened, with_four_headers_wiped }
+import ./helpers { with_four_quarantined }
+import ./slot_bytes { body_of, bytes_in, flip_payload, header_size, overwrite_number }
+import ./slot_bytes { payload_offset, renumber, revert_header, revert_slot, slot_size, start_of }
+import ./slot_bytes { wipe, wipe_header }
 
 test "four records go back between the two that stayed, in a full array" {
   var arena = with_four_quarantined(), asked = List<(Int, u8)>()
@@ -209,4 +211,40 @@ test "wherever a save is cut short, every intact record that wasn't taken goes b
     expect found.bytes.is_sorted() and found.contains("efghij")
     expect quarantined_letters(edit arena).bytes.all(byte => "abcd?".bytes.has(byte))
   }
+}
+
+test "empty records can be added, changed and put back, where payloads have no room" {
+  var arena = Arena.new(Layout { lists: 1, capacity: 2, max_payload: 0 })
+  expect arena.append(0, []) == 6 and arena.append(0, []) == 7
+  expect arena.append(0, "a") fails :too_long
+  arena.change(0, 6, 0, [])
+  expect arena.change(0, 6, 0, "a") fails :does_not_fit
+
+  for slot in [6, 7] {
+    arena.bytes()[slot * arena.layout().slot_size()..][..header_size].fill(0)
+  }
+
+  expect arena.mend() == [
+    :gap(Gap { list: 0, after: none }),
+    :quarantined(Quarantine { list: 0, reason: :cut_off, slots: [6] }),
+    :quarantined(Quarantine { list: 0, reason: :cut_off, slots: [7] }),
+  ]
+
+  expect arena.put_back((_, _) => true) == [6, 7].map(slot => Recovery { slot, outcome: :put_back })
+  expect places(edit arena) == [[6, 7], []]
+  arena.each(0, record => { expect record.payload == :intact([]) })
+}
+
+test "a record is only too late by its own list's mark, which lasts through a save" {
+  var arena = arena_of(["ab", "XY"], spare: 0)
+  for slot in 9..13 { wipe_header(edit arena, slot) }
+  _ = arena.mend()
+  arena.retain_quarantined((_, record) => letter(record) != 'a')
+  _ = arena.append(1, "Z")
+  expect arena.remove_first(1, _ => {})
+
+  arena = reopened(arena)
+  expect put_back(edit arena) == ("b", [:too_late, :put_back, :too_late])
+  expect letters(edit arena, 0) == "b" and letters(edit arena, 1) == ""
+  expect quarantined_letters(edit arena) == "XY"
 }

@@ -2,9 +2,9 @@
 //
 // With one list, the slots 0 to 5 are anchors, and "a" is in slot 6.
 
-import mending { Arena, Finding, Gap }
+import mending { Arena, Finding, Gap, Quarantine }
 import random
-import ./helpers { arena_of, letters, places, quarantined_letters, reopened }
+import ./helpers { arena_of, letter, letters, places, put_back, quarantined_letters, reopened }
 import ./helpers { round_of_small_patrols }
 import ./history { History }
 import ./slot_bytes { forge_list, revert_slot }
@@ -81,4 +81,46 @@ test "a list has a gap just if its links gave another order than its numbers" (s
     forge_list(edit arena, 0, shuffled)
     expect lists_with_gaps(edit arena, edit rng) == if shuffled == order { [] } else { [0] }
   }
+}
+
+test "two records with one number both leave their list, and one can go back without the other" {
+  var other = arena_of(["abc"], spare: 0), arena = arena_of(["abc"], spare: 0)
+  other.retain(0, record => letter(record) != 'a')
+  _ = other.append(0, "x")
+  arena.retain(0, record => letter(record) != 'b')
+  _ = arena.append(0, "y")
+  arena.retain(0, record => letter(record) != 'a')
+  _ = arena.append(0, "z")
+
+  revert_slot(edit arena, other, 6)
+  expect arena.mend().filter(found => found is not :repaired(_)) == [
+    :gap(Gap { list: 0, after: 8 }),
+    :quarantined(Quarantine { list: 0, reason: :ambiguous, slots: [7, 6] }),
+  ]
+
+  expect letters(edit arena, 0) == "c" and quarantined_letters(edit arena) == "yx"
+  expect put_back(edit arena) == ("", [:no_known_place, :no_known_place])
+
+  arena.retain_quarantined((_, record) => letter(record) != 'x')
+  expect put_back(edit arena) == ("y", [:put_back])
+  expect letters(edit arena, 0) == "cy" and arena.mend() == []
+}
+
+test "a stale slot's repairs are reported first, then its gap, and then its quarantine" {
+  earlier = arena_of(["abcdef"], spare: 0)
+  var arena = copy earlier
+  for _ in 0..3 {
+    _ = arena.remove_first(0, _ => {})
+  }
+
+  for byte in "gh".bytes { _ = arena.append(0, [byte]) }
+
+  revert_slot(edit arena, earlier, 7)
+  expect arena.mend().map(found => "{found}") == [
+    "repaired the forward link of slot 6, in list 0",
+    "repaired the skip link of slot 1, in list 0",
+    "repaired the skip link of slot 2, in list 0",
+    "list 0 may be missing records after slot 6",
+    "quarantined 1 record of list 0: a later record had already been read",
+  ]
 }

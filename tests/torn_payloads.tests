@@ -1,20 +1,8 @@
 // A payload that's partly old and partly new is a damaged one, even if its readings carry CRCs.
 
-import crc
 import mending { Arena, DamagedPayload, Layout }
 import random
-import ./helpers { cut_save, damaged_in_list, letters }
-
-// Each frame is a number and then its CRC-32C.
-fn frames(first: u32, count: u32) -> List<u8> {
-  var bytes = List<u8>()
-  for number in first..first + count {
-    bytes.put_le32(number)
-    bytes.put_le32(crc.crc32c(0, number.le_bytes()))
-  }
-
-  bytes
-}
+import ./helpers { cut_save, damaged_in_list, frames, letters }
 
 fn expect_damaged(edit arena: Arena) {
   expect arena.mend() == [damaged_in_list(6)]
