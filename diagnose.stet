@@ -65,7 +65,7 @@ fn claims_place(slots: Slots, candidate: u32, place: Place) -> Bool {
 
 // Rebuilds a broken header if it was a quarantine's, and has one damaged field. There are no
 // neighbors to ask, but two of its fields are always the same, and its seal has the third.
-pub fn diagnose_stray(slots: Slots, slot: Slot) -> Links? {
+pub fn rebuild_quarantine_header(slots: Slots, slot: Slot) -> Links? {
   require slots.has(slot)
 
   if slots.is_sealed(slot) { return none }

@@ -43,9 +43,9 @@ Finding is Shown {
         place = if gap.after is some(slot) { "after slot {slot}" } else { "at its start" }
         "list {gap.list} may be missing records {place}"
       }
-      :quarantined(strays) => {
-        origin = if strays.list is some(list) { " of list {list}" } else { "" }
-        "quarantined {strays.slots.size.with_noun("record", "records")}{origin}: {explain(strays.reason)}"
+      :quarantined(batch) => {
+        origin = if batch.list is some(list) { " of list {list}" } else { "" }
+        "quarantined {batch.slots.size.with_noun("record", "records")}{origin}: {explain(batch.reason)}"
       }
     }
   }

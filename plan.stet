@@ -17,12 +17,12 @@ import ./slots { Layout, Number, Ring, Slot, Slots, can_follow, head, pivot, tai
 // may have taken the place of a record, and `guessed_gap` says where.
 pub data RingPlan { stretches: List<List<Slot>>, guessed_gap: Gap? = none }
 
-// Records that have no place in a ring, in the order that the votes gave them.
-pub data Strays { list: Int?, reason: Reason, slots: List<Slot> }
+// Records that go to quarantine together, in the order that the votes gave them.
+pub data Batch { list: Int?, reason: Reason, slots: List<Slot> }
 
-// There's a RingPlan for each ring. Each slot is in one of those, or in `strays`, or was known
-// to be in quarantine already.
-pub data Plan { rings: List<RingPlan>, strays: List<Strays> }
+// There's a RingPlan for each ring. Each slot is in one of those, or in `batches`, or was
+// in quarantine already.
+pub data Plan { rings: List<RingPlan>, batches: List<Batch> }
 
 // How many records of a list a reader has been shown, in a call that isn't over.
 pub data Progress { ring: Ring, shown: Size }
@@ -34,7 +34,7 @@ pub spec fn RingPlan.fits(self, layout: Layout) -> Bool {
 pub spec fn Plan.fits(self, layout: Layout) -> Bool {
   @rings.size == layout.lists + 1
     and (every ring in @rings { ring.fits(layout) })
-    and every strays in @strays { layout.has_all(strays.slots) }
+    and every batch in @batches { layout.has_all(batch.slots) }
 }
 
 // Returns the ring's slots in order, without its anchors.
@@ -57,7 +57,7 @@ data Leftover { ring: Ring?, reason: Reason, slots: List<Slot> }
 
 pub fn make_plan(
   slots: Slots,
-  known_strays: Set<Slot>,
+  quarantined: Set<Slot>,
   barred: Set<Slot>,
   drained: Drained,
   reader: Progress?,
@@ -89,15 +89,15 @@ pub fn make_plan(
   }
 
   for slot in layout.first_record_slot()..layout.slot_count() {
-    if is_in_run[slot] or (slots.is_quarantined(slot) and known_strays.has(slot)) { continue }
+    if is_in_run[slot] or (slots.is_quarantined(slot) and quarantined.has(slot)) { continue }
     reason: Reason = if disputed.has(slot) { :ambiguous } else { :cut_off }
     leftovers.push(Leftover { ring: none, reason, slots: [slot] })
   }
 
   free = slots.free_ring()
-  (strays, vacant) = sort_out(slots, known_strays, leftovers)
+  (batches, vacant) = sort_out(slots, quarantined, leftovers)
   rings[free] = with_more_free_slots(slots, rings[free], vacant)
-  Plan { rings, strays }
+  Plan { rings, batches }
 }
 
 // Returns the slots in the free ring's runs that may be damaged records with stale headers. Such a
@@ -139,18 +139,18 @@ fn doubtfully_free(slots: Slots, runs: [Run], is_settled: [Bool]) -> Set<Slot> {
 // Separates the leftover records from the slots that are only vacant.
 fn sort_out(
   slots: Slots,
-  known_strays: Set<Slot>,
+  quarantined: Set<Slot>,
   leftovers: [Leftover],
-) -> (List<Strays>, List<Slot>) {
+) -> (List<Batch>, List<Slot>) {
   proved require every leftover in leftovers { slots.layout.has_all(leftover.slots) }
-  claim every strays in result.0 { slots.layout.has_all(strays.slots) }
+  claim every batch in result.0 { slots.layout.has_all(batch.slots) }
   claim slots.layout.has_all(result.1)
 
-  var strays = List<Strays>(), vacant = List<Slot>()
+  var batches = List<Batch>(), vacant = List<Slot>()
   for leftover in leftovers {
     var records = List<Slot>()
     for slot in leftover.slots {
-      if is_vacant(slots, slot, leftover.ring) and not known_strays.has(slot) {
+      if is_vacant(slots, slot, leftover.ring) and not quarantined.has(slot) {
         vacant.push(slot)
       } else {
         records.push(slot)
@@ -160,10 +160,10 @@ fn sort_out(
     first = records.first() else continue
     ring = leftover.ring else slots.body(first)?.owner
     list = if ring is some(known) { slots.list_of(known) } else { none }
-    strays.push(Strays { list, reason: leftover.reason, slots: records })
+    batches.push(Batch { list, reason: leftover.reason, slots: records })
   }
 
-  (strays, vacant)
+  (batches, vacant)
 }
 
 // The order of free slots means nothing, so their ring has no gaps, and can take any more.

@@ -3,14 +3,14 @@
 
 part rings_proof
 
-import ./diagnose { diagnose, diagnose_stray, one_damaged_field_is_diagnosed }
+import ./diagnose { diagnose, rebuild_quarantine_header, one_damaged_field_is_diagnosed }
 import ./drained { Drained }
 import ./findings { Field, Finding, Gap, Quarantine, Repair }
 import ./model {
   Model, around, links_at, blank_model_is_valid, every_slot_has_a_place, look_at, ring_fits,
   slot_is_in_place, valid_model_is_healthy,
 }
-import ./plan { Plan, Progress, RingPlan, Strays, make_plan }
+import ./plan { Plan, Progress, RingPlan, Batch, make_plan }
 import ./recovery { merge, obstacle, shared_numbers }
 import ./slots { Layout, Links, Ring, Slot, Slots, blank_links, head, pivot, quarantine, tail }
 import ./model { moving_keeps_model_valid }
@@ -45,7 +45,7 @@ pub fn End.is_in(self, slots: Slots) -> Bool {
   slots.has(@last.slot) and slots.has(@tail.slot) and slots.has(@pivot.slot)
 }
 
-// The findings are those that no patrol has reported yet. `known_strays` has the slots in
+// The findings are those that no patrol has reported yet. `quarantined` has the slots in
 // quarantine that the user has been told of, or will be. Their headers can't say that, since damage
 // can put a slot in quarantine too. `last_number` is the highest number that has been given out.
 // Those up to `last_unplaced` went to an old array's quarantine, and say nothing of a record's age.
@@ -54,7 +54,7 @@ pub fn End.is_in(self, slots: Slots) -> Bool {
 pub type Rings {
   pub slots: Slots,
   pub findings: List<Finding> = [],
-  known_strays: Set<Slot>,
+  quarantined: Set<Slot>,
   pub readonly last_number: Number = 0,
   pub readonly last_unplaced: Number = 0,
   pub readonly drained: Drained = Drained(),
@@ -68,7 +68,7 @@ pub spec fn Rings.is_intact(self) -> Bool {
     and @model.layout == @slots.layout
     and @slots.is_near(@model.links)
     and @slots.has_nothing_foreign(@model.links)
-    and @known_strays.is_empty()
+    and @quarantined.is_empty()
     and are_numbered(@model, @slots.bodies(), @drained, @last_number)
 }
 
@@ -107,7 +107,7 @@ pub spec fn Rings.remembers(self, before: Rings) -> Bool {
   @model == before.model
     and @drained == before.drained
     and @last_number == before.last_number
-    and @known_strays == before.known_strays
+    and @quarantined == before.quarantined
 }
 
 // Whether the numbers haven't run out, which takes 2^64 records. Until it has given one out, an
@@ -156,12 +156,12 @@ pub spec fn Rings.is_in_list(self, ring: Ring, cursor: Cursor) -> Bool {
 
 // Takes over a saved array, which has no valid model.
 pub fn Rings.open(take slots: Slots) -> Rings {
-  known_strays = saved_strays(slots)
-  findings = report_saved(slots, known_strays)
+  quarantined = saved_quarantine(slots)
+  findings = report_saved(slots, quarantined)
   var rings = Rings {
     slots,
     findings,
-    known_strays,
+    quarantined,
     model: proof_only(Model { layout: slots.layout, links: [], rings: [] }),
   }
 
@@ -171,11 +171,11 @@ pub fn Rings.open(take slots: Slots) -> Rings {
 }
 
 // The array can't say whether its quarantine was ever reported, so all of it is, list by list.
-fn report_saved(slots: Slots, strays: Set<Slot>) -> List<Finding> {
-  proved require every slot in strays { slots.has(slot) }
+fn report_saved(slots: Slots, quarantined: Set<Slot>) -> List<Finding> {
+  proved require every slot in quarantined { slots.has(slot) }
 
   var by_list = Map<Int?, List<Int>>()
-  for slot in strays.keys().sorted_by(slot => slots.stored_number(slot)) {
+  for slot in quarantined.keys().sorted_by(slot => slots.stored_number(slot)) {
     list = if slots.body(slot) is some(body) { slots.list_of(body.owner) } else { none }
     by_list.get_or_insert(list, []).push(slot)
   }
@@ -189,31 +189,33 @@ fn report_saved(slots: Slots, strays: Set<Slot>) -> List<Finding> {
 
 // A real quarantine takes out the links to its records. So if a sealed one still has both kinds,
 // it's left for the vote to quarantine and report.
-fn saved_strays(slots: Slots) -> Set<Slot> {
+fn saved_quarantine(slots: Slots) -> Set<Slot> {
   claim every slot in result { slots.has(slot) }
 
-  var strays = Set<Slot>()
+  var quarantined = Set<Slot>()
   for slot in slots.layout.first_record_slot()..slots.layout.slot_count() {
-    is_stray = slots.seems_quarantined(slot)
-      or (diagnose_stray(slots, slot) is not none and diagnose(slots, slot) is none)
-    if is_stray { strays.add(slot) }
+    was_there = slots.seems_quarantined(slot)
+      or (rebuild_quarantine_header(slots, slot) is not none and diagnose(slots, slot) is none)
+    if was_there { quarantined.add(slot) }
   }
 
   // The vote would write over its forward link, which is all that orders an old array's quarantine.
-  if slots.is_unnumbered { return strays }
+  if slots.is_unnumbered { return quarantined }
   var has_forward_link = Set<Slot>(), has_skip_link = Set<Slot>()
   for slot in 0..slots.layout.slot_count() {
     links = slots.sealed_links(slot) else continue
     if links.ring == quarantine { continue }
-    if strays.has(links.next) { has_forward_link.add(links.next) }
-    if strays.has(links.skip) { has_skip_link.add(links.skip) }
+    if quarantined.has(links.next) { has_forward_link.add(links.next) }
+    if quarantined.has(links.skip) { has_skip_link.add(links.skip) }
   }
 
   for slot in has_forward_link.intersection(has_skip_link) {
-    if slots.is_quarantined(slot) and not slots.was_freed(slot) { _ = strays.swap_remove(slot) }
+    if slots.is_quarantined(slot) and not slots.was_freed(slot) {
+      _ = quarantined.swap_remove(slot)
+    }
   }
 
-  strays
+  quarantined
 }
 
 // Raises `last_number` and the marks to what the array says. A free slot has the last number as of
@@ -308,7 +310,7 @@ pub fn Rings.blank(layout: Layout) -> Rings {
 
   proof blank_model_is_valid(layout)
   proof exact_headers_are_near(slots, Model.blank(layout).links)
-  Rings { slots, known_strays: Set(), model: proof_only(Model.blank(layout)) }
+  Rings { slots, quarantined: Set(), model: proof_only(Model.blank(layout)) }
 }
 
 // Reads a header, and repairs it first if its seal is broken and its neighbors can say how.
@@ -334,8 +336,8 @@ fn Rings.restore(edit self, slot: u32) -> Links? {
   if not @slots.has(slot) { return none }
   spec before = self
   proof if @is_intact() { fault_is_diagnosed(self, slot) }
-  links = try (if @known_strays.has(slot) {
-    diagnose_stray(@slots, slot)
+  links = try (if @quarantined.has(slot) {
+    rebuild_quarantine_header(@slots, slot)
   } else {
     diagnose(@slots, slot)
   })
@@ -393,8 +395,8 @@ pub fn Rings.is_confirmed(edit self, slot: Slot) -> Bool {
   proof look_around(self, @model.place_of(slot).0, @model.place_of(slot).1)
   node = @node(slot) else return false
   if slot < @slots.layout.first_record_slot() and not is_anchored(node) { return false }
-  if node.links.ring == quarantine { return node.links.skip == slot and @known_strays.has(slot) }
-  if @known_strays.has(slot) or @slots.has_foreign_record(node.links.ring, slot) { return false }
+  if node.links.ring == quarantine { return node.links.skip == slot and @quarantined.has(slot) }
+  if @quarantined.has(slot) or @slots.has_foreign_record(node.links.ring, slot) { return false }
   next = @node(node.links.next) else return false
   after_next = @follow(slot, next) else return false
 
@@ -481,7 +483,7 @@ pub inline fn Rings.advance(edit self, ring: Ring, cursor: Cursor) -> Cursor? {
 
   proof look_around(self, ring, position)
   if not @slots.may_follow_head(ring, cursor.ahead.slot) { return none }
-  if @known_strays.has(cursor.ahead.slot) { return none }
+  if @quarantined.has(cursor.ahead.slot) { return none }
   Cursor { at: cursor.ahead, ahead: try @follow(cursor.at.slot, cursor.ahead) }
 }
 
@@ -762,25 +764,25 @@ pub fn Rings.mend(edit self, reader: Progress? = none) -> Plan {
 
   // No vote is held in quarantine, so a header there is diagnosed first.
   for slot in @slots.layout.first_record_slot()..@slots.layout.slot_count() {
-    if @known_strays.has(slot) and diagnose_stray(@slots, slot) is some(links) {
+    if @quarantined.has(slot) and rebuild_quarantine_header(@slots, slot) is some(links) {
       @repair(slot, links)
     }
   }
 
   @catch_up()
   @save_marks()
-  plan = make_plan(@slots, @known_strays, @barred_strays(), @drained, reader)
+  plan = make_plan(@slots, @quarantined, @barred_records(), @drained, reader)
   for number, ring_plan in plan.rings { @relink(u16(number), ring_plan) }
-  for strays in plan.strays { @put_in_quarantine(strays) }
-  @known_strays.retain(slot => @slots.is_quarantined(slot))
+  for batch in plan.batches { @put_in_quarantine(batch) }
+  @quarantined.retain(slot => @slots.is_quarantined(slot))
   plan
 }
 
 // Returns the records in quarantine that a vote might take, but that no list may have. Either they
 // have no known place, or part of the header still says where they are.
-fn Rings.barred_strays(self) -> Set<Slot> {
+fn Rings.barred_records(self) -> Set<Slot> {
   loose =
-    @known_strays.keys().filter(slot => @slots.has(slot) and not @slots.seems_quarantined(slot))
+    @quarantined.keys().filter(slot => @slots.has(slot) and not @slots.seems_quarantined(slot))
   if loose.is_empty() { return Set() }
   repeated = shared_numbers(@slots)
   Set.of(loose.filter(slot => {
@@ -826,14 +828,14 @@ fn Rings.relink(edit self, ring: Ring, plan: RingPlan) {
   if plan.guessed_gap is some(gap) { @findings.push(:gap(gap)) }
 }
 
-fn Rings.put_in_quarantine(edit self, strays: Strays) {
-  proved require @slots.layout.has_all(strays.slots)
+fn Rings.put_in_quarantine(edit self, batch: Batch) {
+  proved require @slots.layout.has_all(batch.slots)
   claim @slots.bodies() == (old self).slots.bodies()
 
-  @link_in_quarantine(strays.slots)
-  @known_strays.extend(strays.slots)
-  slots = strays.slots.map(slot => Int(slot))
-  @findings.push(:quarantined(Quarantine { list: strays.list, reason: strays.reason, slots }))
+  @link_in_quarantine(batch.slots)
+  @quarantined.extend(batch.slots)
+  slots = batch.slots.map(slot => Int(slot))
+  @findings.push(:quarantined(Quarantine { list: batch.list, reason: batch.reason, slots }))
 }
 
 fn Rings.link_in_quarantine(edit self, run: [Slot]) {
@@ -847,7 +849,7 @@ fn Rings.link_in_quarantine(edit self, run: [Slot]) {
 pub fn Rings.release(edit self, slot: Slot, free_end: End) {
   require @slots.has(slot), free_end.is_in(@slots)
 
-  _ = @known_strays.swap_remove(slot)
+  _ = @quarantined.swap_remove(slot)
   @slots.set_body(slot, @slots.free_ring(), @last_number, [])
   @push(free_end, slot)
 }
@@ -867,7 +869,7 @@ pub fn Rings.put_back(edit self, plan: Plan, accepted: [Slot], kept: [Slot]) {
     @link_ring(ring, merge(@slots, ring, members, returning, @last_number))
   }
 
-  for slot in accepted { _ = @known_strays.swap_remove(slot) }
+  for slot in accepted { _ = @quarantined.swap_remove(slot) }
 
   // The kept records are linked up, since only that places one whose number is destroyed.
   @link_in_quarantine(kept)

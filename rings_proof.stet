@@ -110,7 +110,7 @@ proof fn move_keeps_intact(
   )
   require before.slots.has(slot),
     after.slots.bodies() == before.slots.bodies().with_item_at(slot, after.slots.bodies()[slot])
-  require not after.slots.is_foreign(destination, slot), after.known_strays.is_empty()
+  require not after.slots.is_foreign(destination, slot), after.quarantined.is_empty()
   require after.drained == before.drained, after.last_number == before.last_number
   require intact_number(destination, slot, after.slots.bodies()) == before.last_number,
     destination == before.slots.free_ring() or before.has_unused_number()
@@ -213,7 +213,7 @@ proof fn draining_keeps_intact(before: Rings, after: Rings, ring: Ring, number: 
   require before.is_all_newer(ring, number), after.model == before.model
   require after.slots.has_format_of(before.slots), after.slots.headers() == before.slots.headers()
   require after.slots.has_payloads_of(before.slots)
-  require after.last_number == before.last_number, after.known_strays.is_empty()
+  require after.last_number == before.last_number, after.quarantined.is_empty()
   require every other: Ring {
     after.drained.up_to(other) == before.drained.up_to(other)
       or (other == ring and after.drained.up_to(other) == number)

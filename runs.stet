@@ -11,11 +11,11 @@ pub data Run { ring: Ring, slots: List<Slot> }
 // settled if it's a head or a tail, or if unanimous votes lead to it from a head.
 pub data Election { runs: List<Run>, disputed: Set<Slot>, is_settled: List<Bool> }
 
-// The marks have an item for each slot.
-type Tally { marks: List<Mark>, disputed: Set<Slot> = Set() }
+// There's an entry for each slot.
+type Tally { entries: List<Entry>, disputed: Set<Slot> = Set() }
 
 // `is_certain` says that the vote by which `previous` elected this slot was unanimous.
-type Mark {
+type Entry {
   ring: Ring? = none,
   previous: Slot? = none,
   is_certain: Bool = false,
@@ -23,9 +23,9 @@ type Mark {
 }
 
 spec fn Tally.fits(self, slots: Slots) -> Bool {
-  @marks.size == slots.layout.slot_count() and every mark in @marks {
-    (if mark.ring is some(ring) { ring <= slots.layout.lists })
-      and if mark.previous is some(previous) { slots.has(previous) }
+  @entries.size == slots.layout.slot_count() and every entry in @entries {
+    (if entry.ring is some(ring) { ring <= slots.layout.lists })
+      and if entry.previous is some(previous) { slots.has(previous) }
   }
 }
 
@@ -37,19 +37,19 @@ pub fn find_runs(slots: Slots) -> Election {
 
   layout = slots.layout
   skips = SkipIndex(slots)
-  var tally = Tally { marks: List.filled(layout.slot_count(), Mark {}) }
+  var tally = Tally { entries: List.filled(layout.slot_count(), Entry {}) }
 
   // What's beyond doubt is settled first, so that no split vote can take it for another ring.
   var ends = List<Position>()
   for number in 0..=layout.lists {
     ring = u16(number)
-    tally.marks[head(ring)].ring = ring
-    tally.marks[tail(ring)].ring = ring
+    tally.entries[head(ring)].ring = ring
+    tally.entries[tail(ring)].ring = ring
     start = Position { ring, two_back: tail(ring), previous: pivot(ring), current: head(ring) }
     ends.push(tally.extend(slots, skips, start, accepts_split_votes: false))
   }
 
-  is_settled = tally.marks.map(mark => mark.ring is not none)
+  is_settled = tally.entries.map(entry => entry.ring is not none)
   for end in ends {
     _ = tally.extend(slots, skips, end, accepts_split_votes: true)
   }
@@ -57,20 +57,20 @@ pub fn find_runs(slots: Slots) -> Election {
   // Any sealed slot that no head leads to may begin a run that was cut off.
   var followed = Set<Slot>()
   for slot in layout.first_record_slot()..layout.slot_count() {
-    if tally.marks[slot].ring is not none { continue }
+    if tally.entries[slot].ring is not none { continue }
     var start = position_of(slots, slot) else continue
 
     // A vote looks at every slot that skips back to `previous`. If any number of runs could say
     // that they begin after one slot, that would take time in proportion to the array's square.
     if start.previous is some(previous) and not followed.add(previous) { start.previous = none }
-    tally.marks[slot].ring = start.ring
+    tally.entries[slot].ring = start.ring
     _ = tally.extend(slots, skips, start, accepts_split_votes: true)
   }
 
   var runs = List<Run>()
-  is_in_ring = tally.marks.map(mark => mark.ring is not none)
-  for run in take group_into_runs(is_in_ring, tally.marks.map(mark => mark.next)) {
-    ring = tally.marks[run[0]].ring else never
+  is_in_ring = tally.entries.map(entry => entry.ring is not none)
+  for run in take group_into_runs(is_in_ring, tally.entries.map(entry => entry.next)) {
+    ring = tally.entries[run[0]].ring else never
     runs.push(Run { ring, slots: run })
   }
 
@@ -91,9 +91,9 @@ fn Tally.extend(
   var position = start
 
   // Each pass claims a slot that no other has, so the slots run out before this range does.
-  for _ in 0..@marks.size {
+  for _ in 0..@entries.size {
     Position { ring, previous, current, .. } = position
-    if current == tail(ring) or @marks[current].next is not none { break }
+    if current == tail(ring) or @entries[current].next is not none { break }
 
     unanimous = unanimous_choice(slots, position)
     if unanimous is none and not accepts_split_votes { break }
@@ -121,23 +121,23 @@ fn Tally.hold_vote(edit self, slots: Slots, skips: SkipIndex, position: Position
 
 // Returns false if `next` already has a place.
 fn Tally.join(edit self, ring: Ring, current: Slot, next: Slot, is_certain: Bool) -> Bool {
-  proved require current < @marks.size and next < @marks.size
-  proved require if @marks[next].previous is some(rival) { rival < @marks.size }
+  proved require current < @entries.size and next < @entries.size
+  proved require if @entries[next].previous is some(rival) { rival < @entries.size }
 
-  mark = @marks[next]
-  if mark.previous is some(rival) {
+  entry = @entries[next]
+  if entry.previous is some(rival) {
     // Two slots that elect the same successor are two repairs, so the earlier one is undone.
-    if not mark.is_certain {
-      @marks[rival].next = none
+    if not entry.is_certain {
+      @entries[rival].next = none
       @disputed.extend([rival, current])
     }
 
     return false
   }
 
-  if mark.ring is some(other) and other != ring { return false }
-  @marks[current].next = next
-  @marks[next] = Mark { ..mark, ring, previous: current, is_certain }
+  if entry.ring is some(other) and other != ring { return false }
+  @entries[current].next = next
+  @entries[next] = Entry { ..entry, ring, previous: current, is_certain }
   true
 }
 
