@@ -539,9 +539,8 @@ pub fn Arena.put_back(edit self, accept: fn(Int, Record) -> Bool) -> List<Recove
   plan = @rings.mend()
   repeated = shared_numbers(@rings.slots)
   var recoveries = List<Recovery>(), accepted = List<Slot>(), kept = List<Slot>()
-  for slot in list_quarantine(@rings.slots, @rings.last_number) {
-    outcome = obstacle(@rings.slots, slot, @rings.last_unplaced, repeated, @rings.drained)
-      else @offer(slot, accept)
+  for slot in list_quarantine(@rings.slots, @rings.numbering.last) {
+    outcome = obstacle(@rings.slots, slot, @rings.numbering, repeated) else @offer(slot, accept)
     if outcome == :put_back { accepted.push(slot) } else { kept.push(slot) }
     recoveries.push(Recovery { slot, outcome })
   }
@@ -563,7 +562,7 @@ fn Arena.quarantined_slots(edit self) -> List<Slot> {
   claim @has_payloads_of(old self)
 
   _ = @rings.mend()
-  list_quarantine(@rings.slots, @rings.last_number)
+  list_quarantine(@rings.slots, @rings.numbering.last)
 }
 
 inline fn Arena.visit_quarantined<T, E>(self, slot: Slot, visit: fn(Int?, Record) -> T fails E) -> T

@@ -133,7 +133,9 @@ internal spec fn Arena.has_new_record(self, before: Arena, slot: Slot) -> Bool {
   @rings.slots.has_new_record(before.rings.slots, slot)
 }
 
-internal spec fn Arena.has_numbers_left(self) -> Bool { @rings.has_numbers_left() }
+internal spec fn Arena.has_numbers_left(self) -> Bool {
+  @rings.numbering.has_numbers_left(@rings.slots)
+}
 
 internal proof fn damaged_body_is_no_fault(before: Arena, after: Arena, slot: Slot) {
   require before.is_intact(), after.differs_in_body(before, slot)

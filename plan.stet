@@ -7,8 +7,8 @@
 //
 // That settles which records a list keeps. Their numbers then have the last word on the order.
 
-import ./drained { Drained }
 import ./findings { Gap, Reason }
+import ./numbering { Numbering }
 import ./runs { Election, Run, find_runs }
 import ./slots { Layout, Number, Ring, Slot, Slots, can_follow, head, pivot, tail }
 
@@ -59,7 +59,7 @@ pub fn make_plan(
   slots: Slots,
   quarantined: Set<Slot>,
   barred: Set<Slot>,
-  drained: Drained,
+  numbering: Numbering,
   reader: Progress?,
 ) -> Plan {
   claim result.fits(slots.layout)
@@ -84,7 +84,7 @@ pub fn make_plan(
     voted = without_contradictions(slots, ring, assembled, is_settled, edit leftovers)
     shown = if reader is some(progress) and progress.ring == ring { progress.shown } else { 0 }
     rings.push(
-      in_order_of_numbers(slots, ring, voted, barred, drained.up_to(ring), shown, edit leftovers)
+      in_order_of_numbers(slots, ring, voted, barred, numbering.mark(ring), shown, edit leftovers)
     )
   }
 

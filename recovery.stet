@@ -1,7 +1,7 @@
 // Decides which records in quarantine can go back to their lists, and where. It goes by their
 // bodies alone, which no damage to a header can change.
 
-import ./drained { Drained }
+import ./numbering { Numbering }
 import ./quarantine_order { believable_number }
 import ./slots { Number, Ring, Slot, Slots, intact_number, number_field }
 
@@ -27,19 +27,18 @@ pub fn shared_numbers(slots: Slots) -> Set<(Ring, Number)> {
 pub fn obstacle(
   slots: Slots,
   slot: Slot,
-  last_unplaced: Number,
+  numbering: Numbering,
   repeated: Set<(Ring, Number)>,
-  drained: Drained,
 ) -> Outcome? {
   require slots.has(slot)
 
   body = slots.body(slot) else return :damaged
   if slots.list_of(body.owner) is none { return :damaged }
-  if body.number <= last_unplaced or repeated.has((body.owner, body.number)) {
+  if body.number <= numbering.last_unplaced or repeated.has((body.owner, body.number)) {
     return :no_known_place
   }
 
-  if body.number <= drained.up_to(body.owner) { :too_late } else { none }
+  if body.number <= numbering.mark(body.owner) { :too_late } else { none }
 }
 
 // Merges records into their list. They have to be in the order of their numbers.

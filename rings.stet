@@ -4,12 +4,12 @@
 part rings_proof
 
 import ./diagnose { diagnose, rebuild_quarantine_header, one_damaged_field_is_diagnosed }
-import ./drained { Drained }
 import ./findings { Field, Finding, Gap, Quarantine, Repair }
 import ./model {
   Model, around, links_at, blank_model_is_valid, every_slot_has_a_place, look_at, ring_fits,
   slot_is_in_place, valid_model_is_healthy,
 }
+import ./numbering { Numbering }
 import ./plan { Plan, Progress, RingPlan, Batch, make_plan }
 import ./recovery { merge, obstacle, shared_numbers }
 import ./slots { Layout, Links, Ring, Slot, Slots, blank_links, head, pivot, quarantine, tail }
@@ -45,19 +45,16 @@ pub fn End.is_in(self, slots: Slots) -> Bool {
   slots.has(@last.slot) and slots.has(@tail.slot) and slots.has(@pivot.slot)
 }
 
-// The findings are those that no patrol has reported yet. `quarantined` has the slots in
-// quarantine that the user has been told of, or will be. Their headers can't say that, since damage
-// can put a slot in quarantine too. `last_number` is the highest number that has been given out.
-// Those up to `last_unplaced` went to an old array's quarantine, and say nothing of a record's age.
+// The findings are those that no patrol has reported yet. `quarantined` has the slots in quarantine
+// that the user has been told of, or will be. Their headers can't say that, since damage can put a
+// slot in quarantine too.
 //
 // The model is for proofs. It follows each call that adds or removes, and knows nothing of damage.
 pub type Rings {
   pub slots: Slots,
   pub findings: List<Finding> = [],
+  pub numbering: Numbering = Numbering(),
   quarantined: Set<Slot>,
-  pub readonly last_number: Number = 0,
-  pub readonly last_unplaced: Number = 0,
-  pub readonly drained: Drained = Drained(),
   pub readonly model: ProofOnly<Model>,
 }
 
@@ -69,17 +66,17 @@ pub spec fn Rings.is_intact(self) -> Bool {
     and @slots.is_near(@model.links)
     and @slots.has_nothing_foreign(@model.links)
     and @quarantined.is_empty()
-    and are_numbered(@model, @slots.bodies(), @drained, @last_number)
+    and are_numbered(@model, @slots.bodies(), @numbering, @numbering.last)
 }
 
 // Whether the intact numbers of each list rise, from where it has been drained to `last` at the
 // most.
-spec fn are_numbered(model: Model, bodies: [[u8]], drained: Drained, last: Number) -> Bool {
+spec fn are_numbered(model: Model, bodies: [[u8]], numbering: Numbering, last: Number) -> Bool {
   opaque
 
   every ring: Ring {
     if ring < model.layout.lists {
-      is_numbered(ring, model.members(ring), bodies, drained.up_to(ring), last)
+      is_numbered(ring, model.members(ring), bodies, numbering.mark(ring), last)
     }
   }
 }
@@ -104,17 +101,7 @@ spec fn is_numbered(
 
 // Whether all that's kept outside the array, and that an intact one depends on, is as it was.
 pub spec fn Rings.remembers(self, before: Rings) -> Bool {
-  @model == before.model
-    and @drained == before.drained
-    and @last_number == before.last_number
-    and @quarantined == before.quarantined
-}
-
-// Whether the numbers haven't run out, which takes 2^64 records. Until it has given one out, an
-// arena goes by what's in its array.
-pub spec fn Rings.has_numbers_left(self) -> Bool {
-  @last_number < u64.max_value()
-    and (@last_number > 0 or every body in @slots.bodies() { number_field(body) < u64.max_value() })
+  @model == before.model and @numbering == before.numbering and @quarantined == before.quarantined
 }
 
 // The slot that has that field.
@@ -165,8 +152,7 @@ pub fn Rings.open(take slots: Slots) -> Rings {
     model: proof_only(Model { layout: slots.layout, links: [], rings: [] }),
   }
 
-  rings.catch_up()
-  rings.save_marks()
+  rings.numbering.reconcile(edit rings.slots)
   rings
 }
 
@@ -218,58 +204,16 @@ fn saved_quarantine(slots: Slots) -> Set<Slot> {
   quarantined
 }
 
-// Raises `last_number` and the marks to what the array says. A free slot has the last number as of
-// when it was freed, so that isn't lost as records go.
-fn Rings.catch_up(edit self) {
-  claim every ring: Ring {
-    @drained.up_to(ring) <= max((old @drained).up_to(ring), @last_number)
-  }
-
-  claim if old @last_number == 0 and (old self).has_numbers_left() {
-    @last_number < u64.max_value()
-  }
-
-  for slot in reverse 0..@slots.layout.slot_count() {
-    if @slots.stored_number(slot) > @last_number and @slots.body(slot) is some(body) {
-      @last_number = body.number
-    }
-  }
-
-  // An old array's quarantine has the lowest numbers. Each list counts as drained of those, which
-  // keeps them out of it.
-  unplaced = @slots.mark(@slots.free_ring())
-  @last_unplaced = max(@last_unplaced, unplaced)
-  for list in 0..@slots.layout.lists {
-    number = max(@slots.mark(u16(list)), unplaced)
-    @drained.raise(u16(list), number)
-    @last_number = max(@last_number, number)
-  }
-}
-
-// Writes every copy of each mark, so that the array can afford to lose an anchor again.
-fn Rings.save_marks(edit self) {
-  claim @slots.has_payloads_of(old @slots)
-
-  for list in 0..@slots.layout.lists {
-    number = @drained.up_to(u16(list))
-    if number > 0 { @slots.set_mark(u16(list), number) }
-  }
-
-  if @last_unplaced > 0 { @slots.set_mark(@slots.free_ring(), @last_unplaced) }
-}
-
-// Moves `last_number` on to one that no record has had.
+// Moves the last number on to one that no record has had.
 pub inline fn Rings.draw_number(edit self) {
   claim if (old self).is_intact() { @is_intact() and @has_unused_number() }
 
-  // A saved array may have been copied into a new arena.
-  if @last_number == 0 { @catch_up() }
-  @last_number += 1
+  @numbering.draw(@slots)
 }
 
 // Whether no list has a record with the last number.
 pub spec fn Rings.has_unused_number(self) -> Bool {
-  @last_number > 0 and are_numbered(@model, @slots.bodies(), @drained, @last_number - 1)
+  @numbering.last > 0 and are_numbered(@model, @slots.bodies(), @numbering, @numbering.last - 1)
 }
 
 // Numbers the records of an array that was in the old format.
@@ -277,9 +221,7 @@ pub fn Rings.number_old_records(edit self, in_quarantine: [Slot], in_lists: [Slo
   proved require @slots.layout.has_all(in_quarantine) and @slots.layout.has_all(in_lists)
 
   @number_in_order(in_quarantine)
-  @last_unplaced = @last_number
-  for list in 0..@slots.layout.lists { @drained.raise(u16(list), @last_unplaced) }
-  @save_marks()
+  @numbering.end_unplaced(edit @slots)
   @number_in_order(in_lists)
   @slots.is_unnumbered = false
 }
@@ -289,7 +231,7 @@ fn Rings.number_in_order(edit self, order: [Slot]) {
 
   for slot in order {
     @draw_number()
-    @slots.renumber(slot, @last_number)
+    @slots.renumber(slot, @numbering.last)
   }
 }
 
@@ -428,7 +370,7 @@ pub fn Rings.is_placed(edit self, slot: Slot) -> Bool {
 
   links = @slots.links(slot)
   ring = u16(@slots.list_of(links.ring) else return true)
-  if @slots.was_freed(slot) or @slots.is_too_old(ring, slot, @drained.up_to(ring)) { return false }
+  if @slots.was_freed(slot) or @slots.is_too_old(ring, slot, @numbering.mark(ring)) { return false }
   previous = (@cursor_at(links.skip) else return false).ahead
   previous.links.next == slot and previous.links.ring == ring
 }
@@ -512,7 +454,7 @@ inline fn Rings.numbers_rise(self, ring: Ring, cursor: Cursor) -> Bool {
   (at, ahead) = (cursor.at.slot, cursor.ahead.slot)
   if ahead < @slots.layout.first_record_slot() { return true }
   if not @slots.has(at) or not @slots.has(ahead) { return false }
-  number = if at == head(ring) { @drained.up_to(ring) } else { @slots.stored_number(at) }
+  number = if at == head(ring) { @numbering.mark(ring) } else { @slots.stored_number(at) }
   number < @slots.stored_number(ahead)
 }
 
@@ -536,7 +478,7 @@ fn Rings.is_in_order_across(edit self, ring: Ring, cursor: Cursor) -> Bool {
     slot = back.at.slot
     if not @slots.has(slot) { return false }
     earlier = if slot == head(ring) {
-      some(@drained.up_to(ring))
+      some(@numbering.mark(ring))
     } else {
       @slots.number_in(ring, slot)
     }
@@ -647,7 +589,7 @@ pub inline fn Rings.first(edit self, ring: Ring) -> Removal? {
   }
 
   if ring == @slots.free_ring() or first == tail(ring) { return removal }
-  is_late = @slots.is_too_old(ring, first, @drained.up_to(ring))
+  is_late = @slots.is_too_old(ring, first, @numbering.mark(ring))
   is_early = second != tail(ring)
     and @slots.is_too_old(ring, second, @slots.stored_number(first))
     and @slots.number_in(ring, first) is not none
@@ -659,7 +601,7 @@ pub spec fn Rings.has_taken(self, ring: Ring, slot: Slot) -> Bool {
   ring < @slots.layout.lists
     and slot != tail(ring)
     and intact_number(ring, slot, @slots.bodies()) is some(number)
-    and 0 < number <= @drained.up_to(ring)
+    and 0 < number <= @numbering.mark(ring)
 }
 
 // Notes the number of an intact record that has been taken from the front of a list.
@@ -669,14 +611,14 @@ pub inline fn Rings.note_drained(edit self, ring: Ring, number: Number) {
   claim if (old self).is_all_newer(ring, number) { @is_intact() and @fault() == (old self).fault() }
 
   spec before = self
-  @drained.raise(ring, number)
+  @numbering.raise_mark(ring, number)
   @slots.set_mark(ring, number)
   proof if before.is_all_newer(ring, number) { draining_keeps_intact(before, self, ring, number) }
 }
 
 // Whether the array is intact, and a list only has records that are newer than this number.
 pub spec fn Rings.is_all_newer(self, ring: Ring, number: Number) -> Bool {
-  @is_intact() and is_numbered(ring, @model.members(ring), @slots.bodies(), number, @last_number)
+  @is_intact() and is_numbered(ring, @model.members(ring), @slots.bodies(), number, @numbering.last)
 }
 
 pub fn Rings.end(edit self, ring: Ring) -> End? {
@@ -708,7 +650,7 @@ pub inline fn Rings.move(edit self, removal: Removal, end: End, destination: Rin
   claim @slots.bodies() == (old @slots).bodies().with_item_at(slot, @slots.bodies()[slot])
   claim decode(slot, @slots.bodies()[slot]) is some(body)
     and body.owner == destination
-    and body.number == @last_number
+    and body.number == @numbering.last
     and body.payload == payload
   claim @model == (old @model).moved(source, position, destination)
   claim if (old self).can_move(removal, end, destination) {
@@ -717,7 +659,7 @@ pub inline fn Rings.move(edit self, removal: Removal, end: End, destination: Rin
 
   spec before = self
   @unlink(removal)
-  @slots.set_body(removal.target.slot, destination, @last_number, payload)
+  @slots.set_body(removal.target.slot, destination, @numbering.last, payload)
   @push(end, removal.target.slot)
   prove @slots.headers() == headers_after_move(before.slots, removal, end)
   @model = proof_only(@model.moved(source, position, destination))
@@ -769,9 +711,8 @@ pub fn Rings.mend(edit self, reader: Progress? = none) -> Plan {
     }
   }
 
-  @catch_up()
-  @save_marks()
-  plan = make_plan(@slots, @quarantined, @barred_records(), @drained, reader)
+  @numbering.reconcile(edit @slots)
+  plan = make_plan(@slots, @quarantined, @barred_records(), @numbering, reader)
   for number, ring_plan in plan.rings { @relink(u16(number), ring_plan) }
   for batch in plan.batches { @put_in_quarantine(batch) }
   @quarantined.retain(slot => @slots.is_quarantined(slot))
@@ -788,7 +729,7 @@ fn Rings.barred_records(self) -> Set<Slot> {
   Set.of(loose.filter(slot => {
     @slots.links(slot).skip == slot
       or @slots.links(slot).ring == quarantine
-      or obstacle(@slots, slot, @last_unplaced, repeated, @drained) == :no_known_place
+      or obstacle(@slots, slot, @numbering, repeated) == :no_known_place
   }))
 }
 
@@ -850,7 +791,7 @@ pub fn Rings.release(edit self, slot: Slot, free_end: End) {
   require @slots.has(slot), free_end.is_in(@slots)
 
   _ = @quarantined.swap_remove(slot)
-  @slots.set_body(slot, @slots.free_ring(), @last_number, [])
+  @slots.set_body(slot, @slots.free_ring(), @numbering.last, [])
   @push(free_end, slot)
 }
 
@@ -866,7 +807,7 @@ pub fn Rings.put_back(edit self, plan: Plan, accepted: [Slot], kept: [Slot]) {
     ring = u16(list)
     returning = by_owner.get(ring) else continue
     members = plan.rings[list].records(@slots.layout)
-    @link_ring(ring, merge(@slots, ring, members, returning, @last_number))
+    @link_ring(ring, merge(@slots, ring, members, returning, @numbering.last))
   }
 
   for slot in accepted { _ = @quarantined.swap_remove(slot) }

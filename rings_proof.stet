@@ -111,8 +111,8 @@ proof fn move_keeps_intact(
   require before.slots.has(slot),
     after.slots.bodies() == before.slots.bodies().with_item_at(slot, after.slots.bodies()[slot])
   require not after.slots.is_foreign(destination, slot), after.quarantined.is_empty()
-  require after.drained == before.drained, after.last_number == before.last_number
-  require intact_number(destination, slot, after.slots.bodies()) == before.last_number,
+  require after.numbering == before.numbering
+  require intact_number(destination, slot, after.slots.bodies()) == before.numbering.last,
     destination == before.slots.free_ring() or before.has_unused_number()
 
   claim after.is_intact() and (after.fault() is none or after.fault() == before.fault())
@@ -130,12 +130,12 @@ proof fn move_keeps_intact(
 }
 
 spec fn Rings.has_numbered(self, ring: Ring) -> Bool {
-  is_numbered(ring, @model.members(ring), @slots.bodies(), @drained.up_to(ring), @last_number)
+  is_numbered(ring, @model.members(ring), @slots.bodies(), @numbering.mark(ring), @numbering.last)
 }
 
 // The number at a position of a list, if it's intact. The head has the one that was last drained.
 spec fn Rings.number_at(self, ring: Ring, position: Int) -> Number? {
-  if position == -1 { return @drained.up_to(ring) }
+  if position == -1 { return @numbering.mark(ring) }
   intact_number(ring, try @model.members(ring).get(position), @slots.bodies())
 }
 
@@ -161,8 +161,8 @@ proof fn move_keeps_numbers(
   require after.model == before.model.moved(source, position, destination)
   require before.slots.has(slot),
     after.slots.bodies() == before.slots.bodies().with_item_at(slot, after.slots.bodies()[slot])
-  require after.drained == before.drained, after.last_number == before.last_number
-  require intact_number(destination, slot, after.slots.bodies()) == before.last_number,
+  require after.numbering == before.numbering
+  require intact_number(destination, slot, after.slots.bodies()) == before.numbering.last,
     destination == before.slots.free_ring() or before.has_unused_number()
   require ring < before.slots.layout.lists
 
@@ -182,8 +182,8 @@ proof fn move_keeps_numbers(
       ring,
       members,
       before.slots.bodies(),
-      before.drained.up_to(ring),
-      before.last_number - 1,
+      before.numbering.mark(ring),
+      before.numbering.last - 1,
     )
     prove after.model.members(ring) == members + [slot]
   } else if ring == source {
@@ -195,7 +195,7 @@ pub proof fn first_was_oldest(before: Rings, after: Rings, ring: Ring, slot: Slo
   require before.is_intact(), ring < before.slots.layout.lists
   require before.model.members(ring).first() == slot
   require intact_number(ring, slot, before.slots.bodies()) is not none
-  require after.is_intact(), after.last_number == before.last_number
+  require after.is_intact(), after.numbering.last == before.numbering.last
   require after.model == before.model.moved(ring, 0, before.slots.free_ring())
   require before.slots.has(slot),
     after.slots.bodies() == before.slots.bodies().with_item_at(slot, after.slots.bodies()[slot])
@@ -213,10 +213,10 @@ proof fn draining_keeps_intact(before: Rings, after: Rings, ring: Ring, number: 
   require before.is_all_newer(ring, number), after.model == before.model
   require after.slots.has_format_of(before.slots), after.slots.headers() == before.slots.headers()
   require after.slots.has_payloads_of(before.slots)
-  require after.last_number == before.last_number, after.quarantined.is_empty()
+  require after.numbering.last == before.numbering.last, after.quarantined.is_empty()
   require every other: Ring {
-    after.drained.up_to(other) == before.drained.up_to(other)
-      or (other == ring and after.drained.up_to(other) == number)
+    after.numbering.mark(other) == before.numbering.mark(other)
+      or (other == ring and after.numbering.mark(other) == number)
   }
 
   claim after.is_intact() and after.fault() == before.fault()
@@ -241,7 +241,7 @@ pub proof fn damage_keeps_numbers(before: Rings, after: Rings, slot: Slot) {
   require bodies == before.slots.bodies().with_item_at(slot, bodies[slot])
 
   claim after.slots.has_new_record(before.slots, slot)
-    or are_numbered(after.model, bodies, after.drained, after.last_number)
+    or are_numbered(after.model, bodies, after.numbering, after.numbering.last)
 
   if not after.slots.has_new_record(before.slots, slot) {
     prove every ring: Ring {
