@@ -62,18 +62,3 @@ fn claims_place(slots: Slots, candidate: u32, place: Place) -> Bool {
   links = slots.links(candidate)
   links.skip == place.previous and links.ring == place.ring
 }
-
-// Rebuilds a broken header if it was a quarantine's, and has one damaged field. There are no
-// neighbors to ask, but two of its fields are always the same, and its seal has the third.
-pub fn rebuild_quarantine_header(slots: Slots, slot: Slot) -> Links? {
-  require slots.has(slot)
-
-  if slots.is_sealed(slot) { return none }
-  stored = slots.links(slot)
-  by_seal = slots.next_by_seal(slot, slot, quarantine)
-  if by_seal != stored.next and (stored.skip != slot or stored.ring != quarantine) { return none }
-
-  // A stray link may well lead to another slot in quarantine, but a stray seal hardly ever does.
-  next = try [by_seal, stored.next].first_where(next => next == slot or slots.is_quarantined(next))
-  Links { next, skip: slot, ring: quarantine }
-}

@@ -10,6 +10,7 @@ part mending_proof
 import ./findings
 import ./model { ring_fits }
 import ./plan { Progress }
+import ./quarantine_header { link_in_quarantine }
 import ./quarantine_order { list_quarantine }
 import ./recovery { obstacle, shared_numbers }
 import ./rings { Cursor, End, Removal, Rings, damage_keeps_numbers, look_around }
@@ -519,17 +520,16 @@ pub fn Arena.each_quarantined<E>(edit self, visit: fn(Int?, Record) fails E) fai
 // Like `each_quarantined`, but frees the slot of each record for which `keep` returns false.
 pub fn Arena.retain_quarantined(edit self, keep: fn(Int?, Record) -> Bool) {
   free = @rings.slots.free_ring()
-  var last_kept: Slot? = none
+  var kept = List<Slot>()
   for slot in @quarantined_slots() {
     if @visit_quarantined(slot, keep) {
-      // The kept records are linked up, since only that places one whose number is destroyed.
-      if last_kept is some(previous) { @rings.slots.set_quarantined(previous, next: slot) }
-      @rings.slots.set_quarantined(slot, next: slot)
-      last_kept = slot
+      kept.push(slot)
     } else {
       @rings.release(slot, @rings.end(free) else still_damaged())
     }
   }
+
+  link_in_quarantine(edit @rings.slots, kept)
 }
 
 // Mends the whole array, and asks `accept` about each record in quarantine that can go back to its

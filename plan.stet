@@ -9,6 +9,7 @@
 
 import ./findings { Gap, Reason }
 import ./numbering { Numbering }
+import ./quarantine_header { has_quarantine_header }
 import ./runs { Election, Run, find_runs }
 import ./slots { Layout, Number, Ring, Slot, Slots, can_follow, head, pivot, tail }
 
@@ -89,7 +90,10 @@ pub fn make_plan(
   }
 
   for slot in layout.first_record_slot()..layout.slot_count() {
-    if is_in_run[slot] or (slots.is_quarantined(slot) and quarantined.has(slot)) { continue }
+    if is_in_run[slot] or (has_quarantine_header(slots, slot) and quarantined.has(slot)) {
+      continue
+    }
+
     reason: Reason = if disputed.has(slot) { :ambiguous } else { :cut_off }
     leftovers.push(Leftover { ring: none, reason, slots: [slot] })
   }

@@ -1,6 +1,7 @@
 // The order in which the quarantine is read. It's that of the records' numbers, and the links only
 // place a record whose number has been destroyed.
 
+import ./quarantine_header { has_quarantine_header }
 import ./runs { group_into_runs }
 import ./slots { Number, Slot, Slots }
 
@@ -44,7 +45,7 @@ fn linked_runs(slots: Slots) -> List<List<Slot>> {
   claim every run in result { slots.layout.has_all(run) }
 
   count = slots.layout.slot_count()
-  is_member = List.filled_by(count, slot => slots.is_quarantined(u32(slot)))
+  is_member = List.filled_by(count, slot => has_quarantine_header(slots, u32(slot)))
   next = List.filled_by(count, slot => {
     target = slots.links(u32(slot)).next
     if target != slot { some(target) } else { none }

@@ -3,7 +3,7 @@
 
 part rings_proof
 
-import ./diagnose { diagnose, rebuild_quarantine_header, one_damaged_field_is_diagnosed }
+import ./diagnose { diagnose, one_damaged_field_is_diagnosed }
 import ./findings { Field, Finding, Gap, Quarantine, Repair }
 import ./model {
   Model, around, links_at, blank_model_is_valid, every_slot_has_a_place, look_at, ring_fits,
@@ -11,6 +11,10 @@ import ./model {
 }
 import ./numbering { Numbering }
 import ./plan { Plan, Progress, RingPlan, Batch, make_plan }
+import ./quarantine_header {
+  has_quarantine_header, has_trace_of_quarantine, link_in_quarantine, rebuild_quarantine_header,
+  seems_quarantined,
+}
 import ./recovery { merge, obstacle, shared_numbers }
 import ./slots { Layout, Links, Ring, Slot, Slots, blank_links, head, pivot, quarantine, tail }
 import ./model { moving_keeps_model_valid }
@@ -180,7 +184,7 @@ fn saved_quarantine(slots: Slots) -> Set<Slot> {
 
   var quarantined = Set<Slot>()
   for slot in slots.layout.first_record_slot()..slots.layout.slot_count() {
-    was_there = slots.seems_quarantined(slot)
+    was_there = seems_quarantined(slots, slot)
       or (rebuild_quarantine_header(slots, slot) is not none and diagnose(slots, slot) is none)
     if was_there { quarantined.add(slot) }
   }
@@ -196,7 +200,7 @@ fn saved_quarantine(slots: Slots) -> Set<Slot> {
   }
 
   for slot in has_forward_link.intersection(has_skip_link) {
-    if slots.is_quarantined(slot) and not slots.was_freed(slot) {
+    if has_quarantine_header(slots, slot) and not slots.was_freed(slot) {
       _ = quarantined.swap_remove(slot)
     }
   }
@@ -715,7 +719,7 @@ pub fn Rings.mend(edit self, reader: Progress? = none) -> Plan {
   plan = make_plan(@slots, @quarantined, @barred_records(), @numbering, reader)
   for number, ring_plan in plan.rings { @relink(u16(number), ring_plan) }
   for batch in plan.batches { @put_in_quarantine(batch) }
-  @quarantined.retain(slot => @slots.is_quarantined(slot))
+  @quarantined.retain(slot => has_quarantine_header(@slots, slot))
   plan
 }
 
@@ -723,12 +727,11 @@ pub fn Rings.mend(edit self, reader: Progress? = none) -> Plan {
 // have no known place, or part of the header still says where they are.
 fn Rings.barred_records(self) -> Set<Slot> {
   loose =
-    @quarantined.keys().filter(slot => @slots.has(slot) and not @slots.seems_quarantined(slot))
+    @quarantined.keys().filter(slot => @slots.has(slot) and not seems_quarantined(@slots, slot))
   if loose.is_empty() { return Set() }
   repeated = shared_numbers(@slots)
   Set.of(loose.filter(slot => {
-    @slots.links(slot).skip == slot
-      or @slots.links(slot).ring == quarantine
+    has_trace_of_quarantine(@slots, slot)
       or obstacle(@slots, slot, @numbering, repeated) == :no_known_place
   }))
 }
@@ -773,17 +776,10 @@ fn Rings.put_in_quarantine(edit self, batch: Batch) {
   proved require @slots.layout.has_all(batch.slots)
   claim @slots.bodies() == (old self).slots.bodies()
 
-  @link_in_quarantine(batch.slots)
+  link_in_quarantine(edit @slots, batch.slots)
   @quarantined.extend(batch.slots)
   slots = batch.slots.map(slot => Int(slot))
   @findings.push(:quarantined(Quarantine { list: batch.list, reason: batch.reason, slots }))
-}
-
-fn Rings.link_in_quarantine(edit self, run: [Slot]) {
-  proved require @slots.layout.has_all(run)
-  claim @slots.bodies() == (old self).slots.bodies()
-
-  for i, slot in run { @slots.set_quarantined(slot, run.get(i + 1) else slot) }
 }
 
 // Frees a slot that's in quarantine.
@@ -811,9 +807,7 @@ pub fn Rings.put_back(edit self, plan: Plan, accepted: [Slot], kept: [Slot]) {
   }
 
   for slot in accepted { _ = @quarantined.swap_remove(slot) }
-
-  // The kept records are linked up, since only that places one whose number is destroyed.
-  @link_in_quarantine(kept)
+  link_in_quarantine(edit @slots, kept)
 }
 
 // Unlike `relink`, this reports nothing.

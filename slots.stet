@@ -239,20 +239,6 @@ pub inline fn Slots.sealed_links(self, slot: u32) -> Links? {
   if @has(slot) and @is_sealed(slot) { @links(slot) } else { none }
 }
 
-pub fn Slots.is_quarantined(self, slot: Slot) -> Bool {
-  @sealed_links(slot) is some(links) and links.ring == quarantine and links.skip == slot
-}
-
-// Whether a header is a quarantine's, but for one damaged field at the most. Two of its fields are
-// always the same, and if one of those is the damaged one, the seal shows it.
-pub fn Slots.seems_quarantined(self, slot: Slot) -> Bool {
-  require @has(slot)
-
-  Links { next, skip, ring } = @links(slot)
-  if skip == slot and ring == quarantine { return true }
-  (skip == slot or ring == quarantine) and @next_by_seal(slot, slot, quarantine) == next
-}
-
 // Returns the forward link that the slot's seal was made from, if the other two fields were these.
 pub fn Slots.next_by_seal(self, slot: Slot, skip: u32, ring: u32) -> u32 {
   require @has(slot)
@@ -274,12 +260,6 @@ pub inline fn Slots.set_links(edit self, slot: Slot, links: Links) {
   @bytes.store_le32(at + 8, links.ring)
   @bytes.store_le32(at + 12, seal(@salt, slot, links))
   proof header_write_stays_in_header(before, self, slot)
-}
-
-pub fn Slots.set_quarantined(edit self, slot: Slot, next: Slot) {
-  require @has(slot)
-
-  @set_links(slot, Links { next, skip: slot, ring: quarantine })
 }
 
 // Each field goes through a different one-to-one function, so a change to any one of them changes

@@ -9,6 +9,7 @@
 // two votes, and gives no other slot more than one. Two stray writes can happen to agree, so the
 // winner also needs a vote that's backed by a seal, or else every link around it to agree.
 
+import ./quarantine_header { seems_quarantined }
 import ./slots { Links, Ring, Slot, Slots }
 
 // What's known of a ring where the vote is held. At the start of a stretch that has been cut off,
@@ -181,7 +182,7 @@ fn belongs_elsewhere(slots: Slots, position: Position, slot: Slot) -> Bool {
   require slots.has(slot)
 
   if slot < slots.layout.first_record_slot() { return false }
-  if slots.seems_quarantined(slot) { return true }
+  if seems_quarantined(slots, slot) { return true }
   slots.body(slot) is some(body)
     and body.owner != position.ring
     and (slots.is_unnumbered or not is_unsaved_record(slots, position, slot))
