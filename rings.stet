@@ -1,7 +1,7 @@
 // Walks and edits the rings. Nothing here acts on a link until the slots around it agree with it.
 // If they don't, a function returns none, and its caller has to mend the rings.
 
-part rings_proof
+part rings_mend, rings_proof
 
 import ./diagnose { diagnose, one_damaged_field_is_diagnosed }
 import ./findings { Field, Finding, Gap, Quarantine, Repair }
@@ -16,6 +16,7 @@ import ./quarantine_header {
   seems_quarantined,
 }
 import ./recovery { merge, obstacle, shared_numbers }
+import ./saved_quarantine { find_saved_quarantine, report_saved_quarantine }
 import ./slots { Layout, Links, Ring, Slot, Slots, blank_links, head, pivot, quarantine, tail }
 import ./model { moving_keeps_model_valid }
 import ./slots { Header, Number, can_follow, decode, number_field, intact_number }
@@ -147,8 +148,8 @@ pub spec fn Rings.is_in_list(self, ring: Ring, cursor: Cursor) -> Bool {
 
 // Takes over a saved array, which has no valid model.
 pub fn Rings.open(take slots: Slots) -> Rings {
-  quarantined = saved_quarantine(slots)
-  findings = report_saved(slots, quarantined)
+  quarantined = find_saved_quarantine(slots)
+  findings = report_saved_quarantine(slots, quarantined)
   var rings = Rings {
     slots,
     findings,
@@ -158,54 +159,6 @@ pub fn Rings.open(take slots: Slots) -> Rings {
 
   rings.numbering.reconcile(edit rings.slots)
   rings
-}
-
-// The array can't say whether its quarantine was ever reported, so all of it is, list by list.
-fn report_saved(slots: Slots, quarantined: Set<Slot>) -> List<Finding> {
-  proved require every slot in quarantined { slots.has(slot) }
-
-  var by_list = Map<Int?, List<Int>>()
-  for slot in quarantined.keys().sorted_by(slot => slots.stored_number(slot)) {
-    list = if slots.body(slot) is some(body) { slots.list_of(body.owner) } else { none }
-    by_list.get_or_insert(list, []).push(slot)
-  }
-
-  by_list.map((list, found) => Finding.quarantined(Quarantine {
-    list,
-    reason: :already_there,
-    slots: found,
-  }))
-}
-
-// A real quarantine takes out the links to its records. So if a sealed one still has both kinds,
-// it's left for the vote to quarantine and report.
-fn saved_quarantine(slots: Slots) -> Set<Slot> {
-  claim every slot in result { slots.has(slot) }
-
-  var quarantined = Set<Slot>()
-  for slot in slots.layout.first_record_slot()..slots.layout.slot_count() {
-    was_there = seems_quarantined(slots, slot)
-      or (rebuild_quarantine_header(slots, slot) is not none and diagnose(slots, slot) is none)
-    if was_there { quarantined.add(slot) }
-  }
-
-  // The vote would write over its forward link, which is all that orders an old array's quarantine.
-  if slots.is_unnumbered { return quarantined }
-  var has_forward_link = Set<Slot>(), has_skip_link = Set<Slot>()
-  for slot in 0..slots.layout.slot_count() {
-    links = slots.sealed_links(slot) else continue
-    if links.ring == quarantine { continue }
-    if quarantined.has(links.next) { has_forward_link.add(links.next) }
-    if quarantined.has(links.skip) { has_skip_link.add(links.skip) }
-  }
-
-  for slot in has_forward_link.intersection(has_skip_link) {
-    if has_quarantine_header(slots, slot) and not slots.was_freed(slot) {
-      _ = quarantined.swap_remove(slot)
-    }
-  }
-
-  quarantined
 }
 
 // Moves the last number on to one that no record has had.
@@ -701,124 +654,4 @@ inline fn Rings.push(edit self, end: End, slot: Slot) {
   @slots.set_links(end.last.slot, Links { ..end.last.links, next: slot })
   @slots.set_links(end.tail.slot, Links { ..end.tail.links, skip: end.last.slot })
   @slots.set_links(end.pivot.slot, Links { ..end.pivot.links, skip: slot })
-}
-
-// Makes every ring sound, whatever the bytes were, and returns the plan that it followed.
-pub fn Rings.mend(edit self, reader: Progress? = none) -> Plan {
-  claim result.fits(@slots.layout)
-  claim @slots.has_payloads_of(old @slots)
-
-  // No vote is held in quarantine, so a header there is diagnosed first.
-  for slot in @slots.layout.first_record_slot()..@slots.layout.slot_count() {
-    if @quarantined.has(slot) and rebuild_quarantine_header(@slots, slot) is some(links) {
-      @repair(slot, links)
-    }
-  }
-
-  @numbering.reconcile(edit @slots)
-  plan = make_plan(@slots, @quarantined, @barred_records(), @numbering, reader)
-  for number, ring_plan in plan.rings { @relink(u16(number), ring_plan) }
-  for batch in plan.batches { @put_in_quarantine(batch) }
-  @quarantined.retain(slot => has_quarantine_header(@slots, slot))
-  plan
-}
-
-// Returns the records in quarantine that a vote might take, but that no list may have. Either they
-// have no known place, or part of the header still says where they are.
-fn Rings.barred_records(self) -> Set<Slot> {
-  loose =
-    @quarantined.keys().filter(slot => @slots.has(slot) and not seems_quarantined(@slots, slot))
-  if loose.is_empty() { return Set() }
-  repeated = shared_numbers(@slots)
-  Set.of(loose.filter(slot => {
-    has_trace_of_quarantine(@slots, slot)
-      or obstacle(@slots, slot, @numbering, repeated) == :no_known_place
-  }))
-}
-
-fn Rings.relink(edit self, ring: Ring, plan: RingPlan) {
-  proved require plan.fits(@slots.layout)
-  claim @slots.bodies() == (old self).slots.bodies()
-
-  var two_back = tail(ring), previous = pivot(ring)
-  for number, stretch in plan.stretches {
-    after_gap = plan.stretches.get(number + 1)?.first()
-    for i, slot in stretch {
-      next = stretch.get(i + 1) else after_gap else head(ring)
-      links = Links { next, skip: two_back, ring }
-      ends_at_gap = i + 1 == stretch.size and after_gap is not none
-      skips_gap = number > 0 and i < 2
-
-      // A link across a gap is new, so only the rest of the header is reported as repaired.
-      repaired = Links {
-        next: if ends_at_gap { @slots.links(slot).next } else { next },
-        skip: if skips_gap { @slots.links(slot).skip } else { two_back },
-        ring,
-      }
-
-      @repair(slot, repaired)
-      if repaired != links { @slots.set_links(slot, links) }
-
-      if ends_at_gap {
-        after = if slot == head(ring) { none } else { some(Int(slot)) }
-        gap = Gap { list: ring, after }
-        if gap != plan.guessed_gap { @findings.push(:gap(gap)) }
-      }
-
-      (two_back, previous) = (previous, slot)
-    }
-  }
-
-  if plan.guessed_gap is some(gap) { @findings.push(:gap(gap)) }
-}
-
-fn Rings.put_in_quarantine(edit self, batch: Batch) {
-  proved require @slots.layout.has_all(batch.slots)
-  claim @slots.bodies() == (old self).slots.bodies()
-
-  link_in_quarantine(edit @slots, batch.slots)
-  @quarantined.extend(batch.slots)
-  slots = batch.slots.map(slot => Int(slot))
-  @findings.push(:quarantined(Quarantine { list: batch.list, reason: batch.reason, slots }))
-}
-
-// Frees a slot that's in quarantine.
-pub fn Rings.release(edit self, slot: Slot, free_end: End) {
-  require @slots.has(slot), free_end.is_in(@slots)
-
-  _ = @quarantined.swap_remove(slot)
-  @slots.set_body(slot, @slots.free_ring(), @numbering.last, [])
-  @push(free_end, slot)
-}
-
-// Moves the `accepted` records from quarantine to their lists, and leaves the `kept` ones. Both are
-// in the quarantine's order, and `plan` is the one that the rings have just been mended by.
-pub fn Rings.put_back(edit self, plan: Plan, accepted: [Slot], kept: [Slot]) {
-  proved require plan.fits(@slots.layout)
-  proved require @slots.layout.has_all(accepted) and @slots.layout.has_all(kept)
-  claim @slots.bodies() == (old self).slots.bodies()
-
-  by_owner = accepted.group_by(slot => @slots.body(slot)?.owner)
-  for list in 0..@slots.layout.lists {
-    ring = u16(list)
-    returning = by_owner.get(ring) else continue
-    members = plan.rings[list].records(@slots.layout)
-    @link_ring(ring, merge(@slots, ring, members, returning, @numbering.last))
-  }
-
-  for slot in accepted { _ = @quarantined.swap_remove(slot) }
-  link_in_quarantine(edit @slots, kept)
-}
-
-// Unlike `relink`, this reports nothing.
-fn Rings.link_ring(edit self, ring: Ring, records: [Slot]) {
-  proved require ring <= @slots.layout.lists and @slots.layout.has_all(records)
-  claim @slots.bodies() == (old self).slots.bodies()
-
-  order = [head(ring)] + records + [tail(ring), pivot(ring)]
-  var two_back = tail(ring), previous = pivot(ring)
-  for i, slot in order {
-    @slots.set_links(slot, Links { next: order.get(i + 1) else head(ring), skip: two_back, ring })
-    (two_back, previous) = (previous, slot)
-  }
 }
