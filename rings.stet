@@ -1,25 +1,20 @@
 // Walks and edits the rings. Nothing here acts on a link until the slots around it agree with it.
 // If they don't, a function returns none, and its caller has to mend the rings.
 
-part rings_checks, rings_mend, rings_proof
+part rings_checks, rings_mend, rings_proof, rings_spec
 
 import ./diagnose { diagnose, one_damaged_field_is_diagnosed }
 import ./findings { Field, Finding, Gap, Quarantine, Repair }
-import ./model {
-  Model, around, links_at, blank_model_is_valid, every_slot_has_a_place, look_at, ring_fits,
-  slot_is_in_place, valid_model_is_healthy,
-}
+import ./model { Model, around, blank_model_is_valid, every_slot_has_a_place, links_at, look_at }
+import ./model { moving_keeps_model_valid, ring_fits, slot_is_in_place, valid_model_is_healthy }
 import ./numbering { Numbering }
-import ./plan { Plan, Progress, RingPlan, Batch, make_plan }
-import ./quarantine_header {
-  has_quarantine_header, has_trace_of_quarantine, link_in_quarantine, rebuild_quarantine_header,
-  seems_quarantined,
-}
+import ./plan { Batch, Plan, Progress, RingPlan, make_plan }
+import ./quarantine_header { has_quarantine_header, link_in_quarantine, rebuild_quarantine_header }
+import ./quarantine_header { has_trace_of_quarantine, seems_quarantined }
 import ./recovery { merge, obstacle, shared_numbers }
 import ./saved_quarantine { find_saved_quarantine, report_saved_quarantine }
-import ./slots { Layout, Links, Ring, Slot, Slots, blank_links, head, pivot, quarantine, tail }
-import ./model { moving_keeps_model_valid }
-import ./slots { Header, Number, can_follow, decode, number_field, intact_number }
+import ./slots { Header, Layout, Links, Number, Ring, Slot, Slots, blank_links, can_follow, decode }
+import ./slots { head, intact_number, number_field, pivot, quarantine, tail }
 import ./slots { exact_headers_are_near, header_is_near, rewriting_keeps_near, slot_is_not_foreign }
 
 // A header whose seal was right when it was read.
@@ -52,7 +47,7 @@ pub fn End.is_in(self, slots: Slots) -> Bool {
 
 // The findings are those that no patrol has reported yet. `quarantined` has the slots in quarantine
 // that the user has been told of, or will be. Their headers can't say that, since damage can put a
-// slot in quarantine too.
+// slot in quarantine too. quarantine_header.stet has what they can say.
 //
 // The model is for proofs. It follows each call that adds or removes, and knows nothing of damage.
 pub type Rings {
@@ -61,89 +56,6 @@ pub type Rings {
   pub numbering: Numbering = Numbering(),
   quarantined: Set<Slot>,
   pub readonly model: ProofOnly<Model>,
-}
-
-// Whether the array is what the model says, but for one field of one header at the most. Payloads
-// may be damaged too.
-pub spec fn Rings.is_intact(self) -> Bool {
-  @model.is_valid()
-    and @model.layout == @slots.layout
-    and @slots.is_near(@model.links)
-    and @slots.has_nothing_foreign(@model.links)
-    and @quarantined.is_empty()
-    and are_numbered(@model, @slots.bodies(), @numbering, @numbering.last)
-}
-
-// Whether the intact numbers of each list rise, from where it has been drained to `last` at the
-// most.
-spec fn are_numbered(model: Model, bodies: [[u8]], numbering: Numbering, last: Number) -> Bool {
-  opaque
-
-  every ring: Ring {
-    if ring < model.layout.lists {
-      is_numbered(ring, model.members(ring), bodies, numbering.mark(ring), last)
-    }
-  }
-}
-
-spec fn is_numbered(
-  ring: Ring,
-  members: [Slot],
-  bodies: [[u8]],
-  drained: Number,
-  last: Number,
-) -> Bool {
-  opaque
-
-  drained <= last and every j in 0..members.size {
-    if intact_number(ring, members[j], bodies) is some(later) {
-      drained < later <= last and every i in 0..j {
-        if intact_number(ring, members[i], bodies) is some(earlier) { earlier < later }
-      }
-    }
-  }
-}
-
-// Whether all that's kept outside the array, and that an intact one depends on, is as it was.
-pub spec fn Rings.remembers(self, before: Rings) -> Bool {
-  @model == before.model and @numbering == before.numbering and @quarantined == before.quarantined
-}
-
-// The slot that has that field.
-pub spec fn Rings.fault(self) -> Int? { @slots.fault(@model.links) }
-
-// What's kept by each call that only follows links. It changes no body. If the array is intact, it
-// stays so, and the call either leaves the fault alone, or repairs it and says so.
-pub spec fn Rings.is_read_from(self, before: Rings) -> Bool {
-  @slots.bodies() == before.slots.bodies()
-    and if before.is_intact() {
-      @is_intact()
-        and if @fault() == before.fault() {
-          @findings == before.findings
-        } else {
-          @fault() is none
-            and @findings.last() is some(:repaired(repair))
-            and repair.slot == before.fault()
-            and @findings == before.findings + [:repaired(repair)]
-        }
-    }
-}
-
-// Whether the array is intact, and has this ring.
-pub spec fn Rings.has_intact(self, ring: Ring) -> Bool {
-  @is_intact() and ring <= @slots.layout.lists
-}
-
-// Whether the array is intact, and a cursor is up to date at the ring's head or one of its members.
-pub spec fn Rings.is_before_tail(self, ring: Ring, cursor: Cursor) -> Bool {
-  position = @model.position_of(ring, cursor.at.slot)
-  @has_intact(ring)
-    and -1 <= position < @model.members(ring).size
-    and cursor == @model.cursor(ring, position)
-}
-
-pub spec fn Rings.is_in_list(self, ring: Ring, cursor: Cursor) -> Bool {
-  ring < @slots.layout.lists and @is_before_tail(ring, cursor)
 }
 
 // Takes over a saved array, which has no valid model.
@@ -166,11 +78,6 @@ pub inline fn Rings.draw_number(edit self) {
   claim if (old self).is_intact() { @is_intact() and @has_unused_number() }
 
   @numbering.draw(@slots)
-}
-
-// Whether no list has a record with the last number.
-pub spec fn Rings.has_unused_number(self) -> Bool {
-  @numbering.last > 0 and are_numbered(@model, @slots.bodies(), @numbering, @numbering.last - 1)
 }
 
 // Numbers the records of an array that was in the old format.
@@ -284,13 +191,6 @@ fn Rings.repair(edit self, slot: Slot, links: Links) {
   @slots.set_links(slot, links)
 }
 
-// Whether a list's record has a free slot's body, as it would if the write of its own were lost.
-pub spec fn Rings.has_freed_body(self, slot: Int) -> Bool {
-  u32.of(slot) is some(member)
-    and @model.links_of(member).ring < @slots.layout.lists
-    and intact_number(@slots.free_ring(), member, @slots.bodies()) is not none
-}
-
 // Follows a node's forward link, if the slot there is in the same ring and skips back to
 // `previous`.
 inline fn Rings.follow(edit self, previous: Slot, node: Node) -> Node? {
@@ -382,14 +282,6 @@ pub inline fn Rings.first(edit self, ring: Ring) -> Removal? {
   if is_late or is_early { none } else { removal }
 }
 
-// Whether a slot has an intact record that its list has been drained of.
-pub spec fn Rings.has_taken(self, ring: Ring, slot: Slot) -> Bool {
-  ring < @slots.layout.lists
-    and slot != tail(ring)
-    and intact_number(ring, slot, @slots.bodies()) is some(number)
-    and 0 < number <= @numbering.mark(ring)
-}
-
 // Notes the number of an intact record that has been taken from the front of a list.
 pub inline fn Rings.note_drained(edit self, ring: Ring, number: Number) {
   require ring < @slots.layout.lists
@@ -400,11 +292,6 @@ pub inline fn Rings.note_drained(edit self, ring: Ring, number: Number) {
   @numbering.raise_mark(ring, number)
   @slots.set_mark(ring, number)
   proof if before.is_all_newer(ring, number) { draining_keeps_intact(before, self, ring, number) }
-}
-
-// Whether the array is intact, and a list only has records that are newer than this number.
-pub spec fn Rings.is_all_newer(self, ring: Ring, number: Number) -> Bool {
-  @is_intact() and is_numbered(ring, @model.members(ring), @slots.bodies(), number, @numbering.last)
 }
 
 pub fn Rings.end(edit self, ring: Ring) -> End? {
@@ -452,17 +339,6 @@ pub inline fn Rings.move(edit self, removal: Removal, end: End, destination: Rin
   proof if before.can_move(removal, end, destination) {
     move_keeps_intact(before, self, source, position, destination)
   }
-}
-
-// Whether the array is intact, and the two ends of a move are up to date.
-pub spec fn Rings.can_move(self, removal: Removal, end: End, destination: Ring) -> Bool {
-  source = u16.wrap(removal.target.links.ring)
-  position = @model.position_of(source, removal.target.slot)
-  @is_intact()
-    and @model.can_move(source, position, destination)
-    and removal == @model.removal(source, position)
-    and end == @model.end(destination)
-    and (destination == @slots.free_ring() or @has_unused_number())
 }
 
 inline fn Rings.unlink(edit self, removal: Removal) {
