@@ -35,26 +35,23 @@ fn Rings.barred_records(self) -> Set<Slot> {
   }))
 }
 
+// Gives a ring the links of its plan, and reports each repair and gap.
 fn Rings.relink(edit self, ring: Ring, plan: RingPlan) {
   proved require plan.fits(@slots.layout)
   claim @slots.bodies() == (old self).slots.bodies()
 
-  var two_back = tail(ring), previous = pivot(ring)
+  var linker = Linker(ring)
   for number, stretch in plan.stretches {
     after_gap = plan.stretches.get(number + 1)?.first()
     for i, slot in stretch {
-      next = stretch.get(i + 1) else after_gap else head(ring)
-      links = Links { next, skip: two_back, ring }
+      links = linker.pass(slot, next: stretch.get(i + 1) else after_gap)
       ends_at_gap = i + 1 == stretch.size and after_gap is not none
       skips_gap = number > 0 and i < 2
 
       // A link across a gap is new, so only the rest of the header is reported as repaired.
-      repaired = Links {
-        next: if ends_at_gap { @slots.links(slot).next } else { next },
-        skip: if skips_gap { @slots.links(slot).skip } else { two_back },
-        ring,
-      }
-
+      var repaired = copy links
+      if ends_at_gap { repaired.next = @slots.links(slot).next }
+      if skips_gap { repaired.skip = @slots.links(slot).skip }
       @repair(slot, repaired)
       if repaired != links { @slots.set_links(slot, links) }
 
@@ -63,8 +60,6 @@ fn Rings.relink(edit self, ring: Ring, plan: RingPlan) {
         gap = Gap { list: ring, after }
         if gap != plan.guessed_gap { @findings.push(:gap(gap)) }
       }
-
-      (two_back, previous) = (previous, slot)
     }
   }
 
@@ -115,9 +110,21 @@ fn Rings.link_ring(edit self, ring: Ring, records: [Slot]) {
   claim @slots.bodies() == (old self).slots.bodies()
 
   order = [head(ring)] + records + [tail(ring), pivot(ring)]
-  var two_back = tail(ring), previous = pivot(ring)
+  var linker = Linker(ring)
   for i, slot in order {
-    @slots.set_links(slot, Links { next: order.get(i + 1) else head(ring), skip: two_back, ring })
-    (two_back, previous) = (previous, slot)
+    @slots.set_links(slot, linker.pass(slot, next: order.get(i + 1)))
   }
+}
+
+// Works out a ring's links, as it's given the slots in order from the head to the pivot.
+type Linker { ring: Ring, two_back: Slot, previous: Slot }
+
+fn Linker.new(ring: Ring) -> Linker { Linker { ring, two_back: tail(ring), previous: pivot(ring) } }
+
+// Returns a slot's links, and moves on. The last slot has no `next`, and closes the ring.
+inline fn Linker.pass(edit self, slot: Slot, next: Slot?) -> Links {
+  links = Links { next: next else head(@ring), skip: @two_back, ring: @ring }
+  @two_back = @previous
+  @previous = slot
+  links
 }
