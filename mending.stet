@@ -12,12 +12,13 @@ import ./model { ring_fits }
 import ./plan { Progress }
 import ./quarantine_header { link_in_quarantine }
 import ./quarantine_order { list_quarantine }
-import ./recovery { obstacle, shared_numbers }
+import ./recovery { obstacle }
 import ./rings { Cursor, End, Removal, Rings, damage_keeps_numbers, look_around }
 import ./rings { first_was_oldest, header_names_its_ring }
 import ./slots { body_write_stays_in_body, header_is_near, same_parts_are_same_bytes }
 import ./slots { head, is_change, old_byte_size }
 import ./slots { Ring, Slot, Slots, decode, payload_area, quarantine, stray_write_is_near, tail }
+import ./twins { Twins }
 
 pub type PayloadSize = slots.PayloadSize
 
@@ -537,10 +538,10 @@ pub fn Arena.retain_quarantined(edit self, keep: fn(Int?, Record) -> Bool) {
 // of every record that was in quarantine, in the order of `each_quarantined`.
 pub fn Arena.put_back(edit self, accept: fn(Int, Record) -> Bool) -> List<Recovery> {
   plan = @rings.mend()
-  repeated = shared_numbers(@rings.slots)
+  twins = Twins.in_array(@rings.slots)
   var recoveries = List<Recovery>(), accepted = List<Slot>(), kept = List<Slot>()
   for slot in list_quarantine(@rings.slots, @rings.numbering.last) {
-    outcome = obstacle(@rings.slots, slot, @rings.numbering, repeated) else @offer(slot, accept)
+    outcome = obstacle(@rings.slots, slot, @rings.numbering, twins) else @offer(slot, accept)
     if outcome == :put_back { accepted.push(slot) } else { kept.push(slot) }
     recoveries.push(Recovery { slot, outcome })
   }

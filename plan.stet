@@ -12,6 +12,7 @@ import ./numbering { Numbering }
 import ./quarantine_header { has_quarantine_header }
 import ./runs { Election, Run, find_runs }
 import ./slots { Layout, Number, Ring, Slot, Slots, can_follow, head, pivot, tail }
+import ./twins { Twins }
 
 // The first stretch begins with the ring's head, and the last ends with its tail and its pivot.
 // There's a gap between each stretch and the next. If the numbers overruled the links, a stale slot
@@ -331,7 +332,7 @@ fn in_order_of_numbers(
   read = records.first_items(shown)
   latest = read.filter_map(slot => slots.number_in(ring, slot)).max() else drained
   unread = records[read.size..]
-  repeated = repeated_numbers(slots, ring, unread.filter(slot => not barred.has(slot)))
+  twins = Twins.among(slots, unread.filter(slot => not barred.has(slot)))
   var unplaced = List<Slot>(), late = List<Slot>(), places = List<Slot>()
   var previous = latest, guessed_gap: Gap? = none
   for slot in unread {
@@ -346,7 +347,7 @@ fn in_order_of_numbers(
       number = slots.number_in(ring, slot) else continue
       if not can_follow(latest, number) {
         late.push(slot)
-      } else if repeated.has(number) {
+      } else if twins.has(ring, number) {
         unplaced.push(slot)
       } else {
         places.push(slot)
@@ -389,18 +390,6 @@ fn numbers_rise(slots: Slots, drained: Number, records: [Slot]) -> Bool {
   }
 
   true
-}
-
-fn repeated_numbers(slots: Slots, ring: Ring, records: [Slot]) -> Set<Number> {
-  proved require slots.layout.has_all(records)
-
-  numbers = records.filter_map(slot => slots.number_in(ring, slot)).sorted()
-  var repeated = Set<Number>()
-  for i, number in numbers {
-    if numbers.get(i + 1) == number { repeated.add(number) }
-  }
-
-  repeated
 }
 
 // Whether one of the two slots before this one is damaged. If both are sealed and have moved on

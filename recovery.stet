@@ -4,6 +4,7 @@
 import ./numbering { Numbering }
 import ./quarantine_order { believable_number }
 import ./slots { Number, Ring, Slot, Slots, intact_number, number_field }
+import ./twins { Twins }
 
 // A record gets the first of these that applies. All but the last leave it in quarantine.
 pub type Outcome = damaged | no_known_place | too_late | declined | put_back
@@ -11,30 +12,13 @@ pub type Outcome = damaged | no_known_place | too_late | declined | put_back
 // What became of a record that was in quarantine.
 pub data Recovery { slot: Int, outcome: Outcome }
 
-// Returns each list and number that two intact records have. A lost write can bring back a record
-// whose number has been given out again.
-pub fn shared_numbers(slots: Slots) -> Set<(Ring, Number)> {
-  var seen = Set<(Ring, Number)>(), repeated = Set<(Ring, Number)>()
-  for slot in slots.layout.first_record_slot()..slots.layout.slot_count() {
-    body = slots.body(slot) else continue
-    if not seen.add((body.owner, body.number)) { repeated.add((body.owner, body.number)) }
-  }
-
-  repeated
-}
-
 // Returns why a record in quarantine can't go back, or none if it can.
-pub fn obstacle(
-  slots: Slots,
-  slot: Slot,
-  numbering: Numbering,
-  repeated: Set<(Ring, Number)>,
-) -> Outcome? {
+pub fn obstacle(slots: Slots, slot: Slot, numbering: Numbering, twins: Twins) -> Outcome? {
   require slots.has(slot)
 
   body = slots.body(slot) else return :damaged
   if slots.list_of(body.owner) is none { return :damaged }
-  if body.number <= numbering.last_unplaced or repeated.has((body.owner, body.number)) {
+  if body.number <= numbering.last_unplaced or twins.has(body.owner, body.number) {
     return :no_known_place
   }
 

@@ -11,11 +11,12 @@ import ./numbering { Numbering }
 import ./plan { Batch, Plan, Progress, RingPlan, make_plan }
 import ./quarantine_header { has_quarantine_header, link_in_quarantine, rebuild_quarantine_header }
 import ./quarantine_header { has_trace_of_quarantine, seems_quarantined }
-import ./recovery { merge, obstacle, shared_numbers }
+import ./recovery { merge, obstacle }
 import ./saved_quarantine { find_saved_quarantine, report_saved_quarantine }
 import ./slots { Header, Layout, Links, Number, Ring, Slot, Slots, blank_links, can_follow, decode }
 import ./slots { head, intact_number, number_field, pivot, quarantine, tail }
 import ./slots { exact_headers_are_near, header_is_near, rewriting_keeps_near, slot_is_not_foreign }
+import ./twins { Twins }
 
 // A header whose seal was right when it was read.
 pub data Node { slot: Slot, links: Links }

@@ -28,10 +28,10 @@ fn Rings.barred_records(self) -> Set<Slot> {
   loose =
     @quarantined.keys().filter(slot => @slots.has(slot) and not seems_quarantined(@slots, slot))
   if loose.is_empty() { return Set() }
-  repeated = shared_numbers(@slots)
+  twins = Twins.in_array(@slots)
   Set.of(loose.filter(slot => {
     has_trace_of_quarantine(@slots, slot)
-      or obstacle(@slots, slot, @numbering, repeated) == :no_known_place
+      or obstacle(@slots, slot, @numbering, twins) == :no_known_place
   }))
 }
 
