@@ -5,8 +5,9 @@
 // their links say that they're the ring's two ends. No vote backs the order across a gap, so one
 // sealed link there is enough to put it in doubt.
 //
-// That settles which records a list keeps. Their numbers then have the last word on the order.
+// That's all that the links can settle. correction.stet then checks each list against its numbers.
 
+import ./correction { Correction, Reading, barred_records, find_correction }
 import ./findings { Gap, Reason }
 import ./numbering { Numbering }
 import ./quarantine_header { has_quarantine_header }
@@ -60,7 +61,6 @@ data Leftover { ring: Ring?, reason: Reason, slots: List<Slot> }
 pub fn make_plan(
   slots: Slots,
   quarantined: Set<Slot>,
-  barred: Set<Slot>,
   numbering: Numbering,
   reader: Progress?,
 ) -> Plan {
@@ -79,15 +79,23 @@ pub fn make_plan(
     runs_by_ring[run.ring].push(members)
   }
 
+  free = slots.free_ring()
+  barred = barred_records(slots, quarantined, numbering)
   var rings = List<RingPlan>(), leftovers = List<Leftover>()
   for number, pieces in take runs_by_ring {
     ring = u16(number)
     assembled = assemble(slots, ring, pieces, disputed, edit leftovers)
     voted = without_contradictions(slots, ring, assembled, is_settled, edit leftovers)
     shown = if reader is some(progress) and progress.ring == ring { progress.shown } else { 0 }
-    rings.push(
-      in_order_of_numbers(slots, ring, voted, barred, numbering.mark(ring), shown, edit leftovers)
-    )
+    reading = Reading { ring, mark: numbering.mark(ring), shown }
+    if ring != free
+        and find_correction(slots, voted.records(layout), reading, barred) is some(correction) {
+      rings.push(corrected(slots, voted, correction))
+      leftovers.push(Leftover { ring, reason: :ambiguous, slots: correction.unplaced })
+      leftovers.push(Leftover { ring, reason: :out_of_order, slots: correction.late })
+    } else {
+      rings.push(voted)
+    }
   }
 
   for slot in layout.first_record_slot()..layout.slot_count() {
@@ -99,7 +107,6 @@ pub fn make_plan(
     leftovers.push(Leftover { ring: none, reason, slots: [slot] })
   }
 
-  free = slots.free_ring()
   (batches, vacant) = sort_out(slots, quarantined, leftovers)
   rings[free] = with_more_free_slots(slots, rings[free], vacant)
   Plan { rings, batches }
@@ -306,90 +313,23 @@ fn contradictions(slots: Slots, ring: Ring, order: [Slot], after_gaps: [Slot]) -
   ends
 }
 
-// Sorts a list's intact records among the places that they have, so that damaged ones keep theirs.
-// It's too late for a record that's no newer than `drained`, or than one of the first `shown`.
-// Those are added to `leftovers`, and so are any that are `barred` or have the same number.
-fn in_order_of_numbers(
-  slots: Slots,
-  ring: Ring,
-  take plan: RingPlan,
-  barred: Set<Slot>,
-  drained: Number,
-  shown: Size,
-  edit leftovers: List<Leftover>,
-) -> RingPlan {
-  proved require ring <= slots.layout.lists and plan.fits(slots.layout)
-  proved require every leftover in leftovers { slots.layout.has_all(leftover.slots) }
+// Takes the records that have to leave out of a list's plan, and moves the others into order.
+fn corrected(slots: Slots, plan: RingPlan, correction: Correction) -> RingPlan {
+  proved require plan.fits(slots.layout) and correction.fits(slots)
   claim result.fits(slots.layout)
-  claim every leftover in leftovers { slots.layout.has_all(leftover.slots) }
 
-  if ring == slots.free_ring() { return plan }
-  records = plan.records(slots.layout)
-  if numbers_rise(slots, drained, records) and not records.any(slot => barred.has(slot)) {
-    return plan
-  }
-
-  read = records.first_items(shown)
-  latest = read.filter_map(slot => slots.number_in(ring, slot)).max() else drained
-  unread = records[read.size..]
-  twins = Twins.among(slots, unread.filter(slot => not barred.has(slot)))
-  var unplaced = List<Slot>(), late = List<Slot>(), places = List<Slot>()
-  var previous = latest, guessed_gap: Gap? = none
-  for slot in unread {
-    invariant slots.layout.has_all(unplaced)
-      and slots.layout.has_all(late)
-      and slots.layout.has_all(places)
-
-    gap_here = Gap { list: ring, after: (places.last() else read.last()).map(at => Int(at)) }
-    if barred.has(slot) {
-      unplaced.push(slot)
-    } else {
-      number = slots.number_in(ring, slot) else continue
-      if not can_follow(latest, number) {
-        late.push(slot)
-      } else if twins.has(ring, number) {
-        unplaced.push(slot)
-      } else {
-        places.push(slot)
-        if can_follow(replace(edit previous, number), number) { continue }
-      }
-    }
-
-    // This record has to move or leave. The gap goes where the first such one was.
-    guessed_gap = guessed_gap else gap_here
-  }
-
-  var moves = Map<Slot, Slot>()
-  for i, slot in places.sorted_by(slot => slots.stored_number(slot)) {
-    invariant every _, moved in moves { slots.has(moved) }
-
-    if slot != places[i] { moves[places[i]] = slot }
-  }
-
-  leaving = Set.of(unplaced + late)
+  leaving = Set.of(correction.unplaced + correction.late)
   var stretches = List<List<Slot>>()
   for stretch in plan.stretches {
     invariant every done in stretches { slots.layout.has_all(done) }
 
-    kept = stretch.filter(slot => not leaving.has(slot)).map(slot => moves.get(slot) else slot)
-    if not kept.is_empty() { stretches.push(kept) }
+    kept = stretch.filter(slot => not leaving.has(slot))
+    if not kept.is_empty() {
+      stretches.push(kept.map(slot => correction.moves.get(slot) else slot))
+    }
   }
 
-  leftovers.push(Leftover { ring, reason: :ambiguous, slots: unplaced })
-  leftovers.push(Leftover { ring, reason: :out_of_order, slots: late })
-  RingPlan { stretches, guessed_gap }
-}
-
-fn numbers_rise(slots: Slots, drained: Number, records: [Slot]) -> Bool {
-  proved require slots.layout.has_all(records)
-
-  var previous = drained
-  for slot in records {
-    if not can_follow(previous, slots.stored_number(slot)) { return false }
-    previous = slots.stored_number(slot)
-  }
-
-  true
+  RingPlan { stretches, guessed_gap: correction.guessed_gap }
 }
 
 // Whether one of the two slots before this one is damaged. If both are sealed and have moved on

@@ -91,6 +91,8 @@ pub inline fn Rings.is_in_order(edit self, ring: Ring, cursor: Cursor) -> Bool {
   @numbers_rise(ring, cursor) or @is_in_order_across(ring, cursor)
 }
 
+// Compares the stored numbers, damaged or not. Unlike `can_follow`, it doesn't pass a 0 after a 0,
+// since zeros are also what damage leaves. `is_in_order_across` then looks at the checksums.
 inline fn Rings.numbers_rise(self, ring: Ring, cursor: Cursor) -> Bool {
   (at, ahead) = (cursor.at.slot, cursor.ahead.slot)
   if ahead < @slots.layout.first_record_slot() { return true }

@@ -15,24 +15,11 @@ pub fn Rings.mend(edit self, reader: Progress? = none) -> Plan {
   }
 
   @numbering.reconcile(edit @slots)
-  plan = make_plan(@slots, @quarantined, @barred_records(), @numbering, reader)
+  plan = make_plan(@slots, @quarantined, @numbering, reader)
   for number, ring_plan in plan.rings { @relink(u16(number), ring_plan) }
   for batch in plan.batches { @put_in_quarantine(batch) }
   @quarantined.retain(slot => has_quarantine_header(@slots, slot))
   plan
-}
-
-// Returns the records in quarantine that a vote might take, but that no list may have. Either they
-// have no known place, or part of the header still says where they are.
-fn Rings.barred_records(self) -> Set<Slot> {
-  loose =
-    @quarantined.keys().filter(slot => @slots.has(slot) and not seems_quarantined(@slots, slot))
-  if loose.is_empty() { return Set() }
-  twins = Twins.in_array(@slots)
-  Set.of(loose.filter(slot => {
-    has_trace_of_quarantine(@slots, slot)
-      or obstacle(@slots, slot, @numbering, twins) == :no_known_place
-  }))
 }
 
 // Gives a ring the links of its plan, and reports each repair and gap.
