@@ -33,6 +33,7 @@
 
 part slots_proof
 
+import arrays
 import crc
 import xxh
 
@@ -296,15 +297,26 @@ pub inline fn Slots.body(self, slot: Slot) -> Body? {
   Body { owner: @bytes.load_le16(at + 20), number, payload: @bytes[at + payload_offset..end] }
 }
 
-// This mustn't be a CRC. Readings that end with a CRC of the same kind all look alike to one, so it
-// can't tell if some of them are left from an earlier payload.
+// The hashes that a body's checksum may be made from. Only the first is written, and it mustn't be
+// a CRC. Readings that end with a CRC of the same kind all look alike to one, so it can't tell if
+// some of them are left from an earlier payload.
+type BodyHash = xxh64 | crc32c
+
+const accepted_hashes: [BodyHash; 2] = [:xxh64, :crc32c]
+
+inline fn BodyHash.of_fields(self, slot: Slot, fields: [u8]) -> u32 {
+  match self {
+    :xxh64 => u32.wrap(xxh.xxh64(fields, slot))
+    :crc32c => crc.crc32c(slot, fields)
+  }
+}
+
 inline fn checksum_of(slot: Slot, fields: [u8], number: Number) -> u32 {
-  with_number(u32.wrap(xxh.xxh64(fields, slot)), number)
+  with_number(BodyHash.xxh64.of_fields(slot, fields), number)
 }
 
 inline fn is_checksum(stored: u32, slot: Slot, fields: [u8], number: Number) -> Bool {
-  stored == checksum_of(slot, fields, number)
-    or stored == with_number(crc.crc32c(slot, fields), number)
+  accepted_hashes.any(hash => stored == with_number(hash.of_fields(slot, fields), number))
 }
 
 // A change to either half of the number changes the result, and 0 leaves it alone.
@@ -345,10 +357,10 @@ pub fn Slots.likely_number(self, slot: Slot) -> Number {
   stored = @bytes.load_le32(at + 16)
   fields = @bytes[at + 20..at + payload_offset + size]
   if is_checksum(stored, slot, fields, number) { return number }
-  unnumbered = [checksum_of(slot, fields, 0), crc.crc32c(slot, fields)]
+  hashes = arrays.map(accepted_hashes, hash => hash.of_fields(slot, fields))
   for bit in 0..64 {
     flipped = number ^ (u64(1) << bit)
-    if unnumbered.any(rest => with_number(rest, flipped) == stored) { return flipped }
+    if hashes.any(hash => with_number(hash, flipped) == stored) { return flipped }
   }
 
   number
