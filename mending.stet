@@ -5,7 +5,7 @@ pub module
 // Every index and sum in the package has to be proved safe, whatever the bytes contain.
 must only panic explicitly
 
-part mending_proof
+part earlier_formats, mending_proof
 
 import ./findings
 import ./model { ring_fits }
@@ -16,7 +16,7 @@ import ./recovery { obstacle }
 import ./rings { Cursor, End, Removal, Rings, damage_keeps_numbers, look_around }
 import ./rings { first_was_oldest, header_names_its_ring }
 import ./slots { body_write_stays_in_body, header_is_near, same_parts_are_same_bytes }
-import ./slots { head, is_change, old_byte_size }
+import ./slots { head, is_change, payload_offset }
 import ./slots { Ring, Slot, Slots, decode, payload_area, quarantine, stray_write_is_near, tail }
 import ./twins { Twins }
 
@@ -157,10 +157,7 @@ pub fn Arena.new(layout: Layout) -> Arena {
 pub fn Arena.open(layout: Layout, take bytes: List<u8>) -> Arena fails OpenError {
   if bytes.size == layout.byte_size() { return recognize(Slots.new(layout, bytes)) }
   if bytes.size != old_byte_size(layout) { fail :wrong_size }
-
-  var arena = recognize(Slots.from_old_format(layout, bytes))
-  arena.number_as_read()
-  arena
+  open_old_format(layout, bytes)
 }
 
 fn recognize(take array: Slots) -> Arena fails OpenError {
@@ -172,14 +169,6 @@ fn recognize(take array: Slots) -> Arena fails OpenError {
   }
 
   fail :not_recognized
-}
-
-// While every number is 0, only the links say what order the records are read in. This makes that
-// order last. The quarantine is numbered first, so that it stays ahead of whatever joins it.
-fn Arena.number_as_read(edit self) {
-  var in_lists = List<Slot>()
-  for list in 0..@layout().lists { @each(list, record => in_lists.push(u32(record.slot))) }
-  @rings.number_old_records(@quarantined_slots(), in_lists)
 }
 
 pub fn Arena.layout(self) -> Layout { @rings.slots.layout }

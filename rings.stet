@@ -81,25 +81,6 @@ pub inline fn Rings.draw_number(edit self) {
   @numbering.draw(@slots)
 }
 
-// Numbers the records of an array that was in the old format.
-pub fn Rings.number_old_records(edit self, in_quarantine: [Slot], in_lists: [Slot]) {
-  proved require @slots.layout.has_all(in_quarantine) and @slots.layout.has_all(in_lists)
-
-  @number_in_order(in_quarantine)
-  @numbering.end_unplaced(edit @slots)
-  @number_in_order(in_lists)
-  @slots.is_unnumbered = false
-}
-
-fn Rings.number_in_order(edit self, order: [Slot]) {
-  proved require @slots.layout.has_all(order)
-
-  for slot in order {
-    @draw_number()
-    @slots.renumber(slot, @numbering.last)
-  }
-}
-
 // Allocates an array in which every list is empty, and every slot is free.
 pub fn Rings.blank(layout: Layout) -> Rings {
   claim result.is_intact() and result.fault() is none and result.model == Model.blank(layout)

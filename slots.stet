@@ -14,10 +14,7 @@
 //
 // The first four fields are the header, and the rest are the body. They're checked separately, so
 // that damage to a payload doesn't put its links in doubt, and no damage to a header can change
-// a number. The old format is the same, but for having no numbers.
-//
-// Earlier versions wrote a CRC-32C in place of the XXH64. Either is accepted in any slot, since a
-// save that's cut short can leave some of each.
+// a number.
 //
 // Each list is a ring, and one more ring holds the free slots. A ring begins with three anchors,
 // which are slots without a record at the start of the array:
@@ -27,9 +24,10 @@
 // So a walk from the head knows, without reading anything, which two slots are behind it.
 //
 // Each of a ring's anchors saves a copy of its mark as its number, with a checksum of just that.
-// A list's mark is the number of the last intact record that `remove_first` took. Earlier versions
-// only wrote the copy in the head. The free ring's mark is the last number that was given to the
-// quarantine of an array in the old format.
+// A list's mark is the number of the last intact record that `remove_first` took. The free ring's
+// mark is the last number that was given to the quarantine of an array in the old format.
+//
+// earlier_formats.stet says how the arrays of earlier versions differ.
 
 part slots_proof
 
@@ -77,10 +75,6 @@ pub fn Layout.slot_size(self) -> Size { payload_offset + @max_payload + number_s
 
 pub fn Layout.byte_size(self) -> Size { Int(@slot_count()) * @slot_size() }
 
-pub fn old_byte_size(layout: Layout) -> Size {
-  Int(layout.slot_count()) * (layout.slot_size() - number_size)
-}
-
 // A head is never a candidate in a vote. Slot 0 is a head, so a forward link that was filled with
 // zeros doesn't nominate anything.
 pub fn head(ring: Ring) -> Slot { 3 * u32(ring) }
@@ -127,8 +121,8 @@ pub fn blank_links(layout: Layout, slot: Slot) -> Links {
 // A payload whose checksum is right.
 pub data Body { owner: Ring, number: Number, payload: [u8] }
 
-// Nothing is assumed about the bytes but how many there are. An array in the old format
-// `is_unnumbered` while it's opened, and has to be read just as the old version read it.
+// Nothing is assumed about the bytes but how many there are. An array `is_unnumbered` only while
+// `open_old_format` converts it.
 pub type Slots {
   pub readonly layout: Layout,
   pub is_unnumbered: Bool = false,
@@ -142,22 +136,6 @@ pub fn Slots.new(layout: Layout, take bytes: List<u8>) -> Slots {
   sizes = u32(layout.lists) << 16 | u32(layout.max_payload)
   salt = crc.crc32c(sizes, u32(layout.capacity).le_bytes())
   Slots { layout, salt, bytes }
-}
-
-// Copies an array in the old format, and gives each slot the number 0. That leaves each checksum as
-// right or as wrong as it was, so all damage is still there.
-pub fn Slots.from_old_format(layout: Layout, bytes: [u8]) -> Slots {
-  require bytes.size == old_byte_size(layout)
-
-  var slots = Slots.new(layout, List.filled(layout.byte_size(), u8(0)))
-  slots.is_unnumbered = true
-  old_size = layout.slot_size() - number_size
-  for slot in 0..layout.slot_count() {
-    (from, to) = (Int(slot) * old_size, slots.offset(slot))
-    slots.bytes[to..to + old_size].copy_from(bytes[from..from + old_size])
-  }
-
-  slots
 }
 
 pub fn Slots.raw(self) -> edit [u8] { @bytes[..] }

@@ -178,6 +178,8 @@ fn skip_of_successor(slots: Slots, slot: u32) -> u32? {
 
 // A split vote can't take a free slot into a list, since that would bring back a removed record.
 // Nor can it take one out of quarantine, where its place in the list has been forgotten.
+//
+// The old version made no exception for an unsaved record, and its arrays have to read as they did.
 fn belongs_elsewhere(slots: Slots, position: Position, slot: Slot) -> Bool {
   require slots.has(slot)
 
