@@ -162,7 +162,7 @@ pub inline fn Slots.has_foreign_record(self, ring: u32, slot: Slot) -> Bool {
   claim result == @is_foreign(ring, slot)
 
   // The owner is nearly always right, and then there's no need for the checksum.
-  owner = @bytes.load_le16(@offset(slot) + 20)
+  owner = @stored_owner(slot)
   owner != ring
     and owner != @free_ring()
     and slot >= @layout.first_record_slot()
@@ -174,7 +174,7 @@ pub inline fn Slots.was_freed(self, slot: Slot) -> Bool {
   require @has(slot)
   claim result == (intact_number(@free_ring(), slot, @bodies()) is not none)
 
-  @bytes.load_le16(@offset(slot) + 20) == @free_ring() and @body(slot) is not none
+  @stored_owner(slot) == @free_ring() and @body(slot) is not none
 }
 
 fn Slots.offset(self, slot: Slot) -> Size {
@@ -304,7 +304,13 @@ inline fn with_number(checksum: u32, number: Number) -> u32 {
 
 inline fn stir(half: u32) -> u32 { scramble(half) ^ (scramble(half) >> 15) }
 
-// This may be anything if the body is damaged.
+// These two may be anything if the body is damaged.
+pub inline fn Slots.stored_owner(self, slot: Slot) -> Ring {
+  require @has(slot)
+
+  @bytes.load_le16(@offset(slot) + 20)
+}
+
 pub inline fn Slots.stored_number(self, slot: Slot) -> Number {
   require @has(slot)
   claim result == number_field(@bodies()[slot])
