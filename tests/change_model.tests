@@ -85,12 +85,12 @@ test "a change does as its rules say, whatever has happened to the array" (seed:
   var earlier = copy ledger.arena
   for _ in 0..20 {
     match rng.below(12) {
-      0 => ledger.forge_order(edit rng)
-      1 => ledger.lose_writes(earlier, edit rng)
+      0 => ledger.suffer(:forged_order, edit rng)
+      1 => ledger.suffer(:stale_headers, edit rng, [earlier])
       2 => earlier = ledger.arena
-      3 => for _ in 0..rng.below(4) { ledger.forge_header(edit rng) }
-      4 => for _ in 0..rng.below(4) { ledger.spoil_header(edit rng) }
-      5 => ledger.spoil_body(edit rng)
+      3 => for _ in 0..rng.below(4) { ledger.suffer(:forged_header, edit rng) }
+      4 => for _ in 0..rng.below(4) { ledger.suffer(:spoiled_header, edit rng) }
+      5 => ledger.suffer(:spoiled_body, edit rng)
       6 => ledger.reopen() catch :not_recognized {}
       7 => ledger.put_back(edit rng)
       else => ledger.work(edit rng)

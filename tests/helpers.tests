@@ -92,6 +92,10 @@ pub fn round_of_small_patrols(edit arena: Arena) -> List<Finding> {
 
 pub fn reopened(arena: Arena) -> Arena { Arena.open(arena.layout(), copy arena.bytes()) }
 
+pub fn reopen_unless_refused(edit arena: Arena) {
+  arena = reopened(arena) catch :not_recognized { return }
+}
+
 // Opens what's left if the arena is saved over an earlier save, and that stops after `cut` bytes.
 pub fn cut_save(arena: Arena, earlier: Arena, cut: Int) -> Arena {
   Arena.open(arena.layout(), arena.bytes()[..cut] + earlier.bytes()[cut..])

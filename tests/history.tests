@@ -3,8 +3,7 @@
 
 import mending { Arena, Field, Layout }
 import random
-import ./helpers { reopened }
-import ./slot_bytes { forge, revert_body, revert_bytes, revert_slot, wipe_header }
+import ./damage { Damage, draw }
 
 // Each payload is a count of the records that were added before it.
 pub type History { pub arena: Arena, pub readonly saves: List<Arena>, added: u32 = 0 }
@@ -34,27 +33,7 @@ pub fn History.work(edit self, edit rng: random.Rng) {
 
 pub fn History.any_save(self, edit rng: random.Rng) -> Arena { @saves[rng.below(@saves.size)] }
 
-// Goes on with the same arena if its bytes are refused.
-pub fn History.reopen(edit self) {
-  @arena = reopened(@arena) catch _ { return }
-}
-
 pub fn History.suffer(edit self, edit rng: random.Rng) {
-  (size, slot_count) = (@arena.bytes().size, @arena.layout().slot_count())
-  (at, slot) = (rng.below(size), rng.below(slot_count))
-  match rng.below(10) {
-    0..=2 => {
-      revert_bytes(edit @arena, @saves[@saves.size - 1], at, size)
-      @reopen()
-    }
-    3 => {
-      revert_bytes(edit @arena, @any_save(edit rng), rng.below(at + 1), at)
-      @reopen()
-    }
-    4 => revert_slot(edit @arena, @any_save(edit rng), slot)
-    5 => revert_body(edit @arena, @any_save(edit rng), slot)
-    6 => @arena.bytes()[at] ^= u8(1 + rng.below(255))
-    7 => forge(edit @arena, slot, Field.all[rng.below(3)], u32(rng.below(slot_count)))
-    else => for _ in 0..rng.below(6) { wipe_header(edit @arena, rng.below(slot_count)) }
-  }
+  kind = draw(Damage.all, each => each.history_odds, edit rng)
+  kind.inflict(edit @arena, kind.draw_slot(@arena.layout(), edit rng), @saves, edit rng)
 }

@@ -3,10 +3,9 @@
 
 import mending { Arena, Field, Finding, Layout, Record }
 import random
+import ./damage { Damage }
 import ./helpers { reopened }
-import ./slot_bytes { body_of, body_size, field_of, forge, forge_list, forge_ring, header_of }
-import ./slot_bytes { header_size, in_old_format, overwrite, quarantine_identity, revert_header }
-import ./slot_bytes { wipe_header }
+import ./slot_bytes { body_of, field_of, in_old_format, quarantine_identity }
 
 // Records are numbered in the order that they're added, and the number is the payload. `is_hit`
 // says that the slot's body is no longer the `body` that was written.
@@ -189,66 +188,26 @@ pub fn well_used(lists: Int, capacity: Int, edit rng: random.Rng) -> Ledger {
   ledger
 }
 
-// Damages a header in a way that its checksum shows.
-pub fn Ledger.spoil_header(edit self, edit rng: random.Rng) {
-  slot = rng.below(@slot_count())
-  match rng.below(3) {
-    0 => wipe_header(edit @arena, slot)
-    1 => header_of(edit @arena, slot)[rng.below(header_size)] = u8(rng.below(256))
-    else => overwrite(edit @arena, slot, Field.all[rng.below(4)], u32(rng.below(@slot_count())))
-  }
-}
+// Stale headers come from one of the `saves`.
+pub fn Ledger.suffer(edit self, damage: Damage, edit rng: random.Rng, saves: [Arena] = []) {
+  require damage.is_tracked
 
-// Gives a header a plausible link or identity, and the checksum to match.
-pub fn Ledger.forge_header(edit self, edit rng: random.Rng) {
-  slot = rng.below(@slot_count())
-  match rng.below(6) {
-    0 => forge(edit @arena, slot, :identity, quarantine_identity)
-    1 | 2 => forge(edit @arena, slot, :identity, u32(rng.below(@arena.layout().lists + 1)))
-    else => forge(edit @arena, slot, Field.all[rng.below(2)], u32(rng.below(@slot_count())))
-  }
-}
+  slot = damage.draw_slot(@arena.layout(), edit rng)
 
-// Links a list's records in some other order, with checksums to match. It may cut some of them out
-// into a ring of their own.
-pub fn Ledger.forge_order(edit self, edit rng: random.Rng) {
-  list = rng.below(@arena.layout().lists)
-  var slots = List<Int>(), reader = copy @arena
-  reader.each(list, record => slots.push(record.slot))
-  if rng.below(2) == 0 {
-    rng.shuffle(edit slots)
-  } else {
-    slots = slots.split_off(rng.below(slots.size + 1)) + slots
+  // A body is only spoiled once, and any record there is written off. With its payload damaged, a
+  // record is only known by its links, and enough wrong ones can free it.
+  if damage == :spoiled_body {
+    if not @spoiled.add(slot) { return }
+    @entries.retain(entry => entry.slot != slot)
   }
 
-  if rng.below(2) == 0 {
-    forge_ring(edit @arena, slots.split_off(rng.below(slots.size + 1)))
-  }
-
-  forge_list(edit @arena, list, slots)
-}
-
-// Puts some of the headers back as they were in an earlier array, or all of them.
-pub fn Ledger.lose_writes(edit self, earlier: Arena, edit rng: random.Rng) {
-  odds = 1 + rng.below(5)
-  for slot in 0..@slot_count() {
-    if rng.below(odds) == 0 { revert_header(edit @arena, earlier, slot) }
-  }
+  damage.inflict(edit @arena, slot, saves, edit rng)
 }
 
 // Fills some bytes with one value, and notes whose payloads that changes.
 pub fn Ledger.burst(edit self, start: Int, end: Int, filler: u8) {
   @arena.bytes()[start..end].fill(filler)
   for edit entry in @entries { entry.is_hit = body_of(@arena, entry.slot) != entry.body }
-}
-
-// Changes one byte of a body that this hasn't changed yet, and writes off any record there. With
-// its payload damaged, a record is only known by its links, and enough wrong ones can free it.
-pub fn Ledger.spoil_body(edit self, edit rng: random.Rng) {
-  slot = rng.below(@slot_count())
-  if not @spoiled.add(slot) { return }
-  body_of(edit @arena, slot)[rng.below(body_size)] ^= u8(1 + rng.below(255))
-  @entries.retain(entry => entry.slot != slot)
 }
 
 // Where an audit found the records, by their slots.

@@ -318,7 +318,7 @@ test "opening an old array costs no record, however it's damaged" (seed: u64) {
   for _ in 0..10 {
     var ledger = well_used(1 + rng.below(3), 2 + rng.below(12), edit rng)
     for _ in 0..rng.below(3) {
-      for _ in 0..rng.below(6) { ledger.spoil_header(edit rng) }
+      for _ in 0..rng.below(6) { ledger.suffer(:spoiled_header, edit rng) }
       start = start_of(rng.below(ledger.slot_count())) + payload_offset
       ledger.burst(start, start + rng.below(2), 0xff)
       if rng.below(2) == 0 { ledger.mend() }
@@ -335,7 +335,7 @@ test "opening an old array costs no record, however it's damaged" (seed: u64) {
     // From then on it's like any other.
     for _ in 0..3 {
       ledger.work(edit rng)
-      for _ in 0..rng.below(6) { ledger.spoil_header(edit rng) }
+      for _ in 0..rng.below(6) { ledger.suffer(:spoiled_header, edit rng) }
       expect ledger.is_in_order(ledger.audit())
     }
 

@@ -197,11 +197,11 @@ test "no links reorder or hide a record, whatever is done between one fault and 
     var earlier = copy ledger.arena
     for _ in 0..30 {
       match rng.below(15) {
-        0 | 1 => ledger.forge_order(edit rng)
-        2 => ledger.lose_writes(earlier, edit rng)
+        0 | 1 => ledger.suffer(:forged_order, edit rng)
+        2 => ledger.suffer(:stale_headers, edit rng, [earlier])
         3 => earlier = ledger.arena
-        4 => ledger.forge_header(edit rng)
-        5 => ledger.spoil_body(edit rng)
+        4 => ledger.suffer(:forged_header, edit rng)
+        5 => ledger.suffer(:spoiled_body, edit rng)
         6 => ledger.remove_first(0)
         7 => if rng.below(2) == 0 { ledger.free_quarantine() }
         8 => ledger.reopen() catch :not_recognized {}
@@ -220,11 +220,11 @@ test "no lost writes hide a record, even if they bring back an earlier quarantin
   var ledger = well_used(1, 2 + rng.below(5), edit rng)
   var earlier: List<Arena> = [ledger.arena]
   for _ in 0..8 {
-    for _ in 0..rng.below(6) { ledger.spoil_header(edit rng) }
+    for _ in 0..rng.below(6) { ledger.suffer(:spoiled_header, edit rng) }
     ledger.mend()
     earlier.push(ledger.arena)
     for _ in 0..2 {
-      ledger.lose_writes(earlier[rng.below(earlier.size)], edit rng)
+      ledger.suffer(:stale_headers, edit rng, earlier)
       ledger.audit_patrol()
       ledger.remove_first(0)
       ledger.append(0)

@@ -3,10 +3,10 @@
 
 import mending { Arena, Field, Layout, Outcome, Recovery }
 import random
-import ./helpers { places, reopened, round_of_small_patrols }
-import ./slot_bytes { body_of, body_size, bytes_in, checksum_in, checksums_of, forge }
-import ./slot_bytes { in_old_format, number_in, number_offset, overwrite_number, payload_offset }
-import ./slot_bytes { renumber, revert_slot, wipe, wipe_header }
+import ./damage { Damage, draw }
+import ./helpers { places, reopen_unless_refused, reopened, round_of_small_patrols }
+import ./slot_bytes { body_of, bytes_in, checksum_in, checksums_of, in_old_format, number_in }
+import ./slot_bytes { number_offset, payload_offset, wipe }
 
 // `taken` has the last intact number that was taken from the front of each list, and `unplaced` has
 // those of an old array's quarantine.
@@ -147,18 +147,8 @@ fn Logger.convert(edit self) {
 }
 
 fn Logger.damage(edit self, edit rng: random.Rng) {
-  layout = @arena.layout()
-  any_slot = rng.below(layout.slot_count())
-  slot = layout.first_record_slot() + rng.below(layout.capacity)
-  match rng.below(8) {
-    0 => forge(edit @arena, any_slot, Field.all[rng.below(3)], u32(rng.below(layout.slot_count())))
-    1 => body_of(edit @arena, slot)[rng.below(body_size)] ^= u8(1) << rng.below(8)
-    2 => overwrite_number(edit @arena, slot, u64(rng.below(60)))
-    3 => renumber(edit @arena, slot, u64(1 + rng.below(20)))
-    4 => if rng.choice(@saves) is some(save) { revert_slot(edit @arena, save, slot) }
-    5 => wipe_header(edit @arena, any_slot)
-    else => wipe_header(edit @arena, slot)
-  }
+  kind = draw(Damage.all, each => each.put_back_odds, edit rng)
+  kind.inflict(edit @arena, kind.draw_slot(@arena.layout(), edit rng), @saves, edit rng)
 }
 
 test "putting back does as its rules say, whatever has happened to the array" (seed: u64) {
@@ -176,7 +166,7 @@ test "putting back does as its rules say, whatever has happened to the array" (s
         9 => logger.arena.retain_quarantined((_, _) => rng.below(2) > 0)
         10 => logger.saves.push(logger.arena)
         11 => if rng.below(4) == 0 { logger.convert() }
-        12 => { logger.arena = reopened(logger.arena) } catch :not_recognized {}
+        12 => reopen_unless_refused(edit logger.arena)
         else => _ = logger.arena.append(list, u32(step).le_bytes()) catch :full { 0 }
       }
     }

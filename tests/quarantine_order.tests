@@ -75,7 +75,7 @@ test "one flipped bit moves no record in quarantine either" {
 test "one flipped bit moves no record in an array that has been well used" {
   var rng = random.new(each(0..8))
   var ledger = well_used(2, 10, edit rng)
-  for _ in 0..12 { ledger.spoil_header(edit rng) }
+  for _ in 0..12 { ledger.suffer(:spoiled_header, edit rng) }
   ledger.mend()
   for _ in 0..6 { ledger.work(edit rng) }
   expect_no_bit_to_matter(ledger.arena, each(false, true))

@@ -3,7 +3,7 @@
 import mending { Arena, Quarantine, Record }
 import random
 import ./helpers { arena_of, cut_save, letter, put_back, quarantined_letters }
-import ./helpers { round_of_small_patrols, try_change }
+import ./helpers { reopen_unless_refused, round_of_small_patrols, try_change }
 import ./history { History }
 import ./slot_bytes { checksum_in, checksum_part, number_in }
 
@@ -52,7 +52,9 @@ test "no call shows or changes a record that the array says was taken" (seed: u6
 
     // A save that was abandoned has another log's marks, which an arena only learns of by opening.
     for anchor in 0..before.layout().first_record_slot() {
-      if number_in(history.arena, anchor) > number_in(before, anchor) { history.reopen() }
+      if number_in(history.arena, anchor) > number_in(before, anchor) {
+        reopen_unless_refused(edit history.arena)
+      }
     }
 
     saved = copy history.arena

@@ -28,14 +28,18 @@ fn run_rounds(seed: u64, keeps_places: Bool, damage: fn(edit Ledger, edit random
 test "no damage to headers loses or reorders a record, even with checksums to match" (seed: u64) {
   run_rounds(seed, keeps_places: false, (edit ledger, edit rng) => {
     for _ in 0..rng.below(1 << rng.below(6)) {
-      if rng.below(3) == 0 { ledger.spoil_header(edit rng) } else { ledger.forge_header(edit rng) }
+      if rng.below(3) == 0 {
+        ledger.suffer(:spoiled_header, edit rng)
+      } else {
+        ledger.suffer(:forged_header, edit rng)
+      }
     }
   })
 }
 
 test "no stray writes to headers lose or reorder a record" (seed: u64) {
   run_rounds(seed, keeps_places: true, (edit ledger, edit rng) => {
-    for _ in 0..rng.below(1 << rng.below(6)) { ledger.spoil_header(edit rng) }
+    for _ in 0..rng.below(1 << rng.below(6)) { ledger.suffer(:spoiled_header, edit rng) }
   })
 }
 
@@ -53,7 +57,11 @@ test "no two faults of any kind in headers lose or reorder a record" (seed: u64)
   for _ in 0..40 {
     var ledger = copy healthy
     for _ in 0..2 {
-      if rng.below(3) == 0 { ledger.spoil_header(edit rng) } else { ledger.forge_header(edit rng) }
+      if rng.below(3) == 0 {
+        ledger.suffer(:spoiled_header, edit rng)
+      } else {
+        ledger.suffer(:forged_header, edit rng)
+      }
     }
 
     expect ledger.is_in_order(ledger.audit())
@@ -67,7 +75,12 @@ test "one fault of any kind in a header is put back as it was" (seed: u64) {
   healthy = well_used(1 + rng.below(3), 2 + rng.below(12), edit rng)
   for _ in 0..40 {
     var ledger = copy healthy
-    if rng.below(2) == 0 { ledger.spoil_header(edit rng) } else { ledger.forge_header(edit rng) }
+    if rng.below(2) == 0 {
+      ledger.suffer(:spoiled_header, edit rng)
+    } else {
+      ledger.suffer(:forged_header, edit rng)
+    }
+
     was_damaged = ledger.arena.bytes() != healthy.arena.bytes()
     expect ledger.audit() == healthy.audit()
 
@@ -169,9 +182,9 @@ test "one fault is still put back as it was after a vote, a quarantine or an ope
   for _ in 0..4 {
     for _ in 0..rng.below(8) {
       if rng.below(2) == 0 {
-        healthy.spoil_header(edit rng)
+        healthy.suffer(:spoiled_header, edit rng)
       } else {
-        healthy.forge_header(edit rng)
+        healthy.suffer(:forged_header, edit rng)
       }
     }
 
