@@ -1,5 +1,5 @@
-// Compares `change` with a slow model of its rules, on arrays with every kind of damage. The model
-// finds a record by reading its whole list.
+// Compares `change` with a slow model of its rules, on damaged arrays. The model finds a record
+// by reading its whole list.
 
 import mending { Arena, ChangeError }
 import random

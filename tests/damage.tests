@@ -8,33 +8,27 @@ import ./slot_bytes { header_of, header_size, overwrite, overwrite_number, quara
 import ./slot_bytes { renumber, revert_body, revert_bytes, revert_header, revert_slot, start_of }
 import ./slot_bytes { wipe_header }
 
-// A Ledger's tests name the damage that they want, and it can only audit the kinds in the first
-// column. It also has a `burst`, whose place the test chooses. The next two columns are how often a
-// History draws each kind, and how often the model of `put_back` does. A 0 leaves it out.
-pub table Damage      | is_tracked: Bool | history_odds: Int | put_back_odds: Int | hits_anchors: Bool {
-  spoiled_header      | true             | 0                 | 0                  | true
-  forged_header       | true             | 0                 | 0                  | true
-  forged_order        | true             | 0                 | 0                  | true
-  stale_headers       | true             | 0                 | 0                  | true
-  spoiled_body        | true             | 0                 | 0                  | true
-  cut_save            | false            | 3                 | 0                  | true
-  save_with_hole      | false            | 1                 | 0                  | true
-  stale_slot          | false            | 1                 | 0                  | true
-  stale_body          | false            | 1                 | 0                  | true
-  changed_byte        | false            | 1                 | 0                  | true
-  wiped_headers       | false            | 2                 | 0                  | true
-  forged_field        | false            | 1                 | 1                  | true
-  wiped_header        | false            | 0                 | 1                  | true
-  wiped_record_header | false            | 0                 | 2                  | false
-  stale_record        | false            | 0                 | 1                  | false
-  flipped_body_bit    | false            | 0                 | 1                  | false
-  stray_number        | false            | 0                 | 1                  | false
-  forged_number       | false            | 0                 | 1                  | false
-}
-
-pub fn draw<T: Plain>(choices: [T], odds: fn(T) -> Int, edit rng: random.Rng) -> T {
-  lots = choices.flat_map(choice => List.filled(odds(choice), choice))
-  lots[rng.below(lots.size)]
+// A Ledger's tests name the damage that they want, which has to be a kind that `is_tracked`, or
+// else a `Ledger.burst`. The odds are those of a History's two mixes, and a 0 leaves a kind out.
+pub table Damage      | is_tracked: Bool | usual_odds: Int | put_back_odds: Int | hits_anchors: Bool {
+  spoiled_header      | true             | 0               | 0                  | true
+  forged_header       | true             | 0               | 0                  | true
+  forged_order        | true             | 0               | 0                  | true
+  stale_headers       | true             | 0               | 0                  | true
+  spoiled_body        | true             | 0               | 0                  | true
+  cut_save            | false            | 3               | 0                  | true
+  save_with_hole      | false            | 1               | 0                  | true
+  stale_slot          | false            | 1               | 0                  | true
+  stale_body          | false            | 1               | 0                  | true
+  changed_byte        | false            | 1               | 0                  | true
+  wiped_headers       | false            | 2               | 0                  | true
+  forged_field        | false            | 1               | 1                  | true
+  wiped_header        | false            | 0               | 1                  | true
+  wiped_record_header | false            | 0               | 2                  | false
+  stale_record        | false            | 0               | 1                  | false
+  flipped_body_bit    | false            | 0               | 1                  | false
+  stray_number        | false            | 0               | 1                  | false
+  forged_number       | false            | 0               | 1                  | false
 }
 
 pub fn Damage.draw_slot(self, layout: Layout, edit rng: random.Rng) -> Int {

@@ -2,7 +2,7 @@
 
 import crc
 import mending { Arena, ChangeError, DamagedPayload, Finding, Layout, Outcome, Record }
-import ./slot_bytes { wipe_header }
+import ./slot_bytes { in_old_format, wipe_header }
 
 // Each test record is one byte, so that a list can be compared with a text such as "abc".
 pub fn letter(record: Record) -> u8 {
@@ -91,6 +91,10 @@ pub fn round_of_small_patrols(edit arena: Arena) -> List<Finding> {
 }
 
 pub fn reopened(arena: Arena) -> Arena { Arena.open(arena.layout(), copy arena.bytes()) }
+
+pub fn reopened_from_old_format(arena: Arena) -> Arena {
+  Arena.open(arena.layout(), in_old_format(arena))
+}
 
 pub fn reopen_unless_refused(edit arena: Arena) {
   arena = reopened(arena) catch :not_recognized { return }

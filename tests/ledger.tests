@@ -3,9 +3,10 @@
 
 import mending { Arena, Field, Finding, Layout, Record }
 import random
+import ./calls { Call, draw }
 import ./damage { Damage }
-import ./helpers { reopened }
-import ./slot_bytes { body_of, field_of, in_old_format, quarantine_identity }
+import ./helpers { reopened, reopened_from_old_format }
+import ./slot_bytes { body_of, field_of, quarantine_identity }
 
 // Records are numbered in the order that they're added, and the number is the payload. `is_hit`
 // says that the slot's body is no longer the `body` that was written.
@@ -116,7 +117,7 @@ pub fn Ledger.reopen(edit self) {
 // The same in the old format, which doesn't say where a record in quarantine belongs.
 pub fn Ledger.convert(edit self) {
   @patrol(0)
-  @arena = Arena.open(@arena.layout(), in_old_format(@arena))
+  @arena = reopened_from_old_format(@arena)
   @reported.clear()
   for edit entry in @entries {
     if not entry.is_hit { entry.body = copy body_of(@arena, entry.slot) }
@@ -173,11 +174,13 @@ fn expect_as_written(entries: [Entry], list: Int?, record: Record) {
 // these, the order of a list has nothing to do with the order of its slots.
 pub fn Ledger.work(edit self, edit rng: random.Rng) {
   list = rng.below(@arena.layout().lists)
-  match rng.below(8) {
-    0 => @remove_first(list)
-    1 => @remove_where(list, _ => rng.below(4) == 0)
-    2 => @patrol(3)
-    else => @append(list)
+  match draw(Call.all, call => call.ledger_odds, edit rng) {
+    :remove_first => @remove_first(list)
+    :retain => @remove_where(list, _ => rng.below(4) == 0)
+    :patrol => @patrol(3)
+    :retain_quarantined => @free_quarantine()
+    :put_back => @put_back(edit rng)
+    :append => @append(list)
   }
 }
 

@@ -3,10 +3,10 @@
 import mending { Arena, Field }
 import random
 import ./helpers { arena_of, cut_save, letters, places, put_back, quarantined_letters, reopened }
-import ./helpers { round_of_small_patrols }
+import ./helpers { reopened_from_old_format, round_of_small_patrols }
 import ./history { History }
-import ./slot_bytes { field_of, forge, forge_list, in_old_format, number_in, overwrite, renumber }
-import ./slot_bytes { revert_header, wipe_header }
+import ./slot_bytes { field_of, forge, forge_list, number_in, overwrite, renumber, revert_header }
+import ./slot_bytes { wipe_header }
 
 test "a record stays in quarantine if a save was cut inside its header" {
   var log = arena_of(["ab"], spare: 0)
@@ -99,7 +99,7 @@ test "a record with no known place enters no list, whatever the headers say" (se
     layout = arena.layout()
     is_old = rng.below(2) == 0
     if is_old {
-      arena = Arena.open(layout, in_old_format(arena))
+      arena = reopened_from_old_format(arena)
     } else {
       number = u64(1 + rng.below(30))
       for slot in places(edit arena)[layout.lists] { renumber(edit arena, slot, number) }
