@@ -5,9 +5,9 @@
 // and one damaged field takes away one of them:
 //
 //   has_quarantine_header      all three. Just after a vote, these are exactly the slots in the set
-//   seems_quarantined          two or more. Use it where the set can't say, as when it's rebuilt
-//   has_trace_of_quarantine    the skip link or the identity. That's only enough to keep a slot
-//                              that's in the set, since one stray write can give it to any other
+//   seems_quarantined          two or more. Votes go by this, and so does `open` to make the set
+//   has_trace_of_quarantine    the skip link or the identity. Only ask it of a slot that's in the
+//                              set, since one stray write can give it to any other
 //
 // Each of those implies the next. `rebuild_quarantine_header` answers another question, which is
 // what a damaged header was.
