@@ -22,6 +22,7 @@ readme_block() {
 for example in 1 2 3; do
   echo "The README's example $example"
   readme_block stet $example > src/main.stet
+  stet needs src/main.stet --fix
   stet prove
   test "$(stet run src/main.stet)" = "$(readme_block text $example)"
 done
