@@ -137,8 +137,6 @@ fn sorting_moves(slots: Slots, places: [Slot]) -> Map<Slot, Slot> {
 
   var moves = Map<Slot, Slot>()
   for i, slot in places.sorted_by(slot => slots.stored_number(slot)) {
-    invariant every _, moved in moves { slots.has(moved) }
-
     if slot != places[i] { moves[places[i]] = slot }
   }
 

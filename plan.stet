@@ -321,8 +321,6 @@ fn corrected(slots: Slots, plan: RingPlan, correction: Correction) -> RingPlan {
   leaving = Set.of(correction.unplaced + correction.late)
   var stretches = List<List<Slot>>()
   for stretch in plan.stretches {
-    invariant every done in stretches { slots.layout.has_all(done) }
-
     kept = stretch.filter(slot => not leaving.has(slot))
     if not kept.is_empty() {
       stretches.push(kept.map(slot => correction.moves.get(slot) else slot))

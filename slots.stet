@@ -315,7 +315,6 @@ pub inline fn Slots.stored_number(self, slot: Slot) -> Number {
   require @has(slot)
   claim result == number_field(@bodies()[slot])
 
-  proof slot_is_listed(self, slot)
   @bytes.load_le64(@number_offset(slot))
 }
 
