@@ -31,7 +31,6 @@
 
 part slots_proof
 
-import arrays
 import crc
 import xxh
 
@@ -340,7 +339,8 @@ pub fn Slots.likely_number(self, slot: Slot) -> Number {
   stored = @bytes.load_le32(at + 16)
   fields = @bytes[at + 20..at + payload_offset + size]
   if is_checksum(stored, slot, fields, number) { return number }
-  hashes = arrays.map(accepted_hashes, hash => hash.of_fields(slot, fields))
+  var hashes = [u32(0); accepted_hashes.size]
+  for i, hash in accepted_hashes { hashes[i] = hash.of_fields(slot, fields) }
   for bit in 0..64 {
     flipped = number ^ (u64(1) << bit)
     if hashes.any(hash => with_number(hash, flipped) == stored) { return flipped }
